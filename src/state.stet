@@ -4,13 +4,23 @@ import server/store
 
 pub type Title = Text where 1 <= it.char_count() <= 200
 
-// A text that's being edited, and the ids of the members who work on it.
-pub data Work { title: Title, editor: Text }
+pub data Person { id: Text, name: Text }
 
-pub data WorkIndexes { member: store.Index<Text> }
+// A text that's being edited, and its team. `editor` is a member's id.
+pub data Work { title: Title, editor: Text, scholars: List<Person> = [] }
+
+pub fn Work.has_on_team(self, member: Str) -> Bool {
+  member == @editor or @scholars.any(scholar => scholar.id == member)
+}
+
+pub data WorkIndexes { editor: store.Index<Text>, member: store.Index<Text> }
 
 pub WorkIndexes is store.Indexes<Text, Work> {
-  fn add_keys(edit self, _id: Text, work: Work) { @member.add(work.editor) }
+  fn add_keys(edit self, _id: Text, work: Work) {
+    @editor.add(work.editor)
+    @member.add(work.editor)
+    for scholar in work.scholars { @member.add(scholar.id) }
+  }
 }
 
 pub type State { pub works: store.Table<Text, Work, store.InMemory, WorkIndexes> = store.Table() }
