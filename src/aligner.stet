@@ -1,0 +1,168 @@
+// Lines one manuscript's words up with the columns that other manuscripts already fill. A poor
+// alignment makes clumsy notes, but no alignment can lose or reorder a word.
+import ./spelling
+import ./transcription { Word }
+
+pub type Step =
+  | pair  // The next word goes in the next column.
+  | skip  // The manuscript has nothing in the next column.
+  | add   // The next word needs a new column.
+
+// The penalties are for putting an unlike word in a column, for starting a run of skipped columns
+// at it, and for skipping it.
+pub table Column | unlike: Int | first_skip: Int | skip: Int {
+  common         | 6           | 12              | 1  // Most legible manuscripts have a word here.
+  rare           | 8           | 6               | 1  // Only a few do.
+  vacant         | 9           | 0               | 0  // None does any longer.
+  hole           | -1          | 0               | 0  // All are damaged here, so any word is welcome.
+}
+
+const first_add_penalty = 12
+const add_penalty = 6
+
+// Where a column's word came from, and the score for matching its letters. Another manuscript
+// outweighs this one's last version, so that sending a fragment again can move it to a better
+// place.
+pub table Origin   | score: Int {
+  other_manuscript | 20
+  last_version     | 16
+  since_removed    | 14
+}
+
+const skeleton_score = 10
+
+data Match { column: Size, score: Int }
+
+// What the aligner knows of the columns. Each list of matches is in the order of its columns.
+pub type Profile {
+  columns: List<Column> = [],
+  by_letters: Map<Text, List<Match>> = Map(),
+  by_skeleton: Map<Text, List<Match>> = Map(),
+}
+
+pub fn Profile.new() -> Profile { Profile {} }
+
+pub fn Profile.add_column(edit self, kind: Column, words: [(Str, Origin)]) {
+  column = @columns.size
+  @columns.push(kind)
+  for (word, origin) in words {
+    letters = spelling.letters(word)
+    if letters.is_empty() { continue }
+    record(edit @by_skeleton.get_or_insert(spelling.skeleton(letters), []), column, skeleton_score)
+    record(edit @by_letters.get_or_insert(letters, []), column, origin.score)
+  }
+}
+
+fn record(edit matches: List<Match>, column: Size, score: Int) {
+  if matches.last() is some(last) and last.column == column {
+    matches[matches.size - 1].score = max(last.score, score)
+  } else {
+    matches.push(Match { column, score })
+  }
+}
+
+fn within(matches: [Match], span: Span) -> [Match] {
+  from matches
+
+  start = matches.partition_point(found => found.column < span.from)
+  matches[start..matches.partition_point(found => found.column < span.to)]
+}
+
+data Span { from: Size, to: Size }
+
+fn Span.size(self) -> Int { @to - @from }
+
+// A word, and the columns that have one like it.
+data Sought { is_damaged: Bool, same: [Match], similar: [Match] }
+
+// The steps use up every word and every column, in order.
+pub fn align(profile: Profile, words: [Word]) -> List<Step> {
+  sought = words.map(word => {
+    letters = spelling.letters(word.text)
+    Sought {
+      is_damaged: word.is_damaged,
+      same: profile.by_letters.get(letters) else [],
+      similar: profile.by_skeleton.get(spelling.skeleton(letters)) else [],
+    }
+  })
+
+  all_words = Span { from: 0, to: words.size }
+  best_steps(sought, all_words, profile.columns, Span { from: 0, to: profile.columns.size })
+}
+
+// How the best alignment up to one word and one column ends, and whether the best ones that end in
+// a skip or an add had the same step before that.
+data Trace { last: Step, skip_continues: Bool = false, add_continues: Bool = false }
+
+const impossible = -1_000_000_000
+
+// Finds the best-scoring steps by Gotoh's algorithm, in which a run of skips or adds costs more to
+// start than to continue. That keeps a missing line in one piece. Beside damage, a run is free.
+fn best_steps(words: [Sought], rows: Span, columns: [Column], span: Span) -> List<Step> {
+  width = span.size() + 1
+  var traces = List.filled((rows.size() + 1) * width, Trace { last: :skip })
+  var best = List.filled(width, impossible), adding = List.filled(width, impossible)
+  beside_hole = List.filled_by(width, j => {
+    columns.get(span.from + j - 1) == :hole or columns.get(span.from + j) == :hole
+  })
+
+  for i in 0..=rows.size() {
+    at = rows.from + i
+    beside_damage = words.get(at - 1)?.is_damaged == true or words.get(at)?.is_damaged == true
+    pair_scores = if i > 0 { scores(words[at - 1], columns, span) } else { List<Int>() }
+    var diagonal = impossible, skipping = impossible
+    for j in 0..width {
+      var trace = Trace { last: :pair }, score = if i == 0 and j == 0 { 0 } else { impossible }
+      if i > 0 and j > 0 { score = diagonal + pair_scores[j - 1] }
+      if j > 0 {
+        column = columns[span.from + j - 1]
+        fresh = best[j - 1] - if beside_damage { 0 } else { column.first_skip }
+        trace.skip_continues = skipping >= fresh
+        skipping = max(skipping, fresh) - if beside_damage { 0 } else { column.skip }
+        if skipping >= score { (score, trace.last) = (skipping, :skip) }
+      }
+
+      if i > 0 {
+        fresh = best[j] - if beside_hole[j] { 0 } else { first_add_penalty }
+        trace.add_continues = adding[j] >= fresh
+        adding[j] = max(adding[j], fresh) - if beside_hole[j] { 0 } else { add_penalty }
+        if adding[j] > score { (score, trace.last) = (adding[j], :add) }
+      }
+
+      diagonal = replace(edit best[j], score)
+      traces[i * width + j] = trace
+    }
+  }
+
+  trace_back(traces, width)
+}
+
+// The score for putting `word` in each column of the span.
+fn scores(word: Sought, columns: [Column], span: Span) -> List<Int> {
+  var row = columns[span.from..span.to].map(column => {
+    if word.is_damaged and column is :common { 0 } else { -column.unlike }
+  })
+
+  for found in within(word.similar, span) { row[found.column - span.from] = found.score }
+  for found in within(word.same, span) { row[found.column - span.from] = found.score }
+  row
+}
+
+fn trace_back(traces: [Trace], width: Int) -> List<Step> {
+  var steps = List<Step>(), at = traces.size - 1, run: Step? = none
+  while at > 0 {
+    trace = traces[at]
+    step = run else trace.last
+    steps.push(step)
+    (distance, continues) = match step {
+      :pair => (width + 1, false)
+      :skip => (1, trace.skip_continues)
+      :add => (width, trace.add_continues)
+    }
+
+    at -= distance
+    run = if continues { step } else { none }
+  }
+
+  steps.reversed()
+}

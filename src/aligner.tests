@@ -1,0 +1,66 @@
+import ./transcription
+
+fn profile_of(words: [Word]) -> Profile {
+  var profile = Profile.new()
+  for word in words {
+    kind: Column = if word.is_damaged { :hole } else { :common }
+    profile.add_column(kind, [(word.text, :other_manuscript)])
+  }
+
+  profile
+}
+
+// Shows each step as "|" for a pair, "-" for a skip or "+" for an add.
+fn steps(first: Str, second: Str) -> Text {
+  found = align(profile_of(transcription.parse(first).words), transcription.parse(second).words)
+  found
+    .map(step => match step {
+      :pair => "|"
+      :skip => "-"
+      :add => "+"
+    })
+    .join("")
+}
+
+test "changed, missing and extra words are found" {
+  expect steps("a b c", "a x c") == "|||"
+  expect steps("a b c", "a c") == "|-|"
+  expect steps("a c", "a b c") == "|+|"
+}
+
+test "a missing line stays in one piece, though it repeats a word that follows it" {
+  expect steps("a b and c d and e", "a and e") == "|----||"
+}
+
+test "a word is paired with another spelling or pointing of it" {
+  expect steps("יהי שני מארת ברקיע", "יהי מאורות ברקיע") == "|-||"
+  expect steps("יהי מְאֹרֹת שני ברקיע", "יהי מארת ברקיע") == "||-|"
+}
+
+test "a fragment goes where its words are together" {
+  expect steps("a x b y c x y z d", "[...] x y z [...]") == "|----||||"
+}
+
+test "a word beside a hole stays beside its legible neighbor" {
+  expect steps("a b c d e f", "a x [...] y f") == "|||-||"
+}
+
+test "a whole manuscript fills a fragment's holes" {
+  expect steps("[...] c d [...]", "a b c d e f").replace("+", "") == "||||"
+}
+
+test "fragments of different parts aren't made to disagree" {
+  expect steps("a b [...]", "[...] y z").starts_with("--")
+}
+
+type Letter = Int where 0 <= it <= 4
+
+fn made_up(letters: [Letter]) -> List<Word> {
+  letters.map(letter => Word { text: "{letter}", is_damaged: letter == 4 })
+}
+
+test "the steps use up every word and column" (first: List<Letter>, second: List<Letter>) {
+  found = align(profile_of(made_up(first)), made_up(second))
+  expect found.count(step => step != :add) == first.size
+  expect found.count(step => step != :skip) == second.size
+}
