@@ -72,6 +72,12 @@ data Span { from: Size, to: Size }
 
 fn Span.size(self) -> Int { @to - @from }
 
+fn Span.middle(self) -> Size { @from + @size() / 2 }
+
+fn Span.cut(self, at: Size) -> (Span, Span) {
+  (Span { from: @from, to: at }, Span { from: at, to: @to })
+}
+
 // A word, and the columns that have one like it.
 data Sought { is_damaged: Bool, same: [Match], similar: [Match] }
 
@@ -87,7 +93,59 @@ pub fn align(profile: Profile, words: [Word]) -> List<Step> {
   })
 
   all_words = Span { from: 0, to: words.size }
-  best_steps(sought, all_words, profile.columns, Span { from: 0, to: profile.columns.size })
+  divide(sought, all_words, profile.columns, Span { from: 0, to: profile.columns.size }, depth: 0)
+}
+
+// The largest block, in words times columns, that's aligned in one piece.
+const max_block = 1_000_000
+
+// Past this depth blocks are cut in half, so that lopsided anchors can't take quadratic time.
+const max_anchored_depth = 24
+
+// Cuts a long text into blocks, just before a word that surely belongs in a certain column.
+fn divide(words: [Sought], rows: Span, columns: [Column], span: Span, depth: Int) -> List<Step> {
+  if rows.size() * span.size() <= max_block { return best_steps(words, rows, columns, span) }
+
+  chain = if depth < max_anchored_depth { in_order(anchors(words, rows, span)) } else { [] }
+  cut = chain.get(chain.size / 2) else Anchor { word: rows.middle(), column: span.middle() }
+  (rows_before, rows_after) = rows.cut(cut.word)
+  (span_before, span_after) = span.cut(cut.column)
+  divide(words, rows_before, columns, span_before, depth + 1)
+    + divide(words, rows_after, columns, span_after, depth + 1)
+}
+
+data Anchor { word: Size, column: Size }
+
+// The words whose letters are in just one of the columns, and in no other of the words.
+fn anchors(words: [Sought], rows: Span, span: Span) -> List<Anchor> {
+  var found = List<Anchor>(), claims = List.filled(span.size(), 0)
+  for word in rows.from..rows.to {
+    if within(words[word].same, span) is [only] {
+      found.push(Anchor { word, column: only.column })
+      claims[only.column - span.from] += 1
+    }
+  }
+
+  found.filter(anchor => claims[anchor.column - span.from] == 1)
+}
+
+// The longest chain of anchors whose columns rise, which leaves out words that were moved.
+fn in_order(candidates: [Anchor]) -> List<Anchor> {
+  // ends[n] is the candidate that ends the best chain of n + 1 so far.
+  var ends = List<Int>(), previous = List<Int?>()
+  for at, anchor in candidates {
+    length = ends.partition_point(end => candidates[end].column < anchor.column)
+    previous.push(ends.get(length - 1))
+    if length == ends.size { ends.push(at) } else { ends[length] = at }
+  }
+
+  var chain = List<Anchor>(), next: Int? = ends.last()
+  while next is some(at) {
+    chain.push(candidates[at])
+    next = previous[at]
+  }
+
+  chain.reversed()
 }
 
 // How the best alignment up to one word and one column ends, and whether the best ones that end in

@@ -64,3 +64,17 @@ test "the steps use up every word and column" (first: List<Letter>, second: List
   expect found.count(step => step != :add) == first.size
   expect found.count(step => step != :skip) == second.size
 }
+
+fn numbered(from: Int, to: Int) -> Text { List.filled_by(to - from, i => "w{from + i}").join(" ") }
+
+test "a long text is aligned across a long omission and a word from far away" {
+  expect steps(
+    numbered(0, 4000),
+    "{numbered(0, 500)} w3900 {numbered(501, 1000)} {numbered(2500, 4000)}",
+  ) == "|".repeat(1000) + "-".repeat(1500) + "|".repeat(1500)
+}
+
+test "long texts are aligned though no word is an anchor" {
+  expect steps("a b ".repeat(1000), "a b ".repeat(1000)) == "|".repeat(2000)
+  expect steps(numbered(0, 2000), numbered(2000, 4000)) == "|".repeat(2000)
+}
