@@ -1,0 +1,115 @@
+// A text's manuscripts, lined up in a table. Each column is a place in the text, whose id never
+// changes, so choices and comments stay where they were put as manuscripts come and go.
+import ./aligner { Column, Origin, Profile }
+import ./transcription { Transcription, Word }
+import ./witness { Witness }
+
+pub const max_places = 60_000
+const remembered_words = 3
+
+// `former` has the latest words to be removed from here. If a manuscript is replaced by mistake and
+// then sent again, they lead its words back to their places.
+pub data Place { id: Size, former: List<Text> = [] }
+
+// Places are never removed, so their ids are the numbers below their count. The revision rises with
+// each change to the manuscripts.
+pub data Layout { places: List<Place> = [], revision: Int = 0 }
+
+// `source` is the transcription as it was sent, and `places` has the id of each word's place.
+pub data Manuscript { description: Text, transcriber: Text, source: Text, places: List<Size> }
+
+pub fn Manuscript.transcription(self) -> Transcription {
+  transcription.parse(@source) catch _ { panic("a stored transcription is well formed") }
+}
+
+// `columns` has the column of each place, by its id.
+pub data Collation { layout: Layout, columns: List<Size>, witnesses: List<Witness> }
+
+pub fn Collation.new(layout: Layout, manuscripts: [(Text, Manuscript)]) -> Collation {
+  var columns = List<Size>.filled(layout.places.size, 0)
+  for column, place in layout.places { columns[place.id] = column }
+
+  witnesses = manuscripts.map(((siglum, manuscript)) => {
+    var slots = List<Word?>.filled(columns.size, none)
+    for at, word in manuscript.transcription().words {
+      slots[columns[manuscript.places[at]]] = word
+    }
+
+    Witness { siglum, cells: witness.cells(slots) }
+  })
+
+  Collation { layout, columns, witnesses }
+}
+
+pub fn Collation.size(self) -> Size { @layout.places.size }
+
+// Whether no manuscript has a word in this column any longer.
+pub fn Collation.is_vacant(self, column: Size) -> Bool {
+  @witnesses.all(each => each.cells[column].text is none)
+}
+
+// The layout once a manuscript has been taken out.
+pub fn Collation.without(self, siglum: Str) -> Layout {
+  var layout = Layout { ..@layout, revision: @layout.revision + 1 }
+  leaving = @witnesses.first_where(each => each.siglum == siglum) else return layout
+  for column, cell in leaving.cells {
+    word = cell.text else continue
+    edit former = layout.places[column].former
+    former.retain(each => each != word)
+    former.push(word)
+    if former.size > remembered_words { _ = former.remove(0) }
+  }
+
+  layout
+}
+
+// A new layout, and the place of each of a manuscript's words in it.
+pub data Placed { layout: Layout, places: List<Size> }
+
+pub data TooManyPlaces {}
+
+// Aligns a new manuscript, or a new version of one. No other manuscript's words move.
+pub fn Collation.place(self, siglum: Str, words: [Word]) -> Placed {
+  Layout { places: old_places, revision } = @without(siglum)
+  var places = List<Place>(), word_places = List<Size>(), column = 0, next_id = @size()
+  for step in aligner.align(@profile(siglum), words) {
+    if step is :add {
+      places.push(Place { id: next_id })
+      next_id += 1
+    } else {
+      places.push(old_places[column])
+      column += 1
+    }
+
+    if step is not :skip { word_places.push(places[places.size - 1].id) }
+  }
+
+  if places.size > max_places { fail TooManyPlaces {} }
+  Placed { layout: Layout { places, revision }, places: word_places }
+}
+
+fn Collation.profile(self, siglum: Str) -> Profile {
+  var profile = Profile.new()
+  for column, place in @layout.places {
+    var words = List<(Str, Origin)>()
+    for word in place.former { words.push((word, :since_removed)) }
+    for each in @witnesses {
+      word = each.cells[column].text else continue
+      words.push_unique(
+        (word, if each.siglum == siglum { :last_version } else { :other_manuscript })
+      )
+    }
+
+    profile.add_column(@kind(column), words)
+  }
+
+  profile
+}
+
+fn Collation.kind(self, column: Size) -> Column {
+  if @is_vacant(column) { return :vacant }
+
+  legible = @witnesses.count(each => not each.cells[column].is_damaged)
+  omitting = @witnesses.count(each => each.cells[column] == witness.omission)
+  if legible == 0 { :hole } else if omitting * 2 > legible { :rare } else { :common }
+}

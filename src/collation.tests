@@ -1,0 +1,48 @@
+import ./shelf { Shelf }
+
+// Each manuscript's row, with "-" for an omission and "?" for damage.
+fn rows(shelf: Shelf) -> List<Text> {
+  shelf.collation().witnesses.map(each => {
+    each.cells.map(cell => if cell.is_damaged { "?" } else { cell.text else "-" }).join(" ")
+  })
+}
+
+test "omissions and damage are told apart" {
+  expect rows(Shelf.of(["a b c d e", "a e", "a [...] e", "a b x c d"]))
+    == ["a b - c d e", "a - - - - e", "a ? ? ? ? e", "a b x c d -"]
+}
+
+test "a changed word is paired with what most manuscripts have" {
+  expect rows(Shelf.of(["a b c", "a b c", "a b q c", "a x c"]))[3] == "a x - c"
+  expect rows(Shelf.of(["a b c", "a b c", "a q b c", "a x c"]))[3] == "a - x c"
+}
+
+test "fragments may come before the whole text" {
+  expect rows(Shelf.of(["a b [...]", "[...] e f", "a b c d e f"]))
+    == ["a b ? ? ? ?", "? ? ? ? e f", "a b c d e f"]
+}
+
+test "a fragment moves to its proper place when it's sent again" {
+  var shelf = Shelf.of(["[...] x y [...]", "a b c d e f"])
+  shelf.put("B", "a b c d e f x y z")
+  shelf.put("A", "[...] x y [...]")
+  expect rows(shelf) == ["? ? ? ? ? ? x y ?", "a b c d e f x y z"]
+}
+
+test "words keep their places through a correction, a wrong file and a removal" {
+  var shelf = Shelf.of(["a b c d"])
+  shelf.put("A", "new a b x d")
+  expect shelf.manuscripts[0].1.places == [4, 0, 1, 2, 3]
+
+  shelf.put("A", "p q r s t u v")
+  shelf.remove("A")
+  shelf.put("L", "b c d")
+  expect shelf.manuscripts[0].1.places == [1, 2, 3]
+}
+
+test "a text has a limited number of places" {
+  places = List.filled_by(max_places, id => Place { id })
+  full = Manuscript { description: "", transcriber: "ann", source: "a b", places: [0, 1] }
+  collation = Collation(Layout { places }, [("A", full)])
+  expect collation.place("B", transcription.parse("a x b").words) fails TooManyPlaces {}
+}

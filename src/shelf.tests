@@ -1,0 +1,30 @@
+// A text's manuscripts in memory, for tests that need no server.
+import ./collation { Collation, Layout, Manuscript }
+import ./transcription
+
+pub data Shelf { layout: Layout = Layout {}, manuscripts: List<(Text, Manuscript)> = [] }
+
+// The manuscripts are called A, B, C and so on.
+pub fn Shelf.of(sources: [Str]) -> Shelf {
+  var shelf = Shelf {}
+  for at, source in sources { shelf.put("ABCDEFGH"[at..at + 1], source) }
+  shelf
+}
+
+pub fn Shelf.collation(self) -> Collation { Collation(@layout, @manuscripts) }
+
+pub fn Shelf.put(edit self, siglum: Str, source: Str) {
+  placed = @collation().place(siglum, transcription.parse(source).words)
+  @layout = placed.layout
+  @manuscripts.retain(((each, _)) => each != siglum)
+  @manuscripts.push(
+    (siglum, Manuscript { description: "", transcriber: "ann", source, places: placed.places })
+  )
+
+  @manuscripts.sort_by(((each, _)) => each[..])
+}
+
+pub fn Shelf.remove(edit self, siglum: Str) {
+  @layout = @collation().without(siglum)
+  @manuscripts.retain(((each, _)) => each != siglum)
+}

@@ -1,0 +1,91 @@
+// What one manuscript says in each column of a collation, and so whether a passage that it lacks
+// was left out by its scribe or lost to damage.
+import ./transcription { Word }
+
+// A cell with no text is an omission, unless it's damaged.
+pub data Cell { text: Text?, is_damaged: Bool }
+
+pub const omission = Cell { text: none, is_damaged: false }
+
+pub data Witness { siglum: Text, cells: List<Cell> }
+
+// What a manuscript has in a run of columns. If any of it is damaged, all of it counts as damaged.
+pub data Account { siglum: Text, words: List<Text>, is_damaged: Bool }
+
+// Whether the nearest word before column `at` is damaged.
+spec fn follows_damage(slots: [Word?], at: Int) -> Bool {
+  if at <= 0 or at > slots.size { return false }
+  if slots[at - 1] is some(word) { word.is_damaged } else { follows_damage(slots, at - 1) }
+}
+
+// Whether the nearest word from column `at` on is damaged.
+spec fn precedes_damage(slots: [Word?], at: Int) -> Bool {
+  decreases slots.size - at
+
+  if at < 0 or at >= slots.size { return false }
+  if slots[at] is some(word) { word.is_damaged } else { precedes_damage(slots, at + 1) }
+}
+
+// `slots` has the manuscript's word in each column, if any. Nobody knows how much a hole once held,
+// so damage spreads over the empty columns on both sides of it, as far as the next word.
+pub fn cells(slots: [Word?]) -> List<Cell> {
+  claim result.size == slots.size
+  claim every at in 0..slots.size {
+    result[at].text == slots[at]?.text
+      and result[at].is_damaged == match slots[at] {
+        some(word) => word.is_damaged
+        none => follows_damage(slots, at) or precedes_damage(slots, at)
+      }
+  }
+
+  (after, before) = (damage_from_start(slots), damage_from_end(slots))
+  List.filled_by(slots.size, at => Cell {
+    text: slots[at]?.text,
+    is_damaged: after[at] or before[at],
+  })
+}
+
+fn damage_from_start(slots: [Word?]) -> List<Bool> {
+  claim result.size == slots.size
+  claim every at in 0..slots.size { result[at] == follows_damage(slots, at + 1) }
+
+  var flags = List<Bool>(), is_damaged = false
+  for at, slot in slots {
+    invariant flags.size == at and is_damaged == follows_damage(slots, at)
+    invariant every i in 0..at { flags[i] == follows_damage(slots, i + 1) }
+
+    if slot is some(word) { is_damaged = word.is_damaged }
+    flags.push(is_damaged)
+  }
+
+  flags
+}
+
+fn damage_from_end(slots: [Word?]) -> List<Bool> {
+  claim result.size == slots.size
+  claim every at in 0..slots.size { result[at] == precedes_damage(slots, at) }
+
+  var flags = List.filled(slots.size, false), is_damaged = false
+  for at, slot in reverse slots {
+    invariant flags.size == slots.size and is_damaged == precedes_damage(slots, at)
+    invariant every i in at..slots.size { flags[i] == precedes_damage(slots, i) }
+
+    if slot is some(word) { is_damaged = word.is_damaged }
+    flags[at] = is_damaged
+  }
+
+  flags
+}
+
+pub fn Witness.account(self, from: Size, to: Size) -> Account {
+  require from <= to <= @cells.size
+  claim result.siglum == @siglum
+  claim result.is_damaged == any at in from..to { @cells[at].is_damaged }
+
+  run = @cells[from..to]
+  Account {
+    siglum: @siglum,
+    words: run.filter_map(cell => cell.text),
+    is_damaged: run.any(cell => cell.is_damaged),
+  }
+}
