@@ -1,16 +1,52 @@
 // Who may do what. Handlers look inside a text's rows only through these functions, and don't test
 // the caller themselves.
 import error
+import server/private_rows { Private, Reader }
+import ./collation { Collation, Layout, Manuscript }
 import ./state { State, Work }
 
 // A member who works on one text.
-pub check Scholar { pub text: Text, pub work: Work, member: Text }
+pub check Scholar { pub text: Text, pub work: Work, member: Text, reader: Reader }
 
 // Anyone else gets 404, as if the text didn't exist.
 pub fn scholar(state: State, member: Str, text: Str) -> Scholar {
+  claim if succeeds {
+    result.reader.owner == text and state.works.get(text) is some(work) and work.has_on_team(member)
+  }
+
   work = error.found(state.works.get(text))
   if not work.has_on_team(member) { fail error.not_found() }
-  Scholar { text, work, member }
+  Scholar { text, work, member, reader: private_rows.read_as(text) }
+}
+
+fn Scholar.read<T: Copy + Owned>(self, row: Private<T>) -> T {
+  row.read(@reader) else panic("a text's rows belong to it")
+}
+
+pub fn Scholar.layout(self, state: State) -> Layout {
+  @read(state.layouts.get(@text) else return Layout {})
+}
+
+pub fn Scholar.manuscript(self, state: State, siglum: Str) -> Manuscript? {
+  @read(try state.manuscripts.get((@text, siglum)))
+}
+
+// They're in the order of their sigla.
+pub fn Scholar.manuscripts(self, state: State) -> List<(Text, Manuscript)> {
+  state.manuscripts.all().under(@text).to_list().map((((_, siglum), row)) => (siglum, @read(row)))
+}
+
+pub fn Scholar.collation(self, state: State) -> Collation {
+  Collation(@layout(state), @manuscripts(state))
+}
+
+// Refuses to let a scholar change what another one entered. The editor may change anything.
+pub fn Scholar.permit_change(self, entered_by: Str) {
+  claim succeeds == (@member == entered_by or @member == @work.editor)
+
+  if @member != entered_by and @member != @work.editor {
+    fail error.forbidden("only the editor or the scholar who entered this can change it")
+  }
 }
 
 // The one member of a text's team who chooses its readings and releases it.

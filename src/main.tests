@@ -1,5 +1,6 @@
 // These tests run the real server on a simulated network, disk and clock.
 import json
+import tasks
 import server/access_test { Customer }
 import server/request_search
 import server/scenarios { Reply, TestClient, anonymous, as_user, kill, start }
@@ -51,12 +52,87 @@ test "only the editor adds and removes scholars" with scenarios {
   })
 }
 
+fn transcribe(scholar: TestClient, text: Str, siglum: Str, source: Str) -> Reply {
+  body = json.object().put("transcription", source).finish()
+  scholar.put("/texts/{text}/manuscripts/{siglum}", body)
+}
+
+// Starts a text whose manuscripts are called A, B, C and so on.
+fn text_with(editor: TestClient, sources: [Str]) -> Text {
+  id = start_text(editor)
+  for at, source in sources {
+    expect transcribe(editor, id, "ABCDEFGH"[at..at + 1], source).status() == 201
+  }
+
+  id
+}
+
+test "a manuscript is changed only by its transcriber or the editor" with scenarios {
+  with_server(() => {
+    (ann, bo, cy) = (sign_up("ann"), sign_up("bo"), sign_up("cy"))
+    id = start_text(ann)
+    for name in ["bo", "cy"] { _ = add_scholar(ann, id, name) }
+    expect transcribe(bo, id, "L", "a b").status() == 201
+    expect transcribe(cy, id, "L", "a c").status() == 403
+    expect cy.delete("/texts/{id}/manuscripts/L").status() == 403
+    expect transcribe(ann, id, "L", "a d").status() == 200
+    expect transcribe(bo, id, "L", "a\ne ").status() == 200
+    expect cy.get("/texts/{id}/manuscripts/L").text_at("transcription") == "a\ne "
+
+    expect bo.delete("/texts/{id}/manuscripts/L").status() == 204
+    expect ann.get("/texts/{id}/manuscripts").int_at("manuscripts.size") == 0
+  })
+}
+
+test "a malformed transcription, a bad siglum and a 31st manuscript are refused" with scenarios {
+  with_server(() => {
+    ann = sign_up("ann")
+    id = start_text(ann)
+    refusal = transcribe(ann, id, "L", "a b] c")
+    expect refusal.status() == 400 and refusal.contains("word 2 closes a bracket that isn't open")
+    expect transcribe(ann, id, "L%20M", "a").status() == 400
+
+    for i in 0..30 { expect transcribe(ann, id, "M{i}", "a").status() == 201 }
+    expect transcribe(ann, id, "L", "a").status() == 409
+    expect transcribe(ann, id, "M0", "b").status() == 200
+  })
+}
+
+test "the collation shows each manuscript at each place, in pages" with scenarios {
+  with_server(() => {
+    ann = sign_up("ann")
+    id = text_with(ann, ["a b c d", "a d", "a [...] d"])
+    first = ann.get("/texts/{id}/collation?limit=2")
+    expect first.json_at("places.1")
+      == `{"place":1,"cells":[{"state":"legible","word":"b"},{"state":"omitted"},{"state":"damaged","word":"[...]"}]}`
+
+    second = ann.get("/texts/{id}/collation?limit=2&from={first.int_at("next")}")
+    expect second.json_at("places.0.cells.2") == `{"state":"damaged"}`
+    expect not second.contains("next")
+  })
+}
+
+test "manuscripts that arrive together are aligned with each other" with scenarios {
+  with_server(() => {
+    ann = sign_up("ann")
+    id = text_with(ann, ["a c"])
+    statuses = simulate(only: [], () => {
+      tasks.map_index(3, i => transcribe(ann, id, "M{i}", "a b c").status())
+    })
+
+    expect statuses == [201, 201, 201]
+    expect ann.get("/texts/{id}/collation").int_at("places.size") == 3
+  })
+}
+
 // The tests below find each route by themselves, starting from what this sends.
 fn set_up_customer(name: Str) -> Customer {
   (editor, scholar, leaver) = (sign_up(name), sign_up("{name}_scholar"), sign_up("{name}_leaver"))
   id = start_text(editor, "{name}'s text")
   _ = add_scholar(editor, id, scholar.name)
   leaver_id = add_scholar(editor, id, leaver.name)
+  _ = transcribe(editor, id, "A", "in the {name} beginning")
+  _ = transcribe(scholar, id, "B", "in a {name} [...]")
   Customer {
     people: [editor, scholar],
     leavers: [(leaver, editor.new_request("DELETE", "/texts/{id}/scholars/{leaver_id}", ""))],

@@ -1,6 +1,8 @@
 // The stored data, and the rules that every change to it has to follow.
+import server/private_rows { Private }
 import server/saved_state { Tx }
 import server/store
+import ./collation { Layout, Manuscript }
 
 pub type Title = Text where 1 <= it.char_count() <= 200
 
@@ -23,9 +25,18 @@ pub WorkIndexes is store.Indexes<Text, Work> {
   }
 }
 
-pub type State { pub works: store.Table<Text, Work, store.InMemory, WorkIndexes> = store.Table() }
+// A text's own rows are keyed by its id, which is also their owner.
+pub type State {
+  pub works: store.Table<Text, Work, store.InMemory, WorkIndexes> = store.Table(),
+  pub layouts: store.Table<Text, Private<Layout>> = store.Table(),
+  pub manuscripts: store.Table<(Text, Text), Private<Manuscript>> = store.Table(),  // by siglum
+}
 
 pub State is store.Tables
+
+fn State.has_on_team(self, text: Str, member: Str) -> Bool {
+  @works.get(text) is some(work) and work.has_on_team(member)
+}
 
 pub const database = saved_state.Database<State>.new()
 
@@ -34,10 +45,20 @@ pub State is saved_state.Stored {
 
   fn rules(before: State, after: State, edit tx: Tx) {
     // A new table won't compile until it's listed here.
-    State { works } = after
+    State { works, layouts, manuscripts } = after
 
     own_works = works.all_old_rows(before.works, work => work.editor == tx.user_id)
       and works.all_new_values(before.works, work => work.editor, id => id == tx.user_id)
     tx.guard_rule("only its editor changes a text", own_works)
+
+    by_team = layouts.all_changes(
+      before.layouts,
+      (text, _, _) => after.has_on_team(text, tx.user_id),
+    )
+      and manuscripts.all_changes(
+        before.manuscripts,
+        ((text, _), _, _) => after.has_on_team(text, tx.user_id),
+      )
+    tx.guard_rule("only a text's team changes its manuscripts", by_team)
   }
 }

@@ -1,10 +1,16 @@
 // These tests break each rule in `State.rules` on purpose. The routes never do, so nothing else
 // would notice if a rule were weakened or removed.
 
-// Returns whether the rules let `user_id` make this edit to a State in which Ann edits text "t".
+// Returns whether the rules let `user_id` make this edit to a State in which Ann edits text "t"
+// and Bo is her scholar.
 fn is_allowed(user_id: Str, make_edit: fn(edit State)) -> Bool {
   var before = State {}
-  before.works.insert("t", Work { title: "Genesis", editor: "ann" })
+  before.works.insert("t", Work {
+    title: "Genesis",
+    editor: "ann",
+    scholars: [Person { id: "bo", name: "bo" }],
+  })
+
   var after = copy before, tx = saved_state.fake_tx(user_id, Moment.epoch())
   make_edit(edit after)
   saved_state.run_rules(before, after, edit tx)
@@ -15,4 +21,14 @@ test "only its editor changes a text" {
   expect is_allowed("ann", state => state.works.put("t", Work { title: "Ruth", editor: "ann" }))
   expect not is_allowed("bo", state => state.works.put("t", Work { title: "Ruth", editor: "bo" }))
   expect not is_allowed("bo", state => state.works.put("u", Work { title: "Ruth", editor: "ann" }))
+}
+
+test "only a text's team changes its manuscripts" {
+  manuscript = Manuscript { description: "", transcriber: "bo", source: "a", places: [0] }
+  for member in ["ann", "bo", "cy"] {
+    expect is_allowed(member, state => state.manuscripts.put(("t", "L"), Private("t", manuscript)))
+      == (member != "cy")
+    expect is_allowed(member, state => state.layouts.put("t", Private("t", Layout {})))
+      == (member != "cy")
+  }
 }

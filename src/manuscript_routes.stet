@@ -1,0 +1,167 @@
+// The routes by which scholars enter manuscripts, and see how they line up.
+import error
+import json { Json }
+import unicode
+import server/http { Request, Response, SignedIn }
+import server/private_rows { Private }
+import server/verbs { Verbs }
+import ./access { Scholar }
+import ./collation { Manuscript, Placed }
+import ./state { database, State }
+import ./transcription { Word }
+import ./witness { Cell }
+
+const max_manuscripts = 30
+const max_siglum_chars = 16
+
+pub fn add_routes(edit router: http.Router<Text>) {
+  router.write("PUT /texts/:text/manuscripts/:siglum", put)
+  router.write("DELETE /texts/:text/manuscripts/:siglum", remove)
+  router.read("GET /texts/:text/manuscripts/:siglum", show)
+  router.read("GET /texts/:text/manuscripts", list)
+  router.read("GET /texts/:text/collation", show_collation)
+}
+
+type Source = Text where it.size <= 600_000
+type Description = Text where it.char_count() <= 1_000
+
+data NewManuscript is Json { transcription: Source, description: Description = "" }
+
+data ManuscriptView is Json {
+  siglum: Text,
+  description: Text,
+  transcriber: Text,
+  words: Int,
+  transcription: Text? = none,
+}
+
+fn view(siglum: Str, manuscript: Manuscript) -> ManuscriptView {
+  ManuscriptView {
+    siglum,
+    description: manuscript.description,
+    transcriber: manuscript.transcriber,
+    words: manuscript.places.size,
+  }
+}
+
+fn is_siglum(name: Str) -> Bool {
+  name.char_count() <= max_siglum_chars
+    and name.char_list().first() is some(first)
+    and (unicode.is_letter(first) or first.is_digit())
+    and name.char_list().all(c => unicode.is_letter(c) or c.is_digit() or c is '-' | '_' | '.')
+}
+
+fn put(
+  caller: SignedIn<Text>,
+  request: Request,
+  text: Str,
+  siglum: Str,
+  new: NewManuscript,
+) -> Response {
+  error.check(is_siglum(siglum), "a siglum is up to {max_siglum_chars} letters, digits, -, _ or .")
+  parsed = transcription.parse(new.transcription) catch e {
+    fail error.bad_request("word {e.word} {e.flaw.explanation}", code: "bad_transcription")
+  }
+
+  // Other writers wait for a change, so align first, and only again if another manuscript came.
+  proposed = database.read(request, state => {
+    place(state, access.scholar(state, caller.id, text), siglum, parsed.words)
+  })
+
+  database.write(request, caller, (state, tx) => {
+    scholar = access.scholar(state, tx.user_id, text)
+    is_current = proposed.layout.revision == scholar.layout(state).revision + 1
+    placed = if is_current { proposed } else { place(state, scholar, siglum, parsed.words) }
+    earlier = scholar.manuscript(state, siglum)
+    manuscript = Manuscript {
+      description: new.description,
+      transcriber: earlier?.transcriber else tx.user_id,
+      source: new.transcription,
+      places: placed.places,
+    }
+
+    state.layouts.put(text, Private(text, placed.layout))
+    state.manuscripts.put((text, siglum), Private(text, manuscript))
+    http.json_of(if earlier is none { 201 } else { 200 }, view(siglum, manuscript))
+  })
+}
+
+// Refuses a manuscript that this scholar can't enter, and otherwise aligns it.
+fn place(state: State, scholar: Scholar, siglum: Str, words: [Word]) -> Placed {
+  if scholar.manuscript(state, siglum) is some(earlier) {
+    scholar.permit_change(earlier.transcriber)
+  } else if state.manuscripts.count_under(scholar.text) >= max_manuscripts {
+    fail error.conflict("a text has at most {max_manuscripts} manuscripts", code: "limit")
+  }
+
+  scholar.collation(state).place(siglum, words) catch _ {
+    fail error.conflict("a text has at most {collation.max_places} places", code: "limit")
+  }
+}
+
+fn remove(caller: SignedIn<Text>, request: Request, text: Str, siglum: Str) -> Response {
+  database.write(request, caller, (state, tx) => {
+    scholar = access.scholar(state, tx.user_id, text)
+    leaving = error.found(scholar.manuscript(state, siglum))
+    scholar.permit_change(leaving.transcriber)
+    layout = collation.Collation(scholar.layout(state), [(siglum, leaving)]).without(siglum)
+    state.layouts.put(text, Private(text, layout))
+    state.manuscripts.remove((text, siglum))
+    http.empty(204)
+  })
+}
+
+fn show(caller: SignedIn<Text>, request: Request, text: Str, siglum: Str) -> ManuscriptView {
+  database.read(request, state => {
+    manuscript = error.found(access.scholar(state, caller.id, text).manuscript(state, siglum))
+    ManuscriptView { ..view(siglum, manuscript), transcription: manuscript.source }
+  })
+}
+
+data ManuscriptList is Json { manuscripts: List<ManuscriptView> }
+
+fn list(caller: SignedIn<Text>, request: Request, text: Str) -> ManuscriptList {
+  database.read(request, state => {
+    manuscripts = access.scholar(state, caller.id, text).manuscripts(state)
+    ManuscriptList { manuscripts: manuscripts.map(((siglum, each)) => view(siglum, each)) }
+  })
+}
+
+type PageSize = Int where 1 <= it <= 5_000
+data Wanted is http.Query { from: Int? = none, limit: PageSize = 500 }
+
+type CellState = legible | omitted | damaged
+data CellView { state: CellState, word: Text? }
+data PlaceView { place: Int, cells: List<CellView> }
+data CollationView is Json { manuscripts: List<Text>, places: List<PlaceView>, next: Int? }
+
+fn cell_view(cell: Cell) -> CellView {
+  if cell.is_damaged { return CellView { state: :damaged, word: cell.text } }
+  CellView { state: if cell.text is none { :omitted } else { :legible }, word: cell.text }
+}
+
+fn show_collation(
+  caller: SignedIn<Text>,
+  request: Request,
+  text: Str,
+  wanted: Wanted,
+) -> CollationView {
+  database.read(request, state => {
+    collated = access.scholar(state, caller.id, text).collation(state)
+    start = if wanted.from is some(id) { error.found(collated.columns.get(id)) } else { 0 }
+    var places = List<PlaceView>(), next: Int? = none
+    for column in start..collated.size() {
+      if collated.is_vacant(column) { continue }
+      id = collated.layout.places[column].id
+      if places.size == wanted.limit {
+        next = id
+        break
+      }
+
+      cells = collated.witnesses.map(each => cell_view(each.cells[column]))
+      places.push(PlaceView { place: id, cells })
+    }
+
+    CollationView { manuscripts: collated.witnesses.map(each => each.siglum), places, next }
+  })
+}
