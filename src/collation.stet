@@ -2,7 +2,7 @@
 // changes, so choices and comments stay where they were put as manuscripts come and go.
 import ./aligner { Column, Origin, Profile }
 import ./transcription { Transcription, Word }
-import ./witness { Witness }
+import ./witness { Account, Witness }
 
 pub const max_places = 60_000
 const remembered_words = 3
@@ -46,6 +46,16 @@ pub fn Collation.size(self) -> Size { @layout.places.size }
 // Whether no manuscript has a word in this column any longer.
 pub fn Collation.is_vacant(self, column: Size) -> Bool {
   @witnesses.all(each => each.cells[column].text is none)
+}
+
+// The columns from one place through another, with the end left out as usual.
+pub fn Collation.span(self, first: Int, last: Int) -> (Size, Size)? {
+  (from, through) = (try @columns.get(first), try @columns.get(last))
+  if from <= through { (from, through + 1) } else { none }
+}
+
+pub fn Collation.accounts(self, from: Size, to: Size) -> List<Account> {
+  @witnesses.map(each => each.account(from, to))
 }
 
 // The layout once a manuscript has been taken out.

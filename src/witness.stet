@@ -12,6 +12,8 @@ pub data Witness { siglum: Text, cells: List<Cell> }
 // What a manuscript has in a run of columns. If any of it is damaged, all of it counts as damaged.
 pub data Account { siglum: Text, words: List<Text>, is_damaged: Bool }
 
+pub fn Account.supports(self, reading: [Text]) -> Bool { not @is_damaged and @words == reading }
+
 // Whether the nearest word before column `at` is damaged.
 spec fn follows_damage(slots: [Word?], at: Int) -> Bool {
   if at <= 0 or at > slots.size { return false }

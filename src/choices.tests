@@ -1,0 +1,50 @@
+import ./shelf { Shelf }
+
+fn outcomes(shelf: Shelf, choices: [Choice] = []) -> List<Outcome> {
+  passages(shelf.collation(), choices).map(passage => passage.outcome)
+}
+
+test "only a disagreement among legible manuscripts needs a choice" {
+  expect outcomes(Shelf.of(["a b c", "a b c"])).is_empty()
+  expect outcomes(Shelf.of(["a b c d", "a d"])) == [:open]
+  expect outcomes(Shelf.of(["a b c d", "a [...] d"])) == [:agreed(["b", "c"])]
+  expect outcomes(Shelf.of(["a [b] c", "a [x] c"])) == [:lost]
+  expect outcomes(Shelf {}).is_empty()
+}
+
+test "a hole in one manuscript doesn't swallow a difference between the others" {
+  expect outcomes(Shelf.of(["a b c d e", "a b x d e", "a [...] e"]))
+    == [:agreed(["b"]), :open, :agreed(["d"])]
+}
+
+test "one choice can cover both ends of a transposition" {
+  shelf = Shelf.of(["a b c d e", "a c d b e"])
+  expect outcomes(shelf) == [:open, :open]
+  expect outcomes(shelf, [choose(shelf.collation(), 1, 5, :follow("B"))])
+    == [:chosen(["c", "d", "b"])]
+}
+
+test "a damaged manuscript can't be followed, even where its restoration agrees" {
+  collated = Shelf.of(["a b c", "a [b] c"]).collation()
+  expect choose(collated, 1, 1, :follow("B")) fails Refusal.damaged
+  expect choose(collated, 1, 1, :follow("Z")) fails Refusal.no_manuscript
+  expect choose(collated, 2, 1, :follow("A")) fails Refusal.no_such_places
+  expect choose(collated, -1, 3, :follow("A")) fails Refusal.no_such_places
+}
+
+test "a choice outlasts any change but a new reading or the loss of its own" {
+  var shelf = Shelf.of(["a b c", "a x c"])
+  choice = choose(shelf.collation(), 1, 1, :follow("B"))
+  shelf.put("C", "a b c")
+  shelf.put("D", "a [y] c")
+  expect outcomes(shelf, [choice]) == [:chosen(["x"])]
+
+  shelf.put("D", "a y c")
+  expect outcomes(shelf, [choice]) == [:outdated]
+
+  shelf.remove("D")
+  expect outcomes(shelf, [choice]) == [:chosen(["x"])]
+
+  shelf.put("B", "a [x] c")
+  expect outcomes(shelf, [choice]) == [:outdated]
+}
