@@ -103,6 +103,7 @@ const max_block = 1_000_000
 const max_anchored_depth = 24
 
 // Cuts a long text into blocks, just before a word that surely belongs in a certain column.
+// allow(may-not-terminate): past `max_anchored_depth`, each call halves the block.
 fn divide(words: [Sought], rows: Span, columns: [Column], span: Span, depth: Int) -> List<Step> {
   if rows.size() * span.size() <= max_block { return best_steps(words, rows, columns, span) }
 

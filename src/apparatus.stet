@@ -1,0 +1,115 @@
+// The notes that say what each manuscript has where it doesn't support the printed text.
+import json { Json }
+import ./witness { Account }
+
+// A gap is a "[...]" that stands for what every manuscript has lost.
+pub type Mark = attested | editor | gap
+
+pub data Printed is Json { word: Text, mark: Mark }
+
+pub type Kind = reads | omits | damaged
+
+// Damaged words are as they were transcribed, with their brackets.
+pub data Variant is Json { kind: Kind, words: List<Text>, manuscripts: List<Text> }
+
+// A note on the printed words from `from` up to `to`. Every manuscript is either in `support` or in
+// one of the variants.
+pub data Note is Json { from: Size, to: Size, support: List<Text>, variants: List<Variant> }
+
+// Marks each word of a reading that no legible manuscript has in this passage as the editor's own.
+pub fn marked(reading: [Text], accounts: [Account]) -> List<Printed> {
+  claim result.size == reading.size
+  claim every at in 0..reading.size {
+    result[at].word == reading[at]
+      and result[at].mark != :gap
+      and (result[at].mark == :attested)
+        == any each in accounts { not each.is_damaged and each.words.has(reading[at]) }
+  }
+
+  // A manuscript's reading may be long, and needs no search for each of its words.
+  is_supported = accounts.any(each => each.supports(reading))
+  reading.map(word => {
+    is_found = is_supported or accounts.any(each => not each.is_damaged and each.words.has(word))
+    Printed { word, mark: if is_found { :attested } else { :editor } }
+  })
+}
+
+pub fn note(from: Size, reading: [Text], accounts: [Account]) -> Note {
+  claim result.from == from and result.to == from + reading.size
+
+  // Only a legible manuscript that has exactly this reading supports it.
+  claim every siglum in result.support {
+    any each in accounts {
+      each.siglum == siglum and not each.is_damaged and each.words == reading
+    }
+  }
+
+  // No manuscript is left out, and none is misreported.
+  claim every each in accounts {
+    if not each.is_damaged and each.words == reading {
+      result.support.has(each.siglum)
+    } else {
+      any variant in result.variants { reports(variant, each) }
+    }
+  }
+
+  claim every variant in result.variants { is_true_to(variant, accounts) }
+
+  Note {
+    from,
+    to: from + reading.size,
+    support: accounts.filter(each => each.supports(reading)).map(each => each.siglum),
+    variants: variants(accounts.filter(each => not each.supports(reading))),
+  }
+}
+
+spec fn reports(variant: Variant, account: Account) -> Bool {
+  variant.manuscripts.has(account.siglum)
+    and variant.words == account.words
+    and (variant.kind == :damaged) == account.is_damaged
+    and (variant.kind == :omits) == (not account.is_damaged and account.words.size == 0)
+}
+
+spec fn is_true_to(variant: Variant, accounts: [Account]) -> Bool {
+  every siglum in variant.manuscripts {
+    any each in accounts { each.siglum == siglum and reports(variant, each) }
+  }
+}
+
+// Groups the manuscripts that have the same.
+pub fn variants(accounts: [Account]) -> List<Variant> {
+  claim every each in accounts {
+    any variant in result { reports(variant, each) }
+  }
+
+  claim every variant in result { is_true_to(variant, accounts) }
+
+  var groups = List<Variant>()
+  for at, account in accounts {
+    invariant every each in accounts[..at] {
+      any variant in groups { reports(variant, each) }
+    }
+
+    invariant every variant in groups { is_true_to(variant, accounts) }
+    invariant every variant in groups {
+      every each in accounts {
+        if variant.kind == kind(each) and variant.words == each.words { reports(variant, each) }
+      }
+    }
+
+    if not groups.any(group => group.kind == kind(account) and group.words == account.words) {
+      groups.push(group_of(account, accounts))
+    }
+  }
+
+  groups
+}
+
+fn group_of(account: Account, accounts: [Account]) -> Variant {
+  alike = accounts.filter(each => kind(each) == kind(account) and each.words == account.words)
+  Variant { kind: kind(account), words: account.words, manuscripts: alike.map(each => each.siglum) }
+}
+
+fn kind(account: Account) -> Kind {
+  if account.is_damaged { :damaged } else if account.words.is_empty() { :omits } else { :reads }
+}
