@@ -72,7 +72,7 @@ fn first_word(source: Str) -> Str {
   source
 }
 
-fn ends_in_maqaf(word: Str) -> Bool { word.trim_suffix("]").ends_with(maqaf) }
+fn ends_in_maqaf(word: Str) -> Bool { word.trim_suffix("]").trim_suffix("⟩").ends_with(maqaf) }
 
 fn read_word(text: Str, edit in_brackets: Bool) -> Word {
   if text.size > max_word_bytes { fail Flaw.long_word }

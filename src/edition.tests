@@ -1,0 +1,115 @@
+import ./choices { Pick }
+import ./shelf { Shelf }
+
+fn published(shelf: Shelf, picks: [(Int, Int, Pick)] = []) -> Edition {
+  collated = shelf.collation()
+  made = picks.map(((first, last, pick)) => choices.choose(collated, first, last, pick))
+  build(collated, shelf.manuscripts, made)
+}
+
+test "there's no edition until every disagreement is settled" {
+  expect published(Shelf {}) fails NotReady.no_manuscripts
+  shelf = Shelf.of(["a b c d", "x b c y"])
+  expect published(shelf) fails NotReady.choices_needed(2)
+  expect published(shelf, [(0, 0, :follow("B"))]) fails NotReady.choices_needed(1)
+  expect display(published(shelf, [(0, 0, :follow("B")), (3, 3, :follow("A"))]).words) == "x b c d"
+}
+
+test "what every manuscript has lost is a gap, until the editor supplies it" {
+  shelf = Shelf.of(["a b[c] d", "a [bc] d"])
+  expect display(published(shelf).words) == "a [...] d"
+
+  supplied = published(shelf, [(1, 1, :own(["bc"]))])
+  expect display(supplied.words) == "a ⟨bc⟩ d" and supplied.apparatus[0].support.is_empty()
+}
+
+test "an editor's reading that a manuscript has isn't marked" {
+  edition = published(Shelf.of(["a b c", "a x c"]), [(1, 1, :own(["x"]))])
+  expect display(edition.words) == "a x c" and edition.apparatus[0].support == ["B"]
+}
+
+test "a word that's moved from another passage is the editor's own" {
+  expect display(published(Shelf.of(["a b c"]), [(1, 1, :own(["b", "a"]))]).words) == "a b ⟨a⟩ c"
+}
+
+table Piece | text: Str {
+  a         | "a "
+  b         | "b "
+  c         | "c\n"
+  joined    | "על־"
+  hole      | "[...] "
+  restored  | "[a hidden b]  "
+}
+
+type Few = Int where 0 <= it <= 3
+type Upload = put(Few, List<Piece>) | remove(Few)
+type Decision = follow(Few) | own(List<Few>)
+
+fn shelf_after(uploads: [Upload]) -> Shelf {
+  var shelf = Shelf {}
+  for upload in uploads {
+    match upload {
+      :put(n, pieces) => shelf.put("M{n}", pieces.map(piece => piece.text).join("") + "c")
+      :remove(n) => shelf.remove("M{n}")
+    }
+  }
+
+  shelf.put("M0", " a b [...] b c")
+  shelf
+}
+
+// Decides each open passage, and any other while there are decisions left.
+fn decide(collated: Collation, decisions: [Decision]) -> List<Choice> {
+  var made = List<Choice>()
+  for at, passage in choices.passages(collated, []) {
+    if at >= decisions.size and not passage.needs_choice() { continue }
+    legible = passage.accounts.filter(each => not each.is_damaged)
+    pick: Pick = match decisions.get(at) else :follow(0) {
+      :follow(n) if not legible.is_empty() => :follow(legible[n % legible.size].siglum)
+      :follow(_) => continue
+      :own(words) => :own(words.map<Text>(n => ["a", "b", "hidden", "new"][n]))
+    }
+
+    (first, last) = (collated.layout.places[passage.from], collated.layout.places[passage.to - 1])
+    made.push(choices.choose(collated, first.id, last.id, pick))
+  }
+
+  made
+}
+
+test "whatever is entered and chosen, the spec's three rules hold" (
+  uploads: List<Upload>,
+  decisions: List<Decision>,
+) {
+  shelf = shelf_after(uploads)
+  edition = build(shelf.collation(), shelf.manuscripts, decide(shelf.collation(), decisions))
+  for word in edition.words {
+    if word.word is "hidden" | "new" { expect word.mark == :editor }
+    if word.word.contains("[") or word.word.contains("]") { expect word.mark == :gap }
+  }
+
+  for (siglum, manuscript) in shelf.manuscripts {
+    expect edition.rebuild(siglum) == manuscript.source
+
+    // Walks the manuscript beside the text, to see what's at and around each note.
+    words = manuscript.transcription().words
+    var at = 0, printed = 0
+    for note in edition.apparatus {
+      at += note.from - printed
+      printed = note.to
+      variant = note.variants.first_where(each => each.manuscripts.has(siglum))
+      expect note.support.has(siglum) == (variant is none)
+
+      size = variant?.words.size else note.to - note.from
+      evidence = if size > 0 {
+        words[at..at + size]
+      } else {
+        words[max(at - 1, 0)..min(at + 1, words.size)]
+      }
+
+      if evidence.any(word => word.is_damaged) { expect variant?.kind == :damaged }
+      if words.all(word => not word.is_damaged) { expect variant?.kind != :damaged }
+      at += size
+    }
+  }
+}
