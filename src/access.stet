@@ -2,6 +2,7 @@
 // the caller themselves.
 import error
 import server/private_rows { Private, Reader }
+import ./choices { Choice }
 import ./collation { Collation, Layout, Manuscript }
 import ./state { State, Work }
 
@@ -50,14 +51,21 @@ pub fn Scholar.permit_change(self, entered_by: Str) {
 }
 
 // The one member of a text's team who chooses its readings and releases it.
-pub check Editor { pub scholar: Scholar }
+pub check Editor { pub scholar: Scholar, reader: Reader }
 
 pub fn editor(state: State, member: Str, text: Str) -> Editor {
+  claim if succeeds { result.reader.owner == member }
   claim if succeeds {
     state.works.get(text) is some(work) and work.editor == member
   }
 
   found = scholar(state, member, text)
   if found.work.editor != member { fail error.forbidden("only the text's editor can do that") }
-  Editor { scholar: found }
+  Editor { scholar: found, reader: private_rows.read_as(member) }
+}
+
+pub fn Editor.choices(self, state: State) -> List<Choice> {
+  state.choices.all().under(@scholar.text).values().map(row => {
+    row.read(@reader) else panic("a text's choices belong to its editor")
+  })
 }

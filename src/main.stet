@@ -10,12 +10,13 @@ import server/private_rows
 import server/saved_state
 import ./access
 import ./accounts
+import ./choice_routes
 import ./manuscript_routes
 import ./state { database }
 import ./text_routes
 
 // Unreleased work can be read only through access.stet's checks.
-claim never uses private_rows.read_as except [access.scholar]
+claim never uses private_rows.read_as except [access.scholar, access.editor]
 
 // These routes collate a whole text. Their largest body is a transcription with every character
 // escaped.
@@ -24,7 +25,10 @@ const whole_text = http.Options { max_body: 4_000_000, cpu: 30s, memory: 1_000_0
 fn add_routes(edit router: http.Router<Text>) {
   accounts.add_routes(edit router)
   text_routes.add_routes(edit router)
-  router.with(whole_text, group => { manuscript_routes.add_routes(edit group) })
+  router.with(whole_text, group => {
+    manuscript_routes.add_routes(edit group)
+    choice_routes.add_routes(edit group)
+  })
 
   router.health("/healthz", () => true)
 }

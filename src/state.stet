@@ -2,6 +2,7 @@
 import server/private_rows { Private }
 import server/saved_state { Tx }
 import server/store
+import ./choices { Choice }
 import ./collation { Layout, Manuscript }
 
 pub type Title = Text where 1 <= it.char_count() <= 200
@@ -30,12 +31,19 @@ pub type State {
   pub works: store.Table<Text, Work, store.InMemory, WorkIndexes> = store.Table(),
   pub layouts: store.Table<Text, Private<Layout>> = store.Table(),
   pub manuscripts: store.Table<(Text, Text), Private<Manuscript>> = store.Table(),  // by siglum
+
+  // These are by their first place, and belong to the editor.
+  pub choices: store.Table<(Text, Int), Private<Choice>> = store.Table(),
 }
 
 pub State is store.Tables
 
 fn State.has_on_team(self, text: Str, member: Str) -> Bool {
   @works.get(text) is some(work) and work.has_on_team(member)
+}
+
+fn State.has_editor(self, text: Str, member: Str) -> Bool {
+  @works.get(text) is some(work) and work.editor == member
 }
 
 pub const database = saved_state.Database<State>.new()
@@ -45,7 +53,7 @@ pub State is saved_state.Stored {
 
   fn rules(before: State, after: State, edit tx: Tx) {
     // A new table won't compile until it's listed here.
-    State { works, layouts, manuscripts } = after
+    State { works, layouts, manuscripts, choices } = after
 
     own_works = works.all_old_rows(before.works, work => work.editor == tx.user_id)
       and works.all_new_values(before.works, work => work.editor, id => id == tx.user_id)
@@ -60,5 +68,11 @@ pub State is saved_state.Stored {
         ((text, _), _, _) => after.has_on_team(text, tx.user_id),
       )
     tx.guard_rule("only a text's team changes its manuscripts", by_team)
+
+    by_editor = choices.all_changes(
+      before.choices,
+      ((text, _), _, _) => after.has_editor(text, tx.user_id),
+    ) and choices.all_new_values(before.choices, row => row.owner, id => id == tx.user_id)
+    tx.guard_rule("a text's choices are its editor's alone", by_editor)
   }
 }

@@ -32,3 +32,10 @@ test "only a text's team changes its manuscripts" {
       == (member != "cy")
   }
 }
+
+test "a text's choices are its editor's alone" {
+  choice = Choice { first: 0, last: 0, words: [], is_own: true, seen: [] }
+  expect is_allowed("ann", state => state.choices.put(("t", 0), Private("ann", choice)))
+  expect not is_allowed("bo", state => state.choices.put(("t", 0), Private("bo", choice)))
+  expect not is_allowed("ann", state => state.choices.put(("t", 0), Private("t", choice)))
+}

@@ -1,0 +1,169 @@
+// The routes by which a text's editor, and nobody else, sees the draft and chooses its readings.
+import error
+import json { Json }
+import server/http { Request, Response, SignedIn }
+import server/private_rows { Private }
+import server/verbs { Verbs }
+import ./access
+import ./apparatus { Variant }
+import ./choices { Choice, Outcome, Passage, Pick }
+import ./collation { Collation }
+import ./state { database }
+import ./transcription
+
+pub fn add_routes(edit router: http.Router<Text>) {
+  router.read("GET /texts/:text/draft", show_draft)
+  router.write("POST /texts/:text/choices", choose)
+  router.write("DELETE /texts/:text/choices/:first", withdraw)
+}
+
+type PageSize = Int where 1 <= it <= 5_000
+data Wanted is http.Query { from: Int? = none, limit: PageSize = 200, open: Bool = false }
+
+type Status = agreed | chosen | lost | open | outdated
+
+data PassageView {
+  first: Int,
+  last: Int,
+  status: Status,
+  reading: List<Text>?,
+  variants: List<Variant>,
+}
+
+data Draft is Json { revision: Int, choices_needed: Int, passages: List<PassageView>, next: Int? }
+
+fn view(collated: Collation, passage: Passage) -> PassageView {
+  (status, reading): (Status, List<Text>?) = match passage.outcome {
+    :agreed(words) => (:agreed, words)
+    :chosen(words) => (:chosen, words)
+    :lost => (:lost, none)
+    :open => (:open, none)
+    :outdated => (:outdated, none)
+  }
+
+  PassageView {
+    first: collated.layout.places[passage.from].id,
+    last: collated.layout.places[passage.to - 1].id,
+    status,
+    reading,
+    variants: apparatus.variants(passage.accounts),
+  }
+}
+
+fn show_draft(caller: SignedIn<Text>, request: Request, text: Str, wanted: Wanted) -> Draft {
+  database.read(request, state => {
+    editor = access.editor(state, caller.id, text)
+    collated = editor.scholar.collation(state)
+    start = if wanted.from is some(id) { error.found(collated.columns.get(id)) } else { 0 }
+    var shown = List<PassageView>(), next: Int? = none, choices_needed = 0
+    for passage in choices.passages(collated, editor.choices(state)) {
+      if passage.needs_choice() { choices_needed += 1 } else if wanted.open { continue }
+      if passage.to <= start or next is not none { continue }
+      if shown.size < wanted.limit {
+        shown.push(view(collated, passage))
+      } else {
+        next = collated.layout.places[passage.from].id
+      }
+    }
+
+    Draft { revision: collated.layout.revision, choices_needed, passages: shown, next }
+  })
+}
+
+type OwnWords = Text where it.size <= 1_000
+data NewChoice { first: Int, last: Int, follow: Text? = none, own: OwnWords? = none }
+type Batch = List<NewChoice> where 1 <= it.size <= 5_000
+
+// `revision` is that of the draft that the editor was looking at.
+data NewChoices is Json { choices: Batch, revision: Int? = none }
+
+fn pick(new: NewChoice) -> Pick {
+  match (new.follow, new.own) {
+    (some(siglum), none) => :follow(siglum)
+    (none, some(words)) => :own(own_words(words))
+    else => fail error.bad_request("a choice has either follow or own", code: "bad_choice")
+  }
+}
+
+fn own_words(typed: Str) -> List<Text> {
+  parsed = transcription.parse(typed) catch e {
+    if e.flaw is :no_words { return [] }
+    fail error.bad_request("word {e.word} {e.flaw.explanation}", code: "bad_choice")
+  }
+
+  if parsed.words.any(word => word.is_damaged) {
+    fail error.bad_request("the editor's own words have no brackets", code: "bad_choice")
+  }
+
+  parsed.words.map(word => word.text)
+}
+
+// Choices that don't overlap, and the columns that they cover.
+data Proposal { revision: Int, choices: List<Choice>, columns: List<Size>, is_covered: List<Bool> }
+
+fn Proposal.overlaps(self, choice: Choice) -> Bool {
+  @is_covered[@columns[choice.first]..@columns[choice.last] + 1].has(true)
+}
+
+fn propose(collated: Collation, batch: [NewChoice]) -> Proposal {
+  var proposal = Proposal {
+    revision: collated.layout.revision,
+    choices: [],
+    columns: collated.columns,
+    is_covered: List.filled(collated.size(), false),
+  }
+
+  for at, new in batch {
+    picked = pick(new)
+    choice = choices.choose(collated, new.first, new.last, picked) catch refusal {
+      fail error.bad_request("choice {at + 1} {refusal.explanation}", code: "bad_choice")
+    }
+
+    error.check(
+      not proposal.overlaps(choice),
+      "choice {at + 1} overlaps another",
+      code: "bad_choice",
+    )
+    for column in collated.columns[choice.first]..=collated.columns[choice.last] {
+      proposal.is_covered[column] = true
+    }
+
+    proposal.choices.push(choice)
+  }
+
+  proposal
+}
+
+// A new choice replaces each saved one that it overlaps.
+fn choose(caller: SignedIn<Text>, request: Request, text: Str, new: NewChoices) -> Response {
+  proposal = database.read(request, state => {
+    propose(access.editor(state, caller.id, text).scholar.collation(state), new.choices)
+  })
+
+  database.write(request, caller, (state, tx) => {
+    editor = access.editor(state, tx.user_id, text)
+    revision = editor.scholar.layout(state).revision
+    if proposal.revision != revision or (new.revision else revision) != revision {
+      fail error.conflict("the manuscripts have changed, so read the draft again", code: "changed")
+    }
+
+    for saved in editor.choices(state) {
+      if proposal.overlaps(saved) { state.choices.remove((text, saved.first)) }
+    }
+
+    for choice in proposal.choices {
+      state.choices.insert((text, choice.first), Private(tx.user_id, choice))
+    }
+
+    http.empty(204)
+  })
+}
+
+fn withdraw(caller: SignedIn<Text>, request: Request, text: Str, first: Int) -> Response {
+  database.write(request, caller, (state, tx) => {
+    _ = access.editor(state, tx.user_id, text)
+    if not state.choices.has((text, first)) { fail error.not_found() }
+    state.choices.remove((text, first))
+    http.empty(204)
+  })
+}
