@@ -11,6 +11,7 @@ import server/saved_state
 import ./access
 import ./accounts
 import ./choice_routes
+import ./edition_routes
 import ./manuscript_routes
 import ./state { database }
 import ./text_routes
@@ -28,6 +29,7 @@ fn add_routes(edit router: http.Router<Text>) {
   router.with(whole_text, group => {
     manuscript_routes.add_routes(edit group)
     choice_routes.add_routes(edit group)
+    edition_routes.add_routes(edit group)
   })
 
   router.health("/healthz", () => true)

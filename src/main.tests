@@ -197,6 +197,67 @@ test "not even the text's scholars can tell what the editor has chosen" with sce
   })
 }
 
+fn release(editor: TestClient, text: Str) -> Reply { editor.post("/texts/{text}/editions", "") }
+
+test "a released edition is public, gives back its manuscripts and never changes" with scenarios {
+  with_server(() => {
+    ann = sign_up("ann")
+    sources = [
+      "ויכל אלהים ביום השביעי מלאכתו\n",
+      "ויכל אלהים\nביום  הששי מלאכתו",
+      "ויכל אל[הים ...]",
+    ]
+    id = text_with(ann, sources)
+    expect release(ann, id).text_at("error") == "undecided"
+
+    _ = choose(ann, id, `{"first":3,"last":3,"follow":"B"},{"first":4,"last":4,"own":"כל מלאכתו"}`)
+    preview = ann.get("/texts/{id}/preview")
+    expect preview.text_at("text") == "ויכל אלהים ביום הששי ⟨כל⟩ מלאכתו"
+    expect anonymous().get("/editions/{id}/1").status() == 404
+    expect release(ann, id).int_at("number") == 1
+
+    _ = transcribe(ann, id, "A", "ויכל אלהים ביום הששי מלאכתו")
+    _ = ann.delete("/texts/{id}/choices/4")
+    expect release(ann, id).int_at("number") == 2
+    kill()
+    start([])
+
+    reader = anonymous()
+    expect reader.get("/editions?text={id}").int_at("editions.size") == 2
+    expect reader.get("/editions/{id}/1").body == preview.body
+    expect reader.get("/editions/{id}/2").text_at("text") == "ויכל אלהים ביום הששי מלאכתו"
+    for at, siglum in ["A", "B", "C"] {
+      expect reader.get("/editions/{id}/1/manuscripts/{siglum}").body == sources[at]
+    }
+
+    expect reader.get("/editions/{id}/1/manuscripts/Z").status() == 404
+  })
+}
+
+test "whatever fails, an acknowledged release is kept and a retry doesn't repeat it"
+    with scenarios {
+  with_server(() => {
+    ann = sign_up("ann")
+    id = text_with(ann, ["a b"])
+    keyed = ann.with_header("idempotency-key", "release")
+    reply = simulate(() => release(keyed, id))
+    if reply.end is :status(201) { expect anonymous().get("/editions/{id}/1").status() == 200 }
+
+    expect release(keyed, id).int_at("number") == 1
+    expect anonymous().get("/editions").int_at("editions.size") == 1
+  })
+}
+
+test "releases that arrive together don't share a number" with scenarios {
+  with_server(() => {
+    ann = sign_up("ann")
+    id = text_with(ann, ["a b"])
+    statuses = simulate(only: [], () => tasks.map_index(2, _ => release(ann, id).status()))
+    expect statuses.sorted() is [201, 201] | [201, 409]
+    expect anonymous().get("/editions").int_at("editions.size") == statuses.count(it => it == 201)
+  })
+}
+
 // The tests below find each route by themselves, starting from what this sends.
 fn set_up_customer(name: Str) -> Customer {
   (editor, scholar, leaver) = (sign_up(name), sign_up("{name}_scholar"), sign_up("{name}_leaver"))
@@ -206,10 +267,13 @@ fn set_up_customer(name: Str) -> Customer {
   _ = transcribe(editor, id, "A", "in the {name} beginning")
   _ = transcribe(scholar, id, "B", "in a {name} [...]")
   _ = choose(editor, id, `{"first":1,"last":1,"follow":"B"}`)
+  _ = release(editor, id)
   Customer {
     people: [editor, scholar],
     refused: [
       (scholar, "/texts/:text/draft"),
+      (scholar, "/texts/:text/preview"),
+      (scholar, "/texts/:text/editions"),
       (scholar, "/texts/:text/choices/*"),
       (scholar, "/texts/:text/scholars/*"),
     ],
@@ -221,6 +285,7 @@ test "each route keeps one text's team from another's" with scenarios {
   set_time_limit(5m)
   access_test.run(with_server, set_up_customer, [
     :shared_input("POST /texts/:text/scholars", "name"),  // An editor may add any member.
+    :shared("/editions/*"),                               // What has been released is public.
   ])
 }
 

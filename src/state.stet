@@ -4,6 +4,7 @@ import server/saved_state { Tx }
 import server/store
 import ./choices { Choice }
 import ./collation { Layout, Manuscript }
+import ./edition { Edition }
 
 pub type Title = Text where 1 <= it.char_count() <= 200
 
@@ -26,6 +27,9 @@ pub WorkIndexes is store.Indexes<Text, Work> {
   }
 }
 
+// What a list of editions shows, kept apart from the edition so that it's quick to read.
+pub data Release { title: Title, at: Moment }
+
 // A text's own rows are keyed by its id, which is also their owner.
 pub type State {
   pub works: store.Table<Text, Work, store.InMemory, WorkIndexes> = store.Table(),
@@ -34,6 +38,10 @@ pub type State {
 
   // These are by their first place, and belong to the editor.
   pub choices: store.Table<(Text, Int), Private<Choice>> = store.Table(),
+
+  // These are by the edition's number, and are public.
+  pub releases: store.Table<(Text, Int), Release> = store.Table(),
+  pub editions: store.Table<(Text, Int), Edition> = store.Table(),
 }
 
 pub State is store.Tables
@@ -53,7 +61,7 @@ pub State is saved_state.Stored {
 
   fn rules(before: State, after: State, edit tx: Tx) {
     // A new table won't compile until it's listed here.
-    State { works, layouts, manuscripts, choices } = after
+    State { works, layouts, manuscripts, choices, releases, editions } = after
 
     own_works = works.all_old_rows(before.works, work => work.editor == tx.user_id)
       and works.all_new_values(before.works, work => work.editor, id => id == tx.user_id)
@@ -74,5 +82,14 @@ pub State is saved_state.Stored {
       ((text, _), _, _) => after.has_editor(text, tx.user_id),
     ) and choices.all_new_values(before.choices, row => row.owner, id => id == tx.user_id)
     tx.guard_rule("a text's choices are its editor's alone", by_editor)
+
+    is_final = releases.all_old_rows(before.releases, _ => false)
+      and editions.all_old_rows(before.editions, _ => false)
+    kept_final = tx.keeps_rule("a released edition never changes", is_final)
+    proved require kept_final
+
+    released_by_editor =
+      editions.all_changes(before.editions, ((text, _), _, _) => after.has_editor(text, tx.user_id))
+    tx.guard_rule("only its editor releases a text", released_by_editor)
   }
 }

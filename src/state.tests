@@ -11,11 +11,15 @@ fn is_allowed(user_id: Str, make_edit: fn(edit State)) -> Bool {
     scholars: [Person { id: "bo", name: "bo" }],
   })
 
+  before.releases.insert(("t", 1), Release { title: "Genesis", at: Moment.epoch() })
+  before.editions.insert(("t", 1), blank())
   var after = copy before, tx = saved_state.fake_tx(user_id, Moment.epoch())
   make_edit(edit after)
   saved_state.run_rules(before, after, edit tx)
   tx.broken_rule is none
 }
+
+fn blank() -> Edition { Edition { words: [], apparatus: [], manuscripts: [] } }
 
 test "only its editor changes a text" {
   expect is_allowed("ann", state => state.works.put("t", Work { title: "Ruth", editor: "ann" }))
@@ -38,4 +42,11 @@ test "a text's choices are its editor's alone" {
   expect is_allowed("ann", state => state.choices.put(("t", 0), Private("ann", choice)))
   expect not is_allowed("bo", state => state.choices.put(("t", 0), Private("bo", choice)))
   expect not is_allowed("ann", state => state.choices.put(("t", 0), Private("t", choice)))
+}
+
+test "only its editor releases a text, and a released edition never changes" {
+  expect is_allowed("ann", state => state.editions.insert(("t", 2), blank()))
+  expect not is_allowed("bo", state => state.editions.insert(("t", 2), blank()))
+  expect not is_allowed("ann", state => state.editions.remove(("t", 1)))
+  expect not is_allowed("ann", state => state.releases.remove(("t", 1)))
 }

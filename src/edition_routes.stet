@@ -1,0 +1,112 @@
+// The routes by which an editor previews and releases an edition, and anyone reads it.
+import error
+import json { Json }
+import server/http { Anyone, Created, Reply, Request, Response, SignedIn }
+import server/verbs { Verbs }
+import ./access { Editor }
+import ./apparatus { Note, Printed }
+import ./collation { Collation }
+import ./edition { Edition, Source }
+import ./state { database, Release, State }
+
+const max_editions = 100
+const page_size = 100
+
+pub fn add_routes(edit router: http.Router<Text>) {
+  router.read("GET /texts/:text/preview", preview)
+  router.write("POST /texts/:text/editions", release)
+  router.read("GET /editions", list)
+  router.read("GET /editions/:text/:number", show)
+  router.read("GET /editions/:text/:number/manuscripts/:siglum", rebuild)
+}
+
+data EditionView is Json {
+  title: Text,
+  text: Text,
+  words: List<Printed>,
+  apparatus: List<Note>,
+  manuscripts: List<Source>,
+}
+
+fn view(title: Str, take built: Edition) -> EditionView {
+  Edition { words, apparatus, manuscripts } = take built
+  EditionView { title, text: edition.display(words), words, apparatus, manuscripts }
+}
+
+fn build(state: State, editor: Editor) -> Edition {
+  manuscripts = editor.scholar.manuscripts(state)
+  collated = Collation(editor.scholar.layout(state), manuscripts)
+  edition.build(collated, manuscripts, editor.choices(state)) catch reason {
+    fail match reason {
+      :no_manuscripts => error.conflict("the text has no manuscripts", code: "no_manuscripts")
+      :choices_needed(count) =>
+        error.conflict("passages that need a choice: {count}", code: "undecided")
+    }
+  }
+}
+
+fn preview(caller: SignedIn<Text>, request: Request, text: Str) -> Response {
+  database.read(request, state => {
+    editor = access.editor(state, caller.id, text)
+    http.json_of(200, view(editor.scholar.work.title, build(state, editor)))
+  })
+}
+
+data ReleaseView is Json { id: Text, number: Int, title: Text, released_at: Moment }
+
+fn release_view(id: Str, number: Int, released: Release) -> ReleaseView {
+  ReleaseView { id, number, title: released.title, released_at: released.at }
+}
+
+// The edition is built before the change, so that other writers needn't wait for it. It's the text
+// as it stood at one moment of this request.
+fn release(caller: SignedIn<Text>, request: Request, text: Str) -> Response {
+  (built, number) = database.read(request, state => {
+    (build(state, access.editor(state, caller.id, text)), state.releases.count_under(text) + 1)
+  })
+
+  database.write(request, caller, (state, tx) => {
+    editor = access.editor(state, tx.user_id, text)
+    if number > max_editions {
+      fail error.conflict("a text has at most {max_editions} editions", code: "limit")
+    }
+
+    if state.releases.has((text, number)) {
+      fail error.conflict("another edition has just been released", code: "changed")
+    }
+
+    released = Release { title: editor.scholar.work.title, at: tx.now }
+    state.releases.insert((text, number), released)
+    state.editions.insert((text, number), built)
+    Created(release_view(text, number, released)).respond()
+  })
+}
+
+data Wanted is http.Query { text: Text? = none, from: Text = "" }
+data ReleaseList is Json { editions: List<ReleaseView>, next: Text? }
+
+fn list(_: Anyone, request: Request, wanted: Wanted) -> ReleaseList {
+  database.read(request, state => {
+    rows = if wanted.text is some(id) {
+      state.releases.all().under(id)
+    } else {
+      state.releases.all()
+    }
+
+    page = rows.page(wanted.from, page_size, ((id, number), row) => release_view(id, number, row))
+    ReleaseList { editions: page.items, next: page.next }
+  })
+}
+
+fn show(_: Anyone, request: Request, text: Str, number: Int) -> Response {
+  database.read(request, state => {
+    title = error.found(state.releases.get((text, number))).title
+    http.json_of(200, view(title, error.found(state.editions.get((text, number)))))
+  })
+}
+
+fn rebuild(_: Anyone, request: Request, text: Str, number: Int, siglum: Str) -> Response {
+  database.read(request, state => {
+    http.text(200, error.found(error.found(state.editions.get((text, number))).rebuild(siglum)))
+  })
+}
