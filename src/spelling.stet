@@ -22,3 +22,21 @@ fn is_letter(c: Char) -> Bool { unicode.is_letter(c) or unicode.is_digit(c) }
 
 // Letters without vav and yod, which scribes add and drop freely to show vowels.
 pub fn skeleton(letters_of_word: Str) -> Text { letters_of_word.replace("ו", "").replace("י", "") }
+
+// Whether `quoted` is a way to write `word`. It may leave out any of the points, as commentators
+// do, but one that has another letter or another point is a different reading.
+pub fn is_quotation_of(quoted: Str, word: Str) -> Bool {
+  if letters(quoted) != letters(word) { return false }
+
+  wanted = letters_and_points(quoted)
+  var found = 0
+  for c in letters_and_points(word) {
+    if wanted.get(found) == c { found += 1 }
+  }
+
+  found == wanted.size
+}
+
+fn letters_and_points(word: Str) -> List<Char> {
+  unicode.nfd(word).char_list().filter(c => is_letter(c) or unicode.category(c) is :nonspacing_mark)
+}
