@@ -1,5 +1,6 @@
 // The notes that say what each manuscript has where it doesn't support the printed text.
 import json { Json }
+import ./transcription
 import ./witness { Account }
 
 // A gap is a "[...]" that stands for what every manuscript has lost.
@@ -112,4 +113,13 @@ fn group_of(account: Account, accounts: [Account]) -> Variant {
 
 fn kind(account: Account) -> Kind {
   if account.is_damaged { :damaged } else if account.words.is_empty() { :omits } else { :reads }
+}
+
+// Printed words as running text, with each of the editor's own in angle brackets.
+pub fn display(words: [Printed]) -> Text {
+  transcription.join(words.map(each => if each.mark is :editor {
+    "⟨{each.word}⟩"
+  } else {
+    each.word
+  }))
 }

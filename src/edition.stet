@@ -3,6 +3,7 @@ import json { Json }
 import ./apparatus { Note, Printed }
 import ./choices { Choice, Passage }
 import ./collation { Collation, Manuscript }
+import ./commentary { Attached, Comment, Extent }
 import ./transcription { Spacing }
 
 const gap = "[...]"
@@ -10,12 +11,22 @@ const gap = "[...]"
 // A manuscript's line breaks aren't variants, but they're needed to rebuild it.
 pub data Source is Json { siglum: Text, description: Text, spacing: List<Spacing> }
 
-pub data Edition { words: List<Printed>, apparatus: List<Note>, manuscripts: List<Source> }
+pub data Edition {
+  words: List<Printed>,
+  apparatus: List<Note>,
+  manuscripts: List<Source>,
+  comments: List<Attached>,
+}
 
 pub type NotReady = no_manuscripts | choices_needed(Int)
 
 // `collated` is the collation of `manuscripts`.
-pub fn build(collated: Collation, manuscripts: [(Text, Manuscript)], made: [Choice]) -> Edition {
+pub fn build(
+  collated: Collation,
+  manuscripts: [(Text, Manuscript)],
+  made: [Choice],
+  comments: [Comment],
+) -> Edition {
   claim if succeeds {
     every (siglum, manuscript) in manuscripts { result.rebuild(siglum) == manuscript.source }
   }
@@ -29,14 +40,23 @@ pub fn build(collated: Collation, manuscripts: [(Text, Manuscript)], made: [Choi
     Source { siglum, description: each.description, spacing: each.transcription().spacing }
   })
 
-  var edition = Edition { words: [], apparatus: [], manuscripts: sources }, column = 0
+  var galley = Galley {}, column = 0
   for passage in passages {
-    edition.add_unanimous(collated, column, passage.from)
-    edition.add_passage(passage)
+    galley.add_unanimous(collated, column, passage.from)
+    galley.add_passage(collated, passage)
     column = passage.to
   }
 
-  edition.add_unanimous(collated, column, collated.size())
+  galley.add_unanimous(collated, column, collated.size())
+  var attached =
+    comments.map(each => commentary.attach(each, collated, galley.words, galley.extents))
+  attached.sort_by(each => each.from)
+  edition = Edition {
+    words: galley.words,
+    apparatus: galley.notes,
+    manuscripts: sources,
+    comments: attached,
+  }
 
   // A release can't be taken back, so make sure.
   if not manuscripts.all(((siglum, each)) => edition.rebuild(siglum) == each.source) {
@@ -46,22 +66,32 @@ pub fn build(collated: Collation, manuscripts: [(Text, Manuscript)], made: [Choi
   edition
 }
 
-fn Edition.add_unanimous(edit self, collated: Collation, from: Size, to: Size) {
-  for cell in collated.witnesses[0].cells[from..to] {
-    if cell.text is some(word) { @words.push(Printed { word, mark: :attested }) }
+// The text so far, with the extent of each of its words.
+data Galley { words: List<Printed> = [], extents: List<Extent> = [], notes: List<Note> = [] }
+
+fn Galley.add_unanimous(edit self, collated: Collation, from: Size, to: Size) {
+  for column in from..to {
+    word = collated.witnesses[0].cells[column].text else continue
+    @words.push(Printed { word, mark: :attested })
+    @extents.push(commentary.extent_of(column))
   }
 }
 
-fn Edition.add_passage(edit self, passage: Passage) {
+fn Galley.add_passage(edit self, collated: Collation, passage: Passage) {
   printed: List<Printed> = match passage.outcome {
     :agreed(words) | :chosen(words) => apparatus.marked(words, passage.accounts)
     :lost => [Printed { word: gap, mark: :gap }]
     :open | :outdated => panic("every passage is settled")
   }
 
-  note = apparatus.note(@words.size, printed.map(each => each.word), passage.accounts)
-  if not note.variants.is_empty() { @apparatus.push(note) }
+  reading = printed.map(each => each.word)
+  note = apparatus.note(@words.size, reading, passage.accounts)
+  if not note.variants.is_empty() { @notes.push(note) }
   @words.append(printed)
+  @extents.append(match passage.outcome {
+    :lost => [Extent { from: passage.from, to: passage.to }]
+    else => commentary.extents(collated, passage, reading)
+  })
 }
 
 // A manuscript's transcription, from nothing but what's published.
@@ -77,13 +107,4 @@ pub fn Edition.rebuild(self, siglum: Str) -> Text? {
 
   for printed in @words[copied..] { words.push(printed.word) }
   transcription.join(words, source.spacing)
-}
-
-// Printed words as running text, with each of the editor's own in angle brackets.
-pub fn display(words: [Printed]) -> Text {
-  transcription.join(words.map(each => if each.mark is :editor {
-    "⟨{each.word}⟩"
-  } else {
-    each.word
-  }))
 }

@@ -1,10 +1,11 @@
+import ./apparatus { display }
 import ./choices { Pick }
 import ./shelf { Shelf }
 
-fn published(shelf: Shelf, picks: [(Int, Int, Pick)] = []) -> Edition {
+fn published(shelf: Shelf, picks: [(Int, Int, Pick)] = [], comments: [Comment] = []) -> Edition {
   collated = shelf.collation()
   made = picks.map(((first, last, pick)) => choices.choose(collated, first, last, pick))
-  build(collated, shelf.manuscripts, made)
+  build(collated, shelf.manuscripts, made, comments)
 }
 
 test "there's no edition until every disagreement is settled" {
@@ -30,6 +31,46 @@ test "an editor's reading that a manuscript has isn't marked" {
 
 test "a word that's moved from another passage is the editor's own" {
   expect display(published(Shelf.of(["a b c"]), [(1, 1, :own(["b", "a"]))]).words) == "a b ⟨a⟩ c"
+}
+
+fn comment(quote: Str, first: Size, last: Size) -> Comment {
+  Comment { commentator: "Rashi", quote, text: "…", first, last, entered_by: "ann" }
+}
+
+// The words that each comment is attached to, and its explanation.
+fn attachments(edition: Edition) -> List<(Text, Text?)> {
+  edition.comments.map(each => (display(edition.words[each.from..each.to]), each.explanation?.text))
+}
+
+test "a comment is explained only if the edition doesn't print its quote" {
+  shelf = Shelf.of(["a b c", "a x c", "a [b] c"])
+  comments = [comment("a b", 0, 1), comment("x", 1, 1), comment("q", 2, 2)]
+  expect attachments(published(shelf, [(1, 1, :follow("B"))], comments)) == [
+    ("a x", "Rashi quotes “a b”, the reading of A. This edition prints “a x”. Damaged here: C."),
+    ("x", none),
+    ("c", "Rashi quotes “q”, which no manuscript legibly has here. This edition prints “c”."),
+  ]
+}
+
+test "a comment on words that the edition leaves out stays where they were" {
+  edition = published(Shelf.of(["a b c b", "a c b"]), [(1, 1, :follow("B"))], [comment("b", 1, 1)])
+  expect edition.comments[0].from == 1
+  expect attachments(edition)
+    == [("", "Rashi quotes “b”, the reading of A. This edition has nothing here.")]
+}
+
+test "a comment inside the editor's reading keeps to its own words" {
+  comments = [comment("x", 0, 0), comment("y", 1, 1), comment("x", 2, 2)]
+  edition = published(Shelf.of(["x y x"]), [(0, 2, :own(["p", "q", "y", "x"]))], comments)
+  expect attachments(edition).map(((words, why)) => (words, why is none))
+    == [("⟨p⟩ ⟨q⟩", false), ("y", true), ("x", true)]
+}
+
+test "a comment on a gap is explained, unless the editor supplies its words" {
+  shelf = Shelf.of(["a [b] c"])
+  expect published(shelf, [], [comment("a c", 0, 2)]).comments[0].explanation?.damaged == ["A"]
+  expect attachments(published(shelf, [(1, 1, :own(["b"]))], [comment("b", 1, 1)]))
+    == [("⟨b⟩", none)]
 }
 
 table Piece | text: Str {
@@ -82,7 +123,7 @@ test "whatever is entered and chosen, the spec's three rules hold" (
   decisions: List<Decision>,
 ) {
   shelf = shelf_after(uploads)
-  edition = build(shelf.collation(), shelf.manuscripts, decide(shelf.collation(), decisions))
+  edition = build(shelf.collation(), shelf.manuscripts, decide(shelf.collation(), decisions), [])
   for word in edition.words {
     if word.word is "hidden" | "new" { expect word.mark == :editor }
     if word.word.contains("[") or word.word.contains("]") { expect word.mark == :gap }
@@ -111,5 +152,29 @@ test "whatever is entered and chosen, the spec's three rules hold" (
       if words.all(word => not word.is_damaged) { expect variant?.kind != :damaged }
       at += size
     }
+  }
+}
+
+test "a comment on a word of the manuscript that's followed is attached to just that word" (
+  uploads: List<Upload>,
+  pieces: List<Few>,
+) {
+  var shelf = shelf_after(uploads)
+  words = pieces.map<Text>(n => ["a", "b", "c", "d"][n]) + ["c"]
+  shelf.put("Z", words.join(" "))
+  places = shelf.manuscripts[shelf.manuscripts.size - 1].1.places
+  comments = List.filled_by(words.size, at => comment(words[at], places[at], places[at]))
+
+  // This comes after the comments, and may add places among theirs.
+  shelf.put("M1", "d a d b d c d")
+  ids = shelf.layout.places.map(place => place.id)
+  picks = choices.passages(shelf.collation(), []).map<(Int, Int, Pick)>(passage => {
+    (ids[passage.from], ids[passage.to - 1], :follow("Z"))
+  })
+
+  edition = published(shelf, picks, comments)
+  expect display(edition.words) == words.join(" ")
+  for at, each in edition.comments {
+    expect (each.from, each.to) == (at, at + 1) and each.explanation is none
   }
 }

@@ -4,8 +4,9 @@ import json { Json }
 import server/http { Anyone, Created, Reply, Request, Response, SignedIn }
 import server/verbs { Verbs }
 import ./access { Editor }
-import ./apparatus { Note, Printed }
+import ./apparatus { display, Note, Printed }
 import ./collation { Collation }
+import ./commentary { Attached }
 import ./edition { Edition, Source }
 import ./state { database, Release, State }
 
@@ -26,17 +27,18 @@ data EditionView is Json {
   words: List<Printed>,
   apparatus: List<Note>,
   manuscripts: List<Source>,
+  comments: List<Attached>,
 }
 
 fn view(title: Str, take built: Edition) -> EditionView {
-  Edition { words, apparatus, manuscripts } = take built
-  EditionView { title, text: edition.display(words), words, apparatus, manuscripts }
+  Edition { words, apparatus, manuscripts, comments } = take built
+  EditionView { title, text: display(words), words, apparatus, manuscripts, comments }
 }
 
 fn build(state: State, editor: Editor) -> Edition {
   manuscripts = editor.scholar.manuscripts(state)
   collated = Collation(editor.scholar.layout(state), manuscripts)
-  edition.build(collated, manuscripts, editor.choices(state)) catch reason {
+  edition.build(collated, manuscripts, editor.choices(state), []) catch reason {
     fail match reason {
       :no_manuscripts => error.conflict("the text has no manuscripts", code: "no_manuscripts")
       :choices_needed(count) =>

@@ -19,7 +19,9 @@ fn is_allowed(user_id: Str, make_edit: fn(edit State)) -> Bool {
   tx.broken_rule is none
 }
 
-fn blank() -> Edition { Edition { words: [], apparatus: [], manuscripts: [] } }
+fn blank() -> Edition {
+  Edition { words: [], apparatus: [], manuscripts: [], comments: [] }
+}
 
 test "only its editor changes a text" {
   expect is_allowed("ann", state => state.works.put("t", Work { title: "Ruth", editor: "ann" }))
