@@ -4,6 +4,7 @@ import error
 import server/private_rows { Private, Reader }
 import ./choices { Choice }
 import ./collation { Collation, Layout, Manuscript }
+import ./commentary { Comment }
 import ./state { State, Work }
 
 // A member who works on one text.
@@ -20,7 +21,7 @@ pub fn scholar(state: State, member: Str, text: Str) -> Scholar {
   Scholar { text, work, member, reader: private_rows.read_as(text) }
 }
 
-fn Scholar.read<T: Copy + Owned>(self, row: Private<T>) -> T {
+pub fn Scholar.read<T: Copy + Owned>(self, row: Private<T>) -> T {
   row.read(@reader) else panic("a text's rows belong to it")
 }
 
@@ -39,6 +40,10 @@ pub fn Scholar.manuscripts(self, state: State) -> List<(Text, Manuscript)> {
 
 pub fn Scholar.collation(self, state: State) -> Collation {
   Collation(@layout(state), @manuscripts(state))
+}
+
+pub fn Scholar.comments(self, state: State) -> List<Comment> {
+  state.comments.all().under(@text).values().map(row => @read(row))
 }
 
 // Refuses to let a scholar change what another one entered. The editor may change anything.

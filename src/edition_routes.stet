@@ -38,7 +38,12 @@ fn view(title: Str, take built: Edition) -> EditionView {
 fn build(state: State, editor: Editor) -> Edition {
   manuscripts = editor.scholar.manuscripts(state)
   collated = Collation(editor.scholar.layout(state), manuscripts)
-  edition.build(collated, manuscripts, editor.choices(state), []) catch reason {
+  edition.build(
+    collated,
+    manuscripts,
+    editor.choices(state),
+    editor.scholar.comments(state),
+  ) catch reason {
     fail match reason {
       :no_manuscripts => error.conflict("the text has no manuscripts", code: "no_manuscripts")
       :choices_needed(count) =>

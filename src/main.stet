@@ -11,6 +11,7 @@ import server/saved_state
 import ./access
 import ./accounts
 import ./choice_routes
+import ./comment_routes
 import ./edition_routes
 import ./manuscript_routes
 import ./state { database }
@@ -29,6 +30,7 @@ fn add_routes(edit router: http.Router<Text>) {
   router.with(whole_text, group => {
     manuscript_routes.add_routes(edit group)
     choice_routes.add_routes(edit group)
+    comment_routes.add_routes(edit group)
     edition_routes.add_routes(edit group)
   })
 

@@ -258,6 +258,62 @@ test "releases that arrive together don't share a number" with scenarios {
   })
 }
 
+fn comment(scholar: TestClient, text: Str, quote: Str, at: (Int, Int)? = none) -> Reply {
+  var body = json.object().put("commentator", "Rashi").put("quote", quote).put("text", "on {quote}")
+  if at is some((first, last)) {
+    body = body.object("at", json.object().put("first", first).put("last", last))
+  }
+
+  scholar.post("/texts/{text}/comments", body.finish())
+}
+
+test "a comment follows its words from one edition to the next" with scenarios {
+  with_server(() => {
+    ann = sign_up("ann")
+    id = text_with(ann, ["ביום השביעי מלאכתו", "ביום הששי מלאכתו"])
+    _ = choose(ann, id, `{"first":1,"last":1,"follow":"A"}`)
+    expect comment(ann, id, "השביעי").status() == 201
+    _ = release(ann, id)
+
+    _ = transcribe(ann, id, "A", "ויכל אלהים ביום השביעי מלאכתו")
+    _ = choose(ann, id, `{"first":3,"last":4,"follow":"A"},{"first":1,"last":1,"follow":"B"}`)
+    _ = release(ann, id)
+
+    (first, second) = (anonymous().get("/editions/{id}/1"), anonymous().get("/editions/{id}/2"))
+    expect first.int_at("comments.0.from") == 1 and not first.contains("explanation")
+    expect second.int_at("comments.0.from") == 3 and second.text_at("words.3.word") == "הששי"
+    expect second.json_at("comments.0.explanation.manuscripts") == `["A"]`
+  })
+}
+
+test "a quote that's in no place or in several needs to be told where it goes" with scenarios {
+  with_server(() => {
+    ann = sign_up("ann")
+    id = text_with(ann, ["a b a " + "c ".repeat(200)])
+    expect comment(ann, id, "a").text_at("error") == "quote_ambiguous"
+    expect comment(ann, id, "z").text_at("error") == "quote_not_found"
+    expect ann.get("/texts/{id}/search?quote=a").int_at("occurrences.1.first") == 2
+    expect ann.get("/texts/{id}/search?quote=a&skip=1").int_at("occurrences.size") == 1
+    expect comment(ann, id, "a", (2, 2)).status() == 201
+    expect comment(ann, id, "z", (1, 1)).status() == 201
+    for at in [(2, 1), (0, 203), (0, 200)] { expect comment(ann, id, "a", at).status() == 400 }
+    expect comment(ann, id, "?", (0, 0)).status() == 400
+    expect ann.get("/texts/{id}/comments").int_at("comments.size") == 2
+  })
+}
+
+test "a comment is removed only by the scholar who entered it or the editor" with scenarios {
+  with_server(() => {
+    (ann, bo) = (sign_up("ann"), sign_up("bo"))
+    id = text_with(ann, ["a b"])
+    _ = add_scholar(ann, id, "bo")
+    (hers, his) = (comment(ann, id, "a").text_at("id"), comment(bo, id, "b").text_at("id"))
+    expect bo.delete("/texts/{id}/comments/{hers}").status() == 403
+    expect ann.delete("/texts/{id}/comments/{his}").status() == 204
+    expect bo.get("/texts/{id}/comments").int_at("comments.size") == 1
+  })
+}
+
 // The tests below find each route by themselves, starting from what this sends.
 fn set_up_customer(name: Str) -> Customer {
   (editor, scholar, leaver) = (sign_up(name), sign_up("{name}_scholar"), sign_up("{name}_leaver"))
@@ -266,7 +322,12 @@ fn set_up_customer(name: Str) -> Customer {
   leaver_id = add_scholar(editor, id, leaver.name)
   _ = transcribe(editor, id, "A", "in the {name} beginning")
   _ = transcribe(scholar, id, "B", "in a {name} [...]")
-  _ = choose(editor, id, `{"first":1,"last":1,"follow":"B"}`)
+  _ = editor.post(
+    "/texts/{id}/choices",
+    `{"revision":2,"choices":[{"first":1,"last":1,"follow":"B"}]}`,
+  )
+  _ = comment(scholar, id, name, (2, 2))
+  _ = scholar.get("/texts/{id}/search?quote=in")
   _ = release(editor, id)
   Customer {
     people: [editor, scholar],

@@ -4,6 +4,7 @@ import server/saved_state { Tx }
 import server/store
 import ./choices { Choice }
 import ./collation { Layout, Manuscript }
+import ./commentary { Comment }
 import ./edition { Edition }
 
 pub type Title = Text where 1 <= it.char_count() <= 200
@@ -35,6 +36,7 @@ pub type State {
   pub works: store.Table<Text, Work, store.InMemory, WorkIndexes> = store.Table(),
   pub layouts: store.Table<Text, Private<Layout>> = store.Table(),
   pub manuscripts: store.Table<(Text, Text), Private<Manuscript>> = store.Table(),  // by siglum
+  pub comments: store.Table<(Text, Text), Private<Comment>> = store.Table(),        // by id
 
   // These are by their first place, and belong to the editor.
   pub choices: store.Table<(Text, Int), Private<Choice>> = store.Table(),
@@ -61,7 +63,7 @@ pub State is saved_state.Stored {
 
   fn rules(before: State, after: State, edit tx: Tx) {
     // A new table won't compile until it's listed here.
-    State { works, layouts, manuscripts, choices, releases, editions } = after
+    State { works, layouts, manuscripts, comments, choices, releases, editions } = after
 
     own_works = works.all_old_rows(before.works, work => work.editor == tx.user_id)
       and works.all_new_values(before.works, work => work.editor, id => id == tx.user_id)
@@ -75,7 +77,11 @@ pub State is saved_state.Stored {
         before.manuscripts,
         ((text, _), _, _) => after.has_on_team(text, tx.user_id),
       )
-    tx.guard_rule("only a text's team changes its manuscripts", by_team)
+      and comments.all_changes(
+        before.comments,
+        ((text, _), _, _) => after.has_on_team(text, tx.user_id),
+      )
+    tx.guard_rule("only a text's team changes its manuscripts and comments", by_team)
 
     by_editor = choices.all_changes(
       before.choices,

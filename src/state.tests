@@ -29,10 +29,21 @@ test "only its editor changes a text" {
   expect not is_allowed("bo", state => state.works.put("u", Work { title: "Ruth", editor: "ann" }))
 }
 
-test "only a text's team changes its manuscripts" {
+test "only a text's team changes its manuscripts and comments" {
+  comment = Comment {
+    commentator: "Rashi",
+    quote: "a",
+    text: "b",
+    first: 0,
+    last: 0,
+    entered_by: "bo",
+  }
+
   manuscript = Manuscript { description: "", transcriber: "bo", source: "a", places: [0] }
   for member in ["ann", "bo", "cy"] {
     expect is_allowed(member, state => state.manuscripts.put(("t", "L"), Private("t", manuscript)))
+      == (member != "cy")
+    expect is_allowed(member, state => state.comments.put(("t", "1"), Private("t", comment)))
       == (member != "cy")
     expect is_allowed(member, state => state.layouts.put("t", Private("t", Layout {})))
       == (member != "cy")
