@@ -8,6 +8,7 @@ import ./apparatus { display, Note, Printed }
 import ./collation { Collation }
 import ./commentary { Attached }
 import ./edition { Edition, Source }
+import ./page
 import ./state { database, Release, State }
 
 const max_editions = 100
@@ -18,6 +19,7 @@ pub fn add_routes(edit router: http.Router<Text>) {
   router.write("POST /texts/:text/editions", release)
   router.read("GET /editions", list)
   router.read("GET /editions/:text/:number", show)
+  router.read("GET /editions/:text/:number/page", show_page)
   router.read("GET /editions/:text/:number/manuscripts/:siglum", rebuild)
 }
 
@@ -100,8 +102,8 @@ fn list(_: Anyone, request: Request, wanted: Wanted) -> ReleaseList {
       state.releases.all()
     }
 
-    page = rows.page(wanted.from, page_size, ((id, number), row) => release_view(id, number, row))
-    ReleaseList { editions: page.items, next: page.next }
+    found = rows.page(wanted.from, page_size, ((id, number), row) => release_view(id, number, row))
+    ReleaseList { editions: found.items, next: found.next }
   })
 }
 
@@ -109,6 +111,13 @@ fn show(_: Anyone, request: Request, text: Str, number: Int) -> Response {
   database.read(request, state => {
     title = error.found(state.releases.get((text, number))).title
     http.json_of(200, view(title, error.found(state.editions.get((text, number)))))
+  })
+}
+
+fn show_page(_: Anyone, request: Request, text: Str, number: Int) -> Response {
+  database.read(request, state => {
+    title = error.found(state.releases.get((text, number))).title
+    http.text(200, page.render(title, error.found(state.editions.get((text, number)))))
   })
 }
 

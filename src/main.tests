@@ -194,6 +194,8 @@ test "not even the text's scholars can tell what the editor has chosen" with sce
       outsiders: [bo, anonymous()],
       () => choose(ann, id, `{"first":1,"last":1,"own":"secret"}`),
     )
+
+    for outsider in [bo, anonymous()] { _ = comment(outsider, id, "secret", (1, 1)) }
   })
 }
 
@@ -230,6 +232,7 @@ test "a released edition is public, gives back its manuscripts and never changes
       expect reader.get("/editions/{id}/1/manuscripts/{siglum}").body == sources[at]
     }
 
+    expect reader.get("/editions/{id}/1/page").body.contains("1 הששי] B; השביעי A; damaged in C")
     expect reader.get("/editions/{id}/1/manuscripts/Z").status() == 404
   })
 }
@@ -320,7 +323,7 @@ fn set_up_customer(name: Str) -> Customer {
   id = start_text(editor, "{name}'s text")
   _ = add_scholar(editor, id, scholar.name)
   leaver_id = add_scholar(editor, id, leaver.name)
-  _ = transcribe(editor, id, "A", "in the {name} beginning")
+  _ = transcribe(editor, id, name, "in the {name} beginning")
   _ = transcribe(scholar, id, "B", "in a {name} [...]")
   _ = editor.post(
     "/texts/{id}/choices",

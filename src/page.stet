@@ -1,0 +1,72 @@
+// An edition as plain text for a person to read, with its notes and comments keyed to line numbers.
+import ./apparatus { display, Note, Variant }
+import ./edition { Edition }
+import ./transcription
+
+const words_per_line = 10
+
+// A longer quotation of the text shows just its first and last words.
+const max_lemma_words = 4
+
+pub fn render(title: Str, edition: Edition) -> Text {
+  var page = "{title}\n\n"
+  for at, line in edition.words.chunks(words_per_line).list() {
+    page.add("{at + 1} {display(line)}\n")
+  }
+
+  page.add("\nManuscripts\n")
+  for each in edition.manuscripts { page.add("{"{each.siglum} {each.description}".trim()}\n") }
+
+  if not edition.apparatus.is_empty() { page.add("\nApparatus\n") }
+  for note in edition.apparatus {
+    page.add("{line_number(note.from, note.to)} {entry(edition, note)}\n")
+  }
+
+  if not edition.comments.is_empty() { page.add("\nCommentary\n") }
+  for each in edition.comments {
+    page.add("{line_number(each.from, each.to)} {each.commentator}, “{each.quote}”: {each.text}\n")
+    if each.explanation is some(explanation) { page.add("  {explanation.text}\n") }
+  }
+
+  page
+}
+
+// Where nothing is printed, it's the line of the word before.
+fn line_number(from: Size, to: Size) -> Int {
+  word = if from == to and from > 0 { from - 1 } else { from }
+  word / words_per_line + 1
+}
+
+// The text's words, who supports them, and then what each of the other manuscripts has.
+fn entry(edition: Edition, note: Note) -> Text {
+  is_gap = edition.words[note.from..note.to].any(each => each.mark is :gap)
+  support = if is_gap {
+    "lost"
+  } else if note.support.is_empty() {
+    "editor"
+  } else {
+    note.support.join(" ")
+  }
+
+  "{lemma(edition, note)}] {support}; {note.variants.map(variant => describe(variant)).join("; ")}"
+}
+
+fn lemma(edition: Edition, note: Note) -> Text {
+  words = edition.words[note.from..note.to]
+  if words.size > max_lemma_words {
+    return "{display(words.first_items(1))} … {display(words.last_items(1))}"
+  }
+
+  if not words.is_empty() { return display(words) }
+  if note.from == 0 { return "nothing at the start" }
+  "nothing after {display(edition.words[note.from - 1..note.from])}"
+}
+
+fn describe(variant: Variant) -> Text {
+  (sigla, words) = (variant.manuscripts.join(" "), transcription.join(variant.words))
+  match variant.kind {
+    :reads => "{words} {sigla}"
+    :omits => "omitted in {sigla}"
+    :damaged => if words.is_empty() { "damaged in {sigla}" } else { "damaged in {sigla} ({words})" }
+  }
+}
