@@ -5,6 +5,7 @@ import server/http { Created, Reply, Request, Response, SignedIn }
 import server/private_rows { Private }
 import server/verbs { Verbs }
 import ./access { Scholar }
+import ./collation { Collation }
 import ./commentary { Comment }
 import ./quotation { Occurrence, Quote }
 import ./state { database, State }
@@ -54,8 +55,7 @@ fn view(id: Str, comment: Comment) -> CommentView {
 
 // Where a new comment goes. The service never guesses between two occurrences of its quote.
 fn locate(state: State, scholar: Scholar, new: NewComment) -> Places {
-  collated = scholar.collation(state)
-  places = new.at else match quotation.find(collated, new.quote) {
+  places = new.at else match quotation.find(scholar.collation(state), new.quote) {
     [only] => Places { first: only.first, last: only.last }
     [] => fail error.conflict("no manuscript has the quote, so give `at`", code: "quote_not_found")
     else =>
@@ -64,7 +64,7 @@ fn locate(state: State, scholar: Scholar, new: NewComment) -> Places {
 
   (from, to) = error.check_field(
     "at",
-    collated.span(places.first, places.last),
+    Collation(scholar.layout(state), []).span(places.first, places.last),
     "needs two of the text's places, in order",
   )
   error.check(

@@ -327,8 +327,9 @@ fn set_up_customer(name: Str) -> Customer {
   _ = transcribe(scholar, id, "B", "in a {name} [...]")
   _ = editor.post(
     "/texts/{id}/choices",
-    `{"revision":2,"choices":[{"first":1,"last":1,"follow":"B"}]}`,
+    `{"revision":2,"choices":[{"first":1,"last":1,"own":"a"}]}`,
   )
+  _ = choose(editor, id, `{"first":1,"last":1,"follow":"B"}`)
   _ = comment(scholar, id, name, (2, 2))
   _ = scholar.get("/texts/{id}/search?quote=in")
   _ = release(editor, id)

@@ -1,0 +1,112 @@
+#!/usr/bin/env python3
+"""Takes a book-length text through every route of the built server, and rebuilds each manuscript
+from the published JSON by the steps in README.md, with none of the server's code.
+
+Arguments: the number of manuscripts, the number of comments, and the share of words that differ in
+each manuscript. slow/ has a run at the limits.
+"""
+import json, os, random, subprocess, sys, time, urllib.parse, urllib.request
+
+MANUSCRIPTS, COMMENTS, CHANGED = map(float, sys.argv[1:] or (6, 100, 0.02))
+WORDS = 25_000
+rng = random.Random(1)
+token, slowest = None, {}
+
+
+def call(label, method, path, body=None):
+    headers = {"content-type": "application/json"}
+    if token:
+        headers["authorization"] = "Bearer " + token
+    data = None if body is None else json.dumps(body).encode()
+    request = urllib.request.Request(os.environ["URL"] + path, data, headers, method=method)
+    started = time.time()
+    try:
+        with urllib.request.urlopen(request, timeout=120) as reply:
+            text = reply.read().decode()
+            is_json = "json" in reply.headers.get("content-type", "")
+    except urllib.error.HTTPError as e:
+        sys.exit(f"{label}: {e.code} {e.read().decode()}")
+    slowest[label] = max(slowest.get(label, 0), time.time() - started)
+    return json.loads(text) if is_json else text
+
+
+def pointed_word():
+    return "".join(chr(rng.randrange(0x5D0, 0x5EB)) + chr(rng.randrange(0x5B0, 0x5BA)) for _ in range(5))
+
+
+def copy_of(base):
+    """A scribe's copy, with changed, added and missing words, missing lines and holes."""
+    words, at = [], 0
+    while at < len(base):
+        slip = rng.choice("cccccaommh") if rng.random() < CHANGED else None
+        words += {None: [base[at]], "c": [pointed_word()], "a": [base[at], pointed_word()], "h": ["[...]"]}.get(slip, [])
+        at += rng.randrange(2, 12) if slip in ("o", "h") and CHANGED < 1 else 1
+    return "".join(word + rng.choice("         \n") for word in words[:WORDS])
+
+
+def rebuild(edition, manuscript):
+    words = [each["word"] for each in edition["words"]]
+    for note in reversed(edition["apparatus"]):
+        for variant in note["variants"]:
+            if manuscript["siglum"] in variant["manuscripts"]:
+                words[note["from"]:note["to"]] = variant["words"]
+    spaces = [""] + ["" if word.rstrip("]").endswith("־") else " " for word in words[:-1]] + [""]
+    for spacing in manuscript["spacing"]:
+        spaces[spacing["before"]] = spacing["text"]
+    return "".join(space + word for space, word in zip(spaces, words + [""]))
+
+
+def main():
+    global token
+    token = call("join", "POST", "/join", {"name": "ann", "password": "a long password"})["token"]
+    text_id = call("start", "POST", "/texts", {"title": "A long book"})["id"]
+    text = "/texts/" + text_id
+    vocabulary = [pointed_word() for _ in range(6_000)]
+    base = rng.choices(vocabulary, [1 / rank for rank in range(1, 6_001)], k=WORDS)
+    sources = {"M0": " ".join(base)} | {f"M{n}": copy_of(base) for n in range(1, int(MANUSCRIPTS))}
+    for siglum, source in sources.items():
+        call("transcribe", "PUT", f"{text}/manuscripts/{siglum}", {"transcription": source})
+    call("remove", "DELETE", text + "/manuscripts/M1")
+    call("transcribe", "PUT", text + "/manuscripts/M1", {"transcription": sources["M1"]})
+    call("list", "GET", text + "/manuscripts")
+    call("collation", "GET", text + "/collation?limit=5000")
+
+    while passages := call("draft", "GET", text + "/draft?open=true&limit=5000")["passages"]:
+        choices = [{"first": each["first"], "last": each["last"], "follow": "M0"} for each in passages]
+        call("choose", "POST", text + "/choices", {"choices": choices})
+
+    # M0 came first, so its words' places are numbered as they are.
+    assert call("search", "GET", text + "/search?quote=" + urllib.parse.quote(vocabulary[0]))["count"] > 1_000
+    for n in range(int(COMMENTS)):
+        quote = " ".join(base[n * 4:n * 4 + 20]) + (" אחר" if n % 2 else "")
+        at = {"first": n * 4, "last": n * 4 + 19}
+        call("comment", "POST", text + "/comments", {"commentator": "Rashi", "quote": quote, "text": "א" * 800, "at": at})
+    call("comments", "GET", text + "/comments")
+    call("preview", "GET", text + "/preview")
+    call("release", "POST", text + "/editions")
+
+    token = None
+    released = f"/editions/{text_id}/1"
+    edition = call("edition", "GET", released)
+    call("page", "GET", released + "/page")
+    assert edition["text"] == sources["M0"]
+    for n, comment in enumerate(edition["comments"]):
+        assert (comment["from"], comment["to"], "explanation" in comment) == (n * 4, n * 4 + 20, n % 2 == 1)
+    assert len(edition["comments"]) == COMMENTS and len(edition["manuscripts"]) == MANUSCRIPTS
+    for manuscript in edition["manuscripts"]:
+        assert rebuild(edition, manuscript) == sources[manuscript["siglum"]]
+    assert call("rebuild", "GET", released + "/manuscripts/M1") == sources["M1"]
+
+    # A manuscript is noted about as often as its scribe slipped, so it was aligned well.
+    noted = sum(any("M1" in each["manuscripts"] and each["kind"] != "damaged" for each in note["variants"]) for note in edition["apparatus"])
+    print(len(edition["apparatus"]), "notes,", noted, "on M1;", {label: round(took, 2) for label, took in slowest.items()})
+    assert noted < 3 * CHANGED * WORDS
+
+
+server = subprocess.Popen([os.environ["PROGRAM"]], stdout=subprocess.PIPE)
+try:
+    server.stdout.readline()
+    main()
+finally:
+    server.terminate()
+    server.wait()
