@@ -5,6 +5,10 @@
   Dead Sea Scrolls: `[...]` is a hole, and `ברא[שית]` is a word that's partly restored.
 - **Who enters a commentary?** Here the text's own scholars do, naming the commentator, since most
   commentators died long ago.
+- **Is a difference of points or spelling a variant?** Here any difference in a word's bytes is, even
+  the same points typed in another order, so that nothing is lost. White space isn't.
+- **May anyone join?** Here anyone may, and may start a text and publish it. A library that wants
+  only its own editors would need invitations.
 
 ## What must always hold
 1. Every manuscript's transcription can be rebuilt, byte for byte, from a released edition's text
@@ -16,3 +20,30 @@
 5. A comment stays with the words that it discusses, and has an explanation whenever it quotes
    something that the edition doesn't print there.
 6. A released edition never changes.
+
+## Other rules
+- A word with any part in brackets is damaged as a whole, and so is whatever its manuscript lacks
+  right beside it. A real omission next to damage is therefore reported as damage.
+- A restoration is never printed by itself. Where every manuscript is damaged, the text has `[...]`
+  unless the editor supplies words, which are then marked as the editor's.
+- A word is the editor's own if no undamaged manuscript has it in that passage, even if one has it
+  elsewhere.
+- A transcription is refused if its brackets don't pair up, if it has ⟨ or ⟩, or if it has `...` or
+  `…` in a word without brackets.
+- Moved words are an omission in one place and an addition in another, unless the editor makes one
+  choice that covers both.
+- A choice may cover any run of places, even where the manuscripts agree, and replaces every earlier
+  choice that it overlaps. It can't follow a manuscript that's damaged anywhere in the run.
+- A choice is outdated if a reading that the editor hadn't seen turns up there, or if the reading
+  that it followed is no longer legible in any manuscript. It has to be made again or withdrawn.
+- A search for a quote compares only letters. For an explanation, a quote may leave out points and
+  accents, but is another reading if it has one that the printed word lacks.
+- A comment on words that the edition leaves out is kept, at the spot where they'd have been.
+- A manuscript or a comment is changed or removed only by the editor or the scholar who entered it.
+  What a scholar entered stays when they're removed.
+- Accounts, texts and editions can't be deleted, and a text's title and editor can't be changed.
+- A member edits at most 200 texts. A text has at most 100 scholars, 100 editions, 30 manuscripts,
+  60,000 places, and 5,000 comments of 8 MB in all. A manuscript has at most 25,000 words and 600,000
+  bytes, and a word 200 bytes. A comment has at most 32,000 bytes, and covers at most 200 places when
+  it's entered. A quote, or an editor's own reading, has at most 1,000 bytes. One request makes at
+  most 5,000 choices.
