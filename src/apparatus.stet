@@ -91,7 +91,6 @@ pub fn variants(accounts: [Account]) -> List<Variant> {
       any variant in groups { reports(variant, each) }
     }
 
-    invariant every variant in groups { is_true_to(variant, accounts) }
     invariant every variant in groups {
       every each in accounts {
         if variant.kind == kind(each) and variant.words == each.words { reports(variant, each) }

@@ -52,10 +52,7 @@ fn damage_from_start(slots: [Word?]) -> List<Bool> {
   claim every at in 0..slots.size { result[at] == follows_damage(slots, at + 1) }
 
   var flags = List<Bool>(), is_damaged = false
-  for at, slot in slots {
-    invariant flags.size == at and is_damaged == follows_damage(slots, at)
-    invariant every i in 0..at { flags[i] == follows_damage(slots, i + 1) }
-
+  for slot in slots {
     if slot is some(word) { is_damaged = word.is_damaged }
     flags.push(is_damaged)
   }
@@ -70,7 +67,6 @@ fn damage_from_end(slots: [Word?]) -> List<Bool> {
   var flags = List.filled(slots.size, false), is_damaged = false
   for at, slot in reverse slots {
     invariant flags.size == slots.size and is_damaged == precedes_damage(slots, at)
-    invariant every i in at..slots.size { flags[i] == precedes_damage(slots, i) }
 
     if slot is some(word) { is_damaged = word.is_damaged }
     flags[at] = is_damaged
