@@ -297,6 +297,7 @@ test "a quote that's in no place or in several needs to be told where it goes" w
     expect comment(ann, id, "z").text_at("error") == "quote_not_found"
     expect ann.get("/texts/{id}/search?quote=a").int_at("occurrences.1.first") == 2
     expect ann.get("/texts/{id}/search?quote=a&skip=1").int_at("occurrences.size") == 1
+    expect sign_up("bo").get("/texts/{id}/search?quote=a").status() == 404
     expect comment(ann, id, "a", (2, 2)).status() == 201
     expect comment(ann, id, "z", (1, 1)).status() == 201
     for at in [(2, 1), (0, 203), (0, 200)] { expect comment(ann, id, "a", at).status() == 400 }
@@ -323,7 +324,7 @@ fn set_up_customer(name: Str) -> Customer {
   id = start_text(editor, "{name}'s text")
   _ = add_scholar(editor, id, scholar.name)
   leaver_id = add_scholar(editor, id, leaver.name)
-  _ = transcribe(editor, id, name, "in the {name} beginning")
+  _ = transcribe(editor, id, "A", "in the {name} beginning")
   _ = transcribe(scholar, id, "B", "in a {name} [...]")
   _ = editor.post(
     "/texts/{id}/choices",

@@ -72,6 +72,7 @@ fn first_word(source: Str) -> Str {
   source
 }
 
+// It may be inside a bracket: a transcriber's, or the one around an editor's printed word.
 fn ends_in_maqaf(word: Str) -> Bool { word.trim_suffix("]").trim_suffix("⟩").ends_with(maqaf) }
 
 fn read_word(text: Str, edit in_brackets: Bool) -> Word {
