@@ -1,0 +1,155 @@
+// A slow, plain model of what an edition prints, written from NOTES.md. It takes the alignment as
+// given, and shares no other code with the service.
+import ./apparatus { Mark, Printed }
+import ./choices { Pick }
+import ./shelf { Shelf }
+
+pub type Few = Int where 0 <= it <= 2
+pub type Spot = Int where 0 <= it <= 7
+
+// Only damage has "hidden", and only the editor has "new".
+pub table Token | text: Str {
+  a             | "a"
+  b             | "b"
+  c             | "c"
+  d             | "d"
+  hole          | "[...]"
+  restored      | "[hidden]"
+}
+
+pub table OwnWord | text: Str {
+  a               | "a"
+  b               | "b"
+  hidden          | "hidden"
+  new             | "new"
+}
+
+pub type Tokens = List<Token> where 1 <= it.size <= 7
+pub type OwnWords = List<OwnWord> where it.size <= 4
+
+// A choice starts at one spot in the text, and covers as many more places as the second says.
+pub type Step =
+  | put(Few, Tokens)
+  | remove(Few)
+  | follow(Spot, Spot, Few)
+  | supply(Spot, Spot, OwnWords)
+  | withdraw(Few)
+
+pub data Decision { first: Size, last: Size, words: List<Text>, is_own: Bool, seen: List<List<Text>> }
+
+pub data Model { shelf: Shelf = Shelf {}, decisions: List<Decision> = [] }
+
+pub fn Model.size(self) -> Size { @shelf.layout.places.size }
+
+pub fn Model.id(self, column: Int) -> Size { @shelf.layout.places[column].id }
+
+pub fn Model.column(self, id: Int) -> Size {
+  @shelf.layout.places.find_where(place => place.id == id) else panic("a place is never removed")
+}
+
+pub fn Model.sigla(self) -> List<Text> { @shelf.manuscripts.map(((siglum, _)) => siglum) }
+
+// A manuscript's words, each with its column.
+pub fn Model.row(self, siglum: Str) -> List<(Size, Text)> {
+  (_, manuscript) = @shelf.manuscripts.first_where(each => each.0 == siglum) else return []
+  words = manuscript.source.words().list()
+  List.filled_by(words.size, at => (@column(manuscript.places[at]), copy words[at]))
+}
+
+// What a manuscript has in the columns `first` through `last`, or none if it's damaged in any.
+pub fn Model.reading(self, siglum: Str, first: Int, last: Int) -> List<Text>? {
+  row = @row(siglum)
+  if row.is_empty() { return none }
+  for column in first..=last {
+    nearest = [row.last_where(each => each.0 <= column), row.first_where(each => each.0 >= column)]
+    if nearest.any(each => each is some((_, word)) and word.contains("[")) { return none }
+  }
+
+  row.filter(each => first <= each.0 <= last).map(each => each.1)
+}
+
+pub fn Model.readings(self, first: Int, last: Int) -> List<List<Text>> {
+  @sigla().filter_map(siglum => @reading(siglum, first, last))
+}
+
+// Returns false if the choice has to be refused.
+pub fn Model.choose(edit self, first: Int, last: Int, pick: Pick) -> Bool {
+  words = match pick {
+    :own(own) => own
+    :follow(siglum) => @reading(siglum, first, last) else return false
+  }
+
+  kept = @decisions.filter(each => @column(each.last) < first or @column(each.first) > last)
+  seen = @readings(first, last)
+  made = Decision { first: @id(first), last: @id(last), words, is_own: pick is :own(_), seen }
+  @decisions = kept + [made]
+  true
+}
+
+// A printed word, and the first and last columns of the choice or the run that it comes from.
+pub data Expected { printed: Printed, first: Size, last: Size }
+
+// The edition's words, or else the first and last columns of something that needs a choice.
+pub type Verdict = prints(List<Expected>) | undecided(Size, Size)
+
+pub fn Model.verdict(self) -> Verdict {
+  var words = List<Expected>(), first = 0
+  while first < @size() {
+    decision = @decision_at(first)
+    if decision is none and @is_vacant(first) {
+      first += 1
+      continue
+    }
+
+    last = if decision is some(made) { @column(made.last) } else { @end_of_run(first) }
+    readings = @readings(first, last)
+    if decision is none and readings.is_empty() {
+      words.push(Expected { printed: Printed { word: "[...]", mark: :gap }, first, last })
+    } else {
+      for word in settled(decision, readings) else return :undecided(first, last) {
+        mark: Mark = if readings.any(each => each.has(word)) { :attested } else { :editor }
+        words.push(Expected { printed: Printed { word, mark }, first, last })
+      }
+    }
+
+    first = last + 1
+  }
+
+  :prints(words)
+}
+
+fn Model.decision_at(self, column: Int) -> Decision? {
+  @decisions.first_where(each => @column(each.first) == column)
+}
+
+fn Model.is_vacant(self, column: Int) -> Bool {
+  @sigla().all(siglum => @row(siglum).all(each => each.0 != column))
+}
+
+// For each two manuscripts, whether both are legible in this column and have the same there.
+fn Model.agreements(self, column: Int) -> List<Bool> {
+  readings = @sigla().map(siglum => @reading(siglum, column, column))
+  readings.flat_map(one => readings.map(other => one is not none and one == other))
+}
+
+// The same manuscripts may differ in several columns in a row, and yet have the same words there.
+fn Model.end_of_run(self, first: Int) -> Int {
+  var last = first
+  for column in first + 1..@size() {
+    if @decision_at(column) is not none { break }
+    if @is_vacant(column) { continue }
+    if @agreements(column) != @agreements(first) { break }
+    last = column
+  }
+
+  last
+}
+
+fn settled(decision: Decision?, readings: [List<Text>]) -> List<Text>? {
+  if decision is some(made) {
+    stands = readings.all(each => made.seen.has(each)) and (made.is_own or readings.has(made.words))
+    return if stands { made.words } else { none }
+  }
+
+  if readings.all(each => each == readings[0]) { readings[0] } else { none }
+}
