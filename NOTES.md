@@ -39,6 +39,8 @@
 - A search for a quote compares only letters. For an explanation, a quote may leave out points and
   accents, but is another reading if it has one that the printed word lacks.
 - A comment on words that the edition leaves out is kept, at the spot where they'd have been.
+- A word that the editor adds where there's no place for it belongs with the words on either side of
+  it in that choice, so a comment on one of those covers it too.
 - A manuscript or a comment is changed or removed only by the editor or the scholar who entered it.
   What a scholar entered stays when they're removed.
 - Accounts, texts and editions can't be deleted, and a text's title and editor can't be changed.

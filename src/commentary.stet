@@ -106,9 +106,15 @@ pub fn extents(collated: Collation, passage: Passage, reading: [Text]) -> List<E
 
   columns = filled_columns(collated.witnesses[closest], passage)
   (start, end) = shared_ends(passage.accounts[closest].words, reading)
-  between = Extent {
-    from: if start > 0 { columns[start - 1] + 1 } else { passage.from },
-    to: if end > 0 { columns[columns.size - end] } else { passage.to },
+  from = if start > 0 { columns[start - 1] + 1 } else { passage.from }
+  to = if end > 0 { columns[columns.size - end] } else { passage.to }
+
+  // Words that are added where there's no column go with those on either side, or no comment could
+  // reach them.
+  between = if from < to {
+    Extent { from, to }
+  } else {
+    Extent { from: max(from - 1, passage.from), to: min(to + 1, passage.to) }
   }
 
   // A hole's one "word" may cover many columns, so what's supplied for it has to cover them too.

@@ -66,6 +66,16 @@ test "a comment inside the editor's reading keeps to its own words" {
     == [("⟨p⟩ ⟨q⟩", false), ("y", true), ("x", true)]
 }
 
+test "a comment that quotes the editor's reading has the words that it adds, and no explanation" {
+  shelf = Shelf.of(["a b c"])
+  expect attachments(published(shelf, [(1, 1, :own(["x", "b"]))], [comment("x b", 1, 1)]))
+    == [("⟨x⟩ b", none)]
+  expect attachments(published(shelf, [(1, 1, :own(["b", "x"]))], [comment("b x", 1, 1)]))
+    == [("b ⟨x⟩", none)]
+  expect attachments(published(shelf, [(0, 1, :own(["a", "x", "b"]))], [comment("a x", 0, 0)]))
+    == [("a ⟨x⟩", none)]
+}
+
 test "a comment on a gap is explained, unless the editor supplies its words" {
   shelf = Shelf.of(["a [b] c"])
   expect published(shelf, [], [comment("a c", 0, 2)]).comments[0].explanation?.damaged == ["A"]
