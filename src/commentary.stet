@@ -95,13 +95,33 @@ fn explain(
   Explanation { manuscripts, damaged, text }
 }
 
-// Where each word of a passage's reading stands. The words that it shares with the closest
-// manuscript, at its start and its end, are in that manuscript's columns. So are the rest if they
-// replace as many, and otherwise each of them stands for all the columns in between.
+// Where each word of a passage's reading stands.
 pub fn extents(collated: Collation, passage: Passage, reading: [Text]) -> List<Extent> {
+  var rows = List<List<Size>>()
+  for at, each in passage.accounts {
+    if each.supports(reading) { rows.push(filled_columns(collated.witnesses[at], passage)) }
+  }
+
+  if rows.is_empty() { return estimate(collated, passage, reading) }
+
+  // Two manuscripts may have the same reading in different columns, and a comment may be on either.
+  List.filled_by(reading.size, at => {
+    var extent = extent_of(rows[0][at])
+    for row in rows {
+      extent = Extent { from: min(extent.from, row[at]), to: max(extent.to, row[at] + 1) }
+    }
+
+    extent
+  })
+}
+
+// The extents of a reading that no manuscript supports. The words that it shares with the closest
+// one, at its start and its end, are in that manuscript's columns. So are the rest if they replace
+// as many, and otherwise each of them stands for all the columns in between.
+fn estimate(collated: Collation, passage: Passage, reading: [Text]) -> List<Extent> {
   closest = passage.accounts.find_max_by(each => {
     (start, end) = shared_ends(each.words, reading)
-    (each.supports(reading), start + end)
+    start + end
   }) else panic("an edition has a manuscript")
 
   columns = filled_columns(collated.witnesses[closest], passage)

@@ -76,6 +76,18 @@ test "a comment that quotes the editor's reading has the words that it adds, and
     == [("a ⟨x⟩", none)]
 }
 
+test "a comment finds its word when another manuscript has the same reading in another place" {
+  var shelf = Shelf.of(["a b c d a", "a c b [...] a"])
+  for (siglum, source) in [("A", "c [...] b a"), ("B", "b [...]"), ("A", "b")] {
+    shelf.put(siglum, source)
+  }
+
+  places = shelf.manuscripts.map(((_, each)) => each.places[0])
+  expect places[0] != places[1]
+  comments = places.map(place => comment("b", place, place))
+  expect attachments(published(shelf, [], comments)) == [("b", none), ("b", none)]
+}
+
 test "a comment on a gap is explained, unless the editor supplies its words" {
   shelf = Shelf.of(["a [b] c"])
   expect published(shelf, [], [comment("a c", 0, 2)]).comments[0].explanation?.damaged == ["A"]
