@@ -1,7 +1,7 @@
 // Drawn histories of a text, in which manuscripts and choices come and go in any order. Each step
 // is taken both by the real code and by the plain model in model.tests.
 import ./choices { Choice, Pick }
-import ./commentary { Comment }
+import ./commentary { Comment, Explanation }
 import ./edition { Edition, NotReady }
 import ./model { Model, Step }
 import ./shelf { Shelf }
@@ -73,4 +73,92 @@ test "an edition prints what was chosen, and there's none while a choice is miss
     desk.settle()
     desk.check_text()
   }
+}
+
+fn Desk.comment(self, quote: Str, first: Int, last: Int) -> Comment {
+  (first_id, last_id) = (@model.id(first), @model.id(last))
+  Comment { commentator: "Rashi", quote, text: "", first: first_id, last: last_id, entered_by: "" }
+}
+
+// Comments that quote each manuscript's runs of up to three words, and each own reading.
+fn Desk.comments(self) -> List<Comment> {
+  var comments = List<Comment>()
+  for siglum in @model.sigla() {
+    row = @model.row(siglum)
+    for from in 0..row.size {
+      for to in from + 1..=min(from + 3, row.size) {
+        quote = row[from..to].map(each => each.1.trim_chars("[").trim_chars("]")).join(" ")
+        if not quote.contains("...") { comments.push(@comment(quote, row[from].0, row[to - 1].0)) }
+      }
+    }
+  }
+
+  for each in @model.decisions.filter(each => each.is_own and not each.words.is_empty()) {
+    comments.push(
+      @comment(each.words.join(" "), @model.column(each.first), @model.column(each.last))
+    )
+  }
+
+  comments
+}
+
+fn has_quote(words: [Text], quote: Str) -> Bool { " {words.join(" ")} ".contains(" {quote} ") }
+
+fn Desk.check_comments(self, comments: [Comment]) {
+  :prints(expected) = @model.verdict() else panic("the text is settled")
+  numbered = List.filled_by(comments.size, at => Comment { ..comments[at], text: "{at}" })
+  published = @edition(numbered)
+  expect published.comments.size == comments.size
+  for comment in numbered {
+    attached = published.comments.first_where(each => each.text == comment.text) else panic("lost")
+    (first, last) = (@model.column(comment.first), @model.column(comment.last))
+    for at, word in expected {
+      if first <= word.first and word.last <= last { expect attached.from <= at < attached.to }
+      if word.last < first { expect at < attached.from }
+      if word.first > last { expect at >= attached.to }
+
+      // Where a manuscript's reading is printed, each word stays with that manuscript's own.
+      run = expected.filter(each => each.first == word.first).map(each => each.printed.word)
+      position = expected[..at].count(each => each.first == word.first)
+      columns = @model.sigla()
+        .filter(siglum => @model.reading(siglum, word.first, word.last) == run)
+        .map(siglum => @model.row(siglum).filter(each => each.0 >= word.first)[position].0)
+      if not columns.is_empty() {
+        reaches = columns.any(column => column <= last) and columns.any(column => column >= first)
+        expect (attached.from <= at < attached.to) == reaches
+      }
+    }
+
+    printed = published.words[attached.from..attached.to].map(each => each.word)
+    expect (attached.explanation is none) == has_quote(printed, comment.quote)
+    if attached.explanation is some(explanation) {
+      @check_explanation(explanation, comment.quote, first, last)
+    }
+  }
+}
+
+fn Desk.check_explanation(self, explanation: Explanation, quote: Str, first: Int, last: Int) {
+  for siglum in @model.sigla() {
+    // Any word that can't be quoted will do for damage.
+    words =
+      range_of(first, last).flat_map(column => @model.reading(siglum, column, column) else ["?"])
+    expect explanation.manuscripts.has(siglum) == has_quote(words, quote)
+    expect explanation.damaged.has(siglum) == (words.has("?") and not has_quote(words, quote))
+  }
+}
+
+fn range_of(first: Int, last: Int) -> List<Int> {
+  List.filled_by(last - first + 1, at => first + at)
+}
+
+test "a comment stays with its words, and is explained just if they aren't its quote" (
+  before: Steps,
+  after: Steps,
+) {
+  var desk = Desk()
+  for step in before { desk.apply(step) }
+  earlier = desk.comments()
+  for step in after { desk.apply(step) }
+  desk.settle()
+  desk.check_comments(earlier + desk.comments())
 }
