@@ -33,9 +33,26 @@ pub table Flaw     | explanation: Literal {
 // `word` counts from 1.
 pub data Malformed { flaw: Flaw, word: Int }
 
+pub spec fn Transcription.texts(self) -> [Text] { @words.map(word => word.text) }
+
 pub fn parse(source: Str) -> Transcription {
+  // Nothing is lost: the words and the spacing spell the source.
+  claim if succeeds {
+    is_in_order(result.spacing, result.words.size)
+      and spelled(result.texts(), result.spacing) == source
+  }
+
+  claim if succeeds {
+    is_read_truly(result.words) and open_brackets(result.words) == 0
+  }
+
   var parsed = Transcription {}, rest = source, in_brackets = false
   loop {
+    invariant is_in_order(parsed.spacing, parsed.words.size - 1)
+    invariant through_last_word(parsed.texts(), parsed.spacing) + rest == source
+    invariant is_read_truly(parsed.words)
+    invariant open_brackets(parsed.words) == depth(in_brackets)
+
     (space, after_space) = unicode.split_prefix_where(rest, c => c.is_space())
     if space != usual_space(parsed.words.last()?.text, is_end: after_space.is_empty()) {
       parsed.spacing.push(Spacing { before: parsed.words.size, text: space })
@@ -64,6 +81,8 @@ pub fn parse(source: Str) -> Transcription {
 
 // A bracket that closes just after a maqaf stays with the word that it closes.
 fn first_word(source: Str) -> Str {
+  claim result.is_prefix_of(source)
+
   for (at, c) in unicode.char_indices(source) {
     if c.is_space() { return source[..at] }
     if c != ']' and ends_in_maqaf(source[..at]) { return source[..at] }
@@ -76,10 +95,27 @@ fn first_word(source: Str) -> Str {
 fn ends_in_maqaf(word: Str) -> Bool { word.trim_suffix("]").trim_suffix("⟩").ends_with(maqaf) }
 
 fn read_word(text: Str, edit in_brackets: Bool) -> Word {
+  claim if succeeds {
+    result.text == text
+      and result.is_damaged == (old in_brackets or characters(text).has('['))
+      and (result.is_damaged or not characters(text).has(']'))
+      and not characters(text).has('⟨')
+      and not characters(text).has('⟩')
+      and depth(in_brackets) == depth(old in_brackets) + opened_by(characters(text))
+  }
+
   if text.size > max_word_bytes { fail Flaw.long_word }
 
   var is_damaged = in_brackets
+  spec var done = List<Char>()
   for c in text.chars {
+    invariant done + characters(_rest) == characters(text)
+    invariant is_damaged == (old in_brackets or done.has('['))
+    invariant is_damaged or not (in_brackets or done.has(']'))
+    invariant not done.has('⟨') and not done.has('⟩')
+    invariant depth(in_brackets) == depth(old in_brackets) + opened_by(done)
+
+    spec done = done + [c]
     match c {
       '[' => {
         if in_brackets { fail Flaw.nested_bracket }
@@ -106,8 +142,22 @@ fn usual_space(previous: Str?, is_end: Bool) -> Str {
 
 // Writes words out, with the usual space between them wherever `spacing` gives no other.
 pub fn join(words: [Text], spacing: [Spacing] = []) -> Text {
+  claim if is_in_order(spacing, words.size) { result == spelled(words, spacing) }
+
   var joined = "", next = 0
-  for at in 0..=words.size {
+  for at in 0..words.size + 1 {
+    invariant 0 <= next <= spacing.size
+    invariant if is_in_order(spacing, words.size) {
+      (next == 0 or spacing[next - 1].before < at)
+        and (next == spacing.size or spacing[next].before >= at)
+        and joined
+          == if at <= words.size {
+            through_last_word(words[..at], spacing[..next])
+          } else {
+            spelled(words, spacing)
+          }
+    }
+
     if spacing.get(next) is some(space) and space.before == at {
       joined.add(space.text)
       next += 1
@@ -119,4 +169,56 @@ pub fn join(words: [Text], spacing: [Spacing] = []) -> Text {
   }
 
   joined
+}
+
+// Each entry is before a later word than the last one was, and none is past `last`.
+pub spec fn is_in_order(spacing: [Spacing], last: Int) -> Bool {
+  (every each in spacing { each.before <= last })
+    and every i in 1..spacing.size { spacing[i - 1].before < spacing[i].before }
+}
+
+// The text that some words and their spacing stand for.
+pub spec fn spelled(words: [Text], spacing: [Spacing]) -> [u8] {
+  if spacing.last() is some(space) and space.before == words.size {
+    through_last_word(words, spacing[..spacing.size - 1]) + space.text
+  } else {
+    through_last_word(words, spacing)
+  }
+}
+
+spec fn through_last_word(words: [Text], spacing: [Spacing]) -> [u8] {
+  decreases words.size
+
+  word = words.last() else return []
+  earlier = words[..words.size - 1]
+  if spacing.last() is some(space) and space.before == earlier.size {
+    return through_last_word(earlier, spacing[..spacing.size - 1]) + space.text + word
+  }
+
+  if earlier.last() is some(previous) and not ends_in_maqaf(previous) {
+    through_last_word(earlier, spacing) + " " + word
+  } else {
+    through_last_word(earlier, spacing) + word
+  }
+}
+
+// A word is damaged just if it opens a bracket or starts inside one. So a legible word has no
+// bracket, and no word has the editor's.
+pub spec fn is_read_truly(words: [Word]) -> Bool {
+  every at, word in words {
+    word.is_damaged == (open_brackets(words[..at]) > 0 or characters(word.text).has('['))
+      and (word.is_damaged or not characters(word.text).has(']'))
+      and not characters(word.text).has('⟨')
+      and not characters(word.text).has('⟩')
+  }
+}
+
+spec fn open_brackets(words: [Word]) -> Int { words.sum(word => opened_by(characters(word.text))) }
+
+spec fn opened_by(text: [Char]) -> Int { text.count_of('[') - text.count_of(']') }
+
+spec fn characters(text: Str) -> [Char] { text.chars.remaining() }
+
+spec fn depth(in_brackets: Bool) -> Int {
+  if in_brackets { 1 } else { 0 }
 }
