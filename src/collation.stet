@@ -19,26 +19,56 @@ pub data Layout { places: List<Place> = [], revision: Int = 0 }
 pub data Manuscript { description: Text, transcriber: Text, source: Text, places: List<Size> }
 
 pub fn Manuscript.transcription(self) -> Transcription {
+  claim result.is_of(@source)
+
   transcription.parse(@source) catch _ { panic("a stored transcription is well formed") }
 }
 
 // `columns` has the column of each place, by its id.
-pub data Collation { layout: Layout, columns: List<Size>, witnesses: List<Witness> }
+pub type Collation {
+  pub readonly layout: Layout,
+  pub readonly columns: List<Size>,
+  pub readonly witnesses: List<Witness>,
+}
+  claim @columns.size == @layout.places.size
+  claim every column in @columns { column < @layout.places.size }
+  claim every each in @witnesses { each.cells.size == @layout.places.size }
 
 pub fn Collation.new(layout: Layout, manuscripts: [(Text, Manuscript)]) -> Collation {
+  claim result.layout == layout and result.is_of(manuscripts)
+
   var columns = List<Size>.filled(layout.places.size, 0)
   for column, place in layout.places { columns[place.id] = column }
 
-  witnesses = manuscripts.map(((siglum, manuscript)) => {
-    var slots = List<Word?>.filled(columns.size, none)
-    for at, word in manuscript.transcription().words {
-      slots[columns[manuscript.places[at]]] = word
-    }
-
-    Witness { siglum, cells: witness.cells(slots) }
-  })
-
+  witnesses = manuscripts.map(((siglum, manuscript)) => line_up(siglum, manuscript, columns))
   Collation { layout, columns, witnesses }
+}
+
+// Whether it has a row for each of these manuscripts, with all of its words and their damage.
+pub spec fn Collation.is_of(self, manuscripts: [(Text, Manuscript)]) -> Bool {
+  @witnesses.size == manuscripts.size and every at, each in @witnesses {
+    each.siglum == manuscripts[at].0 and each.has_words(manuscripts[at].1.transcription().words)
+  }
+}
+
+fn line_up(siglum: Str, manuscript: Manuscript, columns: [Size]) -> Witness {
+  claim result.siglum == siglum and result.cells.size == columns.size
+  claim result.has_words(manuscript.transcription().words)
+
+  words = manuscript.transcription().words
+  var slots = List<Word?>.filled(columns.size, none), next = 0
+  for at, word in words {
+    invariant slots.size == columns.size and 0 <= next <= slots.size
+    invariant slots[..next].filter_map(slot => slot) == words[..at]
+    invariant every column in next..slots.size { slots[column] is none }
+
+    column = columns[manuscript.places[at]]
+    if column < next { panic("a manuscript's places are in the layout's order") }
+    slots[column] = word
+    next = column + 1
+  }
+
+  Witness { siglum, cells: witness.cells(slots) }
 }
 
 pub fn Collation.size(self) -> Size { @layout.places.size }
@@ -54,7 +84,14 @@ pub fn Collation.span(self, first: Int, last: Int) -> (Size, Size)? {
   if from <= through { (from, through + 1) } else { none }
 }
 
+pub spec fn Collation.has_accounts(self, accounts: [Account], from: Int, to: Int) -> Bool {
+  accounts.size == @witnesses.size
+    and every at, each in accounts { each.is_of(@witnesses[at], from, to) }
+}
+
 pub fn Collation.accounts(self, from: Size, to: Size) -> List<Account> {
+  claim @has_accounts(result, from, to)
+
   @witnesses.map(each => each.account(from, to))
 }
 

@@ -35,16 +35,16 @@ pub data Malformed { flaw: Flaw, word: Int }
 
 pub spec fn Transcription.texts(self) -> [Text] { @words.map(word => word.text) }
 
-pub fn parse(source: Str) -> Transcription {
-  // Nothing is lost: the words and the spacing spell the source.
-  claim if succeeds {
-    is_in_order(result.spacing, result.words.size)
-      and spelled(result.texts(), result.spacing) == source
-  }
+// Whether the words and the spacing spell `source` exactly, and its brackets were read truly.
+pub spec fn Transcription.is_of(self, source: Str) -> Bool {
+  is_in_order(@spacing, @words.size)
+    and spelled(@texts(), @spacing) == source
+    and is_read_truly(@words)
+    and open_brackets(@words) == 0
+}
 
-  claim if succeeds {
-    is_read_truly(result.words) and open_brackets(result.words) == 0
-  }
+pub fn parse(source: Str) -> Transcription {
+  claim if succeeds { result.is_of(source) }
 
   var parsed = Transcription {}, rest = source, in_brackets = false
   loop {

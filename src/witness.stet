@@ -5,6 +5,8 @@ import ./transcription { Word }
 // A cell with no text is an omission, unless it's damaged.
 pub data Cell { text: Text?, is_damaged: Bool }
 
+pub spec fn Cell.word(self) -> Word? { Word { text: try @text, is_damaged: @is_damaged } }
+
 pub const omission = Cell { text: none, is_damaged: false }
 
 pub data Witness { siglum: Text, cells: List<Cell> }
@@ -32,6 +34,7 @@ spec fn precedes_damage(slots: [Word?], at: Int) -> Bool {
 // so damage spreads over the empty columns on both sides of it, as far as the next word.
 pub fn cells(slots: [Word?]) -> List<Cell> {
   claim result.size == slots.size
+  claim result.map(cell => cell.word()) == slots
   claim every at in 0..slots.size {
     result[at].text == slots[at]?.text
       and result[at].is_damaged == match slots[at] {
@@ -75,10 +78,32 @@ fn damage_from_end(slots: [Word?]) -> List<Bool> {
   flags
 }
 
+// Whether this has just these words, in order, and counts each empty column beside damage as
+// damaged.
+pub spec fn Witness.has_words(self, words: [Word]) -> Bool {
+  slots = @cells.map(cell => cell.word())
+  slots.filter_map(slot => slot) == words and every at, cell in @cells {
+    if cell.text is none {
+      cell.is_damaged == (follows_damage(slots, at) or precedes_damage(slots, at))
+    }
+  }
+}
+
+// The words in the columns from `from` up to `to`, legible or not.
+pub spec fn Witness.words_in(self, from: Int, to: Int) -> [Text] {
+  if 0 <= from <= to <= @cells.size { @cells[from..to].filter_map(cell => cell.text) } else { [] }
+}
+
+pub spec fn Account.is_of(self, witness: Witness, from: Int, to: Int) -> Bool {
+  0 <= from <= to <= witness.cells.size
+    and @siglum == witness.siglum
+    and @words == witness.words_in(from, to)
+    and @is_damaged == any at in from..to { witness.cells[at].is_damaged }
+}
+
 pub fn Witness.account(self, from: Size, to: Size) -> Account {
   require from <= to <= @cells.size
-  claim result.siglum == @siglum
-  claim result.is_damaged == any at in from..to { @cells[at].is_damaged }
+  claim result.is_of(self, from, to)
 
   run = @cells[from..to]
   Account {
