@@ -26,14 +26,11 @@ pub fn outcome(accounts: [Account], choice: Choice?) -> Outcome {
       and accounts.all(each => each.is_damaged or each.words == words)
   }
 
+  claim if result is :open { choice is none and are_at_odds(accounts) }
   claim (result is :lost) == (choice is none and accounts.all(each => each.is_damaged))
 
-  // A choice stands only while the editor has seen every legible reading, and one that was taken
-  // from a manuscript only while a legible manuscript has it.
-  claim (result is :chosen(_))
-    == (choice is some(made)
-      and accounts.all(each => each.is_damaged or made.seen.has(each.words))
-      and (made.is_own or accounts.any(each => not each.is_damaged and each.words == made.words)))
+  claim (result is :chosen(_)) == (choice is some(made) and made.stands(accounts))
+  claim (result is :outdated) == (choice is some(made) and not made.stands(accounts))
   claim if result is :chosen(words) { choice is some(made) and words == made.words }
 
   if choice is some(made) {
@@ -51,9 +48,31 @@ pub fn outcome(accounts: [Account], choice: Choice?) -> Outcome {
 // same groups, so a hole or a missing line in one doesn't swallow the differences among the rest.
 // Between the passages, every manuscript has the same legible words.
 pub fn passages(collated: Collation, choices: [Choice]) -> List<Passage> {
+  claim divides(result, collated, collated.size())
+  claim every passage in result { passage.is_decided_by(choices, collated) }
+
+  // No choice is passed over.
+  claim every choice in choices {
+    any passage in result { passage.is_for(choice, collated) }
+  }
+
   by_column = Map.of(choices, choice => (collated.columns[choice.first], choice))
+  if by_column.size < choices.size { panic("choices don't overlap") }
+
+  prove every choice in choices {
+    choice.first < collated.size() and by_column.get(collated.columns[choice.first]) == choice
+  }
+
   var found = List<Passage>(), from = 0
   while from < collated.size() {
+    invariant 0 <= from <= collated.size() and divides(found, collated, from)
+    invariant every passage in found { passage.is_decided_by(choices, collated) }
+    invariant every choice in choices {
+      if collated.columns[choice.first] < from {
+        any passage in found { passage.is_for(choice, collated) }
+      }
+    }
+
     choice = by_column.get(from)
     if choice is none and (collated.is_vacant(from) or is_unanimous(collated, from)) {
       from += 1
@@ -61,17 +80,94 @@ pub fn passages(collated: Collation, choices: [Choice]) -> List<Passage> {
     }
 
     to = if choice is some(made) {
-      collated.columns[made.last] + 1
+      end_of_choice(collated, made, by_column)
     } else {
       end_of_run(collated, from, by_column)
     }
 
+    prove every column, _ in by_column { column <= from or column >= to }
+    prove every made in choices { by_column.has(collated.columns[made.first]) }
+    prove every made in choices { not (from < collated.columns[made.first] < to) }
+    prove every made in choices {
+      if collated.columns[made.first] == from { choice == made }
+    }
+
     accounts = collated.accounts(from, to)
-    found.push(Passage { from, to, outcome: outcome(accounts, choice), accounts })
+    passage = Passage { from, to, outcome: outcome(accounts, choice), accounts }
+    prove every made in choices {
+      if from <= collated.columns[made.first] < to { passage.is_for(made, collated) }
+    }
+
+    found.push(passage)
     from = to
   }
 
   found
+}
+
+// Whether the passages are in order and tell truly what each manuscript has, and nothing else
+// before the column `end` is disputed or damaged.
+pub spec fn divides(found: [Passage], collated: Collation, end: Int) -> Bool {
+  (every at, passage in found {
+    collated.is_common(end_of(found[..at]), passage.from)
+      and passage.from < passage.to <= end
+      and collated.has_accounts(passage.accounts, passage.from, passage.to)
+  }) and collated.is_common(end_of(found), end)
+}
+
+pub spec fn end_of(found: [Passage]) -> Int { found.last()?.to else 0 }
+
+// Whether its reading is one that the editor chose for it, or else one that nothing legible
+// disputes.
+pub spec fn Passage.is_decided_by(self, choices: [Choice], collated: Collation) -> Bool {
+  match @outcome {
+    :agreed(words) => (any each in @accounts { not each.is_damaged })
+      and every each in @accounts { each.is_damaged or each.words == words }
+    :chosen(_) | :outdated => any choice in choices { @is_for(choice, collated) }
+    :lost => every each in @accounts { each.is_damaged }
+    :open => are_at_odds(@accounts)
+  }
+}
+
+spec fn are_at_odds(accounts: [Account]) -> Bool {
+  any one in accounts {
+    not one.is_damaged
+      and any other in accounts { not other.is_damaged and other.words != one.words }
+  }
+}
+
+// Whether it covers just this choice's places, and has its words unless it's outdated.
+pub spec fn Passage.is_for(self, choice: Choice, collated: Collation) -> Bool {
+  opaque
+
+  collated.columns.get(choice.first) == @from
+    and collated.columns.get(choice.last) == @to - 1
+    and if choice.stands(@accounts) {
+      @outcome is :chosen(words) and words == choice.words
+    } else {
+      @outcome is :outdated
+    }
+}
+
+// A choice stands only while the editor has seen every legible reading, and one that was taken from
+// a manuscript only while a legible manuscript has it.
+pub spec fn Choice.stands(self, accounts: [Account]) -> Bool {
+  (every each in accounts { each.is_damaged or @seen.has(each.words) })
+    and (@is_own or any each in accounts { not each.is_damaged and each.words == @words })
+}
+
+fn end_of_choice(collated: Collation, choice: Choice, chosen: Map<Size, Choice>) -> Size {
+  claim collated.columns.get(choice.first) is some(from)
+    and from < result <= collated.size()
+    and collated.columns.get(choice.last) == result - 1
+    and every column, _ in chosen { column <= from or column >= result }
+
+  (from, to) = collated.span(choice.first, choice.last) else panic("places keep their order")
+  for column in from + 1..to {
+    if chosen.has(column) { panic("choices don't overlap") }
+  }
+
+  to
 }
 
 fn is_unanimous(collated: Collation, column: Size) -> Bool {
@@ -80,9 +176,15 @@ fn is_unanimous(collated: Collation, column: Size) -> Bool {
 }
 
 fn end_of_run(collated: Collation, from: Size, chosen: Map<Size, Choice>) -> Size {
+  require from < collated.size()
+  claim from < result <= collated.size()
+  claim every column, _ in chosen { column <= from or column >= result }
+
   groups = grouping(collated, from)
   var end = from + 1
   for column in from + 1..collated.size() {
+    invariant from < end <= column and every start, _ in chosen { start <= from or start >= column }
+
     if chosen.has(column) { break }
     if collated.is_vacant(column) { continue }
     if grouping(collated, column) != groups { break }
@@ -110,6 +212,42 @@ pub table Refusal | explanation: Literal {
 }
 
 pub fn choose(collated: Collation, first: Int, last: Int, pick: Pick) -> Choice {
+  claim if succeeds {
+    result.first == first and result.last == last and result.is_own == (pick is :own(_))
+  }
+
+  claim if succeeds and pick is :own(words) { result.words == words }
+
+  // Following a manuscript takes just its words, and it's legible in all those places.
+  claim if succeeds and pick is :follow(siglum) {
+    collated.span(first, last) is some((from, to)) and any each in collated.witnesses {
+      each.siglum == siglum
+        and each.is_legible_in(from, to)
+        and result.words == each.words_in(from, to)
+    }
+  }
+
+  // It records every legible reading and no other, so it stands until one of those changes.
+  claim if succeeds {
+    collated.span(first, last) is some((from, to))
+      and (every each in collated.witnesses {
+        if each.is_legible_in(from, to) { result.seen.has(each.words_in(from, to)) }
+      })
+      and every words in result.seen {
+        any each in collated.witnesses {
+          each.is_legible_in(from, to) and words == each.words_in(from, to)
+        }
+      }
+  }
+
+  // Nothing else is refused.
+  claim (fails Refusal.no_such_places) == (collated.span(first, last) is none)
+  claim if fails and collated.span(first, last) is some((from, to)) {
+    pick is :follow(siglum)
+      and (collated.witnesses.first_where(each => each.siglum == siglum) is not some(followed)
+        or not followed.is_legible_in(from, to))
+  }
+
   (from, to) = collated.span(first, last) else fail Refusal.no_such_places
   accounts = collated.accounts(from, to)
   var seen = List<List<Text>>()

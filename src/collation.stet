@@ -78,6 +78,16 @@ pub fn Collation.is_vacant(self, column: Size) -> Bool {
   @witnesses.all(each => each.cells[column].text is none)
 }
 
+// Whether each column from `from` up to `to` is vacant, or has one legible word in every manuscript.
+pub spec fn Collation.is_common(self, from: Int, to: Int) -> Bool {
+  0 <= from <= to <= @size() and every column in from..to {
+    every each in @witnesses {
+      each.cells[column].text == @witnesses[0].cells[column].text
+        and (each.cells[column].text is none or not each.cells[column].is_damaged)
+    }
+  }
+}
+
 // The columns from one place through another, with the end left out as usual.
 pub fn Collation.span(self, first: Int, last: Int) -> (Size, Size)? {
   (from, through) = (try @columns.get(first), try @columns.get(last))

@@ -94,11 +94,15 @@ pub spec fn Witness.words_in(self, from: Int, to: Int) -> [Text] {
   if 0 <= from <= to <= @cells.size { @cells[from..to].filter_map(cell => cell.text) } else { [] }
 }
 
+pub spec fn Witness.is_legible_in(self, from: Int, to: Int) -> Bool {
+  0 <= from <= to <= @cells.size and every at in from..to { not @cells[at].is_damaged }
+}
+
 pub spec fn Account.is_of(self, witness: Witness, from: Int, to: Int) -> Bool {
   0 <= from <= to <= witness.cells.size
     and @siglum == witness.siglum
     and @words == witness.words_in(from, to)
-    and @is_damaged == any at in from..to { witness.cells[at].is_damaged }
+    and @is_damaged == not witness.is_legible_in(from, to)
 }
 
 pub fn Witness.account(self, from: Size, to: Size) -> Account {
