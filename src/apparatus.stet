@@ -19,13 +19,7 @@ pub data Note is Json { from: Size, to: Size, support: List<Text>, variants: Lis
 
 // Marks each word of a reading that no legible manuscript has in this passage as the editor's own.
 pub fn marked(reading: [Text], accounts: [Account]) -> List<Printed> {
-  claim result.size == reading.size
-  claim every at in 0..reading.size {
-    result[at].word == reading[at]
-      and result[at].mark != :gap
-      and (result[at].mark == :attested)
-        == any each in accounts { not each.is_damaged and each.words.has(reading[at]) }
-  }
+  claim is_marked(result, reading, accounts)
 
   // A manuscript's reading may be long, and needs no search for each of its words.
   is_supported = accounts.any(each => each.supports(reading))
@@ -35,26 +29,18 @@ pub fn marked(reading: [Text], accounts: [Account]) -> List<Printed> {
   })
 }
 
+pub spec fn is_marked(printed: [Printed], reading: [Text], accounts: [Account]) -> Bool {
+  printed.size == reading.size and every at in 0..reading.size {
+    printed[at].word == reading[at]
+      and printed[at].mark != :gap
+      and (printed[at].mark == :attested)
+        == any each in accounts { not each.is_damaged and each.words.has(reading[at]) }
+  }
+}
+
 pub fn note(from: Size, reading: [Text], accounts: [Account]) -> Note {
-  claim result.from == from and result.to == from + reading.size
-
-  // Only a legible manuscript that has exactly this reading supports it.
-  claim every siglum in result.support {
-    any each in accounts {
-      each.siglum == siglum and not each.is_damaged and each.words == reading
-    }
-  }
-
-  // No manuscript is left out, and none is misreported.
-  claim every each in accounts {
-    if not each.is_damaged and each.words == reading {
-      result.support.has(each.siglum)
-    } else {
-      any variant in result.variants { reports(variant, each) }
-    }
-  }
-
-  claim every variant in result.variants { is_true_to(variant, accounts) }
+  claim result.is_on(from, reading, accounts)
+  claim result.variants.is_empty() == all_support(accounts, reading)
 
   Note {
     from,
@@ -62,6 +48,32 @@ pub fn note(from: Size, reading: [Text], accounts: [Account]) -> Note {
     support: accounts.filter(each => each.supports(reading)).map(each => each.siglum),
     variants: variants(accounts.filter(each => not each.supports(reading))),
   }
+}
+
+pub spec fn all_support(accounts: [Account], reading: [Text]) -> Bool {
+  every each in accounts { not each.is_damaged and each.words == reading }
+}
+
+// Only a legible manuscript that has exactly the reading supports it. Every other is in a variant,
+// and none is misreported.
+pub spec fn Note.is_on(self, from: Int, reading: [Text], accounts: [Account]) -> Bool {
+  @from == from
+    and @to == from + reading.size
+    and (every siglum in @support {
+      any each in accounts {
+        each.siglum == siglum and not each.is_damaged and each.words == reading
+      }
+    })
+    and (every each in accounts {
+      if not each.is_damaged and each.words == reading {
+        @support.has(each.siglum)
+      } else {
+        any variant in @variants { reports(variant, each) }
+      }
+    })
+    and every variant in @variants {
+      is_true_to(variant, accounts) and (variant.kind == :damaged or variant.words != reading)
+    }
 }
 
 spec fn reports(variant: Variant, account: Account) -> Bool {
@@ -72,7 +84,7 @@ spec fn reports(variant: Variant, account: Account) -> Bool {
 }
 
 spec fn is_true_to(variant: Variant, accounts: [Account]) -> Bool {
-  every siglum in variant.manuscripts {
+  variant.manuscripts.size > 0 and every siglum in variant.manuscripts {
     any each in accounts { each.siglum == siglum and reports(variant, each) }
   }
 }

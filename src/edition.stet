@@ -31,6 +31,28 @@ pub fn build(
     every (siglum, manuscript) in manuscripts { result.rebuild(siglum) == manuscript.source }
   }
 
+  edition = assemble(collated, manuscripts, made, comments)
+
+  // `assemble` is proved to pass this, but a release can't be taken back.
+  if not manuscripts.all(((siglum, each)) => edition.rebuild(siglum) == each.source) {
+    panic("an edition gives back each of its manuscripts")
+  }
+
+  edition
+}
+
+fn assemble(
+  collated: Collation,
+  manuscripts: [(Text, Manuscript)],
+  made: [Choice],
+  comments: [Comment],
+) -> Edition {
+  spec found = choices.passages(collated, made)
+  claim succeeds == (manuscripts.size > 0 and not found.any(passage => passage.needs_choice()))
+  claim if succeeds {
+    is_text_of(result.words, result.apparatus, found, collated, collated.size())
+  }
+
   if manuscripts.is_empty() { fail NotReady.no_manuscripts }
   passages = choices.passages(collated, made)
   needed = passages.count(passage => passage.needs_choice())
@@ -40,37 +62,50 @@ pub fn build(
     Source { siglum, description: each.description, spacing: each.transcription().spacing }
   })
 
-  var galley = Galley {}, column = 0
-  for passage in passages {
-    galley.add_unanimous(collated, column, passage.from)
-    galley.add_passage(collated, passage)
-    column = passage.to
-  }
-
-  galley.add_unanimous(collated, column, collated.size())
+  galley = typeset(collated, passages)
   var attached =
     comments.map(each => commentary.attach(each, collated, galley.words, galley.extents))
   attached.sort_by(each => each.from)
-  edition = Edition {
-    words: galley.words,
-    apparatus: galley.notes,
-    manuscripts: sources,
-    comments: attached,
+  Edition { words: galley.words, apparatus: galley.notes, manuscripts: sources, comments: attached }
+}
+
+fn typeset(collated: Collation, passages: [Passage]) -> Galley {
+  proved require choices.divides(passages, collated, collated.size())
+  claim is_text_of(result.words, result.notes, passages, collated, collated.size())
+
+  var galley = Galley {}
+  galley.add_unanimous(collated, 0, passages.first()?.from else collated.size())
+  for at, passage in passages {
+    invariant is_text_of(
+      galley.words,
+      galley.notes,
+      passages[..at],
+      collated,
+      passages.get(at)?.from else collated.size(),
+    )
+
+    spec earlier = galley
+    galley.add_passage(collated, passage)
+    spec middle = galley
+    galley.add_unanimous(collated, passage.to, passages.get(at + 1)?.from else collated.size())
+    prove galley.words[..earlier.words.size] == earlier.words
+    prove galley.words[earlier.words.size..middle.words.size] == middle.words[earlier.words.size..]
   }
 
-  // A release can't be taken back, so make sure.
-  if not manuscripts.all(((siglum, each)) => edition.rebuild(siglum) == each.source) {
-    panic("an edition gives back each of its manuscripts")
-  }
-
-  edition
+  galley
 }
 
 // The text so far, with the extent of each of its words.
 data Galley { words: List<Printed> = [], extents: List<Extent> = [], notes: List<Note> = [] }
 
 fn Galley.add_unanimous(edit self, collated: Collation, from: Size, to: Size) {
+  require from <= to <= collated.size()
+  claim @words == old @words + common_words(collated, from, to)
+  claim @notes == old @notes
+
   for column in from..to {
+    invariant @words == old @words + common_words(collated, from, column)
+
     word = collated.witnesses[0].cells[column].text else continue
     @words.push(Printed { word, mark: :attested })
     @extents.push(commentary.extent_of(column))
@@ -78,6 +113,15 @@ fn Galley.add_unanimous(edit self, collated: Collation, from: Size, to: Size) {
 }
 
 fn Galley.add_passage(edit self, collated: Collation, passage: Passage) {
+  claim (old @words).is_prefix_of(@words) and is_printing_of(@words[old @words.size..], passage)
+  claim if apparatus.all_support(passage.accounts, reading_of(passage)) {
+    @notes == old @notes
+  } else {
+    @notes.last() is some(last)
+      and @notes == old @notes + [last]
+      and last.is_on(old @words.size, reading_of(passage), passage.accounts)
+  }
+
   printed: List<Printed> = match passage.outcome {
     :agreed(words) | :chosen(words) => apparatus.marked(words, passage.accounts)
     :lost => [Printed { word: gap, mark: :gap }]
@@ -107,4 +151,53 @@ pub fn Edition.rebuild(self, siglum: Str) -> Text? {
 
   for printed in @words[copied..] { words.push(printed.word) }
   transcription.join(words, source.spacing)
+}
+
+// Whether the words and the notes are those of the columns before `end`. Each passage has its
+// reading, and a note unless every manuscript supports that. The rest is common to them all.
+spec fn is_text_of(
+  words: [Printed],
+  notes: [Note],
+  passages: [Passage],
+  collated: Collation,
+  end: Int,
+) -> Bool {
+  decreases passages.size
+
+  passage = passages.last() else return notes.size == 0 and words == common_words(collated, 0, end)
+  (reading, tail) = (reading_of(passage), common_words(collated, passage.to, end))
+  to = words.size - tail.size
+  from = to - reading.size
+  if from < 0 or words[to..] != tail or not is_printing_of(words[from..to], passage) {
+    return false
+  }
+
+  earlier = passages[..passages.size - 1]
+  if apparatus.all_support(passage.accounts, reading) {
+    is_text_of(words[..from], notes, earlier, collated, passage.from)
+  } else {
+    notes.last() is some(note)
+      and note.is_on(from, reading, passage.accounts)
+      and is_text_of(words[..from], notes[..notes.size - 1], earlier, collated, passage.from)
+  }
+}
+
+spec fn common_words(collated: Collation, from: Int, to: Int) -> [Printed] {
+  first = collated.witnesses.first() else return []
+  first.words_in(from, to).map(word => Printed { word, mark: :attested })
+}
+
+spec fn reading_of(passage: Passage) -> [Text] {
+  match passage.outcome {
+    :agreed(words) | :chosen(words) => words
+    :lost | :open | :outdated => [gap]
+  }
+}
+
+spec fn is_printing_of(words: [Printed], passage: Passage) -> Bool {
+  match passage.outcome {
+    :agreed(reading) | :chosen(reading) => apparatus.is_marked(words, reading, passage.accounts)
+    :lost => words == [Printed { word: gap, mark: :gap }]
+    :open | :outdated => false
+  }
 }
