@@ -1,10 +1,12 @@
 // An edition's text and full apparatus, and the way back from those to each manuscript.
+part proofs/edition
+
 import json { Json }
 import ./apparatus { Note, Printed }
 import ./choices { Choice, Passage }
 import ./collation { Collation, Manuscript }
 import ./commentary { Attached, Comment, Extent }
-import ./transcription { Spacing }
+import ./transcription { Spacing, Word }
 
 const gap = "[...]"
 
@@ -20,13 +22,13 @@ pub data Edition {
 
 pub type NotReady = no_manuscripts | choices_needed(Int)
 
-// `collated` is the collation of `manuscripts`.
 pub fn build(
   collated: Collation,
   manuscripts: [(Text, Manuscript)],
   made: [Choice],
   comments: [Comment],
 ) -> Edition {
+  proved require collated.is_of(manuscripts)
   claim if succeeds {
     every (siglum, manuscript) in manuscripts { result.rebuild(siglum) == manuscript.source }
   }
@@ -47,10 +49,22 @@ fn assemble(
   made: [Choice],
   comments: [Comment],
 ) -> Edition {
+  proved require collated.is_of(manuscripts)
   spec found = choices.passages(collated, made)
   claim succeeds == (manuscripts.size > 0 and not found.any(passage => passage.needs_choice()))
   claim if succeeds {
     is_text_of(result.words, result.apparatus, found, collated, collated.size())
+  }
+
+  // Whatever isn't marked as the editor's is a gap, or is a legible word of some manuscript.
+  claim if succeeds {
+    every each in result.words {
+      each.mark == :editor
+        or (each.mark == :gap and each.word == "[...]")
+        or any (_, manuscript) in manuscripts {
+          manuscript.transcription().words.has(Word { text: each.word, is_damaged: false })
+        }
+    }
   }
 
   if manuscripts.is_empty() { fail NotReady.no_manuscripts }
@@ -63,6 +77,15 @@ fn assemble(
   })
 
   galley = typeset(collated, passages)
+  proof words_are_found(galley.words, galley.notes, passages, collated, collated.size())
+  prove every each in galley.words {
+    if each.mark == :attested {
+      any (_, manuscript) in manuscripts {
+        manuscript.transcription().words.has(Word { text: each.word, is_damaged: false })
+      }
+    }
+  }
+
   var attached =
     comments.map(each => commentary.attach(each, collated, galley.words, galley.extents))
   attached.sort_by(each => each.from)
