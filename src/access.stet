@@ -35,6 +35,8 @@ pub fn Scholar.manuscript(self, state: State, siglum: Str) -> Manuscript? {
 
 // They're in the order of their sigla.
 pub fn Scholar.manuscripts(self, state: State) -> List<(Text, Manuscript)> {
+  claim result.all_distinct(each => each.0)
+
   state.manuscripts.all().under(@text).to_list().map((((_, siglum), row)) => (siglum, @read(row)))
 }
 

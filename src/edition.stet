@@ -7,6 +7,7 @@ import ./choices { Choice, Passage }
 import ./collation { Collation, Manuscript }
 import ./commentary { Attached, Comment, Extent }
 import ./transcription { Spacing, Word }
+import ./witness { Witness }
 
 const gap = "[...]"
 
@@ -28,17 +29,19 @@ pub fn build(
   made: [Choice],
   comments: [Comment],
 ) -> Edition {
-  proved require collated.is_of(manuscripts)
+  proved require collated.is_of(manuscripts) and manuscripts.all_distinct(each => each.0)
   claim if succeeds {
     every (siglum, manuscript) in manuscripts { result.rebuild(siglum) == manuscript.source }
   }
 
   edition = assemble(collated, manuscripts, made, comments)
 
-  // `assemble` is proved to pass this, but a release can't be taken back.
-  if not manuscripts.all(((siglum, each)) => edition.rebuild(siglum) == each.source) {
-    panic("an edition gives back each of its manuscripts")
-  }
+  // A release can't be taken back, so make sure.
+  is_exact = manuscripts.all(((siglum, each)) => edition.rebuild(siglum) == each.source)
+
+  // Every edition passes. Without this line, the claim above would hold just by the panic.
+  prove is_exact
+  if not is_exact { panic("an edition gives back each of its manuscripts") }
 
   edition
 }
@@ -49,7 +52,7 @@ fn assemble(
   made: [Choice],
   comments: [Comment],
 ) -> Edition {
-  proved require collated.is_of(manuscripts)
+  proved require collated.is_of(manuscripts) and manuscripts.all_distinct(each => each.0)
   spec found = choices.passages(collated, made)
   claim succeeds == (manuscripts.size > 0 and not found.any(passage => passage.needs_choice()))
   claim if succeeds {
@@ -64,6 +67,17 @@ fn assemble(
         or any (_, manuscript) in manuscripts {
           manuscript.transcription().words.has(Word { text: each.word, is_damaged: false })
         }
+    }
+  }
+
+  // Each manuscript can be read back exactly, and none of its damaged words as legible.
+  claim if succeeds {
+    every (siglum, manuscript) in manuscripts {
+      result.spelling(siglum) == manuscript.source.bytes
+        and keeps_damage(
+          restored(result.words, result.apparatus, siglum),
+          manuscript.transcription().words,
+        )
     }
   }
 
@@ -84,6 +98,16 @@ fn assemble(
         manuscript.transcription().words.has(Word { text: each.word, is_damaged: false })
       }
     }
+  }
+
+  prove every at, each in collated.witnesses {
+    fit(galley.notes, galley.words.size)
+      and keeps_damage(
+        restored(galley.words, galley.notes, each.siglum),
+        manuscripts[at].1.transcription().words,
+      )
+  } by {
+    row_is_restored(galley.words, galley.notes, passages, collated, collated.size(), at)
   }
 
   var attached =
@@ -163,16 +187,32 @@ fn Galley.add_passage(edit self, collated: Collation, passage: Passage) {
 
 // A manuscript's transcription, from nothing but what's published.
 pub fn Edition.rebuild(self, siglum: Str) -> Text? {
+  claim if @spelling(siglum) is some(bytes) { result is some(text) and text == bytes }
+
   source = try @manuscripts.first_where(each => each.siglum == siglum)
   var words = List<Text>(), copied = 0
-  for note in @apparatus {
+  for at, note in @apparatus {
+    spec done = end_of(@apparatus[..at])
+
+    invariant if fit(@apparatus, @words.size) {
+      0 <= copied <= done
+        and words + @words[copied..done].map(each => each.word)
+          == texts(restored(@words[..done], @apparatus[..at], siglum))
+    }
+
     variant = note.variants.first_where(each => each.manuscripts.has(siglum)) else continue
-    for printed in @words[copied..note.from] { words.push(printed.word) }
+    words.append(@words[copied..note.from].map(each => each.word))
     words.extend(variant.words)
     copied = note.to
   }
 
-  for printed in @words[copied..] { words.push(printed.word) }
+  words.append(@words[copied..].map(each => each.word))
+  prove if fit(@apparatus, @words.size) {
+    words == texts(restored(@words, @apparatus, siglum))
+  } by {
+    more_is_restored(@words, end_of(@apparatus), @apparatus, siglum)
+  }
+
   transcription.join(words, source.spacing)
 }
 
@@ -222,5 +262,54 @@ spec fn is_printing_of(words: [Printed], passage: Passage) -> Bool {
     :agreed(reading) | :chosen(reading) => apparatus.is_marked(words, reading, passage.accounts)
     :lost => words == [Printed { word: gap, mark: :gap }]
     :open | :outdated => false
+  }
+}
+
+// The bytes that an edition gives for a manuscript, or none if it lacks it or is out of order.
+spec fn Edition.spelling(self, siglum: Str) -> [u8]? {
+  source = try @manuscripts.first_where(each => each.siglum == siglum)
+  words = texts(restored(@words, @apparatus, siglum))
+  if not fit(@apparatus, @words.size) or not transcription.is_in_order(source.spacing, words.size) {
+    return none
+  }
+
+  transcription.spelled(words, source.spacing)
+}
+
+// Whether the notes are in order, within a text of `size` words.
+spec fn fit(notes: [Note], size: Int) -> Bool {
+  every at, note in notes { end_of(notes[..at]) <= note.from <= note.to <= size }
+}
+
+spec fn end_of(notes: [Note]) -> Int { notes.last()?.to else 0 }
+
+// What a reader takes a manuscript to have: the printed words, as legible, except where a variant
+// lists it.
+spec fn restored(words: [Printed], notes: [Note], siglum: Str) -> [Word] {
+  decreases notes.size
+
+  note = notes.last() else return as_legible(words)
+  if note.from > note.to or note.to > words.size { return [] }
+  restored(words[..note.from], notes[..notes.size - 1], siglum)
+    + reported(words[note.from..note.to], note, siglum)
+    + as_legible(words[note.to..])
+}
+
+spec fn reported(lemma: [Printed], note: Note, siglum: Str) -> [Word] {
+  variant =
+    note.variants.first_where(each => each.manuscripts.has(siglum)) else return as_legible(lemma)
+  variant.words.map(text => Word { text, is_damaged: variant.kind == :damaged })
+}
+
+spec fn as_legible(words: [Printed]) -> [Word] {
+  words.map(each => Word { text: each.word, is_damaged: false })
+}
+
+spec fn texts(words: [Word]) -> [Text] { words.map(word => word.text) }
+
+// Whether `taken` has the same words as `actual`, and takes none that's damaged as legible.
+spec fn keeps_damage(taken: [Word], actual: [Word]) -> Bool {
+  taken.size == actual.size and every at, word in actual {
+    taken[at].text == word.text and (taken[at].is_damaged or not word.is_damaged)
   }
 }

@@ -64,3 +64,155 @@ proof fn without_last(passages: [Passage], collated: Collation, end: Int) {
   require passages.size > 0, choices.divides(passages, collated, end)
   claim choices.divides(passages[..passages.size - 1], collated, passages[passages.size - 1].from)
 }
+
+spec fn row(manuscript: Witness, from: Int, to: Int) -> [Word] {
+  if 0 <= from <= to <= manuscript.cells.size {
+    manuscript.cells[from..to].map(cell => cell.word()).filter_map(word => word)
+  } else {
+    []
+  }
+}
+
+proof fn row_has_texts(manuscript: Witness, from: Int, to: Int) {
+  claim texts(row(manuscript, from, to)) == manuscript.words_in(from, to)
+  claim every word in row(manuscript, from, to) {
+    if word.is_damaged {
+      any at in from..to {
+        manuscript.cells[at].is_damaged and manuscript.cells[at].text is not none
+      }
+    }
+  }
+}
+
+proof fn rows_join(manuscript: Witness, from: Int, middle: Int, to: Int) {
+  require 0 <= from <= middle <= to <= manuscript.cells.size
+  claim row(manuscript, from, to) == row(manuscript, from, middle) + row(manuscript, middle, to)
+}
+
+proof fn damage_joins(a: [Word], b: [Word], c: [Word], d: [Word]) {
+  require keeps_damage(a, b), keeps_damage(c, d)
+  claim keeps_damage(a + c, b + d)
+}
+
+proof fn common_words_are_restored(collated: Collation, from: Int, to: Int, at: Int) {
+  require collated.is_common(from, to), 0 <= at < collated.witnesses.size
+  claim keeps_damage(
+    as_legible(common_words(collated, from, to)),
+    row(collated.witnesses[at], from, to),
+  )
+
+  row_has_texts(collated.witnesses[at], from, to)
+  prove collated.witnesses[at].words_in(from, to) == collated.witnesses[0].words_in(from, to)
+}
+
+proof fn more_is_restored(words: [Printed], count: Int, notes: [Note], siglum: Str) {
+  require 0 <= count <= words.size, fit(notes, count)
+  claim restored(words, notes, siglum)
+    == restored(words[..count], notes, siglum) + as_legible(words[count..])
+}
+
+proof fn note_is_true(
+  lemma: [Printed],
+  note: Note,
+  passage: Passage,
+  collated: Collation,
+  at: Int,
+) {
+  require is_printing_of(lemma, passage),
+    collated.has_accounts(passage.accounts, passage.from, passage.to)
+  require collated.witnesses.all_distinct(each => each.siglum), 0 <= at < collated.witnesses.size
+  require note.is_on(note.from, reading_of(passage), passage.accounts)
+  claim keeps_damage(
+    reported(lemma, note, collated.witnesses[at].siglum),
+    row(collated.witnesses[at], passage.from, passage.to),
+  )
+
+  account = passage.accounts[at]
+  row_has_texts(collated.witnesses[at], passage.from, passage.to)
+  prove every each in passage.accounts {
+    if each.siglum == account.siglum { each == account }
+  }
+
+  if note.variants.first_where(each => each.manuscripts.has(account.siglum)) is some(variant) {
+    prove variant.words == account.words and (variant.kind == :damaged) == account.is_damaged
+  } else {
+    prove account.words == reading_of(passage) and not account.is_damaged
+  }
+}
+
+proof fn agreement_is_true(lemma: [Printed], passage: Passage, collated: Collation, at: Int) {
+  require is_printing_of(lemma, passage),
+    collated.has_accounts(passage.accounts, passage.from, passage.to)
+  require apparatus.all_support(passage.accounts, reading_of(passage)),
+    0 <= at < collated.witnesses.size
+  claim keeps_damage(as_legible(lemma), row(collated.witnesses[at], passage.from, passage.to))
+
+  row_has_texts(collated.witnesses[at], passage.from, passage.to)
+  prove passage.accounts[at].words == reading_of(passage) and not passage.accounts[at].is_damaged
+}
+
+proof fn row_is_restored(
+  words: [Printed],
+  notes: [Note],
+  passages: [Passage],
+  collated: Collation,
+  end: Int,
+  at: Int,
+) {
+  require choices.divides(passages, collated, end),
+    is_text_of(words, notes, passages, collated, end)
+  require collated.witnesses.all_distinct(each => each.siglum), 0 <= at < collated.witnesses.size
+  claim fit(notes, words.size)
+  claim keeps_damage(
+    restored(words, notes, collated.witnesses[at].siglum),
+    row(collated.witnesses[at], 0, end),
+  )
+  decreases passages.size
+
+  manuscript = collated.witnesses[at]
+  common_words_are_restored(collated, choices.end_of(passages), end, at)
+  if passages.last() is some(passage) {
+    to = words.size - common_words(collated, passage.to, end).size
+    from = to - reading_of(passage).size
+    has_note = not apparatus.all_support(passage.accounts, reading_of(passage))
+    earlier_notes = if has_note { notes[..notes.size - 1] } else { notes }
+    without_last(passages, collated, end)
+    row_is_restored(
+      words[..from],
+      earlier_notes,
+      passages[..passages.size - 1],
+      collated,
+      passage.from,
+      at,
+    )
+    before = restored(words[..from], earlier_notes, manuscript.siglum)
+    inside = if has_note {
+      reported(words[from..to], notes[notes.size - 1], manuscript.siglum)
+    } else {
+      as_legible(words[from..to])
+    }
+
+    if has_note {
+      note_is_true(words[from..to], notes[notes.size - 1], passage, collated, at)
+    } else {
+      agreement_is_true(words[from..to], passage, collated, at)
+      more_is_restored(words, from, notes, manuscript.siglum)
+    }
+
+    prove restored(words, notes, manuscript.siglum) == before + inside + as_legible(words[to..])
+    rows_join(manuscript, 0, passage.from, passage.to)
+    rows_join(manuscript, 0, passage.to, end)
+    damage_joins(
+      before,
+      row(manuscript, 0, passage.from),
+      inside,
+      row(manuscript, passage.from, passage.to),
+    )
+    damage_joins(
+      before + inside,
+      row(manuscript, 0, passage.to),
+      as_legible(words[to..]),
+      row(manuscript, passage.to, end),
+    )
+  }
+}
