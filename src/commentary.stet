@@ -40,6 +40,9 @@ pub fn attach(
   words: [Printed],
   extents: [Extent],
 ) -> Attached {
+  proved require extents.size == words.size and are_in_order(extents, 0, collated.size())
+  claim result.is_from(comment, collated, words, extents)
+
   (start, end) = collated.span(comment.first, comment.last) else panic("places keep their order")
   from = extents.partition_point(extent => extent.to <= start)
   to = extents.partition_point(extent => extent.from < end)
@@ -61,16 +64,89 @@ pub fn attach(
   }
 }
 
+// Whether it has just the words that stand for one of the comment's places, and is explained just
+// if the quote isn't among those.
+pub spec fn Attached.is_from(
+  self,
+  comment: Comment,
+  collated: Collation,
+  words: [Printed],
+  placed: [Extent],
+) -> Bool {
+  (start, end) = collated.span(comment.first, comment.last) else return false
+  if not (@from <= @to <= words.size) { return false }
+
+  printed = words[@from..@to].map<Text?>(each => if each.mark == :gap { none } else { each.word })
+  (@commentator, @quote, @text) == (comment.commentator, comment.quote, comment.text)
+    and (every at, each in placed {
+      (at < @from) == (each.to <= start) and (at >= @to) == (each.from >= end)
+    })
+    and match @explanation {
+      none => quotation.appears_in(@quote, printed)
+      some(explanation) => not quotation.appears_in(@quote, printed)
+        and explanation.names_truly(@quote, collated.witnesses, start, end)
+    }
+}
+
+// Whether it names just the manuscripts that legibly have the quote in these columns, and as
+// damaged just the others that are damaged there.
+spec fn Explanation.names_truly(
+  self,
+  quote: Str,
+  witnesses: [Witness],
+  from: Int,
+  to: Int,
+) -> Bool {
+  @manuscripts
+      == witnesses.filter(each => has_quote(each, quote, from, to)).map(each => each.siglum)
+    and @damaged
+      == witnesses
+        .filter(each => not has_quote(each, quote, from, to) and not each.is_legible_in(from, to))
+        .map(each => each.siglum)
+}
+
+spec fn has_quote(manuscript: Witness, quote: Str, from: Int, to: Int) -> Bool {
+  if not (0 <= from <= to <= manuscript.cells.size) { return false }
+  cells = manuscript.cells[from..to].filter(cell => cell.is_damaged or cell.text is not none)
+  quotation.appears_in(quote, cells.map<Text?>(cell => if cell.is_damaged {
+    none
+  } else {
+    cell.text
+  }))
+}
+
 fn explain(
   comment: Comment,
   collated: Collation,
   extent: Extent,
   printed: [Printed],
 ) -> Explanation {
+  require extent.from <= extent.to <= collated.size()
+  claim result.names_truly(comment.quote, collated.witnesses, extent.from, extent.to)
+
   var manuscripts = List<Text>(), damaged = List<Text>()
-  for each in collated.witnesses {
+  for at, each in collated.witnesses {
+    spec done = collated.witnesses[..at]
+
+    invariant manuscripts
+      == done
+        .filter(it => has_quote(it, comment.quote, extent.from, extent.to))
+        .map(it => it.siglum)
+    invariant damaged
+      == done
+        .filter(
+          it => not has_quote(it, comment.quote, extent.from, extent.to)
+            and not it.is_legible_in(extent.from, extent.to)
+        )
+        .map(it => it.siglum)
+
     cells = each.cells[extent.from..extent.to].filter(cell => cell != witness.omission)
     run = cells.map<Text?>(cell => if cell.is_damaged { none } else { cell.text })
+    prove cells
+      == each.cells[extent.from..extent.to].filter(cell => cell.is_damaged or cell.text is not none)
+    prove has_quote(each, comment.quote, extent.from, extent.to)
+      == quotation.appears_in(comment.quote, run)
+    prove run.has(none) == not each.is_legible_in(extent.from, extent.to)
     if quotation.is_in(comment.quote, run) {
       manuscripts.push(each.siglum)
     } else if run.has(none) {
@@ -97,28 +173,47 @@ fn explain(
 
 // Where each word of a passage's reading stands.
 pub fn extents(collated: Collation, passage: Passage, reading: [Text]) -> List<Extent> {
-  var rows = List<List<Size>>()
+  proved require passage.from < passage.to
+    and collated.has_accounts(passage.accounts, passage.from, passage.to)
+  claim are_placed(result, passage, reading, collated)
+
+  var rows = List<List<Int>>()
   for at, each in passage.accounts {
+    invariant every row in rows {
+      row.size == reading.size and is_row(row, passage.from, passage.to)
+    }
+
+    invariant rows == rows_with(reading, collated.witnesses[..at], passage)
+
     if each.supports(reading) { rows.push(filled_columns(collated.witnesses[at], passage)) }
   }
 
   if rows.is_empty() { return estimate(collated, passage, reading) }
 
   // Two manuscripts may have the same reading in different columns, and a comment may be on either.
-  List.filled_by(reading.size, at => {
-    var extent = extent_of(rows[0][at])
-    for row in rows {
-      extent = Extent { from: min(extent.from, row[at]), to: max(extent.to, row[at] + 1) }
-    }
+  List.filled_by(reading.size, at => reach(rows, at))
+}
 
-    extent
-  })
+// The columns from the first to the last that has word `at` of a row.
+fn reach(rows: [List<Int>], at: Size) -> Extent {
+  claim is_reach(result, rows, at)
+
+  var extent = extent_of(rows[0][at])
+  for row in rows {
+    extent = Extent { from: min(extent.from, row[at]), to: max(extent.to, row[at] + 1) }
+  }
+
+  extent
 }
 
 // The extents of a reading that no manuscript supports. The words that it shares with the closest
 // one, at its start and its end, are in that manuscript's columns. So are the rest if they replace
 // as many, and otherwise each of them stands for all the columns in between.
 fn estimate(collated: Collation, passage: Passage, reading: [Text]) -> List<Extent> {
+  proved require passage.from < passage.to
+    and collated.has_accounts(passage.accounts, passage.from, passage.to)
+  claim result.size == reading.size and are_in_order(result, passage.from, passage.to)
+
   closest = passage.accounts.find_max_by(each => {
     (start, end) = shared_ends(each.words, reading)
     start + end
@@ -151,9 +246,18 @@ fn estimate(collated: Collation, passage: Passage, reading: [Text]) -> List<Exte
 
 pub fn extent_of(column: Size) -> Extent { Extent { from: column, to: column + 1 } }
 
-fn filled_columns(manuscript: Witness, passage: Passage) -> List<Size> {
-  var columns = List<Size>()
+fn filled_columns(manuscript: Witness, passage: Passage) -> List<Int> {
+  require passage.from <= passage.to <= manuscript.cells.size
+  claim result == columns_of(manuscript, passage.from, passage.to)
+  claim is_row(result, passage.from, passage.to)
+  claim result.size == manuscript.words_in(passage.from, passage.to).size
+
+  var columns = List<Int>()
   for column in passage.from..passage.to {
+    invariant columns == columns_of(manuscript, passage.from, column)
+      and is_row(columns, passage.from, column)
+    invariant columns.size == manuscript.words_in(passage.from, column).size
+
     if manuscript.cells[column].text is not none { columns.push(column) }
   }
 
@@ -162,9 +266,60 @@ fn filled_columns(manuscript: Witness, passage: Passage) -> List<Size> {
 
 // How many words two readings share at the start, and then how many more at the end.
 fn shared_ends(a: [Text], b: [Text]) -> (Int, Int) {
+  claim result.0 >= 0 and result.1 >= 0 and result.0 + result.1 <= min(a.size, b.size)
+
   shorter = min(a.size, b.size)
   var start = 0, end = 0
   while start < shorter and a[start] == b[start] { start += 1 }
   while start + end < shorter and a[a.size - 1 - end] == b[b.size - 1 - end] { end += 1 }
   (start, end)
+}
+
+// Whether each has a column, all are from `from` up to `to`, and neither end ever goes back.
+pub spec fn are_in_order(placed: [Extent], from: Int, to: Int) -> Bool {
+  (every each in placed { from <= each.from < each.to <= to }) and every j in 0..placed.size {
+    every i in 0..j {
+      placed[i].from <= placed[j].from and placed[i].to <= placed[j].to
+    }
+  }
+}
+
+// Whether a reading's words are in order within its passage. If manuscripts support it, each word
+// reaches just from the first to the last column in which one of them has that word.
+pub spec fn are_placed(
+  placed: [Extent],
+  passage: Passage,
+  reading: [Text],
+  collated: Collation,
+) -> Bool {
+  rows = rows_with(reading, collated.witnesses, passage)
+  placed.size == reading.size
+    and are_in_order(placed, passage.from, passage.to)
+    and (rows.size == 0 or every at, each in placed { is_reach(each, rows, at) })
+}
+
+spec fn is_reach(extent: Extent, rows: [List<Int>], at: Int) -> Bool {
+  (every row in rows { 0 <= at < row.size and extent.from <= row[at] < extent.to })
+    and (any row in rows { row.get(at) == extent.from })
+    and any row in rows { row.get(at) == extent.to - 1 }
+}
+
+// The columns of the reading's words, in each manuscript that supports it.
+spec fn rows_with(reading: [Text], manuscripts: [Witness], passage: Passage) -> [List<Int>] {
+  manuscripts
+    .filter(
+      each => each.is_legible_in(passage.from, passage.to)
+        and each.words_in(passage.from, passage.to) == reading
+    )
+    .map(each => columns_of(each, passage.from, passage.to))
+}
+
+pub spec fn columns_of(manuscript: Witness, from: Int, to: Int) -> List<Int> {
+  range_list(from, to).filter(column => manuscript.cells.get(column)?.text is not none)
+}
+
+spec fn is_row(columns: [Int], from: Int, to: Int) -> Bool {
+  (every each in columns { from <= each < to }) and every j in 0..columns.size {
+    every i in 0..j { columns[i] < columns[j] }
+  }
 }

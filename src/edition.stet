@@ -81,6 +81,20 @@ fn assemble(
     }
   }
 
+  // No comment is lost or made up, and each is on the words that stand for its places.
+  claim if succeeds {
+    placed = typeset(collated, found).extents
+    placed.size == result.words.size
+      and are_extents_of(placed, found, collated, collated.size())
+      and result.comments.size == comments.size
+      and (every comment in comments {
+        any each in result.comments { each.is_from(comment, collated, result.words, placed) }
+      })
+      and every each in result.comments {
+        any comment in comments { each.is_from(comment, collated, result.words, placed) }
+      }
+  }
+
   if manuscripts.is_empty() { fail NotReady.no_manuscripts }
   passages = choices.passages(collated, made)
   needed = passages.count(passage => passage.needs_choice())
@@ -119,17 +133,17 @@ fn assemble(
 fn typeset(collated: Collation, passages: [Passage]) -> Galley {
   proved require choices.divides(passages, collated, collated.size())
   claim is_text_of(result.words, result.notes, passages, collated, collated.size())
+  claim result.is_placed(collated.size())
+    and are_extents_of(result.extents, passages, collated, collated.size())
 
   var galley = Galley {}
   galley.add_unanimous(collated, 0, passages.first()?.from else collated.size())
   for at, passage in passages {
-    invariant is_text_of(
-      galley.words,
-      galley.notes,
-      passages[..at],
-      collated,
-      passages.get(at)?.from else collated.size(),
-    )
+    spec end = passages.get(at)?.from else collated.size()
+
+    invariant is_text_of(galley.words, galley.notes, passages[..at], collated, end)
+    invariant galley.is_placed(end)
+      and are_extents_of(galley.extents, passages[..at], collated, end)
 
     spec earlier = galley
     galley.add_passage(collated, passage)
@@ -137,6 +151,9 @@ fn typeset(collated: Collation, passages: [Passage]) -> Galley {
     galley.add_unanimous(collated, passage.to, passages.get(at + 1)?.from else collated.size())
     prove galley.words[..earlier.words.size] == earlier.words
     prove galley.words[earlier.words.size..middle.words.size] == middle.words[earlier.words.size..]
+    prove galley.extents[..earlier.words.size] == earlier.extents
+    prove galley.extents[earlier.words.size..middle.words.size]
+      == middle.extents[earlier.words.size..]
   }
 
   galley
@@ -145,13 +162,22 @@ fn typeset(collated: Collation, passages: [Passage]) -> Galley {
 // The text so far, with the extent of each of its words.
 data Galley { words: List<Printed> = [], extents: List<Extent> = [], notes: List<Note> = [] }
 
+spec fn Galley.is_placed(self, end: Int) -> Bool {
+  @extents.size == @words.size and commentary.are_in_order(@extents, 0, end)
+}
+
 fn Galley.add_unanimous(edit self, collated: Collation, from: Size, to: Size) {
   require from <= to <= collated.size()
+  proved require @is_placed(from)
+  claim @is_placed(to) and (old @extents).is_prefix_of(@extents)
+  claim are_common(@extents[old @extents.size..], collated, from, to)
   claim @words == old @words + common_words(collated, from, to)
   claim @notes == old @notes
 
   for column in from..to {
     invariant @words == old @words + common_words(collated, from, column)
+    invariant @is_placed(column) and (old @extents).is_prefix_of(@extents)
+    invariant are_common(@extents[old @extents.size..], collated, from, column)
 
     word = collated.witnesses[0].cells[column].text else continue
     @words.push(Printed { word, mark: :attested })
@@ -160,6 +186,10 @@ fn Galley.add_unanimous(edit self, collated: Collation, from: Size, to: Size) {
 }
 
 fn Galley.add_passage(edit self, collated: Collation, passage: Passage) {
+  proved require @is_placed(passage.from) and passage.from < passage.to
+  proved require collated.has_accounts(passage.accounts, passage.from, passage.to)
+  claim @is_placed(passage.to) and (old @extents).is_prefix_of(@extents)
+  claim are_placed_in(@extents[old @extents.size..], passage, collated)
   claim (old @words).is_prefix_of(@words) and is_printing_of(@words[old @words.size..], passage)
   claim if apparatus.all_support(passage.accounts, reading_of(passage)) {
     @notes == old @notes
@@ -243,6 +273,40 @@ spec fn is_text_of(
       and note.is_on(from, reading, passage.accounts)
       and is_text_of(words[..from], notes[..notes.size - 1], earlier, collated, passage.from)
   }
+}
+
+// The same for the columns that each printed word stands for.
+spec fn are_extents_of(
+  placed: [Extent],
+  passages: [Passage],
+  collated: Collation,
+  end: Int,
+) -> Bool {
+  decreases passages.size
+
+  passage = passages.last() else return are_common(placed, collated, 0, end)
+  to = placed.size - common_words(collated, passage.to, end).size
+  from = to - reading_of(passage).size
+  from >= 0
+    and are_common(placed[to..], collated, passage.to, end)
+    and are_placed_in(placed[from..to], passage, collated)
+    and are_extents_of(placed[..from], passages[..passages.size - 1], collated, passage.from)
+}
+
+// A word that's common to the manuscripts stands for just its own column.
+spec fn are_common(placed: [Extent], collated: Collation, from: Int, to: Int) -> Bool {
+  first = collated.witnesses.first() else return placed.size == 0
+  placed.map(each => Int(each.from)) == commentary.columns_of(first, from, to)
+    and every each in placed { each.to == each.from + 1 }
+}
+
+// A gap stands for all of its passage.
+spec fn are_placed_in(placed: [Extent], passage: Passage, collated: Collation) -> Bool {
+  if passage.outcome is :lost {
+    return placed == [Extent { from: passage.from, to: passage.to }]
+  }
+
+  commentary.are_placed(placed, passage, reading_of(passage), collated)
 }
 
 spec fn common_words(collated: Collation, from: Int, to: Int) -> [Printed] {

@@ -16,11 +16,28 @@ fn quoted_words(quote: Str) -> List<Text> {
 fn has_letters(word: Str) -> Bool { not spelling.letters(word).is_empty() }
 
 // Whether the quote's words come one after another in `run`, where none stands for damage.
+pub spec fn appears_in(quote: Str, run: [Text?]) -> Bool {
+  wanted = quoted_words(quote)
+  words = run.filter(each => each is not some(word) or has_letters(word))
+  any start in 0..words.size - wanted.size + 1 { is_quoted_at(words, start, wanted) }
+}
+
+spec fn is_quoted_at(words: [Text?], start: Int, wanted: [Text]) -> Bool {
+  0 <= start <= words.size - wanted.size and every at, quoted in wanted {
+    words[start + at] is some(word) and spelling.is_quotation_of(quoted, word)
+  }
+}
+
 pub fn is_in(quote: Str, run: [Text?]) -> Bool {
+  claim result == appears_in(quote, run)
+
   wanted = quoted_words(quote)
   words = run.filter(each => each is not some(word) or has_letters(word))
   for start in 0..words.size - wanted.size + 1 {
+    invariant every earlier in 0..start { not is_quoted_at(words, earlier, wanted) }
+
     if matches_at(words, start, wanted, (quoted, word) => spelling.is_quotation_of(quoted, word)) {
+      prove is_quoted_at(words, start, wanted)
       return true
     }
   }
