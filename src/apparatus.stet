@@ -128,9 +128,26 @@ fn kind(account: Account) -> Kind {
 
 // Printed words as running text, with each of the editor's own in angle brackets.
 pub fn display(words: [Printed]) -> Text {
-  transcription.join(words.map(each => if each.mark is :editor {
-    "⟨{each.word}⟩"
-  } else {
-    each.word
-  }))
+  claim result == running_text(words)
+
+  shown = words.map(each => if each.mark is :editor { "⟨{each.word}⟩" } else { each.word })
+  prove every count in 0..words.size + 1 {
+    transcription.spelled(shown[..count], []) == running_text(words[..count])
+  }
+
+  transcription.join(shown)
+}
+
+pub spec fn running_text(words: [Printed]) -> [u8] {
+  decreases words.size
+
+  last = words.last() else return []
+  earlier = words[..words.size - 1]
+  needs_space =
+    earlier.last() is some(previous) and not transcription.is_hyphenated(bracketed(previous))
+  running_text(earlier) + (if needs_space { " " } else { "" }) + bracketed(last)
+}
+
+spec fn bracketed(printed: Printed) -> [u8] {
+  if printed.mark == :editor { "⟨" + printed.word + "⟩" } else { printed.word }
 }

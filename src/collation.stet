@@ -78,7 +78,8 @@ pub fn Collation.is_vacant(self, column: Size) -> Bool {
   @witnesses.all(each => each.cells[column].text is none)
 }
 
-// Whether each column from `from` up to `to` is vacant, or has one legible word in every manuscript.
+// Whether each column from `from` up to `to` is vacant, or has one legible word in every
+// manuscript.
 pub spec fn Collation.is_common(self, from: Int, to: Int) -> Bool {
   0 <= from <= to <= @size() and every column in from..to {
     every each in @witnesses {

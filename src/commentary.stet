@@ -160,15 +160,16 @@ fn explain(
     "the reading of {manuscripts.join(", ")}"
   }
 
-  edition = if printed.is_empty() {
-    "has nothing here"
-  } else {
-    "prints “{apparatus.display(printed)}”"
-  }
-
+  edition = describe(printed)
   var text = "{comment.commentator} quotes “{comment.quote}”, {source}. This edition {edition}."
   if not damaged.is_empty() { text.add(" Damaged here: {damaged.join(", ")}.") }
   Explanation { manuscripts, damaged, text }
+}
+
+fn describe(printed: [Printed]) -> Text {
+  claim printed.is_empty() or result == "prints “".bytes + apparatus.running_text(printed) + "”"
+
+  if printed.is_empty() { "has nothing here" } else { "prints “{apparatus.display(printed)}”" }
 }
 
 // Where each word of a passage's reading stands.

@@ -4,6 +4,7 @@ import ./choices { Choice, Pick }
 import ./commentary { Comment, Explanation }
 import ./edition { Edition, NotReady }
 import ./model { Model, Step }
+import ./page
 import ./shelf { Shelf }
 
 // `made` has the real choice for each of the model's decisions, by its first place.
@@ -161,4 +162,18 @@ test "a comment stays with its words, and is explained just if they aren't its q
   for step in after { desk.apply(step) }
   desk.settle()
   desk.check_comments(earlier + desk.comments())
+}
+
+test "wherever the page has a word that's in no manuscript, it's in angle brackets" (steps: Steps) {
+  var desk = Desk()
+  for step in steps { desk.apply(step) }
+  desk.settle()
+  last = desk.model.size() - 1
+  published = desk.edition([desk.comment("z", 0, 0), desk.comment("z", 0, last)])
+  shown = page.render("Title", published)
+  expect shown.count("new") == shown.count("⟨new⟩")
+  expect shown.count("hidden") == shown.count("⟨hidden⟩") + shown.count("[hidden]")
+
+  (text, _) = shown.cut_text("Manuscripts")
+  expect text.count("⟨") == published.words.count(each => each.mark == :editor)
 }

@@ -4,7 +4,7 @@ import json { Json }
 import server/http { Anyone, Created, Reply, Request, Response, SignedIn }
 import server/verbs { Verbs }
 import ./access { Editor }
-import ./apparatus { display, Note, Printed }
+import ./apparatus { display, running_text, Note, Printed }
 import ./collation { Collation }
 import ./commentary { Attached }
 import ./edition { Edition, Source }
@@ -33,6 +33,12 @@ data EditionView is Json {
 }
 
 fn view(title: Str, take built: Edition) -> EditionView {
+  claim result.text == running_text(result.words)
+  claim result.words == old built.words
+    and result.apparatus == old built.apparatus
+    and result.manuscripts == old built.manuscripts
+    and result.comments == old built.comments
+
   Edition { words, apparatus, manuscripts, comments } = take built
   EditionView { title, text: display(words), words, apparatus, manuscripts, comments }
 }

@@ -35,7 +35,13 @@ pub type Step =
   | supply(Spot, Spot, OwnWords)
   | withdraw(Few)
 
-pub data Decision { first: Size, last: Size, words: List<Text>, is_own: Bool, seen: List<List<Text>> }
+pub data Decision {
+  first: Size,
+  last: Size,
+  words: List<Text>,
+  is_own: Bool,
+  seen: List<List<Text>>,
+}
 
 pub data Model { shelf: Shelf = Shelf {}, decisions: List<Decision> = [] }
 

@@ -1,5 +1,5 @@
 // An edition as plain text for a person to read, with its notes and comments keyed to line numbers.
-import ./apparatus { display, Note, Variant }
+import ./apparatus { display, running_text, Note, Printed, Variant }
 import ./edition { Edition }
 import ./transcription
 
@@ -9,12 +9,42 @@ const words_per_line = 10
 const max_lemma_words = 4
 
 pub fn render(title: Str, edition: Edition) -> Text {
-  var page = "{title}\n\n"
-  for at, line in edition.words.chunks(words_per_line).list() {
-    page.add("{at + 1} {display(line)}\n")
+  // It starts with all of the text, with each of the editor's words in angle brackets.
+  claim result.starts_with("{title}\n\n".bytes + numbered(edition.words, 1) + "\nManuscripts\n")
+
+  "{title}\n\n{lines(edition.words)}\nManuscripts\n{back_matter(edition)}"
+}
+
+spec fn numbered(words: [Printed], number: Int) -> [u8] {
+  decreases words.size
+
+  if words.size == 0 { return [] }
+  count = min(words.size, 10)
+  signed_decimal(number)
+    + " "
+    + running_text(words[..count])
+    + "\n"
+    + numbered(words[count..], number + 1)
+}
+
+fn lines(words: [Printed]) -> Text {
+  claim result == numbered(words, 1)
+
+  var text = "", rest = words, number = 1
+  while not rest.is_empty() {
+    invariant text.bytes + numbered(rest, number) == numbered(words, 1)
+
+    line = rest.first_items(words_per_line)
+    text.add("{number} {display(line)}\n")
+    rest = rest[line.size..]
+    number += 1
   }
 
-  page.add("\nManuscripts\n")
+  text
+}
+
+fn back_matter(edition: Edition) -> Text {
+  var page = ""
   for each in edition.manuscripts { page.add("{"{each.siglum} {each.description}".trim()}\n") }
 
   if not edition.apparatus.is_empty() { page.add("\nApparatus\n") }
@@ -52,6 +82,18 @@ fn entry(edition: Edition, note: Note) -> Text {
 }
 
 fn lemma(edition: Edition, note: Note) -> Text {
+  claim result == match note.to - note.from {
+    0 => if note.from == 0 {
+      "nothing at the start".bytes
+    } else {
+      "nothing after ".bytes + running_text(edition.words[note.from - 1..note.from])
+    }
+    1..=4 => running_text(edition.words[note.from..note.to])
+    else => running_text(edition.words[note.from..note.from + 1])
+      + " … "
+      + running_text(edition.words[note.to - 1..note.to])
+  }
+
   words = edition.words[note.from..note.to]
   if words.size > max_lemma_words {
     return "{display(words.first_items(1))} … {display(words.last_items(1))}"

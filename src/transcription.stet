@@ -92,7 +92,11 @@ fn first_word(source: Str) -> Str {
 }
 
 // It may be inside a bracket: a transcriber's, or the one around an editor's printed word.
-fn ends_in_maqaf(word: Str) -> Bool { word.trim_suffix("]").trim_suffix("⟩").ends_with(maqaf) }
+fn ends_in_maqaf(word: Str) -> Bool {
+  claim result == is_hyphenated(word)
+
+  word.trim_suffix("]").trim_suffix("⟩").ends_with(maqaf)
+}
 
 fn read_word(text: Str, edit in_brackets: Bool) -> Word {
   claim if succeeds {
@@ -195,11 +199,17 @@ spec fn through_last_word(words: [Text], spacing: [Spacing]) -> [u8] {
     return through_last_word(earlier, spacing[..spacing.size - 1]) + space.text + word
   }
 
-  if earlier.last() is some(previous) and not ends_in_maqaf(previous) {
+  if earlier.last() is some(previous) and not is_hyphenated(previous) {
     through_last_word(earlier, spacing) + " " + word
   } else {
     through_last_word(earlier, spacing) + word
   }
+}
+
+pub spec fn is_hyphenated(word: [u8]) -> Bool {
+  opaque
+
+  ["־", "־]", "־⟩", "־⟩]"].any(ending => word.ends_with(ending))
 }
 
 // A word is damaged just if it opens a bracket or starts inside one. So a legible word has no
