@@ -8,7 +8,7 @@ import ./commentary { Comment }
 import ./state { State, Work }
 
 // A member who works on one text.
-pub check Scholar { pub text: Text, pub work: Work, member: Text, reader: Reader }
+pub check Scholar { pub readonly text: Text, pub readonly work: Work, member: Text, reader: Reader }
 
 // Anyone else gets 404, as if the text didn't exist.
 pub fn scholar(state: State, member: Str, text: Str) -> Scholar {
@@ -58,10 +58,14 @@ pub fn Scholar.permit_change(self, entered_by: Str) {
 }
 
 // The one member of a text's team who chooses its readings and releases it.
-pub check Editor { pub scholar: Scholar, reader: Reader }
+pub check Editor { pub readonly scholar: Scholar, reader: Reader }
+  where scholar.member == scholar.work.editor
 
 pub fn editor(state: State, member: Str, text: Str) -> Editor {
-  claim if succeeds { result.reader.owner == member }
+  claim if succeeds {
+    result.reader.owner == member and result.scholar.text == text
+  }
+
   claim if succeeds {
     state.works.get(text) is some(work) and work.editor == member
   }
@@ -71,8 +75,6 @@ pub fn editor(state: State, member: Str, text: Str) -> Editor {
   Editor { scholar: found, reader: private_rows.read_as(member) }
 }
 
-pub fn Editor.choices(self, state: State) -> List<Choice> {
-  state.choices.all().under(@scholar.text).values().map(row => {
-    row.read(@reader) else panic("a text's choices belong to its editor")
-  })
+pub fn Editor.read(self, row: Private<Choice>) -> Choice {
+  row.read(@reader) else panic("a text's choices belong to its editor")
 }

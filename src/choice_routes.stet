@@ -2,7 +2,6 @@
 import error
 import json { Json }
 import server/http { Request, Response, SignedIn }
-import server/private_rows { Private }
 import server/verbs { Verbs }
 import ./access
 import ./apparatus { Variant }
@@ -56,7 +55,7 @@ fn show_draft(caller: SignedIn<Text>, request: Request, text: Str, wanted: Wante
     collated = editor.scholar.collation(state)
     start = if wanted.from is some(id) { error.found(collated.columns.get(id)) } else { 0 }
     var shown = List<PassageView>(), next: Int? = none, choices_needed = 0
-    for passage in choices.passages(collated, editor.choices(state)) {
+    for passage in choices.passages(collated, state.choices_of(editor)) {
       if passage.needs_choice() { choices_needed += 1 } else if wanted.open { continue }
       if passage.to <= start or next is not none { continue }
       if shown.size < wanted.limit {
@@ -147,13 +146,11 @@ fn choose(caller: SignedIn<Text>, request: Request, text: Str, new: NewChoices) 
       fail error.conflict("the manuscripts have changed, so read the draft again", code: "changed")
     }
 
-    for saved in editor.choices(state) {
-      if proposal.overlaps(saved) { state.choices.remove((text, saved.first)) }
+    for saved in state.choices_of(editor) {
+      if proposal.overlaps(saved) { _ = state.remove_choice(editor, saved.first) }
     }
 
-    for choice in proposal.choices {
-      state.choices.insert((text, choice.first), Private(tx.user_id, choice))
-    }
+    for choice in proposal.choices { state.add_choice(editor, choice) }
 
     http.empty(204)
   })
@@ -161,9 +158,8 @@ fn choose(caller: SignedIn<Text>, request: Request, text: Str, new: NewChoices) 
 
 fn withdraw(caller: SignedIn<Text>, request: Request, text: Str, first: Int) -> Response {
   database.write(request, caller, (state, tx) => {
-    _ = access.editor(state, tx.user_id, text)
-    if not state.choices.has((text, first)) { fail error.not_found() }
-    state.choices.remove((text, first))
+    editor = access.editor(state, tx.user_id, text)
+    if not state.remove_choice(editor, first) { fail error.not_found() }
     http.empty(204)
   })
 }

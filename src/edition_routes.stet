@@ -49,7 +49,7 @@ fn build(state: State, editor: Editor) -> Edition {
   edition.build(
     collated,
     manuscripts,
-    editor.choices(state),
+    state.choices_of(editor),
     editor.scholar.comments(state),
   ) catch reason {
     fail match reason {

@@ -2,6 +2,7 @@
 import server/private_rows { Private }
 import server/saved_state { Tx }
 import server/store
+import ./access { Editor }
 import ./choices { Choice }
 import ./collation { Layout, Manuscript }
 import ./commentary { Comment }
@@ -38,8 +39,9 @@ pub type State {
   pub manuscripts: store.Table<(Text, Text), Private<Manuscript>> = store.Table(),  // by siglum
   pub comments: store.Table<(Text, Text), Private<Comment>> = store.Table(),        // by id
 
-  // These are by their first place, and belong to the editor.
-  pub choices: store.Table<(Text, Int), Private<Choice>> = store.Table(),
+  // These are by their first place, and belong to the editor. Even a count of them would tell
+  // something, so other modules reach them only through the three methods that take an Editor.
+  choices: store.Table<(Text, Int), Private<Choice>> = store.Table(),
 
   // These are by the edition's number, and are public.
   pub releases: store.Table<(Text, Int), Release> = store.Table(),
@@ -47,6 +49,21 @@ pub type State {
 }
 
 pub State is store.Tables
+
+pub fn State.choices_of(self, editor: Editor) -> List<Choice> {
+  @choices.all().under(editor.scholar.text).values().map(row => editor.read(row))
+}
+
+pub fn State.add_choice(edit self, editor: Editor, choice: Choice) {
+  @choices.insert((editor.scholar.text, choice.first), Private(editor.scholar.work.editor, choice))
+}
+
+// Returns false if no choice starts at that place.
+pub fn State.remove_choice(edit self, editor: Editor, first: Int) -> Bool {
+  if not @choices.has((editor.scholar.text, first)) { return false }
+  @choices.remove((editor.scholar.text, first))
+  true
+}
 
 fn State.has_on_team(self, text: Str, member: Str) -> Bool {
   @works.get(text) is some(work) and work.has_on_team(member)
@@ -67,7 +84,8 @@ pub State is saved_state.Stored {
 
     own_works = works.all_old_rows(before.works, work => work.editor == tx.user_id)
       and works.all_new_values(before.works, work => work.editor, id => id == tx.user_id)
-    tx.guard_rule("only its editor changes a text", own_works)
+    kept_own_works = tx.keeps_rule("only its editor changes a text", own_works)
+    proved require kept_own_works
 
     by_team = layouts.all_changes(
       before.layouts,
@@ -81,21 +99,41 @@ pub State is saved_state.Stored {
         before.comments,
         ((text, _), _, _) => after.has_on_team(text, tx.user_id),
       )
-    tx.guard_rule("only a text's team changes its manuscripts and comments", by_team)
+    kept_by_team = tx.keeps_rule("only a text's team changes its manuscripts and comments", by_team)
+    proved require kept_by_team
 
     by_editor = choices.all_changes(
       before.choices,
       ((text, _), _, _) => after.has_editor(text, tx.user_id),
     ) and choices.all_new_values(before.choices, row => row.owner, id => id == tx.user_id)
-    tx.guard_rule("a text's choices are its editor's alone", by_editor)
+    kept_by_editor = tx.keeps_rule("a text's choices are its editor's alone", by_editor)
+    proved require kept_by_editor
+
+    // Otherwise a choice could show in a row that others read, as a revision or a time of change.
+    leaves_no_trace = choices.all_changes(before.choices, (_, _, _) => false)
+      or (works.all_changes(before.works, (_, _, _) => false)
+        and layouts.all_changes(before.layouts, (_, _, _) => false)
+        and manuscripts.all_changes(before.manuscripts, (_, _, _) => false)
+        and comments.all_changes(before.comments, (_, _, _) => false)
+        and releases.all_changes(before.releases, (_, _, _) => false)
+        and editions.all_changes(before.editions, (_, _, _) => false))
+    kept_no_trace = tx.keeps_rule("a change to the choices changes nothing else", leaves_no_trace)
+    proved require kept_no_trace
 
     is_final = releases.all_old_rows(before.releases, _ => false)
       and editions.all_old_rows(before.editions, _ => false)
     kept_final = tx.keeps_rule("a released edition never changes", is_final)
     proved require kept_final
 
-    released_by_editor =
-      editions.all_changes(before.editions, ((text, _), _, _) => after.has_editor(text, tx.user_id))
-    tx.guard_rule("only its editor releases a text", released_by_editor)
+    released_by_editor = editions.all_changes(
+      before.editions,
+      ((text, _), _, _) => after.has_editor(text, tx.user_id),
+    )
+      and releases.all_changes(
+        before.releases,
+        ((text, _), _, _) => after.has_editor(text, tx.user_id),
+      )
+    kept_released_by_editor = tx.keeps_rule("only its editor releases a text", released_by_editor)
+    proved require kept_released_by_editor
   }
 }

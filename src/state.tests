@@ -57,9 +57,20 @@ test "a text's choices are its editor's alone" {
   expect not is_allowed("ann", state => state.choices.put(("t", 0), Private("t", choice)))
 }
 
+test "a change to the choices changes nothing else" {
+  choice = Choice { first: 0, last: 0, words: [], is_own: true, seen: [] }
+  expect not is_allowed("ann", state => {
+    state.choices.put(("t", 0), Private("ann", choice))
+    state.layouts.put("t", Private("t", Layout { revision: 1 }))
+  })
+}
+
 test "only its editor releases a text, and a released edition never changes" {
   expect is_allowed("ann", state => state.editions.insert(("t", 2), blank()))
   expect not is_allowed("bo", state => state.editions.insert(("t", 2), blank()))
+  release = Release { title: "Genesis", at: Moment.epoch() }
+  expect is_allowed("ann", state => state.releases.insert(("t", 2), release))
+  expect not is_allowed("bo", state => state.releases.insert(("t", 2), release))
   expect not is_allowed("ann", state => state.editions.remove(("t", 1)))
   expect not is_allowed("ann", state => state.releases.remove(("t", 1)))
 }
