@@ -7,7 +7,7 @@ import ./access
 import ./apparatus { Variant }
 import ./choices { Choice, Outcome, Passage, Pick }
 import ./collation { Collation }
-import ./state { database }
+import ./state { database, State }
 import ./transcription
 
 pub fn add_routes(edit router: http.Router<Text>) {
@@ -17,7 +17,7 @@ pub fn add_routes(edit router: http.Router<Text>) {
 }
 
 type PageSize = Int where 1 <= it <= 5_000
-data Wanted is http.Query { from: Int? = none, limit: PageSize = 200, open: Bool = false }
+pub data Wanted is http.Query { from: Int? = none, limit: PageSize = 200, open: Bool = false }
 
 type Status = agreed | chosen | lost | open | outdated
 
@@ -29,7 +29,12 @@ data PassageView {
   variants: List<Variant>,
 }
 
-data Draft is Json { revision: Int, choices_needed: Int, passages: List<PassageView>, next: Int? }
+pub data Draft is Json {
+  revision: Int,
+  choices_needed: Int,
+  passages: List<PassageView>,
+  next: Int?,
+}
 
 fn view(collated: Collation, passage: Passage) -> PassageView {
   (status, reading): (Status, List<Text>?) = match passage.outcome {
@@ -50,23 +55,28 @@ fn view(collated: Collation, passage: Passage) -> PassageView {
 }
 
 fn show_draft(caller: SignedIn<Text>, request: Request, text: Str, wanted: Wanted) -> Draft {
-  database.read(request, state => {
-    editor = access.editor(state, caller.id, text)
-    collated = editor.scholar.collation(state)
-    start = if wanted.from is some(id) { error.found(collated.columns.get(id)) } else { 0 }
-    var shown = List<PassageView>(), next: Int? = none, choices_needed = 0
-    for passage in choices.passages(collated, state.choices_of(editor)) {
-      if passage.needs_choice() { choices_needed += 1 } else if wanted.open { continue }
-      if passage.to <= start or next is not none { continue }
-      if shown.size < wanted.limit {
-        shown.push(view(collated, passage))
-      } else {
-        next = collated.layout.places[passage.from].id
-      }
-    }
+  database.read(request, state => draft_reply(state, caller.id, text, wanted))
+}
 
-    Draft { revision: collated.layout.revision, choices_needed, passages: shown, next }
-  })
+pub fn draft_reply(state: State, member: Str, text: Str, wanted: Wanted) -> Draft {
+  editor = access.editor(state, member, text)
+  draft(editor.scholar.collation(state), state.choices_of(editor), wanted)
+}
+
+fn draft(collated: Collation, made: [Choice], wanted: Wanted) -> Draft {
+  start = if wanted.from is some(id) { error.found(collated.columns.get(id)) } else { 0 }
+  var shown = List<PassageView>(), next: Int? = none, choices_needed = 0
+  for passage in choices.passages(collated, made) {
+    if passage.needs_choice() { choices_needed += 1 } else if wanted.open { continue }
+    if passage.to <= start or next is not none { continue }
+    if shown.size < wanted.limit {
+      shown.push(view(collated, passage))
+    } else {
+      next = collated.layout.places[passage.from].id
+    }
+  }
+
+  Draft { revision: collated.layout.revision, choices_needed, passages: shown, next }
 }
 
 type OwnWords = Text where it.size <= 1_000

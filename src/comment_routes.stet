@@ -22,15 +22,17 @@ pub fn add_routes(edit router: http.Router<Text>) {
   router.write("DELETE /texts/:text/comments/:id", remove)
 }
 
-data Search is http.Query { quote: Quote, skip: Size = 0 }
-data Found is Json { count: Int, occurrences: List<Occurrence> }
+pub data Search is http.Query { quote: Quote, skip: Size = 0 }
+pub data Found is Json { count: Int, occurrences: List<Occurrence> }
 
 fn search(caller: SignedIn<Text>, request: Request, text: Str, wanted: Search) -> Found {
-  database.read(request, state => {
-    found = quotation.find(access.scholar(state, caller.id, text).collation(state), wanted.quote)
-    rest = found[min(wanted.skip, found.size)..]
-    Found { count: found.size, occurrences: rest.first_items(page_size) }
-  })
+  database.read(request, state => search_reply(state, caller.id, text, wanted))
+}
+
+pub fn search_reply(state: State, member: Str, text: Str, wanted: Search) -> Found {
+  found = quotation.find(access.scholar(state, member, text).collation(state), wanted.quote)
+  rest = found[min(wanted.skip, found.size)..]
+  Found { count: found.size, occurrences: rest.first_items(page_size) }
 }
 
 type Name = Text where 1 <= it.char_count() <= 100
@@ -104,16 +106,18 @@ fn create(caller: SignedIn<Text>, request: Request, text: Str, new: NewComment) 
   })
 }
 
-data Cursor is http.Query { from: Text = "" }
-data CommentList is Json { comments: List<CommentView>, next: Text? }
+pub data Cursor is http.Query { from: Text = "" }
+pub data CommentList is Json { comments: List<CommentView>, next: Text? }
 
 fn list(caller: SignedIn<Text>, request: Request, text: Str, cursor: Cursor) -> CommentList {
-  database.read(request, state => {
-    scholar = access.scholar(state, caller.id, text)
-    rows = state.comments.all().under(text)
-    page = rows.page(cursor.from, page_size, ((_, id), row) => view(id, scholar.read(row)))
-    CommentList { comments: page.items, next: page.next }
-  })
+  database.read(request, state => list_reply(state, caller.id, text, cursor))
+}
+
+pub fn list_reply(state: State, member: Str, text: Str, cursor: Cursor) -> CommentList {
+  scholar = access.scholar(state, member, text)
+  rows = state.comments.all().under(text)
+  page = rows.page(cursor.from, page_size, ((_, id), row) => view(id, scholar.read(row)))
+  CommentList { comments: page.items, next: page.next }
 }
 
 fn remove(caller: SignedIn<Text>, request: Request, text: Str, id: Str) -> Response {

@@ -61,10 +61,12 @@ fn build(state: State, editor: Editor) -> Edition {
 }
 
 fn preview(caller: SignedIn<Text>, request: Request, text: Str) -> Response {
-  database.read(request, state => {
-    editor = access.editor(state, caller.id, text)
-    http.json_of(200, view(editor.scholar.work.title, build(state, editor)))
-  })
+  database.read(request, state => preview_reply(state, caller.id, text))
+}
+
+pub fn preview_reply(state: State, member: Str, text: Str) -> Response {
+  editor = access.editor(state, member, text)
+  http.json_of(200, view(editor.scholar.work.title, build(state, editor)))
 }
 
 data ReleaseView is Json { id: Text, number: Int, title: Text, released_at: Moment }
@@ -97,38 +99,41 @@ fn release(caller: SignedIn<Text>, request: Request, text: Str) -> Response {
   })
 }
 
-data Wanted is http.Query { text: Text? = none, from: Text = "" }
-data ReleaseList is Json { editions: List<ReleaseView>, next: Text? }
+pub data Wanted is http.Query { text: Text? = none, from: Text = "" }
+pub data ReleaseList is Json { editions: List<ReleaseView>, next: Text? }
 
 fn list(_: Anyone, request: Request, wanted: Wanted) -> ReleaseList {
-  database.read(request, state => {
-    rows = if wanted.text is some(id) {
-      state.releases.all().under(id)
-    } else {
-      state.releases.all()
-    }
+  database.read(request, state => list_reply(state, wanted))
+}
 
-    found = rows.page(wanted.from, page_size, ((id, number), row) => release_view(id, number, row))
-    ReleaseList { editions: found.items, next: found.next }
-  })
+pub fn list_reply(state: State, wanted: Wanted) -> ReleaseList {
+  rows = if wanted.text is some(id) { state.releases.all().under(id) } else { state.releases.all() }
+  found = rows.page(wanted.from, page_size, ((id, number), row) => release_view(id, number, row))
+  ReleaseList { editions: found.items, next: found.next }
 }
 
 fn show(_: Anyone, request: Request, text: Str, number: Int) -> Response {
-  database.read(request, state => {
-    title = error.found(state.releases.get((text, number))).title
-    http.json_of(200, view(title, error.found(state.editions.get((text, number)))))
-  })
+  database.read(request, state => show_reply(state, text, number))
+}
+
+pub fn show_reply(state: State, text: Str, number: Int) -> Response {
+  title = error.found(state.releases.get((text, number))).title
+  http.json_of(200, view(title, error.found(state.editions.get((text, number)))))
 }
 
 fn show_page(_: Anyone, request: Request, text: Str, number: Int) -> Response {
-  database.read(request, state => {
-    title = error.found(state.releases.get((text, number))).title
-    http.text(200, page.render(title, error.found(state.editions.get((text, number)))))
-  })
+  database.read(request, state => page_reply(state, text, number))
+}
+
+pub fn page_reply(state: State, text: Str, number: Int) -> Response {
+  title = error.found(state.releases.get((text, number))).title
+  http.text(200, page.render(title, error.found(state.editions.get((text, number)))))
 }
 
 fn rebuild(_: Anyone, request: Request, text: Str, number: Int, siglum: Str) -> Response {
-  database.read(request, state => {
-    http.text(200, error.found(error.found(state.editions.get((text, number))).rebuild(siglum)))
-  })
+  database.read(request, state => rebuild_reply(state, text, number, siglum))
+}
+
+pub fn rebuild_reply(state: State, text: Str, number: Int, siglum: Str) -> Response {
+  http.text(200, error.found(error.found(state.editions.get((text, number))).rebuild(siglum)))
 }

@@ -6,7 +6,7 @@ import server/http { Request, Response, SignedIn }
 import server/private_rows { Private }
 import server/verbs { Verbs }
 import ./access { Scholar }
-import ./collation { Manuscript, Placed }
+import ./collation { Collation, Manuscript, Placed }
 import ./state { database, State }
 import ./transcription { Word }
 import ./witness { Cell }
@@ -27,7 +27,7 @@ type Description = Text where it.char_count() <= 1_000
 
 data NewManuscript is Json { transcription: Source, description: Description = "" }
 
-data ManuscriptView is Json {
+pub data ManuscriptView is Json {
   siglum: Text,
   description: Text,
   transcriber: Text,
@@ -104,7 +104,7 @@ fn remove(caller: SignedIn<Text>, request: Request, text: Str, siglum: Str) -> R
     scholar = access.scholar(state, tx.user_id, text)
     leaving = error.found(scholar.manuscript(state, siglum))
     scholar.permit_change(leaving.transcriber)
-    layout = collation.Collation(scholar.layout(state), [(siglum, leaving)]).without(siglum)
+    layout = Collation(scholar.layout(state), [(siglum, leaving)]).without(siglum)
     state.layouts.put(text, Private(text, layout))
     state.manuscripts.remove((text, siglum))
     http.empty(204)
@@ -112,28 +112,32 @@ fn remove(caller: SignedIn<Text>, request: Request, text: Str, siglum: Str) -> R
 }
 
 fn show(caller: SignedIn<Text>, request: Request, text: Str, siglum: Str) -> ManuscriptView {
-  database.read(request, state => {
-    manuscript = error.found(access.scholar(state, caller.id, text).manuscript(state, siglum))
-    ManuscriptView { ..view(siglum, manuscript), transcription: manuscript.source }
-  })
+  database.read(request, state => show_reply(state, caller.id, text, siglum))
 }
 
-data ManuscriptList is Json { manuscripts: List<ManuscriptView> }
+pub fn show_reply(state: State, member: Str, text: Str, siglum: Str) -> ManuscriptView {
+  manuscript = error.found(access.scholar(state, member, text).manuscript(state, siglum))
+  ManuscriptView { ..view(siglum, manuscript), transcription: manuscript.source }
+}
+
+pub data ManuscriptList is Json { manuscripts: List<ManuscriptView> }
 
 fn list(caller: SignedIn<Text>, request: Request, text: Str) -> ManuscriptList {
-  database.read(request, state => {
-    manuscripts = access.scholar(state, caller.id, text).manuscripts(state)
-    ManuscriptList { manuscripts: manuscripts.map(((siglum, each)) => view(siglum, each)) }
-  })
+  database.read(request, state => list_reply(state, caller.id, text))
+}
+
+pub fn list_reply(state: State, member: Str, text: Str) -> ManuscriptList {
+  manuscripts = access.scholar(state, member, text).manuscripts(state)
+  ManuscriptList { manuscripts: manuscripts.map(((siglum, each)) => view(siglum, each)) }
 }
 
 type PageSize = Int where 1 <= it <= 5_000
-data Wanted is http.Query { from: Int? = none, limit: PageSize = 500 }
+pub data Wanted is http.Query { from: Int? = none, limit: PageSize = 500 }
 
 type CellState = legible | omitted | damaged
 data CellView { state: CellState, word: Text? }
 data PlaceView { place: Int, cells: List<CellView> }
-data CollationView is Json { manuscripts: List<Text>, places: List<PlaceView>, next: Int? }
+pub data CollationView is Json { manuscripts: List<Text>, places: List<PlaceView>, next: Int? }
 
 fn cell_view(cell: Cell) -> CellView {
   if cell.is_damaged { return CellView { state: :damaged, word: cell.text } }
@@ -146,22 +150,27 @@ fn show_collation(
   text: Str,
   wanted: Wanted,
 ) -> CollationView {
-  database.read(request, state => {
-    collated = access.scholar(state, caller.id, text).collation(state)
-    start = if wanted.from is some(id) { error.found(collated.columns.get(id)) } else { 0 }
-    var places = List<PlaceView>(), next: Int? = none
-    for column in start..collated.size() {
-      if collated.is_vacant(column) { continue }
-      id = collated.layout.places[column].id
-      if places.size == wanted.limit {
-        next = id
-        break
-      }
+  database.read(request, state => collation_reply(state, caller.id, text, wanted))
+}
 
-      cells = collated.witnesses.map(each => cell_view(each.cells[column]))
-      places.push(PlaceView { place: id, cells })
+pub fn collation_reply(state: State, member: Str, text: Str, wanted: Wanted) -> CollationView {
+  collation_view(access.scholar(state, member, text).collation(state), wanted)
+}
+
+fn collation_view(collated: Collation, wanted: Wanted) -> CollationView {
+  start = if wanted.from is some(id) { error.found(collated.columns.get(id)) } else { 0 }
+  var places = List<PlaceView>(), next: Int? = none
+  for column in start..collated.size() {
+    if collated.is_vacant(column) { continue }
+    id = collated.layout.places[column].id
+    if places.size == wanted.limit {
+      next = id
+      break
     }
 
-    CollationView { manuscripts: collated.witnesses.map(each => each.siglum), places, next }
-  })
+    cells = collated.witnesses.map(each => cell_view(each.cells[column]))
+    places.push(PlaceView { place: id, cells })
+  }
+
+  CollationView { manuscripts: collated.witnesses.map(each => each.siglum), places, next }
 }

@@ -4,7 +4,7 @@ import json { Json }
 import server/http { Created, Reply, Request, Response, SignedIn }
 import server/verbs { Verbs }
 import ./access
-import ./state { database, Person, Title, Work }
+import ./state { database, Person, State, Title, Work }
 
 const max_texts_per_member = 200
 const max_scholars = 100
@@ -19,8 +19,8 @@ pub fn add_routes(edit router: http.Router<Text>) {
 }
 
 data NewText is Json { title: Title }
-data TextView is Json { id: Text, title: Text, editor: Text, scholars: List<Person> }
-data TextList is Json { texts: List<TextView>, next: Text? }
+pub data TextView is Json { id: Text, title: Text, editor: Text, scholars: List<Person> }
+pub data TextList is Json { texts: List<TextView>, next: Text? }
 
 fn view(id: Str, work: Work) -> TextView {
   TextView { id, title: work.title, editor: work.editor, scholars: work.scholars }
@@ -39,18 +39,24 @@ fn create(caller: SignedIn<Text>, request: Request, new: NewText) -> Response {
   })
 }
 
-data Cursor is http.Query { from: Text = "" }
+pub data Cursor is http.Query { from: Text = "" }
 
 fn list(caller: SignedIn<Text>, request: Request, cursor: Cursor) -> TextList {
-  database.read(request, state => {
-    rows = state.works.all_with_key(it => it.member, caller.id)
-    page = rows.page(cursor.from, page_size, (id, work) => view(id, work))
-    TextList { texts: page.items, next: page.next }
-  })
+  database.read(request, state => list_reply(state, caller.id, cursor))
+}
+
+pub fn list_reply(state: State, member: Str, cursor: Cursor) -> TextList {
+  rows = state.works.all_with_key(it => it.member, member)
+  page = rows.page(cursor.from, page_size, (id, work) => view(id, work))
+  TextList { texts: page.items, next: page.next }
 }
 
 fn show(caller: SignedIn<Text>, request: Request, text: Str) -> TextView {
-  database.read(request, state => view(text, access.scholar(state, caller.id, text).work))
+  database.read(request, state => show_reply(state, caller.id, text))
+}
+
+pub fn show_reply(state: State, member: Str, text: Str) -> TextView {
+  view(text, access.scholar(state, member, text).work)
 }
 
 data NewScholar is Json { name: Text }
