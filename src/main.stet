@@ -14,6 +14,7 @@ import ./choice_routes
 import ./comment_routes
 import ./edition_routes
 import ./manuscript_routes
+import ./privacy
 import ./state { database }
 import ./text_routes
 
