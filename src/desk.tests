@@ -3,21 +3,20 @@
 import ./choices { Choice, Pick }
 import ./commentary { Comment, Explanation }
 import ./edition { Edition, NotReady }
-import ./model { Model, Step }
+import ./model { opening, own, source_of, Model, Step, Steps }
 import ./page
-import ./shelf { Shelf }
 
 // `made` has the real choice for each of the model's decisions, by its first place.
 data Desk { model: Model, made: Map<Size, Choice> = Map() }
 
 fn Desk.new() -> Desk {
-  var shelf = Shelf {}
-  shelf.put("M0", "a b c d a")
-  shelf.put("M1", "a c b [...] a")
-  Desk { model: Model { shelf } }
+  var desk = Desk { model: Model {} }
+  for step in opening { desk.apply(step) }
+  desk
 }
 
-fn Desk.choose(edit self, first: Int, last: Int, pick: Pick) {
+fn Desk.choose(edit self, columns: (Int, Int), pick: Pick) {
+  (first, last) = columns
   (first_id, last_id) = (@model.id(first), @model.id(last))
   if @model.choose(first, last, pick) {
     @made[first_id] = choices.choose(@model.shelf.collation(), first_id, last_id, pick)
@@ -26,17 +25,12 @@ fn Desk.choose(edit self, first: Int, last: Int, pick: Pick) {
   }
 }
 
-fn Desk.choose_from(edit self, spot: Int, more: Int, pick: Pick) {
-  first = spot % @model.size()
-  @choose(first, min(first + more, @model.size() - 1), pick)
-}
-
 fn Desk.apply(edit self, step: Step) {
   match step {
-    :put(n, tokens) => @model.shelf.put("M{n}", tokens.map(token => token.text).join(" "))
+    :put(n, tokens) => @model.shelf.put("M{n}", source_of(tokens))
     :remove(n) => if @model.sigla().size > 1 { @model.shelf.remove("M{n}") }
-    :follow(spot, more, n) => @choose_from(spot, more, :follow("M{n}"))
-    :supply(spot, more, words) => @choose_from(spot, more, :own(words.map<Text>(word => word.text)))
+    :follow(spot, more, n) => @choose(@model.columns(spot, more), :follow("M{n}"))
+    :supply(spot, more, words) => @choose(@model.columns(spot, more), own(words))
     :withdraw(n) => if n < @model.decisions.size { _ = @model.decisions.remove(n) }
   }
 }
@@ -49,9 +43,7 @@ fn Desk.edition(self, comments: [Comment] = []) -> Edition {
 // Follows a legible manuscript in everything that's undecided.
 fn Desk.settle(edit self) {
   while @model.verdict() is :undecided(first, last) {
-    legible = @model.sigla().filter(siglum => @model.reading(siglum, first, last) is not none)
-    pick: Pick = if legible.is_empty() { :own([]) } else { :follow(legible[first % legible.size]) }
-    @choose(first, last, pick)
+    @choose((first, last), @model.some_pick(first, last))
   }
 }
 
@@ -61,8 +53,6 @@ fn Desk.check_text(self) {
     :undecided(_, _) => expect @edition() fails NotReady.choices_needed(_)
   }
 }
-
-type Steps = List<Step> where it.size <= 12
 
 test "an edition prints what was chosen, and there's none while a choice is missing or outdated" (
   steps: Steps,

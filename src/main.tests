@@ -5,6 +5,8 @@ import server/access_test { Customer }
 import server/request_search
 import server/scenarios { Reply, TestClient, anonymous, as_user, kill, start }
 import server/two_worlds
+import ./choices { Pick }
+import ./model { opening, own, source_of, Model, Step, Steps }
 
 fn with_server(scenario: fn()) { scenarios.run(main, scenario) }
 
@@ -199,6 +201,32 @@ test "not even the text's scholars can tell what the editor has chosen" with sce
   })
 }
 
+test "after a release, nobody else can tell a withdrawn choice from one that's made again"
+    with scenarios {
+  set_time_limit(5m)
+  two_worlds.run(with_server, worlds => {
+    (ann, bo, cy) = (sign_up("ann"), sign_up("bo"), sign_up("cy"))
+    id = text_with(ann, ["a b c", "a x c"])
+    _ = add_scholar(ann, id, "bo")
+    _ = choose(ann, id, `{"first":1,"last":1,"follow":"A"}`)
+    _ = release(ann, id)
+    _ = worlds.secretly_either(
+      owner: ann,
+      outsiders: [bo, cy, anonymous()],
+      () => ann.delete("/texts/{id}/choices/1"),
+      () => choose(ann, id, `{"first":0,"last":2,"own":"secret"}`),
+    )
+
+    // Bo changes the manuscripts under the choice, and Cy edits a text of her own.
+    _ = comment(bo, id, "x")
+    _ = transcribe(bo, id, "C", "a secret c")
+    _ = bo.delete("/texts/{id}/manuscripts/C")
+    hers = text_with(cy, ["a b c", "a x c"])
+    _ = choose(cy, hers, `{"first":1,"last":1,"follow":"B"}`)
+    _ = (cy.get("/texts/{hers}/draft"), release(cy, hers), bo.delete("/texts/{id}/choices/0"))
+  })
+}
+
 fn release(editor: TestClient, text: Str) -> Reply { editor.post("/texts/{text}/editions", "") }
 
 test "a released edition is public, gives back its manuscripts and never changes" with scenarios {
@@ -258,6 +286,66 @@ test "releases that arrive together don't share a number" with scenarios {
     statuses = simulate(only: [], () => tasks.map_index(2, _ => release(ann, id).status()))
     expect statuses.sorted() is [201, 201] | [201, 409]
     expect anonymous().get("/editions").int_at("editions.size") == statuses.count(it => it == 201)
+  })
+}
+
+// Sends a choice for some columns, which the server has to accept just if the model does.
+fn choose_in_both(
+  editor: TestClient,
+  text: Str,
+  edit plain: Model,
+  columns: (Int, Int),
+  pick: Pick,
+) {
+  (first, last) = columns
+  places = json.object().put("first", plain.id(first)).put("last", plain.id(last))
+  body = match pick {
+    :follow(siglum) => places.put("follow", siglum)
+    :own(words) => places.put("own", words.join(" "))
+  }
+
+  status = choose(editor, text, body.finish()).status()
+  expect status == if plain.choose(first, last, pick) { 204 } else { 400 }
+}
+
+fn step_in_both(editor: TestClient, text: Str, edit plain: Model, step: Step) {
+  match step {
+    :put(n, tokens) => {
+      plain.shelf.put("M{n}", source_of(tokens))
+      expect transcribe(editor, text, "M{n}", source_of(tokens)).status() is 200 | 201
+    }
+    :remove(n) => if plain.sigla().size > 1 and plain.sigla().has("M{n}") {
+      plain.shelf.remove("M{n}")
+      expect editor.delete("/texts/{text}/manuscripts/M{n}").status() == 204
+    }
+    :follow(spot, more, n) =>
+      choose_in_both(editor, text, edit plain, plain.columns(spot, more), :follow("M{n}"))
+    :supply(spot, more, words) =>
+      choose_in_both(editor, text, edit plain, plain.columns(spot, more), own(words))
+    :withdraw(n) => if n < plain.decisions.size {
+      expect editor.delete("/texts/{text}/choices/{plain.decisions.remove(n).first}").status()
+        == 204
+    }
+  }
+}
+
+test "whatever is sent, a release prints what the model does" (steps: Steps) with scenarios {
+  set_time_limit(5m)
+  with_server(() => {
+    ann = sign_up("ann")
+    id = start_text(ann)
+    var plain = Model {}
+    for step in opening + steps {
+      step_in_both(ann, id, edit plain, step)
+      while plain.verdict() is :undecided(first, last) {
+        expect release(ann, id).text_at("error") == "undecided"
+        choose_in_both(ann, id, edit plain, (first, last), plain.some_pick(first, last))
+      }
+
+      :prints(words) = plain.verdict() else panic("the text is settled")
+      released = anonymous().get("/editions/{id}/{release(ann, id).int_at("number")}")
+      expect released.json_at("words") == json.encode(words.map(each => each.printed))
+    }
   })
 }
 

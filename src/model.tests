@@ -35,6 +35,15 @@ pub type Step =
   | supply(Spot, Spot, OwnWords)
   | withdraw(Few)
 
+pub type Steps = List<Step> where it.size <= 12
+
+// Each history starts with these.
+pub const opening: List<Step> = [:put(0, [:a, :b, :c, :d, :a]), :put(1, [:a, :c, :b, :hole, :a])]
+
+pub fn source_of(tokens: [Token]) -> Text { tokens.map(token => token.text).join(" ") }
+
+pub fn own(words: [OwnWord]) -> Pick { :own(words.map<Text>(word => word.text)) }
+
 pub data Decision {
   first: Size,
   last: Size,
@@ -51,6 +60,12 @@ pub fn Model.id(self, column: Int) -> Size { @shelf.layout.places[column].id }
 
 pub fn Model.column(self, id: Int) -> Size {
   @shelf.layout.places.find_where(place => place.id == id) else panic("a place is never removed")
+}
+
+// The first and last columns of a step's choice.
+pub fn Model.columns(self, spot: Int, more: Int) -> (Int, Int) {
+  first = spot % @size()
+  (first, min(first + more, @size() - 1))
 }
 
 pub fn Model.sigla(self) -> List<Text> { @shelf.manuscripts.map(((siglum, _)) => siglum) }
@@ -78,10 +93,16 @@ pub fn Model.readings(self, first: Int, last: Int) -> List<List<Text>> {
   @sigla().filter_map(siglum => @reading(siglum, first, last))
 }
 
+// Follows one of the manuscripts that are legible there, if any is.
+pub fn Model.some_pick(self, first: Int, last: Int) -> Pick {
+  legible = @sigla().filter(siglum => @reading(siglum, first, last) is not none)
+  if legible.is_empty() { :own([]) } else { :follow(legible[first % legible.size]) }
+}
+
 // Returns false if the choice has to be refused.
 pub fn Model.choose(edit self, first: Int, last: Int, pick: Pick) -> Bool {
   words = match pick {
-    :own(own) => own
+    :own(supplied) => supplied
     :follow(siglum) => @reading(siglum, first, last) else return false
   }
 

@@ -1,4 +1,5 @@
-// Proves that no GET tells anyone but a text's editor what has been chosen. Nothing calls this code.
+// Proves that no GET tells anyone but a text's editor what has been chosen. Nothing calls this
+// code.
 import error
 import server/http { Response }
 import ./access { Editor }
