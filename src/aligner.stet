@@ -43,6 +43,8 @@ pub type Profile {
 pub fn Profile.new() -> Profile { Profile {} }
 
 pub fn Profile.add_column(edit self, kind: Column, words: [(Str, Origin)]) {
+  claim @size() == old @size() + 1
+
   column = @columns.size
   @columns.push(kind)
   for (word, origin) in words {
@@ -81,8 +83,16 @@ fn Span.cut(self, at: Size) -> (Span, Span) {
 // A word, and the columns that have one like it.
 data Sought { is_damaged: Bool, same: [Match], similar: [Match] }
 
-// The steps use up every word and every column, in order.
+pub spec fn Profile.size(self) -> Int { @columns.size }
+
+// Whether the steps take exactly this many words and columns.
+pub spec fn use_up(steps: [Step], words: Int, columns: Int) -> Bool {
+  steps.count(step => step != :skip) == words and steps.count(step => step != :add) == columns
+}
+
 pub fn align(profile: Profile, words: [Word]) -> List<Step> {
+  claim use_up(result, words.size, profile.size())
+
   sought = words.map(word => {
     letters = spelling.letters(word.text)
     Sought {
@@ -105,6 +115,8 @@ const max_anchored_depth = 24
 // Cuts a long text into blocks, just before a word that surely belongs in a certain column.
 // allow(may-not-terminate): past `max_anchored_depth`, each call halves the block.
 fn divide(words: [Sought], rows: Span, columns: [Column], span: Span, depth: Int) -> List<Step> {
+  claim use_up(result, rows.size(), span.size())
+
   if rows.size() * span.size() <= max_block { return best_steps(words, rows, columns, span) }
 
   chain = if depth < max_anchored_depth { in_order(anchors(words, rows, span)) } else { [] }
@@ -158,6 +170,8 @@ const impossible = -1_000_000_000
 // Finds the best-scoring steps by Gotoh's algorithm, in which a run of skips or adds costs more to
 // start than to continue. That keeps a missing line in one piece. Beside damage, a run is free.
 fn best_steps(words: [Sought], rows: Span, columns: [Column], span: Span) -> List<Step> {
+  claim use_up(result, rows.size(), span.size())
+
   width = span.size() + 1
   var traces = List.filled((rows.size() + 1) * width, Trace { last: :skip })
   var best = List.filled(width, impossible), adding = List.filled(width, impossible)
@@ -193,7 +207,7 @@ fn best_steps(words: [Sought], rows: Span, columns: [Column], span: Span) -> Lis
     }
   }
 
-  trace_back(traces, width)
+  trace_back(traces, rows.size(), span.size())
 }
 
 // The score for putting `word` in each column of the span.
@@ -207,19 +221,24 @@ fn scores(word: Sought, columns: [Column], span: Span) -> List<Int> {
   row
 }
 
-fn trace_back(traces: [Trace], width: Int) -> List<Step> {
-  var steps = List<Step>(), at = traces.size - 1, run: Step? = none
-  while at > 0 {
-    trace = traces[at]
-    step = run else trace.last
+fn trace_back(traces: [Trace], words: Size, columns: Size) -> List<Step> {
+  claim use_up(result, words, columns)
+
+  var steps = List<Step>(), word = words, column = columns, run: Step? = none
+  while word > 0 or column > 0 {
+    invariant use_up(steps, words - word, columns - column)
+
+    trace = traces[word * (columns + 1) + column]
+    step: Step = if word == 0 { :skip } else if column == 0 { :add } else { run else trace.last }
     steps.push(step)
-    (distance, continues) = match step {
-      :pair => (width + 1, false)
-      :skip => (1, trace.skip_continues)
-      :add => (width, trace.add_continues)
+    if step is not :skip { word -= 1 }
+    if step is not :add { column -= 1 }
+    continues = match step {
+      :pair => false
+      :skip => trace.skip_continues
+      :add => trace.add_continues
     }
 
-    at -= distance
     run = if continues { step } else { none }
   }
 

@@ -15,6 +15,8 @@ pub data Place { id: Size, former: List<Text> = [] }
 // each change to the manuscripts.
 pub data Layout { places: List<Place> = [], revision: Int = 0 }
 
+pub spec fn Layout.ids(self) -> [Int] { @places.map(place => Int(place.id)) }
+
 // `source` is the transcription as it was sent, and `places` has the id of each word's place.
 pub data Manuscript { description: Text, transcriber: Text, source: Text, places: List<Size> }
 
@@ -37,6 +39,11 @@ pub type Collation {
 pub fn Collation.new(layout: Layout, manuscripts: [(Text, Manuscript)]) -> Collation {
   claim result.layout == layout and result.is_of(manuscripts)
 
+  // Each place's id leads to its column.
+  claim if layout.places.all_distinct(place => place.id) {
+    every column, place in layout.places { result.columns.get(place.id) == column }
+  }
+
   var columns = List<Size>.filled(layout.places.size, 0)
   for column, place in layout.places { columns[place.id] = column }
 
@@ -54,6 +61,11 @@ pub spec fn Collation.is_of(self, manuscripts: [(Text, Manuscript)]) -> Bool {
 fn line_up(siglum: Str, manuscript: Manuscript, columns: [Size]) -> Witness {
   claim result.siglum == siglum and result.cells.size == columns.size
   claim result.has_words(manuscript.transcription().words)
+  claim every at, word in manuscript.transcription().words {
+    manuscript.places.get(at) is some(id)
+      and columns.get(id) is some(column)
+      and result.cells.get(column)?.text == word.text
+  }
 
   words = manuscript.transcription().words
   var slots = List<Word?>.filled(columns.size, none), next = 0
@@ -61,6 +73,12 @@ fn line_up(siglum: Str, manuscript: Manuscript, columns: [Size]) -> Witness {
     invariant slots.size == columns.size and 0 <= next <= slots.size
     invariant slots[..next].filter_map(slot => slot) == words[..at]
     invariant every column in next..slots.size { slots[column] is none }
+    invariant every i in 0..at {
+      manuscript.places.get(i) is some(id)
+        and columns.get(id) is some(column)
+        and column < next
+        and slots[column] == words[i]
+    }
 
     column = columns[manuscript.places[at]]
     if column < next { panic("a manuscript's places are in the layout's order") }
@@ -108,9 +126,13 @@ pub fn Collation.accounts(self, from: Size, to: Size) -> List<Account> {
 
 // The layout once a manuscript has been taken out.
 pub fn Collation.without(self, siglum: Str) -> Layout {
+  claim result.ids() == @layout.ids() and result.revision == @layout.revision + 1
+
   var layout = Layout { ..@layout, revision: @layout.revision + 1 }
   leaving = @witnesses.first_where(each => each.siglum == siglum) else return layout
   for column, cell in leaving.cells {
+    invariant layout.ids() == @layout.ids() and layout.revision == @layout.revision + 1
+
     word = cell.text else continue
     edit former = layout.places[column].former
     former.retain(each => each != word)
@@ -128,9 +150,27 @@ pub data TooManyPlaces {}
 
 // Aligns a new manuscript, or a new version of one. No other manuscript's words move.
 pub fn Collation.place(self, siglum: Str, words: [Word]) -> Placed {
+  // The old places are all kept, in their order, and the new ones get the next ids.
+  claim if succeeds {
+    is_merged(result.layout.ids(), @layout.ids(), @size())
+      and result.layout.revision == @layout.revision + 1
+  }
+
+  // Each word gets a place of its own, in order.
+  claim if succeeds {
+    result.places.size == words.size and is_subsequence(result.places, result.layout.ids())
+  }
+
   Layout { places: old_places, revision } = @without(siglum)
   var places = List<Place>(), word_places = List<Size>(), column = 0, next_id = @size()
-  for step in aligner.align(@profile(siglum), words) {
+  steps = aligner.align(@profile(siglum), words)
+  for at, step in steps {
+    spec ids = places.map(place => Int(place.id))
+
+    invariant aligner.use_up(steps[..at], word_places.size, column) and column <= @size()
+    invariant next_id == @size() + places.size - column
+    invariant is_merged(ids, @layout.ids()[..column], @size()) and is_subsequence(word_places, ids)
+
     if step is :add {
       places.push(Place { id: next_id })
       next_id += 1
@@ -146,9 +186,32 @@ pub fn Collation.place(self, siglum: Str, words: [Word]) -> Placed {
   Placed { layout: Layout { places, revision }, places: word_places }
 }
 
+// Whether `ids` is `kept`, with the numbers from `first_new` on put in among them, in order.
+spec fn is_merged(ids: [Int], kept: [Int], first_new: Int) -> Bool {
+  decreases ids.size
+
+  last = ids.last() else return kept.size == 0
+  earlier = ids[..ids.size - 1]
+  (kept.last() == last and is_merged(earlier, kept[..kept.size - 1], first_new))
+    or (last == first_new + earlier.size - kept.size and is_merged(earlier, kept, first_new))
+}
+
+spec fn is_subsequence(part: [Size], whole: [Int]) -> Bool {
+  decreases whole.size
+
+  last = whole.last() else return part.size == 0
+  earlier = whole[..whole.size - 1]
+  is_subsequence(part, earlier)
+    or (part.last() is some(id) and id == last and is_subsequence(part[..part.size - 1], earlier))
+}
+
 fn Collation.profile(self, siglum: Str) -> Profile {
+  claim result.size() == @size()
+
   var profile = Profile.new()
   for column, place in @layout.places {
+    invariant profile.size() == column
+
     var words = List<(Str, Origin)>()
     for word in place.former { words.push((word, :since_removed)) }
     for each in @witnesses {
