@@ -98,11 +98,7 @@ pub fn variants(accounts: [Account]) -> List<Variant> {
   claim every variant in result { is_true_to(variant, accounts) }
 
   var groups = List<Variant>()
-  for at, account in accounts {
-    invariant every each in accounts[..at] {
-      any variant in groups { reports(variant, each) }
-    }
-
+  for account in accounts {
     invariant every variant in groups {
       every each in accounts {
         if variant.kind == kind(each) and variant.words == each.words { reports(variant, each) }

@@ -131,8 +131,6 @@ pub fn Collation.without(self, siglum: Str) -> Layout {
   var layout = Layout { ..@layout, revision: @layout.revision + 1 }
   leaving = @witnesses.first_where(each => each.siglum == siglum) else return layout
   for column, cell in leaving.cells {
-    invariant layout.ids() == @layout.ids() and layout.revision == @layout.revision + 1
-
     word = cell.text else continue
     edit former = layout.places[column].former
     former.retain(each => each != word)
@@ -210,8 +208,6 @@ fn Collation.profile(self, siglum: Str) -> Profile {
 
   var profile = Profile.new()
   for column, place in @layout.places {
-    invariant profile.size() == column
-
     var words = List<(Str, Origin)>()
     for word in place.former { words.push((word, :since_removed)) }
     for each in @witnesses {

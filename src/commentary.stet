@@ -255,10 +255,6 @@ fn filled_columns(manuscript: Witness, passage: Passage) -> List<Int> {
 
   var columns = List<Int>()
   for column in passage.from..passage.to {
-    invariant columns == columns_of(manuscript, passage.from, column)
-      and is_row(columns, passage.from, column)
-    invariant columns.size == manuscript.words_in(passage.from, column).size
-
     if manuscript.cells[column].text is not none { columns.push(column) }
   }
 

@@ -153,13 +153,8 @@ fn typeset(collated: Collation, passages: [Passage]) -> Galley {
 
     spec earlier = galley
     galley.add_passage(collated, passage)
-    spec middle = galley
     galley.add_unanimous(collated, passage.to, passages.get(at + 1)?.from else collated.size())
     prove galley.words[..earlier.words.size] == earlier.words
-    prove galley.words[earlier.words.size..middle.words.size] == middle.words[earlier.words.size..]
-    prove galley.extents[..earlier.words.size] == earlier.extents
-    prove galley.extents[earlier.words.size..middle.words.size]
-      == middle.extents[earlier.words.size..]
   }
 
   galley
@@ -181,10 +176,6 @@ fn Galley.add_unanimous(edit self, collated: Collation, from: Size, to: Size) {
   claim @notes == old @notes
 
   for column in from..to {
-    invariant @words == old @words + common_words(collated, from, column)
-    invariant @is_placed(column) and (old @extents).is_prefix_of(@extents)
-    invariant are_common(@extents[old @extents.size..], collated, from, column)
-
     word = collated.witnesses[0].cells[column].text else continue
     @words.push(Printed { word, mark: :attested })
     @extents.push(commentary.extent_of(column))

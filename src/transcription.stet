@@ -115,7 +115,6 @@ fn read_word(text: Str, edit in_brackets: Bool) -> Word {
   for c in text.chars {
     invariant done + characters(_rest) == characters(text)
     invariant is_damaged == (old in_brackets or done.has('['))
-    invariant is_damaged or not (in_brackets or done.has(']'))
     invariant not done.has('⟨') and not done.has('⟩')
     invariant depth(in_brackets) == depth(old in_brackets) + opened_by(done)
 
@@ -150,7 +149,6 @@ pub fn join(words: [Text], spacing: [Spacing] = []) -> Text {
 
   var joined = "", next = 0
   for at in 0..words.size + 1 {
-    invariant 0 <= next <= spacing.size
     invariant if is_in_order(spacing, words.size) {
       (next == 0 or spacing[next - 1].before < at)
         and (next == spacing.size or spacing[next].before >= at)

@@ -15,11 +15,6 @@ spec fn are_found(words: [Printed], collated: Collation) -> Bool {
   }
 }
 
-proof fn common_words_are_found(collated: Collation, from: Int, to: Int) {
-  require collated.is_common(from, to)
-  claim are_found(common_words(collated, from, to), collated)
-}
-
 proof fn printing_is_found(words: [Printed], passage: Passage, collated: Collation) {
   require is_printing_of(words, passage),
     collated.has_accounts(passage.accounts, passage.from, passage.to)
@@ -38,7 +33,6 @@ proof fn words_are_found(
   claim are_found(words, collated)
   decreases passages.size
 
-  common_words_are_found(collated, choices.end_of(passages), end)
   if passages.last() is some(passage) {
     to = words.size - common_words(collated, passage.to, end).size
     from = to - reading_of(passage).size
@@ -89,11 +83,6 @@ proof fn rows_join(manuscript: Witness, from: Int, middle: Int, to: Int) {
   claim row(manuscript, from, to) == row(manuscript, from, middle) + row(manuscript, middle, to)
 }
 
-proof fn damage_joins(a: [Word], b: [Word], c: [Word], d: [Word]) {
-  require keeps_damage(a, b), keeps_damage(c, d)
-  claim keeps_damage(a + c, b + d)
-}
-
 proof fn common_words_are_restored(collated: Collation, from: Int, to: Int, at: Int) {
   require collated.is_common(from, to), 0 <= at < collated.witnesses.size
   claim keeps_damage(
@@ -127,17 +116,7 @@ proof fn note_is_true(
     row(collated.witnesses[at], passage.from, passage.to),
   )
 
-  account = passage.accounts[at]
   row_has_texts(collated.witnesses[at], passage.from, passage.to)
-  prove every each in passage.accounts {
-    if each.siglum == account.siglum { each == account }
-  }
-
-  if note.variants.first_where(each => each.manuscripts.has(account.siglum)) is some(variant) {
-    prove variant.words == account.words and (variant.kind == :damaged) == account.is_damaged
-  } else {
-    prove account.words == reading_of(passage) and not account.is_damaged
-  }
 }
 
 proof fn agreement_is_true(lemma: [Printed], passage: Passage, collated: Collation, at: Int) {
@@ -148,7 +127,6 @@ proof fn agreement_is_true(lemma: [Printed], passage: Passage, collated: Collati
   claim keeps_damage(as_legible(lemma), row(collated.witnesses[at], passage.from, passage.to))
 
   row_has_texts(collated.witnesses[at], passage.from, passage.to)
-  prove passage.accounts[at].words == reading_of(passage) and not passage.accounts[at].is_damaged
 }
 
 proof fn row_is_restored(
@@ -185,12 +163,6 @@ proof fn row_is_restored(
       passage.from,
       at,
     )
-    before = restored(words[..from], earlier_notes, manuscript.siglum)
-    inside = if has_note {
-      reported(words[from..to], notes[notes.size - 1], manuscript.siglum)
-    } else {
-      as_legible(words[from..to])
-    }
 
     if has_note {
       note_is_true(words[from..to], notes[notes.size - 1], passage, collated, at)
@@ -199,20 +171,7 @@ proof fn row_is_restored(
       more_is_restored(words, from, notes, manuscript.siglum)
     }
 
-    prove restored(words, notes, manuscript.siglum) == before + inside + as_legible(words[to..])
     rows_join(manuscript, 0, passage.from, passage.to)
     rows_join(manuscript, 0, passage.to, end)
-    damage_joins(
-      before,
-      row(manuscript, 0, passage.from),
-      inside,
-      row(manuscript, passage.from, passage.to),
-    )
-    damage_joins(
-      before + inside,
-      row(manuscript, 0, passage.to),
-      as_legible(words[to..]),
-      row(manuscript, passage.to, end),
-    )
   }
 }
