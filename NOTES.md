@@ -9,6 +9,8 @@
   the same points typed in another order, so that nothing is lost. White space isn't.
 - **May anyone join?** Here anyone may, and may start a text and publish it. A library that wants
   only its own editors would need invitations.
+- **Does a comment follow a word that the editor moves?** Here it stays at its places. If a choice
+  turns "a b" into "b a", a comment on "a" is attached to "b", with an explanation.
 
 ## What must always hold
 1. Every manuscript's transcription can be rebuilt, byte for byte, from a released edition's text
@@ -39,6 +41,8 @@
 - A search for a quote compares only letters. For an explanation, a quote may leave out points and
   accents, but is another reading if it has one that the printed word lacks.
 - A comment on words that the edition leaves out is kept, at the spot where they'd have been.
+- Manuscripts agree if they have the same words in a passage, even in different places. A comment on
+  such a word in any of them covers the printed word.
 - A word that the editor adds where there's no place for it belongs with the words on either side of
   it in that choice, so a comment on one of those covers it too.
 - A manuscript or a comment is changed or removed only by the editor or the scholar who entered it.

@@ -74,26 +74,58 @@ Put a space between words, except after a maqaf (or a maqaf and `]`). Where the 
 `spacing` has an entry, use its `text` instead, `before` that word of the manuscript.
 
 ## What's checked
+The numbers are those of the rules in NOTES.md. The proofs are about calls that return. They assume
+that the store works as its authors say, and they stop short of the JSON that's sent.
+
 **Proved**
-- A word that's read as damaged makes the empty places on either side of it damaged, and no other
-  empty place is. A passage with any damage is damaged for that manuscript.
-- A note lists a manuscript as support only if it's undamaged in the passage and has exactly the
-  printed words. Every other manuscript is listed with its words, and damage is never called an
-  omission.
-- In a passage, a word of the reading is marked as the editor's exactly if no undamaged manuscript
-  has it there.
-- A passage's reading is settled without a choice only if its legible manuscripts agree. A choice
-  stops counting if there's a legible reading that it didn't record, or if it followed a manuscript
-  and none legibly has it any longer.
-- No route changes or removes a released edition.
-- Manuscripts and comments are read only by naming a member of the text's team, and choices only by
-  naming its editor. That each route names its caller is only tested.
+- *Transcriptions (1, 2).* An accepted transcription's words and spacing spell it exactly. A word is
+  damaged just if it opens a bracket or starts inside one, and no word has ⟨ or ⟩. Where words are
+  split, and which transcriptions are accepted, are only tested.
+- *Alignment (1, 5).* Aligning a manuscript gives each word a place of its own, in order, and keeps
+  every earlier place in its order. How good the alignment is, and that the routes store it, are only
+  tested.
+- *Rebuilding (1).* Every edition that's built gives back each of its manuscripts, byte for byte.
+- *Damage (2).* A damaged word makes the empty places on either side of it damaged, and no other
+  empty place is. Throughout an edition, a note lists a manuscript as support only if it's undamaged
+  in the passage and has exactly the printed words. Every other manuscript is listed with its words,
+  and damage is never called an omission. Every manuscript legibly has the words outside the notes,
+  so reading one back never takes a damaged word as legible.
+- *The editor's words (3).* Each word of an edition is marked as the editor's, or is a `[...]` marked
+  as a gap, or is a legible word of some transcription. In a passage, a word is the editor's exactly
+  if no undamaged manuscript has it there. `text` and the page's numbered lines have ⟨ ⟩ round each
+  of the editor's words. So do the words that a note or an explanation cites, but how those are put
+  on the page is only tested.
+- *Choices (4).* Following a manuscript takes exactly its words in those places, and is refused if
+  it's damaged there. An edition prints each choice's words in its places, and elsewhere only a gap
+  or what the legible manuscripts agree on. There's no edition while a disagreement has no choice, or
+  while a choice has missed a legible reading or has lost the one that it followed. Where an
+  unchosen passage ends, and that the routes save the choice that was sent and replace those that it
+  overlaps, are only tested.
+- *Privacy (4).* No choice changes the reply or the refusal to any GET, other than an editor's draft
+  and preview of their own text. That covers the routes listed in src/privacy.stet, and not their
+  timing. The compiler also lets code outside src/state.stet reach a text's choices only after the
+  check for its editor. That writes reveal nothing, and that one text's choices don't show in
+  another's draft, are tested by comparing two runs of the server.
+- *Comments (5).* An edition has each comment that it's built from, on just the printed words that
+  stand for one of its places. A word of a manuscript's reading stands for its place in each
+  manuscript that supports it, and any places between those. A comment has an explanation exactly if
+  its quote isn't among its words, and that names just the manuscripts that have the quote or are
+  damaged there. The words of a reading that no manuscript has are only proved to stay in order
+  within their choice. Which places they get there, splitting a quote into words, comparing two
+  spellings, and searching for a quote are only tested.
+- *Changes (4, 6).* No route changes or removes a released edition. Only a text's team changes its
+  manuscripts and comments, and only its editor its team list, choices and editions. A change to the
+  choices changes nothing else.
+- *Reading.* Manuscripts and comments are read only by naming a member of the text's team, and
+  choices only by naming its editor. That each route names its caller is only tested.
 
-**Checked at run time.** Before an edition is previewed or released, each manuscript is rebuilt from
-it and compared with its transcription, byte for byte. Each change is checked to be by the text's
-team, or for its team list, choices and editions, by its editor.
+**Checked at run time.** Each draft, preview and release checks that the stored places are in order
+and that no two stored choices overlap, and the proofs about an edition rely on that. As a second
+line of defense, each manuscript is rebuilt and compared before a preview or a release, and the rules
+on changes are checked at each change.
 
-**Only tested:** reading brackets, the quality of the alignment, dividing the text into passages and
-putting them together, everything about comments, the JSON and the page, and crashes and races.
-test/largest.py runs a book of 25,000 words through the built program. slow/limits.sh does so with
-30 manuscripts and 5,000 comments, where a release takes 1 to 4 seconds and the server up to 700 MB.
+**Only tested,** besides what's named above: that the routes build an edition from all of a text's
+rows, the JSON, the rest of the page, and crashes and races. Drawn histories of manuscripts, choices
+and comments are compared with a plain model, in src/model.tests. test/largest.py runs a book of
+25,000 words through the built program. slow/limits.sh does so with 30 manuscripts and 5,000
+comments, where a release takes 1 to 4 seconds and the server up to 700 MB.

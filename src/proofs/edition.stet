@@ -129,6 +129,8 @@ proof fn agreement_is_true(lemma: [Printed], passage: Passage, collated: Collati
   row_has_texts(collated.witnesses[at], passage.from, passage.to)
 }
 
+// The words before the last passage give back the row up to there, by induction. Its note, or else
+// its unanimous reading, gives back the passage, and the common words after it give back the rest.
 proof fn row_is_restored(
   words: [Printed],
   notes: [Note],
