@@ -46,3 +46,33 @@ test "a text has a limited number of places" {
   collation = Collation(Layout { places }, [("A", full)])
   expect collation.place("B", transcription.parse("a x b").words) fails TooManyPlaces {}
 }
+
+// The number of columns in which legible manuscripts differ, by a word or by an omission.
+fn disputes(shelf: Shelf) -> Int {
+  collated = shelf.collation()
+  var count = 0
+  for column in 0..collated.size() {
+    legible = collated.witnesses.map(each => each.cells[column]).filter(cell => not cell.is_damaged)
+    if legible.any(cell => cell != legible[0]) { count += 1 }
+  }
+
+  count
+}
+
+fn numbered(from: Int, to: Int) -> Text { List.filled_by(to - from, i => "w{from + i}").join(" ") }
+
+test "a fragment of a book finds its place, though none of its words is rare" {
+  formula = "x y z ".repeat(15)
+  book = "{numbered(0, 1_000)} {formula} {numbered(1_000, 24_000)}"
+  expect disputes(Shelf.of([book, "[...] {formula} [...]"])) == 0
+}
+
+test "a long fragment moves to its proper place when it's sent again" {
+  (early, late) = ("[...] {numbered(0, 1_100)} [...]", "[...] {numbered(1_500, 2_700)} [...]")
+  for fragments in [[early, late], [late, early]] {
+    var shelf = Shelf.of([fragments[0], fragments[1], numbered(0, 3_000)])
+    shelf.put("A", fragments[0])
+    shelf.put("B", fragments[1])
+    expect disputes(shelf) == 0
+  }
+}
