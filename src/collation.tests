@@ -1,3 +1,4 @@
+import random
 import ./shelf { Shelf }
 
 // Each manuscript's row, with "-" for an omission and "?" for damage.
@@ -75,4 +76,25 @@ test "a long fragment moves to its proper place when it's sent again" {
     shelf.put("B", fragments[1])
     expect disputes(shelf) == 0
   }
+}
+
+type Vocabulary = Int where 10 <= it <= 5_000
+type Position = Int where 0 <= it < 2_500
+type Length = Int where 500 <= it <= 900
+
+// Its changed word is one that's found just once in the book, and anywhere in it.
+test "a fragment differs from its book only where its scribe did" (
+  seed: u32,
+  vocabulary: Vocabulary,
+  start: Position,
+  length: Length,
+  elsewhere: Position,
+) {
+  set_time_limit(120s)
+  var rng = random.new(seed)
+  var book = List.filled_by(3_400, _ => "w{rng.below(vocabulary)}")
+  book[elsewhere] = "rare"
+  var fragment = copy book[start..start + length]
+  fragment[length / 2] = "rare"
+  expect disputes(Shelf.of([book.join(" "), "[...] {fragment.join(" ")} [...]"])) <= 1
 }
