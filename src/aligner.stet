@@ -106,8 +106,9 @@ pub fn align(profile: Profile, words: [Word]) -> List<Step> {
   divide(sought, all_words, profile.columns, Span { from: 0, to: profile.columns.size }, depth: 0)
 }
 
-// The largest block, in words times columns, that's aligned in one piece.
-const max_block = 1_000_000
+// A block with no more words or no more columns than this is aligned in one piece, however long its
+// other side is. A fragment has too few rare words to say where in a book it should be cut.
+const max_short_side = 1_000
 
 // Past this depth blocks are cut in half, so that lopsided anchors can't take quadratic time.
 const max_anchored_depth = 24
@@ -117,7 +118,9 @@ const max_anchored_depth = 24
 fn divide(words: [Sought], rows: Span, columns: [Column], span: Span, depth: Int) -> List<Step> {
   claim use_up(result, rows.size(), span.size())
 
-  if rows.size() * span.size() <= max_block { return best_steps(words, rows, columns, span) }
+  if min(rows.size(), span.size()) <= max_short_side {
+    return best_steps(words, rows, columns, span)
+  }
 
   chain = if depth < max_anchored_depth { in_order(anchors(words, rows, span)) } else { [] }
   cut = chain.get(chain.size / 2) else Anchor { word: rows.middle(), column: span.middle() }
@@ -129,17 +132,26 @@ fn divide(words: [Sought], rows: Span, columns: [Column], span: Span, depth: Int
 
 data Anchor { word: Size, column: Size }
 
-// The words whose letters are in just one of the columns, and in no other of the words.
+// The words whose letters belong in just one of the columns, and are in no other of the words.
 fn anchors(words: [Sought], rows: Span, span: Span) -> List<Anchor> {
   var found = List<Anchor>(), claims = List.filled(span.size(), 0)
   for word in rows.from..rows.to {
-    if within(words[word].same, span) is [only] {
+    if sole_match(within(words[word].same, span)) is some(only) {
       found.push(Anchor { word, column: only.column })
       claims[only.column - span.from] += 1
     }
   }
 
   found.filter(anchor => claims[anchor.column - span.from] == 1)
+}
+
+// A misplaced word that's sent again is in two columns: its last version's, and its proper one.
+fn sole_match(matches: [Match]) -> Match? {
+  match matches {
+    [only] => only
+    [a, b] if a.score != b.score => if a.score > b.score { a } else { b }
+    else => none
+  }
 }
 
 // The longest chain of anchors whose columns rise, which leaves out words that were moved.
