@@ -24,6 +24,18 @@ test "what every manuscript has lost is a gap, until the editor supplies it" {
   expect display(supplied.words) == "a ⟨bc⟩ d" and supplied.apparatus[0].support.is_empty()
 }
 
+test "there's a gap between two fragments that no manuscript joins" {
+  expect display(published(Shelf.of(["[...] c d [...]", "[...] x y [...]"])).words)
+    == "[...] x y [...] c d [...]"
+  expect display(published(Shelf.of(["a b [...]", "[...] m n [...]", "[...] y z"])).words)
+    == "a b [...] m n [...] y z"
+
+  var shelf = Shelf.of(["a b c d", "a b [...]", "[...] c d"])
+  expect display(published(shelf).words) == "a b c d"
+  shelf.remove("A")
+  expect display(published(shelf).words) == "a b [...] c d"
+}
+
 test "an editor's reading that a manuscript has isn't marked" {
   edition = published(Shelf.of(["a b c", "a x c"]), [(1, 1, :own(["x"]))])
   expect display(edition.words) == "a x c" and edition.apparatus[0].support == ["B"]
