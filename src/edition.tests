@@ -212,3 +212,32 @@ test "a comment on a word of the manuscript that's followed is attached to just 
     expect (each.from, each.to) == (at, at + 1) and each.explanation is none
   }
 }
+
+// Which of a text's eight words a manuscript has kept.
+type Remains = [Bool; 8]
+
+fn fragment(remains: Remains) -> Text {
+  var words = List.filled_by<Text>(8, at => if remains[at] { "w{at}" } else { "[...]" })
+  words.dedup()
+  words.join(" ")
+}
+
+type Find = put(Few, Remains) | remove(Few)
+
+test "two words are printed side by side only if a manuscript has them so" (finds: List<Find>) {
+  var shelf = Shelf {}
+  for find in finds {
+    match find {
+      :put(n, remains) => shelf.put("M{n}", fragment(remains))
+      :remove(n) => shelf.remove("M{n}")
+    }
+
+    // Fragments that came out of order may disagree, and then it's for the editor to say.
+    words = published(shelf).words catch _ { continue }
+    for at in 1..words.size {
+      if words[at - 1].mark == :gap or words[at].mark == :gap { continue }
+      pair = "{words[at - 1].word} {words[at].word}"
+      expect shelf.manuscripts.any(((_, each)) => each.source.contains(pair))
+    }
+  }
+}
