@@ -28,6 +28,9 @@
   right beside it. A real omission next to damage is therefore reported as damage.
 - A restoration is never printed by itself. Where every manuscript is damaged, the text has `[...]`
   unless the editor supplies words, which are then marked as the editor's.
+- Where one fragment's words end and another's begin, the text has `[...]` between them, unless some
+  manuscript runs across without a hole. That gap has a place, where the editor can supply words, or
+  "" to join the two.
 - A word is the editor's own if no undamaged manuscript has it in that passage, even if one has it
   elsewhere.
 - A transcription is refused if its brackets don't pair up, if it has ⟨ or ⟩, or if it has `...` or

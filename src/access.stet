@@ -5,6 +5,7 @@ import server/private_rows { Private, Reader }
 import ./choices { Choice }
 import ./collation { Collation, Layout, Manuscript }
 import ./commentary { Comment }
+import ./revision { Sources }
 import ./state { State, Work }
 
 // A member who works on one text.
@@ -38,6 +39,10 @@ pub fn Scholar.manuscripts(self, state: State) -> List<(Text, Manuscript)> {
   claim result.all_distinct(each => each.0)
 
   state.manuscripts.all().under(@text).to_list().map((((_, siglum), row)) => (siglum, @read(row)))
+}
+
+pub fn Scholar.sources(self, state: State) -> Sources {
+  Sources { layout: @layout(state), manuscripts: @manuscripts(state) }
 }
 
 pub fn Scholar.collation(self, state: State) -> Collation {

@@ -26,11 +26,13 @@ pub fn Manuscript.transcription(self) -> Transcription {
   transcription.parse(@source) catch _ { panic("a stored transcription is well formed") }
 }
 
-// `columns` has the column of each place, by its id.
+// `columns` has the column of each place, by its id. `gaps` has the column that stands for what's
+// lost at each break.
 pub type Collation {
   pub readonly layout: Layout,
   pub readonly columns: List<Size>,
   pub readonly witnesses: List<Witness>,
+  gaps: Set<Size>,
 }
   claim @columns.size == @layout.places.size
   claim every column in @columns { column < @layout.places.size }
@@ -48,7 +50,43 @@ pub fn Collation.new(layout: Layout, manuscripts: [(Text, Manuscript)]) -> Colla
   for column, place in layout.places { columns[place.id] = column }
 
   witnesses = manuscripts.map(((siglum, manuscript)) => line_up(siglum, manuscript, columns))
-  Collation { layout, columns, witnesses }
+  Collation { layout, columns, witnesses, gaps: gap_columns(layout, witnesses) }
+}
+
+// Where one fragment's legible words end and another's begin, and no manuscript runs across. No
+// manuscript has a word in the columns from `from` up to `to`, if there are any.
+data Break { from: Size, to: Size }
+
+fn breaks(witnesses: [Witness], size: Size) -> List<Break> {
+  var found = List<Break>(), previous: Size? = none
+  for column in 0..size {
+    if has_no_word(witnesses, column) { continue }
+    if previous is some(before)
+        and witnesses.all(each => each.cells[before].is_hole() or each.cells[column].is_hole())
+        and witnesses.any(each => not each.cells[before].is_damaged)
+        and witnesses.any(each => not each.cells[column].is_damaged) {
+      found.push(Break { from: before + 1, to: column })
+    }
+
+    previous = column
+  }
+
+  found
+}
+
+// A break's oldest place stands for it, so that a choice there outlasts any that are added.
+fn gap_columns(layout: Layout, witnesses: [Witness]) -> Set<Size> {
+  var gaps = Set<Size>()
+  for each in breaks(witnesses, layout.places.size) {
+    oldest = layout.places[each.from..each.to].find_min_by(place => place.id) else continue
+    gaps.add(each.from + oldest)
+  }
+
+  gaps
+}
+
+fn has_no_word(witnesses: [Witness], column: Size) -> Bool {
+  witnesses.all(each => each.cells[column].text is none)
 }
 
 // Whether it has a row for each of these manuscripts, with all of its words and their damage.
@@ -91,9 +129,9 @@ fn line_up(siglum: Str, manuscript: Manuscript, columns: [Size]) -> Witness {
 
 pub fn Collation.size(self) -> Size { @layout.places.size }
 
-// Whether no manuscript has a word in this column any longer.
+// Whether no manuscript has a word in this column any longer, and it doesn't stand for a gap.
 pub fn Collation.is_vacant(self, column: Size) -> Bool {
-  @witnesses.all(each => each.cells[column].text is none)
+  has_no_word(@witnesses, column) and not @gaps.has(column)
 }
 
 // Whether each column from `from` up to `to` is vacant, or has one legible word in every
@@ -182,6 +220,23 @@ pub fn Collation.place(self, siglum: Str, words: [Word]) -> Placed {
 
   if places.size > max_places { fail TooManyPlaces {} }
   Placed { layout: Layout { places, revision }, places: word_places }
+}
+
+// The layout with a new place at each break that has none.
+pub fn Collation.with_gaps(self) -> Layout {
+  claim is_merged(result.ids(), @layout.ids(), @size()) and result.revision == @layout.revision
+
+  unplaced = breaks(@witnesses, @size()).filter(each => each.from == each.to)
+  follows_gap = Set.of(unplaced.map(each => each.to))
+  var places = List<Place>()
+  for column, place in @layout.places {
+    invariant is_merged(places.map(each => Int(each.id)), @layout.ids()[..column], @size())
+
+    if follows_gap.has(column) { places.push(Place { id: @size() + places.size - column }) }
+    places.push(place)
+  }
+
+  Layout { ..@layout, places }
 }
 
 // Whether `ids` is `kept`, with the numbers from `first_new` on put in among them, in order.

@@ -36,6 +36,14 @@ test "there's a gap between two fragments that no manuscript joins" {
   expect display(published(shelf).words) == "a b [...] c d"
 }
 
+test "restored words join two fragments, and so can the editor" {
+  expect display(published(Shelf.of(["a [b] [...]", "[...] [a] b c"])).words) == "a b c"
+
+  shelf = Shelf.of(["[...] c d [...]", "[...] x y [...]"])
+  expect display(published(shelf, [(6, 6, :own([]))]).words) == "[...] x y c d [...]"
+  expect display(published(shelf, [(6, 6, :own(["z"]))]).words) == "[...] x y ⟨z⟩ c d [...]"
+}
+
 test "an editor's reading that a manuscript has isn't marked" {
   edition = published(Shelf.of(["a b c", "a x c"]), [(1, 1, :own(["x"]))])
   expect display(edition.words) == "a x c" and edition.apparatus[0].support == ["B"]

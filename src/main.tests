@@ -265,6 +265,16 @@ test "a released edition is public, gives back its manuscripts and never changes
   })
 }
 
+test "a gap opens between two fragments when the manuscript that joined them goes" with scenarios {
+  with_server(() => {
+    ann = sign_up("ann")
+    id = text_with(ann, ["a b c d", "a b [...]", "[...] c d"])
+    _ = ann.delete("/texts/{id}/manuscripts/A")
+    expect ann.get("/texts/{id}/preview").text_at("text") == "a b [...] c d"
+    expect ann.get("/texts/{id}/collation").int_at("places.2.place") == 4
+  })
+}
+
 test "whatever fails, an acknowledged release is kept and a retry doesn't repeat it"
     with scenarios {
   with_server(() => {

@@ -8,7 +8,7 @@ import server/verbs { Verbs }
 import ./access { Scholar }
 import ./collation { Collation, Manuscript, Placed }
 import ./state { database, State }
-import ./transcription { Word }
+import ./transcription
 import ./witness { Cell }
 
 const max_manuscripts = 30
@@ -59,27 +59,29 @@ fn put(
   new: NewManuscript,
 ) -> Response {
   error.check(is_siglum(siglum), "a siglum is up to {max_siglum_chars} letters, digits, -, _ or .")
-  parsed = transcription.parse(new.transcription) catch e {
+  _ = transcription.parse(new.transcription) catch e {
     fail error.bad_request("word {e.word} {e.flaw.explanation}", code: "bad_transcription")
+  }
+
+  sent = Manuscript {
+    description: new.description,
+    transcriber: caller.id,
+    source: new.transcription,
+    places: [],
   }
 
   // Other writers wait for a change, so align first, and only again if another manuscript came.
   proposed = database.read(request, state => {
-    place(state, access.scholar(state, caller.id, text), siglum, parsed.words)
+    place(state, access.scholar(state, caller.id, text), siglum, sent)
   })
 
   database.write(request, caller, (state, tx) => {
     scholar = access.scholar(state, tx.user_id, text)
     is_current = proposed.layout.revision == scholar.layout(state).revision + 1
-    placed = if is_current { proposed } else { place(state, scholar, siglum, parsed.words) }
+    placed = if is_current { proposed } else { place(state, scholar, siglum, sent) }
     earlier = scholar.manuscript(state, siglum)
-    manuscript = Manuscript {
-      description: new.description,
-      transcriber: earlier?.transcriber else tx.user_id,
-      source: new.transcription,
-      places: placed.places,
-    }
-
+    transcriber = earlier?.transcriber else tx.user_id
+    manuscript = Manuscript { ..sent, transcriber, places: placed.places }
     state.layouts.put(text, Private(text, placed.layout))
     state.manuscripts.put((text, siglum), Private(text, manuscript))
     http.json_of(if earlier is none { 201 } else { 200 }, view(siglum, manuscript))
@@ -87,14 +89,14 @@ fn put(
 }
 
 // Refuses a manuscript that this scholar can't enter, and otherwise aligns it.
-fn place(state: State, scholar: Scholar, siglum: Str, words: [Word]) -> Placed {
+fn place(state: State, scholar: Scholar, siglum: Str, sent: Manuscript) -> Placed {
   if scholar.manuscript(state, siglum) is some(earlier) {
     scholar.permit_change(earlier.transcriber)
   } else if state.manuscripts.count_under(scholar.text) >= max_manuscripts {
     fail error.conflict("a text has at most {max_manuscripts} manuscripts", code: "limit")
   }
 
-  scholar.collation(state).place(siglum, words) catch _ {
+  scholar.sources(state).put(siglum, sent) catch _ {
     fail error.conflict("a text has at most {collation.max_places} places", code: "limit")
   }
 }
@@ -104,8 +106,7 @@ fn remove(caller: SignedIn<Text>, request: Request, text: Str, siglum: Str) -> R
     scholar = access.scholar(state, tx.user_id, text)
     leaving = error.found(scholar.manuscript(state, siglum))
     scholar.permit_change(leaving.transcriber)
-    layout = Collation(scholar.layout(state), [(siglum, leaving)]).without(siglum)
-    state.layouts.put(text, Private(text, layout))
+    state.layouts.put(text, Private(text, scholar.sources(state).remove(siglum)))
     state.manuscripts.remove((text, siglum))
     http.empty(204)
   })

@@ -149,8 +149,25 @@ fn Model.decision_at(self, column: Int) -> Decision? {
   @decisions.first_where(each => @column(each.first) == column)
 }
 
-fn Model.is_vacant(self, column: Int) -> Bool {
-  @sigla().all(siglum => @row(siglum).all(each => each.0 != column))
+fn Model.has_word(self, column: Int) -> Bool {
+  @sigla().any(siglum => @row(siglum).any(each => each.0 == column))
+}
+
+fn Model.is_vacant(self, column: Int) -> Bool { not @has_word(column) and not @is_gap(column) }
+
+// Whether this is the oldest of the empty places between two legible words that nothing joins.
+fn Model.is_gap(self, column: Int) -> Bool {
+  filled = List.filled_by(@size(), at => at).filter(at => @has_word(at))
+  before = filled.last_where(at => at < column) else return false
+  after = filled.first_where(at => at > column) else return false
+  not @readings(before, before).is_empty()
+    and not @readings(after, after).is_empty()
+    and @sigla().all(siglum => @has_hole(siglum, before) or @has_hole(siglum, after))
+    and @shelf.layout.places[before + 1..after].all(place => place.id >= @id(column))
+}
+
+fn Model.has_hole(self, siglum: Str, column: Int) -> Bool {
+  @reading(siglum, column, column) is none and not @row(siglum).has((Size(column), "[hidden]"))
 }
 
 // For each two manuscripts, whether both are legible in this column and have the same there.

@@ -1,6 +1,6 @@
 // A text's manuscripts in memory, for tests that need no server.
 import ./collation { Collation, Layout, Manuscript }
-import ./transcription
+import ./revision { Sources }
 
 pub data Shelf { layout: Layout = Layout {}, manuscripts: List<(Text, Manuscript)> = [] }
 
@@ -13,18 +13,18 @@ pub fn Shelf.of(sources: [Str]) -> Shelf {
 
 pub fn Shelf.collation(self) -> Collation { Collation(@layout, @manuscripts) }
 
+fn Shelf.sources(self) -> Sources { Sources { layout: @layout, manuscripts: @manuscripts } }
+
 pub fn Shelf.put(edit self, siglum: Str, source: Str) {
-  placed = @collation().place(siglum, transcription.parse(source).words)
+  sent = Manuscript { description: "", transcriber: "ann", source, places: [] }
+  placed = @sources().put(siglum, sent)
   @layout = placed.layout
   @manuscripts.retain(((each, _)) => each != siglum)
-  @manuscripts.push(
-    (siglum, Manuscript { description: "", transcriber: "ann", source, places: placed.places })
-  )
-
+  @manuscripts.push((siglum, Manuscript { ..sent, places: placed.places }))
   @manuscripts.sort_by(((each, _)) => each[..])
 }
 
 pub fn Shelf.remove(edit self, siglum: Str) {
-  @layout = @collation().without(siglum)
+  @layout = @sources().remove(siglum)
   @manuscripts.retain(((each, _)) => each != siglum)
 }

@@ -135,9 +135,11 @@ fn read_word(text: Str, edit in_brackets: Bool) -> Word {
   }
 
   // Whoever typed these meant a hole, which would otherwise be published as a legible word.
-  if not is_damaged and (text.contains("...") or text.contains("…")) { fail Flaw.bare_dots }
+  if not is_damaged and has_dots(text) { fail Flaw.bare_dots }
   Word { text, is_damaged }
 }
+
+pub fn has_dots(word: Str) -> Bool { word.contains("...") or word.contains("…") }
 
 fn usual_space(previous: Str?, is_end: Bool) -> Str {
   if previous is some(word) and not is_end and not ends_in_maqaf(word) { " " } else { "" }

@@ -1,11 +1,18 @@
 // What one manuscript says in each column of a collation, and so whether a passage that it lacks
 // was left out by its scribe or lost to damage.
+import ./spelling
 import ./transcription { Word }
 
 // A cell with no text is an omission, unless it's damaged.
 pub data Cell { text: Text?, is_damaged: Bool }
 
 pub spec fn Cell.word(self) -> Word? { Word { text: try @text, is_damaged: @is_damaged } }
+
+// Whether there's no telling how many words were here, as there is for one that has been restored.
+pub fn Cell.is_hole(self) -> Bool {
+  word = @text else return @is_damaged
+  @is_damaged and (transcription.has_dots(word) or spelling.letters(word).is_empty())
+}
 
 pub const omission = Cell { text: none, is_damaged: false }
 
