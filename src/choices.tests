@@ -48,3 +48,28 @@ test "a choice outlasts any change but a new reading or the loss of its own" {
   shelf.put("B", "a [x] c")
   expect outcomes(shelf, [choice]) == [:outdated]
 }
+
+// The outcome of a choice in A, once this manuscript has been entered as well, or in its place.
+fn outcome_after(source: Str, places: (Int, Int), pick: Pick, later: (Str, Str)) -> Outcome {
+  var shelf = Shelf.of([source])
+  choice = choose(shelf.collation(), places.0, places.1, pick)
+  shelf.put(later.0, later.1)
+  collated = shelf.collation()
+  from = collated.columns[places.0]
+  passages(collated, [choice]).first_where(each => each.from == from)?.outcome else panic("lost")
+}
+
+test "a choice is outdated by a new word in a manuscript that's partly damaged there" {
+  expect outcome_after("a b c d e", (1, 3), :follow("A"), ("B", "a x c [d] e")) == :outdated
+  expect outcome_after("a [b c d] e", (1, 3), :own(["b", "c", "d"]), ("B", "a b [c d] e"))
+    == :outdated
+  expect outcome_after("a b c d e", (1, 3), :follow("A"), ("B", "a b c [d] e"))
+    == :chosen(["b", "c", "d"])
+}
+
+test "the editor's own words are outdated when a manuscript supplies some right beside them" {
+  expect outcome_after("a [...] e", (1, 1), :own(["b", "c", "d"]), ("B", "a b c [...] e"))
+    == :outdated
+  expect outcome_after("a b c", (1, 1), :own(["x", "b"]), ("A", "a x b c")) == :outdated
+  expect outcome_after("a b c", (1, 1), :follow("A"), ("A", "a x b c")) == :chosen(["b"])
+}
