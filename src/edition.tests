@@ -249,3 +249,42 @@ test "two words are printed side by side only if a manuscript has them so" (find
     }
   }
 }
+
+type Condition = legible | restored | lost
+
+fn worn(conditions: [Condition; 8]) -> Text {
+  var words = List.filled_by<Text>(8, at => match conditions[at] {
+    :legible => "w{at}"
+    :restored => "[w{at}]"
+    :lost => "[...]"
+  })
+
+  words.dedup()
+  words.join(" ")
+}
+
+test "what the editor has supplied is released until a manuscript has one of those words" (
+  first: [Condition; 8],
+  later: [Condition; 8],
+) {
+  var shelf = Shelf.of([worn(first)])
+  collated = shelf.collation()
+  missing = List
+    .filled_by(8, at => at)
+    .chunks_by(at => first[at] == :legible)
+    .filter(run => first[run[0]] != :legible)
+    .map(run => run.map(at => "w{at}"))
+  holes = choices.passages(collated, [])
+  made = List.filled_by(holes.size, at => {
+    choices.choose(collated, holes[at].from, holes[at].to - 1, :own(missing[at]))
+  })
+
+  shelf.put("B", worn(later))
+  if List.filled_by(8, at => at).any(at => later[at] == :legible and first[at] != :legible) {
+    expect build(shelf.collation(), shelf.manuscripts, made, []) fails NotReady.choices_needed(_)
+  } else {
+    words = build(shelf.collation(), shelf.manuscripts, made, []).words
+    expect display(words.filter(each => each.mark != :gap)).replace("⟨", "").replace("⟩", "")
+      == "w0 w1 w2 w3 w4 w5 w6 w7"
+  }
+}
