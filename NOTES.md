@@ -41,6 +41,9 @@
   choice that it overlaps. It can't follow a manuscript that's damaged anywhere in the run.
 - A choice is outdated if a reading that the editor hadn't seen turns up there, or if the reading
   that it followed is no longer legible in any manuscript. It has to be made again or withdrawn.
+  The legible words of a partly damaged manuscript count as such a reading, unless the editor had
+  seen them all, in that order, in one manuscript. The editor's own reading is also outdated by
+  legible words that turn up right beside it, which might otherwise be printed twice.
 - A search for a quote compares only letters. For an explanation, a quote may leave out points and
   accents, but is another reading if it has one that the printed word lacks.
 - A comment on words that the edition leaves out is kept, at the spot where they'd have been.

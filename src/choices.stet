@@ -3,8 +3,54 @@ import ./collation { Collation }
 import ./witness { Account }
 
 // The editor's reading from one place through another. `seen` has each legible reading that the
-// manuscripts had there when it was chosen.
-pub data Choice { first: Size, last: Size, words: List<Text>, is_own: Bool, seen: List<List<Text>> }
+// manuscripts had there when it was chosen, and `glimpsed` the legible words of each damaged one.
+pub data Choice {
+  first: Size,
+  last: Size,
+  words: List<Text>,
+  is_own: Bool,
+  seen: List<List<Text>>,
+  glimpsed: List<List<Text>> = [],
+  neighbors: Neighbors? = none,
+}
+
+// The places that were on either side of the editor's own words, or none at an end of the text. A
+// later manuscript's words for the same spot may get new places anywhere between these.
+pub data Neighbors { before: Size?, after: Size? }
+
+fn neighbors(collated: Collation, from: Size, to: Size) -> Neighbors {
+  var before = from - 1, after = to
+  while before >= 0 and collated.is_vacant(before) { before -= 1 }
+  while after < collated.size() and collated.is_vacant(after) { after += 1 }
+  places = collated.layout.places
+  Neighbors { before: places.get(before)?.id, after: places.get(after)?.id }
+}
+
+// Whether some manuscript, damaged or not, now has legible words here that the editor hadn't seen.
+pub fn Choice.has_missed_words(self, collated: Collation) -> Bool {
+  var from = collated.columns[@first], to = collated.columns[@last] + 1
+  if @neighbors is some(around) {
+    from = if around.before is some(id) { collated.columns[id] + 1 } else { 0 }
+    to = if around.after is some(id) { collated.columns[id] } else { collated.size() }
+  }
+
+  collated.witnesses.any(each => {
+    words = each.legible_words(from, to)
+    not words.is_empty()
+      and not @seen.any(known => are_among(words, known))
+      and not @glimpsed.any(known => are_among(words, known))
+  })
+}
+
+// Whether `known` has all these words in this order, perhaps with others between them.
+fn are_among(words: [Text], known: [Text]) -> Bool {
+  var found = 0
+  for word in known {
+    if found < words.size and words[found] == word { found += 1 }
+  }
+
+  found == words.size
+}
 
 pub type Outcome =
   | agreed(List<Text>)  // Every manuscript that's legible here has these words.
@@ -18,7 +64,7 @@ pub data Passage { from: Size, to: Size, accounts: List<Account>, outcome: Outco
 
 pub fn Passage.needs_choice(self) -> Bool { @outcome is :open | :outdated }
 
-pub fn outcome(accounts: [Account], choice: Choice?) -> Outcome {
+pub fn outcome(accounts: [Account], choice: Choice?, has_missed_words: Bool) -> Outcome {
   // Without a choice, words are printed only if a legible manuscript has them and none differs.
   claim if result is :agreed(words) {
     choice is none
@@ -29,12 +75,15 @@ pub fn outcome(accounts: [Account], choice: Choice?) -> Outcome {
   claim if result is :open { choice is none and are_at_odds(accounts) }
   claim (result is :lost) == (choice is none and accounts.all(each => each.is_damaged))
 
-  claim (result is :chosen(_)) == (choice is some(made) and made.stands(accounts))
-  claim (result is :outdated) == (choice is some(made) and not made.stands(accounts))
+  claim (result is :chosen(_))
+    == (choice is some(made) and made.stands(accounts) and not has_missed_words)
+  claim (result is :outdated)
+    == (choice is some(made) and (has_missed_words or not made.stands(accounts)))
   claim if result is :chosen(words) { choice is some(made) and words == made.words }
 
   if choice is some(made) {
-    has_news = accounts.any(each => not each.is_damaged and not made.seen.has(each.words))
+    has_news = has_missed_words
+      or accounts.any(each => not each.is_damaged and not made.seen.has(each.words))
     has_basis = made.is_own or accounts.any(each => each.supports(made.words))
     return if has_basis and not has_news { :chosen(made.words) } else { :outdated }
   }
@@ -93,7 +142,8 @@ pub fn passages(collated: Collation, choices: [Choice]) -> List<Passage> {
     }
 
     accounts = collated.accounts(from, to)
-    passage = Passage { from, to, outcome: outcome(accounts, choice), accounts }
+    has_missed_words = choice is some(made) and made.has_missed_words(collated)
+    passage = Passage { from, to, outcome: outcome(accounts, choice, has_missed_words), accounts }
     prove every made in choices {
       if from <= collated.columns[made.first] < to { passage.is_for(made, collated) }
     }
@@ -142,7 +192,7 @@ pub spec fn Passage.is_for(self, choice: Choice, collated: Collation) -> Bool {
 
   collated.columns.get(choice.first) == @from
     and collated.columns.get(choice.last) == @to - 1
-    and if choice.stands(@accounts) {
+    and if choice.stands(@accounts) and not choice.has_missed_words(collated) {
       @outcome is :chosen(words) and words == choice.words
     } else {
       @outcome is :outdated
@@ -255,12 +305,25 @@ pub fn choose(collated: Collation, first: Int, last: Int, pick: Pick) -> Choice 
     if not each.is_damaged { seen.push_unique(each.words) }
   }
 
+  var glimpsed = List<List<Text>>()
+  for at, each in collated.witnesses {
+    if accounts[at].is_damaged { glimpsed.push_unique(each.legible_words(from, to)) }
+  }
+
   match pick {
-    :own(words) => Choice { first, last, words, is_own: true, seen }
+    :own(words) => Choice {
+      first,
+      last,
+      words,
+      is_own: true,
+      seen,
+      glimpsed,
+      neighbors: neighbors(collated, from, to),
+    }
     :follow(siglum) => {
       followed = accounts.first_where(each => each.siglum == siglum) else fail Refusal.no_manuscript
       if followed.is_damaged { fail Refusal.damaged }
-      Choice { first, last, words: followed.words, is_own: false, seen }
+      Choice { first, last, words: followed.words, is_own: false, seen, glimpsed }
     }
   }
 }

@@ -50,6 +50,8 @@ pub data Decision {
   words: List<Text>,
   is_own: Bool,
   seen: List<List<Text>>,
+  legible: List<List<Text>>,  // each manuscript's legible words there
+  outside: Set<Size>,         // the places that had a word or a gap, other than its own
 }
 
 pub data Model { shelf: Shelf = Shelf {}, decisions: List<Decision> = [] }
@@ -93,6 +95,27 @@ pub fn Model.readings(self, first: Int, last: Int) -> List<List<Text>> {
   @sigla().filter_map(siglum => @reading(siglum, first, last))
 }
 
+fn Model.legible(self, first: Int, last: Int) -> List<List<Text>> {
+  @sigla().map(siglum => {
+    @row(siglum)
+      .filter(each => first <= each.0 <= last and not each.1.contains("["))
+      .map(each => each.1)
+  })
+}
+
+// The editor's own words answer for everything up to what was beside them.
+fn Model.has_new_words(self, made: Decision) -> Bool {
+  var first = @column(made.first), last = @column(made.last)
+  while made.is_own and first > 0 and not made.outside.has(@id(first - 1)) { first -= 1 }
+  while made.is_own and last < @size() - 1 and not made.outside.has(@id(last + 1)) { last += 1 }
+  @legible(first, last).any(words => not made.legible.any(known => is_part_of(words, known)))
+}
+
+fn is_part_of(words: [Text], known: [Text]) -> Bool {
+  word = words.first() else return true
+  known.find(word) is some(at) and is_part_of(words[1..], known[at + 1..])
+}
+
 // Follows one of the manuscripts that are legible there, if any is.
 pub fn Model.some_pick(self, first: Int, last: Int) -> Pick {
   legible = @sigla().filter(siglum => @reading(siglum, first, last) is not none)
@@ -108,7 +131,18 @@ pub fn Model.choose(edit self, first: Int, last: Int, pick: Pick) -> Bool {
 
   kept = @decisions.filter(each => @column(each.last) < first or @column(each.first) > last)
   seen = @readings(first, last)
-  made = Decision { first: @id(first), last: @id(last), words, is_own: pick is :own(_), seen }
+  outside =
+    List.filled_by(@size(), at => at).filter(at => not (first <= at <= last or @is_vacant(at)))
+  made = Decision {
+    first: @id(first),
+    last: @id(last),
+    words,
+    is_own: pick is :own(_),
+    seen,
+    legible: @legible(first, last),
+    outside: Set.of(outside.map(at => @id(at))),
+  }
+
   @decisions = kept + [made]
   true
 }
@@ -129,6 +163,8 @@ pub fn Model.verdict(self) -> Verdict {
     }
 
     last = if decision is some(made) { @column(made.last) } else { @end_of_run(first) }
+    if decision is some(made) and @has_new_words(made) { return :undecided(first, last) }
+
     readings = @readings(first, last)
     if decision is none and readings.is_empty() {
       words.push(Expected { printed: Printed { word: "[...]", mark: :gap }, first, last })

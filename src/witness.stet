@@ -112,6 +112,10 @@ pub spec fn Account.is_of(self, witness: Witness, from: Int, to: Int) -> Bool {
     and @is_damaged == not witness.is_legible_in(from, to)
 }
 
+pub fn Witness.legible_words(self, from: Size, to: Size) -> List<Text> {
+  @cells[from..to].filter(cell => not cell.is_damaged).filter_map(cell => cell.text)
+}
+
 pub fn Witness.account(self, from: Size, to: Size) -> Account {
   require from <= to <= @cells.size
   claim result.is_of(self, from, to)
