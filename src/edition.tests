@@ -86,6 +86,17 @@ test "a comment inside the editor's reading keeps to its own words" {
     == [("⟨p⟩ ⟨q⟩", false), ("y", true), ("x", true)]
 }
 
+test "a comment stays on a word that the editor keeps between two changes" {
+  shifted =
+    published(Shelf.of(["a b c d"]), [(0, 3, :own(["b", "c", "d", "e"]))], [comment("c", 2, 2)])
+  expect attachments(shifted) == [("c", none)]
+
+  reading: Pick = :own(["a", "cat", "saw", "the", "big", "hound"])
+  comments = [comment("the", 0, 0), comment("saw", 2, 2)]
+  expect attachments(published(Shelf.of(["the cat saw the dog"]), [(0, 4, reading)], comments))
+    == [("⟨a⟩", "Rashi quotes “the”, the reading of A. This edition prints “⟨a⟩”."), ("saw", none)]
+}
+
 test "a comment that quotes the editor's reading has the words that it adds, and no explanation" {
   shelf = Shelf.of(["a b c"])
   expect attachments(published(shelf, [(1, 1, :own(["x", "b"]))], [comment("x b", 1, 1)]))
