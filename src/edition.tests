@@ -299,3 +299,27 @@ test "what the editor has supplied is released until a manuscript has one of tho
       == "w0 w1 w2 w3 w4 w5 w6 w7"
   }
 }
+
+// What the editor's reading does with one place. B differs from A in every second place.
+type Treatment = from_a | from_b | dropped | replaced | preceded
+
+test "a comment on a word that the editor's reading keeps has that word, and no other kept one" (
+  treatments: [Treatment; 8],
+) {
+  a = List.filled_by(8, at => "a{at}")
+  b = List.filled_by(8, at => if at % 2 == 0 { a[at] } else { "b{at}" })
+  var reading = List<Text>(), comments = List<Comment>()
+  for at, treatment in treatments {
+    if treatment is :replaced | :preceded { reading.push("new") }
+    if treatment is :replaced | :dropped { continue }
+    word = if treatment is :from_b { b[at] } else { a[at] }
+    reading.push(word)
+    comments.push(comment(word, at, at))
+  }
+
+  edition = published(Shelf.of([a.join(" "), b.join(" ")]), [(0, 7, :own(reading))], comments)
+  for each in edition.comments {
+    words = edition.words[each.from..each.to].map(printed => printed.word)
+    expect words.filter(word => word != "new") == [each.quote] and each.explanation is none
+  }
+}
