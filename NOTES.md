@@ -10,7 +10,8 @@
 - **May anyone join?** Here anyone may, and may start a text and publish it. A library that wants
   only its own editors would need invitations.
 - **Does a comment follow a word that the editor moves?** Here it stays at its places. If a choice
-  turns "a b" into "b a", a comment on "a" is attached to "b", with an explanation.
+  turns "a b c" into "b c a", a comment on "a" stays at the start, and is explained as quoting a
+  word that the edition doesn't have there.
 
 ## What must always hold
 1. Every manuscript's transcription can be rebuilt, byte for byte, from a released edition's text
@@ -49,6 +50,8 @@
 - A comment on words that the edition leaves out is kept, at the spot where they'd have been.
 - Manuscripts agree if they have the same words in a passage, even in different places. A comment on
   such a word in any of them covers the printed word.
+- In the editor's own reading, as many words as possible keep the places where a manuscript has them,
+  in any spelling. The others share the places in between.
 - A word that the editor adds where there's no place for it belongs with the words on either side of
   it in that choice, so a comment on one of those covers it too.
 - A manuscript or a comment is changed or removed only by the editor or the scholar who entered it.

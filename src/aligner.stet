@@ -106,6 +106,35 @@ pub fn align(profile: Profile, words: [Word]) -> List<Step> {
   divide(sought, all_words, profile.columns, Span { from: 0, to: profile.columns.size }, depth: 0)
 }
 
+// A word, and a column that has the same one, though perhaps in another spelling.
+pub data Shared { word: Size, column: Size }
+
+// Pairs as many of the words as it can with the columns, in order, whatever lies between them.
+pub fn shared_words(columns: [List<Text>], words: [Text]) -> List<Shared> {
+  claim every each in result { each.word < words.size and each.column < columns.size }
+  claim every i in 1..result.size {
+    result[i - 1].word < result[i].word and result[i - 1].column < result[i].column
+  }
+
+  // Beside a hole, skips and adds are free.
+  var profile = Profile.new()
+  for column in columns {
+    profile.add_column(:hole, column.map<(Str, Origin)>(word => (word, :other_manuscript)))
+  }
+
+  var found = List<Shared>(), word = 0, column = 0
+  for step in align(profile, words.map(text => Word { text })) {
+    if step is :pair and columns[column].any(each => spelling.are_alike(each, words[word])) {
+      found.push(Shared { word, column })
+    }
+
+    if step is not :skip { word += 1 }
+    if step is not :add { column += 1 }
+  }
+
+  found
+}
+
 // A block with no more words or no more columns than this is aligned in one piece, however long its
 // other side is. A fragment has too few rare words to say where in a book it should be cut.
 const max_short_side = 1_000

@@ -1,5 +1,6 @@
 // Attaches a comment to an edition's words, and explains it if it quotes something else.
 import json { Json }
+import ./aligner
 import ./apparatus { Printed }
 import ./choices { Passage }
 import ./collation { Collation }
@@ -186,7 +187,9 @@ pub fn extents(collated: Collation, passage: Passage, reading: [Text]) -> List<E
 
     invariant rows == rows_with(reading, collated.witnesses[..at], passage)
 
-    if each.supports(reading) { rows.push(filled_columns(collated.witnesses[at], passage)) }
+    if each.supports(reading) {
+      rows.push(filled_columns(collated.witnesses[at], passage.from, passage.to))
+    }
   }
 
   if rows.is_empty() { return estimate(collated, passage, reading) }
@@ -207,69 +210,73 @@ fn reach(rows: [List<Int>], at: Size) -> Extent {
   extent
 }
 
-// The extents of a reading that no manuscript supports. The words that it shares with the closest
-// one, at its start and its end, are in that manuscript's columns. So are the rest if they replace
-// as many, and otherwise each of them stands for all the columns in between.
+// The extents of a reading that no manuscript supports. As many of its words as possible are in a
+// column where some manuscript has them, and the rest are spread over the columns in between.
 fn estimate(collated: Collation, passage: Passage, reading: [Text]) -> List<Extent> {
-  proved require passage.from < passage.to
-    and collated.has_accounts(passage.accounts, passage.from, passage.to)
+  proved require passage.from < passage.to <= collated.size()
   claim result.size == reading.size and are_in_order(result, passage.from, passage.to)
 
-  closest = passage.accounts.find_max_by(each => {
-    (start, end) = shared_ends(each.words, reading)
-    start + end
-  }) else panic("an edition has a manuscript")
+  columns = List.filled_by(passage.to - passage.from, at => {
+    collated.witnesses.filter_map(each => each.cells[passage.from + at].text)
+  })
 
-  columns = filled_columns(collated.witnesses[closest], passage)
-  (start, end) = shared_ends(passage.accounts[closest].words, reading)
-  from = if start > 0 { columns[start - 1] + 1 } else { passage.from }
-  to = if end > 0 { columns[columns.size - end] } else { passage.to }
+  var placed = List<Extent>(), from = passage.from
+  for kept in aligner.shared_words(columns, reading) {
+    column = passage.from + kept.column
+    placed.append(spread(collated, passage, from, column, count: kept.word - placed.size))
+    placed.push(extent_of(column))
+    from = column + 1
+  }
+
+  placed + spread(collated, passage, from, passage.to, count: reading.size - placed.size)
+}
+
+// The extents of `count` new words in some of a passage's columns. If they replace as many of one
+// manuscript's, they have its columns, and otherwise each of them stands for all the columns.
+fn spread(
+  collated: Collation,
+  passage: Passage,
+  from: Size,
+  to: Size,
+  count: Size,
+) -> List<Extent> {
+  require passage.from <= from <= to <= passage.to <= collated.size() and passage.from < passage.to
+  claim result.size == count
+  claim are_in_order(result, max(from - 1, passage.from), min(to + 1, passage.to))
 
   // Words that are added where there's no column go with those on either side, or no comment could
   // reach them.
-  between = if from < to {
-    Extent { from, to }
-  } else {
-    Extent { from: max(from - 1, passage.from), to: min(to + 1, passage.to) }
+  if from == to {
+    return List.filled(count, Extent {
+      from: max(from - 1, passage.from),
+      to: min(to + 1, passage.to),
+    })
   }
 
-  // A hole's one "word" may cover many columns, so what's supplied for it has to cover them too.
-  is_one_for_one = columns.size == reading.size and not passage.accounts[closest].is_damaged
-  List.filled_by(reading.size, at => {
-    if at < start or is_one_for_one { return extent_of(columns[at]) }
-    if at >= reading.size - end {
-      extent_of(columns[columns.size - (reading.size - at)])
-    } else {
-      between
-    }
-  })
+  for each in collated.witnesses {
+    // A hole's one "word" may cover many columns, so what's supplied for it has to cover them too.
+    if each.cells[from..to].any(cell => cell.is_damaged) { continue }
+    columns = filled_columns(each, from, to)
+    if columns.size == count { return columns.map(column => extent_of(column)) }
+  }
+
+  List.filled(count, Extent { from, to })
 }
 
 pub fn extent_of(column: Size) -> Extent { Extent { from: column, to: column + 1 } }
 
-fn filled_columns(manuscript: Witness, passage: Passage) -> List<Int> {
-  require passage.from <= passage.to <= manuscript.cells.size
-  claim result == columns_of(manuscript, passage.from, passage.to)
-  claim is_row(result, passage.from, passage.to)
-  claim result.size == manuscript.words_in(passage.from, passage.to).size
+fn filled_columns(manuscript: Witness, from: Size, to: Size) -> List<Int> {
+  require from <= to <= manuscript.cells.size
+  claim result == columns_of(manuscript, from, to)
+  claim is_row(result, from, to)
+  claim result.size == manuscript.words_in(from, to).size
 
   var columns = List<Int>()
-  for column in passage.from..passage.to {
+  for column in from..to {
     if manuscript.cells[column].text is not none { columns.push(column) }
   }
 
   columns
-}
-
-// How many words two readings share at the start, and then how many more at the end.
-fn shared_ends(a: [Text], b: [Text]) -> (Int, Int) {
-  claim result.0 >= 0 and result.1 >= 0 and result.0 + result.1 <= min(a.size, b.size)
-
-  shorter = min(a.size, b.size)
-  var start = 0, end = 0
-  while start < shorter and a[start] == b[start] { start += 1 }
-  while start + end < shorter and a[a.size - 1 - end] == b[b.size - 1 - end] { end += 1 }
-  (start, end)
 }
 
 // Whether each has a column, all are from `from` up to `to`, and neither end ever goes back.

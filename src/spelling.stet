@@ -23,6 +23,11 @@ fn is_letter(c: Char) -> Bool { unicode.is_letter(c) or unicode.is_digit(c) }
 // Letters without vav and yod, which scribes add and drop freely to show vowels.
 pub fn skeleton(letters_of_word: Str) -> Text { letters_of_word.replace("ו", "").replace("י", "") }
 
+pub fn are_alike(a: Str, b: Str) -> Bool {
+  (first, second) = (letters(a), letters(b))
+  not first.is_empty() and not second.is_empty() and skeleton(first) == skeleton(second)
+}
+
 // Whether `quoted` is a way to write `word`. It may leave out any of the points, as commentators
 // do, but one that has another letter or another point is a different reading.
 pub fn is_quotation_of(quoted: Str, word: Str) -> Bool {
