@@ -387,6 +387,22 @@ test "a comment follows its words from one edition to the next" with scenarios {
   })
 }
 
+test "a comment goes with its fragment, when that's sent again and moves" with scenarios {
+  with_server(() => {
+    ann = sign_up("ann")
+    id = text_with(ann, ["[...] b c [...]", "[...] x y [...]"])
+    for quote in ["b c", "x y"] { expect comment(ann, id, quote).status() == 201 }
+    _ = transcribe(ann, id, "C", "a b c d e f x y z")
+    _ = transcribe(ann, id, "A", "[...] b c [...]")
+    _ = transcribe(ann, id, "B", "[...] x y [...]")
+
+    preview = ann.get("/texts/{id}/preview")
+    expect preview.text_at("text") == "a b c d e f x y z"
+    expect [0, 1].map(at => preview.int_at("comments.{at}.from")) == [1, 6]
+    expect not preview.contains("explanation")
+  })
+}
+
 test "a quote that's in no place or in several needs to be told where it goes" with scenarios {
   with_server(() => {
     ann = sign_up("ann")
