@@ -6,7 +6,7 @@ import server/request_search
 import server/scenarios { Reply, TestClient, anonymous, as_user, kill, start }
 import server/two_worlds
 import ./choices { Pick }
-import ./model { opening, own, source_of, Model, Step, Steps }
+import ./model { opening, own, source_of, Model, Step, Steps, Tokens }
 
 fn with_server(scenario: fn()) { scenarios.run(main, scenario) }
 
@@ -400,6 +400,41 @@ test "a comment goes with its fragment, when that's sent again and moves" with s
     expect preview.text_at("text") == "a b c d e f x y z"
     expect [0, 1].map(at => preview.int_at("comments.{at}.from")) == [1, 6]
     expect not preview.contains("explanation")
+  })
+}
+
+// The places of a manuscript's legible words, with those words.
+fn legible_places(scholar: TestClient, text: Str, column: Int) -> List<(Int, Text)> {
+  shown = scholar.get("/texts/{text}/collation")
+  List
+    .filled_by(shown.int_at("places.size"), at => "places.{at}")
+    .filter(place => shown.text_at("{place}.cells.{column}.state") == "legible")
+    .map(place => (shown.int_at("{place}.place"), shown.text_at("{place}.cells.{column}.word")))
+}
+
+test "sending a manuscript again leaves no comment without the word that it quotes" (
+  drawn: [Tokens; 3],
+) with scenarios {
+  set_time_limit(5m)
+  with_server(() => {
+    ann = sign_up("ann")
+    (first, second) = (source_of(drawn[0]), "[...] {source_of(drawn[1])} [...]")
+    id = text_with(ann, [first, second])
+    for (place, word) in legible_places(ann, id, 0) + legible_places(ann, id, 1) {
+      _ = comment(ann, id, word, (place, place))
+    }
+
+    _ = transcribe(ann, id, "C", source_of(drawn[2]))
+    _ = transcribe(ann, id, "A", "new {first}")
+    _ = transcribe(ann, id, "B", second)
+
+    words = [0, 1, 2].flat_map(column => legible_places(ann, id, column))
+    listed = ann.get("/texts/{id}/comments")
+    for at in 0..listed.int_at("comments.size") {
+      expect words.has(
+        (listed.int_at("comments.{at}.at.first"), listed.text_at("comments.{at}.quote"))
+      )
+    }
   })
 }
 
