@@ -47,6 +47,9 @@
   legible words that turn up right beside it, which might otherwise be printed twice.
 - A search for a quote compares only letters. For an explanation, a quote may leave out points and
   accents, but is another reading if it has one that the printed word lacks.
+- If a manuscript is sent again and its words move to other places, the comments on them move too,
+  whoever entered them. A comment stays if some manuscript still has its quote there, or if the two
+  versions share less than half of their words.
 - A comment on words that the edition leaves out is kept, at the spot where they'd have been.
 - Manuscripts agree if they have the same words in a passage, even in different places. A comment on
   such a word in any of them covers the printed word.

@@ -77,12 +77,17 @@ fn locate(state: State, scholar: Scholar, new: NewComment) -> Places {
 }
 
 fn create(caller: SignedIn<Text>, request: Request, text: Str, new: NewComment) -> Response {
-  // Places last for good, so these are still right if a manuscript arrives before the change.
-  places =
-    database.read(request, state => locate(state, access.scholar(state, caller.id, text), new))
+  // Other writers wait for a change, so search first, and only again if the words may have moved.
+  (located, revision) = database.read(request, state => {
+    scholar = access.scholar(state, caller.id, text)
+    (locate(state, scholar, new), scholar.layout(state).revision)
+  })
 
   database.write(request, caller, (state, tx) => {
-    others = access.scholar(state, tx.user_id, text).comments(state)
+    scholar = access.scholar(state, tx.user_id, text)
+    is_current = revision == scholar.layout(state).revision
+    places = if is_current { located } else { locate(state, scholar, new) }
+    others = scholar.comments(state)
     if others.size >= max_comments
         or others.sum(each => each.text.size) + new.text.size > max_commentary_bytes {
       fail error.conflict(

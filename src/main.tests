@@ -403,6 +403,29 @@ test "a comment goes with its fragment, when that's sent again and moves" with s
   })
 }
 
+test "a comment that arrives as its fragment moves is on the fragment's word" with scenarios {
+  with_server(() => {
+    ann = sign_up("ann")
+    fragment = "[...] b c d e f q g h i j k [...]"
+    id = text_with(ann, [fragment, "[...] m n o p r s t u v w x y [...]"])
+    _ = transcribe(ann, id, "C", "a b c d e f z g h i j k l m n o p r s t u v w x y z")
+    before = ann.get("/texts/{id}/search?quote=q").int_at("occurrences.0.first")
+    statuses = simulate(only: [], () => {
+      tasks.map_index(2, i => {
+        if i == 0 {
+          transcribe(ann, id, "A", fragment).status()
+        } else {
+          comment(ann, id, "q").status()
+        }
+      })
+    })
+
+    after = ann.get("/texts/{id}/search?quote=q").int_at("occurrences.0.first")
+    expect statuses == [200, 201] and after != before
+    expect ann.get("/texts/{id}/comments").int_at("comments.0.at.first") == after
+  })
+}
+
 // The places of a manuscript's legible words, with those words.
 fn legible_places(scholar: TestClient, text: Str, column: Int) -> List<(Int, Text)> {
   shown = scholar.get("/texts/{text}/collation")

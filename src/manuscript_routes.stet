@@ -6,7 +6,8 @@ import server/http { Request, Response, SignedIn }
 import server/private_rows { Private }
 import server/verbs { Verbs }
 import ./access { Scholar }
-import ./collation { Collation, Manuscript, Placed }
+import ./collation { Collation, Manuscript }
+import ./revision { Revised }
 import ./state { database, State }
 import ./transcription
 import ./witness { Cell }
@@ -84,12 +85,19 @@ fn put(
     manuscript = Manuscript { ..sent, transcriber, places: placed.places }
     state.layouts.put(text, Private(text, placed.layout))
     state.manuscripts.put((text, siglum), Private(text, manuscript))
+    if placed.shift is some(shift) {
+      for ((_, id), row) in state.comments.all().under(text).to_list() {
+        moved = shift.follow(scholar.read(row)) else continue
+        state.comments.put((text, id), Private(text, moved))
+      }
+    }
+
     http.json_of(if earlier is none { 201 } else { 200 }, view(siglum, manuscript))
   })
 }
 
 // Refuses a manuscript that this scholar can't enter, and otherwise aligns it.
-fn place(state: State, scholar: Scholar, siglum: Str, sent: Manuscript) -> Placed {
+fn place(state: State, scholar: Scholar, siglum: Str, sent: Manuscript) -> Revised {
   if scholar.manuscript(state, siglum) is some(earlier) {
     scholar.permit_change(earlier.transcriber)
   } else if state.manuscripts.count_under(scholar.text) >= max_manuscripts {

@@ -4,6 +4,7 @@ import json { Json }
 import unicode
 import ./collation { Collation }
 import ./spelling
+import ./witness { Cell }
 
 pub type Quote = Text
   where it.size <= 1_000 and not spelling.letters(it).is_empty(),
@@ -58,23 +59,9 @@ pub data Occurrence is Json { first: Size, last: Size, manuscripts: List<Text> }
 
 // Wherever a manuscript legibly has the quote's letters, however pointed, in the text's order.
 pub fn find(collated: Collation, quote: Quote) -> List<Occurrence> {
-  wanted = quoted_words(quote).map(word => spelling.letters(word))
   var found = Map<(Size, Size), List<Text>>()
   for each in collated.witnesses {
-    var words = List<Text?>(), columns = List<Size>()
-    for column, cell in each.cells {
-      letters = spelling.letters(cell.text else continue)
-      if letters.is_empty() and not cell.is_damaged { continue }
-      words.push(if cell.is_damaged { none } else { letters })
-      columns.push(column)
-    }
-
-    for start in 0..words.size - wanted.size + 1 {
-      if matches_at(words, start, wanted, (quoted, word) => quoted == word) {
-        found.get_or_insert((columns[start], columns[start + wanted.size - 1]), [])
-          .push(each.siglum)
-      }
-    }
+    for span in spans(quote, each.cells) { found.get_or_insert(span, []).push(each.siglum) }
   }
 
   found.entry_list().sorted_by(entry => entry.key).map(entry => Occurrence {
@@ -82,4 +69,27 @@ pub fn find(collated: Collation, quote: Quote) -> List<Occurrence> {
     last: collated.layout.places[entry.key.1].id,
     manuscripts: entry.value,
   })
+}
+
+pub fn is_found(quote: Str, cells: [Cell]) -> Bool { not spans(quote, cells).is_empty() }
+
+// The first and last cells of each run that legibly has the quote's letters.
+fn spans(quote: Str, cells: [Cell]) -> List<(Size, Size)> {
+  var words = List<Text?>(), columns = List<Size>()
+  for column, cell in cells {
+    letters = spelling.letters(cell.text else continue)
+    if letters.is_empty() and not cell.is_damaged { continue }
+    words.push(if cell.is_damaged { none } else { letters })
+    columns.push(column)
+  }
+
+  wanted = quoted_words(quote).map(word => spelling.letters(word))
+  var found = List<(Size, Size)>()
+  for start in 0..words.size - wanted.size + 1 {
+    if matches_at(words, start, wanted, (quoted, word) => quoted == word) {
+      found.push((columns[start], columns[start + wanted.size - 1]))
+    }
+  }
+
+  found
 }
