@@ -289,6 +289,17 @@ test "whatever fails, an acknowledged release is kept and a retry doesn't repeat
   })
 }
 
+test "a release that's retried after a new manuscript isn't reported as refused" with scenarios {
+  with_server(() => {
+    ann = sign_up("ann")
+    id = text_with(ann, ["a b"])
+    keyed = ann.with_header("idempotency-key", "release")
+    expect release(keyed, id).status() == 201
+    _ = transcribe(ann, id, "B", "a x")
+    expect release(keyed, id).status() == 201
+  })
+}
+
 test "releases that arrive together don't share a number" with scenarios {
   with_server(() => {
     ann = sign_up("ann")
