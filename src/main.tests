@@ -300,6 +300,43 @@ test "a release that's retried after a new manuscript isn't reported as refused"
   })
 }
 
+type Write = add_scholar | transcribe | remove | choose | withdraw | comment | release
+
+fn send(editor: TestClient, text: Str, write: Write) -> Reply {
+  match write {
+    :add_scholar => editor.post("/texts/{text}/scholars", `{"name":"ann"}`)
+    :transcribe => transcribe(editor, text, "C", "a x c")
+    :remove => editor.delete("/texts/{text}/manuscripts/B")
+    :choose => choose(editor, text, `{"first":1,"last":1,"follow":"A"}`)
+    :withdraw => editor.delete("/texts/{text}/choices/1")
+    :comment => comment(editor, text, "b")
+    :release => release(editor, text)
+  }
+}
+
+test "a retry of any write gets its first reply, whatever has become of the manuscripts"
+    with scenarios {
+  (write, later) = (each(Write.all), each("b b b", "[...]", "full"))
+  with_server(() => {
+    ann = sign_up("ann")
+    id = text_with(ann, ["a b c", "a b c"])
+    _ = choose(ann, id, `{"first":1,"last":1,"follow":"B"}`)
+    keyed = ann.with_header("idempotency-key", "once")
+    first = send(keyed, id, write)
+    expect first.status() < 300
+
+    for siglum in ["A", "B", "C"] { _ = ann.delete("/texts/{id}/manuscripts/{siglum}") }
+    if later == "full" {
+      for n in 0..30 { _ = transcribe(ann, id, "M{n}", "z") }
+    } else {
+      _ = transcribe(ann, id, "A", later)
+    }
+
+    retry = send(keyed, id, write)
+    expect (retry.status(), retry.body) == (first.status(), first.body)
+  })
+}
+
 test "releases that arrive together don't share a number" with scenarios {
   with_server(() => {
     ann = sign_up("ann")
