@@ -7,6 +7,7 @@ import ./access
 import ./apparatus { Variant }
 import ./choices { Choice, Outcome, Passage, Pick }
 import ./collation { Collation }
+import ./preparation { prepare }
 import ./state { database, State }
 import ./transcription
 
@@ -145,12 +146,13 @@ fn propose(collated: Collation, batch: [NewChoice]) -> Proposal {
 
 // A new choice replaces each saved one that it overlaps.
 fn choose(caller: SignedIn<Text>, request: Request, text: Str, new: NewChoices) -> Response {
-  proposal = database.read(request, state => {
+  prepared = prepare(request, state => {
     propose(access.editor(state, caller.id, text).scholar.collation(state), new.choices)
   })
 
   database.write(request, caller, (state, tx) => {
     editor = access.editor(state, tx.user_id, text)
+    proposal = prepared.get()
     revision = editor.scholar.layout(state).revision
     if proposal.revision != revision or (new.revision else revision) != revision {
       fail error.conflict("the manuscripts have changed, so read the draft again", code: "changed")

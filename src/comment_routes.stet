@@ -7,6 +7,7 @@ import server/verbs { Verbs }
 import ./access { Scholar }
 import ./collation { Collation }
 import ./commentary { Comment }
+import ./preparation { prepare }
 import ./quotation { Occurrence, Quote }
 import ./state { database, State }
 
@@ -78,13 +79,14 @@ fn locate(state: State, scholar: Scholar, new: NewComment) -> Places {
 
 fn create(caller: SignedIn<Text>, request: Request, text: Str, new: NewComment) -> Response {
   // Other writers wait for a change, so search first, and only again if the words may have moved.
-  (located, revision) = database.read(request, state => {
+  prepared = prepare(request, state => {
     scholar = access.scholar(state, caller.id, text)
     (locate(state, scholar, new), scholar.layout(state).revision)
   })
 
   database.write(request, caller, (state, tx) => {
     scholar = access.scholar(state, tx.user_id, text)
+    (located, revision) = prepared.get()
     is_current = revision == scholar.layout(state).revision
     places = if is_current { located } else { locate(state, scholar, new) }
     others = scholar.comments(state)

@@ -9,6 +9,7 @@ import ./collation { Collation }
 import ./commentary { Attached }
 import ./edition { Edition, Source }
 import ./page
+import ./preparation { prepare }
 import ./state { database, Release, State }
 
 const max_editions = 100
@@ -78,12 +79,13 @@ fn release_view(id: Str, number: Int, released: Release) -> ReleaseView {
 // The edition is built before the change, so that other writers needn't wait for it. It's the text
 // as it stood at one moment of this request.
 fn release(caller: SignedIn<Text>, request: Request, text: Str) -> Response {
-  (built, number) = database.read(request, state => {
+  prepared = prepare(request, state => {
     (build(state, access.editor(state, caller.id, text)), state.releases.count_under(text) + 1)
   })
 
   database.write(request, caller, (state, tx) => {
     editor = access.editor(state, tx.user_id, text)
+    (built, number) = prepared.get()
     if number > max_editions {
       fail error.conflict("a text has at most {max_editions} editions", code: "limit")
     }

@@ -7,6 +7,7 @@ import server/private_rows { Private }
 import server/verbs { Verbs }
 import ./access { Scholar }
 import ./collation { Collation, Manuscript }
+import ./preparation { prepare }
 import ./revision { Revised }
 import ./state { database, State }
 import ./transcription
@@ -72,12 +73,13 @@ fn put(
   }
 
   // Other writers wait for a change, so align first, and only again if another manuscript came.
-  proposed = database.read(request, state => {
+  prepared = prepare(request, state => {
     place(state, access.scholar(state, caller.id, text), siglum, sent)
   })
 
   database.write(request, caller, (state, tx) => {
     scholar = access.scholar(state, tx.user_id, text)
+    proposed = prepared.get()
     is_current = proposed.layout.revision == scholar.layout(state).revision + 1
     placed = if is_current { proposed } else { place(state, scholar, siglum, sent) }
     earlier = scholar.manuscript(state, siglum)
