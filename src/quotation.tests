@@ -20,3 +20,9 @@ test "damage breaks a quote" {
   expect not is_in("a b", ["a", none, "b"])
   expect not is_in("a b", [])
 }
+
+test "a hyphen that's typed for a maqaf doesn't hide a quote" {
+  expect find(Shelf.of(["וחשך על־פני תהום"]).collation(), "על-פני").size == 1
+  expect find(Shelf.of(["וחשך על-פני תהום"]).collation(), "פני תהום").size == 1
+  expect is_in("על-פני", ["על־", "פני"]) and is_in("על־פני", ["על-פני"])
+}
