@@ -26,3 +26,27 @@ test "a hyphen that's typed for a maqaf doesn't hide a quote" {
   expect find(Shelf.of(["וחשך על-פני תהום"]).collation(), "פני תהום").size == 1
   expect is_in("על-פני", ["על־", "פני"]) and is_in("על־פני", ["על-פני"])
 }
+
+table Joint | text: Str {
+  space     | " "
+  maqaf     | "־"
+  hyphen    | "-"
+  typeset   | "\u{2010}"
+  dash      | " \u{2013} "
+  paseq     | " ׀ "
+}
+
+fn joined(words: [Str], joints: [Joint]) -> Text {
+  List.filled_by(joints.size, at => "{words[at]}{joints[at].text}").join("") + words[joints.size]
+}
+
+test "a quote is found however it and the manuscript join their words" (
+  written: [Joint; 3],
+  quoted: Joint,
+) {
+  collated = Shelf.of([joined(["כי", "על", "פני", "תהום"], written)]).collation()
+  run = collated.witnesses[0].cells.map(cell => cell.text)
+  quote = joined(["על", "פני"], [quoted])
+  expect find(collated, quote).size == 1 and is_in(quote, run)
+  expect find(collated, "עלפני").is_empty() and not is_in("עלפני", run)
+}
