@@ -50,6 +50,7 @@
 - If a manuscript is sent again and its words move to other places, the comments on them move too,
   whoever entered them. A comment stays if some manuscript still has its quote there, or if the two
   versions share less than half of their words.
+- In a search or an explanation, a hyphen or a dash parts two words, as a maqaf does.
 - A comment on words that the edition leaves out is kept, at the spot where they'd have been.
 - Manuscripts agree if they have the same words in a passage, even in different places. A comment on
   such a word in any of them covers the printed word.

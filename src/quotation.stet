@@ -10,16 +10,24 @@ pub type Quote = Text
   where it.size <= 1_000 and not spelling.letters(it).is_empty(),
     "needs a letter, and at most 1,000 bytes"
 
-fn quoted_words(quote: Str) -> List<Text> {
-  unicode.words(quote.replace("־", " ")).map<Text>(word => word).filter(word => has_letters(word))
+// A hyphen is often typed for a maqaf, so any dash parts two words, in a quote or in a manuscript.
+fn words_of(text: Str) -> List<Text> {
+  unicode
+    .split_where(text, c => c.is_space() or is_dash(c))
+    .filter(word => not spelling.letters(word).is_empty()).map<Text>(word => word)
 }
 
-fn has_letters(word: Str) -> Bool { not spelling.letters(word).is_empty() }
+fn is_dash(c: Char) -> Bool {
+  c is not 'א'..='ת' and unicode.category(c) is :dash_punctuation
+}
+
+// None stands for damage.
+fn parts(word: Text?) -> List<Text?> { words_of(word else return [none]).map<Text?>(part => part) }
 
 // Whether the quote's words come one after another in `run`, where none stands for damage.
 pub spec fn appears_in(quote: Str, run: [Text?]) -> Bool {
-  wanted = quoted_words(quote)
-  words = run.filter(each => each is not some(word) or has_letters(word))
+  wanted = words_of(quote)
+  words = run.flat_map(each => parts(each))
   any start in 0..words.size - wanted.size + 1 { is_quoted_at(words, start, wanted) }
 }
 
@@ -32,8 +40,8 @@ spec fn is_quoted_at(words: [Text?], start: Int, wanted: [Text]) -> Bool {
 pub fn is_in(quote: Str, run: [Text?]) -> Bool {
   claim result == appears_in(quote, run)
 
-  wanted = quoted_words(quote)
-  words = run.filter(each => each is not some(word) or has_letters(word))
+  wanted = words_of(quote)
+  words = run.flat_map(each => parts(each))
   for start in 0..words.size - wanted.size + 1 {
     invariant every earlier in 0..start { not is_quoted_at(words, earlier, wanted) }
 
@@ -61,7 +69,7 @@ pub data Occurrence is Json { first: Size, last: Size, manuscripts: List<Text> }
 pub fn find(collated: Collation, quote: Quote) -> List<Occurrence> {
   var found = Map<(Size, Size), List<Text>>()
   for each in collated.witnesses {
-    for span in spans(quote, each.cells) { found.get_or_insert(span, []).push(each.siglum) }
+    for span in spans(quote, each.cells) { found.get_or_insert(span, []).push_unique(each.siglum) }
   }
 
   found.entry_list().sorted_by(entry => entry.key).map(entry => Occurrence {
@@ -77,13 +85,14 @@ pub fn is_found(quote: Str, cells: [Cell]) -> Bool { not spans(quote, cells).is_
 fn spans(quote: Str, cells: [Cell]) -> List<(Size, Size)> {
   var words = List<Text?>(), columns = List<Size>()
   for column, cell in cells {
-    letters = spelling.letters(cell.text else continue)
-    if letters.is_empty() and not cell.is_damaged { continue }
-    words.push(if cell.is_damaged { none } else { letters })
-    columns.push(column)
+    word = cell.text else continue
+    for part in parts(if cell.is_damaged { none } else { word }) {
+      words.push(part.map(each => spelling.letters(each)))
+      columns.push(column)
+    }
   }
 
-  wanted = quoted_words(quote).map(word => spelling.letters(word))
+  wanted = words_of(quote).map(word => spelling.letters(word))
   var found = List<(Size, Size)>()
   for start in 0..words.size - wanted.size + 1 {
     if matches_at(words, start, wanted, (quoted, word) => quoted == word) {
