@@ -14,11 +14,12 @@ pub type Quote = Text
 fn words_of(text: Str) -> List<Text> {
   unicode
     .split_where(text, c => c.is_space() or is_dash(c))
-    .filter(word => not spelling.letters(word).is_empty()).map<Text>(word => word)
+    .filter(word => spelling.has_letters(word)).map<Text>(word => word)
 }
 
 fn is_dash(c: Char) -> Bool {
-  c is not 'א'..='ת' and unicode.category(c) is :dash_punctuation
+  // Hebrew is most of the text, and needs no lookup.
+  if c is '\u{591}'..='ת' { c == '־' } else { unicode.category(c) is :dash_punctuation }
 }
 
 // None stands for damage.

@@ -51,7 +51,7 @@ fn texts(manuscript: Manuscript) -> List<Text> {
   manuscript.transcription().words.map(word => word.text)
 }
 
-fn count_words(words: [Text]) -> Int { words.count(word => not spelling.letters(word).is_empty()) }
+fn count_words(words: [Text]) -> Int { words.count(word => spelling.has_letters(word)) }
 
 // `before` is the row that the manuscript had, and `moves` says where its words have gone.
 pub type Shift { after: Collation, before: Witness, moves: Map<Size, Size> }

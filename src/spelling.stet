@@ -18,14 +18,17 @@ pub fn letters(word: Str) -> Text {
   kept
 }
 
+pub fn has_letters(word: Str) -> Bool {
+  word.chars.any(c => c is 'א'..='ת') or not letters(word).is_empty()
+}
+
 fn is_letter(c: Char) -> Bool { unicode.is_letter(c) or unicode.is_digit(c) }
 
 // Letters without vav and yod, which scribes add and drop freely to show vowels.
 pub fn skeleton(letters_of_word: Str) -> Text { letters_of_word.replace("ו", "").replace("י", "") }
 
 pub fn are_alike(a: Str, b: Str) -> Bool {
-  (first, second) = (letters(a), letters(b))
-  not first.is_empty() and not second.is_empty() and skeleton(first) == skeleton(second)
+  has_letters(a) and has_letters(b) and skeleton(letters(a)) == skeleton(letters(b))
 }
 
 // Whether `quoted` is a way to write `word`. It may leave out any of the points, as commentators

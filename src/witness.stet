@@ -11,7 +11,7 @@ pub spec fn Cell.word(self) -> Word? { Word { text: try @text, is_damaged: @is_d
 // Whether there's no telling how many words were here, as there is for one that has been restored.
 pub fn Cell.is_hole(self) -> Bool {
   word = @text else return @is_damaged
-  @is_damaged and (transcription.has_dots(word) or spelling.letters(word).is_empty())
+  @is_damaged and (transcription.has_dots(word) or not spelling.has_letters(word))
 }
 
 pub const omission = Cell { text: none, is_damaged: false }
