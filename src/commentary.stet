@@ -213,7 +213,7 @@ fn reach(rows: [List<Int>], at: Size) -> Extent {
 // The extents of a reading that no manuscript supports. As many of its words as possible are in a
 // column where some manuscript has them, and the rest are spread over the columns in between.
 fn estimate(collated: Collation, passage: Passage, reading: [Text]) -> List<Extent> {
-  proved require passage.from < passage.to <= collated.size()
+  require passage.from < passage.to <= collated.size()
   claim result.size == reading.size and are_in_order(result, passage.from, passage.to)
 
   columns = List.filled_by(passage.to - passage.from, at => {
@@ -222,6 +222,9 @@ fn estimate(collated: Collation, passage: Passage, reading: [Text]) -> List<Exte
 
   var placed = List<Extent>(), from = passage.from
   for kept in aligner.shared_words(columns, reading) {
+    invariant passage.from <= from <= passage.to and are_in_order(placed, passage.from, from)
+    invariant every each in placed { each.from <= from - 1 }
+
     column = passage.from + kept.column
     placed.append(spread(collated, passage, from, column, count: kept.word - placed.size))
     placed.push(extent_of(column))

@@ -34,7 +34,9 @@ pub spec fn appears_in(quote: Str, run: [Text?]) -> Bool {
 
 spec fn is_quoted_at(words: [Text?], start: Int, wanted: [Text]) -> Bool {
   0 <= start <= words.size - wanted.size and every at, quoted in wanted {
-    words[start + at] is some(word) and spelling.is_quotation_of(quoted, word)
+    words[start + at] is some(word)
+      and word.size <= Size.max_items()  // as every real text is
+      and spelling.is_quotation_of(quoted, word)
   }
 }
 
