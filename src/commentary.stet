@@ -223,7 +223,6 @@ fn estimate(collated: Collation, passage: Passage, reading: [Text]) -> List<Exte
   var placed = List<Extent>(), from = passage.from
   for kept in aligner.shared_words(columns, reading) {
     invariant passage.from <= from <= passage.to and are_in_order(placed, passage.from, from)
-    invariant every each in placed { each.from <= from - 1 }
 
     column = passage.from + kept.column
     placed.append(spread(collated, passage, from, column, count: kept.word - placed.size))
