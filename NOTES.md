@@ -11,7 +11,26 @@
   only its own editors would need invitations.
 - **Does a comment follow a word that the editor moves?** Here it stays at its places. If a choice
   turns "a b c" into "b c a", a comment on "a" stays at the start, and is explained as quoting a
-  word that the edition doesn't have there.
+  word that the edition doesn't have there. So does one on lines that a correction puts in another
+  order, or on a word that lands elsewhere when its manuscript is removed and entered afresh.
+- **Should a release name the preview that the editor read?** Here it doesn't, so a comment or an
+  undisputed correction that a scholar enters in between is published unseen, and for good.
+- **Should one damaged word spoil a whole choice?** Here, if the only manuscript has "a b [c]" and one
+  choice gives "a b c" for all three places, all three words are marked as the editor's. Marking
+  word by word would mark only c.
+- **Is an omission beside a restored word really damage?** Here it is, however long, so the editor
+  isn't asked about it. The alternative is to let only a `[...]` hide missing words.
+- **Is a pointed or shortened quote another reading?** Here a pointed quote of an unpointed text is
+  explained as one that no manuscript has, and so is "a ... c" for "a b c".
+- **Should a correction without a `description` keep the old one?** Here it replaces it with none.
+- **Should the page be harder to misread?** A note doesn't say which of two like words in a line it's
+  on, and a line break in a comment or a description can pass for another entry. The JSON is exact.
+  Pages are made as they're read, so a change would alter those of released editions too.
+- **Should places be freed?** Here they never are, so after three different books have been entered
+  and removed, a text can refuse a fourth as over its limit, and has to be started again.
+- **Should one member's use be limited?** Anyone who joins can add any member to a team, and can store
+  gigabytes. With 2,000 comments that each come to span a whole book, a preview takes 15 seconds and
+  1 GB, and then fails.
 
 ## What must always hold
 1. Every manuscript's transcription can be rebuilt, byte for byte, from a released edition's text

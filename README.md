@@ -33,7 +33,7 @@ curl -s $url/editions/$id/1/manuscripts/Q
 Words are separated by white space, or end with a maqaf. Put square brackets around whatever is
 damaged: `[...]` is a hole of any length, and `ברא[שית]` is a partly restored word. Begin and end a
 fragment with `[...]`, or what it lacks there counts as omitted. Enter the fullest manuscript first.
-If a fragment came earlier and is in the wrong place, send it again.
+If a fragment came earlier and is in the wrong place, send it again, and its comments go with it.
 
 Each column of the alignment is a *place*. Its number never changes, so places that were added later
 are numbered out of order. Choices and comments name their `first` and `last` places.
@@ -42,7 +42,8 @@ are numbered out of order. Choices and comments name their `first` and `last` pl
 `POST /join` and `POST /login` take a `name` and a `password`, and return a bearer `token`, which
 `POST /logout` ends. Whoever starts a text is its editor, and its *team* is the editor and the
 scholars that they add. A list with more to come has `next`, which you send back as `?from=`. An
-error has a code in `error`, and a `message`.
+error has a code in `error`, and a `message`. A write that's sent again with the same
+`idempotency-key` header gets its first reply.
 
 | Route | Who | What it does |
 |-|-|-|
@@ -82,8 +83,9 @@ that the store works as its authors say, and they stop short of the JSON that's 
   damaged just if it opens a bracket or starts inside one, and no word has ⟨ or ⟩. Where words are
   split, and which transcriptions are accepted, are only tested.
 - *Alignment (1, 5).* Aligning a manuscript gives each word a place of its own, in order, and keeps
-  every earlier place in its order. How good the alignment is, and that the routes store it, are only
-  tested.
+  every earlier place in its order. How good the alignment is, that there's a gap between fragments
+  that nothing joins, and that the routes store all this, are only tested. A fragment of over 1,000
+  words is placed by its rare words, and may be misplaced if it has none.
 - *Rebuilding (1).* Every edition that's built gives back each of its manuscripts, byte for byte.
 - *Damage (2).* A damaged word makes the empty places on either side of it damaged, and no other
   empty place is. Throughout an edition, a note lists a manuscript as support only if it's undamaged
@@ -98,9 +100,10 @@ that the store works as its authors say, and they stop short of the JSON that's 
 - *Choices (4).* Following a manuscript takes exactly its words in those places, and is refused if
   it's damaged there. An edition prints each choice's words in its places, and elsewhere only a gap
   or what the legible manuscripts agree on. There's no edition while a disagreement has no choice, or
-  while a choice has missed a legible reading or has lost the one that it followed. Where an
-  unchosen passage ends, and that the routes save the choice that was sent and replace those that it
-  overlaps, are only tested.
+  while a choice has missed an undamaged manuscript's reading or has lost the one that it followed.
+  Noticing new words in a partly damaged manuscript or beside the editor's own, where an unchosen
+  passage ends, and that the routes save the choice that was sent and replace those that it overlaps,
+  are only tested.
 - *Privacy (4).* No choice changes the reply or the refusal to any GET, other than an editor's draft
   and preview of their own text. That covers the routes listed in src/privacy.stet, and not their
   timing. The compiler also lets code outside src/state.stet reach a text's choices only after the
@@ -111,8 +114,9 @@ that the store works as its authors say, and they stop short of the JSON that's 
   manuscript that supports it, and any places between those. A comment has an explanation exactly if
   its quote isn't among its words, and that names just the manuscripts that have the quote or are
   damaged there. The words of a reading that no manuscript has are only proved to stay in order
-  within their choice. Which places they get there, splitting a quote into words, comparing two
-  spellings, and searching for a quote are only tested.
+  within their choice. Which places they get there, moving a comment when its manuscript is sent
+  again, splitting a quote into words, comparing two spellings, and searching for a quote are only
+  tested.
 - *Changes (4, 6).* No route changes or removes a released edition. Only a text's team changes its
   manuscripts and comments, and only its editor its team list, choices and editions. A change to the
   choices changes nothing else.
@@ -125,7 +129,8 @@ line of defense, each manuscript is rebuilt and compared before a preview or a r
 on changes are checked at each change.
 
 **Only tested,** besides what's named above: that the routes build an edition from all of a text's
-rows, the JSON, the rest of the page, and crashes and races. Drawn histories of manuscripts, choices
-and comments are compared with a plain model, in src/model.tests. test/largest.py runs a book of
-25,000 words through the built program. slow/limits.sh does so with 30 manuscripts and 5,000
-comments, where a release takes 1 to 4 seconds and the server up to 700 MB.
+rows, the JSON, the rest of the page, and retries, crashes and races. Drawn histories of
+manuscripts, choices and comments are compared with a plain model, in src/model.tests.
+test/largest.py runs a book of 25,000 words through the built program. slow/limits.sh does so with
+30 manuscripts and 5,000 comments, where a release takes 1 to 4 seconds and the server up to 700 MB.
+If every comment covers 200 places and needs an explanation, it takes over 10 seconds.
