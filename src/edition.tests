@@ -126,6 +126,43 @@ test "a comment on a gap is explained, unless the editor supplies its words" {
     == [("⟨b⟩", none)]
 }
 
+// Where the first comment is, and the manuscripts that its explanation names.
+fn position(edition: Edition) -> (Size, Size, List<Text>?) {
+  first = edition.comments[0]
+  (first.from, first.to, first.explanation?.manuscripts)
+}
+
+test "a comment goes with its words when the edition has them in another order" {
+  shelf = Shelf.of(["נתן לך לא תרצח לא תנאף לא תגנב", "נתן לך לא תנאף לא תרצח לא תגנב"])
+  comments = [comment("לא תרצח", 2, 3)]
+  apart = published(shelf, [(3, 3, :follow("B")), (5, 5, :follow("B"))], comments)
+  together = published(shelf, [(3, 5, :follow("B"))], comments)
+  for edition in [apart, together] {
+    expect position(edition) == (4, 6, ["A"])
+    expect attachments(edition)
+      == [("לא תרצח", "Rashi quotes “לא תרצח”, which A has in another order.")]
+  }
+}
+
+test "a comment doesn't go where its manuscript has the same words again, or may have had them" {
+  for ending in ["ביום השביעי", "[...]"] {
+    shelf = Shelf.of(["ביום השביעי מלאכתו וישבת {ending}", "ביום הששי מלאכתו וישבת ביום השביעי"])
+    edition = published(shelf, [(1, 1, :follow("B"))], [comment("ביום השביעי", 0, 1)])
+    expect position(edition) == (0, 2, ["A"])
+    expect edition.comments[0].explanation?.text
+      == "Rashi quotes “ביום השביעי”, the reading of A. This edition prints “ביום הששי”."
+  }
+}
+
+test "each of two words that the editor swaps has its comment" {
+  comments = [comment("b", 1, 1), comment("c", 2, 2)]
+  edition = published(Shelf.of(["a b c d"]), [(1, 2, :own(["c", "b"]))], comments)
+  for each in edition.comments {
+    expect edition.words[each.from..each.to].any(printed => printed.word == each.quote)
+    expect each.explanation?.text.contains("has nothing") != true
+  }
+}
+
 table Piece | text: Str {
   a         | "a "
   b         | "b "
