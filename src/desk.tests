@@ -1,9 +1,9 @@
 // Drawn histories of a text, in which manuscripts and choices come and go in any order. Each step
 // is taken both by the real code and by the plain model in model.tests.
 import ./choices { Choice, Pick }
-import ./commentary { Comment, Explanation }
+import ./commentary { Attached, Comment, Explanation }
 import ./edition { Edition, NotReady }
-import ./model { opening, own, source_of, Model, Step, Steps }
+import ./model { opening, own, source_of, Expected, Model, Step, Steps }
 import ./page
 
 // `made` has the real choice for each of the model's decisions, by its first place.
@@ -100,9 +100,18 @@ fn Desk.check_comments(self, comments: [Comment]) {
   numbered = List.filled_by(comments.size, at => Comment { ..comments[at], text: "{at}" })
   published = @edition(numbered)
   expect published.comments.size == comments.size
+  markers = @markers()
   for comment in numbered {
     attached = published.comments.first_where(each => each.text == comment.text) else panic("lost")
     (first, last) = (@model.column(comment.first), @model.column(comment.last))
+    if @spots(comment.quote, first, last, expected, markers) is [only] {
+      expect (attached.from, attached.to) == only
+      explanation = attached.explanation else panic("a comment that moves is explained")
+      expect explanation.text.contains("in another order")
+      @check_explanation(explanation, comment.quote, first, last)
+      continue
+    }
+
     for at, word in expected {
       if first <= word.first and word.last <= last { expect attached.from <= at < attached.to }
       if word.last < first { expect at < attached.from }
@@ -128,11 +137,52 @@ fn Desk.check_comments(self, comments: [Comment]) {
   }
 }
 
+// A comment on each column, in order. They quote no manuscript, so they show which printed words
+// stand for that column.
+fn Desk.markers(self) -> List<Attached> {
+  comments =
+    List.filled_by(@model.size(), at => Comment { ..@comment("z", at, at), text: at.zero_pad(4) })
+  @edition(comments).comments.sorted_by(each => each.text[..])
+}
+
+// Where a quote that isn't printed in its own columns is printed in another order than its
+// manuscripts have it.
+fn Desk.spots(
+  self,
+  quote: Str,
+  first: Int,
+  last: Int,
+  expected: [Expected],
+  markers: [Attached],
+) -> List<(Size, Size)> {
+  words = expected.map(each => each.printed.word)
+  (from, to) = (markers[first].from, markers[last].to)
+  if has_quote(words[from..to], quote) { return [] }
+
+  holders = @model.sigla().filter(siglum => has_quote(@words(siglum, first, last), quote))
+  size = quote.words().count()
+  var spots = List<(Size, Size)>()
+  for start in max(from - 20, 0)..min(to + 20, words.size) - size + 1 {
+    if words[start..start + size].join(" ") != quote { continue }
+    columns = range_of(0, markers.size - 1)
+      .filter(column => markers[column].from < start + size and start < markers[column].to)
+    there = holders.map(siglum => @words(siglum, columns[0], columns[columns.size - 1]))
+    if not there.any(each => has_quote(each, quote)) and there.any(each => not each.has("?")) {
+      spots.push((start, start + size))
+    }
+  }
+
+  spots
+}
+
+// Any word that can't be quoted will do for damage.
+fn Desk.words(self, siglum: Str, first: Int, last: Int) -> List<Text> {
+  range_of(first, last).flat_map(column => @model.reading(siglum, column, column) else ["?"])
+}
+
 fn Desk.check_explanation(self, explanation: Explanation, quote: Str, first: Int, last: Int) {
   for siglum in @model.sigla() {
-    // Any word that can't be quoted will do for damage.
-    words =
-      range_of(first, last).flat_map(column => @model.reading(siglum, column, column) else ["?"])
+    words = @words(siglum, first, last)
     expect explanation.manuscripts.has(siglum) == has_quote(words, quote)
     expect explanation.damaged.has(siglum) == (words.has("?") and not has_quote(words, quote))
   }
@@ -142,7 +192,7 @@ fn range_of(first: Int, last: Int) -> List<Int> {
   List.filled_by(last - first + 1, at => first + at)
 }
 
-test "a comment stays with its words, and is explained just if they aren't its quote" (
+test "a comment stays with its words, and is explained just if its places lack its quote" (
   before: Steps,
   after: Steps,
 ) {

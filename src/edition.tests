@@ -360,3 +360,33 @@ test "a comment on a word that the editor's reading keeps has that word, and no 
     expect words.filter(word => word != "new") == [each.quote] and each.explanation is none
   }
 }
+
+type Rank = Int where 0 <= it <= 7
+type Arranger = scribe_in_pieces | scribe_at_once | editor
+
+test "however the words are reordered, each comment is on the word that it quotes" (
+  ranks: [Rank; 8],
+  arranger: Arranger,
+) {
+  words = List.filled_by(8, at => "w{at}")
+  reordered = List.filled_by(8, at => at).sorted_by(at => ranks[at]).map(at => words[at])
+  var shelf = Shelf.of([words.join(" ")])
+  if arranger is not :editor { shelf.put("B", reordered.join(" ")) }
+
+  ids = shelf.layout.places.map(place => place.id)
+  picks: List<(Int, Int, Pick)> = match arranger {
+    :scribe_in_pieces => choices.passages(shelf.collation(), []).map<(Int, Int, Pick)>(passage => {
+      (ids[passage.from], ids[passage.to - 1], :follow("B"))
+    })
+    :scribe_at_once => [(ids[0], ids[ids.size - 1], :follow("B"))]
+    :editor => [(0, 7, :own(reordered))]
+  }
+
+  edition = published(shelf, picks, List.filled_by(8, at => comment(words[at], at, at)))
+  for each in edition.comments {
+    expect edition.words[each.from..each.to].any(printed => printed.word == each.quote)
+    if each.explanation is some(explanation) {
+      expect explanation.manuscripts == ["A"] and explanation.text.contains("in another order")
+    }
+  }
+}
