@@ -9,10 +9,9 @@
   the same points typed in another order, so that nothing is lost. White space isn't.
 - **May anyone join?** Here anyone may, and may start a text and publish it. A library that wants
   only its own editors would need invitations.
-- **Does a comment follow a word that the editor moves?** Here it stays at its places. If a choice
-  turns "a b c" into "b c a", a comment on "a" stays at the start, and is explained as quoting a
-  word that the edition doesn't have there. So does one on lines that a correction puts in another
-  order, or on a word that lands elsewhere when its manuscript is removed and entered afresh.
+- **Does a comment follow words that a correction moves?** Here it stays at its places if a
+  correction puts its lines in another order, or if its word lands elsewhere when its manuscript is
+  removed and entered afresh.
 - **Should a release name the preview that the editor read?** Here it doesn't, so a comment or an
   undisputed correction that a scholar enters in between is published unseen, and for good.
 - **Should one damaged word spoil a whole choice?** Here, if the only manuscript has "a b [c]" and one
@@ -70,6 +69,8 @@
   whoever entered them. A comment stays if some manuscript still has its quote there, or if the two
   versions share less than half of their words.
 - In a search or an explanation, a hyphen or a dash parts two words, as a maqaf does.
+- A comment whose quote is printed nearby in another order goes on those words (README.md). Its
+  explanation still names as damaged the manuscripts that are damaged at the comment's own places.
 - A comment on words that the edition leaves out is kept, at the spot where they'd have been.
 - Manuscripts agree if they have the same words in a passage, even in different places. A comment on
   such a word in any of them covers the printed word.

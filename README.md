@@ -74,6 +74,14 @@ To rebuild a manuscript, replace each note's words with those of the variant tha
 Put a space between words, except after a maqaf (or a maqaf and `]`). Where the manuscript's
 `spacing` has an entry, use its `text` instead, `before` that word of the manuscript.
 
+## When a comment's words move
+**In an edition.** If a comment's quote isn't printed at its places, the service takes the
+manuscripts that legibly have it there. It looks for the quote in the 20 printed words on either
+side, at a spot where none of those manuscripts has it and at least one of them is undamaged. If
+there's exactly one such spot, the comment goes on those words, and its explanation names those
+manuscripts as having them in another order. So a comment stays at its places if any of its quote
+has moved further than that, if there are two such spots, or if it quotes no manuscript.
+
 ## What's checked
 The numbers are those of the rules in NOTES.md. The proofs are about calls that return. They assume
 that the store works as its authors say, and they stop short of the JSON that's sent.

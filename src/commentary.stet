@@ -1,11 +1,11 @@
-// Attaches a comment to an edition's words, and explains it if it quotes something else.
+// Attaches a comment to an edition's words, and explains it if its places don't have its quote.
 import json { Json }
 import ./aligner
 import ./apparatus { Printed }
 import ./choices { Passage }
 import ./collation { Collation }
 import ./quotation
-import ./witness { Witness }
+import ./witness { Cell, Witness }
 
 // It discusses the places from `first` through `last`, whatever comes to be printed there.
 pub data Comment {
@@ -17,7 +17,8 @@ pub data Comment {
   entered_by: Text,
 }
 
-// `manuscripts` legibly have the quote, and `damaged` are the others that are damaged there.
+// `manuscripts` legibly have the quote at the comment's places, and `damaged` are the others that
+// are damaged there.
 pub data Explanation { manuscripts: List<Text>, damaged: List<Text>, text: Text }
 
 // A comment on the printed words from `from` up to `to`. If the edition leaves out all that it
@@ -34,6 +35,9 @@ pub data Attached is Json {
 // The columns that a printed word stands for.
 pub data Extent { from: Size, to: Size }
 
+// How many printed words on either side of a comment's places are searched for its quote.
+const nearby_words = 20
+
 // `extents` has one for each of the edition's `words`.
 pub fn attach(
   comment: Comment,
@@ -47,26 +51,68 @@ pub fn attach(
   (start, end) = collated.span(comment.first, comment.last) else panic("places keep their order")
   from = extents.partition_point(extent => extent.to <= start)
   to = extents.partition_point(extent => extent.from < end)
-  printed = words[from..to]
-  legible = printed.map<Text?>(each => if each.mark is :gap { none } else { each.word })
-  explanation: Explanation? = if quotation.is_in(comment.quote, legible) {
-    none
-  } else {
-    explain(comment, collated, Extent { from: start, to: end }, printed)
-  }
+  Comment { commentator, quote, text, .. } = comment
+  in_place = Attached { commentator, quote, text, from, to, explanation: none }
+  if is_printed(quote, words[from..to]) { return in_place }
+
+  places = Extent { from: start, to: end }
+  explanation = explain(comment, collated, places, words[from..to])
+  nearby = Spot { from: max(from - nearby_words, 0), to: min(to + nearby_words, words.size) }
+  [only] = spots(quote, words, nearby).filter(spot => {
+    columns = Extent { from: extents[spot.from].from, to: extents[spot.to - 1].to }
+    is_reordered(quote, collated, places, columns)
+  }) else return Attached { ..in_place, explanation }
 
   Attached {
-    commentator: comment.commentator,
-    quote: comment.quote,
-    text: comment.text,
-    from,
-    to,
-    explanation,
+    ..in_place,
+    from: only.from,
+    to: only.to,
+    explanation: Explanation { ..explanation, text: describe_order(comment, explanation) },
   }
 }
 
-// Whether it has just the words that stand for one of the comment's places, and is explained just
-// if the quote isn't among those.
+fn is_printed(quote: Str, words: [Printed]) -> Bool {
+  claim result == is_among(quote, words)
+
+  quotation.is_in(quote, words.map<Text?>(each => if each.mark is :gap { none } else { each.word }))
+}
+
+// The printed words from `from` up to `to`.
+data Spot { from: Size, to: Size }
+
+// Each spot inside `nearby` where the quote is printed.
+fn spots(quote: Str, words: [Printed], nearby: Spot) -> List<Spot> {
+  cells = words[nearby.from..nearby.to].map(each => {
+    Cell { text: each.word, is_damaged: each.mark is :gap }
+  })
+
+  quotation.spans(quote, cells)
+    .map(((first, last)) => Spot { from: nearby.from + first, to: nearby.from + last + 1 })
+    .filter(spot => is_printed(quote, words[spot.from..spot.to]))
+}
+
+// Whether the manuscripts that have the quote in `places` show that they don't have it in
+// `elsewhere` too. If one does, or all are damaged there, those may be other words that are alike.
+fn is_reordered(quote: Str, collated: Collation, places: Extent, elsewhere: Extent) -> Bool {
+  var is_shown = false
+  for each in collated.witnesses {
+    if not quotation.is_in(quote, run_of(each, places)) { continue }
+    run = run_of(each, elsewhere)
+    if quotation.is_in(quote, run) { return false }
+    if not run.has(none) { is_shown = true }
+  }
+
+  is_shown
+}
+
+// A manuscript's words in some columns, with none for damage.
+fn run_of(manuscript: Witness, extent: Extent) -> List<Text?> {
+  cells = manuscript.cells[extent.from..extent.to].filter(cell => cell != witness.omission)
+  cells.map<Text?>(cell => if cell.is_damaged { none } else { cell.text })
+}
+
+// Whether it's explained just if the quote isn't among the words that stand for the comment's
+// places, and has just those words unless it has moved to the quote.
 pub spec fn Attached.is_from(
   self,
   comment: Comment,
@@ -75,17 +121,52 @@ pub spec fn Attached.is_from(
   placed: [Extent],
 ) -> Bool {
   (start, end) = collated.span(comment.first, comment.last) else return false
-  if not (@from <= @to <= words.size) { return false }
+  from = placed.count(each => each.to <= start)
+  to = placed.count(each => each.from < end)
+  if not (from <= to <= words.size and @from <= @to <= words.size) { return false }
 
-  printed = words[@from..@to].map<Text?>(each => if each.mark == :gap { none } else { each.word })
+  is_in_place = @from == from and @to == to
   (@commentator, @quote, @text) == (comment.commentator, comment.quote, comment.text)
     and (every at, each in placed {
-      (at < @from) == (each.to <= start) and (at >= @to) == (each.from >= end)
+      (at < from) == (each.to <= start) and (at >= to) == (each.from >= end)
     })
     and match @explanation {
-      none => quotation.appears_in(@quote, printed)
-      some(explanation) => not quotation.appears_in(@quote, printed)
+      none => is_in_place and is_among(@quote, words[from..to])
+      some(explanation) => not is_among(@quote, words[from..to])
         and explanation.names_truly(@quote, collated.witnesses, start, end)
+        and (is_in_place
+          or (from - 20 <= @from < @to <= min(to + 20, placed.size)
+            and is_among(@quote, words[@from..@to])
+            and is_in_another_order(
+              @quote,
+              collated.witnesses,
+              (start, end),
+              (placed[@from].from, placed[@to - 1].to),
+            )))
+    }
+}
+
+spec fn is_among(quote: Str, words: [Printed]) -> Bool {
+  quotation.appears_in(quote, words.map<Text?>(each => if each.mark == :gap {
+    none
+  } else {
+    each.word
+  }))
+}
+
+// Whether no manuscript has the quote in both runs of columns, and one that has it in the first is
+// undamaged in the second.
+spec fn is_in_another_order(
+  quote: Str,
+  witnesses: [Witness],
+  here: (Int, Int),
+  there: (Int, Int),
+) -> Bool {
+  (every each in witnesses {
+    not (has_quote(each, quote, here.0, here.1) and has_quote(each, quote, there.0, there.1))
+  })
+    and any each in witnesses {
+      has_quote(each, quote, here.0, here.1) and each.is_legible_in(there.0, there.1)
     }
 }
 
@@ -141,13 +222,7 @@ fn explain(
         )
         .map(it => it.siglum)
 
-    cells = each.cells[extent.from..extent.to].filter(cell => cell != witness.omission)
-    run = cells.map<Text?>(cell => if cell.is_damaged { none } else { cell.text })
-    prove cells
-      == each.cells[extent.from..extent.to].filter(cell => cell.is_damaged or cell.text is not none)
-    prove has_quote(each, comment.quote, extent.from, extent.to)
-      == quotation.appears_in(comment.quote, run)
-    prove run.has(none) == not each.is_legible_in(extent.from, extent.to)
+    run = run_of(each, extent)
     if quotation.is_in(comment.quote, run) {
       manuscripts.push(each.siglum)
     } else if run.has(none) {
@@ -165,6 +240,17 @@ fn explain(
   var text = "{comment.commentator} quotes “{comment.quote}”, {source}. This edition {edition}."
   if not damaged.is_empty() { text.add(" Damaged here: {damaged.join(", ")}.") }
   Explanation { manuscripts, damaged, text }
+}
+
+fn describe_order(comment: Comment, explanation: Explanation) -> Text {
+  verb = if explanation.manuscripts.size == 1 { "has" } else { "have" }
+  holders = "{explanation.manuscripts.join(", ")} {verb}"
+  var text = "{comment.commentator} quotes “{comment.quote}”, which {holders} in another order."
+  if not explanation.damaged.is_empty() {
+    text.add(" Damaged where {holders} it: {explanation.damaged.join(", ")}.")
+  }
+
+  text
 }
 
 fn describe(printed: [Printed]) -> Text {

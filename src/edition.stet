@@ -87,7 +87,8 @@ fn assemble(
     }
   }
 
-  // No comment is lost or made up, and each is on the words that stand for its places.
+  // No comment is lost or made up, and each is on the words that stand for its places, or on its
+  // quote where that's printed in another order.
   claim if succeeds {
     placed = typeset(collated, found).extents
     placed.size == result.words.size

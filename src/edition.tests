@@ -163,6 +163,48 @@ test "each of two words that the editor swaps has its comment" {
   }
 }
 
+test "a comment goes at most 20 words either way, and only to all of its quote" {
+  between = each(18, 19)
+  filler = List.filled_by(between, at => "w{at}").join(" ")
+  last = between + 1
+  later = published(
+    Shelf.of(["x y {filler}", "{filler} x y"]),
+    [(0, last + 2, :follow("B"))],
+    [comment("x y", 0, 1)],
+  )
+
+  earlier = published(
+    Shelf.of(["{filler} x y", "x y {filler}"]),
+    [(last + 1, last, :follow("B"))],
+    [comment("x y", last - 1, last)],
+  )
+
+  expect attachments(later)[0].0 == if between == 18 { "x y" } else { "" }
+  expect attachments(earlier)[0].0 == attachments(later)[0].0
+}
+
+// Where a comment on A's first word is printed, if the editor's own reading replaces all of A.
+fn position_in(sources: [Str], quote: Str, reading: [Text]) -> (Size, Size, List<Text>?) {
+  shelf = Shelf.of(sources)
+  position(
+    published(shelf, [(0, shelf.layout.places.size - 1, :own(reading))], [comment(quote, 0, 0)])
+  )
+}
+
+test "a comment goes only to the one spot that has its quote with the same points" {
+  expect position_in(["x a b c d"], "x", ["a", "b", "x", "d"]) == (2, 3, ["A"])
+  expect position_in(["x a b c d"], "x", ["a", "b", "x-x", "d"]) == (2, 3, ["A"])
+  expect position_in(["x a b c d"], "x", ["a", "x", "c", "x"]) == (0, 0, ["A"])
+  expect position_in(["x a b x d"], "x", ["a", "b", "x", "x"]) == (3, 4, ["A"])
+  expect position_in(["דָּבָר a b c d"], "דָּבָר", ["a", "b", "דֶּבֶר", "d"]) == (0, 0, ["A"])
+}
+
+test "an explanation of the order names each manuscript that has the quote, or is damaged there" {
+  shelf = Shelf.of(["x a b c", "x a b [c]", "[x] a b c"])
+  expect attachments(published(shelf, [(0, 3, :own(["a", "b", "x"]))], [comment("x", 0, 0)]))
+    == [("x", "Rashi quotes “x”, which A, B have in another order. Damaged where A, B have it: C.")]
+}
+
 table Piece | text: Str {
   a         | "a "
   b         | "b "

@@ -85,7 +85,7 @@ pub fn find(collated: Collation, quote: Quote) -> List<Occurrence> {
 pub fn is_found(quote: Str, cells: [Cell]) -> Bool { not spans(quote, cells).is_empty() }
 
 // The first and last cells of each run that legibly has the quote's letters.
-fn spans(quote: Str, cells: [Cell]) -> List<(Size, Size)> {
+pub fn spans(quote: Str, cells: [Cell]) -> List<(Size, Size)> {
   var words = List<Text?>(), columns = List<Size>()
   for column, cell in cells {
     word = cell.text else continue
@@ -103,5 +103,6 @@ fn spans(quote: Str, cells: [Cell]) -> List<(Size, Size)> {
     }
   }
 
+  found.dedup()  // One hyphenated word may have the quote twice.
   found
 }
