@@ -451,6 +451,20 @@ test "a comment goes with its fragment, when that's sent again and moves" with s
   })
 }
 
+test "a comment goes with its line, when a correction puts the lines in another order"
+    with scenarios {
+  with_server(() => {
+    ann = sign_up("ann")
+    id = text_with(ann, ["a b c d e f"])
+    _ = comment(ann, id, "b c")
+    _ = transcribe(ann, id, "A", "a d e f b c")
+
+    preview = ann.get("/texts/{id}/preview")
+    expect (preview.int_at("comments.0.from"), preview.int_at("comments.0.to")) == (4, 6)
+    expect not preview.contains("explanation")
+  })
+}
+
 test "a comment that arrives as its fragment moves is on the fragment's word" with scenarios {
   with_server(() => {
     ann = sign_up("ann")
