@@ -523,6 +523,32 @@ test "sending a manuscript again leaves no comment without the word that it quot
   })
 }
 
+type Rank = Int where 0 <= it <= 5
+
+test "however a correction reorders its lines, each comment is on just its own line" (
+  ranks: [Rank; 6],
+  begin_alike: Bool,
+) with scenarios {
+  set_time_limit(5m)
+  with_server(() => {
+    ann = sign_up("ann")
+    lines = List.filled_by<Text>(6, at => if begin_alike { "not w{at}" } else { "v{at} w{at}" })
+    id = text_with(ann, [lines.join("\n")])
+    for line in lines { _ = comment(ann, id, line) }
+    reordered = List.filled_by(6, at => at).sorted_by(at => ranks[at]).map(at => lines[at])
+    _ = transcribe(ann, id, "A", reordered.join("\n"))
+
+    preview = ann.get("/texts/{id}/preview")
+    for at, line in reordered {
+      expect preview.text_at("comments.{at}.quote") == line
+      expect preview.int_at("comments.{at}.from") == at * 2
+      expect preview.int_at("comments.{at}.to") == at * 2 + 2
+    }
+
+    expect not preview.contains("explanation")
+  })
+}
+
 test "a quote that's in no place or in several needs to be told where it goes" with scenarios {
   with_server(() => {
     ann = sign_up("ann")
