@@ -9,9 +9,10 @@
   the same points typed in another order, so that nothing is lost. White space isn't.
 - **May anyone join?** Here anyone may, and may start a text and publish it. A library that wants
   only its own editors would need invitations.
-- **Does a comment follow words that a correction moves?** Here it stays at its places if a
-  correction puts its lines in another order, or if its word lands elsewhere when its manuscript is
-  removed and entered afresh.
+- **Which corrections move a comment to its quote?** Here only one that takes the quote away from
+  the comment's places, so a comment that a scholar put on other words stays on those. One that
+  shares less than half of its words with the last version, in any order, is still taken for the
+  wrong file, and moves no comment.
 - **Should a release name the preview that the editor read?** Here it doesn't, so a comment or an
   undisputed correction that a scholar enters in between is published unseen, and for good.
 - **Should one damaged word spoil a whole choice?** Here, if the only manuscript has "a b [c]" and one
@@ -66,8 +67,9 @@
 - A search for a quote compares only letters. For an explanation, a quote may leave out points and
   accents, but is another reading if it has one that the printed word lacks.
 - If a manuscript is sent again and its words move to other places, the comments on them move too,
-  whoever entered them. A comment stays if some manuscript still has its quote there, or if the two
-  versions share less than half of their words.
+  whoever entered them. A comment stays if some manuscript still has its quote there. If the two
+  versions have less than half of their words in the same order, it moves only by README.md's rule
+  for reordered lines. That rule narrows a comment to its quote, unless the rest has moved along.
 - In a search or an explanation, a hyphen or a dash parts two words, as a maqaf does.
 - A comment whose quote is printed nearby in another order goes on those words (README.md). Its
   explanation still names as damaged the manuscripts that are damaged at the comment's own places.

@@ -82,6 +82,13 @@ there's exactly one such spot, the comment goes on those words, and its explanat
 manuscripts as having them in another order. So a comment stays at its places if any of its quote
 has moved further than that, if there are two such spots, or if it quotes no manuscript.
 
+**In a correction.** If a correction leaves no manuscript with the quote at the comment's places, and
+the corrected manuscript has the quote exactly once both before and after, the comment moves there,
+however far that is. Only legible words count, and they're compared by their letters. So a comment
+doesn't follow a reordered line if its quote is repeated, damaged or reworded, or wasn't at its
+places to begin with. No comment moves if the two versions share less than half of their words, in
+any order, since that's probably the wrong file.
+
 ## What's checked
 The numbers are those of the rules in NOTES.md. The proofs are about calls that return. They assume
 that the store works as its authors say, and they stop short of the JSON that's sent.

@@ -7,6 +7,7 @@ import server/private_rows { Private }
 import server/verbs { Verbs }
 import ./access { Scholar }
 import ./collation { Collation, Manuscript }
+import ./commentary { Comment }
 import ./preparation { prepare }
 import ./revision { Revised }
 import ./state { database, State }
@@ -74,14 +75,19 @@ fn put(
 
   // Other writers wait for a change, so align first, and only again if another manuscript came.
   prepared = prepare(request, state => {
-    place(state, access.scholar(state, caller.id, text), siglum, sent)
+    plan(state, access.scholar(state, caller.id, text), siglum, sent)
   })
 
   database.write(request, caller, (state, tx) => {
     scholar = access.scholar(state, tx.user_id, text)
     proposed = prepared.get()
-    is_current = proposed.layout.revision == scholar.layout(state).revision + 1
-    placed = if is_current { proposed } else { place(state, scholar, siglum, sent) }
+    is_current = proposed.placed.layout.revision == scholar.layout(state).revision + 1
+    Plan { placed, followed } = if is_current {
+      proposed
+    } else {
+      plan(state, scholar, siglum, sent)
+    }
+
     earlier = scholar.manuscript(state, siglum)
     transcriber = earlier?.transcriber else tx.user_id
     manuscript = Manuscript { ..sent, transcriber, places: placed.places }
@@ -89,8 +95,14 @@ fn put(
     state.manuscripts.put((text, siglum), Private(text, manuscript))
     if placed.shift is some(shift) {
       for ((_, id), row) in state.comments.all().under(text).to_list() {
-        moved = shift.follow(scholar.read(row)) else continue
-        state.comments.put((text, id), Private(text, moved))
+        // A comment that has just arrived isn't in the plan.
+        moved = if followed.get(id) is some(known) {
+          known
+        } else {
+          shift.follow(scholar.read(row))
+        }
+
+        state.comments.put((text, id), Private(text, moved else continue))
       }
     }
 
@@ -98,17 +110,29 @@ fn put(
   })
 }
 
+// `followed` has each comment's id, with the comment in its new places if it has to move.
+data Plan { placed: Revised, followed: Map<Text, Comment?> }
+
 // Refuses a manuscript that this scholar can't enter, and otherwise aligns it.
-fn place(state: State, scholar: Scholar, siglum: Str, sent: Manuscript) -> Revised {
+fn plan(state: State, scholar: Scholar, siglum: Str, sent: Manuscript) -> Plan {
   if scholar.manuscript(state, siglum) is some(earlier) {
     scholar.permit_change(earlier.transcriber)
   } else if state.manuscripts.count_under(scholar.text) >= max_manuscripts {
     fail error.conflict("a text has at most {max_manuscripts} manuscripts", code: "limit")
   }
 
-  scholar.sources(state).put(siglum, sent) catch _ {
+  placed = scholar.sources(state).put(siglum, sent) catch _ {
     fail error.conflict("a text has at most {collation.max_places} places", code: "limit")
   }
+
+  var followed = Map<Text, Comment?>()
+  if placed.shift is some(shift) {
+    for ((_, id), row) in state.comments.all().under(scholar.text).to_list() {
+      followed[id] = shift.follow(scholar.read(row))
+    }
+  }
+
+  Plan { placed, followed }
 }
 
 fn remove(caller: SignedIn<Text>, request: Request, text: Str, siglum: Str) -> Response {

@@ -86,23 +86,60 @@ pub fn is_found(quote: Str, cells: [Cell]) -> Bool { not spans(quote, cells).is_
 
 // The first and last cells of each run that legibly has the quote's letters.
 pub fn spans(quote: Str, cells: [Cell]) -> List<(Size, Size)> {
-  var words = List<Text?>(), columns = List<Size>()
-  for column, cell in cells {
-    word = cell.text else continue
-    for part in parts(if cell.is_damaged { none } else { word }) {
-      words.push(part.map(each => spelling.letters(each)))
-      columns.push(column)
-    }
-  }
-
-  wanted = words_of(quote).map(word => spelling.letters(word))
+  (row, wanted) = (Row.of(cells), letters_of(quote))
   var found = List<(Size, Size)>()
-  for start in 0..words.size - wanted.size + 1 {
-    if matches_at(words, start, wanted, (quoted, word) => quoted == word) {
-      found.push((columns[start], columns[start + wanted.size - 1]))
-    }
+  for start in 0..row.words.size {
+    if row.span_at(start, wanted) is some(span) { found.push(span) }
   }
 
   found.dedup()  // One hyphenated word may have the quote twice.
+  found
+}
+
+fn letters_of(quote: Str) -> List<Text> { words_of(quote).map(word => spelling.letters(word)) }
+
+// The letters of each word in some cells, or none for damage, and the cell that it's in.
+data Row { words: List<Text?> = [], columns: List<Size> = [] }
+
+fn Row.of(cells: [Cell]) -> Row {
+  var row = Row {}
+  for column, cell in cells {
+    word = cell.text else continue
+    for part in parts(if cell.is_damaged { none } else { word }) {
+      row.words.push(part.map(each => spelling.letters(each)))
+      row.columns.push(column)
+    }
+  }
+
+  row
+}
+
+fn Row.span_at(self, start: Int, wanted: [Text]) -> (Size, Size)? {
+  if start < 0 or start > @words.size - wanted.size { return none }
+  if not matches_at(@words, start, wanted, (quoted, word) => quoted == word) { return none }
+  (@columns[start], @columns[start + wanted.size - 1])
+}
+
+// A whole manuscript, with the positions of each of its words, for looking up many quotes.
+pub type Concordance { row: Row, positions: Map<Text, List<Size>> }
+
+pub fn Concordance.new(cells: [Cell]) -> Concordance {
+  row = Row.of(cells)
+  var positions = Map<Text, List<Size>>()
+  for at, word in row.words { positions.get_or_insert(word else continue, []).push(at) }
+  Concordance { row, positions }
+}
+
+// The first and last cells of the quote, if the manuscript legibly has its letters exactly once.
+pub fn Concordance.sole_span(self, quote: Str) -> (Size, Size)? {
+  wanted = letters_of(quote)
+  rarest = try wanted.find_min_by(word => @positions.get(word)?.size else 0)
+  var found: (Size, Size)? = none
+  for at in try @positions.get(wanted[rarest]) {
+    span = @row.span_at(at - rarest, wanted) else continue
+    if found is not none { return none }
+    found = span
+  }
+
   found
 }

@@ -50,3 +50,21 @@ test "a quote is found however it and the manuscript join their words" (
   expect find(collated, quote).size == 1 and is_in(quote, run)
   expect find(collated, "עלפני").is_empty() and not is_in("עלפני", run)
 }
+
+table Piece | text: Str {
+  a         | "a"
+  b         | "b"
+  joined    | "a-b"
+  paseq     | "׀"
+  restored  | "[a]"
+}
+
+test "a concordance has a quote just where a search finds it once" (
+  pieces: [Piece; 6],
+  quoted: List<Bool>,
+) {
+  cells = Shelf.of([pieces.map(piece => piece.text).join(" ")]).collation().witnesses[0].cells
+  quote = (quoted.first_items(2) + [true]).map(is_a => if is_a { "a" } else { "b" }).join(" ")
+  found = spans(quote, cells)
+  expect Concordance(cells).sole_span(quote) == if found.size == 1 { found.first() } else { none }
+}

@@ -2,14 +2,14 @@
 import ./aligner
 import ./collation { Collation, Layout, Manuscript, Placed }
 import ./commentary { Comment }
-import ./quotation
+import ./quotation { Concordance }
 import ./spelling
 import ./witness { Witness }
 
 // A text's manuscripts, and the layout that their places are in.
 pub data Sources { layout: Layout, manuscripts: List<(Text, Manuscript)> }
 
-// The new layout, the places of the manuscript's words, and how they've moved if any have.
+// The new layout, the places of the manuscript's words, and how they've moved if it's a correction.
 pub data Revised { layout: Layout, places: List<Size>, shift: Shift? }
 
 // Finds the places for `sent`, which has none yet.
@@ -19,14 +19,23 @@ pub fn Sources.put(self, siglum: Str, sent: Manuscript) -> Revised {
   manuscript = Manuscript { ..sent, places }
   var manuscripts = @other_than(siglum)
   manuscripts.push((siglum, manuscript))
-  layout = Collation(aligned, manuscripts).with_gaps()
+  collated = Collation(aligned, manuscripts)
+  layout = collated.with_gaps()
 
   earlier = @manuscripts.filter(each => each.0 == siglum)
-  moves = if earlier is [(_, version)] { same_words(version, manuscript) } else { Map() }
-  if moves.all((from, to) => from == to) { return Revised { layout, places, shift: none } }
+  if earlier is not [(_, version)] or is_another_text(version, manuscript) {
+    return Revised { layout, places, shift: none }
+  }
 
-  before = Collation(layout, earlier).witnesses[0]
-  Revised { layout, places, shift: Shift { after: Collation(layout, manuscripts), before, moves } }
+  after = if layout == aligned { collated } else { Collation(layout, manuscripts) }
+  shift = Shift {
+    before: Version.of(Collation(layout, earlier).witnesses[0]),
+    now: Version.of(after.witnesses[manuscripts.size - 1]),
+    moves: same_words(version, manuscript),
+    after,
+  }
+
+  Revised { layout, places, shift }
 }
 
 pub fn Sources.remove(self, siglum: Str) -> Layout {
@@ -38,8 +47,26 @@ fn Sources.other_than(self, siglum: Str) -> List<(Text, Manuscript)> {
   @manuscripts.filter(each => each.0 != siglum)
 }
 
-// The new place of each word that two versions share, by its old one. If they share less than half,
-// one of them is probably the wrong file, and has the same words only by chance.
+// If two versions share less than half of their words, in any order, one of them is probably the
+// wrong file, and has the same words only by chance.
+fn is_another_text(earlier: Manuscript, later: Manuscript) -> Bool {
+  (old_words, new_words) = (tally(earlier), tally(later))
+  shared = old_words.map((word, count) => min(count, new_words.get(word) else 0)).sum()
+  shared * 2 < max(old_words.values().sum(), new_words.values().sum())
+}
+
+// How often it has each word, in any spelling.
+fn tally(manuscript: Manuscript) -> Map<Text, Int> {
+  var counts = Map<Text, Int>()
+  for word in texts(manuscript) {
+    if spelling.has_letters(word) { counts.increment(spelling.skeleton(spelling.letters(word))) }
+  }
+
+  counts
+}
+
+// The new place of each word that two versions have in the same order, by its old one. It's empty
+// if those are less than half of their words, since they may then be paired by chance.
 fn same_words(earlier: Manuscript, later: Manuscript) -> Map<Size, Size> {
   (old_words, new_words) = (texts(earlier), texts(later))
   shared = aligner.shared_words(old_words.map<List<Text>>(word => [word]), new_words)
@@ -53,23 +80,53 @@ fn texts(manuscript: Manuscript) -> List<Text> {
 
 fn count_words(words: [Text]) -> Int { words.count(word => spelling.has_letters(word)) }
 
-// `before` is the row that the manuscript had, and `moves` says where its words have gone.
-pub type Shift { after: Collation, before: Witness, moves: Map<Size, Size> }
+data Version { row: Witness, quotes: Concordance }
+
+fn Version.of(row: Witness) -> Version { Version { row, quotes: Concordance(row.cells) } }
+
+// `before` and `now` are the corrected manuscript's, and `moves` says where its words have gone.
+pub type Shift { after: Collation, before: Version, now: Version, moves: Map<Size, Size> }
 
 // The comment in its new places, if it was on words that have moved and would lose them by staying.
 pub fn Shift.follow(self, comment: Comment) -> Comment? {
   (from, to) = @after.span(comment.first, comment.last) else panic("places keep their order")
-  places = @after.layout.places[from..to].filter_map(place => @moves.get(place.id))
-  if places.all(id => from <= @after.columns[id] < to) { return none }
+  (first, last) = try @destination(comment.quote, from, to)
   if @after.witnesses.any(each => quotation.is_found(comment.quote, each.cells[from..to])) {
     return none
   }
 
-  // One that quotes no manuscript goes along only if it was on no other manuscript's words.
+  Comment { ..comment, first: @after.layout.places[first].id, last: @after.layout.places[last].id }
+}
+
+// The first and last columns for a comment whose words have left these.
+fn Shift.destination(self, quote: Str, from: Size, to: Size) -> (Size, Size)? {
+  carried = @carry(quote, from, to)
+  if @before.row.cells[from..to] == @now.row.cells[from..to] { return carried }
+
+  was = @before.quotes.sole_span(quote) else return carried
+  now = @now.quotes.sole_span(quote) else return carried
+  if was.0 < from or was.1 >= to { return carried }
+
+  // A comment on more than its quote keeps the rest, if that has gone along with the quote.
+  is_wider = was != (from, to - 1)
+  if is_wider and carried is some((first, last)) and first <= now.0 and now.1 <= last {
+    return carried
+  }
+
+  now
+}
+
+// The first and last columns that `moves` takes these words to, if it takes any of them away.
+fn Shift.carry(self, quote: Str, from: Size, to: Size) -> (Size, Size)? {
+  places = @after.layout.places[from..to].filter_map(place => @moves.get(place.id))
+  columns = places.map(id => @after.columns[id])
+  if columns.all(column => from <= column < to) { return none }
+
+  // A comment that quotes no manuscript goes along only if it was on no other manuscript's words.
   is_shared = @after.witnesses.any(each => {
-    each.siglum != @before.siglum and each.cells[from..to].any(cell => cell.text is not none)
+    each.siglum != @now.row.siglum and each.cells[from..to].any(cell => cell.text is not none)
   })
 
-  if is_shared and not quotation.is_found(comment.quote, @before.cells[from..to]) { return none }
-  Comment { ..comment, first: places[0], last: places[places.size - 1] }
+  if is_shared and not quotation.is_found(quote, @before.row.cells[from..to]) { return none }
+  (columns[0], columns[columns.size - 1])
 }

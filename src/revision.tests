@@ -1,3 +1,5 @@
+import ./shelf { Shelf }
+
 // A has "x y" in places 4 and 5, and B has them in 0 and 1, where it's misplaced.
 fn misplaced() -> Sources {
   Sources {
@@ -31,4 +33,41 @@ test "a comment stays if it's on another manuscript's words too, or if the wrong
   expect followed("b", 0, 2, "[...] x y [...]") is none
   expect followed("other", 0, 2, "[...] x y [...]") is none
   expect followed("x", 0, 0, "p q b c x r s") is none
+}
+
+// The first and last of A's new words that a comment moves to, if A is corrected to `source`.
+fn after_correction(sources: [Str], quote: Str, at: (Size, Size), source: Str) -> (Int, Int)? {
+  Shelf { layout, manuscripts } = Shelf.of(sources)
+  revised = Sources { layout, manuscripts }.put("A", manuscript(source))
+  comment = Comment {
+    commentator: "Rashi",
+    quote,
+    text: "",
+    first: at.0,
+    last: at.1,
+    entered_by: "",
+  }
+
+  moved = try (try revised.shift).follow(comment)
+  word = (revised.places.find(moved.first), revised.places.find(moved.last))
+  (some(first), some(last)) = word else panic("a comment moves to the manuscript's words")
+  (first, last)
+}
+
+test "a comment goes to its reordered quote, if the manuscript has that once before and after" {
+  expect after_correction(["a b c d e f"], "b c", (1, 2), "a d e f b c") == (4, 5)
+  expect after_correction(["a b c d e f"], "b", (1, 1), "f e d c b a") == (4, 4)
+  expect after_correction(["a b c d e f"], "b", (0, 2), "a d e f b c") == (4, 4)
+  expect after_correction(["a b c d e f b c"], "b c", (1, 2), "a d e f b c") is none
+  expect after_correction(["a b c d e f"], "b c", (1, 2), "a d e f b c b c") is none
+  expect after_correction(["a b c d e f"], "b c", (1, 2), "a d e f b [c]") is none
+}
+
+test "a reordering leaves a comment whose quote is still at its places, or never was" {
+  expect after_correction(["a b c d e f", "a b c d e f"], "b c", (1, 2), "a d e f b c") is none
+  expect after_correction(["a b c d e f"], "f", (1, 1), "a d e f b c") is none
+}
+
+test "a comment on more than its quote keeps all of its words when they move together" {
+  expect followed("x", 0, 1, "[...] x y [...]") == (4, 5)
 }
