@@ -347,6 +347,39 @@ test "releases that arrive together don't share a number" with scenarios {
   })
 }
 
+// The body of a release that names the text's preview.
+fn naming_preview(editor: TestClient, text: Str) -> Text {
+  json.object().put("version", editor.get("/texts/{text}/preview").text_at("version")).finish()
+}
+
+test "a release is refused if a scholar has changed anything since the preview that it names"
+    with scenarios {
+  change = each("comment", "word", "description")
+  with_server(() => {
+    (ann, bo) = (sign_up("ann"), sign_up("bo"))
+    id = start_text(ann)
+    _ = add_scholar(ann, id, "bo")
+    _ = transcribe(bo, id, "A", "a b c")
+    stale = naming_preview(ann, id)
+    _ = match change {
+      "comment" => comment(bo, id, "b")
+      "word" => transcribe(bo, id, "A", "a x c")
+      else => bo.put("/texts/{id}/manuscripts/A", `{"transcription":"a b c","description":"L"}`)
+    }
+
+    refusal = ann.post("/texts/{id}/editions", stale)
+    expect refusal.status() == 409 and refusal.text_at("error") == "changed"
+    expect anonymous().get("/editions?text={id}").int_at("editions.size") == 0
+
+    fresh = naming_preview(ann, id)
+    _ = release(ann, text_with(ann, ["another text"]))
+    kill()
+    start([])
+    released = ann.post("/texts/{id}/editions", fresh)
+    expect released.status() == 201 and released.int_at("number") == 1
+  })
+}
+
 // Sends a choice for some columns, which the server has to accept just if the model does.
 fn choose_in_both(
   editor: TestClient,
