@@ -380,6 +380,77 @@ test "a release is refused if a scholar has changed anything since the preview t
   })
 }
 
+// A preview's JSON without its version, which is all that a release of it has to publish.
+fn content(preview: Reply) -> Text {
+  preview.body.replace(",\"version\":\"{preview.text_at("version")}\"", "")
+}
+
+// Some of these change the edition, some undo another, and some change only what isn't published.
+type Edit = restore | respace | describe | agree | remove | comment | uncomment | follow | supply
+
+fn make(editor: TestClient, text: Str, change: Edit) {
+  _ = match change {
+    :restore => transcribe(editor, text, "A", "a b c")
+    :respace => transcribe(editor, text, "A", "a b\nc")
+    :describe =>
+      editor.put("/texts/{text}/manuscripts/A", `{"transcription":"a b c","description":"L"}`)
+    :agree => transcribe(editor, text, "B", "a b c")
+    :remove => editor.delete("/texts/{text}/manuscripts/B")
+    :comment => comment(editor, text, "b")
+    :uncomment => {
+      listed = editor.get("/texts/{text}/comments")
+      if listed.int_at("comments.size") == 0 { return }
+      editor.delete("/texts/{text}/comments/{listed.text_at("comments.0.id")}")
+    }
+    :follow => choose(editor, text, `{"first":1,"last":1,"follow":"A"}`)
+    :supply => choose(editor, text, `{"first":1,"last":1,"own":"x"}`)
+  }
+}
+
+type Edits = List<Edit> where it.size <= 4
+
+test "a release that names a preview publishes just that, and is refused only if it would differ" (
+  before: Edits,
+  after: Edits,
+) with scenarios {
+  set_time_limit(5m)
+  with_server(() => {
+    ann = sign_up("ann")
+    id = text_with(ann, ["a b c"])
+    for change in before { make(ann, id, change) }
+    (read_then, named) = (content(ann.get("/texts/{id}/preview")), naming_preview(ann, id))
+    for change in after { make(ann, id, change) }
+
+    reply = ann.post("/texts/{id}/editions", named)
+    if content(ann.get("/texts/{id}/preview")) == read_then {
+      expect reply.status() == 201 and anonymous().get("/editions/{id}/1").body == read_then
+    } else {
+      expect reply.text_at("error") == "changed"
+      expect anonymous().get("/editions").int_at("editions.size") == 0
+    }
+  })
+}
+
+test "a change that arrives with a release isn't published under an earlier preview"
+    with scenarios {
+  change: Edit = each(:describe, :comment, :supply)
+  with_server(() => {
+    ann = sign_up("ann")
+    id = text_with(ann, ["a b c"])
+    (read_then, named) = (content(ann.get("/texts/{id}/preview")), naming_preview(ann, id))
+    (reply, _) = simulate(only: [], () => {
+      tasks.all(() => ann.post("/texts/{id}/editions", named), () => make(ann, id, change))
+    })
+
+    released = anonymous().get("/editions/{id}/1")
+    if reply.status() == 201 {
+      expect released.body == read_then
+    } else {
+      expect reply.text_at("error") == "changed" and released.status() == 404
+    }
+  })
+}
+
 // Sends a choice for some columns, which the server has to accept just if the model does.
 fn choose_in_both(
   editor: TestClient,
