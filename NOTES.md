@@ -13,8 +13,6 @@
   the comment's places, so a comment that a scholar put on other words stays on those. One that
   shares less than half of its words with the last version, in any order, is still taken for the
   wrong file, and moves no comment.
-- **Should a release name the preview that the editor read?** Here it doesn't, so a comment or an
-  undisputed correction that a scholar enters in between is published unseen, and for good.
 - **Should one damaged word spoil a whole choice?** Here, if the only manuscript has "a b [c]" and one
   choice gives "a b c" for all three places, all three words are marked as the editor's. Marking
   word by word would mark only c.
@@ -42,6 +40,7 @@
 5. A comment stays with the words that it discusses, and has an explanation whenever it quotes
    something that the edition doesn't print there.
 6. A released edition never changes.
+7. A release that names a preview publishes exactly that preview, or nothing.
 
 ## Other rules
 - A word with any part in brackets is damaged as a whole, and so is whatever its manuscript lacks
@@ -80,6 +79,9 @@
   in any spelling. The others share the places in between.
 - A word that the editor adds where there's no place for it belongs with the words on either side of
   it in that choice, so a comment on one of those covers it too.
+- A preview's version depends only on what it shows, so it's good again if a change is undone, and
+  can be released twice. A release is refused with 400 if it has a body that isn't a JSON object, or
+  a `version` that isn't a text or null. Its other fields are ignored.
 - A manuscript or a comment is changed or removed only by the editor or the scholar who entered it.
   What a scholar entered stays when they're removed.
 - Accounts, texts and editions can't be deleted, and a text's title and editor can't be changed.

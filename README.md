@@ -24,7 +24,8 @@ api $text/comments --json '{"commentator": "Rashi", "quote": "ביום השבי�
 
 api "$text/draft?open=true"
 api $text/choices --json '{"choices": [{"first": 3, "last": 3, "follow": "S"}]}'
-api -X POST $text/editions
+preview=$(api $text/preview) && echo "$preview"
+api $text/editions --json "{\"version\": \"$(echo "$preview" | field version)\"}"
 curl -s $url/editions/$id/1/page
 curl -s $url/editions/$id/1/manuscripts/Q
 ```
@@ -57,8 +58,8 @@ error has a code in `error`, and a `message`. A write that's sent again with the
 | `POST /texts/:text/comments` | team | Enters `{commentator, quote, text, at?: {first, last}}`. It needs `at` unless the quote is found just once. `GET` lists them, and `DELETE …/:id` removes one |
 | `GET /texts/:text/draft?open=&limit=` | editor | Lists the passages that are `open`, `outdated`, `chosen`, `lost` in every manuscript, or `agreed` by those that are legible |
 | `POST /texts/:text/choices` | editor | Saves `{choices, revision?}`. A choice is `{first, last}` with `follow` (a siglum) or `own` (words, or ""). It's refused if the draft's `revision` has passed. `DELETE …/:first` withdraws one |
-| `GET /texts/:text/preview` | editor | Shows the edition that a release would make |
-| `POST /texts/:text/editions` | editor | Releases the next edition, once no passage is open or outdated |
+| `GET /texts/:text/preview` | editor | Shows the edition that a release would make, and its `version`, an opaque text |
+| `POST /texts/:text/editions` | editor | Releases the next edition, once no passage is open or outdated. If it's sent `{version}`, it's refused with 409 `changed` unless the edition is exactly that preview |
 | `GET /editions?text=` | anyone | Lists the released editions |
 | `GET /editions/:text/:number` | anyone | Returns an edition as JSON, or with `/page` as plain text |
 | `GET /editions/:text/:number/manuscripts/:siglum` | anyone | Rebuilds a transcription from the edition alone |

@@ -1,6 +1,8 @@
 // The routes by which an editor previews and releases an edition, and anyone reads it.
+import codec
 import error
 import json { Json }
+import sha256
 import server/http { Anyone, Created, Reply, Request, Response, SignedIn }
 import server/verbs { Verbs }
 import ./access { Editor }
@@ -31,6 +33,7 @@ data EditionView is Json {
   apparatus: List<Note>,
   manuscripts: List<Source>,
   comments: List<Attached>,
+  version: Text? = none,  // Only a preview has one.
 }
 
 fn view(title: Str, take built: Edition) -> EditionView {
@@ -43,6 +46,9 @@ fn view(title: Str, take built: Edition) -> EditionView {
   Edition { words, apparatus, manuscripts, comments } = take built
   EditionView { title, text: display(words), words, apparatus, manuscripts, comments }
 }
+
+// It's a hash of all that a reader would get, so it changes just when some of that does.
+fn version_of(shown: EditionView) -> Text { codec.hex(sha256.sha256(json.encode(shown))) }
 
 fn build(state: State, editor: Editor) -> Edition {
   manuscripts = editor.scholar.manuscripts(state)
@@ -67,7 +73,9 @@ fn preview(caller: SignedIn<Text>, request: Request, text: Str) -> Response {
 
 pub fn preview_reply(state: State, member: Str, text: Str) -> Response {
   editor = access.editor(state, member, text)
-  http.json_of(200, view(editor.scholar.work.title, build(state, editor)))
+  var shown = view(editor.scholar.work.title, build(state, editor))
+  shown.version = version_of(shown)
+  http.json_of(200, shown)
 }
 
 data ReleaseView is Json { id: Text, number: Int, title: Text, released_at: Moment }
@@ -76,22 +84,43 @@ fn release_view(id: Str, number: Int, released: Release) -> ReleaseView {
   ReleaseView { id, number, title: released.title, released_at: released.at }
 }
 
+data NewRelease is Json { version: Text? = none }
+
+// A release needs no body. One that can't be read is refused, since it may have named a preview.
+fn named_version(body: http.Body) -> Text? {
+  if body.bytes.trim().is_empty() { return none }
+  new = json.decode<NewRelease>(body.bytes) catch _ {
+    fail error.bad_request("a release's body is a JSON object, whose version is a text")
+  }
+
+  new.version
+}
+
 // The edition is built before the change, so that other writers needn't wait for it. It's the text
 // as it stood at one moment of this request.
-fn release(caller: SignedIn<Text>, request: Request, text: Str) -> Response {
+fn release(caller: SignedIn<Text>, request: Request, text: Str, body: http.Body) -> Response {
+  named = named_version(body)
   prepared = prepare(request, state => {
-    (build(state, access.editor(state, caller.id, text)), state.releases.count_under(text) + 1)
+    editor = access.editor(state, caller.id, text)
+    built = build(state, editor)
+    is_stale =
+      named is some(version) and version != version_of(view(editor.scholar.work.title, built))
+    (built, state.releases.count_under(text) + 1, is_stale)
   })
 
   database.write(request, caller, (state, tx) => {
     editor = access.editor(state, tx.user_id, text)
-    (built, number) = prepared.get()
+    (built, number, is_stale) = prepared.get()
     if number > max_editions {
       fail error.conflict("a text has at most {max_editions} editions", code: "limit")
     }
 
     if state.releases.has((text, number)) {
       fail error.conflict("another edition has just been released", code: "changed")
+    }
+
+    if is_stale {
+      fail error.conflict("the edition has changed, so read the preview again", code: "changed")
     }
 
     released = Release { title: editor.scholar.work.title, at: tx.now }

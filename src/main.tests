@@ -197,7 +197,10 @@ test "not even the text's scholars can tell what the editor has chosen" with sce
       () => choose(ann, id, `{"first":1,"last":1,"own":"secret"}`),
     )
 
-    for outsider in [bo, anonymous()] { _ = comment(outsider, id, "secret", (1, 1)) }
+    for outsider in [bo, anonymous()] {
+      _ = comment(outsider, id, "secret", (1, 1))
+      _ = outsider.post("/texts/{id}/editions", `{"version":"a guess"}`)
+    }
   })
 }
 
@@ -254,7 +257,7 @@ test "a released edition is public, gives back its manuscripts and never changes
 
     reader = anonymous()
     expect reader.get("/editions?text={id}").int_at("editions.size") == 2
-    expect reader.get("/editions/{id}/1").body == preview.body
+    expect reader.get("/editions/{id}/1").body == content(preview)
     expect reader.get("/editions/{id}/2").text_at("text") == "ויכל אלהים ביום הששי מלאכתו"
     for at, siglum in ["A", "B", "C"] {
       expect reader.get("/editions/{id}/1/manuscripts/{siglum}").body == sources[at]
@@ -377,6 +380,50 @@ test "a release is refused if a scholar has changed anything since the preview t
     start([])
     released = ann.post("/texts/{id}/editions", fresh)
     expect released.status() == 201 and released.int_at("number") == 1
+  })
+}
+
+test "a release that names an old preview keeps any other reason to refuse it" with scenarios {
+  with_server(() => {
+    ann = sign_up("ann")
+    id = text_with(ann, ["a b"])
+    (path, stale) = ("/texts/{id}/editions", naming_preview(ann, id))
+    _ = transcribe(ann, id, "B", "a x")
+    expect ann.post(path, stale).text_at("error") == "undecided"
+
+    for siglum in ["A", "B"] { _ = ann.delete("/texts/{id}/manuscripts/{siglum}") }
+    expect ann.post(path, stale).text_at("error") == "no_manuscripts"
+
+    _ = transcribe(ann, id, "A", "a y")
+    for _ in 0..100 { _ = release(ann, id) }
+    expect ann.post(path, stale).text_at("error") == "limit"
+  })
+}
+
+test "a release needs no version, but isn't made if its version can't be read" with scenarios {
+  with_server(() => {
+    ann = sign_up("ann")
+    id = text_with(ann, ["a b"])
+    path = "/texts/{id}/editions"
+    for bad in [`{"version":1}`, `{"version":"a`, "version=a"] {
+      expect ann.post(path, bad).status() == 400
+    }
+
+    expect ann.post(path, `{"version":""}`).text_at("error") == "changed"
+    for at, body in ["", `{}`, `{"version":null}`, `{"note":"a"}`] {
+      expect ann.post(path, body).int_at("number") == at + 1
+    }
+  })
+}
+
+test "a retry of a release isn't refused because its preview has since passed" with scenarios {
+  with_server(() => {
+    ann = sign_up("ann")
+    id = text_with(ann, ["a b"])
+    (keyed, named) = (ann.with_header("idempotency-key", "release"), naming_preview(ann, id))
+    expect keyed.post("/texts/{id}/editions", named).status() == 201
+    _ = comment(ann, id, "b")
+    expect keyed.post("/texts/{id}/editions", named).int_at("number") == 1
   })
 }
 
