@@ -53,6 +53,15 @@ test "a word that's moved from another passage is the editor's own" {
   expect display(published(Shelf.of(["a b c"]), [(1, 1, :own(["b", "a"]))]).words) == "a b ⟨a⟩ c"
 }
 
+test "a legible word isn't the editor's, though its manuscript is damaged in the same passage" {
+  edition = published(Shelf.of(["a b [c] d"]), [(0, 3, :own(["a", "b", "c", "d"]))])
+  expect display(edition.words) == "a b ⟨c⟩ d"
+  expect edition.apparatus is [note] and note.support.is_empty()
+  expect edition.apparatus[0].variants.map(each => (each.kind, each.manuscripts))
+    == [(:damaged, ["A"])]
+  expect edition.rebuild("A") == "a b [c] d"
+}
+
 fn comment(quote: Str, first: Size, last: Size) -> Comment {
   Comment { commentator: "Rashi", quote, text: "…", first, last, entered_by: "ann" }
 }
