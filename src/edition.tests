@@ -388,6 +388,19 @@ test "what the editor has supplied is released until a manuscript has one of tho
   }
 }
 
+test "in one choice for a worn text, the editor's words are just those that nobody can read" (
+  first: [Condition; 8],
+  second: [Condition; 8],
+) {
+  // Restored words in a row share their brackets, so those in the middle have none of their own.
+  shelf = Shelf.of([worn(first).replace("] [w", " w"), worn(second)])
+  ids = shelf.layout.places.map(place => place.id)
+  edition = published(shelf, [(ids[0], ids[ids.size - 1], :own(List.filled_by(8, at => "w{at}")))])
+  for at, each in edition.words {
+    expect (each.mark == :editor) == (first[at] != :legible and second[at] != :legible)
+  }
+}
+
 // What the editor's reading does with one place. B differs from A in every second place.
 type Treatment = from_a | from_b | dropped | replaced | preceded
 

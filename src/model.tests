@@ -170,7 +170,8 @@ pub fn Model.verdict(self) -> Verdict {
       words.push(Expected { printed: Printed { word: "[...]", mark: :gap }, first, last })
     } else {
       for word in settled(decision, readings) else return :undecided(first, last) {
-        mark: Mark = if readings.any(each => each.has(word)) { :attested } else { :editor }
+        is_found = @legible(first, last).any(each => each.has(word))
+        mark: Mark = if is_found { :attested } else { :editor }
         words.push(Expected { printed: Printed { word, mark }, first, last })
       }
     }
