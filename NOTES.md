@@ -13,9 +13,6 @@
   the comment's places, so a comment that a scholar put on other words stays on those. One that
   shares less than half of its words with the last version, in any order, is still taken for the
   wrong file, and moves no comment.
-- **Should one damaged word spoil a whole choice?** Here, if the only manuscript has "a b [c]" and one
-  choice gives "a b c" for all three places, all three words are marked as the editor's. Marking
-  word by word would mark only c.
 - **Is an omission beside a restored word really damage?** Here it is, however long, so the editor
   isn't asked about it. The alternative is to let only a `[...]` hide missing words.
 - **Is a pointed or shortened quote another reading?** Here a pointed quote of an unpointed text is
@@ -50,8 +47,9 @@
 - Where one fragment's words end and another's begin, the text has `[...]` between them, unless some
   manuscript runs across without a hole. That gap has a place, where the editor can supply words, or
   "" to join the two.
-- A word is the editor's own if no undamaged manuscript has it in that passage, even if one has it
-  elsewhere.
+- A word is the editor's own exactly if no manuscript has it legibly in that passage, even if one has
+  it elsewhere. A manuscript's other damage in the passage doesn't count against the word, though the
+  manuscript is still listed as damaged there.
 - A transcription is refused if its brackets don't pair up, if it has ⟨ or ⟩, or if it has `...` or
   `…` in a word without brackets.
 - Moved words are an omission in one place and an addition in another, unless the editor makes one

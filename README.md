@@ -110,7 +110,7 @@ that the store works as its authors say, and they stop short of the JSON that's 
   so reading one back never takes a damaged word as legible.
 - *The editor's words (3).* Each word of an edition is marked as the editor's, or is a `[...]` marked
   as a gap, or is a legible word of some transcription. In a passage, a word is the editor's exactly
-  if no undamaged manuscript has it there. `text` and the page's numbered lines have ⟨ ⟩ round each
+  if no manuscript has it legibly there. `text` and the page's numbered lines have ⟨ ⟩ round each
   of the editor's words. So do the words that a note or an explanation cites, but how those are put
   on the page is only tested.
 - *Choices (4).* Following a manuscript takes exactly its words in those places, and is refused if

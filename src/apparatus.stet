@@ -17,14 +17,14 @@ pub data Variant is Json { kind: Kind, words: List<Text>, manuscripts: List<Text
 // one of the variants.
 pub data Note is Json { from: Size, to: Size, support: List<Text>, variants: List<Variant> }
 
-// Marks each word of a reading that no legible manuscript has in this passage as the editor's own.
+// Marks each word of a reading that no manuscript legibly has in this passage as the editor's own.
 pub fn marked(reading: [Text], accounts: [Account]) -> List<Printed> {
   claim is_marked(result, reading, accounts)
 
   // A manuscript's reading may be long, and needs no search for each of its words.
   is_supported = accounts.any(each => each.supports(reading))
   reading.map(word => {
-    is_found = is_supported or accounts.any(each => not each.is_damaged and each.words.has(word))
+    is_found = is_supported or accounts.any(each => each.has_legibly(word))
     Printed { word, mark: if is_found { :attested } else { :editor } }
   })
 }
@@ -33,8 +33,7 @@ pub spec fn is_marked(printed: [Printed], reading: [Text], accounts: [Account]) 
   printed.size == reading.size and every at in 0..reading.size {
     printed[at].word == reading[at]
       and printed[at].mark != :gap
-      and (printed[at].mark == :attested)
-        == any each in accounts { not each.is_damaged and each.words.has(reading[at]) }
+      and (printed[at].mark == :attested) == any each in accounts { each.has_legibly(reading[at]) }
   }
 }
 

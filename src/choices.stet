@@ -306,8 +306,8 @@ pub fn choose(collated: Collation, first: Int, last: Int, pick: Pick) -> Choice 
   }
 
   var glimpsed = List<List<Text>>()
-  for at, each in collated.witnesses {
-    if accounts[at].is_damaged { glimpsed.push_unique(each.legible_words(from, to)) }
+  for each in accounts {
+    if each.is_damaged { glimpsed.push_unique(each.spared) }
   }
 
   match pick {

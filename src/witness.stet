@@ -18,8 +18,13 @@ pub const omission = Cell { text: none, is_damaged: false }
 
 pub data Witness { siglum: Text, cells: List<Cell> }
 
-// What a manuscript has in a run of columns. If any of it is damaged, all of it counts as damaged.
-pub data Account { siglum: Text, words: List<Text>, is_damaged: Bool }
+// What a manuscript has in a run of columns. If any of it is damaged, it supports no reading, and
+// `spared` has those of its words that can still be read.
+pub data Account { siglum: Text, words: List<Text>, is_damaged: Bool, spared: List<Text> = [] }
+
+pub fn Account.has_legibly(self, word: Text) -> Bool {
+  if @is_damaged { @spared.has(word) } else { @words.has(word) }
+}
 
 pub fn Account.supports(self, reading: [Text]) -> Bool { not @is_damaged and @words == reading }
 
@@ -110,6 +115,9 @@ pub spec fn Account.is_of(self, witness: Witness, from: Int, to: Int) -> Bool {
     and @siglum == witness.siglum
     and @words == witness.words_in(from, to)
     and @is_damaged == not witness.is_legible_in(from, to)
+    and every word: Text {
+      @has_legibly(word) == witness.cells[from..to].has(Cell { text: word, is_damaged: false })
+    }
 }
 
 pub fn Witness.legible_words(self, from: Size, to: Size) -> List<Text> {
@@ -121,9 +129,11 @@ pub fn Witness.account(self, from: Size, to: Size) -> Account {
   claim result.is_of(self, from, to)
 
   run = @cells[from..to]
+  is_damaged = run.any(cell => cell.is_damaged)
   Account {
     siglum: @siglum,
     words: run.filter_map(cell => cell.text),
-    is_damaged: run.any(cell => cell.is_damaged),
+    is_damaged,
+    spared: if is_damaged { @legible_words(from, to) } else { [] },
   }
 }
