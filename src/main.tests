@@ -87,6 +87,24 @@ test "a manuscript is changed only by its transcriber or the editor" with scenar
   })
 }
 
+fn describe(scholar: TestClient, text: Str, source: Str, description: Str) -> Reply {
+  body = json.object().put("transcription", source).put("description", description).finish()
+  scholar.put("/texts/{text}/manuscripts/A", body)
+}
+
+test "a correction keeps the description, unless it gives another" with scenarios {
+  with_server(() => {
+    ann = sign_up("ann")
+    id = start_text(ann)
+    _ = describe(ann, id, "a b", "Leningrad, 1008")
+    expect transcribe(ann, id, "A", "a c").text_at("description") == "Leningrad, 1008"
+    expect ann.get("/texts/{id}/manuscripts/A").text_at("description") == "Leningrad, 1008"
+
+    _ = describe(ann, id, "a c", "")
+    expect ann.get("/texts/{id}/manuscripts/A").text_at("description") == ""
+  })
+}
+
 test "a malformed transcription, a bad siglum and a 31st manuscript are refused" with scenarios {
   with_server(() => {
     ann = sign_up("ann")
@@ -367,7 +385,7 @@ test "a release is refused if a scholar has changed anything since the preview t
     _ = match change {
       "comment" => comment(bo, id, "b")
       "word" => transcribe(bo, id, "A", "a x c")
-      else => bo.put("/texts/{id}/manuscripts/A", `{"transcription":"a b c","description":"L"}`)
+      else => describe(bo, id, "a b c", "L")
     }
 
     refusal = ann.post("/texts/{id}/editions", stale)
@@ -439,8 +457,7 @@ fn make(editor: TestClient, text: Str, change: Edit) {
   _ = match change {
     :restore => transcribe(editor, text, "A", "a b c")
     :respace => transcribe(editor, text, "A", "a b\nc")
-    :describe =>
-      editor.put("/texts/{text}/manuscripts/A", `{"transcription":"a b c","description":"L"}`)
+    :describe => describe(editor, text, "a b c", "L")
     :agree => transcribe(editor, text, "B", "a b c")
     :remove => editor.delete("/texts/{text}/manuscripts/B")
     :comment => comment(editor, text, "b")
