@@ -105,6 +105,48 @@ test "a correction keeps the description, unless it gives another" with scenario
   })
 }
 
+type Sending = alone | described | cleared | removed
+
+test "a manuscript has the last description that was sent since it was entered" (
+  sendings: [Sending; 5],
+) with scenarios {
+  set_time_limit(5m)
+  with_server(() => {
+    ann = sign_up("ann")
+    id = start_text(ann)
+    var expected = ""
+    for at, sending in sendings {
+      if sending is not :alone {
+        expected = if sending is :described { "d{at}" } else { "" }
+      }
+
+      match sending {
+        :alone => _ = transcribe(ann, id, "A", "a w{at}")
+        :described | :cleared => _ = describe(ann, id, "a w{at}", expected)
+        :removed => {
+          _ = ann.delete("/texts/{id}/manuscripts/A")
+          continue
+        }
+      }
+
+      expect ann.get("/texts/{id}/preview").text_at("manuscripts.0.description") == expected
+    }
+  })
+}
+
+test "a correction doesn't undo a description that arrives with it" with scenarios {
+  with_server(() => {
+    ann = sign_up("ann")
+    id = start_text(ann)
+    _ = describe(ann, id, "a b", "old")
+    _ = simulate(only: [], () => {
+      tasks.all(() => transcribe(ann, id, "A", "a c"), () => describe(ann, id, "a b", "new"))
+    })
+
+    expect ann.get("/texts/{id}/manuscripts/A").text_at("description") == "new"
+  })
+}
+
 test "a malformed transcription, a bad siglum and a 31st manuscript are refused" with scenarios {
   with_server(() => {
     ann = sign_up("ann")
