@@ -17,7 +17,6 @@
   isn't asked about it. The alternative is to let only a `[...]` hide missing words.
 - **Is a pointed or shortened quote another reading?** Here a pointed quote of an unpointed text is
   explained as one that no manuscript has, and so is "a ... c" for "a b c".
-- **Should a correction without a `description` keep the old one?** Here it replaces it with none.
 - **Should the page be harder to misread?** A note doesn't say which of two like words in a line it's
   on, and a line break in a comment or a description can pass for another entry. The JSON is exact.
   Pages are made as they're read, so a change would alter those of released editions too.

@@ -51,7 +51,7 @@ error has a code in `error`, and a `message`. A write that's sent again with the
 | `POST /texts` | member | Starts a text, from `{title}` |
 | `GET /texts`, `GET /texts/:text` | team | Shows your texts and their teams |
 | `POST /texts/:text/scholars` | editor | Adds the member `{name}`. `DELETE …/:id` removes one |
-| `PUT /texts/:text/manuscripts/:siglum` | team | Enters or corrects `{transcription, description?}`. It also has `GET` and `DELETE` |
+| `PUT /texts/:text/manuscripts/:siglum` | team | Enters or corrects `{transcription, description?}`. Leaving `description` out keeps the old one, and "" clears it. It also has `GET` and `DELETE` |
 | `GET /texts/:text/manuscripts` | team | Lists the manuscripts |
 | `GET /texts/:text/collation?limit=` | team | Shows what each manuscript has at each place |
 | `GET /texts/:text/search?quote=&skip=` | team | Finds the places that have a quote, 200 at a time |

@@ -28,7 +28,9 @@ pub fn add_routes(edit router: http.Router<Text>) {
 type Source = Text where it.size <= 600_000
 type Description = Text where it.char_count() <= 1_000
 
-data NewManuscript is Json { transcription: Source, description: Description = "" }
+// Without a description, a correction keeps the old one.
+data NewManuscript { transcription: Source, description: Description? = none }
+NewManuscript is Json { null_is_none = false }
 
 pub data ManuscriptView is Json {
   siglum: Text,
@@ -67,7 +69,7 @@ fn put(
   }
 
   sent = Manuscript {
-    description: new.description,
+    description: "",
     transcriber: caller.id,
     source: new.transcription,
     places: [],
@@ -90,7 +92,8 @@ fn put(
 
     earlier = scholar.manuscript(state, siglum)
     transcriber = earlier?.transcriber else tx.user_id
-    manuscript = Manuscript { ..sent, transcriber, places: placed.places }
+    description = new.description else earlier?.description else ""
+    manuscript = Manuscript { ..sent, description, transcriber, places: placed.places }
     state.layouts.put(text, Private(text, placed.layout))
     state.manuscripts.put((text, siglum), Private(text, manuscript))
     if placed.shift is some(shift) {
