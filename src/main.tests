@@ -328,6 +328,16 @@ test "a released edition is public, gives back its manuscripts and never changes
   })
 }
 
+test "a note on the page says which of two like words it's on" with scenarios {
+  with_server(() => {
+    ann = sign_up("ann")
+    id = text_with(ann, ["a b a c", "a b x c"])
+    _ = choose(ann, id, `{"first":2,"last":2,"follow":"A"}`)
+    _ = release(ann, id)
+    expect anonymous().get("/editions/{id}/1/page").body.contains("\n1 a 2°] A; x B\n")
+  })
+}
+
 test "a gap opens between two fragments when the manuscript that joined them goes" with scenarios {
   with_server(() => {
     ann = sign_up("ann")
