@@ -48,3 +48,32 @@ test "a page has the text, each kind of note, and the commentary" {
 
     """
 }
+
+// The position of the word that a reader takes a note to start at, or to come after.
+fn cited_word(words: [Printed], shown: Str) -> Int {
+  cited = shown.replace("nothing after ", "").cut_text("] A;").0.words().list()
+  line = (cited[0].to_int() else panic("a note begins with its line")) - 1
+  alike = List
+    .filled_by(words.size, at => at)
+    .filter(at => at / 10 == line and words[at].word == cited[1])
+  count = cited.get(2)?.strip_suffix("°")?.to_int()
+  expect (count is none) == (alike.size == 1)
+  alike[(count else 1) - 1]
+}
+
+type Letter = a | b | c | d | e | f
+type Start = Int where 1 <= it <= 16
+type Length = Int where 0 <= it <= 6
+
+test "a reader can find the word that any note is on" (
+  letters: [Letter; 22],
+  from: Start,
+  length: Length,
+) {
+  words = letters.map(letter => Printed { word: letter.name, mark: :attested })
+  variants: List<Variant> = [Variant { kind: :reads, words: ["x"], manuscripts: ["B"] }]
+  note = Note { from, to: from + length, support: ["A"], variants }
+  shown = render("Title", Edition { words, apparatus: [note], manuscripts: [], comments: [] })
+  last_line = shown.lines().last() else panic("the page is empty")
+  expect cited_word(words, last_line) == if length == 0 { from - 1 } else { from }
+}

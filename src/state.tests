@@ -1,5 +1,7 @@
-// These tests break each rule in `State.rules` on purpose. The routes never do, so nothing else
-// would notice if a rule were weakened or removed.
+// Most of these tests break a rule in `State.rules` on purpose. The routes never do, so nothing
+// else would notice if a rule were weakened or removed.
+import ./edition_routes
+import ./shelf { Shelf }
 
 // Returns whether the rules let `user_id` make this edit to a State in which Ann edits text "t"
 // and Bo is her scholar.
@@ -73,4 +75,43 @@ test "only its editor releases a text, and a released edition never changes" {
   expect not is_allowed("bo", state => state.releases.insert(("t", 2), release))
   expect not is_allowed("ann", state => state.editions.remove(("t", 1)))
   expect not is_allowed("ann", state => state.releases.remove(("t", 1)))
+}
+
+test "the page of an edition that an earlier program released stays as it was" {
+  var shelf = Shelf.of(["a b a c", "a b x c"])
+  shelf.manuscripts[0].1.description = "Leningrad,\n1008"
+  collated = shelf.collation()
+  made = [choices.choose(collated, 2, 2, :follow("A"))]
+  comment = Comment {
+    commentator: "R",
+    quote: "b",
+    text: "one\n1 c] A; z B",
+    first: 1,
+    last: 1,
+    entered_by: "",
+  }
+
+  // Its row has only these two fields, and is read with the default for any other.
+  var state = State {}
+  state.releases.insert(("t", 1), Release { title: "Two\nlines", at: Moment.epoch() })
+  state.editions.insert(("t", 1), edition.build(collated, shelf.manuscripts, made, [comment]))
+  expect edition_routes.page_reply(state, "t", 1).bytes()?.utf8() == """
+    Two
+    lines
+
+    1 a b a c
+
+    Manuscripts
+    A Leningrad,
+    1008
+    B
+
+    Apparatus
+    1 a] A; x B
+
+    Commentary
+    1 R, “b”: one
+    1 c] A; z B
+
+    """
 }
