@@ -17,9 +17,8 @@
   isn't asked about it. The alternative is to let only a `[...]` hide missing words.
 - **Is a pointed or shortened quote another reading?** Here a pointed quote of an unpointed text is
   explained as one that no manuscript has, and so is "a ... c" for "a b c".
-- **Should the page be harder to misread?** A note doesn't say which of two like words in a line it's
-  on, and a line break in a comment or a description can pass for another entry. The JSON is exact.
-  Pages are made as they're read, so a change would alter those of released editions too.
+- **Should the page be harder to misread?** A line break in a comment or a description can pass for
+  another entry. The JSON is exact.
 - **Should places be freed?** Here they never are, so after three different books have been entered
   and removed, a text can refuse a fourth as over its limit, and has to be started again.
 - **Should one member's use be limited?** Anyone who joins can add any member to a team, and can store
@@ -35,7 +34,7 @@
    or changes those choices before the release.
 5. A comment stays with the words that it discusses, and has an explanation whenever it quotes
    something that the edition doesn't print there.
-6. A released edition never changes.
+6. A released edition never changes, and nor does its page.
 7. A release that names a preview publishes exactly that preview, or nothing.
 
 ## Other rules
@@ -79,6 +78,8 @@
 - A preview's version depends only on what it shows, so it's good again if a change is undone, and
   can be released twice. A release is refused with 400 if it has a body that isn't a JSON object, or
   a `version` that isn't a text or null. Its other fields are ignored.
+- For a note's count on the page, two words are the same if their bytes are, even if one of them is
+  the editor's. Gaps are counted too.
 - A manuscript or a comment is changed or removed only by the editor or the scholar who entered it.
   What a scholar entered stays when they're removed.
 - Accounts, texts and editions can't be deleted, and a text's title and editor can't be changed.

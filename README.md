@@ -75,6 +75,10 @@ To rebuild a manuscript, replace each note's words with those of the variant tha
 Put a space between words, except after a maqaf (or a maqaf and `]`). Where the manuscript's
 `spacing` has an entry, use its `text` instead, `before` that word of the manuscript.
 
+The page has ten words to a line, and its notes and comments begin with their line's number. If the
+first word that a note cites is in its line more than once, its count there follows it, as in
+`1 a 2°] A; x B`. Editions that were released before this rule keep their pages as they were.
+
 ## When a comment's words move
 **In an edition.** If a comment's quote isn't printed at its places, the service takes the
 manuscripts that legibly have it there. It looks for the quote in the 20 printed words on either

@@ -210,7 +210,7 @@ test "wherever the page has a word that's in no manuscript, it's in angle bracke
   desk.settle()
   last = desk.model.size() - 1
   published = desk.edition([desk.comment("z", 0, 0), desk.comment("z", 0, last)])
-  shown = page.render("Title", published)
+  shown = page.render("Title", published, each(page.Style.all))
   expect shown.count("new") == shown.count("⟨new⟩")
   expect shown.count("hidden") == shown.count("⟨hidden⟩") + shown.count("[hidden]")
 

@@ -123,7 +123,7 @@ fn release(caller: SignedIn<Text>, request: Request, text: Str, body: http.Body)
       fail error.conflict("the edition has changed, so read the preview again", code: "changed")
     }
 
-    released = Release { title: editor.scholar.work.title, at: tx.now }
+    released = Release { title: editor.scholar.work.title, at: tx.now, page_style: :unambiguous }
     state.releases.insert((text, number), released)
     state.editions.insert((text, number), built)
     Created(release_view(text, number, released)).respond()
@@ -157,8 +157,8 @@ fn show_page(_: Anyone, request: Request, text: Str, number: Int) -> Response {
 }
 
 pub fn page_reply(state: State, text: Str, number: Int) -> Response {
-  title = error.found(state.releases.get((text, number))).title
-  http.text(200, page.render(title, error.found(state.editions.get((text, number)))))
+  Release { title, page_style, .. } = error.found(state.releases.get((text, number)))
+  http.text(200, page.render(title, error.found(state.editions.get((text, number))), page_style))
 }
 
 fn rebuild(_: Anyone, request: Request, text: Str, number: Int, siglum: Str) -> Response {

@@ -8,11 +8,16 @@ const words_per_line = 10
 // A longer quotation of the text shows just its first and last words.
 const max_lemma_words = 4
 
-pub fn render(title: Str, edition: Edition) -> Text {
+// A released edition keeps the style that it was released in, so that its page never changes.
+pub type Style =
+  | original
+  | unambiguous  // A note says which of a line's like words it's on.
+
+pub fn render(title: Str, edition: Edition, style: Style) -> Text {
   // It starts with all of the text, with each of the editor's words in angle brackets.
   claim result.starts_with("{title}\n\n".bytes + numbered(edition.words, 1) + "\nManuscripts\n")
 
-  "{title}\n\n{lines(edition.words)}\nManuscripts\n{back_matter(edition)}"
+  "{title}\n\n{lines(edition.words)}\nManuscripts\n{back_matter(edition, style)}"
 }
 
 spec fn numbered(words: [Printed], number: Int) -> [u8] {
@@ -43,13 +48,13 @@ fn lines(words: [Printed]) -> Text {
   text
 }
 
-fn back_matter(edition: Edition) -> Text {
+fn back_matter(edition: Edition, style: Style) -> Text {
   var page = ""
   for each in edition.manuscripts { page.add("{"{each.siglum} {each.description}".trim()}\n") }
 
   if not edition.apparatus.is_empty() { page.add("\nApparatus\n") }
   for note in edition.apparatus {
-    page.add("{line_number(note.from, note.to)} {entry(edition, note)}\n")
+    page.add("{line_number(note.from, note.to)} {entry(edition, note, style)}\n")
   }
 
   if not edition.comments.is_empty() { page.add("\nCommentary\n") }
@@ -68,7 +73,7 @@ fn line_number(from: Size, to: Size) -> Int {
 }
 
 // The text's words, who supports them, and then what each of the other manuscripts has.
-fn entry(edition: Edition, note: Note) -> Text {
+fn entry(edition: Edition, note: Note, style: Style) -> Text {
   is_gap = edition.words[note.from..note.to].any(each => each.mark is :gap)
   support = if is_gap {
     "lost"
@@ -78,30 +83,54 @@ fn entry(edition: Edition, note: Note) -> Text {
     note.support.join(" ")
   }
 
-  "{lemma(edition, note)}] {support}; {note.variants.map(variant => describe(variant)).join("; ")}"
+  variants = note.variants.map(variant => describe(variant)).join("; ")
+  "{lemma(edition.words, note, style)}] {support}; {variants}"
 }
 
-fn lemma(edition: Edition, note: Note) -> Text {
-  claim result == match note.to - note.from {
-    0 => if note.from == 0 {
+fn lemma(words: [Printed], note: Note, style: Style) -> Text {
+  spec from = note.from
+  spec to = note.to
+  claim result == match to - from {
+    0 => if from == 0 {
       "nothing at the start".bytes
     } else {
-      "nothing after ".bytes + running_text(edition.words[note.from - 1..note.from])
+      "nothing after ".bytes + running_text(words[from - 1..from]) + ordinal(words, from - 1, style)
     }
-    1..=4 => running_text(edition.words[note.from..note.to])
-    else => running_text(edition.words[note.from..note.from + 1])
+    1..=4 => if to - from > 1 and ordinal(words, from, style) != "" {
+      running_text(words[from..from + 1])
+        + ordinal(words, from, style)
+        + " "
+        + running_text(words[from + 1..to])
+    } else {
+      running_text(words[from..to]) + ordinal(words, from, style)
+    }
+    else => running_text(words[from..from + 1])
+      + ordinal(words, from, style)
       + " … "
-      + running_text(edition.words[note.to - 1..note.to])
+      + running_text(words[to - 1..to])
   }
 
-  words = edition.words[note.from..note.to]
-  if words.size > max_lemma_words {
-    return "{display(words.first_items(1))} … {display(words.last_items(1))}"
+  cited = words[note.from..note.to]
+  if cited.is_empty() {
+    if note.from == 0 { return "nothing at the start" }
+    before = note.from - 1
+    return "nothing after {display(words[before..note.from])}{ordinal(words, before, style)}"
   }
 
-  if not words.is_empty() { return display(words) }
-  if note.from == 0 { return "nothing at the start" }
-  "nothing after {display(edition.words[note.from - 1..note.from])}"
+  count = ordinal(words, note.from, style)
+  first = "{display(cited.first_items(1))}{count}"
+  if cited.size > max_lemma_words { return "{first} … {display(cited.last_items(1))}" }
+  if cited.size == 1 { return first }
+  if count.is_empty() { display(cited) } else { "{first} {display(cited[1..])}" }
+}
+
+// What follows a cited word that its line has more than once, such as " 2°" for the second.
+fn ordinal(words: [Printed], at: Size, style: Style) -> Text {
+  start = at - at % words_per_line
+  line = words[start..].first_items(words_per_line)
+  word = words[at].word
+  if style is :original or line.count(each => each.word == word) == 1 { return "" }
+  " {words[start..at + 1].count(each => each.word == word)}°"
 }
 
 fn describe(variant: Variant) -> Text {

@@ -25,7 +25,8 @@ test "a page has the text, each kind of note, and the commentary" {
     entered_by: "",
   }
 
-  expect render("Letters", edition.build(collated, shelf.manuscripts, made, [comment])) == """
+  published = edition.build(collated, shelf.manuscripts, made, [comment])
+  expect render("Letters", published, each(Style.all)) == """
     Letters
 
     1 a ⟨y⟩ c d e f g h i j
@@ -47,6 +48,25 @@ test "a page has the text, each kind of note, and the commentary" {
       Rashi quotes “x”, the reading of B. This edition prints “⟨y⟩”. Damaged here: C.
 
     """
+}
+
+// How a note cites some of these words, of which those in angle brackets are the editor's.
+fn citation(text: Str, from: Size, to: Size) -> Text {
+  words = text.words().map(word => match word.strip_prefix("⟨") {
+    some(own) => Printed { word: own.trim_suffix("⟩"), mark: :editor }
+    none => Printed { word, mark: :attested }
+  })
+
+  lemma(words, Note { from, to, support: [], variants: [] }, :unambiguous)
+}
+
+test "the count follows the first word that a note cites, if its line has that word again" {
+  text = "a b a c d e f g ⟨c⟩ h a"
+  expect citation(text, 0, 1) == "a 1°" and citation(text, 1, 3) == "b a"
+  expect citation(text, 2, 4) == "a 2° c" and citation(text, 2, 8) == "a 2° … g"
+  expect citation(text, 3, 3) == "nothing after a 2°" and citation(text, 8, 9) == "⟨c⟩ 2°"
+  expect citation(text, 10, 11) == "a" and citation(text, 10, 10) == "nothing after h"
+  expect citation("על־ פני על־ כן", 2, 4) == "על־ 2° כן" and citation("על־ כן", 0, 2) == "על־כן"
 }
 
 // The position of the word that a reader takes a note to start at, or to come after.
@@ -73,7 +93,8 @@ test "a reader can find the word that any note is on" (
   words = letters.map(letter => Printed { word: letter.name, mark: :attested })
   variants: List<Variant> = [Variant { kind: :reads, words: ["x"], manuscripts: ["B"] }]
   note = Note { from, to: from + length, support: ["A"], variants }
-  shown = render("Title", Edition { words, apparatus: [note], manuscripts: [], comments: [] })
+  published = Edition { words, apparatus: [note], manuscripts: [], comments: [] }
+  shown = render("Title", published, :unambiguous)
   last_line = shown.lines().last() else panic("the page is empty")
   expect cited_word(words, last_line) == if length == 0 { from - 1 } else { from }
 }

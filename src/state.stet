@@ -7,6 +7,7 @@ import ./choices { Choice }
 import ./collation { Layout, Manuscript }
 import ./commentary { Comment }
 import ./edition { Edition }
+import ./page { Style }
 
 pub type Title = Text where 1 <= it.char_count() <= 200
 
@@ -30,7 +31,11 @@ pub WorkIndexes is store.Indexes<Text, Work> {
 }
 
 // What a list of editions shows, kept apart from the edition so that it's quick to read.
-pub data Release { title: Title, at: Moment }
+pub data Release {
+  title: Title,
+  at: Moment,
+  page_style: Style = :original,  // The default is for releases from before there was a choice.
+}
 
 // A text's own rows are keyed by its id, which is also their owner.
 pub type State {
