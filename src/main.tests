@@ -338,6 +338,25 @@ test "a note on the page says which of two like words it's on" with scenarios {
   })
 }
 
+test "a comment's second line doesn't pass for a note, and the JSON keeps it as typed"
+    with scenarios {
+  with_server(() => {
+    ann = sign_up("ann")
+    id = text_with(ann, ["a b a c", "a b x c"])
+    _ = choose(ann, id, `{"first":2,"last":2,"follow":"A"}`)
+    _ = ann.post(
+      "/texts/{id}/comments",
+      `{"commentator":"R","quote":"b","text":"one\n1 c] A; z B"}`,
+    )
+    _ = release(ann, id)
+
+    expect anonymous()
+      .get("/editions/{id}/1/page").body
+      .ends_with("1 a 2°] A; x B\n\nCommentary\n1 R, “b”: one\n    1 c] A; z B\n")
+    expect anonymous().get("/editions/{id}/1").text_at("comments.0.text") == "one\n1 c] A; z B"
+  })
+}
+
 test "a gap opens between two fragments when the manuscript that joined them goes" with scenarios {
   with_server(() => {
     ann = sign_up("ann")
