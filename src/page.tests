@@ -98,3 +98,42 @@ test "a reader can find the word that any note is on" (
   last_line = shown.lines().last() else panic("the page is empty")
   expect cited_word(words, last_line) == if length == 0 { from - 1 } else { from }
 }
+
+table Break           | text: Str {
+  line_feed           | "\n"
+  carriage_return     | "\r"
+  windows             | "\r\n"
+  vertical_tab        | "\u{b}"
+  form_feed           | "\u{c}"
+  next_line           | "\u{85}"
+  line_separator      | "\u{2028}"
+  paragraph_separator | "\u{2029}"
+}
+
+// The page of an edition that has `typed` in all that a person types, and in an explanation.
+fn page_with(typed: Str) -> Text {
+  var shelf = Shelf.of(["a b"])
+  shelf.manuscripts[0].1.description = typed
+  comment = Comment {
+    commentator: typed,
+    quote: typed,
+    text: typed,
+    first: 0,
+    last: 0,
+    entered_by: "",
+  }
+
+  render(typed, edition.build(shelf.collation(), shelf.manuscripts, [], [comment]), :unambiguous)
+}
+
+test "four spaces follow each line break that's typed anywhere, and nothing else changes" (
+  breaks: [Break; 2],
+) {
+  (first, second) = (breaks[0].text, breaks[1].text)
+  expect page_with("x{first}y{second}z")
+    == page_with("typed").replace("typed", "x{first}    y{second}    z")
+}
+
+test "an empty line that's typed is indented too" {
+  expect page_with("x\n\ny") == page_with("typed").replace("typed", "x\n    \n    y")
+}
