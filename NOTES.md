@@ -17,8 +17,6 @@
   isn't asked about it. The alternative is to let only a `[...]` hide missing words.
 - **Is a pointed or shortened quote another reading?** Here a pointed quote of an unpointed text is
   explained as one that no manuscript has, and so is "a ... c" for "a b c".
-- **Should the page be harder to misread?** A line break in a comment or a description can pass for
-  another entry. The JSON is exact.
 - **Should places be freed?** Here they never are, so after three different books have been entered
   and removed, a text can refuse a fourth as over its limit, and has to be started again.
 - **Should one member's use be limited?** Anyone who joins can add any member to a team, and can store
@@ -80,6 +78,8 @@
   a `version` that isn't a text or null. Its other fields are ignored.
 - For a note's count on the page, two words are the same if their bytes are, even if one of them is
   the editor's. Gaps are counted too.
+- On the page, a line break is any of Unicode's, and CR LF is one. Those that an explanation repeats
+  are indented too.
 - A manuscript or a comment is changed or removed only by the editor or the scholar who entered it.
   What a scholar entered stays when they're removed.
 - Accounts, texts and editions can't be deleted, and a text's title and editor can't be changed.

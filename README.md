@@ -77,7 +77,9 @@ Put a space between words, except after a maqaf (or a maqaf and `]`). Where the 
 
 The page has ten words to a line, and its notes and comments begin with their line's number. If the
 first word that a note cites is in its line more than once, its count there follows it, as in
-`1 a 2°] A; x B`. Editions that were released before this rule keep their pages as they were.
+`1 a 2°] A; x B`. Four spaces follow each line break that someone typed in a title, a description, a
+commentator, a quote or a comment, while the JSON has the text as typed. Editions that were released
+before these two rules keep their pages as they were.
 
 ## When a comment's words move
 **In an edition.** If a comment's quote isn't printed at its places, the service takes the

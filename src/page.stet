@@ -1,4 +1,5 @@
 // An edition as plain text for a person to read, with its notes and comments keyed to line numbers.
+import unicode
 import ./apparatus { display, running_text, Note, Printed, Variant }
 import ./edition { Edition }
 import ./transcription
@@ -11,13 +12,15 @@ const max_lemma_words = 4
 // A released edition keeps the style that it was released in, so that its page never changes.
 pub type Style =
   | original
-  | unambiguous  // A note says which of a line's like words it's on.
+  | unambiguous  // A note says which of a line's like words it's on, and typed lines are indented.
 
 pub fn render(title: Str, edition: Edition, style: Style) -> Text {
   // It starts with all of the text, with each of the editor's words in angle brackets.
-  claim result.starts_with("{title}\n\n".bytes + numbered(edition.words, 1) + "\nManuscripts\n")
+  claim result.starts_with(
+    "{indented(title, style)}\n\n".bytes + numbered(edition.words, 1) + "\nManuscripts\n"
+  )
 
-  "{title}\n\n{lines(edition.words)}\nManuscripts\n{back_matter(edition, style)}"
+  "{indented(title, style)}\n\n{lines(edition.words)}\nManuscripts\n{back_matter(edition, style)}"
 }
 
 spec fn numbered(words: [Printed], number: Int) -> [u8] {
@@ -50,7 +53,9 @@ fn lines(words: [Printed]) -> Text {
 
 fn back_matter(edition: Edition, style: Style) -> Text {
   var page = ""
-  for each in edition.manuscripts { page.add("{"{each.siglum} {each.description}".trim()}\n") }
+  for each in edition.manuscripts {
+    page.add("{indented("{each.siglum} {each.description}".trim(), style)}\n")
+  }
 
   if not edition.apparatus.is_empty() { page.add("\nApparatus\n") }
   for note in edition.apparatus {
@@ -59,12 +64,28 @@ fn back_matter(edition: Edition, style: Style) -> Text {
 
   if not edition.comments.is_empty() { page.add("\nCommentary\n") }
   for each in edition.comments {
-    page.add("{line_number(each.from, each.to)} {each.commentator}, “{each.quote}”: {each.text}\n")
-    if each.explanation is some(explanation) { page.add("  {explanation.text}\n") }
+    remark = indented("{each.commentator}, “{each.quote}”: {each.text}", style)
+    page.add("{line_number(each.from, each.to)} {remark}\n")
+    if each.explanation is some(why) { page.add("  {indented(why.text, style)}\n") }
   }
 
   page
 }
+
+// Four spaces follow each line break that someone typed, so that it can't start another entry.
+fn indented(typed: Str, style: Style) -> Text {
+  if style is :original { return typed }
+
+  var text = ""
+  for (at, c) in unicode.char_indices(typed) {
+    text.push_char(c)
+    if is_line_break(c) and not typed[at..].starts_with("\r\n") { text.add("    ") }
+  }
+
+  text
+}
+
+fn is_line_break(c: Char) -> Bool { c is '\n'..='\r' | '\u{85}' | '\u{2028}' | '\u{2029}' }
 
 // Where nothing is printed, it's the line of the word before.
 fn line_number(from: Size, to: Size) -> Int {
