@@ -82,14 +82,20 @@ def main():
         at = {"first": n * 4, "last": n * 4 + 19}
         call("comment", "POST", text + "/comments", {"commentator": "Rashi", "quote": quote, "text": "א" * 800, "at": at})
     call("comments", "GET", text + "/comments")
-    call("preview", "GET", text + "/preview")
-    call("release", "POST", text + "/editions")
+    preview = call("preview", "GET", text + "/preview")
+    call("release", "POST", text + "/editions", {"version": preview.pop("version")})
+
+    # A correction puts the first 10,000 words last, and no comment is left without its quote.
+    call("reorder", "PUT", text + "/manuscripts/M0", {"transcription": " ".join(base[10_000:] + base[:10_000])})
+    for comment in call("comments", "GET", text + "/comments")["comments"][:20:2]:
+        found = call("search", "GET", text + "/search?quote=" + urllib.parse.quote(comment["quote"]))["occurrences"]
+        assert comment["at"] in [{"first": each["first"], "last": each["last"]} for each in found]
 
     token = None
     released = f"/editions/{text_id}/1"
     edition = call("edition", "GET", released)
     call("page", "GET", released + "/page")
-    assert edition["text"] == sources["M0"]
+    assert edition == preview and edition["text"] == sources["M0"]
     for n, comment in enumerate(edition["comments"]):
         assert (comment["from"], comment["to"], "explanation" in comment) == (n * 4, n * 4 + 20, n % 2 == 1)
     assert len(edition["comments"]) == COMMENTS and len(edition["manuscripts"]) == MANUSCRIPTS
