@@ -51,6 +51,8 @@ pub fn attach(
   (start, end) = collated.span(comment.first, comment.last) else panic("places keep their order")
   from = extents.partition_point(extent => extent.to <= start)
   to = extents.partition_point(extent => extent.from < end)
+  prove from == extents.count(each => each.to <= start)
+  prove to == extents.count(each => each.from < end)
   Comment { commentator, quote, text, .. } = comment
   in_place = Attached { commentator, quote, text, from, to, explanation: none }
   if is_printed(quote, words[from..to]) { return in_place }
@@ -58,10 +60,8 @@ pub fn attach(
   places = Extent { from: start, to: end }
   explanation = explain(comment, collated, places, words[from..to])
   nearby = Spot { from: max(from - nearby_words, 0), to: min(to + nearby_words, words.size) }
-  [only] = spots(quote, words, nearby).filter(spot => {
-    columns = Extent { from: extents[spot.from].from, to: extents[spot.to - 1].to }
-    is_reordered(quote, collated, places, columns)
-  }) else return Attached { ..in_place, explanation }
+  [only] = reordered_spots(quote, collated, places, words, extents, nearby)
+    else return Attached { ..in_place, explanation }
 
   Attached {
     ..in_place,
@@ -80,35 +80,94 @@ fn is_printed(quote: Str, words: [Printed]) -> Bool {
 // The printed words from `from` up to `to`.
 data Spot { from: Size, to: Size }
 
-// Each spot inside `nearby` where the quote is printed.
-fn spots(quote: Str, words: [Printed], nearby: Spot) -> List<Spot> {
+// Each spot inside `nearby` that prints the quote in another order than `places` have it in.
+fn reordered_spots(
+  quote: Str,
+  collated: Collation,
+  places: Extent,
+  words: [Printed],
+  extents: [Extent],
+  nearby: Spot,
+) -> List<Spot> {
+  require nearby.to <= words.size and extents.size == words.size
+  claim every spot in result {
+    nearby.from <= spot.from < spot.to <= nearby.to
+      and is_among(quote, words[spot.from..spot.to])
+      and is_in_another_order(
+        quote,
+        collated.witnesses,
+        (places.from, places.to),
+        (extents[spot.from].from, extents[spot.to - 1].to),
+      )
+  }
+
   cells = words[nearby.from..nearby.to].map(each => {
     Cell { text: each.word, is_damaged: each.mark is :gap }
   })
 
-  quotation.spans(quote, cells)
-    .map(((first, last)) => Spot { from: nearby.from + first, to: nearby.from + last + 1 })
-    .filter(spot => is_printed(quote, words[spot.from..spot.to]))
+  var found = List<Spot>()
+  for (first, last) in quotation.spans(quote, cells) {
+    spot = Spot { from: nearby.from + first, to: nearby.from + last + 1 }
+    placed = extents[nearby.from..nearby.to][first..last + 1]
+    columns = Extent { from: placed[0].from, to: placed[placed.size - 1].to }
+    if is_printed(quote, words[spot.from..spot.to])
+        and is_reordered(quote, collated, places, columns) {
+      found.push(spot)
+    }
+  }
+
+  found
 }
 
 // Whether the manuscripts that have the quote in `places` show that they don't have it in
 // `elsewhere` too. If one does, or all are damaged there, those may be other words that are alike.
 fn is_reordered(quote: Str, collated: Collation, places: Extent, elsewhere: Extent) -> Bool {
+  claim if result {
+    is_in_another_order(
+      quote,
+      collated.witnesses,
+      (places.from, places.to),
+      (elsewhere.from, elsewhere.to),
+    )
+  }
+
   var is_shown = false
-  for each in collated.witnesses {
-    if not quotation.is_in(quote, run_of(each, places)) { continue }
-    run = run_of(each, elsewhere)
-    if quotation.is_in(quote, run) { return false }
-    if not run.has(none) { is_shown = true }
+  for at, each in collated.witnesses {
+    spec done = collated.witnesses[..at]
+
+    invariant every it in done {
+      not (has_quote(it, quote, places.from, places.to)
+        and has_quote(it, quote, elsewhere.from, elsewhere.to))
+    }
+
+    invariant if is_shown {
+      any it in collated.witnesses {
+        has_quote(it, quote, places.from, places.to)
+          and it.is_legible_in(elsewhere.from, elsewhere.to)
+      }
+    }
+
+    if not holds_quote(each, quote, places) { continue }
+    if holds_quote(each, quote, elsewhere) { return false }
+    if not is_damaged_in(each, elsewhere) { is_shown = true }
   }
 
   is_shown
 }
 
-// A manuscript's words in some columns, with none for damage.
-fn run_of(manuscript: Witness, extent: Extent) -> List<Text?> {
-  cells = manuscript.cells[extent.from..extent.to].filter(cell => cell != witness.omission)
-  cells.map<Text?>(cell => if cell.is_damaged { none } else { cell.text })
+fn holds_quote(manuscript: Witness, quote: Str, extent: Extent) -> Bool {
+  claim result == has_quote(manuscript, quote, extent.from, extent.to)
+
+  cells = manuscript.cells[extent.from..extent.to].filter(
+    cell => cell.is_damaged or cell.text is not none
+  )
+  quotation.is_in(quote, cells.map<Text?>(cell => if cell.is_damaged { none } else { cell.text }))
+}
+
+fn is_damaged_in(manuscript: Witness, extent: Extent) -> Bool {
+  claim result == not manuscript.is_legible_in(extent.from, extent.to)
+
+  manuscript.cells[extent.from..extent.to].any(cell => cell.is_damaged)
 }
 
 // Whether it's explained just if the quote isn't among the words that stand for the comment's
@@ -120,6 +179,8 @@ pub spec fn Attached.is_from(
   words: [Printed],
   placed: [Extent],
 ) -> Bool {
+  opaque
+
   (start, end) = collated.span(comment.first, comment.last) else return false
   from = placed.count(each => each.to <= start)
   to = placed.count(each => each.from < end)
@@ -147,6 +208,8 @@ pub spec fn Attached.is_from(
 }
 
 spec fn is_among(quote: Str, words: [Printed]) -> Bool {
+  opaque
+
   quotation.appears_in(quote, words.map<Text?>(each => if each.mark == :gap {
     none
   } else {
@@ -162,6 +225,8 @@ spec fn is_in_another_order(
   here: (Int, Int),
   there: (Int, Int),
 ) -> Bool {
+  opaque
+
   (every each in witnesses {
     not (has_quote(each, quote, here.0, here.1) and has_quote(each, quote, there.0, there.1))
   })
@@ -222,10 +287,9 @@ fn explain(
         )
         .map(it => it.siglum)
 
-    run = run_of(each, extent)
-    if quotation.is_in(comment.quote, run) {
+    if holds_quote(each, comment.quote, extent) {
       manuscripts.push(each.siglum)
-    } else if run.has(none) {
+    } else if is_damaged_in(each, extent) {
       damaged.push(each.siglum)
     }
   }
