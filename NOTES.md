@@ -1,27 +1,13 @@
 # Notes
 
 ## Open questions
-- **How is damage written?** The spec doesn't say. Here it's square brackets, as in editions of the
-  Dead Sea Scrolls: `[...]` is a hole, and `ברא[שית]` is a word that's partly restored.
-- **Who enters a commentary?** Here the text's own scholars do, naming the commentator, since most
-  commentators died long ago.
-- **Is a difference of points or spelling a variant?** Here any difference in a word's bytes is, even
-  the same points typed in another order, so that nothing is lost. White space isn't.
-- **May anyone join?** Here anyone may, and may start a text and publish it. A library that wants
-  only its own editors would need invitations.
 - **Which corrections move a comment to its quote?** Here only one that takes the quote away from
   the comment's places, so a comment that a scholar put on other words stays on those. One that
   shares less than half of its words with the last version, in any order, is still taken for the
   wrong file, and moves no comment.
-- **Is an omission beside a restored word really damage?** Here it is, however long, so the editor
-  isn't asked about it. The alternative is to let only a `[...]` hide missing words.
-- **Is a pointed or shortened quote another reading?** Here a pointed quote of an unpointed text is
-  explained as one that no manuscript has, and so is "a ... c" for "a b c".
-- **Should places be freed?** Here they never are, so after three different books have been entered
-  and removed, a text can refuse a fourth as over its limit, and has to be started again.
-- **Should one member's use be limited?** Anyone who joins can add any member to a team, and can store
-  gigabytes. With 2,000 comments that each come to span a whole book, a preview takes 15 seconds and
-  1 GB, and then fails.
+- **Should a comment lose a word that's been moved beside its own?** If the editor turns "b c" into
+  "c b", the moved word's comment has just that word. The other's covers both, as it would any word
+  that the editor adds beside its own.
 
 ## What must always hold
 1. Every manuscript's transcription can be rebuilt, byte for byte, from a released edition's text
@@ -37,15 +23,18 @@
 
 ## Other rules
 - A word with any part in brackets is damaged as a whole, and so is whatever its manuscript lacks
-  right beside it. A real omission next to damage is therefore reported as damage.
+  right beside it. A real omission next to damage is therefore reported as damage, however long it
+  is, and the editor isn't asked about it.
+- Any difference in a word's bytes is a variant, even the same points typed in another order. White
+  space isn't.
 - A restoration is never printed by itself. Where every manuscript is damaged, the text has `[...]`
   unless the editor supplies words, which are then marked as the editor's.
 - Where one fragment's words end and another's begin, the text has `[...]` between them, unless some
   manuscript runs across without a hole. That gap has a place, where the editor can supply words, or
   "" to join the two.
-- A word is the editor's own exactly if no manuscript has it legibly in that passage, even if one has
-  it elsewhere. A manuscript's other damage in the passage doesn't count against the word, though the
-  manuscript is still listed as damaged there.
+- A word is the editor's own exactly if no manuscript has it legibly in that passage, even if one
+  has it elsewhere. A manuscript's other damage in the passage doesn't count against the word,
+  though the manuscript is still listed as damaged there.
 - A transcription is refused if its brackets don't pair up, if it has ⟨ or ⟩, or if it has `...` or
   `…` in a word without brackets.
 - Moved words are an omission in one place and an addition in another, unless the editor makes one
@@ -58,7 +47,8 @@
   seen them all, in that order, in one manuscript. The editor's own reading is also outdated by
   legible words that turn up right beside it, which might otherwise be printed twice.
 - A search for a quote compares only letters. For an explanation, a quote may leave out points and
-  accents, but is another reading if it has one that the printed word lacks.
+  accents, but is another reading if it has one that the printed word lacks. A shortened quote, such
+  as "a ... c" for "a b c", is another reading too.
 - If a manuscript is sent again and its words move to other places, the comments on them move too,
   whoever entered them. A comment stays if some manuscript still has its quote there. If the two
   versions have less than half of their words in the same order, it moves only by README.md's rule
@@ -82,6 +72,7 @@
   are indented too.
 - A manuscript or a comment is changed or removed only by the editor or the scholar who entered it.
   What a scholar entered stays when they're removed.
+- Anyone may join, start a text and publish it.
 - Accounts, texts and editions can't be deleted, and a text's title and editor can't be changed.
 - A member edits at most 200 texts. A text has at most 100 scholars, 100 editions, 30 manuscripts,
   60,000 places, and 5,000 comments of 8 MB in all. A manuscript has at most 25,000 words and 600,000

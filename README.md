@@ -92,9 +92,18 @@ has moved further than that, if there are two such spots, or if it quotes no man
 **In a correction.** If a correction leaves no manuscript with the quote at the comment's places, and
 the corrected manuscript has the quote exactly once both before and after, the comment moves there,
 however far that is. Only legible words count, and they're compared by their letters. So a comment
-doesn't follow a reordered line if its quote is repeated, damaged or reworded, or wasn't at its
-places to begin with. No comment moves if the two versions share less than half of their words, in
+may be left behind by a reordered line if its quote is repeated, damaged or reworded, or wasn't at
+its places to begin with. No comment moves if the two versions share less than half of their words, in
 any order, since that's probably the wrong file.
+
+## Warnings
+- **Correct a manuscript by sending it again.** If you remove it and enter it afresh, its words may
+  land in other places, and their comments don't follow them.
+- **Places are never freed.** After three different books have been entered and removed, a text can
+  refuse a fourth as over its limit, and has to be started again.
+- **One member's use isn't limited.** Anyone who joins can add any member to a team, and can store
+  gigabytes. With 2,000 comments that each come to span a whole book, a preview takes 15 seconds and
+  1 GB, and then fails.
 
 ## What's checked
 The numbers are those of the rules in NOTES.md. The proofs are about calls that return. They assume
@@ -131,14 +140,16 @@ that the store works as its authors say, and they stop short of the JSON that's 
   timing. The compiler also lets code outside src/state.stet reach a text's choices only after the
   check for its editor. That writes reveal nothing, and that one text's choices don't show in
   another's draft, are tested by comparing two runs of the server.
-- *Comments (5).* An edition has each comment that it's built from, on just the printed words that
-  stand for one of its places. A word of a manuscript's reading stands for its place in each
-  manuscript that supports it, and any places between those. A comment has an explanation exactly if
-  its quote isn't among its words, and that names just the manuscripts that have the quote or are
-  damaged there. The words of a reading that no manuscript has are only proved to stay in order
-  within their choice. Which places they get there, moving a comment when its manuscript is sent
-  again, splitting a quote into words, comparing two spellings, and searching for a quote are only
-  tested.
+- *Comments (5).* An edition has each comment that it's built from. A comment has an explanation
+  exactly if its quote isn't among the printed words that stand for one of its places, and that
+  names just the manuscripts that have the quote or are damaged there. It's on just those words,
+  unless it's explained and has moved. It moves only to words within 20 of them that have its quote,
+  where none of those manuscripts has the quote and one of them is undamaged. A word of a
+  manuscript's reading stands for its place in each manuscript that supports it, and any places
+  between those. The words of a reading that no manuscript has are only proved to stay in order
+  within their choice. These are only tested: which places they get there, that a comment moves just
+  when there's one such spot and has no more than its quote there, moving a comment when its
+  manuscript is sent again, splitting a quote into words, comparing two spellings, and searching.
 - *Changes (4, 6).* No route changes or removes a released edition. Only a text's team changes its
   manuscripts and comments, and only its editor its team list, choices and editions. A change to the
   choices changes nothing else.
@@ -151,8 +162,10 @@ line of defense, each manuscript is rebuilt and compared before a preview or a r
 on changes are checked at each change.
 
 **Only tested,** besides what's named above: that the routes build an edition from all of a text's
-rows, the JSON, the rest of the page, and retries, crashes and races. Drawn histories of
-manuscripts, choices and comments are compared with a plain model, in src/model.tests.
+rows, the JSON, the rest of the page, that an earlier release keeps its page (6), and retries,
+crashes and races. So is a release that names a preview (7), which compares a SHA-256 hash of the
+edition that it's about to store with the `version`. Drawn histories of manuscripts, choices and
+comments are compared with a plain model, in src/model.tests and src/desk.tests.
 test/largest.py runs a book of 25,000 words through the built program. slow/limits.sh does so with
 30 manuscripts and 5,000 comments, where a release takes 1 to 4 seconds and the server up to 700 MB.
 If every comment covers 200 places and needs an explanation, it takes over 10 seconds.
