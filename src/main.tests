@@ -3,7 +3,7 @@ import json
 import tasks
 import server/access_test { Customer }
 import server/request_search
-import server/scenarios { Reply, TestClient, anonymous, as_user, kill, start }
+import server/scenarios { Reply, TestClient, anonymous, as_user, kill, start, wait }
 import server/two_worlds
 import ./choices { Pick }
 import ./model { opening, own, source_of, Model, Step, Steps, Tokens }
@@ -569,12 +569,19 @@ test "a release that names a preview publishes just that, and is refused only if
 test "a change that arrives with a release isn't published under an earlier preview"
     with scenarios {
   change: Edit = each(:describe, :comment, :supply)
+  delay = each(0ms, 1ms, 1s)
   with_server(() => {
     ann = sign_up("ann")
     id = text_with(ann, ["a b c"])
     (read_then, named) = (content(ann.get("/texts/{id}/preview")), naming_preview(ann, id))
     (reply, _) = simulate(only: [], () => {
-      tasks.all(() => ann.post("/texts/{id}/editions", named), () => make(ann, id, change))
+      tasks.all(
+        () => {
+          wait(delay)
+          ann.post("/texts/{id}/editions", named)
+        },
+        () => make(ann, id, change),
+      )
     })
 
     released = anonymous().get("/editions/{id}/1")
