@@ -1,25 +1,27 @@
 # Notes
 
 ## Open questions
-- **Which corrections move a comment to its quote?** Here only one that takes the quote away from
-  the comment's places, so a comment that a scholar put on other words stays on those. One that
-  shares less than half of its words with the last version, in any order, is still taken for the
-  wrong file, and moves no comment.
-- **Should a comment lose a word that's been moved beside its own?** If the editor turns "b c" into
-  "c b", the moved word's comment has just that word. The other's covers both, as it would any word
-  that the editor adds beside its own.
+- **Is a base manuscript that's removed and entered again still in the base?** Here it is, in its old
+  rank, since only the editor changes the base and a scholar may remove a manuscript.
+- **Does a lone paseq end a passage?** Here it doesn't where a base manuscript is legible, since it
+  counts as nothing. So a missing line with a paseq in it needs one choice.
+- **Should the preview say which spellings the page will show?** Here it doesn't. A choice that only
+  puts a spelling on the page leaves the JSON as it was, but changes the preview's `version`.
 
 ## What must always hold
 1. Every manuscript's transcription can be rebuilt, byte for byte, from a released edition's text
    and apparatus.
-2. A damaged passage never counts as support for any reading, and is never called an omission.
+2. A damaged passage never counts as support for any reading, and is never called an omission or a
+   spelling.
 3. A word that's found in no manuscript is always marked as the editor's own.
-4. Wherever the manuscripts disagree, an edition prints what its editor chose, and nobody else sees
-   or changes those choices before the release.
+4. Wherever the manuscripts disagree, an edition prints what its editor chose, by a choice or else by
+   the base. Nobody else sees or changes the choices or the base before the release.
 5. A comment stays with the words that it discusses, and has an explanation whenever it quotes
    something that the edition doesn't print there.
 6. A released edition never changes, and nor does its page.
 7. A release that names a preview publishes exactly that preview, or nothing.
+8. The base never settles more than it ignores. Wherever the editor made no choice, every legible
+   manuscript's reading is alike to what's printed.
 
 ## Other rules
 - A word with any part in brackets is damaged as a whole, and so is whatever its manuscript lacks
@@ -27,6 +29,15 @@
   is, and the editor isn't asked about it.
 - Any difference in a word's bytes is a variant, even the same points typed in another order. White
   space isn't.
+- A manuscript that plainly omits a word is legible at that place, so a base manuscript's lack of a
+  paseq is printed too.
+- For the base, a hyphen or a dash doesn't part two words. So "a-b" is alike to "ab", and not to "a b".
+- While there's a base, a variant is `spells`, and an alike reading leaves a choice standing, even
+  where no base manuscript is legible.
+- A place that has only words without letters is still in a passage of the draft if some manuscript
+  is damaged there. It ends a passage if the first legible base manuscript there is another one.
+- Clearing the base succeeds even if there's none. Setting or clearing it leaves the draft's
+  `revision` as it was.
 - A restoration is never printed by itself. Where every manuscript is damaged, the text has `[...]`
   unless the editor supplies words, which are then marked as the editor's.
 - Where one fragment's words end and another's begin, the text has `[...]` between them, unless some
@@ -41,11 +52,12 @@
   choice that covers both.
 - A choice may cover any run of places, even where the manuscripts agree, and replaces every earlier
   choice that it overlaps. It can't follow a manuscript that's damaged anywhere in the run.
-- A choice is outdated if a reading that the editor hadn't seen turns up there, or if the reading
-  that it followed is no longer legible in any manuscript. It has to be made again or withdrawn.
-  The legible words of a partly damaged manuscript count as such a reading, unless the editor had
-  seen them all, in that order, in one manuscript. The editor's own reading is also outdated by
-  legible words that turn up right beside it, which might otherwise be printed twice.
+- A choice is outdated if a reading that the editor hadn't seen turns up there, or if exactly the
+  reading that it followed is no longer legible in any manuscript. It has to be made again or
+  withdrawn. The legible words of a partly damaged manuscript count as such a reading, unless the
+  editor had seen them all, in that order, in one manuscript. The editor's own reading is also
+  outdated by legible words that turn up right beside it, which might otherwise be printed twice.
+  Words count as seen if the base, as it stands now, makes them alike to some that were.
 - A search for a quote compares only letters. For an explanation, a quote may leave out points and
   accents, but is another reading if it has one that the printed word lacks. A shortened quote, such
   as "a ... c" for "a b c", is another reading too.
@@ -53,19 +65,22 @@
   whoever entered them. A comment stays if some manuscript still has its quote there. If the two
   versions have less than half of their words in the same order, it moves only by README.md's rule
   for reordered lines. That rule narrows a comment to its quote, unless the rest has moved along.
+  A comment that a scholar put on other words than its quote stays on those.
 - In a search or an explanation, a hyphen or a dash parts two words, as a maqaf does.
 - A comment whose quote is printed nearby in another order goes on those words (README.md). Its
   explanation still names as damaged the manuscripts that are damaged at the comment's own places.
 - A comment on words that the edition leaves out is kept, at the spot where they'd have been.
 - Manuscripts agree if they have the same words in a passage, even in different places. A comment on
-  such a word in any of them covers the printed word.
+  such a word in any of them covers the printed word. Where the base settles a passage, comments are
+  placed as if the editor had followed that manuscript.
 - In the editor's own reading, as many words as possible keep the places where a manuscript has them,
   in any spelling. The others share the places in between.
 - A word that the editor adds where there's no place for it belongs with the words on either side of
-  it in that choice, so a comment on one of those covers it too.
-- A preview's version depends only on what it shows, so it's good again if a change is undone, and
-  can be released twice. A release is refused with 400 if it has a body that isn't a JSON object, or
-  a `version` that isn't a text or null. Its other fields are ignored.
+  it in that choice, so a comment on one of those covers it too. So if the editor turns "b c" into
+  "c b", the moved word's comment has just that word, and the other's covers both.
+- A preview's version depends only on what it shows and what its page would, so it's good again if a
+  change is undone, and can be released twice. A release is refused with 400 if it has a body that
+  isn't a JSON object, or a `version` that isn't a text or null. Its other fields are ignored.
 - For a note's count on the page, two words are the same if their bytes are, even if one of them is
   the editor's. Gaps are counted too.
 - On the page, a line break is any of Unicode's, and CR LF is one. Those that an explanation repeats
