@@ -124,7 +124,7 @@ pub fn shared_words(columns: [List<Text>], words: [Text]) -> List<Shared> {
 
   var found = List<Shared>(), word = 0, column = 0
   for step in align(profile, words.map(text => Word { text })) {
-    if step is :pair and columns[column].any(each => spelling.are_alike(each, words[word])) {
+    if step is :pair and columns[column].any(each => spelling.are_similar(each, words[word])) {
       found.push(Shared { word, column })
     }
 

@@ -1,4 +1,4 @@
-// Looser ways to compare words than byte for byte, for aligning manuscripts and finding quotations.
+// Looser ways to compare words than byte for byte, for aligning, finding quotations and the base.
 import unicode
 
 // A word without its vowel points, accents, punctuation and brackets.
@@ -27,7 +27,18 @@ fn is_letter(c: Char) -> Bool { unicode.is_letter(c) or unicode.is_digit(c) }
 // Letters without vav and yod, which scribes add and drop freely to show vowels.
 pub fn skeleton(letters_of_word: Str) -> Text { letters_of_word.replace("ו", "").replace("י", "") }
 
-pub fn are_alike(a: Str, b: Str) -> Bool {
+// The same, but it keeps a first or last one, which is more often a prefix or a suffix.
+pub fn without_inner_vowels(letters_of_word: Str) -> Text {
+  var kept = ""
+  for (at, c) in unicode.char_indices(letters_of_word) {
+    is_inner = at > 0 and at + c.utf8_size() < letters_of_word.size
+    if not (is_inner and c is 'ו' | 'י') { kept.push_char(c) }
+  }
+
+  kept
+}
+
+pub fn are_similar(a: Str, b: Str) -> Bool {
   has_letters(a) and has_letters(b) and skeleton(letters(a)) == skeleton(letters(b))
 }
 

@@ -4,7 +4,7 @@ expect letters("ברא[שית]") == "בראשית"
 expect letters("\u{fb31}\u{fb2a}") == "בש"
 expect letters("λόγος,") == "λογος"
 expect letters("[...]") == ""
-expect are_alike("מאורות", "מְאֹרֹת") and not are_alike("ו", "[...]")
+expect are_similar("מאורות", "מְאֹרֹת") and not are_similar("ו", "[...]")
 expect skeleton("מאורות") == skeleton("מארת")
 
 test "a quotation may leave out points, but can't change or add one" {

@@ -1,0 +1,36 @@
+// The editor's base, and which readings it makes alike.
+import json { Json }
+import ./spelling
+
+pub type Ignored = points | spelling
+
+// `manuscripts` has the sigla of those whose spelling is printed, best first.
+pub data Base is Json { manuscripts: List<Text>, ignore: Ignored }
+
+// What's left of a legible word once the base's differences are ignored, or none if nothing is.
+pub fn Base.form(self, word: Str) -> Text? {
+  letters = spelling.letters(word)
+  if letters.is_empty() { return none }
+  match @ignore {
+    :points => letters
+    :spelling => spelling.without_inner_vowels(letters)
+  }
+}
+
+// Without a base, nothing is ignored.
+pub fn forms(reading: [Text], base: Base?) -> List<Text> {
+  claim result == forms_of(reading, base)
+
+  if base is some(given) { reading.filter_map(word => given.form(word)) } else { reading }
+}
+
+pub spec fn forms_of(reading: [Text], base: Base?) -> [Text] {
+  given = base else return reading
+  reading.filter_map(word => given.form(word))
+}
+
+pub fn are_alike(one: [Text], other: [Text], base: Base?) -> Bool {
+  claim result == (forms_of(one, base) == forms_of(other, base))
+
+  one == other or (base is not none and forms(one, base) == forms(other, base))
+}
