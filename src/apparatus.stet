@@ -1,5 +1,6 @@
 // The notes that say what each manuscript has where it doesn't support the printed text.
 import json { Json }
+import ./likeness { Base, forms_of }
 import ./transcription
 import ./witness { Account }
 
@@ -8,7 +9,8 @@ pub type Mark = attested | editor | gap
 
 pub data Printed is Json { word: Text, mark: Mark }
 
-pub type Kind = reads | omits | damaged
+// A manuscript `spells` the printed words if the base makes its own alike to them.
+pub type Kind = reads | omits | damaged | spells
 
 // Damaged words are as they were transcribed, with their brackets.
 pub data Variant is Json { kind: Kind, words: List<Text>, manuscripts: List<Text> }
@@ -37,15 +39,22 @@ pub spec fn is_marked(printed: [Printed], reading: [Text], accounts: [Account]) 
   }
 }
 
-pub fn note(from: Size, reading: [Text], accounts: [Account]) -> Note {
-  claim result.is_on(from, reading, accounts)
+pub fn note(from: Size, reading: [Text], accounts: [Account], base: Base? = none) -> Note {
+  claim result.is_on(from, reading, accounts, base)
   claim result.variants.is_empty() == all_support(accounts, reading)
+
+  var others = variants(accounts.filter(each => not each.supports(reading)))
+  for edit each in others {
+    if each.kind != :damaged and likeness.are_alike(each.words, reading, base) {
+      each.kind = :spells
+    }
+  }
 
   Note {
     from,
     to: from + reading.size,
     support: accounts.filter(each => each.supports(reading)).map(each => each.siglum),
-    variants: variants(accounts.filter(each => not each.supports(reading))),
+    variants: others,
   }
 }
 
@@ -54,8 +63,8 @@ pub spec fn all_support(accounts: [Account], reading: [Text]) -> Bool {
 }
 
 // Only a legible manuscript that has exactly the reading supports it. Every other is in a variant,
-// and none is misreported.
-pub spec fn Note.is_on(self, from: Int, reading: [Text], accounts: [Account]) -> Bool {
+// and none is misreported. A variant is a spelling just if it's legible and alike to the reading.
+pub spec fn Note.is_on(self, from: Int, reading: [Text], accounts: [Account], base: Base?) -> Bool {
   @from == from
     and @to == from + reading.size
     and (every siglum in @support {
@@ -71,7 +80,10 @@ pub spec fn Note.is_on(self, from: Int, reading: [Text], accounts: [Account]) ->
       }
     })
     and every variant in @variants {
-      is_true_to(variant, accounts) and (variant.kind == :damaged or variant.words != reading)
+      is_true_to(variant, accounts)
+        and (variant.kind == :damaged or variant.words != reading)
+        and (variant.kind == :spells)
+          == (variant.kind != :damaged and forms_of(variant.words, base) == forms_of(reading, base))
     }
 }
 
@@ -79,7 +91,8 @@ spec fn reports(variant: Variant, account: Account) -> Bool {
   variant.manuscripts.has(account.siglum)
     and variant.words == account.words
     and (variant.kind == :damaged) == account.is_damaged
-    and (variant.kind == :omits) == (not account.is_damaged and account.words.size == 0)
+    and (variant.kind == :spells
+      or (variant.kind == :omits) == (not account.is_damaged and account.words.size == 0))
 }
 
 spec fn is_true_to(variant: Variant, accounts: [Account]) -> Bool {
@@ -94,7 +107,7 @@ pub fn variants(accounts: [Account]) -> List<Variant> {
     any variant in result { reports(variant, each) }
   }
 
-  claim every variant in result { is_true_to(variant, accounts) }
+  claim every variant in result { is_true_to(variant, accounts) and variant.kind != :spells }
 
   var groups = List<Variant>()
   for account in accounts {

@@ -28,3 +28,16 @@ test "a hole doesn't support an omission" { expect note(0, [], accounts()).suppo
 test "a word that's only in a restoration is the editor's own" {
   expect marked(["z", "w", "q"], accounts()).map(each => each.mark) == [:attested, :editor, :editor]
 }
+
+fn kinds(reading: [Text], base: Base?) -> List<Kind> {
+  note(0, reading, accounts(), base).variants.map(each => each.kind)
+}
+
+test "a legible manuscript spells a reading that it's alike to, and a damaged one never does" {
+  base = Base { manuscripts: ["A"], ignore: :points }
+  expect kinds(["z!"], base) == [:reads, :spells, :omits, :damaged, :damaged]
+  expect kinds(["׀"], base) == [:reads, :reads, :spells, :damaged, :damaged]
+  expect kinds(["v", "w", "u"], base) == [:reads, :reads, :omits, :damaged, :damaged]
+  expect kinds(["z!"], none) == [:reads, :reads, :omits, :damaged, :damaged]
+  expect note(0, ["z!"], accounts(), base).support.is_empty()
+}

@@ -6,6 +6,7 @@ import ./apparatus { Note, Printed }
 import ./choices { Choice, Passage }
 import ./collation { Collation, Manuscript }
 import ./commentary { Attached, Comment, Extent }
+import ./likeness { Base }
 import ./transcription { Spacing, Word }
 import ./witness { Witness }
 
@@ -19,6 +20,7 @@ pub data Edition {
   apparatus: List<Note>,
   manuscripts: List<Source>,
   comments: List<Attached>,
+  base: Base? = none,
 }
 
 pub type NotReady = no_manuscripts | choices_needed(Int)
@@ -28,6 +30,7 @@ pub fn build(
   manuscripts: [(Text, Manuscript)],
   made: [Choice],
   comments: [Comment],
+  base: Base? = none,
 ) -> Edition {
   proved require collated.is_of(manuscripts) and manuscripts.all_distinct(each => each.0)
   claim if succeeds {
@@ -35,12 +38,12 @@ pub fn build(
   }
 
   claim if succeeds {
-    result == assemble(collated, manuscripts, made, comments)
+    result == assemble(collated, manuscripts, made, comments, base)
   } else {
-    assemble(collated, manuscripts, made, comments) fails _
+    assemble(collated, manuscripts, made, comments, base) fails _
   }
 
-  edition = assemble(collated, manuscripts, made, comments)
+  edition = assemble(collated, manuscripts, made, comments, base)
 
   // A release can't be taken back, so make sure.
   is_exact = manuscripts.all(((siglum, each)) => edition.rebuild(siglum) == each.source)
@@ -57,12 +60,13 @@ fn assemble(
   manuscripts: [(Text, Manuscript)],
   made: [Choice],
   comments: [Comment],
+  base: Base?,
 ) -> Edition {
   proved require collated.is_of(manuscripts) and manuscripts.all_distinct(each => each.0)
   spec found = choices.passages(collated, made)
   claim succeeds == (manuscripts.size > 0 and not found.any(passage => passage.needs_choice()))
   claim if succeeds {
-    is_text_of(result.words, result.apparatus, found, collated, collated.size())
+    is_text_of(result.words, result.apparatus, found, collated, base, collated.size())
   }
 
   // Whatever isn't marked as the editor's is a gap, or is a legible word of some manuscript.
@@ -90,7 +94,7 @@ fn assemble(
   // No comment is lost or made up, and each is on the words that stand for its places, or on its
   // quote where that's printed in another order.
   claim if succeeds {
-    placed = typeset(collated, found).extents
+    placed = typeset(collated, base, found).extents
     placed.size == result.words.size
       and are_extents_of(placed, found, collated, collated.size())
       and result.comments.size == comments.size
@@ -111,8 +115,8 @@ fn assemble(
     Source { siglum, description: each.description, spacing: each.transcription().spacing }
   })
 
-  galley = typeset(collated, passages)
-  proof words_are_found(galley.words, galley.notes, passages, collated, collated.size())
+  galley = typeset(collated, base, passages)
+  proof words_are_found(galley.words, galley.notes, passages, collated, base, collated.size())
   prove every each in galley.words {
     if each.mark == :attested {
       any (_, manuscript) in manuscripts {
@@ -128,18 +132,24 @@ fn assemble(
         manuscripts[at].1.transcription().words,
       )
   } by {
-    row_is_restored(galley.words, galley.notes, passages, collated, collated.size(), at)
+    row_is_restored(galley.words, galley.notes, passages, collated, base, collated.size(), at)
   }
 
   var attached =
     comments.map(each => commentary.attach(each, collated, galley.words, galley.extents))
   attached.sort_by(each => each.from)
-  Edition { words: galley.words, apparatus: galley.notes, manuscripts: sources, comments: attached }
+  Edition {
+    words: galley.words,
+    apparatus: galley.notes,
+    manuscripts: sources,
+    comments: attached,
+    base,
+  }
 }
 
-fn typeset(collated: Collation, passages: [Passage]) -> Galley {
+fn typeset(collated: Collation, base: Base?, passages: [Passage]) -> Galley {
   proved require choices.divides(passages, collated, collated.size())
-  claim is_text_of(result.words, result.notes, passages, collated, collated.size())
+  claim is_text_of(result.words, result.notes, passages, collated, base, collated.size())
   claim result.is_placed(collated.size())
     and are_extents_of(result.extents, passages, collated, collated.size())
 
@@ -148,12 +158,12 @@ fn typeset(collated: Collation, passages: [Passage]) -> Galley {
   for at, passage in passages {
     spec end = passages.get(at)?.from else collated.size()
 
-    invariant is_text_of(galley.words, galley.notes, passages[..at], collated, end)
+    invariant is_text_of(galley.words, galley.notes, passages[..at], collated, base, end)
     invariant galley.is_placed(end)
       and are_extents_of(galley.extents, passages[..at], collated, end)
 
     spec earlier = galley
-    galley.add_passage(collated, passage)
+    galley.add_passage(collated, base, passage)
     galley.add_unanimous(collated, passage.to, passages.get(at + 1)?.from else collated.size())
     prove galley.words[..earlier.words.size] == earlier.words
   }
@@ -183,7 +193,7 @@ fn Galley.add_unanimous(edit self, collated: Collation, from: Size, to: Size) {
   }
 }
 
-fn Galley.add_passage(edit self, collated: Collation, passage: Passage) {
+fn Galley.add_passage(edit self, collated: Collation, base: Base?, passage: Passage) {
   proved require @is_placed(passage.from) and passage.from < passage.to
   proved require collated.has_accounts(passage.accounts, passage.from, passage.to)
   claim @is_placed(passage.to) and (old @extents).is_prefix_of(@extents)
@@ -194,7 +204,7 @@ fn Galley.add_passage(edit self, collated: Collation, passage: Passage) {
   } else {
     @notes.last() is some(last)
       and @notes == old @notes + [last]
-      and last.is_on(old @words.size, reading_of(passage), passage.accounts)
+      and last.is_on(old @words.size, reading_of(passage), passage.accounts, base)
   }
 
   printed: List<Printed> = match passage.outcome {
@@ -204,7 +214,7 @@ fn Galley.add_passage(edit self, collated: Collation, passage: Passage) {
   }
 
   reading = printed.map(each => each.word)
-  note = apparatus.note(@words.size, reading, passage.accounts)
+  note = apparatus.note(@words.size, reading, passage.accounts, base)
   if not note.variants.is_empty() { @notes.push(note) }
   @words.append(printed)
   @extents.append(match passage.outcome {

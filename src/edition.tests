@@ -1,11 +1,16 @@
-import ./apparatus { display }
+import ./apparatus { display, Variant }
 import ./choices { Pick }
 import ./shelf { Shelf }
 
-fn published(shelf: Shelf, picks: [(Int, Int, Pick)] = [], comments: [Comment] = []) -> Edition {
+fn published(
+  shelf: Shelf,
+  picks: [(Int, Int, Pick)] = [],
+  comments: [Comment] = [],
+  base: Base? = none,
+) -> Edition {
   collated = shelf.collation()
   made = picks.map(((first, last, pick)) => choices.choose(collated, first, last, pick))
-  build(collated, shelf.manuscripts, made, comments)
+  build(collated, shelf.manuscripts, made, comments, base)
 }
 
 test "there's no edition until every disagreement is settled" {
@@ -60,6 +65,16 @@ test "a legible word isn't the editor's, though its manuscript is damaged in the
   expect edition.apparatus[0].variants.map(each => (each.kind, each.manuscripts))
     == [(:damaged, ["A"])]
   expect edition.rebuild("A") == "a b [c] d"
+}
+
+fn by_points(sigla: [Text]) -> Base { Base { manuscripts: sigla, ignore: :points } }
+
+test "the editor's own spelling of a manuscript's word is still marked as the editor's" {
+  edition = published(Shelf.of(["a b c"]), [(1, 1, :own(["b!"]))], base: by_points(["A"]))
+  expect display(edition.words) == "a ⟨b!⟩ c" and edition.rebuild("A") == "a b c"
+  expect edition.apparatus is [note] and note.support.is_empty()
+  expect edition.apparatus[0].variants
+    == [Variant { kind: :spells, words: ["b"], manuscripts: ["A"] }]
 }
 
 fn comment(quote: Str, first: Size, last: Size) -> Comment {

@@ -10,6 +10,7 @@ import ./apparatus { display, running_text, Note, Printed }
 import ./collation { Collation }
 import ./commentary { Attached }
 import ./edition { Edition, Source }
+import ./likeness { Base }
 import ./page
 import ./preparation { prepare }
 import ./state { database, Release, State }
@@ -33,6 +34,7 @@ data EditionView is Json {
   apparatus: List<Note>,
   manuscripts: List<Source>,
   comments: List<Attached>,
+  base: Base?,
   version: Text? = none,  // Only a preview has one.
 }
 
@@ -42,9 +44,10 @@ fn view(title: Str, take built: Edition) -> EditionView {
     and result.apparatus == old built.apparatus
     and result.manuscripts == old built.manuscripts
     and result.comments == old built.comments
+    and result.base == old built.base
 
-  Edition { words, apparatus, manuscripts, comments } = take built
-  EditionView { title, text: display(words), words, apparatus, manuscripts, comments }
+  Edition { words, apparatus, manuscripts, comments, base } = take built
+  EditionView { title, text: display(words), words, apparatus, manuscripts, comments, base }
 }
 
 // It's a hash of all that a reader would get, so it changes just when some of that does.

@@ -8,6 +8,7 @@ spec fn is_text_of(
   notes: [Note],
   passages: [Passage],
   collated: Collation,
+  base: Base?,
   end: Int,
 ) -> Bool {
   decreases passages.size
@@ -22,11 +23,11 @@ spec fn is_text_of(
 
   earlier = passages[..passages.size - 1]
   if apparatus.all_support(passage.accounts, reading) {
-    is_text_of(words[..from], notes, earlier, collated, passage.from)
+    is_text_of(words[..from], notes, earlier, collated, base, passage.from)
   } else {
     notes.last() is some(note)
-      and note.is_on(from, reading, passage.accounts)
-      and is_text_of(words[..from], notes[..notes.size - 1], earlier, collated, passage.from)
+      and note.is_on(from, reading, passage.accounts, base)
+      and is_text_of(words[..from], notes[..notes.size - 1], earlier, collated, base, passage.from)
   }
 }
 

@@ -157,8 +157,11 @@ fn ordinal(words: [Printed], at: Size, style: Style) -> Text {
 fn describe(variant: Variant) -> Text {
   (sigla, words) = (variant.manuscripts.join(" "), transcription.join(variant.words))
   match variant.kind {
-    :reads => "{words} {sigla}"
-    :omits => "omitted in {sigla}"
+    :reads | :omits | :spells => if words.is_empty() {
+      "omitted in {sigla}"
+    } else {
+      "{words} {sigla}"
+    }
     :damaged => if words.is_empty() { "damaged in {sigla}" } else { "damaged in {sigla} ({words})" }
   }
 }

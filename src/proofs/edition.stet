@@ -26,10 +26,11 @@ proof fn words_are_found(
   notes: [Note],
   passages: [Passage],
   collated: Collation,
+  base: Base?,
   end: Int,
 ) {
   require choices.divides(passages, collated, end),
-    is_text_of(words, notes, passages, collated, end)
+    is_text_of(words, notes, passages, collated, base, end)
   claim are_found(words, collated)
   decreases passages.size
 
@@ -48,6 +49,7 @@ proof fn words_are_found(
       earlier_notes,
       passages[..passages.size - 1],
       collated,
+      base,
       passage.from,
     )
     printing_is_found(words[from..to], passage, collated)
@@ -105,12 +107,13 @@ proof fn note_is_true(
   note: Note,
   passage: Passage,
   collated: Collation,
+  base: Base?,
   at: Int,
 ) {
   require is_printing_of(lemma, passage),
     collated.has_accounts(passage.accounts, passage.from, passage.to)
   require collated.witnesses.all_distinct(each => each.siglum), 0 <= at < collated.witnesses.size
-  require note.is_on(note.from, reading_of(passage), passage.accounts)
+  require note.is_on(note.from, reading_of(passage), passage.accounts, base)
   claim keeps_damage(
     reported(lemma, note, collated.witnesses[at].siglum),
     row(collated.witnesses[at], passage.from, passage.to),
@@ -136,11 +139,12 @@ proof fn row_is_restored(
   notes: [Note],
   passages: [Passage],
   collated: Collation,
+  base: Base?,
   end: Int,
   at: Int,
 ) {
   require choices.divides(passages, collated, end),
-    is_text_of(words, notes, passages, collated, end)
+    is_text_of(words, notes, passages, collated, base, end)
   require collated.witnesses.all_distinct(each => each.siglum), 0 <= at < collated.witnesses.size
   claim fit(notes, words.size)
   claim keeps_damage(
@@ -162,12 +166,13 @@ proof fn row_is_restored(
       earlier_notes,
       passages[..passages.size - 1],
       collated,
+      base,
       passage.from,
       at,
     )
 
     if has_note {
-      note_is_true(words[from..to], notes[notes.size - 1], passage, collated, at)
+      note_is_true(words[from..to], notes[notes.size - 1], passage, collated, base, at)
     } else {
       agreement_is_true(words[from..to], passage, collated, at)
       more_is_restored(words, from, notes, manuscript.siglum)
