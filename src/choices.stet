@@ -1,6 +1,7 @@
 // Finds the passages where the manuscripts don't simply agree, and what is to be printed in each.
 import ./collation { Collation }
-import ./witness { Account }
+import ./likeness { Base, forms_of }
+import ./witness { Account, Cell }
 
 // The editor's reading from one place through another. `seen` has each legible reading that the
 // manuscripts had there when it was chosen, and `glimpsed` the legible words of each damaged one.
@@ -53,7 +54,7 @@ fn are_among(words: [Text], known: [Text]) -> Bool {
 }
 
 pub type Outcome =
-  | agreed(List<Text>)  // Every manuscript that's legible here has these words.
+  | agreed(List<Text>)  // Every manuscript that's legible here has these words, or alike ones.
   | chosen(List<Text>)
   | lost      // Every manuscript is damaged here, and the editor has supplied nothing.
   | open      // The editor has yet to choose.
@@ -64,15 +65,20 @@ pub data Passage { from: Size, to: Size, accounts: List<Account>, outcome: Outco
 
 pub fn Passage.needs_choice(self) -> Bool { @outcome is :open | :outdated }
 
-pub fn outcome(accounts: [Account], choice: Choice?, has_missed_words: Bool) -> Outcome {
-  // Without a choice, words are printed only if a legible manuscript has them and none differs.
-  claim if result is :agreed(words) {
-    choice is none
-      and accounts.any(each => not each.is_damaged)
-      and accounts.all(each => each.is_damaged or each.words == words)
-  }
+// Whether it's one place that differs only in what the base ignores. That has a note, but the draft
+// doesn't list it.
+pub fn Passage.is_mere_spelling(self) -> Bool {
+  @outcome is :agreed(_) and @to == @from + 1 and @accounts.all(each => not each.is_damaged)
+}
 
-  claim if result is :open { choice is none and are_at_odds(accounts) }
+pub fn outcome(
+  accounts: [Account],
+  choice: Choice?,
+  has_missed_words: Bool,
+  base: Base?,
+) -> Outcome {
+  claim if result is :agreed(words) { choice is none and agree_on(words, accounts, base) }
+  claim if result is :open { choice is none and are_at_odds(accounts, base) }
   claim (result is :lost) == (choice is none and accounts.all(each => each.is_damaged))
 
   claim (result is :chosen(_))
@@ -88,17 +94,34 @@ pub fn outcome(accounts: [Account], choice: Choice?, has_missed_words: Bool) -> 
     return if has_basis and not has_news { :chosen(made.words) } else { :outdated }
   }
 
+  if leader(accounts, base) is some(first) {
+    are_alike =
+      accounts.all(each => each.is_damaged or likeness.are_alike(each.words, first.words, base))
+    return if are_alike { :agreed(first.words) } else { :open }
+  }
+
   legible = accounts.first_where(each => not each.is_damaged) else return :lost
   is_disputed = accounts.any(each => not each.is_damaged and each.words != legible.words)
   if is_disputed { :open } else { :agreed(legible.words) }
 }
 
+// The first of the base's manuscripts that's legible in a passage.
+fn leader(accounts: [Account], base: Base?) -> read Account? {
+  from accounts
+
+  for siglum in (try base).manuscripts {
+    return accounts.first_where(each => each.siglum == siglum and not each.is_damaged) else continue
+  }
+
+  none
+}
+
 // Each choice is one passage. Elsewhere a passage runs for as long as the manuscripts fall into the
 // same groups, so a hole or a missing line in one doesn't swallow the differences among the rest.
 // Between the passages, every manuscript has the same legible words.
-pub fn passages(collated: Collation, choices: [Choice]) -> List<Passage> {
+pub fn passages(collated: Collation, choices: [Choice], base: Base? = none) -> List<Passage> {
   claim divides(result, collated, collated.size())
-  claim every passage in result { passage.is_decided_by(choices, collated) }
+  claim every passage in result { passage.is_decided_by(choices, collated, base) }
 
   // No choice is passed over.
   claim every choice in choices {
@@ -115,7 +138,7 @@ pub fn passages(collated: Collation, choices: [Choice]) -> List<Passage> {
   var found = List<Passage>(), from = 0
   while from < collated.size() {
     invariant 0 <= from <= collated.size() and divides(found, collated, from)
-    invariant every passage in found { passage.is_decided_by(choices, collated) }
+    invariant every passage in found { passage.is_decided_by(choices, collated, base) }
     invariant every choice in choices {
       if collated.columns[choice.first] < from {
         any passage in found { passage.is_for(choice, collated) }
@@ -131,7 +154,7 @@ pub fn passages(collated: Collation, choices: [Choice]) -> List<Passage> {
     to = if choice is some(made) {
       end_of_choice(collated, made, by_column)
     } else {
-      end_of_run(collated, from, by_column)
+      end_of_run(collated, base, from, by_column)
     }
 
     prove every column, _ in by_column { column <= from or column >= to }
@@ -143,7 +166,13 @@ pub fn passages(collated: Collation, choices: [Choice]) -> List<Passage> {
 
     accounts = collated.accounts(from, to)
     has_missed_words = choice is some(made) and made.has_missed_words(collated)
-    passage = Passage { from, to, outcome: outcome(accounts, choice, has_missed_words), accounts }
+    passage = Passage {
+      from,
+      to,
+      outcome: outcome(accounts, choice, has_missed_words, base),
+      accounts,
+    }
+
     prove every made in choices {
       if from <= collated.columns[made.first] < to { passage.is_for(made, collated) }
     }
@@ -169,21 +198,51 @@ pub spec fn end_of(found: [Passage]) -> Int { found.last()?.to else 0 }
 
 // Whether its reading is one that the editor chose for it, or else one that nothing legible
 // disputes.
-pub spec fn Passage.is_decided_by(self, choices: [Choice], collated: Collation) -> Bool {
+pub spec fn Passage.is_decided_by(
+  self,
+  choices: [Choice],
+  collated: Collation,
+  base: Base?,
+) -> Bool {
   match @outcome {
-    :agreed(words) => (any each in @accounts { not each.is_damaged })
-      and every each in @accounts { each.is_damaged or each.words == words }
+    :agreed(words) => agree_on(words, @accounts, base)
     :chosen(_) | :outdated => any choice in choices { @is_for(choice, collated) }
     :lost => every each in @accounts { each.is_damaged }
-    :open => are_at_odds(@accounts)
+    :open => are_at_odds(@accounts, base)
   }
 }
 
-spec fn are_at_odds(accounts: [Account]) -> Bool {
-  any one in accounts {
-    not one.is_damaged
-      and any other in accounts { not other.is_damaged and other.words != one.words }
+// Whether these are the words of the first legible base manuscript, and every legible reading is
+// alike to them. If no base manuscript is legible, every legible one has to have exactly these.
+spec fn agree_on(words: [Text], accounts: [Account], base: Base?) -> Bool {
+  if base is some(given) and has_legible(accounts, given.manuscripts) {
+    (any rank, siglum in given.manuscripts {
+      not has_legible(accounts, given.manuscripts[..rank]) and any each in accounts {
+        each.siglum == siglum and not each.is_damaged and each.words == words
+      }
+    })
+      and every each in accounts {
+        each.is_damaged or forms_of(each.words, base) == forms_of(words, base)
+      }
+  } else {
+    (any each in accounts { not each.is_damaged })
+      and every each in accounts { each.is_damaged or each.words == words }
   }
+}
+
+spec fn are_at_odds(accounts: [Account], base: Base?) -> Bool {
+  applies = base is some(given) and has_legible(accounts, given.manuscripts)
+  any one in accounts {
+    not one.is_damaged and any other in accounts {
+      not other.is_damaged
+        and other.words != one.words
+        and not (applies and forms_of(other.words, base) == forms_of(one.words, base))
+    }
+  }
+}
+
+spec fn has_legible(accounts: [Account], sigla: [Text]) -> Bool {
+  any each in accounts { not each.is_damaged and sigla.has(each.siglum) }
 }
 
 // Whether it covers just this choice's places, and has its words unless it's outdated.
@@ -225,32 +284,76 @@ fn is_unanimous(collated: Collation, column: Size) -> Bool {
   not first.is_damaged and collated.witnesses.all(each => each.cells[column] == first)
 }
 
-fn end_of_run(collated: Collation, from: Size, chosen: Map<Size, Choice>) -> Size {
+fn end_of_run(collated: Collation, base: Base?, from: Size, chosen: Map<Size, Choice>) -> Size {
   require from < collated.size()
   claim from < result <= collated.size()
   claim every column, _ in chosen { column <= from or column >= result }
 
-  groups = grouping(collated, from)
+  first = compare(collated, base, from)
+
+  // Where the manuscripts are all alike, each place has its own note.
+  if first.groups.all(group => group == 0) { return from + 1 }
+
   var end = from + 1
   for column in from + 1..collated.size() {
     invariant from < end <= column and every start, _ in chosen { start <= from or start >= column }
 
     if chosen.has(column) { break }
     if collated.is_vacant(column) { continue }
-    if grouping(collated, column) != groups { break }
-    end = column + 1
+    next = compare(collated, base, column)
+    if next.groups == first.groups {
+      end = column + 1
+    } else if not (next.is_blank and next.leader == first.leader) {
+      break
+    }
   }
 
   end
 }
 
-// For each manuscript, the first one that has the same in this column, or none if it's damaged.
-fn grouping(collated: Collation, column: Size) -> List<Int?> {
-  collated.witnesses.map<Int?>(each => {
-    cell = each.cells[column]
-    if cell.is_damaged { return none }
-    collated.witnesses.find_where(other => other.cells[column] == cell)
-  })
+// How the manuscripts compare in one column.
+data Comparison {
+  // For each manuscript, the first one that has the same or alike, or none if it's damaged.
+  groups: List<Int?>,
+
+  // The rank of the first legible base manuscript.
+  leader: Int? = none,
+
+  // Whether all of its words count as nothing. Then it doesn't end a passage, any more than a
+  // vacant column does, unless it has to be printed from another manuscript.
+  is_blank: Bool = false,
+}
+
+fn compare(collated: Collation, base: Base?, column: Size) -> Comparison {
+  witnesses = collated.witnesses
+  if base is some(given) {
+    rank = given.manuscripts.find_where(siglum => {
+      witnesses.any(each => each.siglum == siglum and not each.cells[column].is_damaged)
+    })
+
+    if rank is not none {
+      forms = witnesses.map(each => form_of(each.cells[column], given))
+      return Comparison {
+        groups: grouping(forms),
+        leader: rank,
+        is_blank: forms.all(cell => cell.text is none),
+      }
+    }
+  }
+
+  Comparison { groups: grouping(witnesses.map(each => each.cells[column])) }
+}
+
+fn form_of(cell: Cell, base: Base) -> Cell {
+  if cell.text is some(word) and not cell.is_damaged {
+    Cell { ..cell, text: base.form(word) }
+  } else {
+    cell
+  }
+}
+
+fn grouping(cells: [Cell]) -> List<Int?> {
+  cells.map<Int?>(cell => if cell.is_damaged { none } else { cells.find(cell) })
 }
 
 pub type Pick = follow(Text) | own(List<Text>)

@@ -1,7 +1,10 @@
 import ./shelf { Shelf }
 
-fn outcomes(shelf: Shelf, choices: [Choice] = []) -> List<Outcome> {
-  passages(shelf.collation(), choices).map(passage => passage.outcome)
+// Those of the passages that a draft lists.
+fn outcomes(shelf: Shelf, choices: [Choice] = [], base: Base? = none) -> List<Outcome> {
+  passages(shelf.collation(), choices, base)
+    .filter(passage => not passage.is_mere_spelling())
+    .map(passage => passage.outcome)
 }
 
 test "only a disagreement among legible manuscripts needs a choice" {
@@ -72,4 +75,36 @@ test "the editor's own words are outdated when a manuscript supplies some right 
     == :outdated
   expect outcome_after("a b c", (1, 1), :own(["x", "b"]), ("A", "a x b c")) == :outdated
   expect outcome_after("a b c", (1, 1), :follow("A"), ("A", "a x b c")) == :chosen(["b"])
+}
+
+fn by_points(sigla: [Text]) -> Base { Base { manuscripts: sigla, ignore: :points } }
+
+// The columns of each passage that needs a choice, if A is the base.
+fn open_columns(sources: [Str]) -> List<(Size, Size)> {
+  passages(Shelf.of(sources).collation(), [], by_points(["A"]))
+    .filter(passage => passage.needs_choice())
+    .map(passage => (passage.from, passage.to))
+}
+
+test "a base shows the missing line among differences of spelling" {
+  expect open_columns(["a, b, c, d, e,", "a b e"]) == [(2, 4)]
+  expect open_columns(["a, b, c, d,", "a x y d", "a b! c d"]) == [(1, 3)]
+}
+
+test "the first legible base manuscript settles a place, and without one any difference is open" {
+  shelf = Shelf.of(["a, [b] c,", "a b! c", "a b c"])
+  expect outcomes(shelf, base: by_points(["A"])) == [:open]
+  expect outcomes(shelf, base: by_points(["A", "B", "C"])) == [:agreed(["b!"])]
+  expect outcomes(shelf, base: by_points(["A", "C", "B"])) == [:agreed(["b"])]
+}
+
+test "a lone paseq doesn't split a passage, and isn't at either end of an open one" {
+  expect open_columns(["a b ׀ c d", "a d"]) == [(1, 4)]
+  expect open_columns(["a b ׀ c d", "a x ׀ y d"]) == [(1, 4)]
+  expect open_columns(["a ׀ b ׀ d", "a d"]) == [(2, 3)]
+}
+
+test "a paseq that's all that can be read of the base in a passage is still printed" {
+  found = passages(Shelf.of(["a [b] ׀ [c] d", "a b c d"]).collation(), [], by_points(["A"]))
+  expect found.map(passage => passage.outcome) == [:agreed(["b"]), :agreed(["׀"]), :agreed(["c"])]
 }

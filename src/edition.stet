@@ -63,7 +63,7 @@ fn assemble(
   base: Base?,
 ) -> Edition {
   proved require collated.is_of(manuscripts) and manuscripts.all_distinct(each => each.0)
-  spec found = choices.passages(collated, made)
+  spec found = choices.passages(collated, made, base)
   claim succeeds == (manuscripts.size > 0 and not found.any(passage => passage.needs_choice()))
   claim if succeeds {
     is_text_of(result.words, result.apparatus, found, collated, base, collated.size())
@@ -107,7 +107,7 @@ fn assemble(
   }
 
   if manuscripts.is_empty() { fail NotReady.no_manuscripts }
-  passages = choices.passages(collated, made)
+  passages = choices.passages(collated, made, base)
   needed = passages.count(passage => passage.needs_choice())
   if needed > 0 { fail NotReady.choices_needed(needed) }
 

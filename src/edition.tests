@@ -77,6 +77,25 @@ test "the editor's own spelling of a manuscript's word is still marked as the ed
     == [Variant { kind: :spells, words: ["b"], manuscripts: ["A"] }]
 }
 
+fn spans(edition: Edition) -> List<(Size, Size)> {
+  edition.apparatus.map(note => (note.from, note.to))
+}
+
+test "a spelling has a note of its own, unless it's in a passage with damage" {
+  edition = published(Shelf.of(["a, b, c, d,", "a b c d", "a [...]"]), base: by_points(["A"]))
+  expect display(edition.words) == "a, b, c, d," and spans(edition) == [(0, 1), (1, 4)]
+  expect edition.apparatus[1].variants.map(each => each.kind) == [:spells, :damaged]
+}
+
+test "a paseq is printed just if the base has it, and either way is only a spelling" {
+  sources = ["אֱלֹהִים ׀ לָאוֹר יוֹם", "אלהים לאור יום"]
+  (at, siglum, words): (Int, Text, List<Text>) = each((0, "A", []), (1, "B", ["׀"]))
+  edition = published(Shelf.of(sources), base: by_points([siglum]))
+  expect display(edition.words) == sources[at] and edition.apparatus.size == 4
+  expect edition.apparatus[1].variants.map(each => (each.kind, each.words)) == [(:spells, words)]
+  expect edition.rebuild("A") == sources[0] and edition.rebuild("B") == sources[1]
+}
+
 fn comment(quote: Str, first: Size, last: Size) -> Comment {
   Comment { commentator: "Rashi", quote, text: "…", first, last, entered_by: "ann" }
 }
