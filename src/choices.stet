@@ -28,18 +28,17 @@ fn neighbors(collated: Collation, from: Size, to: Size) -> Neighbors {
 }
 
 // Whether some manuscript, damaged or not, now has legible words here that the editor hadn't seen.
-pub fn Choice.has_missed_words(self, collated: Collation) -> Bool {
+pub fn Choice.has_missed_words(self, collated: Collation, base: Base?) -> Bool {
   var from = collated.columns[@first], to = collated.columns[@last] + 1
   if @neighbors is some(around) {
     from = if around.before is some(id) { collated.columns[id] + 1 } else { 0 }
     to = if around.after is some(id) { collated.columns[id] } else { collated.size() }
   }
 
+  known = (@seen + @glimpsed).map(words => likeness.forms(words, base))
   collated.witnesses.any(each => {
-    words = each.legible_words(from, to)
-    not words.is_empty()
-      and not @seen.any(known => are_among(words, known))
-      and not @glimpsed.any(known => are_among(words, known))
+    words = likeness.forms(each.legible_words(from, to), base)
+    not words.is_empty() and not known.any(reading => are_among(words, reading))
   })
 }
 
@@ -82,14 +81,17 @@ pub fn outcome(
   claim (result is :lost) == (choice is none and accounts.all(each => each.is_damaged))
 
   claim (result is :chosen(_))
-    == (choice is some(made) and made.stands(accounts) and not has_missed_words)
+    == (choice is some(made) and made.stands(accounts, base) and not has_missed_words)
   claim (result is :outdated)
-    == (choice is some(made) and (has_missed_words or not made.stands(accounts)))
+    == (choice is some(made) and (has_missed_words or not made.stands(accounts, base)))
   claim if result is :chosen(words) { choice is some(made) and words == made.words }
 
   if choice is some(made) {
+    known = made.seen.map(words => likeness.forms(words, base))
     has_news = has_missed_words
-      or accounts.any(each => not each.is_damaged and not made.seen.has(each.words))
+      or accounts.any(
+        each => not each.is_damaged and not known.has(likeness.forms(each.words, base))
+      )
     has_basis = made.is_own or accounts.any(each => each.supports(made.words))
     return if has_basis and not has_news { :chosen(made.words) } else { :outdated }
   }
@@ -125,7 +127,7 @@ pub fn passages(collated: Collation, choices: [Choice], base: Base? = none) -> L
 
   // No choice is passed over.
   claim every choice in choices {
-    any passage in result { passage.is_for(choice, collated) }
+    any passage in result { passage.is_for(choice, collated, base) }
   }
 
   by_column = Map.of(choices, choice => (collated.columns[choice.first], choice))
@@ -141,7 +143,7 @@ pub fn passages(collated: Collation, choices: [Choice], base: Base? = none) -> L
     invariant every passage in found { passage.is_decided_by(choices, collated, base) }
     invariant every choice in choices {
       if collated.columns[choice.first] < from {
-        any passage in found { passage.is_for(choice, collated) }
+        any passage in found { passage.is_for(choice, collated, base) }
       }
     }
 
@@ -165,7 +167,7 @@ pub fn passages(collated: Collation, choices: [Choice], base: Base? = none) -> L
     }
 
     accounts = collated.accounts(from, to)
-    has_missed_words = choice is some(made) and made.has_missed_words(collated)
+    has_missed_words = choice is some(made) and made.has_missed_words(collated, base)
     passage = Passage {
       from,
       to,
@@ -174,7 +176,7 @@ pub fn passages(collated: Collation, choices: [Choice], base: Base? = none) -> L
     }
 
     prove every made in choices {
-      if from <= collated.columns[made.first] < to { passage.is_for(made, collated) }
+      if from <= collated.columns[made.first] < to { passage.is_for(made, collated, base) }
     }
 
     found.push(passage)
@@ -206,7 +208,7 @@ pub spec fn Passage.is_decided_by(
 ) -> Bool {
   match @outcome {
     :agreed(words) => agree_on(words, @accounts, base)
-    :chosen(_) | :outdated => any choice in choices { @is_for(choice, collated) }
+    :chosen(_) | :outdated => any choice in choices { @is_for(choice, collated, base) }
     :lost => every each in @accounts { each.is_damaged }
     :open => are_at_odds(@accounts, base)
   }
@@ -246,23 +248,24 @@ spec fn has_legible(accounts: [Account], sigla: [Text]) -> Bool {
 }
 
 // Whether it covers just this choice's places, and has its words unless it's outdated.
-pub spec fn Passage.is_for(self, choice: Choice, collated: Collation) -> Bool {
+pub spec fn Passage.is_for(self, choice: Choice, collated: Collation, base: Base?) -> Bool {
   opaque
 
   collated.columns.get(choice.first) == @from
     and collated.columns.get(choice.last) == @to - 1
-    and if choice.stands(@accounts) and not choice.has_missed_words(collated) {
+    and if choice.stands(@accounts, base) and not choice.has_missed_words(collated, base) {
       @outcome is :chosen(words) and words == choice.words
     } else {
       @outcome is :outdated
     }
 }
 
-// A choice stands only while the editor has seen every legible reading, and one that was taken from
-// a manuscript only while a legible manuscript has it.
-pub spec fn Choice.stands(self, accounts: [Account]) -> Bool {
-  (every each in accounts { each.is_damaged or @seen.has(each.words) })
-    and (@is_own or any each in accounts { not each.is_damaged and each.words == @words })
+// A choice stands only while the editor has seen every legible reading or an alike one, and one
+// that was taken from a manuscript only while a legible manuscript has exactly that.
+pub spec fn Choice.stands(self, accounts: [Account], base: Base?) -> Bool {
+  (every each in accounts {
+    each.is_damaged or any words in @seen { forms_of(words, base) == forms_of(each.words, base) }
+  }) and (@is_own or any each in accounts { not each.is_damaged and each.words == @words })
 }
 
 fn end_of_choice(collated: Collation, choice: Choice, chosen: Map<Size, Choice>) -> Size {

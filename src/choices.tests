@@ -53,13 +53,20 @@ test "a choice outlasts any change but a new reading or the loss of its own" {
 }
 
 // The outcome of a choice in A, once this manuscript has been entered as well, or in its place.
-fn outcome_after(source: Str, places: (Int, Int), pick: Pick, later: (Str, Str)) -> Outcome {
+fn outcome_after(
+  source: Str,
+  places: (Int, Int),
+  pick: Pick,
+  later: (Str, Str),
+  base: Base? = none,
+) -> Outcome {
   var shelf = Shelf.of([source])
   choice = choose(shelf.collation(), places.0, places.1, pick)
   shelf.put(later.0, later.1)
   collated = shelf.collation()
   from = collated.columns[places.0]
-  passages(collated, [choice]).first_where(each => each.from == from)?.outcome else panic("lost")
+  passages(collated, [choice], base).first_where(each => each.from == from)?.outcome
+    else panic("lost")
 }
 
 test "a choice is outdated by a new word in a manuscript that's partly damaged there" {
@@ -107,4 +114,25 @@ test "a lone paseq doesn't split a passage, and isn't at either end of an open o
 test "a paseq that's all that can be read of the base in a passage is still printed" {
   found = passages(Shelf.of(["a [b] ׀ [c] d", "a b c d"]).collation(), [], by_points(["A"]))
   expect found.map(passage => passage.outcome) == [:agreed(["b"]), :agreed(["׀"]), :agreed(["c"])]
+}
+
+test "an alike reading that turns up outdates a choice only while there's no base" {
+  (pick, later): (Pick, Str) = each(
+    (:follow("A"), "a b c d e"),
+    (:follow("A"), "a b [c] d e"),
+    (:own(["x"]), "a ׀ b, c, d, e"),
+  )
+
+  expect outcome_after("a b, c, d, e", (1, 3), pick, ("B", later), by_points(["A"])) is :chosen(_)
+  expect outcome_after("a b, c, d, e", (1, 3), pick, ("B", later)) == :outdated
+}
+
+test "a base doesn't save a choice from new words, or from the loss of exactly its own" {
+  later = each(("B", "a b x d e"), ("B", "a x [c] d e"), ("B", "a b d e"), ("A", "a b! c, d, e"))
+  expect outcome_after("a b, c, d, e", (1, 3), :follow("A"), later, by_points(["A"])) == :outdated
+}
+
+test "words that were glimpsed beside damage count as seen in an alike spelling" {
+  expect outcome_after("a b, [c] d", (1, 2), :own(["x"]), ("B", "a b [c] d"), by_points(["A"]))
+    == :chosen(["x"])
 }
