@@ -2,7 +2,6 @@
 // the caller themselves.
 import error
 import server/private_rows { Private, Reader }
-import ./choices { Choice }
 import ./collation { Collation, Layout, Manuscript }
 import ./commentary { Comment }
 import ./revision { Sources }
@@ -80,6 +79,6 @@ pub fn editor(state: State, member: Str, text: Str) -> Editor {
   Editor { scholar: found, reader: private_rows.read_as(member) }
 }
 
-pub fn Editor.read(self, row: Private<Choice>) -> Choice {
-  row.read(@reader) else panic("a text's choices belong to its editor")
+pub fn Editor.read<T: Copy + Owned>(self, row: Private<T>) -> T {
+  row.read(@reader) else panic("a text's choices and base belong to its editor")
 }

@@ -1,4 +1,5 @@
-// The routes by which a text's editor, and nobody else, sees the draft and chooses its readings.
+// The routes by which a text's editor, and nobody else, sees the draft, chooses its readings and
+// sets its base.
 import error
 import json { Json }
 import server/http { Request, Response, SignedIn }
@@ -7,6 +8,7 @@ import ./access
 import ./apparatus { Variant }
 import ./choices { Choice, Outcome, Passage, Pick }
 import ./collation { Collation }
+import ./likeness { Base, Ignored }
 import ./preparation { prepare }
 import ./state { database, State }
 import ./transcription
@@ -15,6 +17,8 @@ pub fn add_routes(edit router: http.Router<Text>) {
   router.read("GET /texts/:text/draft", show_draft)
   router.write("POST /texts/:text/choices", choose)
   router.write("DELETE /texts/:text/choices/:first", withdraw)
+  router.write("PUT /texts/:text/base", set_base)
+  router.write("DELETE /texts/:text/base", clear_base)
 }
 
 type PageSize = Int where 1 <= it <= 5_000
@@ -32,6 +36,7 @@ data PassageView {
 
 pub data Draft is Json {
   revision: Int,
+  base: Base?,
   choices_needed: Int,
   passages: List<PassageView>,
   next: Int?,
@@ -61,13 +66,14 @@ fn show_draft(caller: SignedIn<Text>, request: Request, text: Str, wanted: Wante
 
 pub fn draft_reply(state: State, member: Str, text: Str, wanted: Wanted) -> Draft {
   editor = access.editor(state, member, text)
-  draft(editor.scholar.collation(state), state.choices_of(editor), wanted)
+  draft(editor.scholar.collation(state), state.choices_of(editor), state.base_of(editor), wanted)
 }
 
-fn draft(collated: Collation, made: [Choice], wanted: Wanted) -> Draft {
+fn draft(collated: Collation, made: [Choice], base: Base?, wanted: Wanted) -> Draft {
   start = if wanted.from is some(id) { error.found(collated.columns.get(id)) } else { 0 }
   var shown = List<PassageView>(), next: Int? = none, choices_needed = 0
-  for passage in choices.passages(collated, made) {
+  for passage in choices.passages(collated, made, base) {
+    if passage.is_mere_spelling() { continue }
     if passage.needs_choice() { choices_needed += 1 } else if wanted.open { continue }
     if passage.to <= start or next is not none { continue }
     if shown.size < wanted.limit {
@@ -77,7 +83,7 @@ fn draft(collated: Collation, made: [Choice], wanted: Wanted) -> Draft {
     }
   }
 
-  Draft { revision: collated.layout.revision, choices_needed, passages: shown, next }
+  Draft { revision: collated.layout.revision, base, choices_needed, passages: shown, next }
 }
 
 type OwnWords = Text where it.size <= 1_000
@@ -172,6 +178,38 @@ fn withdraw(caller: SignedIn<Text>, request: Request, text: Str, first: Int) -> 
   database.write(request, caller, (state, tx) => {
     editor = access.editor(state, tx.user_id, text)
     if not state.remove_choice(editor, first) { fail error.not_found() }
+    http.empty(204)
+  })
+}
+
+data NewBase is Json { manuscripts: List<Text>, ignore: Ignored }
+
+fn set_base(caller: SignedIn<Text>, request: Request, text: Str, new: NewBase) -> Response {
+  base = Base { manuscripts: new.manuscripts, ignore: new.ignore }
+  database.write(request, caller, (state, tx) => {
+    editor = access.editor(state, tx.user_id, text)
+    error.check(not base.manuscripts.is_empty(), "a base needs a manuscript", code: "bad_base")
+    for at, siglum in base.manuscripts {
+      error.check(
+        state.manuscripts.has((text, siglum)),
+        "siglum {at + 1} isn't a manuscript of this text",
+        code: "bad_base",
+      )
+      error.check(
+        not base.manuscripts[..at].has(siglum),
+        "siglum {at + 1} is repeated",
+        code: "bad_base",
+      )
+    }
+
+    state.set_base(editor, base)
+    http.empty(204)
+  })
+}
+
+fn clear_base(caller: SignedIn<Text>, request: Request, text: Str) -> Response {
+  database.write(request, caller, (state, tx) => {
+    state.clear_base(access.editor(state, tx.user_id, text))
     http.empty(204)
   })
 }

@@ -61,6 +61,7 @@ fn build(state: State, editor: Editor) -> Edition {
     manuscripts,
     state.choices_of(editor),
     editor.scholar.comments(state),
+    state.base_of(editor),
   ) catch reason {
     fail match reason {
       :no_manuscripts => error.conflict("the text has no manuscripts", code: "no_manuscripts")

@@ -60,11 +60,11 @@ fn transcribe(scholar: TestClient, text: Str, siglum: Str, source: Str) -> Reply
   scholar.put("/texts/{text}/manuscripts/{siglum}", body)
 }
 
-// Starts a text whose manuscripts are called A, B, C and so on.
-fn text_with(editor: TestClient, sources: [Str]) -> Text {
+// Starts a text whose manuscripts are each called by one of the letters.
+fn text_with(editor: TestClient, sources: [Str], sigla: Str = "ABCDEFGH") -> Text {
   id = start_text(editor)
   for at, source in sources {
-    expect transcribe(editor, id, "ABCDEFGH"[at..at + 1], source).status() == 201
+    expect transcribe(editor, id, sigla[at..at + 1], source).status() == 201
   }
 
   id
@@ -392,7 +392,7 @@ test "a release that's retried after a new manuscript isn't reported as refused"
   })
 }
 
-type Write = add_scholar | transcribe | remove | choose | withdraw | comment | release
+type Write = add_scholar | transcribe | remove | choose | withdraw | comment | release | set_base
 
 fn send(editor: TestClient, text: Str, write: Write) -> Reply {
   match write {
@@ -403,6 +403,7 @@ fn send(editor: TestClient, text: Str, write: Write) -> Reply {
     :withdraw => editor.delete("/texts/{text}/choices/1")
     :comment => comment(editor, text, "b")
     :release => release(editor, text)
+    :set_base => set_base(editor, text, ["B"])
   }
 }
 
@@ -824,6 +825,117 @@ test "a comment is removed only by the scholar who entered it or the editor" wit
   })
 }
 
+fn set_base(editor: TestClient, text: Str, sigla: [Text], ignore: Str = "points") -> Reply {
+  editor.put(
+    "/texts/{text}/base",
+    json.object().put("manuscripts", sigla).put("ignore", ignore).finish(),
+  )
+}
+
+// The first place of each passage that needs a choice.
+fn open_places(editor: TestClient, text: Str) -> List<Int> {
+  draft = editor.get("/texts/{text}/draft?open=true")
+  List.filled_by(draft.int_at("choices_needed"), at => draft.int_at("passages.{at}.first"))
+}
+
+// Isaiah 40:6 in L, Q and A.
+const isaiah: List<Str> = [
+  "קוֹל אֹמֵר קְרָא וְאָמַר מָה אֶקְרָא כָּל־הַבָּשָׂר חָצִיר",
+  "קול אומר קרא ואומרה מה אקרא כול הבשר חציר",
+  "קול אמר קרא ואמר מה אקרא כל הבשר חציר",
+]
+
+test "the draft needs a choice only for what the base doesn't ignore" with scenarios {
+  with_server(() => {
+    ann = sign_up("ann")
+    id = text_with(ann, isaiah, "LQA")
+    without = ann.get("/texts/{id}/draft")
+    expect without.int_at("choices_needed") == 7 and not without.body.contains("base")
+
+    expect set_base(ann, id, ["L"], "spelling").status() == 204
+    kill()
+    start([])
+    draft = ann.get("/texts/{id}/draft")
+    expect draft.json_at("base") == `{"manuscripts":["L"],"ignore":"spelling"}`
+    expect open_places(ann, id) == [3] and draft.int_at("passages.size") == 1
+
+    _ = set_base(ann, id, ["L"], "points")
+    expect open_places(ann, id) == [1, 3, 6]
+    for _ in 0..2 { expect ann.delete("/texts/{id}/base").status() == 204 }
+    expect ann.get("/texts/{id}/draft").body == without.body
+  })
+}
+
+test "a bad base is refused, and the last one stays" with scenarios {
+  with_server(() => {
+    ann = sign_up("ann")
+    id = text_with(ann, ["a", "a"])
+    _ = set_base(ann, id, ["B", "A"])
+    bad: List<List<Text>> = [[], ["Z"], ["A", "Z"], ["A", "B", "A"], [""], ["Z".repeat(100_000)]]
+    for sigla in bad { expect set_base(ann, id, sigla).status() == 400 }
+    expect set_base(ann, id, ["A"], "accents").status() == 400
+    expect ann.put("/texts/{id}/base", `{"manuscripts":["A"]}`).status() == 400
+    expect ann.get("/texts/{id}/draft").json_at("base.manuscripts") == `["B","A"]`
+  })
+}
+
+test "a base manuscript is passed over while it's removed" with scenarios {
+  with_server(() => {
+    ann = sign_up("ann")
+    id = text_with(ann, ["a,", "a!", "a", "a?"])
+    _ = set_base(ann, id, ["B", "A"])
+    _ = ann.delete("/texts/{id}/manuscripts/B")
+    preview = ann.get("/texts/{id}/preview")
+    expect preview.text_at("text") == "a," and preview.json_at("base.manuscripts") == `["A"]`
+
+    _ = ann.delete("/texts/{id}/manuscripts/A")
+    expect open_places(ann, id) == [0] and not ann.get("/texts/{id}/draft").body.contains("base")
+
+    _ = transcribe(ann, id, "B", "a;")
+    expect ann.get("/texts/{id}/preview").text_at("text") == "a;"
+  })
+}
+
+test "a choice is judged by the base as it stands now" with scenarios {
+  with_server(() => {
+    ann = sign_up("ann")
+    id = text_with(ann, ["a, b, c,", "a x c"], "LA")
+    _ = set_base(ann, id, ["L"])
+    _ = choose(ann, id, `{"first":1,"last":1,"follow":"L"}`)
+    _ = transcribe(ann, id, "B", "a b c")
+    draft = ann.get("/texts/{id}/draft")
+    expect draft.text_at("passages.0.status") == "chosen" and not draft.contains("spells")
+
+    _ = ann.delete("/texts/{id}/base")
+    expect ann.get("/texts/{id}/draft").text_at("passages.1.status") == "outdated"
+    _ = set_base(ann, id, ["L"])
+    expect ann.get("/texts/{id}/draft").body == draft.body
+    _ = transcribe(ann, id, "L", "a, b! c,")
+    expect ann.get("/texts/{id}/draft").text_at("passages.0.status") == "outdated"
+  })
+}
+
+test "a scholar can't set, clear or notice the base" with scenarios {
+  set_time_limit(5m)
+  two_worlds.run(with_server, worlds => {
+    (ann, bo) = (sign_up("ann"), sign_up("bo"))
+    id = text_with(ann, ["a b", "a b,"])
+    _ = add_scholar(ann, id, "bo")
+    _ = worlds.secretly(owner: ann, outsiders: [bo, anonymous()], () => set_base(ann, id, ["B"]))
+
+    expect set_base(bo, id, ["A"]).status() == 403 and set_base(bo, id, ["Z"]).status() == 403
+    expect bo.delete("/texts/{id}/base").status() == 403
+    _ = transcribe(bo, id, "C", "a b!")
+    for outsider in [bo, anonymous()] {
+      _ = choose(outsider, id, `{"first":1,"last":1,"follow":"B"}`)
+      _ = (
+        comment(outsider, id, "b"),
+        outsider.post("/texts/{id}/editions", `{"version":"a guess"}`),
+      )
+    }
+  })
+}
+
 // The tests below find each route by themselves, starting from what this sends.
 fn set_up_customer(name: Str) -> Customer {
   (editor, scholar, leaver) = (sign_up(name), sign_up("{name}_scholar"), sign_up("{name}_leaver"))
@@ -837,6 +949,7 @@ fn set_up_customer(name: Str) -> Customer {
     `{"revision":2,"choices":[{"first":1,"last":1,"own":"a"}]}`,
   )
   _ = choose(editor, id, `{"first":1,"last":1,"follow":"B"}`)
+  _ = set_base(editor, id, ["A", "B"])
   _ = comment(scholar, id, name, (2, 2))
   _ = scholar.get("/texts/{id}/search?quote=in")
   _ = release(editor, id)
@@ -847,6 +960,7 @@ fn set_up_customer(name: Str) -> Customer {
       (scholar, "/texts/:text/preview"),
       (scholar, "/texts/:text/editions"),
       (scholar, "/texts/:text/choices/*"),
+      (scholar, "/texts/:text/base"),
       (scholar, "/texts/:text/scholars/*"),
     ],
     leavers: [(leaver, editor.new_request("DELETE", "/texts/{id}/scholars/{leaver_id}", ""))],

@@ -7,6 +7,7 @@ import ./choice_routes
 import ./choices { Choice }
 import ./comment_routes
 import ./edition_routes
+import ./likeness { Base }
 import ./manuscript_routes
 import ./state { State }
 import ./text_routes
@@ -62,10 +63,10 @@ fn outcome(state: State, viewer: Str, text: Str, get: Get) -> Reply {
   reply_to(state, viewer, text, get) catch refusal { :refusal(refusal) }
 }
 
-pub type Change = add(Choice) | remove(first: Int)
+pub type Change = add(Choice) | remove(first: Int) | set_base(Base) | clear_base
 
-// No choice that any editor makes or withdraws changes the reply or the refusal that a GET gets,
-// unless it's for the draft or the preview of a text that the viewer edits.
+// No choice or base that any editor makes or withdraws changes the reply or the refusal that a GET
+// gets, unless it's for the draft or the preview of a text that the viewer edits.
 pub fn choice_changes_no_reply(
   edit state: State,
   viewer: Str,
@@ -83,6 +84,8 @@ pub fn choice_changes_no_reply(
   match change {
     :add(choice) => state.add_choice(editor, choice)
     :remove(first) => _ = state.remove_choice(editor, first)
+    :set_base(base) => state.set_base(editor, base)
+    :clear_base => state.clear_base(editor)
   }
 
   after = outcome(state, viewer, text, get)

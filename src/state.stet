@@ -7,6 +7,7 @@ import ./choices { Choice }
 import ./collation { Layout, Manuscript }
 import ./commentary { Comment }
 import ./edition { Edition }
+import ./likeness { Base }
 import ./page { Style }
 
 pub type Title = Text where 1 <= it.char_count() <= 200
@@ -45,8 +46,9 @@ pub type State {
   pub comments: store.Table<(Text, Text), Private<Comment>> = store.Table(),        // by id
 
   // These are by their first place, and belong to the editor. Even a count of them would tell
-  // something, so other modules reach them only through the three methods that take an Editor.
+  // something, so other modules reach them only through the methods that take an Editor.
   choices: store.Table<(Text, Int), Private<Choice>> = store.Table(),
+  bases: store.Table<Text, Private<Base>> = store.Table(),  // as private as the choices
 
   // These are by the edition's number, and are public.
   pub releases: store.Table<(Text, Int), Release> = store.Table(),
@@ -70,6 +72,21 @@ pub fn State.remove_choice(edit self, editor: Editor, first: Int) -> Bool {
   true
 }
 
+// A manuscript that has been removed is passed over, and with none left there's no base.
+pub fn State.base_of(self, editor: Editor) -> Base? {
+  saved = editor.read(try @bases.get(editor.scholar.text))
+  left = saved.manuscripts.filter(siglum => @manuscripts.has((editor.scholar.text, siglum)))
+  if left.is_empty() { none } else { Base { ..saved, manuscripts: left } }
+}
+
+pub fn State.set_base(edit self, editor: Editor, base: Base) {
+  @bases.put(editor.scholar.text, Private(editor.scholar.work.editor, base))
+}
+
+pub fn State.clear_base(edit self, editor: Editor) {
+  if @bases.has(editor.scholar.text) { @bases.remove(editor.scholar.text) }
+}
+
 fn State.has_on_team(self, text: Str, member: Str) -> Bool {
   @works.get(text) is some(work) and work.has_on_team(member)
 }
@@ -85,7 +102,7 @@ pub State is saved_state.Stored {
 
   fn rules(before: State, after: State, edit tx: Tx) {
     // A new table won't compile until it's listed here.
-    State { works, layouts, manuscripts, comments, choices, releases, editions } = after
+    State { works, layouts, manuscripts, comments, choices, bases, releases, editions } = after
 
     own_works = works.all_old_rows(before.works, work => work.editor == tx.user_id)
       and works.all_new_values(before.works, work => work.editor, id => id == tx.user_id)
@@ -114,15 +131,24 @@ pub State is saved_state.Stored {
     kept_by_editor = tx.keeps_rule("a text's choices are its editor's alone", by_editor)
     proved require kept_by_editor
 
+    base_by_editor = bases.all_changes(
+      before.bases,
+      (text, _, _) => after.has_editor(text, tx.user_id),
+    ) and bases.all_new_values(before.bases, row => row.owner, id => id == tx.user_id)
+    kept_base_by_editor = tx.keeps_rule("a text's base is its editor's alone", base_by_editor)
+    proved require kept_base_by_editor
+
     // Otherwise a choice could show in a row that others read, as a revision or a time of change.
-    leaves_no_trace = choices.all_changes(before.choices, (_, _, _) => false)
+    leaves_no_trace = (choices.all_changes(before.choices, (_, _, _) => false)
+        and bases.all_changes(before.bases, (_, _, _) => false))
       or (works.all_changes(before.works, (_, _, _) => false)
         and layouts.all_changes(before.layouts, (_, _, _) => false)
         and manuscripts.all_changes(before.manuscripts, (_, _, _) => false)
         and comments.all_changes(before.comments, (_, _, _) => false)
         and releases.all_changes(before.releases, (_, _, _) => false)
         and editions.all_changes(before.editions, (_, _, _) => false))
-    kept_no_trace = tx.keeps_rule("a change to the choices changes nothing else", leaves_no_trace)
+    kept_no_trace =
+      tx.keeps_rule("a change to the choices or the base changes nothing else", leaves_no_trace)
     proved require kept_no_trace
 
     is_final = releases.all_old_rows(before.releases, _ => false)

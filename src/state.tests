@@ -67,6 +67,17 @@ test "a change to the choices changes nothing else" {
   })
 }
 
+test "a text's base is its editor's alone, and a change to it changes nothing else" {
+  base = Base { manuscripts: ["L"], ignore: :points }
+  expect is_allowed("ann", state => state.bases.put("t", Private("ann", base)))
+  expect not is_allowed("bo", state => state.bases.put("t", Private("bo", base)))
+  expect not is_allowed("ann", state => state.bases.put("t", Private("t", base)))
+  expect not is_allowed("ann", state => {
+    state.bases.put("t", Private("ann", base))
+    state.layouts.put("t", Private("t", Layout { revision: 1 }))
+  })
+}
+
 test "only its editor releases a text, and a released edition never changes" {
   expect is_allowed("ann", state => state.editions.insert(("t", 2), blank()))
   expect not is_allowed("bo", state => state.editions.insert(("t", 2), blank()))
