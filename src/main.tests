@@ -866,6 +866,37 @@ test "the draft needs a choice only for what the base doesn't ignore" with scena
   })
 }
 
+test "an edition has its base's spelling, and its page has only the real variant" with scenarios {
+  with_server(() => {
+    (ann, reader) = (sign_up("ann"), anonymous())
+    id = text_with(ann, isaiah, "LQA")
+    _ = set_base(ann, id, ["L"], "spelling")
+    _ = choose(ann, id, `{"first":3,"last":3,"follow":"L"}`)
+    _ = comment(ann, id, "כול הבשר")
+    _ = release(ann, id)
+    _ = set_base(ann, id, ["Q"])
+
+    released = reader.get("/editions/{id}/1")
+    expect released.text_at("text") == isaiah[0] and released.int_at("apparatus.size") == 9
+    expect released.json_at("base") == `{"manuscripts":["L"],"ignore":"spelling"}`
+    for at in 0..9 {
+      expect released.int_at("apparatus.{at}.from") == at
+      expect released.int_at("apparatus.{at}.to") == at + 1
+    }
+
+    expect released.json_at("apparatus.3")
+      == `{"from":3,"to":4,"support":["L"],"variants":[{"kind":"spells","words":["ואמר"],"manuscripts":["A"]},`
+        + `{"kind":"reads","words":["ואומרה"],"manuscripts":["Q"]}]}`
+    expect released.text_at("comments.0.explanation.text").contains("the reading of Q.")
+    expect reader.get("/editions/{id}/1/page").body.contains(
+      "\nQ\nBase: L, ignoring spelling\n\nApparatus\n1 וְאָמַר] L (A); ואומרה Q\n\nCommentary\n"
+    )
+    for at, siglum in ["L", "Q", "A"] {
+      expect reader.get("/editions/{id}/1/manuscripts/{siglum}").body == isaiah[at]
+    }
+  })
+}
+
 test "a bad base is refused, and the last one stays" with scenarios {
   with_server(() => {
     ann = sign_up("ann")

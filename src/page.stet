@@ -57,8 +57,13 @@ fn back_matter(edition: Edition, style: Style) -> Text {
     page.add("{indented("{each.siglum} {each.description}".trim(), style)}\n")
   }
 
-  if not edition.apparatus.is_empty() { page.add("\nApparatus\n") }
+  if edition.base is some(base) {
+    page.add("Base: {base.manuscripts.join(" ")}, ignoring {base.ignore.name}\n")
+  }
+
+  if edition.apparatus.any(note => is_shown(note)) { page.add("\nApparatus\n") }
   for note in edition.apparatus {
+    if not is_shown(note) { continue }
     page.add("{line_number(note.from, note.to)} {entry(edition, note, style)}\n")
   }
 
@@ -93,7 +98,10 @@ fn line_number(from: Size, to: Size) -> Int {
   word / words_per_line + 1
 }
 
-// The text's words, who supports them, and then what each of the other manuscripts has.
+fn is_shown(note: Note) -> Bool { note.variants.any(variant => variant.kind != :spells) }
+
+// The text's words, who supports them, who spells them otherwise, and then what each of the other
+// manuscripts has.
 fn entry(edition: Edition, note: Note, style: Style) -> Text {
   is_gap = edition.words[note.from..note.to].any(each => each.mark is :gap)
   support = if is_gap {
@@ -104,8 +112,20 @@ fn entry(edition: Edition, note: Note, style: Style) -> Text {
     note.support.join(" ")
   }
 
-  variants = note.variants.map(variant => describe(variant)).join("; ")
-  "{lemma(edition.words, note, style)}] {support}; {variants}"
+  variants = note.variants
+    .filter(variant => variant.kind != :spells)
+    .map(variant => describe(variant))
+    .join("; ")
+  "{lemma(edition.words, note, style)}] {support}{spellers(edition, note)}; {variants}"
+}
+
+// Their sigla in parentheses, in the order of the edition's manuscripts.
+fn spellers(edition: Edition, note: Note) -> Text {
+  found = note.variants
+    .filter(variant => variant.kind == :spells)
+    .flat_map(variant => variant.manuscripts)
+  if found.is_empty() { return "" }
+  " ({edition.manuscripts.map(each => each.siglum).filter(siglum => found.has(siglum)).join(" ")})"
 }
 
 fn lemma(words: [Printed], note: Note, style: Style) -> Text {

@@ -1,5 +1,6 @@
-import ./choices
+import ./choices { Pick }
 import ./commentary { Comment }
+import ./likeness { Base }
 import ./shelf { Shelf }
 
 test "a page has the text, each kind of note, and the commentary" {
@@ -136,4 +137,31 @@ test "four spaces follow each line break that's typed anywhere, and nothing else
 
 test "an empty line that's typed is indented too" {
   expect page_with("x\n\ny") == page_with("typed").replace("typed", "x\n    \n    y")
+}
+
+// What follows the list of manuscripts, if the base ignores points. Each pick is for one place.
+fn after_manuscripts(sources: [Str], sigla: [Text], picks: [(Int, Pick)] = []) -> List<Text> {
+  shelf = Shelf.of(sources)
+  collated = shelf.collation()
+  made = picks.map(((place, pick)) => choices.choose(collated, place, place, pick))
+  base = Base { manuscripts: sigla, ignore: :points }
+  shown = render("Title", edition.build(collated, shelf.manuscripts, made, [], base), :unambiguous)
+  shown.lines()[5 + sources.size..].map<Text>(line => line)
+}
+
+test "a page names its base, and leaves off the notes that have only spellings" {
+  siglum = each("A", "B")
+  expect after_manuscripts(["אֱלֹהִים ׀ לָאוֹר יוֹם", "אלהים לאור יום"], [siglum])
+    == ["Base: {siglum}, ignoring points"]
+  expect after_manuscripts(["a, b, c, d,", "a b c d", "a [...]"], ["A"])
+    == ["Base: A, ignoring points", "", "Apparatus", "1 b, c, d,] A (B); damaged in C ([...])"]
+  expect after_manuscripts(["a, [b] c,", "a b! c", "a b c"], ["A", "B"])
+    == ["Base: A B, ignoring points", "", "Apparatus", "1 b!] B (C); damaged in A ([b])"]
+}
+
+test "a note's spellings are in one pair of parentheses, in the order of the manuscripts" {
+  sources = ["a b c", "a b, c", "a b! c", "a x c", "a b, c"]
+  expect after_manuscripts(sources, ["A"], [(1, :follow("A"))])[3..] == ["1 b] A (B C E); x D"]
+  expect after_manuscripts(sources, ["A"], [(1, :own(["b?"]))])[3..]
+    == ["1 ⟨b?⟩] editor (A B C E); x D"]
 }
