@@ -1,5 +1,6 @@
 // The notes that say what each manuscript has where it doesn't support the printed text.
 import json { Json }
+import server/store
 import ./likeness { Base, forms_of }
 import ./transcription
 import ./witness { Account }
@@ -17,7 +18,23 @@ pub data Variant is Json { kind: Kind, words: List<Text>, manuscripts: List<Text
 
 // A note on the printed words from `from` up to `to`. Every manuscript is either in `support` or in
 // one of the variants.
-pub data Note is Json { from: Size, to: Size, support: List<Text>, variants: List<Variant> }
+pub data Note {
+  from: Size,
+  to: Size,
+  support: List<Text>,
+  variants: List<Variant>,
+  is_on_choice: Bool = false,
+}
+
+pub Note is Json { skip is_on_choice }
+pub Note is store.Row  // which does keep that field
+
+// A choice among nothing but spellings is how the editor has the page print their words.
+pub fn Note.shows_spellings(self) -> Bool {
+  @is_on_choice
+    and @variants.any(each => each.kind == :spells)
+    and not @variants.any(each => each.kind is :reads | :omits)
+}
 
 // Marks each word of a reading that no manuscript legibly has in this passage as the editor's own.
 pub fn marked(reading: [Text], accounts: [Account]) -> List<Printed> {

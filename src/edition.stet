@@ -214,7 +214,8 @@ fn Galley.add_passage(edit self, collated: Collation, base: Base?, passage: Pass
   }
 
   reading = printed.map(each => each.word)
-  note = apparatus.note(@words.size, reading, passage.accounts, base)
+  var note = apparatus.note(@words.size, reading, passage.accounts, base)
+  note.is_on_choice = passage.outcome is :chosen(_)
   if not note.variants.is_empty() { @notes.push(note) }
   @words.append(printed)
   @extents.append(match passage.outcome {

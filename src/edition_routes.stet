@@ -50,8 +50,16 @@ fn view(title: Str, take built: Edition) -> EditionView {
   EditionView { title, text: display(words), words, apparatus, manuscripts, comments, base }
 }
 
-// It's a hash of all that a reader would get, so it changes just when some of that does.
-fn version_of(shown: EditionView) -> Text { codec.hex(sha256.sha256(json.encode(shown))) }
+// It's a hash of all that a reader would get, so it changes just when some of that does. The
+// JSON has all of that but which notes have their spellings on the page.
+fn version_of(shown: EditionView) -> Text {
+  var published = json.encode(shown)
+  for at, note in shown.apparatus {
+    if note.shows_spellings() { published.add(" {at}") }
+  }
+
+  codec.hex(sha256.sha256(published))
+}
 
 fn build(state: State, editor: Editor) -> Edition {
   manuscripts = editor.scholar.manuscripts(state)

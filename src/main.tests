@@ -523,7 +523,18 @@ fn content(preview: Reply) -> Text {
 }
 
 // Some of these change the edition, some undo another, and some change only what isn't published.
-type Edit = restore | respace | describe | agree | remove | comment | uncomment | follow | supply
+type Edit =
+  | restore
+  | respace
+  | describe
+  | agree
+  | remove
+  | comment
+  | uncomment
+  | follow
+  | supply
+  | set_base
+  | clear_base
 
 fn make(editor: TestClient, text: Str, change: Edit) {
   _ = match change {
@@ -540,6 +551,8 @@ fn make(editor: TestClient, text: Str, change: Edit) {
     }
     :follow => choose(editor, text, `{"first":1,"last":1,"follow":"A"}`)
     :supply => choose(editor, text, `{"first":1,"last":1,"own":"x"}`)
+    :set_base => set_base(editor, text, ["A"])
+    :clear_base => editor.delete("/texts/{text}/base")
   }
 }
 
@@ -569,7 +582,7 @@ test "a release that names a preview publishes just that, and is refused only if
 
 test "a change that arrives with a release isn't published under an earlier preview"
     with scenarios {
-  change: Edit = each(:describe, :comment, :supply)
+  change: Edit = each(:describe, :comment, :supply, :set_base)
   delay = each(0ms, 1ms, 1s)
   with_server(() => {
     ann = sign_up("ann")
@@ -894,6 +907,44 @@ test "an edition has its base's spelling, and its page has only the real variant
     for at, siglum in ["L", "Q", "A"] {
       expect reader.get("/editions/{id}/1/manuscripts/{siglum}").body == isaiah[at]
     }
+  })
+}
+
+test "a choice puts a variant on the page that the base had hidden" with scenarios {
+  with_server(() => {
+    (ann, reader) = (sign_up("ann"), anonymous())
+    id = text_with(ann, ["דבר הוא עמו", "ודבר היא עמי"], "LS")
+    _ = set_base(ann, id, ["L"], "spelling")
+    expect open_places(ann, id) == [0, 2]
+    _ = choose(ann, id, `{"first":0,"last":0,"follow":"L"},{"first":2,"last":2,"follow":"L"}`)
+    hiding = naming_preview(ann, id)
+    _ = ann.post("/texts/{id}/editions", hiding)
+
+    _ = choose(ann, id, `{"first":1,"last":1,"follow":"L"}`)
+    expect ann.post("/texts/{id}/editions", hiding).text_at("error") == "changed"
+    _ = release(ann, id)
+    kill()
+    start([])
+
+    expect reader.get("/editions/{id}/1/page").body
+      .ends_with("Apparatus\n1 דבר] L; ודבר S\n1 עמו] L; עמי S\n")
+    expect reader.get("/editions/{id}/2/page").body
+      .ends_with("ודבר S\n1 הוא] L; היא S\n1 עמו] L; עמי S\n")
+    expect reader.get("/editions/{id}/2").text_at("apparatus.1.variants.0.kind") == "spells"
+  })
+}
+
+test "a release is refused if a base has been set since the preview that it names" with scenarios {
+  with_server(() => {
+    ann = sign_up("ann")
+    id = text_with(ann, ["a b c"])
+    stale = naming_preview(ann, id)
+    _ = set_base(ann, id, ["A"])
+    refusal = ann.post("/texts/{id}/editions", stale)
+    expect refusal.status() == 409 and refusal.text_at("error") == "changed"
+
+    _ = ann.delete("/texts/{id}/base")
+    expect ann.post("/texts/{id}/editions", stale).status() == 201
   })
 }
 

@@ -98,7 +98,9 @@ fn line_number(from: Size, to: Size) -> Int {
   word / words_per_line + 1
 }
 
-fn is_shown(note: Note) -> Bool { note.variants.any(variant => variant.kind != :spells) }
+fn is_shown(note: Note) -> Bool {
+  note.shows_spellings() or note.variants.any(variant => variant.kind != :spells)
+}
 
 // The text's words, who supports them, who spells them otherwise, and then what each of the other
 // manuscripts has.
@@ -112,11 +114,14 @@ fn entry(edition: Edition, note: Note, style: Style) -> Text {
     note.support.join(" ")
   }
 
-  variants = note.variants
-    .filter(variant => variant.kind != :spells)
-    .map(variant => describe(variant))
-    .join("; ")
-  "{lemma(edition.words, note, style)}] {support}{spellers(edition, note)}; {variants}"
+  (brief, full) = if note.shows_spellings() {
+    ("", note.variants)
+  } else {
+    (spellers(edition, note), note.variants.filter(variant => variant.kind != :spells))
+  }
+
+  variants = full.map(variant => describe(variant)).join("; ")
+  "{lemma(edition.words, note, style)}] {support}{brief}; {variants}"
 }
 
 // Their sigla in parentheses, in the order of the edition's manuscripts.

@@ -165,3 +165,13 @@ test "a note's spellings are in one pair of parentheses, in the order of the man
   expect after_manuscripts(sources, ["A"], [(1, :own(["b?"]))])[3..]
     == ["1 ⟨b?⟩] editor (A B C E); x D"]
 }
+
+test "a choice with no other reading or omission has its spellings printed in full" {
+  expect after_manuscripts(["a b c"], ["A"], [(1, :own(["b!"]))])[3..] == ["1 ⟨b!⟩] editor; b A"]
+  expect after_manuscripts(["a b c", "a [b] c", "a b, c"], ["A"], [(1, :follow("C"))])[3..]
+    == ["1 b,] C; b A; damaged in B ([b])"]
+  expect after_manuscripts(["a ׀ c", "a c"], ["A"], [(1, :follow("A"))])[3..]
+    == ["1 ׀] A; omitted in B"]
+  expect after_manuscripts(["a b c", "a c", "a b, c"], ["A"], [(1, :follow("A"))])[3..]
+    == ["1 b] A (C); omitted in B"]
+}
