@@ -3,7 +3,11 @@
 import ./choices { Choice, Pick }
 import ./commentary { Attached, Comment, Explanation }
 import ./edition { Edition, NotReady }
-import ./model { opening, own, source_of, Expected, Model, Step, Steps }
+import ./likeness { Base, Ignored }
+import ./model {
+  base_opening, opening, own, source_in, source_of, BaseStep, BaseSteps, Expected, Model, Spelled,
+  Spellings, Step, Steps,
+}
 import ./page
 
 // `made` has the real choice for each of the model's decisions, by its first place.
@@ -37,7 +41,13 @@ fn Desk.apply(edit self, step: Step) {
 
 fn Desk.edition(self, comments: [Comment] = []) -> Edition {
   made = @model.decisions.filter_map(each => @made.get(each.first))
-  edition.build(@model.shelf.collation(), @model.shelf.manuscripts, made, comments)
+  edition.build(
+    @model.shelf.collation(),
+    @model.shelf.manuscripts,
+    made,
+    comments,
+    @model.standing_base(),
+  )
 }
 
 // Follows a legible manuscript in everything that's undecided.
@@ -64,6 +74,77 @@ test "an edition prints what was chosen, and there's none while a choice is miss
     desk.settle()
     desk.check_text()
   }
+}
+
+fn Desk.apply_with_base(edit self, step: BaseStep) {
+  match step {
+    :plain(other) => @apply(other)
+    :copy_out(n, spellings) => @model.shelf.put("M{n}", source_in(spellings))
+    :set_base(best, next, ignore) => _ = @model.set_base(best, next, ignore)
+    :clear_base => @model.base = none
+  }
+}
+
+fn Desk.check_notes(self) {
+  published = @edition()
+  for note in published.apparatus {
+    printed = published.words[note.from..note.to].map(each => each.word)
+    for variant in note.variants.filter(each => each.kind != :damaged) {
+      is_alike = @model.leveled(variant.words) == @model.leveled(printed)
+      expect variant.words != printed and not variant.words.any(word => word.contains("["))
+      expect (variant.kind == :spells) == is_alike
+
+      // Only a choice prints what some legible manuscript isn't alike to.
+      expect is_alike or note.is_on_choice
+    }
+  }
+
+  expect published.apparatus.count(note => note.is_on_choice) <= @model.decisions.size
+  for (siglum, manuscript) in @model.shelf.manuscripts {
+    expect published.rebuild(siglum) == manuscript.source
+  }
+}
+
+test "as the base and the spellings change, an edition prints and notes what the model does" (
+  steps: BaseSteps,
+) {
+  var desk = Desk { model: Model {} }
+  for step in base_opening + steps {
+    desk.apply_with_base(step)
+    desk.check_text()
+    desk.settle()
+    desk.check_text()
+    desk.check_notes()
+  }
+}
+
+// The columns of each passage in the draft, and whether it needs a choice.
+fn outline(model: Model) -> List<(Size, Size, Bool)> {
+  choices.passages(model.shelf.collation(), [], model.base)
+    .filter(passage => not passage.is_mere_spelling())
+    .map(passage => (passage.from, passage.to, passage.needs_choice()))
+}
+
+test "a draft has the passages that it would if alike words were the same" (
+  drawn: [Spellings; 3],
+  ignore: Ignored,
+  is_worn: Bool,
+) {
+  // Taking a paseq out would let damage spread past it, so a text has just one or the other.
+  left_out: List<Spelled> = if is_worn { [:paseq] } else { [:hole, :restored] }
+  var model = Model { base: Base { manuscripts: ["M2", "M0", "M1"], ignore } }
+  for n, spellings in drawn {
+    model.shelf.put("M{n}", source_in(spellings.filter(each => not left_out.has(each)) + [:b]))
+  }
+
+  var leveled = Model { shelf: model.shelf }
+  for edit (siglum, manuscript) in leveled.shelf.manuscripts {
+    row = model.row(siglum).filter(each => each.1 != "׀")
+    manuscript.source = model.leveled(row.map(each => each.1)).join(" ")
+    manuscript.places = row.map(each => model.id(each.0))
+  }
+
+  expect outline(model) == outline(leveled)
 }
 
 fn Desk.comment(self, quote: Str, first: Int, last: Int) -> Comment {

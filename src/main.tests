@@ -6,7 +6,9 @@ import server/request_search
 import server/scenarios { Reply, TestClient, anonymous, as_user, kill, start, wait }
 import server/two_worlds
 import ./choices { Pick }
-import ./model { opening, own, source_of, Model, Step, Steps, Tokens }
+import ./model {
+  base_opening, opening, own, source_in, source_of, BaseStep, BaseSteps, Model, Step, Steps, Tokens,
+}
 
 fn with_server(scenario: fn()) { scenarios.run(main, scenario) }
 
@@ -647,6 +649,18 @@ fn step_in_both(editor: TestClient, text: Str, edit plain: Model, step: Step) {
   }
 }
 
+// Settles whatever needs a choice, and compares a release with the model.
+fn release_in_both(editor: TestClient, text: Str, edit plain: Model) {
+  while plain.verdict() is :undecided(first, last) {
+    expect release(editor, text).text_at("error") == "undecided"
+    choose_in_both(editor, text, edit plain, (first, last), plain.some_pick(first, last))
+  }
+
+  :prints(words) = plain.verdict() else panic("the text is settled")
+  released = anonymous().get("/editions/{text}/{release(editor, text).int_at("number")}")
+  expect released.json_at("words") == json.encode(words.map(each => each.printed))
+}
+
 test "whatever is sent, a release prints what the model does" (steps: Steps) with scenarios {
   set_time_limit(5m)
   with_server(() => {
@@ -655,14 +669,38 @@ test "whatever is sent, a release prints what the model does" (steps: Steps) wit
     var plain = Model {}
     for step in opening + steps {
       step_in_both(ann, id, edit plain, step)
-      while plain.verdict() is :undecided(first, last) {
-        expect release(ann, id).text_at("error") == "undecided"
-        choose_in_both(ann, id, edit plain, (first, last), plain.some_pick(first, last))
-      }
+      release_in_both(ann, id, edit plain)
+    }
+  })
+}
 
-      :prints(words) = plain.verdict() else panic("the text is settled")
-      released = anonymous().get("/editions/{id}/{release(ann, id).int_at("number")}")
-      expect released.json_at("words") == json.encode(words.map(each => each.printed))
+fn base_step_in_both(editor: TestClient, text: Str, edit plain: Model, step: BaseStep) {
+  match step {
+    :plain(other) => step_in_both(editor, text, edit plain, other)
+    :copy_out(n, spellings) => {
+      plain.shelf.put("M{n}", source_in(spellings))
+      expect transcribe(editor, text, "M{n}", source_in(spellings)).status() is 200 | 201
+    }
+    :set_base(best, next, ignore) => if plain.set_base(best, next, ignore) is some(base) {
+      expect set_base(editor, text, base.manuscripts, ignore.name).status() == 204
+    }
+    :clear_base => {
+      plain.base = none
+      expect editor.delete("/texts/{text}/base").status() == 204
+    }
+  }
+}
+
+test "whatever becomes of the base, a release prints what the model does" (steps: BaseSteps)
+    with scenarios {
+  set_time_limit(5m)
+  with_server(() => {
+    ann = sign_up("ann")
+    id = start_text(ann)
+    var plain = Model {}
+    for step in base_opening + steps {
+      base_step_in_both(ann, id, edit plain, step)
+      release_in_both(ann, id, edit plain)
     }
   })
 }

@@ -2,6 +2,7 @@
 // given, and shares no other code with the service.
 import ./apparatus { Mark, Printed }
 import ./choices { Pick }
+import ./likeness { Base, Ignored }
 import ./shelf { Shelf }
 
 pub type Few = Int where 0 <= it <= 2
@@ -37,6 +38,38 @@ pub type Step =
 
 pub type Steps = List<Step> where it.size <= 12
 
+// Each word, and what's left of it under either kind of base.
+pub table Spelled | text: Str  | points: Str | spelling: Str {
+  a               | "a"        | "a"         | "a"
+  stopped         | "a,"       | "a"         | "a"
+  b               | "b"        | "b"         | "b"
+  defective       | "כל"       | "כל"        | "כל"
+  pointed         | "כָּל"       | "כל"        | "כל"
+  full            | "כול"      | "כול"       | "כל"
+  paseq           | "׀"        | ""          | ""
+  hole            | "[...]"    | "[...]"     | "[...]"
+  restored        | "[hidden]" | "[hidden]"  | "[hidden]"
+}
+
+pub type Spellings = List<Spelled> where 1 <= it.size <= 7
+
+// A history may also have manuscripts that differ in spelling, and a base.
+pub type BaseStep =
+  | plain(Step)
+  | copy_out(Few, Spellings)
+  | set_base(Few, Few, Ignored)
+  | clear_base
+
+pub type BaseSteps = List<BaseStep> where it.size <= 12
+
+pub const base_opening: List<BaseStep> = [
+  :copy_out(0, [:stopped, :pointed, :paseq, :b, :restored, :stopped]),
+  :copy_out(1, [:a, :full, :b, :defective, :a]),
+  :set_base(0, 0, :spelling),
+]
+
+pub fn source_in(spellings: [Spelled]) -> Text { spellings.map(each => each.text).join(" ") }
+
 // Each history starts with these.
 pub const opening: List<Step> = [:put(0, [:a, :b, :c, :d, :a]), :put(1, [:a, :c, :b, :hole, :a])]
 
@@ -54,7 +87,37 @@ pub data Decision {
   outside: Set<Size>,         // the places that had a word or a gap, other than its own
 }
 
-pub data Model { shelf: Shelf = Shelf {}, decisions: List<Decision> = [] }
+pub data Model { shelf: Shelf = Shelf {}, decisions: List<Decision> = [], base: Base? = none }
+
+// Returns the base that was set, which leaves out a manuscript that isn't there or is repeated.
+pub fn Model.set_base(edit self, best: Few, next: Few, ignore: Ignored) -> Base? {
+  var manuscripts: List<Text> = ["M{best}"]
+  manuscripts.push_unique("M{next}")
+  manuscripts.retain(siglum => @sigla().has(siglum))
+  if manuscripts.is_empty() { return none }
+  @base = Base { manuscripts, ignore }
+  @base
+}
+
+pub fn Model.standing_base(self) -> Base? {
+  set = try @base
+  manuscripts = set.manuscripts.filter(siglum => @sigla().has(siglum))
+  if manuscripts.is_empty() { none } else { Base { ..set, manuscripts } }
+}
+
+// Alike readings come out the same.
+pub fn Model.leveled(self, words: [Text]) -> List<Text> {
+  base = @standing_base() else return words
+  words.map<Text>(word => {
+    known = Spelled.all.first_where(each => each.text == word) else return word
+    if base.ignore is :points { known.points } else { known.spelling }
+  }).filter(word => word != "")
+}
+
+// The first base manuscript that's legible in this column.
+fn Model.leader(self, column: Int) -> Text? {
+  (try @base).manuscripts.first_where(siglum => @reading(siglum, column, column) is not none)
+}
 
 pub fn Model.size(self) -> Size { @shelf.layout.places.size }
 
@@ -108,7 +171,8 @@ fn Model.has_new_words(self, made: Decision) -> Bool {
   var first = @column(made.first), last = @column(made.last)
   while made.is_own and first > 0 and not made.outside.has(@id(first - 1)) { first -= 1 }
   while made.is_own and last < @size() - 1 and not made.outside.has(@id(last + 1)) { last += 1 }
-  @legible(first, last).any(words => not made.legible.any(known => is_part_of(words, known)))
+  @legible(first, last)
+    .any(words => not made.legible.any(known => is_part_of(@leveled(words), @leveled(known))))
 }
 
 fn is_part_of(words: [Text], known: [Text]) -> Bool {
@@ -169,7 +233,7 @@ pub fn Model.verdict(self) -> Verdict {
     if decision is none and readings.is_empty() {
       words.push(Expected { printed: Printed { word: "[...]", mark: :gap }, first, last })
     } else {
-      for word in settled(decision, readings) else return :undecided(first, last) {
+      for word in @settled(decision, first, last) else return :undecided(first, last) {
         is_found = @legible(first, last).any(each => each.has(word))
         mark: Mark = if is_found { :attested } else { :editor }
         words.push(Expected { printed: Printed { word, mark }, first, last })
@@ -207,10 +271,18 @@ fn Model.has_hole(self, siglum: Str, column: Int) -> Bool {
   @reading(siglum, column, column) is none and not @row(siglum).has((Size(column), "[hidden]"))
 }
 
-// For each two manuscripts, whether both are legible in this column and have the same there.
+// For each two manuscripts, whether both are legible in this column and have the same there,
+// or alike words if a base manuscript is legible too.
 fn Model.agreements(self, column: Int) -> List<Bool> {
-  readings = @sigla().map(siglum => @reading(siglum, column, column))
+  readings = @sigla().map(siglum => @reading(siglum, column, column).map(words => {
+    if @leader(column) is none { words } else { @leveled(words) }
+  }))
+
   readings.flat_map(one => readings.map(other => one is not none and one == other))
+}
+
+fn Model.has_only_paseqs(self, column: Int) -> Bool {
+  @sigla().all(siglum => @row(siglum).all(each => each.0 != column or each.1 == "׀"))
 }
 
 // The same manuscripts may differ in several columns in a row, and yet have the same words there.
@@ -219,17 +291,29 @@ fn Model.end_of_run(self, first: Int) -> Int {
   for column in first + 1..@size() {
     if @decision_at(column) is not none { break }
     if @is_vacant(column) { continue }
-    if @agreements(column) != @agreements(first) { break }
-    last = column
+    if @agreements(column) == @agreements(first) {
+      last = column
+    } else if not (@has_only_paseqs(column)
+        and @leader(first) is some(siglum)
+        and @leader(column) == siglum) {
+      break
+    }
   }
 
   last
 }
 
-fn settled(decision: Decision?, readings: [List<Text>]) -> List<Text>? {
+fn Model.settled(self, decision: Decision?, first: Int, last: Int) -> List<Text>? {
+  readings = @readings(first, last)
   if decision is some(made) {
-    stands = readings.all(each => made.seen.has(each)) and (made.is_own or readings.has(made.words))
+    stands = readings.all(each => made.seen.any(known => @leveled(known) == @leveled(each)))
+      and (made.is_own or readings.has(made.words))
     return if stands { made.words } else { none }
+  }
+
+  if @leader(first) is some(siglum) {
+    words = @reading(siglum, first, last) else panic("a run has the same damage throughout")
+    return if readings.all(each => @leveled(each) == @leveled(words)) { words } else { none }
   }
 
   if readings.all(each => each == readings[0]) { readings[0] } else { none }
