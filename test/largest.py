@@ -1,6 +1,7 @@
 #!/usr/bin/env python3
 """Takes a book-length text through every route of the built server, and rebuilds each manuscript
-from the published JSON by the steps in README.md, with none of the server's code.
+from the published JSON by the steps in README.md, with none of the server's code. Then it does
+the same with a base, and copies that each spell every word in their own way.
 
 Arguments: the number of manuscripts, the number of comments, and the share of words that differ in
 each manuscript. slow/ has a run at the limits.
@@ -56,9 +57,18 @@ def rebuild(edition, manuscript):
     return "".join(space + word for space, word in zip(spaces, words + [""]))
 
 
-def main():
+def follow_m0(text):
+    """Makes every choice that's needed, and returns how many that was."""
+    made = 0
+    while passages := call("draft", "GET", text + "/draft?open=true&limit=5000")["passages"]:
+        choices = [{"first": each["first"], "last": each["last"], "follow": "M0"} for each in passages]
+        call("choose", "POST", text + "/choices", {"choices": choices})
+        made += len(choices)
+    return made
+
+
+def without_base():
     global token
-    token = call("join", "POST", "/join", {"name": "ann", "password": "a long password"})["token"]
     text_id = call("start", "POST", "/texts", {"title": "A long book"})["id"]
     text = "/texts/" + text_id
     vocabulary = [pointed_word() for _ in range(6_000)]
@@ -71,9 +81,7 @@ def main():
     call("list", "GET", text + "/manuscripts")
     call("collation", "GET", text + "/collation?limit=5000")
 
-    while passages := call("draft", "GET", text + "/draft?open=true&limit=5000")["passages"]:
-        choices = [{"first": each["first"], "last": each["last"], "follow": "M0"} for each in passages]
-        call("choose", "POST", text + "/choices", {"choices": choices})
+    follow_m0(text)
 
     # M0 came first, so its words' places are numbered as they are.
     assert call("search", "GET", text + "/search?quote=" + urllib.parse.quote(vocabulary[0]))["count"] > 1_000
@@ -107,6 +115,47 @@ def main():
     noted = sum(any("M1" in each["manuscripts"] and each["kind"] != "damaged" for each in note["variants"]) for note in edition["apparatus"])
     print(len(edition["apparatus"]), "notes,", noted, "on M1;", {label: round(took, 2) for label, took in slowest.items()})
     assert noted < 3 * CHANGED * WORDS
+
+
+def respelled(word):
+    """The same letters with other points, and perhaps a vav after the first."""
+    letters = [letter + chr(rng.randrange(0x5B0, 0x5BA)) for letter in word[::2]]
+    return letters[0] + rng.choice(["", "ו"]) + "".join(letters[1:])
+
+
+def with_base():
+    text_id = call("start", "POST", "/texts", {"title": "A long book in many spellings"})["id"]
+    text = "/texts/" + text_id
+    words = [pointed_word() for _ in range(WORDS)]
+    sources = {"M0": " ".join(words)}
+    for n in range(1, int(MANUSCRIPTS)):
+        sources[f"M{n}"] = " ".join(respelled(word) for word in words[:n * 100] + words[n * 100 + 10:])
+    for siglum, source in sources.items():
+        call("transcribe", "PUT", f"{text}/manuscripts/{siglum}", {"transcription": source})
+    call("base", "PUT", text + "/base", {"manuscripts": list(sources), "ignore": "spelling"})
+
+    # Each copy lacks one line, and nothing else needs a choice or is on the page.
+    assert follow_m0(text) == MANUSCRIPTS - 1
+    preview = call("preview", "GET", text + "/preview")
+    call("release", "POST", text + "/editions", {"version": preview.pop("version")})
+    released = f"/editions/{text_id}/1"
+    edition = call("edition", "GET", released)
+    assert edition == preview and edition["text"] == sources["M0"]
+    assert len(call("page", "GET", released + "/page").split("\nApparatus\n")[1].splitlines()) == MANUSCRIPTS - 1
+    for manuscript in edition["manuscripts"]:
+        assert rebuild(edition, manuscript) == sources[manuscript["siglum"]]
+    assert call("rebuild", "GET", released + "/manuscripts/M1") == sources["M1"]
+    call("base", "DELETE", text + "/base")
+    print(len(edition["apparatus"]), "notes with a base;", {label: round(took, 2) for label, took in slowest.items()})
+
+
+def main():
+    global token
+    editor = call("join", "POST", "/join", {"name": "ann", "password": "a long password"})["token"]
+    for run in (without_base, with_base):
+        token = editor
+        slowest.clear()
+        run()
 
 
 server = subprocess.Popen([os.environ["PROGRAM"]], stdout=subprocess.PIPE)
