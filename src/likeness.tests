@@ -39,3 +39,28 @@ test "no base ignores a first or last letter, another letter, or how words are p
 
   expect not alike(one, other, each(Ignored.all))
 }
+
+table Sign | text: Str {
+  vav      | "ו"
+  yod      | "י"
+  bet      | "ב"
+  latin    | "a"
+  point    | "\u{5b8}"
+  stop     | "׃"
+}
+
+test "a base never ignores more of a word than its points, or else its inner vavs and yods" (
+  signs: List<Sign>,
+) {
+  word = signs.map(sign => sign.text).join("")
+  letters = signs.filter(sign => sign is not :point | :stop).map(sign => sign.text)
+  points = Base { manuscripts: ["L"], ignore: :points }
+  expect (points.form(word) else "") == letters.join("")
+
+  var kept = copy letters
+  for at in reverse 1..letters.size - 1 {
+    if letters[at] is "ו" | "י" { _ = kept.remove(at) }
+  }
+
+  expect (Base { ..points, ignore: :spelling }.form(word) else "") == kept.join("")
+}
