@@ -69,6 +69,8 @@ fn assemble(
     is_text_of(result.words, result.apparatus, found, collated, base, collated.size())
   }
 
+  claim if succeeds { result.base == base }
+
   // Whatever isn't marked as the editor's is a gap, or is a legible word of some manuscript.
   claim if succeeds {
     every each in result.words {
