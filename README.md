@@ -58,17 +58,41 @@ error has a code in `error`, and a `message`. A write that's sent again with the
 | `POST /texts/:text/comments` | team | Enters `{commentator, quote, text, at?: {first, last}}`. It needs `at` unless the quote is found just once. `GET` lists them, and `DELETE …/:id` removes one |
 | `GET /texts/:text/draft?open=&limit=` | editor | Lists the passages that are `open`, `outdated`, `chosen`, `lost` in every manuscript, or `agreed` by those that are legible |
 | `POST /texts/:text/choices` | editor | Saves `{choices, revision?}`. A choice is `{first, last}` with `follow` (a siglum) or `own` (words, or ""). It's refused if the draft's `revision` has passed. `DELETE …/:first` withdraws one |
+| `PUT /texts/:text/base` | editor | Sets the base, from `{manuscripts, ignore}`. `DELETE` clears it |
 | `GET /texts/:text/preview` | editor | Shows the edition that a release would make, and its `version`, an opaque text |
 | `POST /texts/:text/editions` | editor | Releases the next edition, once no passage is open or outdated. If it's sent `{version}`, it's refused with 409 `changed` unless the edition is exactly that preview |
 | `GET /editions?text=` | anyone | Lists the released editions |
 | `GET /editions/:text/:number` | anyone | Returns an edition as JSON, or with `/page` as plain text |
 | `GET /editions/:text/:number/manuscripts/:siglum` | anyone | Rebuilds a transcription from the edition alone |
 
+## The base
+A pointed manuscript and an unpointed one differ in every word. To choose only where the wording
+differs, set a base, such as `{"manuscripts": ["L", "A"], "ignore": "points"}`. It lists sigla, best
+first, and passes over any that you later remove. It's as private as a choice, and the draft, the
+preview and the edition show it as `base`.
+
+| `ignore` | Two legible words are *alike* if |
+|-|-|
+| `points` | They have the same letters, whatever their points, accents and punctuation |
+| `spelling` | They do once any ו or י that's neither the first letter nor the last is left out |
+
+A word without letters, such as a lone paseq, counts as nothing. Damage is never alike to anything.
+
+Where a base manuscript is legible, the draft treats alike words as the same, and the edition prints
+what the first legible one has. Elsewhere any difference needs a choice. Choices win over the base,
+and aren't outdated by a reading that's alike to one that you had seen.
+
+**A base can hide a real variant.** Under `spelling`, הוא and היא are alike, and under `points` so are
+דָּבָר and דֶּבֶר. The draft won't ask about them, and the page won't show them, though the JSON has them.
+To show one, find its place in the collation and make a choice there, even one that follows the base.
+The page then has `1 הוא] L; היא S`, unless another manuscript `reads` or `omits` there.
+
 ## An edition
 - `words` are each marked `attested`, `editor` or `gap`. In `text`, the editor's own are in ⟨ ⟩.
 - A note in `apparatus` covers the words from `from` up to `to`, counting from 0. It has the sigla
-  that `support` them, and `variants`, whose `kind` is `reads`, `omits` or `damaged`. A note with no
-  support is on a gap or on a reading of the editor's.
+  that `support` them, and `variants`, whose `kind` is `reads`, `omits`, `damaged`, or `spells` if
+  the base makes their words alike to the printed ones. A note with no support is on a gap or on a
+  reading of the editor's. Outside the draft's passages, each place with a spelling has its own note.
 - Each of the `comments` has `from` and `to` too, and may have an `explanation`.
 
 To rebuild a manuscript, replace each note's words with those of the variant that lists it, if any.
@@ -80,6 +104,10 @@ first word that a note cites is in its line more than once, its count there foll
 `1 a 2°] A; x B`. Four spaces follow each line break that someone typed in a title, a description, a
 commentator, a quote or a comment, while the JSON has the text as typed. Editions that were released
 before these two rules keep their pages as they were.
+
+The page names any base after the manuscripts, and leaves off a note that has only spellings. Another
+note gives just their sigla, as in `1 וְאָמַר] L (A B); ואומרה Q`. But a note on a choice prints them in
+full if it has no `reads` or `omits` variant.
 
 ## When a comment's words move
 **In an edition.** If a comment's quote isn't printed at its places, the service takes the
@@ -101,6 +129,8 @@ any order, since that's probably the wrong file.
   land in other places, and their comments don't follow them.
 - **Places are never freed.** After three different books have been entered and removed, a text can
   refuse a fourth as over its limit, and has to be started again.
+- **Keep sigla short.** Every note lists every siglum, and a release of over 64 MB is refused with 413.
+  A whole book in 30 manuscripts that differ in every word is over that if its sigla have 60 bytes.
 - **One member's use isn't limited.** Anyone who joins can add any member to a team, and can store
   gigabytes. With 2,000 comments that each come to span a whole book, a preview takes 15 seconds and
   1 GB, and then fails.
@@ -121,25 +151,33 @@ that the store works as its authors say, and they stop short of the JSON that's 
 - *Damage (2).* A damaged word makes the empty places on either side of it damaged, and no other
   empty place is. Throughout an edition, a note lists a manuscript as support only if it's undamaged
   in the passage and has exactly the printed words. Every other manuscript is listed with its words,
-  and damage is never called an omission. Every manuscript legibly has the words outside the notes,
-  so reading one back never takes a damaged word as legible.
+  and damage is never called an omission or a spelling. Every manuscript legibly has the words
+  outside the notes, so reading one back never takes a damaged word as legible.
 - *The editor's words (3).* Each word of an edition is marked as the editor's, or is a `[...]` marked
   as a gap, or is a legible word of some transcription. In a passage, a word is the editor's exactly
   if no manuscript has it legibly there. `text` and the page's numbered lines have ⟨ ⟩ round each
   of the editor's words. So do the words that a note or an explanation cites, but how those are put
   on the page is only tested.
 - *Choices (4).* Following a manuscript takes exactly its words in those places, and is refused if
-  it's damaged there. An edition prints each choice's words in its places, and elsewhere only a gap
-  or what the legible manuscripts agree on. There's no edition while a disagreement has no choice, or
-  while a choice has missed an undamaged manuscript's reading or has lost the one that it followed.
+  it's damaged there. An edition prints each choice's words in its places, and elsewhere only a gap,
+  what the legible manuscripts agree on, or what the base settles. There's no edition while any other
+  disagreement has no choice, while an undamaged manuscript has a reading that a choice has seen
+  neither exactly nor in an alike form, or while a choice has lost exactly the one that it followed.
   Noticing new words in a partly damaged manuscript or beside the editor's own, where an unchosen
   passage ends, and that the routes save the choice that was sent and replace those that it overlaps,
   are only tested.
-- *Privacy (4).* No choice changes the reply or the refusal to any GET, other than an editor's draft
-  and preview of their own text. That covers the routes listed in src/privacy.stet, and not their
-  timing. The compiler also lets code outside src/state.stet reach a text's choices only after the
-  check for its editor. That writes reveal nothing, and that one text's choices don't show in
-  another's draft, are tested by comparing two runs of the server.
+- *The base (8).* If a passage has no choice and some base manuscript is undamaged in it, an edition
+  prints exactly the first such manuscript's words, and every undamaged manuscript's reading is alike
+  to them. If none is undamaged, those readings are exactly what's printed. A passage is open only if
+  two of its readings differ in a way that the base doesn't settle. A note's variant is `spells` just
+  if it's legible, and alike to the printed words without being the same. These are only tested:
+  which words are alike, that dividing the text into passages keeps all this true of each place,
+  which passages the draft lists, and passing over a removed manuscript.
+- *Privacy (4).* No choice or base changes the reply or the refusal to any GET, other than an editor's
+  draft and preview of their own text. That covers the routes listed in src/privacy.stet, and not
+  their timing. The compiler also lets code outside src/state.stet reach a text's choices and base
+  only after the check for its editor. That writes reveal nothing, and that one text's choices don't
+  show in another's draft, are tested by comparing two runs of the server.
 - *Comments (5).* An edition has each comment that it's built from. A comment has an explanation
   exactly if its quote isn't among the printed words that stand for one of its places, and that
   names just the manuscripts that have the quote or are damaged there. It's on just those words,
@@ -151,10 +189,10 @@ that the store works as its authors say, and they stop short of the JSON that's 
   when there's one such spot and has no more than its quote there, moving a comment when its
   manuscript is sent again, splitting a quote into words, comparing two spellings, and searching.
 - *Changes (4, 6).* No route changes or removes a released edition. Only a text's team changes its
-  manuscripts and comments, and only its editor its team list, choices and editions. A change to the
-  choices changes nothing else.
+  manuscripts and comments, and only its editor its team list, choices, base and editions. A change
+  to the choices or the base changes nothing else.
 - *Reading.* Manuscripts and comments are read only by naming a member of the text's team, and
-  choices only by naming its editor. That each route names its caller is only tested.
+  choices and the base only by naming its editor. That each route names its caller is only tested.
 
 **Checked at run time.** Each draft, preview and release checks that the stored places are in order
 and that no two stored choices overlap, and the proofs about an edition rely on that. As a second
@@ -164,8 +202,9 @@ on changes are checked at each change.
 **Only tested,** besides what's named above: that the routes build an edition from all of a text's
 rows, the JSON, the rest of the page, that an earlier release keeps its page (6), and retries,
 crashes and races. So is a release that names a preview (7), which compares a SHA-256 hash of the
-edition that it's about to store with the `version`. Drawn histories of manuscripts, choices and
-comments are compared with a plain model, in src/model.tests and src/desk.tests.
+edition that it's about to store with the `version`. Drawn histories of manuscripts, choices, bases
+and comments are compared with a plain model, in src/model.tests and src/desk.tests.
 test/largest.py runs a book of 25,000 words through the built program. slow/limits.sh does so with
 30 manuscripts and 5,000 comments, where a release takes 1 to 4 seconds and the server up to 700 MB.
+With a base and another spelling of every word in every manuscript, it takes up to 7 seconds and 800 MB.
 If every comment covers 200 places and needs an explanation, it takes over 10 seconds.
