@@ -1,12 +1,10 @@
 # Notes
 
 ## Open questions
-- **Is a base manuscript that's removed and entered again still in the base?** Here it is, in its old
-  rank, since only the editor changes the base and a scholar may remove a manuscript.
-- **Does a lone paseq end a passage?** Here it doesn't where a base manuscript is legible, since it
-  counts as nothing. So a missing line with a paseq in it needs one choice.
-- **Should the preview say which spellings the page will show?** Here it doesn't. A choice that only
-  puts a spelling on the page leaves the JSON as it was, but changes the preview's `version`.
+- **May a scholar's list of lone readings follow the base?** The ticket has `ignore` default to what
+  the base ignores, but a scholar could then tell whether there's a base and what it ignores, against
+  rule 4. So here that's only the editor's default. A scholar's is "nothing", even after a release,
+  since the base may have changed since. It could safely be the last released edition's base instead.
 
 ## What must always hold
 1. Every manuscript's transcription can be rebuilt, byte for byte, from a released edition's text
@@ -22,6 +20,8 @@
 7. A release that names a preview publishes exactly that preview, or nothing.
 8. The base never settles more than it ignores. Wherever the editor made no choice, every legible
    manuscript's reading is alike to what's printed.
+9. The list of a manuscript's lone readings has every place where it stands alone, and no other,
+   however it's paged. Damage is never a lone reading, and never keeps one company.
 
 ## Other rules
 - A word with any part in brackets is damaged as a whole, and so is whatever its manuscript lacks
@@ -36,8 +36,13 @@
   where no base manuscript is legible.
 - A place that has only words without letters is still in a passage of the draft if some manuscript
   is damaged there. It ends a passage if the first legible base manuscript there is another one.
+- Otherwise a lone paseq doesn't end a passage where a base manuscript is legible, so a missing line
+  with a paseq in it needs one choice.
+- A base manuscript that's removed and entered again is back in the base, in its old rank.
 - Clearing the base succeeds even if there's none. Setting or clearing it leaves the draft's
   `revision` as it was.
+- An empty `alone` gets 400, and so does an empty `ignore` that comes with `alone`. A `from` that isn't
+  a place gets 404, with or without `alone`.
 - A restoration is never printed by itself. Where every manuscript is damaged, the text has `[...]`
   unless the editor supplies words, which are then marked as the editor's.
 - Where one fragment's words end and another's begin, the text has `[...]` between them, unless some
@@ -81,6 +86,8 @@
 - A preview's version depends only on what it shows and what its page would, so it's good again if a
   change is undone, and can be released twice. A release is refused with 400 if it has a body that
   isn't a JSON object, or a `version` that isn't a text or null. Its other fields are ignored.
+- A choice that only puts a spelling on the page leaves the preview's JSON as it was, but changes its
+  `version`.
 - For a note's count on the page, two words are the same if their bytes are, even if one of them is
   the editor's. Gaps are counted too.
 - On the page, a line break is any of Unicode's, and CR LF is one. Those that an explanation repeats
