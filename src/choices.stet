@@ -349,7 +349,7 @@ fn compare(collated: Collation, base: Base?, column: Size) -> Comparison {
 
 fn form_of(cell: Cell, base: Base) -> Cell {
   if cell.text is some(word) and not cell.is_damaged {
-    Cell { ..cell, text: base.form(word) }
+    Cell { ..cell, text: base.ignore.form(word) }
   } else {
     cell
   }

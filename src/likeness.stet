@@ -7,11 +7,11 @@ pub type Ignored = points | spelling
 // `manuscripts` has the sigla of those whose spelling is printed, best first.
 pub data Base is Json { manuscripts: List<Text>, ignore: Ignored }
 
-// What's left of a legible word once the base's differences are ignored, or none if nothing is.
-pub fn Base.form(self, word: Str) -> Text? {
+// What's left of a legible word once these differences are ignored, or none if nothing is.
+pub fn Ignored.form(self, word: Str) -> Text? {
   letters = spelling.letters(word)
   if letters.is_empty() { return none }
-  match @ignore {
+  match self {
     :points => letters
     :spelling => spelling.without_inner_vowels(letters)
   }
@@ -21,12 +21,12 @@ pub fn Base.form(self, word: Str) -> Text? {
 pub fn forms(reading: [Text], base: Base?) -> List<Text> {
   claim result == forms_of(reading, base)
 
-  if base is some(given) { reading.filter_map(word => given.form(word)) } else { reading }
+  if base is some(given) { reading.filter_map(word => given.ignore.form(word)) } else { reading }
 }
 
 pub spec fn forms_of(reading: [Text], base: Base?) -> [Text] {
   given = base else return reading
-  reading.filter_map(word => given.form(word))
+  reading.filter_map(word => given.ignore.form(word))
 }
 
 pub fn are_alike(one: [Text], other: [Text], base: Base?) -> Bool {

@@ -54,13 +54,12 @@ test "a base never ignores more of a word than its points, or else its inner vav
 ) {
   word = signs.map(sign => sign.text).join("")
   letters = signs.filter(sign => sign is not :point | :stop).map(sign => sign.text)
-  points = Base { manuscripts: ["L"], ignore: :points }
-  expect (points.form(word) else "") == letters.join("")
+  expect (Ignored.points.form(word) else "") == letters.join("")
 
   var kept = copy letters
   for at in reverse 1..letters.size - 1 {
     if letters[at] is "ו" | "י" { _ = kept.remove(at) }
   }
 
-  expect (Base { ..points, ignore: :spelling }.form(word) else "") == kept.join("")
+  expect (Ignored.spelling.form(word) else "") == kept.join("")
 }

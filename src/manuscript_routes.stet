@@ -8,7 +8,9 @@ import server/verbs { Verbs }
 import ./access { Scholar }
 import ./collation { Collation, Manuscript }
 import ./commentary { Comment }
+import ./likeness { Ignored }
 import ./preparation { prepare }
+import ./proofreading { Subject }
 import ./revision { Revised }
 import ./state { database, State }
 import ./transcription
@@ -170,7 +172,19 @@ pub fn list_reply(state: State, member: Str, text: Str) -> ManuscriptList {
 }
 
 type PageSize = Int where 1 <= it <= 5_000
-pub data Wanted is http.Query { from: Int? = none, limit: PageSize = 500 }
+
+// An empty `alone` is `some(none)`, so that it doesn't pass for the whole collation.
+pub data Wanted is http.Query { from: Int? = none, limit: PageSize = 500, alone: Text?? = none }
+
+table Leniency | ignored: Ignored? {
+  nothing      | none
+  points       | :points
+  spelling     | :spelling
+}
+
+// This is read late, since a bad one is refused only with `alone`, and only to the text's team.
+pub data Ignoring { ignore: Leniency? = none }
+pub Ignoring is http.Query { null_is_none = false }
 
 type CellState = legible | omitted | damaged
 data CellView { state: CellState, word: Text? }
@@ -187,19 +201,34 @@ fn show_collation(
   request: Request,
   text: Str,
   wanted: Wanted,
+  ignoring: http.Later<Ignoring>,
 ) -> CollationView {
-  database.read(request, state => collation_reply(state, caller.id, text, wanted))
+  database.read(request, state => collation_reply(state, caller.id, text, wanted, ignoring))
 }
 
-pub fn collation_reply(state: State, member: Str, text: Str, wanted: Wanted) -> CollationView {
-  collation_view(access.scholar(state, member, text).collation(state), wanted)
+pub fn collation_reply(
+  state: State,
+  member: Str,
+  text: Str,
+  wanted: Wanted,
+  ignoring: http.Later<Ignoring>,
+) -> CollationView {
+  collated = access.scholar(state, member, text).collation(state)
+  siglum = wanted.alone else return collation_view(collated, wanted, none)
+  row = collated.witnesses.find_where(each => each.siglum == siglum)
+    else fail error.bad_request("alone isn't a manuscript of this text")
+
+  ignore = if ignoring.read().ignore is some(given) { given.ignored } else { none }
+  collation_view(collated, wanted, Subject { row, ignore })
 }
 
-fn collation_view(collated: Collation, wanted: Wanted) -> CollationView {
+// With a subject, it lists only the places where that stands alone.
+fn collation_view(collated: Collation, wanted: Wanted, subject: Subject?) -> CollationView {
   start = if wanted.from is some(id) { error.found(collated.columns.get(id)) } else { 0 }
   var places = List<PlaceView>(), next: Int? = none
   for column in start..collated.size() {
     if collated.is_vacant(column) { continue }
+    if subject is some(given) and not given.stands_alone(collated, column) { continue }
     id = collated.layout.places[column].id
     if places.size == wanted.limit {
       next = id

@@ -18,7 +18,7 @@ pub type Get =
   | text
   | manuscripts
   | manuscript(siglum: Text)
-  | collation(manuscript_routes.Wanted)
+  | collation(manuscript_routes.Wanted, http.Later<manuscript_routes.Ignoring>)
   | search(comment_routes.Search)
   | comments(comment_routes.Cursor)
   | draft(choice_routes.Wanted)
@@ -47,7 +47,8 @@ fn reply_to(state: State, viewer: Str, text: Str, get: Get) -> Reply {
     :text => :text(text_routes.show_reply(state, viewer, text))
     :manuscripts => :manuscripts(manuscript_routes.list_reply(state, viewer, text))
     :manuscript(siglum) => :manuscript(manuscript_routes.show_reply(state, viewer, text, siglum))
-    :collation(wanted) => :collation(manuscript_routes.collation_reply(state, viewer, text, wanted))
+    :collation(wanted, ignoring) =>
+      :collation(manuscript_routes.collation_reply(state, viewer, text, wanted, ignoring))
     :search(wanted) => :search(comment_routes.search_reply(state, viewer, text, wanted))
     :comments(cursor) => :comments(comment_routes.list_reply(state, viewer, text, cursor))
     :draft(wanted) => :draft(choice_routes.draft_reply(state, viewer, text, wanted))
