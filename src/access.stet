@@ -52,6 +52,8 @@ pub fn Scholar.comments(self, state: State) -> List<Comment> {
   state.comments.all().under(@text).values().map(row => @read(row))
 }
 
+pub fn Scholar.is_editor(self) -> Bool { @member == @work.editor }
+
 // Refuses to let a scholar change what another one entered. The editor may change anything.
 pub fn Scholar.permit_change(self, entered_by: Str) {
   claim succeeds == (@member == entered_by or @member == @work.editor)

@@ -1043,6 +1043,7 @@ test "a scholar can't set, clear or notice the base" with scenarios {
     _ = add_scholar(ann, id, "bo")
     _ = worlds.secretly(owner: ann, outsiders: [bo, anonymous()], () => set_base(ann, id, ["B"]))
 
+    expect all_listed(bo, id, "alone=B") == [1]
     expect set_base(bo, id, ["A"]).status() == 403 and set_base(bo, id, ["Z"]).status() == 403
     expect bo.delete("/texts/{id}/base").status() == 403
     _ = transcribe(bo, id, "C", "a b!")
@@ -1127,6 +1128,30 @@ test "a manuscript doesn't stand alone by what's ignored" with scenarios {
     expect all_listed(bo, id, "alone=Q") == [1, 3, 6]
     expect all_listed(bo, id, "alone=Q&ignore=points") == [1, 3, 6]
     expect all_listed(bo, id, "alone=Q&ignore=spelling") == [3]
+  })
+}
+
+test "the editor's lone readings ignore what the base does, and a scholar's don't" with scenarios {
+  with_server(() => {
+    (ann, bo, id) = team_with(isaiah, "LQA")
+    _ = set_base(ann, id, ["L"], "spelling")
+    expect all_listed(ann, id, "alone=Q") == [3]
+    expect all_listed(ann, id, "alone=Q&ignore=nothing") == [1, 3, 6]
+    expect all_listed(bo, id, "alone=Q") == [1, 3, 6]
+
+    _ = ann.delete("/texts/{id}/base")
+    expect all_listed(ann, id, "alone=Q") == [1, 3, 6]
+  })
+}
+
+test "lone readings follow a base whose manuscript is damaged, but not one that has none left"
+    with scenarios {
+  with_server(() => {
+    (ann, _, id) = team_with(["a [b] c", "a b, c", "a b c"])
+    _ = set_base(ann, id, ["A"])
+    expect all_listed(ann, id, "alone=B") == []
+    _ = ann.delete("/texts/{id}/manuscripts/A")
+    expect all_listed(ann, id, "alone=B") == [1]
   })
 }
 

@@ -213,12 +213,20 @@ pub fn collation_reply(
   wanted: Wanted,
   ignoring: http.Later<Ignoring>,
 ) -> CollationView {
-  collated = access.scholar(state, member, text).collation(state)
+  scholar = access.scholar(state, member, text)
+  collated = scholar.collation(state)
   siglum = wanted.alone else return collation_view(collated, wanted, none)
   row = collated.witnesses.find_where(each => each.siglum == siglum)
     else fail error.bad_request("alone isn't a manuscript of this text")
 
-  ignore = if ignoring.read().ignore is some(given) { given.ignored } else { none }
+  ignore = if ignoring.read().ignore is some(given) {
+    given.ignored
+  } else if scholar.is_editor() {
+    state.base_of(access.editor(state, member, text))?.ignore
+  } else {
+    none  // The base is private, and a list that followed it would give it away.
+  }
+
   collation_view(collated, wanted, Subject { row, ignore })
 }
 

@@ -28,6 +28,13 @@ pub type Get =
   | page(number: Int)
   | rebuilt(number: Int, siglum: Text)
 
+// Whether this asks for lone readings, and doesn't say what to ignore.
+fn Get.leaves_out_ignore(self) -> Bool {
+  :collation(wanted, ignoring) = self else return false
+  given = ignoring.read() catch _ { return false }
+  wanted.alone is not none and given.ignore is none
+}
+
 type Reply =
   | texts(text_routes.TextList)
   | text(text_routes.TextView)
@@ -67,7 +74,8 @@ fn outcome(state: State, viewer: Str, text: Str, get: Get) -> Reply {
 pub type Change = add(Choice) | remove(first: Int) | set_base(Base) | clear_base
 
 // No choice or base that any editor makes or withdraws changes the reply or the refusal that a GET
-// gets, unless it's for the draft or the preview of a text that the viewer edits.
+// gets, unless it's for the draft or the preview of a text that the viewer edits. That text's base
+// may also change the viewer's list of lone readings, if they don't say what to ignore.
 pub fn choice_changes_no_reply(
   edit state: State,
   viewer: Str,
@@ -80,6 +88,9 @@ pub fn choice_changes_no_reply(
 
   is_editor = state.works.get(text) is some(work) and work.editor == viewer
   if is_editor and get is :draft(_) | :preview { return proof_only(true) }
+
+  is_own_base = is_editor and editor.scholar.text == text and change is :set_base(_) | :clear_base
+  if is_own_base and get.leaves_out_ignore() { return proof_only(true) }
 
   before = outcome(state, viewer, text, get)
   match change {
