@@ -6,8 +6,10 @@ import server/request_search
 import server/scenarios { Reply, TestClient, anonymous, as_user, kill, start, wait }
 import server/two_worlds
 import ./choices { Pick }
+import ./likeness { Ignored }
 import ./model {
-  base_opening, opening, own, source_in, source_of, BaseStep, BaseSteps, Model, Step, Steps, Tokens,
+  base_opening, opening, own, source_in, source_of, BaseStep, BaseSteps, Few, Model, Spot, Step,
+  Steps, Tokens,
 }
 
 fn with_server(scenario: fn()) { scenarios.run(main, scenario) }
@@ -1194,6 +1196,46 @@ test "without alone, the collation takes no notice of ignore" with scenarios {
     whole = bo.get("/texts/{id}/collation")
     for query in ["ignore=points", "ignore=vowels", "ignore=&from=", "ignore=a&ignore=%ff"] {
       expect bo.get("/texts/{id}/collation?{query}").body == whole.body
+    }
+  })
+}
+
+// Follows `next` from the place `from`, and expects each page to have the next of these places.
+fn expect_pages(scholar: TestClient, text: Str, query: Str, from: Int, limit: Int, places: [Int]) {
+  var start = from, done = 0
+  loop {
+    (page, next) = listed(scholar, text, "{query}&from={start}&limit={limit}")
+    expect page == places[done..].first_items(limit) and next == places.get(done + limit)
+    start = next else return
+    done += limit
+  }
+}
+
+test "however they're paged, a manuscript's lone readings are the model's" (
+  steps: BaseSteps,
+  ignore: Ignored?,
+  spot: Spot,
+  more: Few,
+) with scenarios {
+  set_time_limit(5m)
+  with_server(() => {
+    (ann, bo, id) = team_with([])
+    var plain = Model {}
+    for step in base_opening + steps { base_step_in_both(ann, id, edit plain, step) }
+
+    (start, given) = (spot % plain.size(), "&ignore={ignore?.name else "nothing"}")
+    askings: List<(TestClient, Text, Ignored?)> = [
+      (ann, "", plain.standing_base()?.ignore),
+      (bo, "", none),
+      (ann, given, ignore),
+      (bo, given, ignore),
+    ]
+
+    for siglum in plain.sigla() {
+      for (member, query, ignored) in askings {
+        places = plain.lone_places(siglum, ignored, start)
+        expect_pages(member, id, "alone={siglum}{query}", plain.id(start), 1 + more, places)
+      }
     }
   })
 }

@@ -106,12 +106,25 @@ pub fn Model.standing_base(self) -> Base? {
 }
 
 // Alike readings come out the same.
-pub fn Model.leveled(self, words: [Text]) -> List<Text> {
-  base = @standing_base() else return words
+pub fn Model.leveled(self, words: [Text]) -> List<Text> { level(words, @standing_base()?.ignore) }
+
+fn level(words: [Text], ignore: Ignored?) -> List<Text> {
+  given = ignore else return words
   words.map<Text>(word => {
     known = Spelled.all.first_where(each => each.text == word) else return word
-    if base.ignore is :points { known.points } else { known.spelling }
+    if given is :points { known.points } else { known.spelling }
   }).filter(word => word != "")
+}
+
+// The places where a manuscript stands alone, from the column `start` on.
+pub fn Model.lone_places(self, siglum: Str, ignore: Ignored?, start: Int) -> List<Int> {
+  List
+    .filled_by(@size() - start, at => start + at)
+    .filter(column => {
+      reading = level(@reading(siglum, column, column) else return false, ignore)
+      legible = @readings(column, column)
+      legible.size > 1 and legible.count(each => level(each, ignore) == reading) == 1
+    }).map<Int>(column => @id(column))
 }
 
 // The first base manuscript that's legible in this column.
