@@ -67,6 +67,19 @@ def follow_m0(text):
     return made
 
 
+def collation(label, text, query=""):
+    """Every place that the collation lists, page by page."""
+    page = {"next": ""}
+    while "next" in page:
+        page = call(label, "GET", f"{text}/collation?limit=5000&from={page['next']}{query}")
+        yield from page["places"]
+
+
+def second_stands_alone(place):
+    legible = [cell for cell in place["cells"] if cell["state"] != "damaged"]
+    return len(legible) > 1 and legible.count(place["cells"][1]) == 1
+
+
 def without_base():
     global token
     text_id = call("start", "POST", "/texts", {"title": "A long book"})["id"]
@@ -79,7 +92,9 @@ def without_base():
     call("remove", "DELETE", text + "/manuscripts/M1")
     call("transcribe", "PUT", text + "/manuscripts/M1", {"transcription": sources["M1"]})
     call("list", "GET", text + "/manuscripts")
-    call("collation", "GET", text + "/collation?limit=5000")
+    lone = list(collation("alone", text, "&alone=M1"))
+    assert lone and lone == list(filter(second_stands_alone, collation("collation", text)))
+    assert list(collation("alone", text, "&alone=M1&ignore=spelling"))
 
     follow_m0(text)
 
@@ -133,6 +148,9 @@ def with_base():
     for siglum, source in sources.items():
         call("transcribe", "PUT", f"{text}/manuscripts/{siglum}", {"transcription": source})
     call("base", "PUT", text + "/base", {"manuscripts": list(sources), "ignore": "spelling"})
+
+    # With its spelling ignored, M1 stands alone only in the line that it lacks.
+    assert [each["place"] for each in collation("alone", text, "&alone=M1")] == list(range(100, 110))
 
     # Each copy lacks one line, and nothing else needs a choice or is on the page.
     assert follow_m0(text) == MANUSCRIPTS - 1
