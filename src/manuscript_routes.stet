@@ -230,15 +230,44 @@ pub fn collation_reply(
   collation_view(collated, wanted, Subject { row, ignore })
 }
 
-// With a subject, it lists only the places where that stands alone.
+// The places in the columns from `from` up to `to` where the subject stands alone, or without a
+// subject, all that aren't vacant.
+spec fn places_to_list(collated: Collation, subject: Subject?, from: Int, to: Int) -> [Int] {
+  if not (0 <= from < to <= collated.size()) { return [] }
+
+  last = to - 1
+  is_listed = if subject is some(given) {
+    given.is_alone(collated, last)
+  } else {
+    not collated.is_vacant(last)
+  }
+
+  earlier = places_to_list(collated, subject, from, last)
+  if is_listed { earlier + [Int(collated.layout.places[last].id)] } else { earlier }
+}
+
 fn collation_view(collated: Collation, wanted: Wanted, subject: Subject?) -> CollationView {
+  spec first = if wanted.from is some(id) { collated.columns.get(id) } else { some(0) }
+  claim succeeds == (first is not none)
+
+  // A page has the first `limit` places that are left to list, and `next` is the one after them.
+  claim if succeeds and first is some(from) {
+    left = places_to_list(collated, subject, from, collated.size())
+    result.places.map(each => each.place) == left[..min(wanted.limit, left.size)]
+      and result.next == left.get(wanted.limit)
+  }
+
   start = if wanted.from is some(id) { error.found(collated.columns.get(id)) } else { 0 }
   var places = List<PlaceView>(), next: Int? = none
   for column in start..collated.size() {
+    invariant next is none and places.size <= wanted.limit
+    invariant places.map(each => each.place) == places_to_list(collated, subject, start, column)
+
     if collated.is_vacant(column) { continue }
     if subject is some(given) and not given.stands_alone(collated, column) { continue }
     id = collated.layout.places[column].id
     if places.size == wanted.limit {
+      proof list_only_grows(collated, subject, start, column + 1, collated.size())
       next = id
       break
     }
@@ -248,4 +277,14 @@ fn collation_view(collated: Collation, wanted: Wanted, subject: Subject?) -> Col
   }
 
   CollationView { manuscripts: collated.witnesses.map(each => each.siglum), places, next }
+}
+
+proof fn list_only_grows(collated: Collation, subject: Subject?, from: Int, to: Int, end: Int) {
+  require 0 <= from <= to <= end <= collated.size()
+
+  spec part = places_to_list(collated, subject, from, to)
+  spec whole = places_to_list(collated, subject, from, end)
+  claim part.size <= whole.size and whole[..part.size] == part
+
+  if to < end { list_only_grows(collated, subject, from, to, end - 1) }
 }
