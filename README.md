@@ -53,7 +53,7 @@ error has a code in `error`, and a `message`. A write that's sent again with the
 | `POST /texts/:text/scholars` | editor | Adds the member `{name}`. `DELETE …/:id` removes one |
 | `PUT /texts/:text/manuscripts/:siglum` | team | Enters or corrects `{transcription, description?}`. Leaving `description` out keeps the old one, and "" clears it. It also has `GET` and `DELETE` |
 | `GET /texts/:text/manuscripts` | team | Lists the manuscripts |
-| `GET /texts/:text/collation?limit=` | team | Shows what each manuscript has at each place |
+| `GET /texts/:text/collation?alone=&ignore=&limit=` | team | Shows what each manuscript has at each place, or only where the one that `alone` names stands alone |
 | `GET /texts/:text/search?quote=&skip=` | team | Finds the places that have a quote, 200 at a time |
 | `POST /texts/:text/comments` | team | Enters `{commentator, quote, text, at?: {first, last}}`. It needs `at` unless the quote is found just once. `GET` lists them, and `DELETE …/:id` removes one |
 | `GET /texts/:text/draft?open=&limit=` | editor | Lists the passages that are `open`, `outdated`, `chosen`, `lost` in every manuscript, or `agreed` by those that are legible |
@@ -86,6 +86,17 @@ and aren't outdated by a reading that's alike to one that you had seen.
 דָּבָר and דֶּבֶר. The draft won't ask about them, and the page won't show them, though the JSON has them.
 To show one, find its place in the collation and make a choice there, even one that follows the base.
 The page then has `1 הוא] L; היא S`, unless another manuscript `reads` or `omits` there.
+
+## Proofreading
+A slip in a transcription usually shows as a reading that no other manuscript shares.
+`collation?alone=Q` lists just the places where Q *stands alone*: it's legible, so is at least one
+other manuscript, and no other legible one has what Q has. A plain omission counts as a reading, and
+damage doesn't. `limit` counts the listed places, and `from` may be any place.
+
+`ignore` is `nothing`, which compares words byte for byte, or `points` or `spelling`, which compare
+them as a base does, at every place. If the editor leaves it out, it's what the base ignores, or
+`nothing` if there's no base. **If a scholar leaves it out, it's always `nothing`,** because the base
+is private. An unknown siglum gets 400, and so does any other `ignore` that comes with `alone`.
 
 ## An edition
 - `words` are each marked `attested`, `editor` or `gap`. In `text`, the editor's own are in ⟨ ⟩.
@@ -173,9 +184,15 @@ that the store works as its authors say, and they stop short of the JSON that's 
   if it's legible, and alike to the printed words without being the same. These are only tested:
   which words are alike, that dividing the text into passages keeps all this true of each place,
   which passages the draft lists, and passing over a removed manuscript.
+- *Lone readings (9).* A page of a manuscript's lone readings has just the first `limit` places from
+  its start where that manuscript stands alone, in order, and `next` is the one after them, if any.
+  A manuscript never stands alone where it's damaged, and what a damaged one has at a place makes no
+  difference there. These are only tested: which words are alike, that `next` leads back to its place,
+  the cells that are shown, and that the route takes the right manuscript and the right `ignore`.
 - *Privacy (4).* No choice or base changes the reply or the refusal to any GET, other than an editor's
-  draft and preview of their own text. That covers the routes listed in src/privacy.stet, and not
-  their timing. The compiler also lets code outside src/state.stet reach a text's choices and base
+  draft and preview of their own text. That text's base also changes its editor's list of lone
+  readings, but only if `ignore` is left out. That covers the routes listed in src/privacy.stet, and
+  not their timing. The compiler also lets code outside src/state.stet reach a text's choices and base
   only after the check for its editor. That writes reveal nothing, and that one text's choices don't
   show in another's draft, are tested by comparing two runs of the server.
 - *Comments (5).* An edition has each comment that it's built from. A comment has an explanation
@@ -203,7 +220,8 @@ on changes are checked at each change.
 rows, the JSON, the rest of the page, that an earlier release keeps its page (6), and retries,
 crashes and races. So is a release that names a preview (7), which compares a SHA-256 hash of the
 edition that it's about to store with the `version`. Drawn histories of manuscripts, choices, bases
-and comments are compared with a plain model, in src/model.tests and src/desk.tests.
+and comments are compared with a plain model, in src/model.tests and src/desk.tests, and so are their
+lone readings, in src/main.tests.
 test/largest.py runs a book of 25,000 words through the built program. slow/limits.sh does so with
 30 manuscripts and 5,000 comments, where a release takes 1 to 4 seconds and the server up to 700 MB.
 With a base and another spelling of every word in every manuscript, it takes up to 7 seconds and 800 MB.
