@@ -150,66 +150,71 @@ any order, since that's probably the wrong file.
 The numbers are those of the rules in NOTES.md. The proofs are about calls that return. They assume
 that the store works as its authors say, and they stop short of the JSON that's sent.
 
+Two gaps run through the rules below.
+- **That words land in the right places isn't proved.** Each rule takes the places as they are. A
+  misplaced word can give a false note, false support or a false lone reading, or hide a real one.
+  That's known to happen beside a restored word, at a doubled word, and in a fragment of over 1,000
+  words (REVIEWS.md).
+- **Where a passage ends is only tested,** unless a choice sets it. The rules about an edition are
+  proved of whole passages, and a manuscript that's damaged anywhere in one has no say in its reading.
+
 **Proved**
 - *Transcriptions (1, 2).* An accepted transcription's words and spacing spell it exactly. A word is
   damaged just if it opens a bracket or starts inside one, and no word has ⟨ or ⟩. Where words are
   split, and which transcriptions are accepted, are only tested.
 - *Alignment (1, 5).* Aligning a manuscript gives each word a place of its own, in order, and keeps
-  every earlier place in its order. How good the alignment is, that there's a gap between fragments
-  that nothing joins, and that the routes store all this, are only tested. A fragment of over 1,000
-  words is placed by its rare words, and may be misplaced if it has none.
+  the earlier places in their order. That the routes store this is only tested.
 - *Rebuilding (1).* Every edition that's built gives back each of its manuscripts, byte for byte.
 - *Damage (2).* A damaged word makes the empty places on either side of it damaged, and no other
-  empty place is. Throughout an edition, a note lists a manuscript as support only if it's undamaged
-  in the passage and has exactly the printed words. Every other manuscript is listed with its words,
-  and damage is never called an omission or a spelling. Every manuscript legibly has the words
-  outside the notes, so reading one back never takes a damaged word as legible.
+  empty place is. A note lists a manuscript as support only if it's undamaged in the passage and has
+  exactly the printed words. Every other manuscript is listed with its words, and damage is never
+  called an omission or a spelling. Outside the notes, every manuscript legibly has the printed words.
+  That the text has `[...]` between fragments that nothing joins is only tested. It has none for a
+  hole inside a passage that another manuscript omits (REVIEWS.md).
 - *The editor's words (3).* Each word of an edition is marked as the editor's, or is a `[...]` marked
   as a gap, or is a legible word of some transcription. In a passage, a word is the editor's exactly
   if no manuscript has it legibly there. `text` and the page's numbered lines have ⟨ ⟩ round each
-  of the editor's words. So do the words that a note or an explanation cites, but how those are put
-  on the page is only tested.
+  of the editor's words. That the page's notes and explanations have them too is only tested.
 - *Choices (4).* Following a manuscript takes exactly its words in those places, and is refused if
-  it's damaged there. An edition prints each choice's words in its places, and elsewhere only a gap,
-  what the legible manuscripts agree on, or what the base settles. There's no edition while any other
-  disagreement has no choice, while an undamaged manuscript has a reading that a choice has seen
-  neither exactly nor in an alike form, or while a choice has lost exactly the one that it followed.
-  Noticing new words in a partly damaged manuscript or beside the editor's own, where an unchosen
-  passage ends, and that the routes save the choice that was sent and replace those that it overlaps,
-  are only tested.
-- *The base (8).* If a passage has no choice and some base manuscript is undamaged in it, an edition
-  prints exactly the first such manuscript's words, and every undamaged manuscript's reading is alike
-  to them. If none is undamaged, those readings are exactly what's printed. A passage is open only if
-  two of its readings differ in a way that the base doesn't settle. A note's variant is `spells` just
-  if it's legible, and alike to the printed words without being the same. These are only tested:
-  which words are alike, that dividing the text into passages keeps all this true of each place,
-  which passages the draft lists, and passing over a removed manuscript.
-- *Lone readings (9).* A page of a manuscript's lone readings has just the first `limit` places from
-  its start where that manuscript stands alone, in order, and `next` is the one after them, if any.
-  A manuscript never stands alone where it's damaged, and what a damaged one has at a place makes no
-  difference there. These are only tested: which words are alike, that `next` leads back to its place,
-  the cells that are shown, and that the route takes the right manuscript and the right `ignore`.
-- *Privacy (4).* No choice or base changes the reply or the refusal to any GET, other than an editor's
-  draft and preview of their own text. That text's base also changes its editor's list of lone
+  it's damaged there. An edition prints each choice's words in its places. Elsewhere it prints only a
+  gap, what the legible manuscripts agree on, or what the base settles, so any other disagreement
+  stops a release. So does a choice, if an undamaged manuscript has a reading there that the editor
+  hadn't seen, even in an alike form, or if none still has the reading that it followed. These are
+  only tested: noticing new words in a partly damaged manuscript or beside the editor's own, and that
+  the routes save the choice that was sent and replace those that it overlaps.
+- *The base (8).* In a passage with no choice, an edition prints the words of the first base
+  manuscript that's undamaged there, and every undamaged manuscript's words are alike to them. If the
+  base's are all damaged, every undamaged manuscript has exactly the printed words. A passage is open
+  only if two readings differ in a way that the base doesn't settle. A variant is `spells` just if
+  it's legible, and alike to the printed words without being the same. These are only tested: which
+  words are alike, which passages the draft lists, and passing over a removed manuscript.
+- *Lone readings (9).* A page lists just the first `limit` places from its start where the manuscript
+  stands alone, in order, and `next` is the one after them, if any. A manuscript never stands alone
+  where it's damaged, and a damaged one never keeps another from standing alone. These are only
+  tested: which words are alike, that `next` leads back to its place, the cells that are shown, and
+  that the route takes the right manuscript and the right `ignore`.
+- *Privacy (4).* Making or withdrawing a choice or a base changes no GET's reply or refusal, other
+  than an editor's draft and preview of their own text. A base also changes its editor's list of lone
   readings, but only if `ignore` is left out. That covers the routes listed in src/privacy.stet, and
-  not their timing. The compiler also lets code outside src/state.stet reach a text's choices and base
-  only after the check for its editor. That writes reveal nothing, and that one text's choices don't
-  show in another's draft, are tested by comparing two runs of the server.
-- *Comments (5).* An edition has each comment that it's built from. A comment has an explanation
-  exactly if its quote isn't among the printed words that stand for one of its places, and that
-  names just the manuscripts that have the quote or are damaged there. It's on just those words,
-  unless it's explained and has moved. It moves only to words within 20 of them that have its quote,
-  where none of those manuscripts has the quote and one of them is undamaged. A word of a
-  manuscript's reading stands for its place in each manuscript that supports it, and any places
-  between those. The words of a reading that no manuscript has are only proved to stay in order
-  within their choice. These are only tested: which places they get there, that a comment moves just
-  when there's one such spot and has no more than its quote there, moving a comment when its
-  manuscript is sent again, splitting a quote into words, comparing two spellings, and searching.
+  not their timing. That writes reveal nothing, and that one text's choices don't show in another's
+  draft, are only tested.
+- *Where comments go (5).* An edition has each comment that it's built from, on just the words that
+  are printed for its places, unless it has moved to its quote. It moves at most 20 words, and only
+  to a spot that "When a comment's words move" allows. A word that's taken from a manuscript is
+  printed for the place where that manuscript has it. The words of a reading that no manuscript has
+  are only proved to stay in order within their choice. These are only tested: which places those
+  get, that a comment moves whenever it should and covers just its quote, and moving it in a correction.
+- *Explanations (5).* A comment has an explanation exactly if its quote isn't among the words printed
+  for its places. The explanation's two lists name just the manuscripts that have the quote there, and
+  the others that are damaged there. Its sentence, which is all that the page shows of it, is only
+  tested. So are splitting a quote into words, comparing two spellings, and searching.
 - *Changes (4, 6).* No route changes or removes a released edition. Only a text's team changes its
   manuscripts and comments, and only its editor its team list, choices, base and editions. A change
-  to the choices or the base changes nothing else.
-- *Reading.* Manuscripts and comments are read only by naming a member of the text's team, and
-  choices and the base only by naming its editor. That each route names its caller is only tested.
+  to the choices or the base changes nothing else. That one scholar can't change what another entered
+  is only tested.
+- *Reading.* A text's manuscripts and comments are read only after a check that a member is on its
+  team, and its choices and base only after a check for its editor. That each route checks the member
+  who is really calling is only tested.
 
 **Checked at run time.** Each draft, preview and release checks that the stored places are in order
 and that no two stored choices overlap, and the proofs about an edition rely on that. As a second
