@@ -79,3 +79,82 @@ These are known or look deliberate. I tried each, and each could hurt a user.
   and entered in another order. Readers are told "This edition has nothing here".
 - **Places run out sooner than README.md warns.** After two unrelated books of 25,000 words had been
   entered and removed, the third was refused.
+
+## 2027-01-09, second review, at 4d12575
+I looked where the review above didn't, in the built server. These went wrong nowhere: data from two
+earlier versions (their editions and pages stay the same), each data file cut in half, a second server
+on one folder, a retry after being removed from a team, bad cursors and huge numbers, and the time of a
+search, a comment and 5,000 choices in a book of 30 manuscripts. I drew 2,500 known texts in worn
+copies, and 11,000 unchanged resends. Most of the bugs came from those two, and from a paseq.
+
+Manuscripts are entered in the order given, with no base.
+
+### Bugs, worst first
+**6. A hole that every manuscript has is closed up, and no choice is asked for.**
+- *Input.* A is `a b c [...] i j k`, and B is `a [...] [g] h i j [...]`.
+- *Right.* The text is `a b c [...] h i j k`. Both have a hole there, and neither has h after c. NOTES.md
+  asks for `[...]` "unless some manuscript runs across without a hole". The gap is printed if the g has
+  no brackets.
+- *Seen.* The text is `a b c h i j k`, and every passage is `agreed`. Sending either again doesn't help,
+  and the editor can't type a gap. It's the same with a partly restored word, as in Genesis 1:1–3.
+  - A is `בראשית ברא אלהים את השמים ואת הארץ [...] על פני המים ויאמר אלהים יהי אור ויהי אור`.
+  - B is `בראשית ברא אלהים את השמים [...] אל[הים] מרחפת על פני המים ויאמר [...]`.
+  - The text has `ואת הארץ מרחפת על פני המים`, with no sign that ten words are lost.
+
+  Unlike in bug 3, no manuscript omits anything. Like bug 1, it needs a restored word.
+
+**7. A variant just after a hole is called an omission, and both readings are printed.**
+- *Input.* A is `a b c [...] X g h i j`, and B is `[...] c d e f g h [...]`. Comment on f, and follow A.
+- *Right.* The text is `a b c d e X g h i j`, the note is `X] A; f B`, and the comment is explained. That's
+  the answer if B is entered first, but README.md says to enter the fullest first. A variant just
+  before a hole is paired properly.
+- *Seen.* The text is `a b c d e f X g h i j`, and the note is `X] A; omitted in B`. The comment has no
+  explanation, and sending either again doesn't help. So it goes in README.md's own verse.
+  - S is `ויכל [...] הששי מלאכתו אשר עשה וישבת ביום השביעי`.
+  - M is `ויכל אלהים ביום השביעי מלאכתו אשר עשה [...]`.
+  - Following S publishes `ביום השביעי הששי`, "on the seventh sixth day".
+
+**8. Sending a manuscript again, unchanged, outdates a choice and strands a comment.**
+- *Input.* A is `a b c d`, and B is `a b c c d`. Follow A, and comment on its c, at place 2. Send the
+  same A again, which is the only way to change its description. Follow A wherever the draft asks.
+- *Right.* No reading has changed, so no choice is needed, and the comment is still on the printed c.
+- *Seen.* The choice is `outdated`, and another passage is `open`. The edition prints `a b c d`, but the
+  comment covers no word, and readers are told: quotes “c”, the reading of B. This edition has nothing
+  here. Correcting A's d to e also takes the comment off its c. In a drawn book of 20,000 words in four
+  manuscripts, sending the first again outdated 14 choices. Like bug 2, the short input has a doubled
+  word.
+
+**9. A variant just after a paseq takes the paseq's place.**
+- *Input.* L is `a ׀ b c`, and Q is `a x c`. Comment on b, and follow Q. Genesis 1:5 has such a paseq.
+- *Right.* Q has x for b, so the comment is on x, with: This edition prints “x”. That's the answer
+  without the paseq. `alone=Q&ignore=points` lists one place, as a paseq then counts as nothing.
+- *Seen.* The comment covers no word, and says "This edition has nothing here". The list has places 1
+  and 2. A base that ignores points doesn't mend the comment. With L, then A as `a b c`, Q, and S as
+  `a c`, the one variant gets two notes: `x] Q; omitted in A S; ׀ L` and `nothing after x] Q S; b A L`.
+
+**10. A hole that the editor has filled gets a second gap, with no choice needed.**
+- *Input.* A is `a [...] z`, and the editor supplies `m n` at place 1. Then B is entered as `a [m] [n] z`,
+  or A is corrected to `a [m n] z`.
+- *Right.* The text is still `a ⟨m⟩ ⟨n⟩ z`, or the choice is outdated. There's one hole, and it's filled.
+- *Seen.* The text is `a [...] ⟨m⟩ ⟨n⟩ z`, and `draft?open=true` lists nothing. The notes set the gap
+  against `[m]`, and both of the editor's words against `[n]`.
+
+**11. A quote is called a different reading for lack of an invisible character.**
+- *Input.* L has Jerusalem with U+034F between its patah and its hiriq, which is the usual way to keep
+  two vowels in order: `"יְרוּשָׁלַ\u034f\u05b4ם"` in JSON. A comment quotes the same without the U+034F.
+- *Right.* No explanation. By NOTES.md a quote is another reading if it has a point that the word lacks.
+- *Seen.* The comment is placed by its quote, and then the page says that "no manuscript legibly has"
+  it, and that the edition prints what looks like the same word.
+
+### For the owner to decide
+These follow the written rules, or look deliberate. I tried each, and each could hurt a user.
+- **A comment can move to an unrelated word.** M is `a אל b c d e עד f`, S is `a על b c d e אל f`, and S is
+  followed. A comment on M's אל goes to the other clause, "which M has in another order". The variant
+  that it's about, על, isn't mentioned. Such short words vary often.
+- **The wrong file can pass for a correction.** Two unrelated drawn books of 3,000 words, with one
+  vocabulary, shared over half of their words. Sending one in place of the other moved 180 of 1,074
+  comments. Sending the right one over it brings them back, though narrowed to their quotes. Removing
+  the wrong one first leaves all 180 astray.
+- **A hole typed as `. . .` is accepted as three legible words,** though `...` is refused.
+- **A text entered before commit 4cf4963 can still run two fragments together** after an upgrade. I saw
+  that with `a b c d [...] x y z`, `[...] c d e f [...]` and `[...] w x y [...]`, which print `f w`.
