@@ -1240,6 +1240,54 @@ test "however they're paged, a manuscript's lone readings are the model's" (
   })
 }
 
+// Starts a text whose manuscripts are entered in the order of `entered`, which has their sigla.
+fn text_in_order(editor: TestClient, sources: [Str], sigla: Str, entered: Str) -> Text {
+  ordered = entered.bytes.map<Text>(siglum => sources[sigla.find(siglum) else panic("no siglum")])
+  text_with(editor, ordered.map<Str>(source => source), entered)
+}
+
+fn previewed(editor: TestClient, text: Str) -> Text {
+  editor.get("/texts/{text}/preview").text_at("text")
+}
+
+test "a hole that every manuscript has is a gap, though a restored word is beside it"
+    with scenarios {
+  with_server(() => {
+    ann = sign_up("ann")
+    id = text_in_order(
+      ann,
+      ["a b c [...] i j k", "a [...] [g] h i j [...]"],
+      "AB",
+      each("AB", "BA"),
+    )
+    expect previewed(ann, id) == "a b c [...] h i j k"
+
+    draft = json.parse(ann.get("/texts/{id}/draft").body)
+    lost = draft.at("passages").items().filter(each => each.at("status").text() == "lost")
+    expect lost.size == 1
+    (first, last) = (lost[0].at("first").int(), lost[0].at("last").int())
+    _ = choose(ann, id, "\{\"first\":{first},\"last\":{last},\"own\":\"d e\"}")
+    expect previewed(ann, id) == "a b c ⟨d⟩ ⟨e⟩ h i j k"
+
+    _ = ann.delete("/texts/{id}/choices/{first}")
+    _ = transcribe(ann, id, "C", "a b c h i j k")
+    expect previewed(ann, id) == "a b c h i j k"
+  })
+}
+
+test "a partly restored word doesn't close up the hole in Genesis 1:2" with scenarios {
+  with_server(() => {
+    ann = sign_up("ann")
+    sources = [
+      "בראשית ברא אלהים את השמים ואת הארץ [...] על פני המים ויאמר אלהים יהי אור ויהי אור",
+      "בראשית ברא אלהים את השמים [...] אל[הים] מרחפת על פני המים ויאמר [...]",
+    ]
+
+    id = text_in_order(ann, sources, "AB", each("AB", "BA"))
+    expect previewed(ann, id).contains("ואת הארץ [...] מרחפת")
+  })
+}
+
 // The tests below find each route by themselves, starting from what this sends.
 fn set_up_customer(name: Str) -> Customer {
   (editor, scholar, leaver) = (sign_up(name), sign_up("{name}_scholar"), sign_up("{name}_leaver"))
