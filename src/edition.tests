@@ -396,6 +396,31 @@ fn worn(conditions: [Condition; 8]) -> Text {
   words.join(" ")
 }
 
+type Copying = put(Few, [Condition; 8]) | remove(Few)
+
+test "however worn its manuscripts are, the text never runs across a hole that they all have" (
+  copyings: List<Copying>,
+) {
+  var shelf = Shelf {}
+  for copying in copyings {
+    match copying {
+      :put(n, conditions) => shelf.put("M{n}", worn(conditions))
+      :remove(n) => shelf.remove("M{n}")
+    }
+
+    copies = shelf.manuscripts.map(((_, each)) => each.source.replace("[", "").replace("]", ""))
+    words = published(shelf).words catch _ { continue }
+    for at in 1..words.size {
+      // A word that's printed twice has been misplaced, but nothing is lost beside it.
+      if words[at - 1].mark == :gap or words[at].mark == :gap or words[at - 1] == words[at] {
+        continue
+      }
+
+      expect copies.any(each => each.contains("{words[at - 1].word} {words[at].word}"))
+    }
+  }
+}
+
 test "what the editor has supplied is released until a manuscript has one of those words" (
   first: [Condition; 8],
   later: [Condition; 8],
