@@ -22,6 +22,8 @@
    manuscript's reading is alike to what's printed.
 9. The list of a manuscript's lone readings has every place where it stands alone, and no other,
    however it's paged. Damage is never a lone reading, and never keeps one company.
+10. The text never runs together across a hole that every manuscript has, unless the editor chooses
+    that.
 
 ## Other rules
 - A word with any part in brackets is damaged as a whole, and so is whatever its manuscript lacks
@@ -47,7 +49,8 @@
   unless the editor supplies words, which are then marked as the editor's.
 - Where one fragment's words end and another's begin, the text has `[...]` between them, unless some
   manuscript runs across without a hole. That gap has a place, where the editor can supply words, or
-  "" to join the two.
+  "" to join the two. A restored word beside a hole is part of the hole, unless another manuscript
+  legibly has that word in its place, in any spelling.
 - A word is the editor's own exactly if no manuscript has it legibly in that passage, even if one
   has it elsewhere. A manuscript's other damage in the passage doesn't count against the word,
   though the manuscript is still listed as damaged there.

@@ -1,6 +1,7 @@
 // A text's manuscripts, lined up in a table. Each column is a place in the text, whose id never
 // changes, so choices and comments stay where they were put as manuscripts come and go.
 import ./aligner { Column, Origin, Profile }
+import ./spelling
 import ./transcription { Transcription, Word }
 import ./witness { Account, Witness }
 
@@ -58,11 +59,12 @@ pub fn Collation.new(layout: Layout, manuscripts: [(Text, Manuscript)]) -> Colla
 data Break { from: Size, to: Size }
 
 fn breaks(witnesses: [Witness], size: Size) -> List<Break> {
+  holes = witnesses.map(each => holes_in(each, witnesses))
   var found = List<Break>(), previous: Size? = none
   for column in 0..size {
     if has_no_word(witnesses, column) { continue }
     if previous is some(before)
-        and witnesses.all(each => each.cells[before].is_hole() or each.cells[column].is_hole())
+        and holes.all(is_hole => is_hole[before] or is_hole[column])
         and witnesses.any(each => not each.cells[before].is_damaged)
         and witnesses.any(each => not each.cells[column].is_damaged) {
       found.push(Break { from: before + 1, to: column })
@@ -72,6 +74,27 @@ fn breaks(witnesses: [Witness], size: Size) -> List<Break> {
   }
 
   found
+}
+
+// Whether each column is in one of this manuscript's holes. A restored word beside a hole may belong
+// anywhere in it, so it's part of the hole unless a manuscript legibly has that word in its column.
+fn holes_in(row: Witness, witnesses: [Witness]) -> List<Bool> {
+  landmarks = List.filled_by<Word?>(row.cells.size, column => {
+    cell = row.cells[column]
+    word = try cell.text
+    is_guess = cell.is_damaged and not cell.is_hole() and not is_confirmed(word, witnesses, column)
+    if is_guess { none } else { Word { text: word, is_damaged: cell.is_hole() } }
+  })
+
+  widened = witness.cells(landmarks)
+  List.filled_by(row.cells.size, at => row.cells[at].is_hole() or widened[at].is_damaged)
+}
+
+fn is_confirmed(restored: Str, witnesses: [Witness], column: Size) -> Bool {
+  witnesses.any(each => {
+    cell = each.cells[column]
+    not cell.is_damaged and cell.text is some(word) and spelling.are_similar(word, restored)
+  })
 }
 
 // A break's oldest place stands for it, so that a choice there outlasts any that are added.

@@ -49,6 +49,19 @@ test "restored words join two fragments, and so can the editor" {
   expect display(published(shelf, [(6, 6, :own(["z"]))]).words) == "[...] x y ⟨z⟩ c d [...]"
 }
 
+test "a restored word beside a hole joins nothing, unless another manuscript has it there" {
+  (worn, text) = each(
+    ("[...] [x] c d", "a b [...] c d"),
+    ("[...] [x] [y] c d", "a b [...] c d"),
+    ("[...] [b] c d", "a b c d"),
+    ("a [x] c d", "a b c d"),
+  )
+
+  var shelf = Shelf.of(["a b c d", "a b [...]", worn])
+  shelf.remove("A")
+  expect display(published(shelf).words) == text
+}
+
 test "an editor's reading that a manuscript has isn't marked" {
   edition = published(Shelf.of(["a b c", "a x c"]), [(1, 1, :own(["x"]))])
   expect display(edition.words) == "a x c" and edition.apparatus[0].support == ["B"]

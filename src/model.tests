@@ -280,8 +280,13 @@ fn Model.is_gap(self, column: Int) -> Bool {
     and @shelf.layout.places[before + 1..after].all(place => place.id >= @id(column))
 }
 
+// No manuscript legibly has "hidden", so a run of that beside a hole is part of the hole.
 fn Model.has_hole(self, siglum: Str, column: Int) -> Bool {
-  @reading(siglum, column, column) is none and not @row(siglum).has((Size(column), "[hidden]"))
+  row = @row(siglum)
+  if not row.has((Size(column), "[hidden]")) { return @reading(siglum, column, column) is none }
+  others = row.filter(each => each.1 != "[hidden]")
+  [others.last_where(each => each.0 < column), others.first_where(each => each.0 > column)]
+    .any(each => each is some((_, word)) and word == "[...]")
 }
 
 // For each two manuscripts, whether both are legible in this column and have the same there,
