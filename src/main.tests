@@ -1288,6 +1288,67 @@ test "a partly restored word doesn't close up the hole in Genesis 1:2" with scen
   })
 }
 
+fn follow_wherever_asked(editor: TestClient, text: Str, siglum: Str) {
+  draft = json.parse(editor.get("/texts/{text}/draft?open=true").body)
+  for passage in draft.at("passages").items() {
+    choice = json.object()
+      .put("first", passage.at("first").int())
+      .put("last", passage.at("last").int())
+      .put("follow", siglum)
+    expect choose(editor, text, choice.finish()).status() == 204
+  }
+}
+
+// Makes a release, and returns the notes on its page.
+fn released_notes(editor: TestClient, text: Str) -> List<Text> {
+  shown = anonymous().get("/editions/{text}/{release(editor, text).int_at("number")}/page").body
+  notes = shown.cut_text("\nApparatus\n").1 else return []
+  notes.cut_text("\nCommentary\n").0.lines().map<Text>(line => line)
+}
+
+test "a variant beside a restored word is set against the word beside that" with scenarios {
+  with_server(() => {
+    ann = sign_up("ann")
+    (whole, worn, place, note) = each(
+      ("a b c d e f g h", "[...] y [f] g h", 4, "1 e] M; y Q"),
+      (
+        "ויקרא אלהים ליבשה ארץ ולמקוה המים קרא ימים וירא אלהים כי טוב",
+        "[...] הנהר ק[רא] ימים וירא [...]",
+        5,
+        "1 המים] M; הנהר Q",
+      ),
+    )
+
+    id = text_with(ann, [whole, worn], "MQ")
+    expect all_listed(ann, id, "alone=Q") == [place]
+    follow_wherever_asked(ann, id, "M")
+    expect released_notes(ann, id).has(note)
+  })
+}
+
+test "a variant beside a restored word doesn't support a far word inside its own hole"
+    with scenarios {
+  with_server(() => {
+    ann = sign_up("ann")
+    alphabet = "a b c d e f g h i j k l m n o p q r s t u v w x y z"
+    late = text_with(ann, [alphabet, "[...] b [x] y z"], "MQ")
+    expect all_listed(ann, late, "alone=Q") == [22] and open_places(ann, late) == [22]
+    expect ann.get("/texts/{late}/collation").text_at("places.1.cells.1.state") == "damaged"
+
+    early = text_with(ann, [alphabet, "a b [c] y [...]"], "MQ")
+    expect all_listed(ann, early, "alone=Q") == [3]
+  })
+}
+
+test "what a manuscript lacks beside a restored word is still damaged" with scenarios {
+  with_server(() => {
+    ann = sign_up("ann")
+    id = text_with(ann, ["a b c d e f", "a [b] f"])
+    expect legible_places(ann, id, 1) == [(0, "a"), (5, "f")] and open_places(ann, id) == []
+    expect not ann.get("/texts/{id}/collation").contains("omitted")
+  })
+}
+
 // The tests below find each route by themselves, starting from what this sends.
 fn set_up_customer(name: Str) -> Customer {
   (editor, scholar, leaver) = (sign_up(name), sign_up("{name}_scholar"), sign_up("{name}_leaver"))
