@@ -76,8 +76,9 @@ fn breaks(witnesses: [Witness], size: Size) -> List<Break> {
   found
 }
 
-// Whether each column is in one of this manuscript's holes. A restored word beside a hole may belong
-// anywhere in it, so it's part of the hole unless a manuscript legibly has that word in its column.
+// Whether each column is in one of this manuscript's holes. A restored word beside a hole may
+// belong anywhere in it, so it's part of the hole unless a manuscript legibly has that word in its
+// column.
 fn holes_in(row: Witness, witnesses: [Witness]) -> List<Bool> {
   landmarks = List.filled_by<Word?>(row.cells.size, column => {
     cell = row.cells[column]

@@ -1,4 +1,5 @@
 import random
+import ./model { Few }
 import ./shelf { Shelf }
 
 // Each manuscript's row, with "-" for an omission and "?" for damage.
@@ -97,4 +98,34 @@ test "a fragment differs from its book only where its scribe did" (
   var fragment = copy book[start..start + length]
   fragment[length / 2] = "rare"
   expect disputes(Shelf.of([book.join(" "), "[...] {fragment.join(" ")} [...]"])) <= 1
+}
+
+table Scrap  | text: Str | plain: Str {
+  a          | "a"       | "a"
+  b          | "b"       | "b"
+  c          | "c"       | "c"
+  long       | "de"      | "de"
+  restored_a | "[a]"     | "a"
+  restored_b | "[b]"     | "b"
+  half_lost  | "d[e]"    | "de"
+  guessed    | "[c x a]" | "c x a"
+  hole       | "[...]"   | "[...]"
+}
+
+type Scraps = List<Scrap> where 1 <= it.size <= 9
+
+test "a manuscript's words go where they'd go if no restoration had brackets" (
+  sendings: List<(Few, Scraps)>,
+) {
+  var shelf = Shelf {}, plain_sources = Map<Text, Text>()
+  for (n, scraps) in sendings {
+    var plain = copy shelf
+    for edit (siglum, manuscript) in plain.manuscripts { manuscript.source = plain_sources[siglum] }
+
+    siglum = "M{n}"
+    plain_sources[siglum] = scraps.map(each => each.plain).join(" ")
+    plain.put(siglum, plain_sources[siglum])
+    shelf.put(siglum, scraps.map(each => each.text).join(" "))
+    expect shelf.places(siglum) == plain.places(siglum)
+  }
 }

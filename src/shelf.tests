@@ -13,6 +13,11 @@ pub fn Shelf.of(sources: [Str]) -> Shelf {
 
 pub fn Shelf.collation(self) -> Collation { Collation(@layout, @manuscripts) }
 
+// The place of each of a manuscript's words.
+pub fn Shelf.places(self, siglum: Str) -> List<Size> {
+  @manuscripts.first_where(each => each.0 == siglum)?.1.places else panic("no such manuscript")
+}
+
 fn Shelf.sources(self) -> Sources { Sources { layout: @layout, manuscripts: @manuscripts } }
 
 pub fn Shelf.put(edit self, siglum: Str, source: Str) {
