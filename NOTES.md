@@ -29,6 +29,7 @@
 - A word with any part in brackets is damaged as a whole, and so is whatever its manuscript lacks
   right beside it. A real omission next to damage is therefore reported as damage, however long it
   is, and the editor isn't asked about it.
+- A restored word, and the words beside it, are placed as if it had no brackets.
 - Any difference in a word's bytes is a variant, even the same points typed in another order. White
   space isn't.
 - A manuscript that plainly omits a word is legible at that place, so a base manuscript's lack of a

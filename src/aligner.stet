@@ -1,5 +1,6 @@
 // Lines one manuscript's words up with the columns that other manuscripts already fill. A poor
-// alignment makes clumsy notes, but no alignment can lose or reorder a word.
+// alignment makes clumsy notes, but no alignment can lose or reorder a word. The only damage that
+// it knows is a hole, since restorations come without their brackets.
 import ./spelling
 import ./transcription { Word }
 
@@ -81,7 +82,7 @@ fn Span.cut(self, at: Size) -> (Span, Span) {
 }
 
 // A word, and the columns that have one like it.
-data Sought { is_damaged: Bool, same: [Match], similar: [Match] }
+data Sought { is_hole: Bool, same: [Match], similar: [Match] }
 
 pub spec fn Profile.size(self) -> Int { @columns.size }
 
@@ -96,7 +97,7 @@ pub fn align(profile: Profile, words: [Word]) -> List<Step> {
   sought = words.map(word => {
     letters = spelling.letters(word.text)
     Sought {
-      is_damaged: word.is_damaged,
+      is_hole: word.is_damaged,
       same: profile.by_letters.get(letters) else [],
       similar: profile.by_skeleton.get(spelling.skeleton(letters)) else [],
     }
@@ -209,7 +210,7 @@ data Trace { last: Step, skip_continues: Bool = false, add_continues: Bool = fal
 const impossible = -1_000_000_000
 
 // Finds the best-scoring steps by Gotoh's algorithm, in which a run of skips or adds costs more to
-// start than to continue. That keeps a missing line in one piece. Beside damage, a run is free.
+// start than to continue. That keeps a missing line in one piece. Beside a hole, a run is free.
 fn best_steps(words: [Sought], rows: Span, columns: [Column], span: Span) -> List<Step> {
   claim use_up(result, rows.size(), span.size())
 
@@ -222,7 +223,7 @@ fn best_steps(words: [Sought], rows: Span, columns: [Column], span: Span) -> Lis
 
   for i in 0..=rows.size() {
     at = rows.from + i
-    beside_damage = words.get(at - 1)?.is_damaged == true or words.get(at)?.is_damaged == true
+    beside_damage = words.get(at - 1)?.is_hole == true or words.get(at)?.is_hole == true
     pair_scores = if i > 0 { scores(words[at - 1], columns, span) } else { List<Int>() }
     var diagonal = impossible, skipping = impossible
     for j in 0..width {
@@ -254,7 +255,7 @@ fn best_steps(words: [Sought], rows: Span, columns: [Column], span: Span) -> Lis
 // The score for putting `word` in each column of the span.
 fn scores(word: Sought, columns: [Column], span: Span) -> List<Int> {
   var row = columns[span.from..span.to].map(column => {
-    if word.is_damaged and column is :common { 0 } else { -column.unlike }
+    if word.is_hole and column is :common { 0 } else { -column.unlike }
   })
 
   for found in within(word.similar, span) { row[found.column - span.from] = found.score }

@@ -223,7 +223,8 @@ pub fn Collation.place(self, siglum: Str, words: [Word]) -> Placed {
 
   Layout { places: old_places, revision } = @without(siglum)
   var places = List<Place>(), word_places = List<Size>(), column = 0, next_id = @size()
-  steps = aligner.align(@profile(siglum), words)
+  steps =
+    aligner.align(@unbracketed().profile(siglum), words.map(word => witness.unbracketed(word)))
   for at, step in steps {
     spec ids = places.map(place => Int(place.id))
 
@@ -280,6 +281,14 @@ spec fn is_subsequence(part: [Size], whole: [Int]) -> Bool {
   earlier = whole[..whole.size - 1]
   is_subsequence(part, earlier)
     or (part.last() is some(id) and id == last and is_subsequence(part[..part.size - 1], earlier))
+}
+
+// The same table, if no restoration had brackets.
+fn Collation.unbracketed(self) -> Collation {
+  claim result.layout == @layout
+
+  witnesses = @witnesses.map(each => each.unbracketed())
+  Collation { layout: @layout, columns: @columns, gaps: gap_columns(@layout, witnesses), witnesses }
 }
 
 fn Collation.profile(self, siglum: Str) -> Profile {

@@ -285,8 +285,9 @@ fn Model.has_hole(self, siglum: Str, column: Int) -> Bool {
   row = @row(siglum)
   if not row.has((Size(column), "[hidden]")) { return @reading(siglum, column, column) is none }
   others = row.filter(each => each.1 != "[hidden]")
-  [others.last_where(each => each.0 < column), others.first_where(each => each.0 > column)]
-    .any(each => each is some((_, word)) and word == "[...]")
+  [others.last_where(each => each.0 < column), others.first_where(each => each.0 > column)].any(
+    each => each is some((_, word)) and word == "[...]"
+  )
 }
 
 // For each two manuscripts, whether both are legible in this column and have the same there,
