@@ -411,25 +411,53 @@ fn worn(conditions: [Condition; 8]) -> Text {
 
 type Copying = put(Few, [Condition; 8]) | remove(Few)
 
+// Expects that some manuscript has lost nothing between any two words that are printed side by
+// side.
+fn expect_gaps(copyings: [Copying]) {
+  var shelf = Shelf {}, copies = Map<Few, [Condition; 8]>()
+  for copying in copyings {
+    match copying {
+      :put(n, conditions) => {
+        shelf.put("M{n}", worn(conditions))
+        copies[n] = conditions
+      }
+      :remove(n) => {
+        shelf.remove("M{n}")
+        _ = copies.swap_remove(n)
+      }
+    }
+
+    words = published(shelf).words catch _ { continue }
+    numbers = words.map(each => each.word.trim_prefix("w").to_int())
+
+    // Fragments that share no word may be put in the wrong order, and their holes then aren't
+    // these.
+    if not numbers.filter_map(number => number).is_sorted() { continue }
+    for at in 1..words.size {
+      (some(one), some(next)) = (numbers[at - 1], numbers[at]) else continue
+      expect copies.any((_, each) => not each[one..next + 1].has(:lost))
+    }
+  }
+}
+
 test "however worn its manuscripts are, the text never runs across a hole that they all have" (
   copyings: List<Copying>,
 ) {
-  var shelf = Shelf {}
-  for copying in copyings {
-    match copying {
-      :put(n, conditions) => shelf.put("M{n}", worn(conditions))
-      :remove(n) => shelf.remove("M{n}")
-    }
+  expect_gaps(copyings)
+}
 
-    copies = shelf.manuscripts.map(((_, each)) => each.source.replace("[", "").replace("]", ""))
-    words = published(shelf).words catch _ { continue }
-    for at in 1..words.size {
-      // A word that's printed twice has been misplaced, but nothing is lost beside it.
-      if words[at - 1].mark == :gap or words[at].mark == :gap or words[at - 1] == words[at] {
-        continue
-      }
+// The four digits of `number` in base 3 are the conditions of the first four words.
+fn worn_at_start(number: Int) -> [Condition; 8] {
+  var conditions = [Condition.legible; 8]
+  for at in 0..4 { conditions[at] = Condition.all[number / 3.pow(at) % 3] }
+  conditions
+}
 
-      expect copies.any(each => each.contains("{words[at - 1].word} {words[at].word}"))
+test "no two manuscripts that are worn in four words are run across a hole that both have" {
+  set_time_limit(120s)
+  for first in 0..81 {
+    for second in 0..81 {
+      expect_gaps([:put(0, worn_at_start(first)), :put(1, worn_at_start(second))])
     }
   }
 }
