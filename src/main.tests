@@ -1349,6 +1349,41 @@ test "what a manuscript lacks beside a restored word is still damaged" with scen
   })
 }
 
+test "a variant right after a hole is set against the other manuscript's word" with scenarios {
+  with_server(() => {
+    ann = sign_up("ann")
+    sources = [
+      "ויכל [...] הששי מלאכתו אשר עשה וישבת ביום השביעי",
+      "ויכל אלהים ביום השביעי מלאכתו אשר עשה [...]",
+    ]
+
+    id = text_in_order(ann, sources, "SM", each("SM", "MS"))
+    follow_wherever_asked(ann, id, "S")
+    expect previewed(ann, id) == "ויכל אלהים ביום הששי מלאכתו אשר עשה וישבת ביום השביעי"
+    expect released_notes(ann, id).has("1 הששי] S; השביעי M")
+  })
+}
+
+// The printed words that the preview's first comment covers.
+fn commented(editor: TestClient, text: Str) -> List<Text> {
+  preview = editor.get("/texts/{text}/preview")
+  (from, to) = (preview.int_at("comments.0.from"), preview.int_at("comments.0.to"))
+  List.filled_by(to - from, at => preview.text_at("words.{from + at}.word"))
+}
+
+test "a comment on the word that a variant after a hole replaces is explained" with scenarios {
+  with_server(() => {
+    ann = sign_up("ann")
+    sources = ["a b c [...] X g h i j", "[...] c d e f g h [...]"]
+    id = text_in_order(ann, sources, "AB", each("AB", "BA"))
+    _ = comment(ann, id, "f")
+    follow_wherever_asked(ann, id, "A")
+    expect previewed(ann, id) == "a b c d e X g h i j" and commented(ann, id) == ["X"]
+    expect ann.get("/texts/{id}/preview").contains("“f”, the reading of B.")
+    expect released_notes(ann, id).has("1 X] A; f B")
+  })
+}
+
 // The tests below find each route by themselves, starting from what this sends.
 fn set_up_customer(name: Str) -> Customer {
   (editor, scholar, leaver) = (sign_up(name), sign_up("{name}_scholar"), sign_up("{name}_leaver"))
