@@ -129,3 +129,39 @@ test "a manuscript's words go where they'd go if no restoration had brackets" (
     expect shelf.places(siglum) == plain.places(siglum)
   }
 }
+
+// Whether each of A's words that begins with "x" is in the place of B's word with that number.
+fn are_variants_paired(shelf: Shelf) -> Bool {
+  [worn, other] = shelf.collation().witnesses else panic("there are two manuscripts")
+  List.filled_by(worn.cells.size, at => at).all(at => {
+    number = worn.cells[at].text?.strip_prefix("x") else return true
+    other.cells[at].text == "w{number}"
+  })
+}
+
+test "a variant of any length beside a hole is set against the other's words, in either order" {
+  (before, lost, after) = (each(0..6), each(0..4), each(0..6))
+  (start, end) = (3 + before, 3 + before + lost)
+  variants = (numbered(3, start).replace("w", "x"), numbered(end, end + after).replace("w", "x"))
+  (head, tail) = (numbered(0, 3), numbered(end + after, end + after + 3))
+  worn = "{head} {variants.0} [...] {variants.1} {tail}"
+  whole = "{head} {numbered(3, end + after)} {tail}"
+  other = each(whole, "[...] {whole} [...]")
+
+  var shelf = Shelf {}
+  for siglum in each(["A", "B"], ["B", "A"]) {
+    shelf.put(siglum, if siglum == "A" { worn } else { other })
+  }
+
+  expect are_variants_paired(shelf)
+}
+
+test "a variant is set against the other's words where both manuscripts have a hole beside it" {
+  (size, is_after) = (each(1..6), each(true, false))
+  sources = ["x", "w"].map<Text>(letter => {
+    variant = numbered(0, size).replace("w", letter)
+    if is_after { "a b [...] {variant} y z" } else { "a b {variant} [...] y z" }
+  })
+
+  expect are_variants_paired(Shelf.of([sources[0], sources[1]]))
+}
