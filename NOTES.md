@@ -30,6 +30,8 @@
   right beside it. A real omission next to damage is therefore reported as damage, however long it
   is, and the editor isn't asked about it.
 - A restored word, and the words beside it, are placed as if it had no brackets.
+- Unlike words on either side of a hole are set against the other manuscripts' words there, whichever
+  came first. So a real omission right beside another manuscript's hole shows as a variant.
 - Any difference in a word's bytes is a variant, even the same points typed in another order. White
   space isn't.
 - A manuscript that plainly omits a word is legible at that place, so a base manuscript's lack of a

@@ -14,9 +14,12 @@ pub type Step =
 pub table Column | unlike: Int | first_skip: Int | skip: Int {
   common         | 6           | 12              | 1  // Most legible manuscripts have a word here.
   rare           | 8           | 6               | 1  // Only a few do.
-  vacant         | 9           | 0               | 0  // None does any longer.
-  hole           | -1          | 0               | 0  // All are damaged here, so any word is welcome.
+  vacant         | 9           | 12              | 0  // None does any longer.
+  hole           | -1          | 12              | 0  // All are damaged here, so any word is welcome.
 }
+
+// A column without a word can be passed for nothing, but that doesn't start a run of skips.
+fn Column.is_empty(self) -> Bool { self is :vacant | :hole }
 
 const first_add_penalty = 12
 const add_penalty = 6
@@ -91,8 +94,22 @@ pub spec fn use_up(steps: [Step], words: Int, columns: Int) -> Bool {
   steps.count(step => step != :skip) == words and steps.count(step => step != :add) == columns
 }
 
+// Where a word goes: in a column, or in a new one just before it.
+pub data Spot { column: Size, is_new: Bool = false }
+
+// The first column that's left for the next word.
+pub fn Spot.next(self) -> Size {
+  if @is_new { @column } else { @column + 1 }
+}
+
 pub fn align(profile: Profile, words: [Word]) -> List<Step> {
   claim use_up(result, words.size, profile.size())
+
+  steps_to(find_spots(profile, words), profile.columns.size)
+}
+
+pub fn find_spots(profile: Profile, words: [Word]) -> List<Spot> {
+  claim result.size == words.size
 
   sought = words.map(word => {
     letters = spelling.letters(word.text)
@@ -103,8 +120,79 @@ pub fn align(profile: Profile, words: [Word]) -> List<Step> {
     }
   })
 
-  all_words = Span { from: 0, to: words.size }
-  divide(sought, all_words, profile.columns, Span { from: 0, to: profile.columns.size }, depth: 0)
+  size = profile.columns.size
+  (all_words, all_columns) = (Span { from: 0, to: words.size }, Span { from: 0, to: size })
+  found = spots_of(divide(sought, all_words, profile.columns, all_columns, depth: 0))
+  holes = words.map(word => word.is_damaged)
+  backwards = mirrored(drawn_back(found, holes, profile.columns), size)
+  mirrored(drawn_back(backwards, holes.reversed(), profile.columns.reversed()), size)
+}
+
+fn spots_of(steps: [Step]) -> List<Spot> {
+  claim result.size == steps.count(step => step != :skip)
+
+  var spots = List<Spot>(), column = 0
+  for step in steps {
+    if step is not :skip { spots.push(Spot { column, is_new: step is :add }) }
+    if step is not :add { column += 1 }
+  }
+
+  spots
+}
+
+pub fn steps_to(spots: [Spot], columns: Size) -> List<Step> {
+  claim use_up(result, spots.size, columns)
+
+  var steps = List<Step>(), word = 0, column = 0
+  while word < spots.size or column < columns {
+    invariant word <= spots.size and column <= columns and use_up(steps, word, column)
+
+    step: Step = if spots.get(word) is some(spot) and spot.column == column {
+      if spot.is_new { :add } else { :pair }
+    } else {
+      :skip
+    }
+
+    if step is not :add and column == columns { panic("spots are in order") }
+    steps.push(step)
+    if step is not :skip { word += 1 }
+    if step is not :add { column += 1 }
+  }
+
+  steps
+}
+
+// The same spots, if the words and the columns were read from their ends.
+fn mirrored(spots: [Spot], columns: Size) -> List<Spot> {
+  claim result.size == spots.size
+
+  spots.reversed().map(spot => Spot { ..spot, column: columns - spot.next() })
+}
+
+// A hole takes any words for nothing, so a variant just before one scores best as an omission of
+// the words that it replaces. This draws it out of the hole, and sets it against those words.
+fn drawn_back(found: [Spot], holes: [Bool], columns: [Column]) -> List<Spot> {
+  claim result.size == found.size
+
+  var spots = List<Spot>(), is_moored = true
+  for at, spot in found {
+    from = spots.last()?.next() else 0
+    if is_moored
+        and not holes[at]
+        and is_in_hole(spot, columns)
+        and columns[from..spot.column].find(:common) is some(skipped) {
+      spots.push(Spot { column: from + skipped })
+    } else {
+      spots.push(spot)
+      is_moored = not holes[at] and not is_in_hole(spot, columns)
+    }
+  }
+
+  spots
+}
+
+fn is_in_hole(spot: Spot, columns: [Column]) -> Bool {
+  columns.get(spot.column) == :hole or (spot.is_new and columns.get(spot.column - 1) == :hole)
 }
 
 // A word, and a column that has the same one, though perhaps in another spelling.
@@ -203,11 +291,22 @@ fn in_order(candidates: [Anchor]) -> List<Anchor> {
   chain.reversed()
 }
 
-// How the best alignment up to one word and one column ends, and whether the best ones that end in
-// a skip or an add had the same step before that.
-data Trace { last: Step, skip_continues: Bool = false, add_continues: Bool = false }
+// A step, with two ways to have nothing in a column. Only a run of skips costs anything to start.
+table Move | step: Step {
+  pair     | :pair
+  skip     | :skip
+  pass     | :skip
+  add      | :add
+}
 
-const impossible = -1_000_000_000
+// How the best alignment up to one word and one column ends, and whether the best ones that end in
+// a skip or an add had the same move before that.
+data Trace { last: Move, skip_continues: Bool = false, add_continues: Bool = false }
+
+// Scores are counted in points of this size. Anything less only breaks ties.
+const point = 1 << 20
+
+const impossible = -1_000_000_000 * point
 
 // Finds the best-scoring steps by Gotoh's algorithm, in which a run of skips or adds costs more to
 // start than to continue. That keeps a missing line in one piece. Beside a hole, a run is free.
@@ -218,12 +317,13 @@ fn best_steps(words: [Sought], rows: Span, columns: [Column], span: Span) -> Lis
   var traces = List.filled((rows.size() + 1) * width, Trace { last: :skip })
   var best = List.filled(width, impossible), adding = List.filled(width, impossible)
   beside_hole = List.filled_by(width, j => {
-    columns.get(span.from + j - 1) == :hole or columns.get(span.from + j) == :hole
+    is_in_hole(Spot { column: span.from + j, is_new: true }, columns)
   })
 
   for i in 0..=rows.size() {
     at = rows.from + i
-    beside_damage = words.get(at - 1)?.is_hole == true or words.get(at)?.is_hole == true
+    is_hole = words.get(at - 1)?.is_hole == true
+    skip_weight = if is_hole or words.get(at)?.is_hole == true { 0 } else { point }
     pair_scores = if i > 0 { scores(words[at - 1], columns, span) } else { List<Int>() }
     var diagonal = impossible, skipping = impossible
     for j in 0..width {
@@ -231,16 +331,22 @@ fn best_steps(words: [Sought], rows: Span, columns: [Column], span: Span) -> Lis
       if i > 0 and j > 0 { score = diagonal + pair_scores[j - 1] }
       if j > 0 {
         column = columns[span.from + j - 1]
-        fresh = best[j - 1] - if beside_damage { 0 } else { column.first_skip }
+        fresh = best[j - 1] - column.first_skip * skip_weight
         trace.skip_continues = skipping >= fresh
-        skipping = max(skipping, fresh) - if beside_damage { 0 } else { column.skip }
+        skipping = max(skipping, fresh) - column.skip * skip_weight
+        if column.is_empty() and best[j - 1] >= score { (score, trace.last) = (best[j - 1], :pass) }
         if skipping >= score { (score, trace.last) = (skipping, :skip) }
       }
 
-      if i > 0 {
-        fresh = best[j] - if beside_hole[j] { 0 } else { first_add_penalty }
+      if i > 0 and is_hole and not beside_hole[j] {
+        // A hole may turn out to be empty, so it needn't take a column from the word beside it.
+        adding[j] = impossible
+        if best[j] - 1 > score { (score, trace.last) = (best[j] - 1, :add) }
+      } else if i > 0 {
+        add_weight = if beside_hole[j] { 0 } else { point }
+        fresh = best[j] - first_add_penalty * add_weight
         trace.add_continues = adding[j] >= fresh
-        adding[j] = max(adding[j], fresh) - if beside_hole[j] { 0 } else { add_penalty }
+        adding[j] = max(adding[j], fresh) - add_penalty * add_weight
         if adding[j] > score { (score, trace.last) = (adding[j], :add) }
       }
 
@@ -255,33 +361,39 @@ fn best_steps(words: [Sought], rows: Span, columns: [Column], span: Span) -> Lis
 // The score for putting `word` in each column of the span.
 fn scores(word: Sought, columns: [Column], span: Span) -> List<Int> {
   var row = columns[span.from..span.to].map(column => {
-    if word.is_hole and column is :common { 0 } else { -column.unlike }
+    if word.is_hole and column is not :hole { 0 } else { -column.unlike * point }
   })
 
-  for found in within(word.similar, span) { row[found.column - span.from] = found.score }
-  for found in within(word.same, span) { row[found.column - span.from] = found.score }
+  for found in within(word.similar, span) { row[found.column - span.from] = found.score * point }
+  for found in within(word.same, span) { row[found.column - span.from] = found.score * point }
+
+  // In a tie, another manuscript's word is set against a word, and not against a hole.
+  for at, edit score in row {
+    if columns[span.from + at] is :common and not word.is_hole { score += 2 }
+  }
+
   row
 }
 
 fn trace_back(traces: [Trace], words: Size, columns: Size) -> List<Step> {
   claim use_up(result, words, columns)
 
-  var steps = List<Step>(), word = words, column = columns, run: Step? = none
+  var steps = List<Step>(), word = words, column = columns, run: Move? = none
   while word > 0 or column > 0 {
     invariant use_up(steps, words - word, columns - column)
 
     trace = traces[word * (columns + 1) + column]
-    step: Step = if word == 0 { :skip } else if column == 0 { :add } else { run else trace.last }
-    steps.push(step)
-    if step is not :skip { word -= 1 }
-    if step is not :add { column -= 1 }
-    continues = match step {
-      :pair => false
+    last: Move = if word == 0 { :skip } else if column == 0 { :add } else { run else trace.last }
+    steps.push(last.step)
+    if last.step is not :skip { word -= 1 }
+    if last.step is not :add { column -= 1 }
+    continues = match last {
+      :pair | :pass => false
       :skip => trace.skip_continues
       :add => trace.add_continues
     }
 
-    run = if continues { step } else { none }
+    run = if continues { last } else { none }
   }
 
   steps.reversed()

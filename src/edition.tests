@@ -164,14 +164,8 @@ test "a comment that quotes the editor's reading has the words that it adds, and
 }
 
 test "a comment finds its word when another manuscript has the same reading in another place" {
-  var shelf = Shelf.of(["a b c d a", "a c b [...] a"])
-  for (siglum, source) in [("A", "c [...] b a"), ("B", "b [...]"), ("A", "b")] {
-    shelf.put(siglum, source)
-  }
-
-  places = shelf.manuscripts.map(((_, each)) => each.places[0])
-  expect places[0] != places[1]
-  comments = places.map(place => comment("b", place, place))
+  shelf = Shelf.stored(6, [("b", [2]), ("b [...]", [4, 5])])
+  comments = [comment("b", 2, 2), comment("b", 4, 4)]
   expect attachments(published(shelf, [], comments)) == [("b", none), ("b", none)]
 }
 

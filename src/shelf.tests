@@ -1,5 +1,5 @@
 // A text's manuscripts in memory, for tests that need no server.
-import ./collation { Collation, Layout, Manuscript }
+import ./collation { Collation, Layout, Manuscript, Place }
 import ./revision { Sources }
 
 pub data Shelf { layout: Layout = Layout {}, manuscripts: List<(Text, Manuscript)> = [] }
@@ -8,6 +8,17 @@ pub data Shelf { layout: Layout = Layout {}, manuscripts: List<(Text, Manuscript
 pub fn Shelf.of(sources: [Str]) -> Shelf {
   var shelf = Shelf {}
   for at, source in sources { shelf.put("ABCDEFGH"[at..at + 1], source) }
+  shelf
+}
+
+// A text with this many places, whose manuscripts' words are in the given ones, however badly.
+pub fn Shelf.stored(size: Size, rows: [(Str, List<Size>)]) -> Shelf {
+  var shelf = Shelf { layout: Layout { places: List.filled_by(size, id => Place { id }) } }
+  for at, (source, places) in rows {
+    manuscript = Manuscript { description: "", transcriber: "ann", source, places }
+    shelf.manuscripts.push(("ABCDEFGH"[at..at + 1], manuscript))
+  }
+
   shelf
 }
 
