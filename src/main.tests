@@ -1384,6 +1384,27 @@ test "a comment on the word that a variant after a hole replaces is explained" w
   })
 }
 
+test "a doubled word is blamed on the manuscript that has it, in any order" with scenarios {
+  with_server(() => {
+    ann = sign_up("ann")
+    entered = each("ABC", "ACB", "BAC", "BCA", "CAB", "CBA")
+    id = text_in_order(ann, ["a b c", "a b b c", "a b c"], "ABC", entered)
+    expect lone_counts(ann, id) == [0, 1, 0] and open_places(ann, id).size == 1
+    follow_wherever_asked(ann, id, "A")
+    [note] = json.parse(ann.get("/texts/{id}/preview").body).at("apparatus").items().list()
+      else panic("there's one note")
+    expect note.at("support").items().map<Text>(each => each.text()) == ["A", "C"]
+
+    near = text_in_order(ann, ["a b c d", "a b b c d", "a b c x"], "ABC", entered)
+    expect lone_counts(ann, near) == [0, 1, 1]
+  })
+}
+
+// How often A, B and C each stand alone.
+fn lone_counts(editor: TestClient, text: Str) -> List<Int> {
+  ["A", "B", "C"].map<Int>(siglum => all_listed(editor, text, "alone={siglum}").size)
+}
+
 // The tests below find each route by themselves, starting from what this sends.
 fn set_up_customer(name: Str) -> Customer {
   (editor, scholar, leaver) = (sign_up(name), sign_up("{name}_scholar"), sign_up("{name}_leaver"))
