@@ -1,5 +1,6 @@
 import random
 import ./model { Few }
+import ./proofreading { Subject }
 import ./shelf { Shelf }
 
 // Each manuscript's row, with "-" for an omission and "?" for damage.
@@ -125,7 +126,7 @@ test "a manuscript's words go where they'd go if no restoration had brackets" (
     siglum = "M{n}"
     plain_sources[siglum] = scraps.map(each => each.plain).join(" ")
     plain.put(siglum, plain_sources[siglum])
-    shelf.put(siglum, scraps.map(each => each.text).join(" "))
+    shelf.put(siglum, source_of(scraps))
     expect shelf.places(siglum) == plain.places(siglum)
   }
 }
@@ -164,4 +165,47 @@ test "a variant is set against the other's words where both manuscripts have a h
   })
 
   expect are_variants_paired(Shelf.of([sources[0], sources[1]]))
+}
+
+// The number of places where a manuscript stands alone.
+fn lone_count(shelf: Shelf, siglum: Str) -> Int {
+  collated = shelf.collation()
+  row = collated.witnesses.find_where(each => each.siglum == siglum) else panic("no such siglum")
+  subject = Subject { row, ignore: none }
+  List.filled_by(collated.size(), at => at).count(at => subject.stands_alone(collated, at))
+}
+
+fn source_of(scraps: Scraps) -> Text { scraps.map(each => each.text).join(" ") }
+
+test "an exact copy never stands alone, whatever else is sent before, between and after" (
+  original: Scraps,
+  sendings: (List<(Few, Scraps)>, List<(Few, Scraps)>, List<(Few, Scraps)>),
+) {
+  source = original.map(each => if each is :hole { "e" } else { each.plain }).join(" ")
+  var shelf = Shelf {}
+  for (n, scraps) in sendings.0 { shelf.put("M{n}", source_of(scraps)) }
+  shelf.put("A", source)
+  for (n, scraps) in sendings.1 { shelf.put("M{n}", source_of(scraps)) }
+  shelf.put("B", source)
+  expect shelf.places("A") == shelf.places("B") and lone_count(shelf, "B") == 0
+
+  for (n, scraps) in sendings.2 {
+    shelf.put("M{n}", source_of(scraps))
+    shelf.put(if n % 2 == 0 { "A" } else { "B" }, source)
+    expect shelf.places("A") == shelf.places("B") and lone_count(shelf, "B") == 0
+  }
+}
+
+test "where one copy doubles some words and another has a slip, the right one never stands alone" {
+  (start, size, slip) = (each(1..4), each(1..3), each(0..7))
+  doubled = "{numbered(0, start + size)} {numbered(start, 7)}"
+  slipped = "{numbered(0, slip)} {each("x", "", "x w{slip}")} {numbered(slip + 1, 7)}"
+  sources = Map.of([("A", numbered(0, 7)), ("B", doubled), ("C", slipped)], each => each)
+
+  var shelf = Shelf {}
+  for siglum in each("A B C", "A C B", "B A C", "B C A", "C A B", "C B A").split(' ') {
+    shelf.put(siglum, sources[siglum])
+  }
+
+  expect lone_count(shelf, "A") == 0
 }
