@@ -24,8 +24,11 @@
    however it's paged. Damage is never a lone reading, and never keeps one company.
 10. The text never runs together across a hole that every manuscript has, unless the editor chooses
     that.
+11. An undamaged manuscript that's entered as an exact copy of another never stands alone.
 
 ## Other rules
+- A manuscript without holes that has just the words of another takes its places. Any other that fits
+  equally well in two ways goes where more manuscripts have the same word, or the same omission.
 - A word with any part in brackets is damaged as a whole, and so is whatever its manuscript lacks
   right beside it. A real omission next to damage is therefore reported as damage, however long it
   is, and the editor isn't asked about it.

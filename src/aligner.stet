@@ -11,15 +11,18 @@ pub type Step =
 
 // The penalties are for putting an unlike word in a column, for starting a run of skipped columns
 // at it, and for skipping it.
-pub table Column | unlike: Int | first_skip: Int | skip: Int {
-  common         | 6           | 12              | 1  // Most legible manuscripts have a word here.
-  rare           | 8           | 6               | 1  // Only a few do.
-  vacant         | 9           | 12              | 0  // None does any longer.
-  hole           | -1          | 12              | 0  // All are damaged here, so any word is welcome.
+pub table Kind | unlike: Int | first_skip: Int | skip: Int {
+  common       | 6           | 12              | 1  // Most legible manuscripts have a word here.
+  rare         | 8           | 6               | 1  // Only a few do.
+  vacant       | 9           | 12              | 0  // None does any longer.
+  hole         | -1          | 12              | 0  // All are damaged here, so any word is welcome.
 }
 
-// A column without a word can be passed for nothing, but that doesn't start a run of skips.
-fn Column.is_empty(self) -> Bool { self is :vacant | :hole }
+// `omitting` counts the other manuscripts that plainly have no word here, and `starts_omission`
+// says whether one of them has a word just before.
+pub data Column { kind: Kind, omitting: Int = 0, starts_omission: Bool = false }
+
+fn Column.is_empty(self) -> Bool { @kind is :vacant | :hole }
 
 const first_add_penalty = 12
 const add_penalty = 6
@@ -37,21 +40,30 @@ const skeleton_score = 10
 
 data Match { column: Size, score: Int }
 
-// What the aligner knows of the columns. Each list of matches is in the order of its columns.
+// A word in a column, and how many other manuscripts have exactly that there.
+pub data Reading { word: Str, origin: Origin, company: Int = 0 }
+
+// What the aligner knows of the columns. Each list of matches is in the order of its columns. Those
+// in `by_text` only break ties.
 pub type Profile {
   columns: List<Column> = [],
+  by_text: Map<Text, List<Match>> = Map(),
   by_letters: Map<Text, List<Match>> = Map(),
   by_skeleton: Map<Text, List<Match>> = Map(),
 }
 
 pub fn Profile.new() -> Profile { Profile {} }
 
-pub fn Profile.add_column(edit self, kind: Column, words: [(Str, Origin)]) {
+pub fn Profile.add_column(edit self, added: Column, readings: [Reading]) {
   claim @size() == old @size() + 1
 
   column = @columns.size
-  @columns.push(kind)
-  for (word, origin) in words {
+  @columns.push(added)
+  for Reading { word, origin, company } in readings {
+    if company > 0 {
+      record(edit @by_text.get_or_insert(word, []), column, company)
+    }
+
     letters = spelling.letters(word)
     if letters.is_empty() { continue }
     record(edit @by_skeleton.get_or_insert(spelling.skeleton(letters), []), column, skeleton_score)
@@ -85,7 +97,7 @@ fn Span.cut(self, at: Size) -> (Span, Span) {
 }
 
 // A word, and the columns that have one like it.
-data Sought { is_hole: Bool, same: [Match], similar: [Match] }
+data Sought { is_hole: Bool, exact: [Match], same: [Match], similar: [Match] }
 
 pub spec fn Profile.size(self) -> Int { @columns.size }
 
@@ -115,6 +127,7 @@ pub fn find_spots(profile: Profile, words: [Word]) -> List<Spot> {
     letters = spelling.letters(word.text)
     Sought {
       is_hole: word.is_damaged,
+      exact: profile.by_text.get(word.text) else [],
       same: profile.by_letters.get(letters) else [],
       similar: profile.by_skeleton.get(spelling.skeleton(letters)) else [],
     }
@@ -170,7 +183,8 @@ fn mirrored(spots: [Spot], columns: Size) -> List<Spot> {
 }
 
 // A hole takes any words for nothing, so a variant just before one scores best as an omission of
-// the words that it replaces. This draws it out of the hole, and sets it against those words.
+// the words that it replaces. This draws it out of the hole, and sets it against those words,
+// unless another manuscript omits them too.
 fn drawn_back(found: [Spot], holes: [Bool], columns: [Column]) -> List<Spot> {
   claim result.size == found.size
 
@@ -180,7 +194,7 @@ fn drawn_back(found: [Spot], holes: [Bool], columns: [Column]) -> List<Spot> {
     if is_moored
         and not holes[at]
         and is_in_hole(spot, columns)
-        and columns[from..spot.column].find(:common) is some(skipped) {
+        and columns[from..spot.column].find(Column { kind: :common }) is some(skipped) {
       spots.push(Spot { column: from + skipped })
     } else {
       spots.push(spot)
@@ -192,7 +206,8 @@ fn drawn_back(found: [Spot], holes: [Bool], columns: [Column]) -> List<Spot> {
 }
 
 fn is_in_hole(spot: Spot, columns: [Column]) -> Bool {
-  columns.get(spot.column) == :hole or (spot.is_new and columns.get(spot.column - 1) == :hole)
+  columns.get(spot.column)?.kind == :hole
+    or (spot.is_new and columns.get(spot.column - 1)?.kind == :hole)
 }
 
 // A word, and a column that has the same one, though perhaps in another spelling.
@@ -208,7 +223,8 @@ pub fn shared_words(columns: [List<Text>], words: [Text]) -> List<Shared> {
   // Beside a hole, skips and adds are free.
   var profile = Profile.new()
   for column in columns {
-    profile.add_column(:hole, column.map<(Str, Origin)>(word => (word, :other_manuscript)))
+    readings = column.map(word => Reading { word, origin: :other_manuscript })
+    profile.add_column(Column { kind: :hole }, readings)
   }
 
   var found = List<Shared>(), word = 0, column = 0
@@ -291,7 +307,8 @@ fn in_order(candidates: [Anchor]) -> List<Anchor> {
   chain.reversed()
 }
 
-// A step, with two ways to have nothing in a column. Only a run of skips costs anything to start.
+// A step, with two ways to have nothing in a column. A run of passes costs nothing to start, but it
+// only goes through empty columns, and along an omission that another manuscript has.
 table Move | step: Step {
   pair     | :pair
   skip     | :skip
@@ -300,8 +317,13 @@ table Move | step: Step {
 }
 
 // How the best alignment up to one word and one column ends, and whether the best ones that end in
-// a skip or an add had the same move before that.
-data Trace { last: Move, skip_continues: Bool = false, add_continues: Bool = false }
+// a skip, a pass or an add had the same move before that.
+data Trace {
+  last: Move,
+  skip_continues: Bool = false,
+  pass_continues: Bool = false,
+  add_continues: Bool = false,
+}
 
 // Scores are counted in points of this size. Anything less only breaks ties.
 const point = 1 << 20
@@ -325,16 +347,25 @@ fn best_steps(words: [Sought], rows: Span, columns: [Column], span: Span) -> Lis
     is_hole = words.get(at - 1)?.is_hole == true
     skip_weight = if is_hole or words.get(at)?.is_hole == true { 0 } else { point }
     pair_scores = if i > 0 { scores(words[at - 1], columns, span) } else { List<Int>() }
-    var diagonal = impossible, skipping = impossible
+    var diagonal = impossible, skipping = impossible, passing = impossible
     for j in 0..width {
       var trace = Trace { last: :pair }, score = if i == 0 and j == 0 { 0 } else { impossible }
       if i > 0 and j > 0 { score = diagonal + pair_scores[j - 1] }
       if j > 0 {
         column = columns[span.from + j - 1]
-        fresh = best[j - 1] - column.first_skip * skip_weight
+        joined = if column.is_empty() or column.starts_omission { best[j - 1] } else { impossible }
+        trace.pass_continues = passing > joined
+        passing = if column.is_empty() or column.omitting > 0 {
+          max(passing, joined) - column.kind.skip * point
+        } else {
+          impossible
+        }
+
+        if passing >= score { (score, trace.last) = (passing, :pass) }
+
+        fresh = best[j - 1] - column.kind.first_skip * skip_weight
         trace.skip_continues = skipping >= fresh
-        skipping = max(skipping, fresh) - column.skip * skip_weight
-        if column.is_empty() and best[j - 1] >= score { (score, trace.last) = (best[j - 1], :pass) }
+        skipping = max(skipping, fresh) - column.kind.skip * skip_weight
         if skipping >= score { (score, trace.last) = (skipping, :skip) }
       }
 
@@ -361,15 +392,18 @@ fn best_steps(words: [Sought], rows: Span, columns: [Column], span: Span) -> Lis
 // The score for putting `word` in each column of the span.
 fn scores(word: Sought, columns: [Column], span: Span) -> List<Int> {
   var row = columns[span.from..span.to].map(column => {
-    if word.is_hole and column is not :hole { 0 } else { -column.unlike * point }
+    if word.is_hole and column.kind is not :hole { 0 } else { -column.kind.unlike * point }
   })
 
   for found in within(word.similar, span) { row[found.column - span.from] = found.score * point }
   for found in within(word.same, span) { row[found.column - span.from] = found.score * point }
+  if word.is_hole { return row }
 
-  // In a tie, another manuscript's word is set against a word, and not against a hole.
-  for at, edit score in row {
-    if columns[span.from + at] is :common and not word.is_hole { score += 2 }
+  // In a tie, a word goes with the manuscripts that have it, and away from those that have none.
+  // And it's set against another manuscript's word sooner than a hole is.
+  for found in within(word.exact, span) { row[found.column - span.from] += found.score }
+  for at, column in columns[span.from..span.to] {
+    row[at] += (if column.kind is :common { 2 } else { 0 }) - column.omitting
   }
 
   row
@@ -388,8 +422,9 @@ fn trace_back(traces: [Trace], words: Size, columns: Size) -> List<Step> {
     if last.step is not :skip { word -= 1 }
     if last.step is not :add { column -= 1 }
     continues = match last {
-      :pair | :pass => false
+      :pair => false
       :skip => trace.skip_continues
+      :pass => trace.pass_continues
       :add => trace.add_continues
     }
 

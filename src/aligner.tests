@@ -3,8 +3,8 @@ import ./transcription
 fn profile_of(words: [Word]) -> Profile {
   var profile = Profile.new()
   for word in words {
-    kind: Column = if word.is_damaged { :hole } else { :common }
-    profile.add_column(kind, [(word.text, :other_manuscript)])
+    kind: Kind = if word.is_damaged { :hole } else { :common }
+    profile.add_column(Column { kind }, [Reading { word: word.text, origin: :other_manuscript }])
   }
 
   profile

@@ -1,6 +1,6 @@
 // A text's manuscripts, lined up in a table. Each column is a place in the text, whose id never
 // changes, so choices and comments stay where they were put as manuscripts come and go.
-import ./aligner { Column, Origin, Profile }
+import ./aligner { Column, Kind, Origin, Profile, Reading, Spot }
 import ./spelling
 import ./transcription { Transcription, Word }
 import ./witness { Account, Witness }
@@ -223,8 +223,7 @@ pub fn Collation.place(self, siglum: Str, words: [Word]) -> Placed {
 
   Layout { places: old_places, revision } = @without(siglum)
   var places = List<Place>(), word_places = List<Size>(), column = 0, next_id = @size()
-  steps =
-    aligner.align(@unbracketed().profile(siglum), words.map(word => witness.unbracketed(word)))
+  steps = aligner.steps_to(@spots(siglum, words), @size())
   for at, step in steps {
     spec ids = places.map(place => Int(place.id))
 
@@ -291,27 +290,74 @@ fn Collation.unbracketed(self) -> Collation {
   Collation { layout: @layout, columns: @columns, gaps: gap_columns(@layout, witnesses), witnesses }
 }
 
+fn Collation.spots(self, siglum: Str, sent: [Word]) -> List<Spot> {
+  claim result.size == sent.size
+
+  words = sent.map(word => witness.unbracketed(word))
+  plain = @unbracketed()
+
+  // A copy goes with its original, so that it can't stand alone. Only an undamaged one is company.
+  twins = List.filled_by(@witnesses.size, row => row).filter(row => {
+    @witnesses[row].siglum != siglum and is_copy(words, plain.witnesses[row])
+  })
+
+  best = twins.find_min_by(row => @witnesses[row].cells.count(cell => cell.is_damaged))
+  if best is some(at) { return spots_in(plain.witnesses[twins[at]]) }
+  aligner.find_spots(plain.profile(siglum), words)
+}
+
+// A fragment isn't held to its copy's places, or neither of them could move to a better one.
+fn is_copy(words: [Word], row: Witness) -> Bool {
+  var found = 0
+  for cell in row.cells {
+    word = cell.text else continue
+    if cell.is_damaged or words.get(found)?.text != word { return false }
+    found += 1
+  }
+
+  found == words.size
+}
+
+fn spots_in(row: Witness) -> List<Spot> {
+  var spots = List<Spot>()
+  for column, cell in row.cells {
+    if cell.text is not none { spots.push(Spot { column }) }
+  }
+
+  spots
+}
+
 fn Collation.profile(self, siglum: Str) -> Profile {
   claim result.size() == @size()
 
   var profile = Profile.new()
-  for column, place in @layout.places {
-    var words = List<(Str, Origin)>()
-    for word in place.former { words.push((word, :since_removed)) }
+  for at, place in @layout.places {
+    var column = Column { kind: @kind(at) }
+    var readings = place.former.map(word => Reading { word, origin: :since_removed })
     for each in @witnesses {
-      word = each.cells[column].text else continue
-      words.push_unique(
-        (word, if each.siglum == siglum { :last_version } else { :other_manuscript })
-      )
+      is_other = each.siglum != siglum
+      if is_other and each.cells[at] == witness.omission {
+        column.omitting += 1
+        if each.cells.get(at - 1) != witness.omission { column.starts_omission = true }
+      }
+
+      word = each.cells[at].text else continue
+      if not is_other {
+        readings.push(Reading { word, origin: :last_version })
+      } else if readings.find_where(seen => seen.company > 0 and seen.word == word) is some(seen) {
+        readings[seen].company += 1
+      } else {
+        readings.push(Reading { word, origin: :other_manuscript, company: 1 })
+      }
     }
 
-    profile.add_column(@kind(column), words)
+    profile.add_column(column, readings)
   }
 
   profile
 }
 
-fn Collation.kind(self, column: Size) -> Column {
+fn Collation.kind(self, column: Size) -> Kind {
   if @is_vacant(column) { return :vacant }
 
   legible = @witnesses.count(each => not each.cells[column].is_damaged)

@@ -196,11 +196,15 @@ test "an exact copy never stands alone, whatever else is sent before, between an
   }
 }
 
+// A word that's changed or added right at the doubled ones can share a place with one of them, and
+// then the right manuscript really is alone in having nothing there.
 test "where one copy doubles some words and another has a slip, the right one never stands alone" {
-  (start, size, slip) = (each(1..4), each(1..3), each(0..7))
-  doubled = "{numbered(0, start + size)} {numbered(start, 7)}"
-  slipped = "{numbered(0, slip)} {each("x", "", "x w{slip}")} {numbered(slip + 1, 7)}"
-  sources = Map.of([("A", numbered(0, 7)), ("B", doubled), ("C", slipped)], each => each)
+  (start, size, slip) = (each(1..5), each(1..3), each(0..9))
+  is_apart = slip < start - 1 or slip > start + size
+  slip_text: Str = if is_apart { each("", "x", "x w{slip}") } else { "" }
+  doubled = "{numbered(0, start + size)} {numbered(start, 9)}"
+  slipped = "{numbered(0, slip)} {slip_text} {numbered(slip + 1, 9)}"
+  sources = Map.of([("A", numbered(0, 9)), ("B", doubled), ("C", slipped)], each => each)
 
   var shelf = Shelf {}
   for siglum in each("A B C", "A C B", "B A C", "B C A", "C A B", "C B A").split(' ') {
@@ -208,4 +212,10 @@ test "where one copy doubles some words and another has a slip, the right one ne
   }
 
   expect lone_count(shelf, "A") == 0
+}
+
+test "an exact copy goes with the undamaged original, wherever a restored one was stored" {
+  var shelf = Shelf.stored(4, [("a [b] c", [0, 1, 3]), ("a b c", [0, 2, 3])])
+  shelf.put("C", "a b c")
+  expect shelf.places("C") == shelf.places("B")
 }
