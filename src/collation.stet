@@ -1,6 +1,6 @@
 // A text's manuscripts, lined up in a table. Each column is a place in the text, whose id never
 // changes, so choices and comments stay where they were put as manuscripts come and go.
-import ./aligner { Column, Kind, Origin, Profile, Reading, Spot }
+import ./aligner { Spot }
 import ./spelling
 import ./transcription { Transcription, Word }
 import ./witness { Account, Witness }
@@ -208,8 +208,9 @@ pub data Placed { layout: Layout, places: List<Size> }
 
 pub data TooManyPlaces {}
 
-// Aligns a new manuscript, or a new version of one. No other manuscript's words move.
-pub fn Collation.place(self, siglum: Str, words: [Word]) -> Placed {
+// Puts the words of a new manuscript, or a new version of one, in these spots. No other
+// manuscript's words move.
+pub fn Collation.place(self, siglum: Str, spots: [Spot]) -> Placed {
   // The old places are all kept, in their order, and the new ones get the next ids.
   claim if succeeds {
     is_merged(result.layout.ids(), @layout.ids(), @size())
@@ -218,12 +219,12 @@ pub fn Collation.place(self, siglum: Str, words: [Word]) -> Placed {
 
   // Each word gets a place of its own, in order.
   claim if succeeds {
-    result.places.size == words.size and is_subsequence(result.places, result.layout.ids())
+    result.places.size == spots.size and is_subsequence(result.places, result.layout.ids())
   }
 
   Layout { places: old_places, revision } = @without(siglum)
   var places = List<Place>(), word_places = List<Size>(), column = 0, next_id = @size()
-  steps = aligner.steps_to(@spots(siglum, words), @size())
+  steps = aligner.steps_to(spots, @size())
   for at, step in steps {
     spec ids = places.map(place => Int(place.id))
 
@@ -283,84 +284,9 @@ spec fn is_subsequence(part: [Size], whole: [Int]) -> Bool {
 }
 
 // The same table, if no restoration had brackets.
-fn Collation.unbracketed(self) -> Collation {
+pub fn Collation.unbracketed(self) -> Collation {
   claim result.layout == @layout
 
   witnesses = @witnesses.map(each => each.unbracketed())
   Collation { layout: @layout, columns: @columns, gaps: gap_columns(@layout, witnesses), witnesses }
-}
-
-fn Collation.spots(self, siglum: Str, sent: [Word]) -> List<Spot> {
-  claim result.size == sent.size
-
-  words = sent.map(word => witness.unbracketed(word))
-  plain = @unbracketed()
-
-  // A copy goes with its original, so that it can't stand alone. Only an undamaged one is company.
-  twins = List.filled_by(@witnesses.size, row => row).filter(row => {
-    @witnesses[row].siglum != siglum and is_copy(words, plain.witnesses[row])
-  })
-
-  best = twins.find_min_by(row => @witnesses[row].cells.count(cell => cell.is_damaged))
-  if best is some(at) { return spots_in(plain.witnesses[twins[at]]) }
-  aligner.find_spots(plain.profile(siglum), words)
-}
-
-// A fragment isn't held to its copy's places, or neither of them could move to a better one.
-fn is_copy(words: [Word], row: Witness) -> Bool {
-  var found = 0
-  for cell in row.cells {
-    word = cell.text else continue
-    if cell.is_damaged or words.get(found)?.text != word { return false }
-    found += 1
-  }
-
-  found == words.size
-}
-
-fn spots_in(row: Witness) -> List<Spot> {
-  var spots = List<Spot>()
-  for column, cell in row.cells {
-    if cell.text is not none { spots.push(Spot { column }) }
-  }
-
-  spots
-}
-
-fn Collation.profile(self, siglum: Str) -> Profile {
-  claim result.size() == @size()
-
-  var profile = Profile.new()
-  for at, place in @layout.places {
-    var column = Column { kind: @kind(at) }
-    var readings = place.former.map(word => Reading { word, origin: :since_removed })
-    for each in @witnesses {
-      is_other = each.siglum != siglum
-      if is_other and each.cells[at] == witness.omission {
-        column.omitting += 1
-        if each.cells.get(at - 1) != witness.omission { column.starts_omission = true }
-      }
-
-      word = each.cells[at].text else continue
-      if not is_other {
-        readings.push(Reading { word, origin: :last_version })
-      } else if readings.find_where(seen => seen.company > 0 and seen.word == word) is some(seen) {
-        readings[seen].company += 1
-      } else {
-        readings.push(Reading { word, origin: :other_manuscript, company: 1 })
-      }
-    }
-
-    profile.add_column(column, readings)
-  }
-
-  profile
-}
-
-fn Collation.kind(self, column: Size) -> Kind {
-  if @is_vacant(column) { return :vacant }
-
-  legible = @witnesses.count(each => not each.cells[column].is_damaged)
-  omitting = @witnesses.count(each => each.cells[column] == witness.omission)
-  if legible == 0 { :hole } else if omitting * 2 > legible { :rare } else { :common }
 }

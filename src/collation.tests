@@ -1,5 +1,6 @@
 import random
 import ./model { Few }
+import ./placement
 import ./proofreading { Subject }
 import ./shelf { Shelf }
 
@@ -47,7 +48,8 @@ test "a text has a limited number of places" {
   places = List.filled_by(max_places, id => Place { id })
   full = Manuscript { description: "", transcriber: "ann", source: "a b", places: [0, 1] }
   collation = Collation(Layout { places }, [("A", full)])
-  expect collation.place("B", transcription.parse("a x b").words) fails TooManyPlaces {}
+  spots = placement.spots(collation, "B", transcription.parse("a x b").words)
+  expect collation.place("B", spots) fails TooManyPlaces {}
 }
 
 // The number of columns in which legible manuscripts differ, by a word or by an omission.

@@ -2,6 +2,7 @@
 import ./aligner
 import ./collation { Collation, Layout, Manuscript, Placed }
 import ./commentary { Comment }
+import ./placement
 import ./quotation { Concordance }
 import ./spelling
 import ./witness { Witness }
@@ -14,8 +15,9 @@ pub data Revised { layout: Layout, places: List<Size>, shift: Shift? }
 
 // Finds the places for `sent`, which has none yet.
 pub fn Sources.put(self, siglum: Str, sent: Manuscript) -> Revised {
-  words = sent.transcription().words
-  Placed { layout: aligned, places } = Collation(@layout, @manuscripts).place(siglum, words)
+  before = Collation(@layout, @manuscripts)
+  spots = placement.spots(before, siglum, sent.transcription().words)
+  Placed { layout: aligned, places } = before.place(siglum, spots)
   manuscript = Manuscript { ..sent, places }
   var manuscripts = @other_than(siglum)
   manuscripts.push((siglum, manuscript))
