@@ -1379,6 +1379,7 @@ test "a comment on the word that a variant after a hole replaces is explained" w
     _ = comment(ann, id, "f")
     follow_wherever_asked(ann, id, "A")
     expect previewed(ann, id) == "a b c d e X g h i j" and commented(ann, id) == ["X"]
+    expect is_explained(ann, id)
     expect ann.get("/texts/{id}/preview").contains("“f”, the reading of B.")
     expect released_notes(ann, id).has("1 X] A; f B")
   })
@@ -1403,6 +1404,41 @@ test "a doubled word is blamed on the manuscript that has it, in any order" with
 // How often A, B and C each stand alone.
 fn lone_counts(editor: TestClient, text: Str) -> List<Int> {
   ["A", "B", "C"].map<Int>(siglum => all_listed(editor, text, "alone={siglum}").size)
+}
+
+test "sending a manuscript again keeps the choices and comments on words that weren't touched"
+    with scenarios {
+  with_server(() => {
+    ann = sign_up("ann")
+    id = text_with(ann, ["a b c d", "a b c c d"])
+    follow_wherever_asked(ann, id, "A")
+    _ = comment(ann, id, "c", (2, 2))
+    paths = ["/texts/{id}/collation", "/texts/{id}/draft"]
+    before = paths.map(path => ann.get(path).body)
+    expect describe(ann, id, "a b c d", "Leningrad").text_at("description") == "Leningrad"
+    expect paths.map(path => ann.get(path).body) == before and open_places(ann, id) == []
+    expect commented(ann, id) == ["c"] and not is_explained(ann, id)
+
+    _ = transcribe(ann, id, "A", "a b c e")
+    follow_wherever_asked(ann, id, "A")
+    expect previewed(ann, id) == "a b c e"
+    expect commented(ann, id) == ["c"] and not is_explained(ann, id)
+  })
+}
+
+// Whether the preview's first comment has an explanation.
+fn is_explained(editor: TestClient, text: Str) -> Bool {
+  editor.get("/texts/{text}/preview").contains("\"explanation\":\{")
+}
+
+test "a fragment that came before the whole text still moves when it's sent again" with scenarios {
+  with_server(() => {
+    ann = sign_up("ann")
+    id = text_with(ann, ["[...] b c d [...]", "[...] f g h [...]", "a b c d e f g h i"], "FGM")
+    _ = transcribe(ann, id, "F", "[...] b c d [...]")
+    expect legible_places(ann, id, 0) == legible_places(ann, id, 2)[1..4]
+    expect open_places(ann, id) == []
+  })
 }
 
 // The tests below find each route by themselves, starting from what this sends.
