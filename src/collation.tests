@@ -3,6 +3,7 @@ import ./model { Few }
 import ./placement
 import ./proofreading { Subject }
 import ./shelf { Shelf }
+import ./witness
 
 // Each manuscript's row, with "-" for an omission and "?" for damage.
 fn rows(shelf: Shelf) -> List<Text> {
@@ -220,4 +221,69 @@ test "an exact copy goes with the undamaged original, wherever a restored one wa
   var shelf = Shelf.stored(4, [("a [b] c", [0, 1, 3]), ("a b c", [0, 2, 3])])
   shelf.put("C", "a b c")
   expect shelf.places("C") == shelf.places("B")
+}
+
+// Whether the others agree with a manuscript more than they did, by any plain measure.
+fn fits_better(before: Shelf, after: Shelf, siglum: Str) -> Bool {
+  (was, now) = (agreement(before, siglum), agreement(after, siglum))
+  now.0 > was.0 or now.1 > was.1 or now.2 < was.2
+}
+
+// With brackets left aside: how many of its words another manuscript has in the same place, how
+// many words of the others that comes to, and how many places are a word against only omissions.
+fn agreement(shelf: Shelf, siglum: Str) -> (Int, Int, Int) {
+  rows = shelf.collation().unbracketed().witnesses
+  own = rows.first_where(each => each.siglum == siglum) else panic("no such siglum")
+  var shared = 0, company = 0, unpaired = 0
+  for column, cell in own.cells {
+    others = rows.filter(each => each.siglum != siglum).map(each => each.cells[column])
+    legible = others.filter(other => not other.is_damaged)
+    if cell.is_damaged or legible.is_empty() { continue }
+    if cell.text is not none {
+      company += legible.count(other => other == cell)
+      if legible.has(cell) { shared += 1 }
+    }
+
+    if legible.all(other => (other == witness.omission) != (cell == witness.omission)) {
+      unpaired += 1
+    }
+  }
+
+  (shared, company, unpaired)
+}
+
+test "a manuscript that's sent again changes nothing, unless it fits better elsewhere" (
+  sendings: List<(Few, Scraps)>,
+) {
+  var shelf = Shelf {}
+  for (n, scraps) in sendings {
+    shelf.put("M{n}", source_of(scraps))
+    for (siglum, manuscript) in copy shelf.manuscripts {
+      var again = copy shelf
+      again.put(siglum, manuscript.source)
+      expect again == shelf or fits_better(shelf, again, siglum)
+    }
+  }
+}
+
+test "a correction of one or two words moves no other, though another manuscript doubles some" {
+  (start, size, entered) = (each(1..5), each(1..3), each("A B", "B A"))
+  var shelf = Shelf {}
+  for siglum in entered.split(' ') {
+    shelf.put(
+      siglum,
+      if siglum == "A" {
+        numbered(0, 7)
+      } else {
+        "{numbered(0, start + size)} {numbered(start, 7)}"
+      },
+    )
+  }
+
+  before = shelf.places("A")
+  changed = [each(0..7), each(0..7)]
+  shelf.put("A", List.filled_by(7, at => if changed.has(at) { "x{at}" } else { "w{at}" }).join(" "))
+  for at in 0..7 {
+    expect changed.has(at) or shelf.places("A")[at] == before[at]
+  }
 }
