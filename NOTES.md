@@ -25,8 +25,10 @@
 10. The text never runs together across a hole that every manuscript has, unless the editor chooses
     that.
 11. An undamaged manuscript that's entered as an exact copy of another never stands alone.
+12. Sending a manuscript again, unchanged, moves none of its words unless they fit better elsewhere.
 
 ## Other rules
+- If a manuscript is sent again unchanged and nothing moves, the draft's `revision` stays as it was.
 - A manuscript without holes that has just the words of another takes its places. Any other that fits
   equally well in two ways goes where more manuscripts have the same word, or the same omission.
 - A word with any part in brackets is damaged as a whole, and so is whatever its manuscript lacks

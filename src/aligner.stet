@@ -27,12 +27,10 @@ fn Column.is_empty(self) -> Bool { @kind is :vacant | :hole }
 const first_add_penalty = 12
 const add_penalty = 6
 
-// Where a column's word came from, and the score for matching its letters. Another manuscript
-// outweighs this one's last version, so that sending a fragment again can move it to a better
-// place.
+// Where a column's word came from, and the score for matching its letters.
 pub table Origin   | score: Int {
+  last_version     | 24
   other_manuscript | 20
-  last_version     | 16
   since_removed    | 14
 }
 
@@ -279,7 +277,7 @@ fn anchors(words: [Sought], rows: Span, span: Span) -> List<Anchor> {
   found.filter(anchor => claims[anchor.column - span.from] == 1)
 }
 
-// A misplaced word that's sent again is in two columns: its last version's, and its proper one.
+// A word that's sent again may be in two columns: its last version's, and another manuscript's.
 fn sole_match(matches: [Match]) -> Match? {
   match matches {
     [only] => only

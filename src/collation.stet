@@ -290,3 +290,10 @@ pub fn Collation.unbracketed(self) -> Collation {
   witnesses = @witnesses.map(each => each.unbracketed())
   Collation { layout: @layout, columns: @columns, gaps: gap_columns(@layout, witnesses), witnesses }
 }
+
+// The same table, without one of its rows.
+pub fn Collation.except(take self, siglum: Str) -> Collation {
+  Collation { layout, columns, witnesses: all, gaps: _ } = self
+  witnesses = all.into_filtered(each => each.siglum != siglum)
+  Collation { gaps: gap_columns(layout, witnesses), layout, columns, witnesses }
+}

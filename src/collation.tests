@@ -287,3 +287,30 @@ test "a correction of one or two words moves no other, though another manuscript
     expect changed.has(at) or shelf.places("A")[at] == before[at]
   }
 }
+
+test "words that were stored in the wrong places are mended when their manuscript is sent again" {
+  beside_restoration = Shelf.stored(8, [
+    ("a b c d e f g h", [0, 1, 2, 3, 4, 5, 6, 7]),
+    ("[...] y [f] g h", [0, 1, 5, 6, 7]),
+  ])
+
+  after_hole = Shelf.stored(5, [("a [...] x d", [0, 1, 3, 4]), ("a b c d", [0, 1, 2, 4])])
+  doubled = Shelf.stored(5, [
+    ("a b c d", [0, 2, 3, 4]),
+    ("a b b c d", [0, 1, 2, 3, 4]),
+    ("a b c x", [0, 1, 3, 4]),
+  ])
+
+  (stored, row, mended) = each(
+    (beside_restoration, 1, "a b c d e f g h / ? ? ? ? y ? g h"),
+    (after_hole, 0, "a ? x - d / a b c - d"),
+    (after_hole, 1, "a ? ? x d / a b - c d"),
+    (doubled, 0, "a b - c d / a b b c d / a b - c x"),
+    (doubled, 2, "a - b c d / a b b c d / a - b c x"),
+  )
+
+  var shelf = copy stored
+  (siglum, manuscript) = stored.manuscripts[row]
+  shelf.put(siglum, manuscript.source)
+  expect rows(shelf).join(" / ") == mended
+}

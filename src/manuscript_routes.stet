@@ -85,8 +85,8 @@ fn put(
   database.write(request, caller, (state, tx) => {
     scholar = access.scholar(state, tx.user_id, text)
     proposed = prepared.get()
-    is_current = proposed.placed.layout.revision == scholar.layout(state).revision + 1
-    Plan { placed, followed } = if is_current {
+    is_current = proposed.revision == scholar.layout(state).revision
+    Plan { placed, followed, .. } = if is_current {
       proposed
     } else {
       plan(state, scholar, siglum, sent)
@@ -115,8 +115,9 @@ fn put(
   })
 }
 
-// `followed` has each comment's id, with the comment in its new places if it has to move.
-data Plan { placed: Revised, followed: Map<Text, Comment?> }
+// `revision` is the one that it starts from. `followed` has each comment's id, with the comment in
+// its new places if it has to move.
+data Plan { revision: Int, placed: Revised, followed: Map<Text, Comment?> }
 
 // Refuses a manuscript that this scholar can't enter, and otherwise aligns it.
 fn plan(state: State, scholar: Scholar, siglum: Str, sent: Manuscript) -> Plan {
@@ -137,7 +138,7 @@ fn plan(state: State, scholar: Scholar, siglum: Str, sent: Manuscript) -> Plan {
     }
   }
 
-  Plan { placed, followed }
+  Plan { revision: scholar.layout(state).revision, placed, followed }
 }
 
 fn remove(caller: SignedIn<Text>, request: Request, text: Str, siglum: Str) -> Response {

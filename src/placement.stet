@@ -2,6 +2,7 @@
 // nothing else relies on more than that each word gets a spot.
 import ./aligner { Column, Kind, Profile, Reading, Spot }
 import ./collation { Collation }
+import ./spelling
 import ./transcription { Word }
 import ./witness { Witness }
 
@@ -10,15 +11,26 @@ pub fn spots(collated: Collation, siglum: Str, sent: [Word]) -> List<Spot> {
 
   words = sent.map(word => witness.unbracketed(word))
   plain = collated.unbracketed()
+  own = copy plain.witnesses.first_where(each => each.siglum == siglum)
 
   // A copy goes with its original, so that it can't stand alone. Only an undamaged one is company.
-  twins = List.filled_by(collated.witnesses.size, row => row).filter(row => {
-    collated.witnesses[row].siglum != siglum and is_copy(words, plain.witnesses[row])
+  twins = List.filled_by(plain.witnesses.size, row => row).filter(row => {
+    plain.witnesses[row].siglum != siglum and is_copy(words, plain.witnesses[row])
   })
 
-  best = twins.find_min_by(row => collated.witnesses[row].cells.count(cell => cell.is_damaged))
+  best = twins.find_min_by(row => {
+    (
+      collated.witnesses[row].cells.count(cell => cell.is_damaged),
+      plain.witnesses[row].cells != own?.cells,
+    )
+  })
+
   if best is some(at) { return spots_in(plain.witnesses[twins[at]]) }
-  aligner.find_spots(profile(plain, siglum), words)
+  last = own else return aligned(plain, siglum, words)
+
+  staying = kept(plain, last, words)
+  others = plain.except(siglum)
+  better_of(others, words, staying, afresh(others, last, words, staying))
 }
 
 // A fragment isn't held to its copy's places, or neither of them could move to a better one.
@@ -42,34 +54,229 @@ fn spots_in(row: Witness) -> List<Spot> {
   found
 }
 
-fn profile(collated: Collation, siglum: Str) -> Profile {
-  claim result.size() == collated.size()
+// The words' spots, going by all that is or has been in each column.
+fn aligned(collated: Collation, siglum: Str, words: [Word]) -> List<Spot> {
+  claim result.size == words.size
 
   var known = Profile.new()
   for at, place in collated.layout.places {
-    var column = Column { kind: kind(collated, at) }
-    var readings = place.former.map(word => Reading { word, origin: :since_removed })
+    var readings = others_words(collated, siglum, at)
+    for word in place.former { readings.push(Reading { word, origin: :since_removed }) }
     for each in collated.witnesses {
-      is_other = each.siglum != siglum
-      if is_other and each.cells[at] == witness.omission {
-        column.omitting += 1
-        if each.cells.get(at - 1) != witness.omission { column.starts_omission = true }
-      }
-
-      word = each.cells[at].text else continue
-      if not is_other {
+      if each.siglum == siglum and each.cells[at].text is some(word) {
         readings.push(Reading { word, origin: :last_version })
-      } else if readings.find_where(seen => seen.company > 0 and seen.word == word) is some(seen) {
-        readings[seen].company += 1
-      } else {
-        readings.push(Reading { word, origin: :other_manuscript, company: 1 })
       }
     }
 
-    known.add_column(column, readings)
+    known.add_column(column_at(collated, siglum, at, previous: at - 1), readings)
   }
 
-  known
+  aligner.find_spots(known, words)
+}
+
+// The spots for a new version that leave its untouched words where they were. The aligner finds
+// most of them there, and between those, whatever begins or ends as it did is put back.
+fn kept(collated: Collation, last: Witness, words: [Word]) -> List<Spot> {
+  earlier = spots_in(last)
+  (was, now) = (last.cells.filter_map(cell => cell.text), words.map(word => word.text))
+  if now == was { return earlier }
+
+  found = aligned(collated, last.siglum, words)
+  var chosen = List<Spot>(), old_from = 0
+  for to in 0..=now.size {
+    var old_to = was.size
+    if found.get(to) is some(spot) {
+      is_unmoved = not spot.is_new and last.cells[spot.column].text == now[to]
+      if not is_unmoved or not spelling.has_letters(now[to]) { continue }
+      old_to = earlier.partition_point(each => each.column < spot.column)
+    }
+
+    (from, old_words) = (chosen.size, was[old_from..old_to])
+    same_start = now[from..to].common_prefix(old_words).size
+    same_end = now[from + same_start..to].common_suffix(old_words[same_start..]).size
+    chosen.extend(earlier[old_from..old_from + same_start])
+    room = Room {
+      from: chosen.last()?.next() else 0,
+      to: earlier.get(old_to - same_end)?.column else collated.size(),
+    }
+
+    for spot in found[from + same_start..to - same_end] { chosen.push(room.nearest(spot)) }
+    old_from = min(old_to + 1, was.size)
+    chosen.extend(earlier[old_to - same_end..old_from])
+  }
+
+  chosen
+}
+
+// The columns from `from` up to `to`, and any new ones among them or at either end.
+data Room { from: Size, to: Size }
+
+fn Room.nearest(self, spot: Spot) -> Spot {
+  if spot.column < @from { return Spot { column: @from, is_new: true } }
+  if spot.next() > @to { Spot { column: @to, is_new: true } } else { spot }
+}
+
+// It's more than all the other manuscripts, so a word that fits as well where it is stays there.
+const own_company = 100
+
+// The spots that the other manuscripts alone would give the words.
+fn afresh(others: Collation, last: Witness, words: [Word], staying: [Spot]) -> List<Spot> {
+  claim result.size == words.size
+
+  size = others.size()
+  columns = List.filled_by(size, at => at).filter(at => not others.is_vacant(at))
+  var known = Profile.new()
+  for n, at in columns {
+    var readings = others_words(others, last.siglum, at)
+    for edit reading in readings {
+      if last.cells[at].text == reading.word { reading.company += own_company }
+    }
+
+    previous = columns.get(n - 1) else -1
+    known.add_column(column_at(others, last.siglum, at, previous), readings)
+  }
+
+  found = aligner.find_spots(known, words)
+    .map(spot => { Spot { ..spot, column: columns.get(spot.column) else size } })
+
+  // Between two of the others' words one place is as good as another, so a word keeps its own.
+  worded = columns.filter(at => has_word(others, at))
+  rooms = found.map(spot => room_at(worded, size, spot))
+  var held = Set<Room>()
+  for at, spot in staying {
+    if rooms[at] is some(room) and room.from <= spot.column < room.to and not spot.is_new {
+      held.add(room)
+    }
+  }
+
+  List.filled_by(words.size, at => {
+    room = rooms[at] else return found[at]
+    if held.has(room) { room.nearest(staying[at]) } else { found[at] }
+  })
+}
+
+// The room between two of the `worded` columns that a spot is in, unless it's in one of them.
+fn room_at(worded: [Int], size: Size, spot: Spot) -> Room? {
+  next = worded.partition_point(column => column < spot.column)
+  if not spot.is_new and worded.get(next) == spot.column { return none }
+  Room { from: (worded.get(next - 1) else -1) + 1, to: worded.get(next) else size }
+}
+
+// Takes each run of words that `moved` would move from there if it fits better, and else from
+// `staying`. The aligner's own score can't decide that, since it depends on what came first.
+fn better_of(others: Collation, words: [Word], staying: [Spot], moved: [Spot]) -> List<Spot> {
+  claim result.size == words.size
+
+  var chosen = List<Spot>()
+  while chosen.size < words.size {
+    invariant chosen.size <= words.size
+
+    from = chosen.size
+    if staying[from] == moved[from] {
+      chosen.push(staying[from])
+      continue
+    }
+
+    var to = from + 1
+    while to < words.size and staying[to] != moved[to] { to += 1 }
+    is_better = fit(others, words, moved, from, to).beats(fit(others, words, staying, from, to))
+    chosen.extend(if is_better { moved[from..to] } else { staying[from..to] })
+  }
+
+  chosen
+}
+
+// How a run of words fits the other manuscripts. `likeness` has 2 for each word whose letters one
+// of them has there, or 1 for another spelling. `company` counts their words that are exactly the
+// same. `unpaired` counts the additions and omissions that none of them shares.
+data Fit { likeness: Int = 0, company: Int = 0, unpaired: Int = 0, is_by_hole: Bool = false }
+
+// The aligner goes about this far, in omitted words, for each unit of likeness.
+const reach = 7
+
+// Beside a hole, words also move to be set against those that they replace.
+fn Fit.beats(self, present: Fit) -> Bool {
+  (@likeness, @company) > (present.likeness, present.company)
+    or (present.is_by_hole and present.unpaired - @unpaired > reach * present.likeness)
+}
+
+fn fit(others: Collation, words: [Word], placed: [Spot], from: Size, to: Size) -> Fit {
+  var found = Fit {}
+  for at in from..=to {
+    // What's skipped on the way to this word is lost if there's a hole on either side.
+    if words.get(at - 1)?.is_damaged == true or words.get(at)?.is_damaged == true {
+      found.is_by_hole = true
+      continue
+    }
+
+    for column in (placed.get(at - 1)?.next() else 0)..(placed.get(at)?.column else others.size()) {
+      is_omitted = others.witnesses.any(each => each.cells[column] == witness.omission)
+      if has_word(others, column) and not is_omitted { found.unpaired += 1 }
+    }
+  }
+
+  for at in from..to {
+    (word, spot) = (words[at], placed[at])
+    if not spot.is_new and has_word(others, spot.column) {
+      there = others.witnesses.filter_map(each => each.cells[spot.column].text)
+      found.likeness += likeness(word.text, there)
+      found.company += there.count(other => other == word.text and not word.is_damaged)
+    } else if others.witnesses.all(each => is_lost_at(each, spot)) {
+      found.is_by_hole = true
+    } else if not word.is_damaged {
+      found.unpaired += 1
+    }
+  }
+
+  found
+}
+
+fn likeness(word: Str, others: [Text]) -> Int {
+  letters = spelling.letters(word)
+  if letters.is_empty() { return 0 }
+  if others.any(other => other == word or spelling.letters(other) == letters) { return 2 }
+  if others.any(other => spelling.are_similar(other, word)) { 1 } else { 0 }
+}
+
+fn is_lost_at(row: Witness, spot: Spot) -> Bool {
+  row.cells.get(spot.column)?.is_damaged == true
+    or (spot.is_new and row.cells.get(spot.column - 1)?.is_damaged == true)
+}
+
+// Whether some manuscript has a word here that isn't a hole.
+fn has_word(collated: Collation, column: Size) -> Bool {
+  collated.witnesses.any(each => {
+    each.cells[column].text is not none and not each.cells[column].is_damaged
+  })
+}
+
+fn others_words(collated: Collation, siglum: Str, column: Size) -> List<Reading> {
+  from collated
+
+  var readings = List<Reading>()
+  for each in collated.witnesses {
+    if each.siglum == siglum { continue }
+    word = each.cells[column].text else continue
+    if readings.find_where(seen => seen.word == word) is some(seen) {
+      readings[seen].company += 1
+    } else {
+      readings.push(Reading { word, origin: :other_manuscript, company: 1 })
+    }
+  }
+
+  readings
+}
+
+// `previous` is the column that the aligner has before this one.
+fn column_at(collated: Collation, siglum: Str, at: Size, previous: Int) -> Column {
+  var column = Column { kind: kind(collated, at) }
+  for each in collated.witnesses {
+    if each.siglum == siglum or each.cells[at] != witness.omission { continue }
+    column.omitting += 1
+    if each.cells.get(previous) != witness.omission { column.starts_omission = true }
+  }
+
+  column
 }
 
 fn kind(collated: Collation, column: Size) -> Kind {

@@ -24,7 +24,14 @@ pub fn Sources.put(self, siglum: Str, sent: Manuscript) -> Revised {
   collated = Collation(aligned, manuscripts)
   layout = collated.with_gaps()
 
+  // If nothing has changed or moved, the revision stays too, so a draft that was read still holds.
   earlier = @manuscripts.filter(each => each.0 == siglum)
+  if earlier is [(_, version)]
+      and (version.source, version.places) == (sent.source, places)
+      and layout.places.size == @layout.places.size {
+    return Revised { layout: @layout, places, shift: none }
+  }
+
   if earlier is not [(_, version)] or is_another_text(version, manuscript) {
     return Revised { layout, places, shift: none }
   }
