@@ -1441,6 +1441,22 @@ test "a fragment that came before the whole text still moves when it's sent agai
   })
 }
 
+test "the page shows the word that the editor emended" with scenarios {
+  with_server(() => {
+    ann = sign_up("ann")
+    id = text_with(ann, ["קְרָא וְאָמַר מָה", "קרא ואומרה מה"], "LQ")
+    _ = set_base(ann, id, ["L"], "spelling")
+    _ = choose(ann, id, `{"first":1,"last":1,"own":"וָאֹמַר"}`)
+    expect released_notes(ann, id) == ["1 ⟨וָאֹמַר⟩] editor; וְאָמַר L; ואומרה Q"]
+    shown = anonymous().get("/editions/{id}/1")
+    expect shown.text_at("apparatus.1.variants.0.kind") == "spells"
+    expect shown.text_at("apparatus.1.variants.1.kind") == "reads"
+
+    _ = choose(ann, id, `{"first":1,"last":1,"follow":"Q"}`)
+    expect released_notes(ann, id) == ["1 ואומרה] Q; וְאָמַר L"]
+  })
+}
+
 // The tests below find each route by themselves, starting from what this sends.
 fn set_up_customer(name: Str) -> Customer {
   (editor, scholar, leaver) = (sign_up(name), sign_up("{name}_scholar"), sign_up("{name}_leaver"))
