@@ -145,7 +145,8 @@ fn after_manuscripts(sources: [Str], sigla: [Text], picks: [(Int, Pick)] = []) -
   collated = shelf.collation()
   made = picks.map(((place, pick)) => choices.choose(collated, place, place, pick))
   base = Base { manuscripts: sigla, ignore: :points }
-  shown = render("Title", edition.build(collated, shelf.manuscripts, made, [], base), :unambiguous)
+  newest = Style.all[Style.all.size - 1]
+  shown = render("Title", edition.build(collated, shelf.manuscripts, made, [], base), newest)
   shown.lines()[5 + sources.size..].map<Text>(line => line)
 }
 
@@ -174,4 +175,17 @@ test "a choice with no other reading or omission has its spellings printed in fu
     == ["1 ׀] A; omitted in B"]
   expect after_manuscripts(["a b c", "a c", "a b, c"], ["A"], [(1, :follow("A"))])[3..]
     == ["1 b] A (C); omitted in B"]
+}
+
+test "a note that no manuscript supports has every manuscript's word, whatever is printed" {
+  words = List.filled_by<Text>(3, _ => each("b", "b,", "x", "", "[b]"))
+  sources = words.map<Text>(word => "a {word} c") + ["a b! c"]
+  shelf = Shelf.of(sources.map<Str>(source => source))
+  place = shelf.places("D")[1]
+  printed: Text = each("b?", "x?", "y")
+  note = after_manuscripts(sources.map<Str>(source => source), ["A"], [(place, :own([printed]))])[3]
+  expect note.starts_with("1 ⟨{printed}⟩] editor; ") and note.contains("b! D")
+  for word in words {
+    expect word.is_empty() or note.contains(" {word} ") or note.contains("({word})")
+  }
 }
