@@ -118,7 +118,8 @@ before these two rules keep their pages as they were.
 
 The page names any base after the manuscripts, and leaves off a note that has only spellings. Another
 note gives just their sigla, as in `1 וְאָמַר] L (A B); ואומרה Q`. But a note on a choice prints them in
-full if it has no `reads` or `omits` variant.
+full if it has no `reads` or `omits` variant, and so does any note that no manuscript supports, as in
+`1 ⟨וָאֹמַר⟩] editor; וְאָמַר L; ואומרה Q`. An edition that was released with `editor (L)` keeps that.
 
 ## When a comment's words move
 **In an edition.** If a comment's quote isn't printed at its places, the service takes the

@@ -29,13 +29,6 @@ pub data Note {
 pub Note is Json { skip is_on_choice }
 pub Note is store.Row  // which does keep that field
 
-// A choice among nothing but spellings is how the editor has the page print their words.
-pub fn Note.shows_spellings(self) -> Bool {
-  @is_on_choice
-    and @variants.any(each => each.kind == :spells)
-    and not @variants.any(each => each.kind is :reads | :omits)
-}
-
 // Marks each word of a reading that no manuscript legibly has in this passage as the editor's own.
 pub fn marked(reading: [Text], accounts: [Account]) -> List<Printed> {
   claim is_marked(result, reading, accounts)

@@ -55,7 +55,7 @@ fn view(title: Str, take built: Edition) -> EditionView {
 fn version_of(shown: EditionView) -> Text {
   var published = json.encode(shown)
   for at, note in shown.apparatus {
-    if note.shows_spellings() { published.add(" {at}") }
+    if page.shows_spellings(note, page.newest_style) { published.add(" {at}") }
   }
 
   codec.hex(sha256.sha256(published))
@@ -135,7 +135,12 @@ fn release(caller: SignedIn<Text>, request: Request, text: Str, body: http.Body)
       fail error.conflict("the edition has changed, so read the preview again", code: "changed")
     }
 
-    released = Release { title: editor.scholar.work.title, at: tx.now, page_style: :unambiguous }
+    released = Release {
+      title: editor.scholar.work.title,
+      at: tx.now,
+      page_style: page.newest_style,
+    }
+
     state.releases.insert((text, number), released)
     state.editions.insert((text, number), built)
     Created(release_view(text, number, released)).respond()

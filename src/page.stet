@@ -13,6 +13,9 @@ const max_lemma_words = 4
 pub type Style =
   | original
   | unambiguous  // A note says which of a line's like words it's on, and typed lines are indented.
+  | spelled_out  // Also, a note that no manuscript supports has its spellings in full.
+
+pub const newest_style: Style = :spelled_out
 
 pub fn render(title: Str, edition: Edition, style: Style) -> Text {
   // It starts with all of the text, with each of the editor's words in angle brackets.
@@ -61,9 +64,9 @@ fn back_matter(edition: Edition, style: Style) -> Text {
     page.add("Base: {base.manuscripts.join(" ")}, ignoring {base.ignore.name}\n")
   }
 
-  if edition.apparatus.any(note => is_shown(note)) { page.add("\nApparatus\n") }
+  if edition.apparatus.any(note => is_shown(note, style)) { page.add("\nApparatus\n") }
   for note in edition.apparatus {
-    if not is_shown(note) { continue }
+    if not is_shown(note, style) { continue }
     page.add("{line_number(note.from, note.to)} {entry(edition, note, style)}\n")
   }
 
@@ -98,8 +101,16 @@ fn line_number(from: Size, to: Size) -> Int {
   word / words_per_line + 1
 }
 
-fn is_shown(note: Note) -> Bool {
-  note.shows_spellings() or note.variants.any(variant => variant.kind != :spells)
+// A choice among nothing but spellings is how the editor has the page print their words. And
+// without them, a reader couldn't see what the editor's own reading changes.
+pub fn shows_spellings(note: Note, style: Style) -> Bool {
+  if not note.variants.any(each => each.kind == :spells) { return false }
+  if note.support.is_empty() and style is not :original | :unambiguous { return true }
+  note.is_on_choice and not note.variants.any(each => each.kind is :reads | :omits)
+}
+
+fn is_shown(note: Note, style: Style) -> Bool {
+  shows_spellings(note, style) or note.variants.any(variant => variant.kind != :spells)
 }
 
 // The text's words, who supports them, who spells them otherwise, and then what each of the other
@@ -114,7 +125,7 @@ fn entry(edition: Edition, note: Note, style: Style) -> Text {
     note.support.join(" ")
   }
 
-  (brief, full) = if note.shows_spellings() {
+  (brief, full) = if shows_spellings(note, style) {
     ("", note.variants)
   } else {
     (spellers(edition, note), note.variants.filter(variant => variant.kind != :spells))

@@ -58,7 +58,7 @@ fn citation(text: Str, from: Size, to: Size) -> Text {
     none => Printed { word, mark: :attested }
   })
 
-  lemma(words, Note { from, to, support: [], variants: [] }, :unambiguous)
+  lemma(words, Note { from, to, support: [], variants: [] }, newest_style)
 }
 
 test "the count follows the first word that a note cites, if its line has that word again" {
@@ -95,7 +95,7 @@ test "a reader can find the word that any note is on" (
   variants: List<Variant> = [Variant { kind: :reads, words: ["x"], manuscripts: ["B"] }]
   note = Note { from, to: from + length, support: ["A"], variants }
   published = Edition { words, apparatus: [note], manuscripts: [], comments: [] }
-  shown = render("Title", published, :unambiguous)
+  shown = render("Title", published, newest_style)
   last_line = shown.lines().last() else panic("the page is empty")
   expect cited_word(words, last_line) == if length == 0 { from - 1 } else { from }
 }
@@ -124,7 +124,7 @@ fn page_with(typed: Str) -> Text {
     entered_by: "",
   }
 
-  render(typed, edition.build(shelf.collation(), shelf.manuscripts, [], [comment]), :unambiguous)
+  render(typed, edition.build(shelf.collation(), shelf.manuscripts, [], [comment]), newest_style)
 }
 
 test "four spaces follow each line break that's typed anywhere, and nothing else changes" (
@@ -145,8 +145,7 @@ fn after_manuscripts(sources: [Str], sigla: [Text], picks: [(Int, Pick)] = []) -
   collated = shelf.collation()
   made = picks.map(((place, pick)) => choices.choose(collated, place, place, pick))
   base = Base { manuscripts: sigla, ignore: :points }
-  newest = Style.all[Style.all.size - 1]
-  shown = render("Title", edition.build(collated, shelf.manuscripts, made, [], base), newest)
+  shown = render("Title", edition.build(collated, shelf.manuscripts, made, [], base), newest_style)
   shown.lines()[5 + sources.size..].map<Text>(line => line)
 }
 
@@ -164,7 +163,7 @@ test "a note's spellings are in one pair of parentheses, in the order of the man
   sources = ["a b c", "a b, c", "a b! c", "a x c", "a b, c"]
   expect after_manuscripts(sources, ["A"], [(1, :follow("A"))])[3..] == ["1 b] A (B C E); x D"]
   expect after_manuscripts(sources, ["A"], [(1, :own(["b?"]))])[3..]
-    == ["1 ⟨b?⟩] editor (A B C E); x D"]
+    == ["1 ⟨b?⟩] editor; b A; b, B E; b! C; x D"]
 }
 
 test "a choice with no other reading or omission has its spellings printed in full" {

@@ -126,3 +126,16 @@ test "the page of an edition that an earlier program released stays as it was" {
 
     """
 }
+
+test "a page that was released with just the sigla of an emended word's spellings still has them" {
+  shelf = Shelf.of(["a b c", "a x c"])
+  collated = shelf.collation()
+  made = [choices.choose(collated, 1, 1, :own(["b?"]))]
+  base = Base { manuscripts: ["A"], ignore: :points }
+  release = Release { title: "T", at: Moment.epoch(), page_style: each(:original, :unambiguous) }
+  var state = State {}
+  state.releases.insert(("t", 1), release)
+  state.editions.insert(("t", 1), edition.build(collated, shelf.manuscripts, made, [], base))
+  shown = edition_routes.page_reply(state, "t", 1)
+  expect shown.bytes()?.utf8()?.ends_with("\n1 ⟨b?⟩] editor (A); x B\n") == true
+}
