@@ -35,6 +35,8 @@ pub fn spots(collated: Collation, siglum: Str, sent: [Word]) -> List<Spot> {
 
 // A fragment isn't held to its copy's places, or neither of them could move to a better one.
 fn is_copy(words: [Word], row: Witness) -> Bool {
+  claim if result { words.size == row.cells.count(cell => cell.text is not none) }
+
   var found = 0
   for cell in row.cells {
     word = cell.text else continue
@@ -46,6 +48,8 @@ fn is_copy(words: [Word], row: Witness) -> Bool {
 }
 
 fn spots_in(row: Witness) -> List<Spot> {
+  claim result.size == row.cells.count(cell => cell.text is not none)
+
   var found = List<Spot>()
   for column, cell in row.cells {
     if cell.text is not none { found.push(Spot { column }) }
