@@ -100,9 +100,13 @@ def without_base():
 
     # M0 came first, so its words' places are numbered as they are.
     assert call("search", "GET", text + "/search?quote=" + urllib.parse.quote(vocabulary[0]))["count"] > 1_000
-    for n in range(int(COMMENTS)):
-        quote = " ".join(base[n * 4:n * 4 + 20]) + (" אחר" if n % 2 else "")
-        at = {"first": n * 4, "last": n * 4 + 19}
+
+    # A comment covers at most 200 places, and unlike manuscripts can put more than that in 20 words.
+    column = {each["place"]: at for at, each in enumerate(collation("collation", text))}
+    ends = [n * 4 + (20 if column[n * 4 + 19] - column[n * 4] < 200 else 10) for n in range(int(COMMENTS))]
+    for n, end in enumerate(ends):
+        quote = " ".join(base[n * 4:end]) + (" אחר" if n % 2 else "")
+        at = {"first": n * 4, "last": end - 1}
         call("comment", "POST", text + "/comments", {"commentator": "Rashi", "quote": quote, "text": "א" * 800, "at": at})
     call("comments", "GET", text + "/comments")
     preview = call("preview", "GET", text + "/preview")
@@ -120,7 +124,7 @@ def without_base():
     call("page", "GET", released + "/page")
     assert edition == preview and edition["text"] == sources["M0"]
     for n, comment in enumerate(edition["comments"]):
-        assert (comment["from"], comment["to"], "explanation" in comment) == (n * 4, n * 4 + 20, n % 2 == 1)
+        assert (comment["from"], comment["to"], "explanation" in comment) == (n * 4, ends[n], n % 2 == 1)
     assert len(edition["comments"]) == COMMENTS and len(edition["manuscripts"]) == MANUSCRIPTS
     for manuscript in edition["manuscripts"]:
         assert rebuild(edition, manuscript) == sources[manuscript["siglum"]]
@@ -154,6 +158,11 @@ def with_base():
 
     # Each copy lacks one line, and nothing else needs a choice or is on the page.
     assert follow_m0(text) == MANUSCRIPTS - 1
+
+    # Sending a book again, to describe it, undoes no choice.
+    for siglum in ("M0", "M1"):
+        call("resend", "PUT", f"{text}/manuscripts/{siglum}", {"transcription": sources[siglum], "description": "A codex"})
+    assert follow_m0(text) == 0
     preview = call("preview", "GET", text + "/preview")
     call("release", "POST", text + "/editions", {"version": preview.pop("version")})
     released = f"/editions/{text_id}/1"
