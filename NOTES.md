@@ -1,10 +1,7 @@
 # Notes
 
 ## Open questions
-- **May a scholar's list of lone readings follow the base?** The ticket has `ignore` default to what
-  the base ignores, but a scholar could then tell whether there's a base and what it ignores, against
-  rule 4. So here that's only the editor's default. A scholar's is "nothing", even after a release,
-  since the base may have changed since. It could safely be the last released edition's base instead.
+None.
 
 ## What must always hold
 1. Every manuscript's transcription can be rebuilt, byte for byte, from a released edition's text
@@ -29,14 +26,9 @@
 
 ## Other rules
 - If a manuscript is sent again unchanged and nothing moves, the draft's `revision` stays as it was.
-- A manuscript without holes that has just the words of another takes its places. Any other that fits
-  equally well in two ways goes where more manuscripts have the same word, or the same omission.
 - A word with any part in brackets is damaged as a whole, and so is whatever its manuscript lacks
   right beside it. A real omission next to damage is therefore reported as damage, however long it
   is, and the editor isn't asked about it.
-- A restored word, and the words beside it, are placed as if it had no brackets.
-- Unlike words on either side of a hole are set against the other manuscripts' words there, whichever
-  came first. So a real omission right beside another manuscript's hole shows as a variant.
 - Any difference in a word's bytes is a variant, even the same points typed in another order. White
   space isn't.
 - A manuscript that plainly omits a word is legible at that place, so a base manuscript's lack of a

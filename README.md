@@ -39,6 +39,32 @@ If a fragment came earlier and is in the wrong place, send it again, and its com
 Each column of the alignment is a *place*. Its number never changes, so places that were added later
 are numbered out of order. Choices and comments name their `first` and `last` places.
 
+## Where words go
+Placing is a guess. Sending a manuscript moves no other manuscript's words, so the order in which they
+come can matter. These are its rules, and their limits.
+- **A restored word, and the words beside it, go where they'd go without its brackets.** So a wrong
+  restoration misleads as a wrong word would, and a word beside one still goes to the same word in
+  another manuscript, if that's within about 14 words. What's lacking beside it is still damaged.
+- **A hole that every manuscript has is printed as `[...]`,** with a place where the editor can supply
+  words. A restored word beside a hole joins two fragments only if another manuscript legibly has it
+  there.
+- **Unlike words on either side of a hole are set against the other manuscripts' words there,**
+  whichever came first. So a real omission right beside another manuscript's hole shows as a variant.
+  Between two holes, words that match nothing could go anywhere.
+- **A manuscript that fits equally well in two ways goes with those that have the same words there.**
+  One without holes that has just another's words takes its places, and then neither moves until one is
+  corrected. A correct manuscript can still stand alone where one doubles a word and another changes or
+  adds a word right beside it.
+- **When a manuscript is sent again, the words that weren't touched keep their places unless they fit
+  better elsewhere.** A run of words fits better if more of them are matched in other manuscripts, or as
+  many are but by more manuscripts, or if it's beside a hole and leaves fewer additions and omissions.
+  That can outdate a choice. A correction that reorders words or lines has touched them.
+- **A stored text keeps its places until a manuscript is sent.** One that an earlier program placed may
+  break these rules, and may even run on across a hole. Sending any manuscript again gives it its gaps,
+  and sending a misplaced one moves its words.
+- A manuscript of over 1,000 words is placed in blocks, which are cut at its rare words. A cut can be
+  wrong if there are few, and a long fragment that fills a hole can be scattered (REVIEWS.md).
+
 ## Routes
 `POST /join` and `POST /login` take a `name` and a `password`, and return a bearer `token`, which
 `POST /logout` ends. Whoever starts a text is its editor, and its *team* is the editor and the
@@ -154,8 +180,8 @@ that the store works as its authors say, and they stop short of the JSON that's 
 Two gaps run through the rules below.
 - **That words land in the right places isn't proved.** Each rule takes the places as they are. A
   misplaced word can give a false note, false support or a false lone reading, or hide a real one.
-  That's known to happen beside a restored word, at a doubled word, and in a fragment of over 1,000
-  words (REVIEWS.md).
+  The rules in "Where words go" (10 to 12) are only tested, on drawn histories and on all small cases
+  of a few kinds, in src/collation.tests and src/model.tests.
 - **Where a passage ends is only tested,** unless a choice sets it. The rules about an edition are
   proved of whole passages, and a manuscript that's damaged anywhere in one has no say in its reading.
 
@@ -217,10 +243,11 @@ Two gaps run through the rules below.
   team, and its choices and base only after a check for its editor. That each route checks the member
   who is really calling is only tested.
 
-**Checked at run time.** Each draft, preview and release checks that the stored places are in order
-and that no two stored choices overlap, and the proofs about an edition rely on that. As a second
-line of defense, each manuscript is rebuilt and compared before a preview or a release, and the rules
-on changes are checked at each change.
+**Checked at run time.** That the guess at a manuscript's places keeps its words in order is checked
+each time one is sent, and the proof about alignment relies on that. Each draft, preview and release
+checks that the stored places are in order and that no two stored choices overlap, and the proofs
+about an edition rely on that. As a second line of defense, each manuscript is rebuilt and compared
+before a preview or a release, and the rules on changes are checked at each change.
 
 **Only tested,** besides what's named above: that the routes build an edition from all of a text's
 rows, the JSON, the rest of the page, that an earlier release keeps its page (6), and retries,

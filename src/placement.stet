@@ -141,7 +141,7 @@ fn afresh(others: Collation, last: Witness, words: [Word], staying: [Spot]) -> L
   }
 
   found = aligner.find_spots(known, words)
-    .map(spot => { Spot { ..spot, column: columns.get(spot.column) else size } })
+    .map(spot => Spot { ..spot, column: columns.get(spot.column) else size })
 
   // Between two of the others' words one place is as good as another, so a word keeps its own.
   worded = columns.filter(at => has_word(others, at))
