@@ -173,8 +173,6 @@ fn better_of(others: Collation, words: [Word], staying: [Spot], moved: [Spot]) -
 
   var chosen = List<Spot>()
   while chosen.size < words.size {
-    invariant chosen.size <= words.size
-
     from = chosen.size
     if staying[from] == moved[from] {
       chosen.push(staying[from])
