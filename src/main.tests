@@ -6,21 +6,16 @@ import server/request_search
 import server/scenarios { Reply, TestClient, anonymous, as_user, kill, start, wait }
 import server/two_worlds
 import ./choices { Pick }
+import ./client {
+  add_scholar, all_listed, choose, comment, commented, content, describe, follow_wherever_asked,
+  is_explained, isaiah, legible_places, listed, naming_preview, open_places, previewed, release,
+  released_notes, set_base, sign_up, start_text, team_with, text_in_order, text_with, transcribe,
+  with_server,
+}
 import ./likeness { Ignored }
 import ./model {
   base_opening, opening, own, source_in, source_of, BaseStep, BaseSteps, Few, Model, Spot, Step,
   Steps, Tokens,
-}
-
-fn with_server(scenario: fn()) { scenarios.run(main, scenario) }
-
-fn sign_up(name: Str) -> TestClient {
-  as_user(name).with_login(anonymous().post("/join", "name={name}&password={name}+password", :form))
-}
-
-// Returns the new text's id.
-fn start_text(editor: TestClient, title: Str = "Genesis") -> Text {
-  editor.post("/texts", json.object().put("title", title).finish()).text_at("id")
 }
 
 test "a text survives a crash, and outsiders can't see it" with scenarios {
@@ -34,12 +29,6 @@ test "a text survives a crash, and outsiders can't see it" with scenarios {
     expect sign_up("bo").get("/texts/{id}").status() == 404
     expect anonymous().get("/texts/{id}").status() == 401
   })
-}
-
-// Returns the scholar's id.
-fn add_scholar(editor: TestClient, text: Str, name: Str) -> Text {
-  reply = editor.post("/texts/{text}/scholars", json.object().put("name", name).finish())
-  reply.text_at("scholars.{reply.int_at("scholars.size") - 1}.id")
 }
 
 test "only the editor adds and removes scholars" with scenarios {
@@ -59,21 +48,6 @@ test "only the editor adds and removes scholars" with scenarios {
   })
 }
 
-fn transcribe(scholar: TestClient, text: Str, siglum: Str, source: Str) -> Reply {
-  body = json.object().put("transcription", source).finish()
-  scholar.put("/texts/{text}/manuscripts/{siglum}", body)
-}
-
-// Starts a text whose manuscripts are each called by one of the letters.
-fn text_with(editor: TestClient, sources: [Str], sigla: Str = "ABCDEFGH") -> Text {
-  id = start_text(editor)
-  for at, source in sources {
-    expect transcribe(editor, id, sigla[at..at + 1], source).status() == 201
-  }
-
-  id
-}
-
 test "a manuscript is changed only by its transcriber or the editor" with scenarios {
   with_server(() => {
     (ann, bo, cy) = (sign_up("ann"), sign_up("bo"), sign_up("cy"))
@@ -89,11 +63,6 @@ test "a manuscript is changed only by its transcriber or the editor" with scenar
     expect bo.delete("/texts/{id}/manuscripts/L").status() == 204
     expect ann.get("/texts/{id}/manuscripts").int_at("manuscripts.size") == 0
   })
-}
-
-fn describe(scholar: TestClient, text: Str, source: Str, description: Str) -> Reply {
-  body = json.object().put("transcription", source).put("description", description).finish()
-  scholar.put("/texts/{text}/manuscripts/A", body)
 }
 
 test "a correction keeps the description, unless it gives another" with scenarios {
@@ -190,10 +159,6 @@ test "manuscripts that arrive together are aligned with each other" with scenari
     expect statuses == [201, 201, 201]
     expect ann.get("/texts/{id}/collation").int_at("places.size") == 3
   })
-}
-
-fn choose(editor: TestClient, text: Str, choices: Str) -> Reply {
-  editor.post("/texts/{text}/choices", "\{\"choices\":[{choices}]}")
 }
 
 test "the editor settles the draft, and a wider choice replaces those inside it" with scenarios {
@@ -293,8 +258,6 @@ test "after a release, nobody else can tell a withdrawn choice from one that's m
     _ = (cy.get("/texts/{hers}/draft"), release(cy, hers), bo.delete("/texts/{id}/choices/0"))
   })
 }
-
-fn release(editor: TestClient, text: Str) -> Reply { editor.post("/texts/{text}/editions", "") }
 
 test "a released edition is public, gives back its manuscripts and never changes" with scenarios {
   with_server(() => {
@@ -444,11 +407,6 @@ test "releases that arrive together don't share a number" with scenarios {
   })
 }
 
-// The body of a release that names the text's preview.
-fn naming_preview(editor: TestClient, text: Str) -> Text {
-  json.object().put("version", editor.get("/texts/{text}/preview").text_at("version")).finish()
-}
-
 test "a release is refused if a scholar has changed anything since the preview that it names"
     with scenarios {
   change = each("comment", "word", "description")
@@ -519,11 +477,6 @@ test "a retry of a release isn't refused because its preview has since passed" w
     _ = comment(ann, id, "b")
     expect keyed.post("/texts/{id}/editions", named).int_at("number") == 1
   })
-}
-
-// A preview's JSON without its version, which is all that a release of it has to publish.
-fn content(preview: Reply) -> Text {
-  preview.body.replace(",\"version\":\"{preview.text_at("version")}\"", "")
 }
 
 // Some of these change the edition, some undo another, and some change only what isn't published.
@@ -707,15 +660,6 @@ test "whatever becomes of the base, a release prints what the model does" (steps
   })
 }
 
-fn comment(scholar: TestClient, text: Str, quote: Str, at: (Int, Int)? = none) -> Reply {
-  var body = json.object().put("commentator", "Rashi").put("quote", quote).put("text", "on {quote}")
-  if at is some((first, last)) {
-    body = body.object("at", json.object().put("first", first).put("last", last))
-  }
-
-  scholar.post("/texts/{text}/comments", body.finish())
-}
-
 test "a comment follows its words from one edition to the next" with scenarios {
   with_server(() => {
     ann = sign_up("ann")
@@ -786,15 +730,6 @@ test "a comment that arrives as its fragment moves is on the fragment's word" wi
     expect statuses == [200, 201] and after != before
     expect ann.get("/texts/{id}/comments").int_at("comments.0.at.first") == after
   })
-}
-
-// The places of a manuscript's legible words, with those words.
-fn legible_places(scholar: TestClient, text: Str, column: Int) -> List<(Int, Text)> {
-  shown = scholar.get("/texts/{text}/collation")
-  List
-    .filled_by(shown.int_at("places.size"), at => "places.{at}")
-    .filter(place => shown.text_at("{place}.cells.{column}.state") == "legible")
-    .map(place => (shown.int_at("{place}.place"), shown.text_at("{place}.cells.{column}.word")))
 }
 
 test "sending a manuscript again leaves no comment without the word that it quotes" (
@@ -877,26 +812,6 @@ test "a comment is removed only by the scholar who entered it or the editor" wit
     expect bo.get("/texts/{id}/comments").int_at("comments.size") == 1
   })
 }
-
-fn set_base(editor: TestClient, text: Str, sigla: [Text], ignore: Str = "points") -> Reply {
-  editor.put(
-    "/texts/{text}/base",
-    json.object().put("manuscripts", sigla).put("ignore", ignore).finish(),
-  )
-}
-
-// The first place of each passage that needs a choice.
-fn open_places(editor: TestClient, text: Str) -> List<Int> {
-  draft = editor.get("/texts/{text}/draft?open=true")
-  List.filled_by(draft.int_at("choices_needed"), at => draft.int_at("passages.{at}.first"))
-}
-
-// Isaiah 40:6 in L, Q and A.
-const isaiah: List<Str> = [
-  "קוֹל אֹמֵר קְרָא וְאָמַר מָה אֶקְרָא כָּל־הַבָּשָׂר חָצִיר",
-  "קול אומר קרא ואומרה מה אקרא כול הבשר חציר",
-  "קול אמר קרא ואמר מה אקרא כל הבשר חציר",
-]
 
 test "the draft needs a choice only for what the base doesn't ignore" with scenarios {
   with_server(() => {
@@ -1059,27 +974,6 @@ test "a scholar can't set, clear or notice the base" with scenarios {
   })
 }
 
-// The places that the collation lists for a query, and its `next`.
-fn listed(scholar: TestClient, text: Str, query: Str) -> (List<Int>, Int?) {
-  reply = json.parse(scholar.get("/texts/{text}/collation?{query}").body)
-  (reply.at("places").items().map(each => each.at("place").int()), reply.at("next").opt_int())
-}
-
-// The same, for a list that has to fit on one page.
-fn all_listed(scholar: TestClient, text: Str, query: Str) -> List<Int> {
-  (places, next) = listed(scholar, text, query)
-  expect next is none
-  places
-}
-
-// Returns the editor and the scholar of a new text, and its id.
-fn team_with(sources: [Str], sigla: Str = "ABC") -> (TestClient, TestClient, Text) {
-  (ann, bo) = (sign_up("ann"), sign_up("bo"))
-  id = text_with(ann, sources, sigla)
-  _ = add_scholar(ann, id, "bo")
-  (ann, bo, id)
-}
-
 test "a word or an omission that stands alone is listed as the whole collation shows it"
     with scenarios {
   with_server(() => {
@@ -1240,16 +1134,6 @@ test "however they're paged, a manuscript's lone readings are the model's" (
   })
 }
 
-// Starts a text whose manuscripts are entered in the order of `entered`, which has their sigla.
-fn text_in_order(editor: TestClient, sources: [Str], sigla: Str, entered: Str) -> Text {
-  ordered = entered.bytes.map<Text>(siglum => sources[sigla.find(siglum) else panic("no siglum")])
-  text_with(editor, ordered.map<Str>(source => source), entered)
-}
-
-fn previewed(editor: TestClient, text: Str) -> Text {
-  editor.get("/texts/{text}/preview").text_at("text")
-}
-
 test "a hole that every manuscript has is a gap, though a restored word is beside it"
     with scenarios {
   with_server(() => {
@@ -1286,24 +1170,6 @@ test "a partly restored word doesn't close up the hole in Genesis 1:2" with scen
     id = text_in_order(ann, sources, "AB", each("AB", "BA"))
     expect previewed(ann, id).contains("ואת הארץ [...] מרחפת")
   })
-}
-
-fn follow_wherever_asked(editor: TestClient, text: Str, siglum: Str) {
-  draft = json.parse(editor.get("/texts/{text}/draft?open=true").body)
-  for passage in draft.at("passages").items() {
-    choice = json.object()
-      .put("first", passage.at("first").int())
-      .put("last", passage.at("last").int())
-      .put("follow", siglum)
-    expect choose(editor, text, choice.finish()).status() == 204
-  }
-}
-
-// Makes a release, and returns the notes on its page.
-fn released_notes(editor: TestClient, text: Str) -> List<Text> {
-  shown = anonymous().get("/editions/{text}/{release(editor, text).int_at("number")}/page").body
-  notes = shown.cut_text("\nApparatus\n").1 else return []
-  notes.cut_text("\nCommentary\n").0.lines().map<Text>(line => line)
 }
 
 test "a variant beside a restored word is set against the word beside that" with scenarios {
@@ -1364,13 +1230,6 @@ test "a variant right after a hole is set against the other manuscript's word" w
   })
 }
 
-// The printed words that the preview's first comment covers.
-fn commented(editor: TestClient, text: Str) -> List<Text> {
-  preview = editor.get("/texts/{text}/preview")
-  (from, to) = (preview.int_at("comments.0.from"), preview.int_at("comments.0.to"))
-  List.filled_by(to - from, at => preview.text_at("words.{from + at}.word"))
-}
-
 test "a comment on the word that a variant after a hole replaces is explained" with scenarios {
   with_server(() => {
     ann = sign_up("ann")
@@ -1424,11 +1283,6 @@ test "sending a manuscript again keeps the choices and comments on words that we
     expect previewed(ann, id) == "a b c e"
     expect commented(ann, id) == ["c"] and not is_explained(ann, id)
   })
-}
-
-// Whether the preview's first comment has an explanation.
-fn is_explained(editor: TestClient, text: Str) -> Bool {
-  editor.get("/texts/{text}/preview").contains("\"explanation\":\{")
 }
 
 test "a fragment that came before the whole text still moves when it's sent again" with scenarios {
