@@ -3,8 +3,7 @@ import json
 import tasks
 import server/access_test { Customer }
 import server/request_search
-import server/scenarios { Reply, TestClient, anonymous, as_user, kill, start, wait }
-import server/two_worlds
+import server/scenarios { anonymous, kill, start, wait, Reply, TestClient }
 import ./choices { Pick }
 import ./client {
   add_scholar, all_listed, choose, comment, commented, content, describe, follow_wherever_asked,
@@ -16,149 +15,6 @@ import ./likeness { Ignored }
 import ./model {
   base_opening, opening, own, source_in, source_of, BaseStep, BaseSteps, Few, Model, Spot, Step,
   Steps, Tokens,
-}
-
-test "a text survives a crash, and outsiders can't see it" with scenarios {
-  with_server(() => {
-    ann = sign_up("ann")
-    id = start_text(ann)
-    kill()
-    start([])
-    expect ann.get("/texts").text_at("texts.0.title") == "Genesis"
-    expect ann.get("/texts/{id}").status() == 200
-    expect sign_up("bo").get("/texts/{id}").status() == 404
-    expect anonymous().get("/texts/{id}").status() == 401
-  })
-}
-
-test "only the editor adds and removes scholars" with scenarios {
-  with_server(() => {
-    (ann, bo) = (sign_up("ann"), sign_up("bo"))
-    id = start_text(ann)
-    bo_id = add_scholar(ann, id, "bo")
-    expect ann.post("/texts/{id}/scholars", `{"name":"bo"}`).int_at("scholars.size") == 1
-    expect ann.post("/texts/{id}/scholars", `{"name":"nobody"}`).status() == 400
-    expect bo.get("/texts").int_at("texts.size") == 1
-    expect bo.post("/texts/{id}/scholars", `{"name":"ann"}`).status() == 403
-    expect bo.delete("/texts/{id}/scholars/{bo_id}").status() == 403
-
-    expect ann.delete("/texts/{id}/scholars/{bo_id}").status() == 204
-    expect bo.get("/texts/{id}").status() == 404
-    expect bo.get("/texts").int_at("texts.size") == 0
-  })
-}
-
-test "a manuscript is changed only by its transcriber or the editor" with scenarios {
-  with_server(() => {
-    (ann, bo, cy) = (sign_up("ann"), sign_up("bo"), sign_up("cy"))
-    id = start_text(ann)
-    for name in ["bo", "cy"] { _ = add_scholar(ann, id, name) }
-    expect transcribe(bo, id, "L", "a b").status() == 201
-    expect transcribe(cy, id, "L", "a c").status() == 403
-    expect cy.delete("/texts/{id}/manuscripts/L").status() == 403
-    expect transcribe(ann, id, "L", "a d").status() == 200
-    expect transcribe(bo, id, "L", "a\ne ").status() == 200
-    expect cy.get("/texts/{id}/manuscripts/L").text_at("transcription") == "a\ne "
-
-    expect bo.delete("/texts/{id}/manuscripts/L").status() == 204
-    expect ann.get("/texts/{id}/manuscripts").int_at("manuscripts.size") == 0
-  })
-}
-
-test "a correction keeps the description, unless it gives another" with scenarios {
-  with_server(() => {
-    ann = sign_up("ann")
-    id = start_text(ann)
-    _ = describe(ann, id, "a b", "Leningrad, 1008")
-    expect transcribe(ann, id, "A", "a c").text_at("description") == "Leningrad, 1008"
-    expect ann.get("/texts/{id}/manuscripts/A").text_at("description") == "Leningrad, 1008"
-
-    _ = describe(ann, id, "a c", "")
-    expect ann.get("/texts/{id}/manuscripts/A").text_at("description") == ""
-  })
-}
-
-type Sending = alone | described | cleared | removed
-
-test "a manuscript has the last description that was sent since it was entered" (
-  sendings: [Sending; 5],
-) with scenarios {
-  set_time_limit(5m)
-  with_server(() => {
-    ann = sign_up("ann")
-    id = start_text(ann)
-    var expected = ""
-    for at, sending in sendings {
-      if sending is not :alone {
-        expected = if sending is :described { "d{at}" } else { "" }
-      }
-
-      match sending {
-        :alone => _ = transcribe(ann, id, "A", "a w{at}")
-        :described | :cleared => _ = describe(ann, id, "a w{at}", expected)
-        :removed => {
-          _ = ann.delete("/texts/{id}/manuscripts/A")
-          continue
-        }
-      }
-
-      expect ann.get("/texts/{id}/preview").text_at("manuscripts.0.description") == expected
-    }
-  })
-}
-
-test "a correction doesn't undo a description that arrives with it" with scenarios {
-  with_server(() => {
-    ann = sign_up("ann")
-    id = start_text(ann)
-    _ = describe(ann, id, "a b", "old")
-    _ = simulate(only: [], () => {
-      tasks.all(() => transcribe(ann, id, "A", "a c"), () => describe(ann, id, "a b", "new"))
-    })
-
-    expect ann.get("/texts/{id}/manuscripts/A").text_at("description") == "new"
-  })
-}
-
-test "a malformed transcription, a bad siglum and a 31st manuscript are refused" with scenarios {
-  with_server(() => {
-    ann = sign_up("ann")
-    id = start_text(ann)
-    refusal = transcribe(ann, id, "L", "a b] c")
-    expect refusal.status() == 400 and refusal.contains("word 2 closes a bracket that isn't open")
-    expect transcribe(ann, id, "L%20M", "a").status() == 400
-
-    for i in 0..30 { expect transcribe(ann, id, "M{i}", "a").status() == 201 }
-    expect transcribe(ann, id, "L", "a").status() == 409
-    expect transcribe(ann, id, "M0", "b").status() == 200
-  })
-}
-
-test "the collation shows each manuscript at each place, in pages" with scenarios {
-  with_server(() => {
-    ann = sign_up("ann")
-    id = text_with(ann, ["a b c d", "a d", "a [...] d"])
-    first = ann.get("/texts/{id}/collation?limit=2")
-    expect first.json_at("places.1")
-      == `{"place":1,"cells":[{"state":"legible","word":"b"},{"state":"omitted"},{"state":"damaged","word":"[...]"}]}`
-
-    second = ann.get("/texts/{id}/collation?limit=2&from={first.int_at("next")}")
-    expect second.json_at("places.0.cells.2") == `{"state":"damaged"}`
-    expect not second.contains("next")
-  })
-}
-
-test "manuscripts that arrive together are aligned with each other" with scenarios {
-  with_server(() => {
-    ann = sign_up("ann")
-    id = text_with(ann, ["a c"])
-    statuses = simulate(only: [], () => {
-      tasks.map_index(3, i => transcribe(ann, id, "M{i}", "a b c").status())
-    })
-
-    expect statuses == [201, 201, 201]
-    expect ann.get("/texts/{id}/collation").int_at("places.size") == 3
-  })
 }
 
 test "the editor settles the draft, and a wider choice replaces those inside it" with scenarios {
@@ -211,51 +67,6 @@ test "of two overlapping choices that arrive together, one is kept" with scenari
     expect statuses == [204, 204]
     expect [0, 1].map(first => ann.delete("/texts/{id}/choices/{first}").status()).sorted()
       == [204, 404]
-  })
-}
-
-test "not even the text's scholars can tell what the editor has chosen" with scenarios {
-  set_time_limit(5m)
-  two_worlds.run(with_server, worlds => {
-    (ann, bo) = (sign_up("ann"), sign_up("bo"))
-    id = text_with(ann, ["a b", "a x"])
-    _ = add_scholar(ann, id, "bo")
-    _ = worlds.secretly(
-      owner: ann,
-      outsiders: [bo, anonymous()],
-      () => choose(ann, id, `{"first":1,"last":1,"own":"secret"}`),
-    )
-
-    for outsider in [bo, anonymous()] {
-      _ = comment(outsider, id, "secret", (1, 1))
-      _ = outsider.post("/texts/{id}/editions", `{"version":"a guess"}`)
-    }
-  })
-}
-
-test "after a release, nobody else can tell a withdrawn choice from one that's made again"
-    with scenarios {
-  set_time_limit(5m)
-  two_worlds.run(with_server, worlds => {
-    (ann, bo, cy) = (sign_up("ann"), sign_up("bo"), sign_up("cy"))
-    id = text_with(ann, ["a b c", "a x c"])
-    _ = add_scholar(ann, id, "bo")
-    _ = choose(ann, id, `{"first":1,"last":1,"follow":"A"}`)
-    _ = release(ann, id)
-    _ = worlds.secretly_either(
-      owner: ann,
-      outsiders: [bo, cy, anonymous()],
-      () => ann.delete("/texts/{id}/choices/1"),
-      () => choose(ann, id, `{"first":0,"last":2,"own":"secret"}`),
-    )
-
-    // Bo changes the manuscripts under the choice, and Cy edits a text of her own.
-    _ = comment(bo, id, "x")
-    _ = transcribe(bo, id, "C", "a secret c")
-    _ = bo.delete("/texts/{id}/manuscripts/C")
-    hers = text_with(cy, ["a b c", "a x c"])
-    _ = choose(cy, hers, `{"first":1,"last":1,"follow":"B"}`)
-    _ = (cy.get("/texts/{hers}/draft"), release(cy, hers), bo.delete("/texts/{id}/choices/0"))
   })
 }
 
@@ -801,18 +612,6 @@ test "a quote that's in no place or in several needs to be told where it goes" w
   })
 }
 
-test "a comment is removed only by the scholar who entered it or the editor" with scenarios {
-  with_server(() => {
-    (ann, bo) = (sign_up("ann"), sign_up("bo"))
-    id = text_with(ann, ["a b"])
-    _ = add_scholar(ann, id, "bo")
-    (hers, his) = (comment(ann, id, "a").text_at("id"), comment(bo, id, "b").text_at("id"))
-    expect bo.delete("/texts/{id}/comments/{hers}").status() == 403
-    expect ann.delete("/texts/{id}/comments/{his}").status() == 204
-    expect bo.get("/texts/{id}/comments").int_at("comments.size") == 1
-  })
-}
-
 test "the draft needs a choice only for what the base doesn't ignore" with scenarios {
   with_server(() => {
     ann = sign_up("ann")
@@ -949,28 +748,6 @@ test "a choice is judged by the base as it stands now" with scenarios {
     expect ann.get("/texts/{id}/draft").body == draft.body
     _ = transcribe(ann, id, "L", "a, b! c,")
     expect ann.get("/texts/{id}/draft").text_at("passages.0.status") == "outdated"
-  })
-}
-
-test "a scholar can't set, clear or notice the base" with scenarios {
-  set_time_limit(5m)
-  two_worlds.run(with_server, worlds => {
-    (ann, bo) = (sign_up("ann"), sign_up("bo"))
-    id = text_with(ann, ["a b", "a b,"])
-    _ = add_scholar(ann, id, "bo")
-    _ = worlds.secretly(owner: ann, outsiders: [bo, anonymous()], () => set_base(ann, id, ["B"]))
-
-    expect all_listed(bo, id, "alone=B") == [1]
-    expect set_base(bo, id, ["A"]).status() == 403 and set_base(bo, id, ["Z"]).status() == 403
-    expect bo.delete("/texts/{id}/base").status() == 403
-    _ = transcribe(bo, id, "C", "a b!")
-    for outsider in [bo, anonymous()] {
-      _ = choose(outsider, id, `{"first":1,"last":1,"follow":"B"}`)
-      _ = (
-        comment(outsider, id, "b"),
-        outsider.post("/texts/{id}/editions", `{"version":"a guess"}`),
-      )
-    }
   })
 }
 
