@@ -1,4 +1,6 @@
+import server/scenarios { anonymous }
 import ./choices { Pick }
+import ./client { choose, release, released_notes, set_base, sign_up, text_with, with_server }
 import ./commentary { Comment }
 import ./likeness { Base }
 import ./shelf { Shelf }
@@ -187,4 +189,49 @@ test "a note that no manuscript supports has every manuscript's word, whatever i
   for word in words {
     expect word.is_empty() or note.contains(" {word} ") or note.contains("({word})")
   }
+}
+
+test "a note on the page says which of two like words it's on" with scenarios {
+  with_server(() => {
+    ann = sign_up("ann")
+    id = text_with(ann, ["a b a c", "a b x c"])
+    _ = choose(ann, id, `{"first":2,"last":2,"follow":"A"}`)
+    _ = release(ann, id)
+    expect anonymous().get("/editions/{id}/1/page").body.contains("\n1 a 2°] A; x B\n")
+  })
+}
+
+test "a comment's second line doesn't pass for a note, and the JSON keeps it as typed"
+    with scenarios {
+  with_server(() => {
+    ann = sign_up("ann")
+    id = text_with(ann, ["a b a c", "a b x c"])
+    _ = choose(ann, id, `{"first":2,"last":2,"follow":"A"}`)
+    _ = ann.post(
+      "/texts/{id}/comments",
+      `{"commentator":"R","quote":"b","text":"one\n1 c] A; z B"}`,
+    )
+    _ = release(ann, id)
+
+    expect anonymous()
+      .get("/editions/{id}/1/page").body
+      .ends_with("1 a 2°] A; x B\n\nCommentary\n1 R, “b”: one\n    1 c] A; z B\n")
+    expect anonymous().get("/editions/{id}/1").text_at("comments.0.text") == "one\n1 c] A; z B"
+  })
+}
+
+test "the page shows the word that the editor emended" with scenarios {
+  with_server(() => {
+    ann = sign_up("ann")
+    id = text_with(ann, ["קְרָא וְאָמַר מָה", "קרא ואומרה מה"], "LQ")
+    _ = set_base(ann, id, ["L"], "spelling")
+    _ = choose(ann, id, `{"first":1,"last":1,"own":"וָאֹמַר"}`)
+    expect released_notes(ann, id) == ["1 ⟨וָאֹמַר⟩] editor; וְאָמַר L; ואומרה Q"]
+    shown = anonymous().get("/editions/{id}/1")
+    expect shown.text_at("apparatus.1.variants.0.kind") == "spells"
+    expect shown.text_at("apparatus.1.variants.1.kind") == "reads"
+
+    _ = choose(ann, id, `{"first":1,"last":1,"follow":"Q"}`)
+    expect released_notes(ann, id) == ["1 ואומרה] Q; וְאָמַר L"]
+  })
 }
