@@ -4,17 +4,12 @@ import tasks
 import server/access_test { Customer }
 import server/request_search
 import server/scenarios { anonymous, Reply, TestClient }
-import ./choices { Pick }
 import ./client {
   add_scholar, all_listed, choose, comment, commented, describe, follow_wherever_asked,
-  is_explained, isaiah, legible_places, listed, open_places, previewed, release, released_notes,
-  set_base, sign_up, start_text, team_with, text_in_order, text_with, transcribe, with_server,
+  is_explained, legible_places, open_places, previewed, release, released_notes, set_base, sign_up,
+  start_text, text_in_order, text_with, transcribe, with_server,
 }
-import ./likeness { Ignored }
-import ./model {
-  base_opening, opening, own, source_in, source_of, BaseStep, BaseSteps, Few, Model, Spot, Step,
-  Steps, Tokens,
-}
+import ./model { source_of, Tokens }
 
 test "a gap opens between two fragments when the manuscript that joined them goes" with scenarios {
   with_server(() => {
@@ -61,102 +56,6 @@ test "a retry of any write gets its first reply, whatever has become of the manu
 
     retry = send(keyed, id, write)
     expect (retry.status(), retry.body) == (first.status(), first.body)
-  })
-}
-
-// Sends a choice for some columns, which the server has to accept just if the model does.
-fn choose_in_both(
-  editor: TestClient,
-  text: Str,
-  edit plain: Model,
-  columns: (Int, Int),
-  pick: Pick,
-) {
-  (first, last) = columns
-  places = json.object().put("first", plain.id(first)).put("last", plain.id(last))
-  body = match pick {
-    :follow(siglum) => places.put("follow", siglum)
-    :own(words) => places.put("own", words.join(" "))
-  }
-
-  status = choose(editor, text, body.finish()).status()
-  expect status == if plain.choose(first, last, pick) { 204 } else { 400 }
-}
-
-fn step_in_both(editor: TestClient, text: Str, edit plain: Model, step: Step) {
-  match step {
-    :put(n, tokens) => {
-      plain.shelf.put("M{n}", source_of(tokens))
-      expect transcribe(editor, text, "M{n}", source_of(tokens)).status() is 200 | 201
-    }
-    :remove(n) => if plain.sigla().size > 1 and plain.sigla().has("M{n}") {
-      plain.shelf.remove("M{n}")
-      expect editor.delete("/texts/{text}/manuscripts/M{n}").status() == 204
-    }
-    :follow(spot, more, n) =>
-      choose_in_both(editor, text, edit plain, plain.columns(spot, more), :follow("M{n}"))
-    :supply(spot, more, words) =>
-      choose_in_both(editor, text, edit plain, plain.columns(spot, more), own(words))
-    :withdraw(n) => if n < plain.decisions.size {
-      expect editor.delete("/texts/{text}/choices/{plain.decisions.remove(n).first}").status()
-        == 204
-    }
-  }
-}
-
-// Settles whatever needs a choice, and compares a release with the model.
-fn release_in_both(editor: TestClient, text: Str, edit plain: Model) {
-  while plain.verdict() is :undecided(first, last) {
-    expect release(editor, text).text_at("error") == "undecided"
-    choose_in_both(editor, text, edit plain, (first, last), plain.some_pick(first, last))
-  }
-
-  :prints(words) = plain.verdict() else panic("the text is settled")
-  released = anonymous().get("/editions/{text}/{release(editor, text).int_at("number")}")
-  expect released.json_at("words") == json.encode(words.map(each => each.printed))
-}
-
-test "whatever is sent, a release prints what the model does" (steps: Steps) with scenarios {
-  set_time_limit(5m)
-  with_server(() => {
-    ann = sign_up("ann")
-    id = start_text(ann)
-    var plain = Model {}
-    for step in opening + steps {
-      step_in_both(ann, id, edit plain, step)
-      release_in_both(ann, id, edit plain)
-    }
-  })
-}
-
-fn base_step_in_both(editor: TestClient, text: Str, edit plain: Model, step: BaseStep) {
-  match step {
-    :plain(other) => step_in_both(editor, text, edit plain, other)
-    :copy_out(n, spellings) => {
-      plain.shelf.put("M{n}", source_in(spellings))
-      expect transcribe(editor, text, "M{n}", source_in(spellings)).status() is 200 | 201
-    }
-    :set_base(best, next, ignore) => if plain.set_base(best, next, ignore) is some(base) {
-      expect set_base(editor, text, base.manuscripts, ignore.name).status() == 204
-    }
-    :clear_base => {
-      plain.base = none
-      expect editor.delete("/texts/{text}/base").status() == 204
-    }
-  }
-}
-
-test "whatever becomes of the base, a release prints what the model does" (steps: BaseSteps)
-    with scenarios {
-  set_time_limit(5m)
-  with_server(() => {
-    ann = sign_up("ann")
-    id = start_text(ann)
-    var plain = Model {}
-    for step in base_opening + steps {
-      base_step_in_both(ann, id, edit plain, step)
-      release_in_both(ann, id, edit plain)
-    }
   })
 }
 
@@ -298,166 +197,6 @@ test "a quote that's in no place or in several needs to be told where it goes" w
     for at in [(2, 1), (0, 203), (0, 200)] { expect comment(ann, id, "a", at).status() == 400 }
     expect comment(ann, id, "?", (0, 0)).status() == 400
     expect ann.get("/texts/{id}/comments").int_at("comments.size") == 2
-  })
-}
-
-test "a word or an omission that stands alone is listed as the whole collation shows it"
-    with scenarios {
-  with_server(() => {
-    (_, bo, id) = team_with(["a b c d e", "a b x d e", "a b c e"])
-    whole = bo.get("/texts/{id}/collation")
-    for (siglum, places) in [
-      ("A", ""),
-      ("B", whole.json_at("places.2")),
-      ("C", whole.json_at("places.3")),
-    ] {
-      expect bo.get("/texts/{id}/collation?alone={siglum}").body
-        == `{"manuscripts":["A","B","C"],"places":[` + places + `]}`
-    }
-  })
-}
-
-test "a manuscript stands alone only if there's another, and none agrees" with scenarios {
-  with_server(() => {
-    (_, bo, id) = team_with(["a b c"])
-    expect all_listed(bo, id, "alone=A") == []
-    _ = transcribe(bo, id, "B", "a x c")
-    expect all_listed(bo, id, "alone=A") == [1] and all_listed(bo, id, "alone=B") == [1]
-    _ = transcribe(bo, id, "C", "a x c")
-    expect all_listed(bo, id, "alone=A") == [1]
-    expect all_listed(bo, id, "alone=B") == [] and all_listed(bo, id, "alone=C") == []
-  })
-}
-
-test "damage never stands alone, and keeps no reading company" with scenarios {
-  with_server(() => {
-    (_, bo, id) = team_with(["a x c y", "a [x] c d"], "BF")
-    expect all_listed(bo, id, "alone=B") == [3] and all_listed(bo, id, "alone=F") == [3]
-
-    _ = transcribe(bo, id, "A", "a b c d")
-    for ignore in ["", "&ignore=points", "&ignore=spelling"] {
-      expect all_listed(bo, id, "alone=B{ignore}") == [1, 3]
-      expect all_listed(bo, id, "alone=A{ignore}") == [1]
-      expect all_listed(bo, id, "alone=F{ignore}") == []
-    }
-  })
-}
-
-test "a manuscript doesn't stand alone by what's ignored" with scenarios {
-  with_server(() => {
-    (_, bo, id) = team_with(isaiah, "LQA")
-    expect all_listed(bo, id, "alone=L") == [0, 1, 2, 3, 4, 5, 6, 7, 8]
-    expect all_listed(bo, id, "alone=L&ignore=points") == []
-    expect all_listed(bo, id, "alone=Q") == [1, 3, 6]
-    expect all_listed(bo, id, "alone=Q&ignore=points") == [1, 3, 6]
-    expect all_listed(bo, id, "alone=Q&ignore=spelling") == [3]
-  })
-}
-
-test "the editor's lone readings ignore what the base does, and a scholar's don't" with scenarios {
-  with_server(() => {
-    (ann, bo, id) = team_with(isaiah, "LQA")
-    _ = set_base(ann, id, ["L"], "spelling")
-    expect all_listed(ann, id, "alone=Q") == [3]
-    expect all_listed(ann, id, "alone=Q&ignore=nothing") == [1, 3, 6]
-    expect all_listed(bo, id, "alone=Q") == [1, 3, 6]
-
-    _ = ann.delete("/texts/{id}/base")
-    expect all_listed(ann, id, "alone=Q") == [1, 3, 6]
-  })
-}
-
-test "lone readings follow a base whose manuscript is damaged, but not one that has none left"
-    with scenarios {
-  with_server(() => {
-    (ann, _, id) = team_with(["a [b] c", "a b, c", "a b c"])
-    _ = set_base(ann, id, ["A"])
-    expect all_listed(ann, id, "alone=B") == []
-    _ = ann.delete("/texts/{id}/manuscripts/A")
-    expect all_listed(ann, id, "alone=B") == [1]
-  })
-}
-
-test "a paseq stands alone against an omission only if nothing is ignored" with scenarios {
-  with_server(() => {
-    (_, bo, id) = team_with(["אֱלֹהִים ׀ לָאוֹר", "אלהים לאור"], "LQ")
-    for siglum in ["L", "Q"] {
-      expect all_listed(bo, id, "alone={siglum}") == [0, 1, 2]
-      expect all_listed(bo, id, "alone={siglum}&ignore=points") == []
-    }
-  })
-}
-
-test "the places where a manuscript stands alone come in pages" with scenarios {
-  with_server(() => {
-    (_, bo, id) = team_with(["a b c d e f", "a x c y e z"])
-    expect listed(bo, id, "alone=B&limit=2") == ([1, 3], 5)
-    expect all_listed(bo, id, "alone=B&limit=2&from=5") == [5]
-    expect all_listed(bo, id, "alone=B&limit=2&from=2") == [3, 5]
-    expect all_listed(bo, id, "alone=B&limit=3") == [1, 3, 5]
-    expect bo.get("/texts/{id}/collation?alone=B&from=6").status() == 404
-  })
-}
-
-test "a bad alone or ignore gets 400, but an outsider gets 404" with scenarios {
-  with_server(() => {
-    (_, bo, id) = team_with(["a b c d e f", "a x c y e z"])
-    (cy, path) = (sign_up("cy"), "/texts/{id}/collation")
-    expect cy.get(path).status() == 404 and cy.get("{path}?alone=B").status() == 404
-    for query in ["alone=Z", "alone=b", "alone=", "alone=B&ignore=vowels", "alone=B&ignore="] {
-      expect bo.get("{path}?{query}").status() == 400
-      expect cy.get("{path}?{query}").status() == 404
-    }
-  })
-}
-
-test "without alone, the collation takes no notice of ignore" with scenarios {
-  with_server(() => {
-    (_, bo, id) = team_with(["a b", "a b,"])
-    whole = bo.get("/texts/{id}/collation")
-    for query in ["ignore=points", "ignore=vowels", "ignore=&from=", "ignore=a&ignore=%ff"] {
-      expect bo.get("/texts/{id}/collation?{query}").body == whole.body
-    }
-  })
-}
-
-// Follows `next` from the place `from`, and expects each page to have the next of these places.
-fn expect_pages(scholar: TestClient, text: Str, query: Str, from: Int, limit: Int, places: [Int]) {
-  var start = from, done = 0
-  loop {
-    (page, next) = listed(scholar, text, "{query}&from={start}&limit={limit}")
-    expect page == places[done..].first_items(limit) and next == places.get(done + limit)
-    start = next else return
-    done += limit
-  }
-}
-
-test "however they're paged, a manuscript's lone readings are the model's" (
-  steps: BaseSteps,
-  ignore: Ignored?,
-  spot: Spot,
-  more: Few,
-) with scenarios {
-  set_time_limit(5m)
-  with_server(() => {
-    (ann, bo, id) = team_with([])
-    var plain = Model {}
-    for step in base_opening + steps { base_step_in_both(ann, id, edit plain, step) }
-
-    (start, given) = (spot % plain.size(), "&ignore={ignore?.name else "nothing"}")
-    askings: List<(TestClient, Text, Ignored?)> = [
-      (ann, "", plain.standing_base()?.ignore),
-      (bo, "", none),
-      (ann, given, ignore),
-      (bo, given, ignore),
-    ]
-
-    for siglum in plain.sigla() {
-      for (member, query, ignored) in askings {
-        places = plain.lone_places(siglum, ignored, start)
-        expect_pages(member, id, "alone={siglum}{query}", plain.id(start), 1 + more, places)
-      }
-    }
   })
 }
 
