@@ -1,3 +1,4 @@
+import ./shelf { numbered }
 import ./transcription
 
 fn profile_of(words: [Word]) -> Profile {
@@ -64,8 +65,6 @@ test "the steps use up every word and column" (first: List<Letter>, second: List
   expect found.count(step => step != :add) == first.size
   expect found.count(step => step != :skip) == second.size
 }
-
-fn numbered(from: Int, to: Int) -> Text { List.filled_by(to - from, i => "w{from + i}").join(" ") }
 
 test "a long text is aligned across a long omission and a word from far away" {
   expect steps(

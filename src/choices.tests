@@ -1,4 +1,4 @@
-import ./shelf { Shelf }
+import ./shelf { by_points, Shelf }
 
 // Those of the passages that a draft lists.
 fn outcomes(shelf: Shelf, choices: [Choice] = [], base: Base? = none) -> List<Outcome> {
@@ -83,8 +83,6 @@ test "the editor's own words are outdated when a manuscript supplies some right 
   expect outcome_after("a b c", (1, 1), :own(["x", "b"]), ("A", "a x b c")) == :outdated
   expect outcome_after("a b c", (1, 1), :follow("A"), ("A", "a x b c")) == :chosen(["b"])
 }
-
-fn by_points(sigla: [Text]) -> Base { Base { manuscripts: sigla, ignore: :points } }
 
 // The columns of each passage that needs a choice, if A is the base.
 fn open_columns(sources: [Str]) -> List<(Size, Size)> {

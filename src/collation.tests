@@ -2,7 +2,7 @@ import random
 import ./model { Few }
 import ./placement
 import ./proofreading { Subject }
-import ./shelf { Shelf }
+import ./shelf { numbered, Shelf }
 import ./witness
 
 // Each manuscript's row, with "-" for an omission and "?" for damage.
@@ -64,8 +64,6 @@ fn disputes(shelf: Shelf) -> Int {
 
   count
 }
-
-fn numbered(from: Int, to: Int) -> Text { List.filled_by(to - from, i => "w{from + i}").join(" ") }
 
 test "a fragment of a book finds its place, though none of its words is rare" {
   formula = "x y z ".repeat(15)

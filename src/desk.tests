@@ -9,6 +9,7 @@ import ./model {
   Spellings, Step, Steps,
 }
 import ./page
+import ./shelf { comment_on }
 
 // `made` has the real choice for each of the model's decisions, by its first place.
 data Desk { model: Model, made: Map<Size, Choice> = Map() }
@@ -148,8 +149,7 @@ test "a draft has the passages that it would if alike words were the same" (
 }
 
 fn Desk.comment(self, quote: Str, first: Int, last: Int) -> Comment {
-  (first_id, last_id) = (@model.id(first), @model.id(last))
-  Comment { commentator: "Rashi", quote, text: "", first: first_id, last: last_id, entered_by: "" }
+  comment_on(quote, @model.id(first), @model.id(last))
 }
 
 // Comments that quote each manuscript's runs of up to three words, and each own reading.

@@ -1,17 +1,6 @@
 import ./apparatus { display, Variant }
 import ./choices { Pick }
-import ./shelf { Shelf }
-
-fn published(
-  shelf: Shelf,
-  picks: [(Int, Int, Pick)] = [],
-  comments: [Comment] = [],
-  base: Base? = none,
-) -> Edition {
-  collated = shelf.collation()
-  made = picks.map(((first, last, pick)) => choices.choose(collated, first, last, pick))
-  build(collated, shelf.manuscripts, made, comments, base)
-}
+import ./shelf { by_points, comment_on, published, Shelf }
 
 test "there's no edition until every disagreement is settled" {
   expect published(Shelf {}) fails NotReady.no_manuscripts
@@ -80,8 +69,6 @@ test "a legible word isn't the editor's, though its manuscript is damaged in the
   expect edition.rebuild("A") == "a b [c] d"
 }
 
-fn by_points(sigla: [Text]) -> Base { Base { manuscripts: sigla, ignore: :points } }
-
 test "the editor's own spelling of a manuscript's word is still marked as the editor's" {
   edition = published(Shelf.of(["a b c"]), [(1, 1, :own(["b!"]))], base: by_points(["A"]))
   expect display(edition.words) == "a ⟨b!⟩ c" and edition.rebuild("A") == "a b c"
@@ -109,10 +96,6 @@ test "a paseq is printed just if the base has it, and either way is only a spell
   expect edition.rebuild("A") == sources[0] and edition.rebuild("B") == sources[1]
 }
 
-fn comment(quote: Str, first: Size, last: Size) -> Comment {
-  Comment { commentator: "Rashi", quote, text: "…", first, last, entered_by: "ann" }
-}
-
 // The words that each comment is attached to, and its explanation.
 fn attachments(edition: Edition) -> List<(Text, Text?)> {
   edition.comments.map(each => (display(edition.words[each.from..each.to]), each.explanation?.text))
@@ -120,7 +103,7 @@ fn attachments(edition: Edition) -> List<(Text, Text?)> {
 
 test "a comment is explained only if the edition doesn't print its quote" {
   shelf = Shelf.of(["a b c", "a x c", "a [b] c"])
-  comments = [comment("a b", 0, 1), comment("x", 1, 1), comment("q", 2, 2)]
+  comments = [comment_on("a b", 0, 1), comment_on("x", 1, 1), comment_on("q", 2, 2)]
   expect attachments(published(shelf, [(1, 1, :follow("B"))], comments)) == [
     ("a x", "Rashi quotes “a b”, the reading of A. This edition prints “a x”. Damaged here: C."),
     ("x", none),
@@ -129,14 +112,15 @@ test "a comment is explained only if the edition doesn't print its quote" {
 }
 
 test "a comment on words that the edition leaves out stays where they were" {
-  edition = published(Shelf.of(["a b c b", "a c b"]), [(1, 1, :follow("B"))], [comment("b", 1, 1)])
+  edition =
+    published(Shelf.of(["a b c b", "a c b"]), [(1, 1, :follow("B"))], [comment_on("b", 1, 1)])
   expect edition.comments[0].from == 1
   expect attachments(edition)
     == [("", "Rashi quotes “b”, the reading of A. This edition has nothing here.")]
 }
 
 test "a comment inside the editor's reading keeps to its own words" {
-  comments = [comment("x", 0, 0), comment("y", 1, 1), comment("x", 2, 2)]
+  comments = [comment_on("x", 0, 0), comment_on("y", 1, 1), comment_on("x", 2, 2)]
   edition = published(Shelf.of(["x y x"]), [(0, 2, :own(["p", "q", "y", "x"]))], comments)
   expect attachments(edition).map(((words, why)) => (words, why is none))
     == [("⟨p⟩ ⟨q⟩", false), ("y", true), ("x", true)]
@@ -144,35 +128,35 @@ test "a comment inside the editor's reading keeps to its own words" {
 
 test "a comment stays on a word that the editor keeps between two changes" {
   shifted =
-    published(Shelf.of(["a b c d"]), [(0, 3, :own(["b", "c", "d", "e"]))], [comment("c", 2, 2)])
+    published(Shelf.of(["a b c d"]), [(0, 3, :own(["b", "c", "d", "e"]))], [comment_on("c", 2, 2)])
   expect attachments(shifted) == [("c", none)]
 
   reading: Pick = :own(["a", "cat", "saw", "the", "big", "hound"])
-  comments = [comment("the", 0, 0), comment("saw", 2, 2)]
+  comments = [comment_on("the", 0, 0), comment_on("saw", 2, 2)]
   expect attachments(published(Shelf.of(["the cat saw the dog"]), [(0, 4, reading)], comments))
     == [("⟨a⟩", "Rashi quotes “the”, the reading of A. This edition prints “⟨a⟩”."), ("saw", none)]
 }
 
 test "a comment that quotes the editor's reading has the words that it adds, and no explanation" {
   shelf = Shelf.of(["a b c"])
-  expect attachments(published(shelf, [(1, 1, :own(["x", "b"]))], [comment("x b", 1, 1)]))
+  expect attachments(published(shelf, [(1, 1, :own(["x", "b"]))], [comment_on("x b", 1, 1)]))
     == [("⟨x⟩ b", none)]
-  expect attachments(published(shelf, [(1, 1, :own(["b", "x"]))], [comment("b x", 1, 1)]))
+  expect attachments(published(shelf, [(1, 1, :own(["b", "x"]))], [comment_on("b x", 1, 1)]))
     == [("b ⟨x⟩", none)]
-  expect attachments(published(shelf, [(0, 1, :own(["a", "x", "b"]))], [comment("a x", 0, 0)]))
+  expect attachments(published(shelf, [(0, 1, :own(["a", "x", "b"]))], [comment_on("a x", 0, 0)]))
     == [("a ⟨x⟩", none)]
 }
 
 test "a comment finds its word when another manuscript has the same reading in another place" {
   shelf = Shelf.stored(6, [("b", [2]), ("b [...]", [4, 5])])
-  comments = [comment("b", 2, 2), comment("b", 4, 4)]
+  comments = [comment_on("b", 2, 2), comment_on("b", 4, 4)]
   expect attachments(published(shelf, [], comments)) == [("b", none), ("b", none)]
 }
 
 test "a comment on a gap is explained, unless the editor supplies its words" {
   shelf = Shelf.of(["a [b] c"])
-  expect published(shelf, [], [comment("a c", 0, 2)]).comments[0].explanation?.damaged == ["A"]
-  expect attachments(published(shelf, [(1, 1, :own(["b"]))], [comment("b", 1, 1)]))
+  expect published(shelf, [], [comment_on("a c", 0, 2)]).comments[0].explanation?.damaged == ["A"]
+  expect attachments(published(shelf, [(1, 1, :own(["b"]))], [comment_on("b", 1, 1)]))
     == [("⟨b⟩", none)]
 }
 
@@ -184,7 +168,7 @@ fn position(edition: Edition) -> (Size, Size, List<Text>?) {
 
 test "a comment goes with its words when the edition has them in another order" {
   shelf = Shelf.of(["נתן לך לא תרצח לא תנאף לא תגנב", "נתן לך לא תנאף לא תרצח לא תגנב"])
-  comments = [comment("לא תרצח", 2, 3)]
+  comments = [comment_on("לא תרצח", 2, 3)]
   apart = published(shelf, [(3, 3, :follow("B")), (5, 5, :follow("B"))], comments)
   together = published(shelf, [(3, 5, :follow("B"))], comments)
   for edition in [apart, together] {
@@ -197,7 +181,7 @@ test "a comment goes with its words when the edition has them in another order" 
 test "a comment doesn't go where its manuscript has the same words again, or may have had them" {
   for ending in ["ביום השביעי", "[...]"] {
     shelf = Shelf.of(["ביום השביעי מלאכתו וישבת {ending}", "ביום הששי מלאכתו וישבת ביום השביעי"])
-    edition = published(shelf, [(1, 1, :follow("B"))], [comment("ביום השביעי", 0, 1)])
+    edition = published(shelf, [(1, 1, :follow("B"))], [comment_on("ביום השביעי", 0, 1)])
     expect position(edition) == (0, 2, ["A"])
     expect edition.comments[0].explanation?.text
       == "Rashi quotes “ביום השביעי”, the reading of A. This edition prints “ביום הששי”."
@@ -205,7 +189,7 @@ test "a comment doesn't go where its manuscript has the same words again, or may
 }
 
 test "each of two words that the editor swaps has its comment" {
-  comments = [comment("b", 1, 1), comment("c", 2, 2)]
+  comments = [comment_on("b", 1, 1), comment_on("c", 2, 2)]
   edition = published(Shelf.of(["a b c d"]), [(1, 2, :own(["c", "b"]))], comments)
   for each in edition.comments {
     expect edition.words[each.from..each.to].any(printed => printed.word == each.quote)
@@ -220,13 +204,13 @@ test "a comment goes at most 20 words either way, and only to all of its quote" 
   later = published(
     Shelf.of(["x y {filler}", "{filler} x y"]),
     [(0, last + 2, :follow("B"))],
-    [comment("x y", 0, 1)],
+    [comment_on("x y", 0, 1)],
   )
 
   earlier = published(
     Shelf.of(["{filler} x y", "x y {filler}"]),
     [(last + 1, last, :follow("B"))],
-    [comment("x y", last - 1, last)],
+    [comment_on("x y", last - 1, last)],
   )
 
   expect attachments(later)[0].0 == if between == 18 { "x y" } else { "" }
@@ -237,7 +221,7 @@ test "a comment goes at most 20 words either way, and only to all of its quote" 
 fn position_in(sources: [Str], quote: Str, reading: [Text]) -> (Size, Size, List<Text>?) {
   shelf = Shelf.of(sources)
   position(
-    published(shelf, [(0, shelf.layout.places.size - 1, :own(reading))], [comment(quote, 0, 0)])
+    published(shelf, [(0, shelf.layout.places.size - 1, :own(reading))], [comment_on(quote, 0, 0)])
   )
 }
 
@@ -251,7 +235,7 @@ test "a comment goes only to the one spot that has its quote with the same point
 
 test "an explanation of the order names each manuscript that has the quote, or is damaged there" {
   shelf = Shelf.of(["x a b c", "x a b [c]", "[x] a b c"])
-  expect attachments(published(shelf, [(0, 3, :own(["a", "b", "x"]))], [comment("x", 0, 0)]))
+  expect attachments(published(shelf, [(0, 3, :own(["a", "b", "x"]))], [comment_on("x", 0, 0)]))
     == [("x", "Rashi quotes “x”, which A, B have in another order. Damaged where A, B have it: C.")]
 }
 
@@ -345,7 +329,7 @@ test "a comment on a word of the manuscript that's followed is attached to just 
   words = pieces.map<Text>(n => ["a", "b", "c", "d"][n]) + ["c"]
   shelf.put("Z", words.join(" "))
   places = shelf.manuscripts[shelf.manuscripts.size - 1].1.places
-  comments = List.filled_by(words.size, at => comment(words[at], places[at], places[at]))
+  comments = List.filled_by(words.size, at => comment_on(words[at], places[at], places[at]))
 
   // This comes after the comments, and may add places among theirs.
   shelf.put("M1", "d a d b d c d")
@@ -509,7 +493,7 @@ test "a comment on a word that the editor's reading keeps has that word, and no 
     if treatment is :replaced | :dropped { continue }
     word = if treatment is :from_b { b[at] } else { a[at] }
     reading.push(word)
-    comments.push(comment(word, at, at))
+    comments.push(comment_on(word, at, at))
   }
 
   edition = published(Shelf.of([a.join(" "), b.join(" ")]), [(0, 7, :own(reading))], comments)
@@ -540,7 +524,7 @@ test "however the words are reordered, each comment is on the word that it quote
     :editor => [(0, 7, :own(reordered))]
   }
 
-  edition = published(shelf, picks, List.filled_by(8, at => comment(words[at], at, at)))
+  edition = published(shelf, picks, List.filled_by(8, at => comment_on(words[at], at, at)))
   for each in edition.comments {
     expect edition.words[each.from..each.to].any(printed => printed.word == each.quote)
     if each.explanation is some(explanation) {

@@ -2,8 +2,7 @@ import server/scenarios { anonymous }
 import ./choices { Pick }
 import ./client { choose, release, released_notes, set_base, sign_up, text_with, with_server }
 import ./commentary { Comment }
-import ./likeness { Base }
-import ./shelf { Shelf }
+import ./shelf { by_points, comment_on, published, Shelf }
 
 test "a page has the text, each kind of note, and the commentary" {
   shelf = Shelf.of([
@@ -12,24 +11,14 @@ test "a page has the text, each kind of note, and the commentary" {
     "a [b] c d e f g h i j more k l [m]",
   ])
 
-  collated = shelf.collation()
-  made = [
-    choices.choose(collated, 1, 1, :own(["y"])),
-    choices.choose(collated, 3, 7, :follow("A")),
-    choices.choose(collated, 13, 13, :follow("A")),
+  picks: List<(Int, Int, Pick)> = [
+    (1, 1, :own(["y"])),
+    (3, 7, :follow("A")),
+    (13, 13, :follow("A")),
   ]
+  comment = Comment { ..comment_on("x", 1, 1), text: "See there." }
 
-  comment = Comment {
-    commentator: "Rashi",
-    quote: "x",
-    text: "See there.",
-    first: 1,
-    last: 1,
-    entered_by: "",
-  }
-
-  published = edition.build(collated, shelf.manuscripts, made, [comment])
-  expect render("Letters", published, each(Style.all)) == """
+  expect render("Letters", published(shelf, picks, [comment]), each(Style.all)) == """
     Letters
 
     1 a ⟨y⟩ c d e f g h i j
@@ -96,8 +85,8 @@ test "a reader can find the word that any note is on" (
   words = letters.map(letter => Printed { word: letter.name, mark: :attested })
   variants: List<Variant> = [Variant { kind: :reads, words: ["x"], manuscripts: ["B"] }]
   note = Note { from, to: from + length, support: ["A"], variants }
-  published = Edition { words, apparatus: [note], manuscripts: [], comments: [] }
-  shown = render("Title", published, newest_style)
+  noted = Edition { words, apparatus: [note], manuscripts: [], comments: [] }
+  shown = render("Title", noted, newest_style)
   last_line = shown.lines().last() else panic("the page is empty")
   expect cited_word(words, last_line) == if length == 0 { from - 1 } else { from }
 }
@@ -117,16 +106,9 @@ table Break           | text: Str {
 fn page_with(typed: Str) -> Text {
   var shelf = Shelf.of(["a b"])
   shelf.manuscripts[0].1.description = typed
-  comment = Comment {
-    commentator: typed,
-    quote: typed,
-    text: typed,
-    first: 0,
-    last: 0,
-    entered_by: "",
-  }
+  comment = Comment { ..comment_on(typed, 0, 0), commentator: typed, text: typed }
 
-  render(typed, edition.build(shelf.collation(), shelf.manuscripts, [], [comment]), newest_style)
+  render(typed, published(shelf, [], [comment]), newest_style)
 }
 
 test "four spaces follow each line break that's typed anywhere, and nothing else changes" (
@@ -143,11 +125,8 @@ test "an empty line that's typed is indented too" {
 
 // What follows the list of manuscripts, if the base ignores points. Each pick is for one place.
 fn after_manuscripts(sources: [Str], sigla: [Text], picks: [(Int, Pick)] = []) -> List<Text> {
-  shelf = Shelf.of(sources)
-  collated = shelf.collation()
-  made = picks.map(((place, pick)) => choices.choose(collated, place, place, pick))
-  base = Base { manuscripts: sigla, ignore: :points }
-  shown = render("Title", edition.build(collated, shelf.manuscripts, made, [], base), newest_style)
+  wide = picks.map<(Int, Int, Pick)>(((place, pick)) => (place, place, pick))
+  shown = render("Title", published(Shelf.of(sources), wide, base: by_points(sigla)), newest_style)
   shown.lines()[5 + sources.size..].map<Text>(line => line)
 }
 

@@ -1,4 +1,4 @@
-import ./shelf { Shelf }
+import ./shelf { comment_on, Shelf }
 
 // A has "x y" in places 4 and 5, and B has them in 0 and 1, where it's misplaced.
 fn misplaced() -> Sources {
@@ -17,7 +17,7 @@ fn manuscript(source: Str, places: [Size] = []) -> Manuscript {
 
 // Where a comment on some of those places goes, if B is sent again as `source`.
 fn followed(quote: Str, first: Size, last: Size, source: Str) -> (Size, Size)? {
-  comment = Comment { commentator: "Rashi", quote, text: "", first, last, entered_by: "ann" }
+  comment = comment_on(quote, first, last)
   shift = try misplaced().put("B", manuscript(source)).shift
   moved = try shift.follow(comment)
   (moved.first, moved.last)
@@ -39,14 +39,7 @@ test "a comment stays if it's on another manuscript's words too, or if the wrong
 fn after_correction(sources: [Str], quote: Str, at: (Size, Size), source: Str) -> (Int, Int)? {
   Shelf { layout, manuscripts } = Shelf.of(sources)
   revised = Sources { layout, manuscripts }.put("A", manuscript(source))
-  comment = Comment {
-    commentator: "Rashi",
-    quote,
-    text: "",
-    first: at.0,
-    last: at.1,
-    entered_by: "",
-  }
+  comment = comment_on(quote, at.0, at.1)
 
   moved = try (try revised.shift).follow(comment)
   word = (revised.places.find(moved.first), revised.places.find(moved.last))

@@ -1,5 +1,9 @@
-// A text's manuscripts in memory, for tests that need no server.
+// What the tests that need no server share: a text's manuscripts in memory, and ways to make some.
+import ./choices { Pick }
 import ./collation { Collation, Layout, Manuscript, Place }
+import ./commentary { Comment }
+import ./edition { Edition }
+import ./likeness { Base }
 import ./revision { Sources }
 
 pub data Shelf { layout: Layout = Layout {}, manuscripts: List<(Text, Manuscript)> = [] }
@@ -43,4 +47,27 @@ pub fn Shelf.put(edit self, siglum: Str, source: Str) {
 pub fn Shelf.remove(edit self, siglum: Str) {
   @layout = @sources().remove(siglum)
   @manuscripts.retain(((each, _)) => each != siglum)
+}
+
+// Each pick is a choice from one place through another.
+pub fn published(
+  shelf: Shelf,
+  picks: [(Int, Int, Pick)] = [],
+  comments: [Comment] = [],
+  base: Base? = none,
+) -> Edition {
+  collated = shelf.collation()
+  made = picks.map(((first, last, pick)) => choices.choose(collated, first, last, pick))
+  edition.build(collated, shelf.manuscripts, made, comments, base)
+}
+
+pub fn by_points(sigla: [Text]) -> Base { Base { manuscripts: sigla, ignore: :points } }
+
+pub fn comment_on(quote: Str, first: Size, last: Size) -> Comment {
+  Comment { commentator: "Rashi", quote, text: "…", first, last, entered_by: "ann" }
+}
+
+// The words "w{from}" up to "w{to}".
+pub fn numbered(from: Int, to: Int) -> Text {
+  List.filled_by(to - from, i => "w{from + i}").join(" ")
 }

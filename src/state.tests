@@ -1,7 +1,7 @@
 // Most of these tests break a rule in `State.rules` on purpose. The routes never do, so nothing
 // else would notice if a rule were weakened or removed.
 import ./edition_routes
-import ./shelf { Shelf }
+import ./shelf { by_points, comment_on, published, Shelf }
 
 // Returns whether the rules let `user_id` make this edit to a State in which Ann edits text "t"
 // and Bo is her scholar.
@@ -32,14 +32,7 @@ test "only its editor changes a text" {
 }
 
 test "only a text's team changes its manuscripts and comments" {
-  comment = Comment {
-    commentator: "Rashi",
-    quote: "a",
-    text: "b",
-    first: 0,
-    last: 0,
-    entered_by: "bo",
-  }
+  comment = Comment { ..comment_on("a", 0, 0), entered_by: "bo" }
 
   manuscript = Manuscript { description: "", transcriber: "bo", source: "a", places: [0] }
   for member in ["ann", "bo", "cy"] {
@@ -91,21 +84,12 @@ test "only its editor releases a text, and a released edition never changes" {
 test "the page of an edition that an earlier program released stays as it was" {
   var shelf = Shelf.of(["a b a c", "a b x c"])
   shelf.manuscripts[0].1.description = "Leningrad,\n1008"
-  collated = shelf.collation()
-  made = [choices.choose(collated, 2, 2, :follow("A"))]
-  comment = Comment {
-    commentator: "R",
-    quote: "b",
-    text: "one\n1 c] A; z B",
-    first: 1,
-    last: 1,
-    entered_by: "",
-  }
+  comment = Comment { ..comment_on("b", 1, 1), commentator: "R", text: "one\n1 c] A; z B" }
 
   // Its row has only these two fields, and is read with the default for any other.
   var state = State {}
   state.releases.insert(("t", 1), Release { title: "Two\nlines", at: Moment.epoch() })
-  state.editions.insert(("t", 1), edition.build(collated, shelf.manuscripts, made, [comment]))
+  state.editions.insert(("t", 1), published(shelf, [(2, 2, :follow("A"))], [comment]))
   expect edition_routes.page_reply(state, "t", 1).bytes()?.utf8() == """
     Two
     lines
@@ -128,14 +112,11 @@ test "the page of an edition that an earlier program released stays as it was" {
 }
 
 test "a page that was released with just the sigla of an emended word's spellings still has them" {
-  shelf = Shelf.of(["a b c", "a x c"])
-  collated = shelf.collation()
-  made = [choices.choose(collated, 1, 1, :own(["b?"]))]
-  base = Base { manuscripts: ["A"], ignore: :points }
+  emended = published(Shelf.of(["a b c", "a x c"]), [(1, 1, :own(["b?"]))], base: by_points(["A"]))
   release = Release { title: "T", at: Moment.epoch(), page_style: each(:original, :unambiguous) }
   var state = State {}
   state.releases.insert(("t", 1), release)
-  state.editions.insert(("t", 1), edition.build(collated, shelf.manuscripts, made, [], base))
+  state.editions.insert(("t", 1), emended)
   shown = edition_routes.page_reply(state, "t", 1)
   expect shown.bytes()?.utf8()?.ends_with("\n1 ⟨b?⟩] editor (A); x B\n") == true
 }
