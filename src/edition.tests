@@ -1,6 +1,8 @@
 import ./apparatus { display, Variant }
 import ./choices { Pick }
-import ./shelf { by_points, comment_on, published, Shelf }
+import ./shelf {
+  by_points, comment_on, published, shelf_after, worn, Condition, OneOfFour, Piece, Shelf, Upload,
+}
 
 test "there's no edition until every disagreement is settled" {
   expect published(Shelf {}) fails NotReady.no_manuscripts
@@ -239,31 +241,7 @@ test "an explanation of the order names each manuscript that has the quote, or i
     == [("x", "Rashi quotes “x”, which A, B have in another order. Damaged where A, B have it: C.")]
 }
 
-table Piece | text: Str {
-  a         | "a "
-  b         | "b "
-  c         | "c\n"
-  joined    | "על־"
-  hole      | "[...] "
-  restored  | "[a hidden b]  "
-}
-
-type Few = Int where 0 <= it <= 3
-type Upload = put(Few, List<Piece>) | remove(Few)
-type Decision = follow(Few) | own(List<Few>)
-
-fn shelf_after(uploads: [Upload]) -> Shelf {
-  var shelf = Shelf {}
-  for upload in uploads {
-    match upload {
-      :put(n, pieces) => shelf.put("M{n}", pieces.map(piece => piece.text).join("") + "c")
-      :remove(n) => shelf.remove("M{n}")
-    }
-  }
-
-  shelf.put("M0", " a b [...] b c")
-  shelf
-}
+type Decision = follow(OneOfFour) | own(List<OneOfFour>)
 
 // Decides each open passage, and any other while there are decisions left.
 fn decide(collated: Collation, decisions: [Decision]) -> List<Choice> {
@@ -285,7 +263,7 @@ fn decide(collated: Collation, decisions: [Decision]) -> List<Choice> {
 }
 
 test "whatever is entered and chosen, the spec's three rules hold" (
-  uploads: List<Upload>,
+  uploads: List<Upload<List<Piece>>>,
   decisions: List<Decision>,
 ) {
   shelf = shelf_after(uploads)
@@ -322,8 +300,8 @@ test "whatever is entered and chosen, the spec's three rules hold" (
 }
 
 test "a comment on a word of the manuscript that's followed is attached to just that word" (
-  uploads: List<Upload>,
-  pieces: List<Few>,
+  uploads: List<Upload<List<Piece>>>,
+  pieces: List<OneOfFour>,
 ) {
   var shelf = shelf_after(uploads)
   words = pieces.map<Text>(n => ["a", "b", "c", "d"][n]) + ["c"]
@@ -345,24 +323,16 @@ test "a comment on a word of the manuscript that's followed is attached to just 
   }
 }
 
-// Which of a text's eight words a manuscript has kept.
-type Remains = [Bool; 8]
-
-fn fragment(remains: Remains) -> Text {
-  var words = List.filled_by<Text>(8, at => if remains[at] { "w{at}" } else { "[...]" })
-  words.dedup()
-  words.join(" ")
-}
-
-type Find = put(Few, Remains) | remove(Few)
-
-test "two words are printed side by side only if a manuscript has them so" (finds: List<Find>) {
+test "two words are printed side by side only if a manuscript has them so" (
+  uploads: List<Upload<[Bool; 8]>>,
+) {
   var shelf = Shelf {}
-  for find in finds {
-    match find {
-      :put(n, remains) => shelf.put("M{n}", fragment(remains))
-      :remove(n) => shelf.remove("M{n}")
-    }
+  for upload in uploads {
+    shelf.apply(upload, remains => worn(remains.map<Condition>(is_kept => if is_kept {
+      :legible
+    } else {
+      :lost
+    })))
 
     // Fragments that came out of order may disagree, and then it's for the editor to say.
     words = published(shelf).words catch _ { continue }
@@ -374,35 +344,15 @@ test "two words are printed side by side only if a manuscript has them so" (find
   }
 }
 
-type Condition = legible | restored | lost
-
-fn worn(conditions: [Condition; 8]) -> Text {
-  var words = List.filled_by<Text>(8, at => match conditions[at] {
-    :legible => "w{at}"
-    :restored => "[w{at}]"
-    :lost => "[...]"
-  })
-
-  words.dedup()
-  words.join(" ")
-}
-
-type Copying = put(Few, [Condition; 8]) | remove(Few)
-
 // Expects that some manuscript has lost nothing between any two words that are printed side by
 // side.
-fn expect_gaps(copyings: [Copying]) {
-  var shelf = Shelf {}, copies = Map<Few, [Condition; 8]>()
-  for copying in copyings {
-    match copying {
-      :put(n, conditions) => {
-        shelf.put("M{n}", worn(conditions))
-        copies[n] = conditions
-      }
-      :remove(n) => {
-        shelf.remove("M{n}")
-        _ = copies.swap_remove(n)
-      }
+fn expect_gaps(uploads: [Upload<[Condition; 8]>]) {
+  var shelf = Shelf {}, copies = Map<OneOfFour, [Condition; 8]>()
+  for upload in uploads {
+    shelf.apply(upload, conditions => worn(conditions))
+    match upload {
+      :put(n, conditions) => copies[n] = conditions
+      :remove(n) => _ = copies.swap_remove(n)
     }
 
     words = published(shelf).words catch _ { continue }
@@ -419,9 +369,9 @@ fn expect_gaps(copyings: [Copying]) {
 }
 
 test "however worn its manuscripts are, the text never runs across a hole that they all have" (
-  copyings: List<Copying>,
+  uploads: List<Upload<[Condition; 8]>>,
 ) {
-  expect_gaps(copyings)
+  expect_gaps(uploads)
 }
 
 // The four digits of `number` in base 3 are the conditions of the first four words.

@@ -71,3 +71,48 @@ pub fn comment_on(quote: Str, first: Size, last: Size) -> Comment {
 pub fn numbered(from: Int, to: Int) -> Text {
   List.filled_by(to - from, i => "w{from + i}").join(" ")
 }
+
+pub type OneOfFour = Int where 0 <= it <= 3
+
+// A drawn change to one of four manuscripts. `T` is what its transcription is made from.
+pub type Upload<T> = put(OneOfFour, T) | remove(OneOfFour)
+
+pub fn Shelf.apply<T>(edit self, upload: Upload<T>, source: fn(T) -> Text) {
+  match upload {
+    :put(n, drawn) => @put("M{n}", source(drawn))
+    :remove(n) => @remove("M{n}")
+  }
+}
+
+pub table Piece | text: Str {
+  a             | "a "
+  b             | "b "
+  c             | "c\n"
+  joined        | "על־"
+  hole          | "[...] "
+  restored      | "[a hidden b]  "
+}
+
+pub fn shelf_after(uploads: [Upload<List<Piece>>]) -> Shelf {
+  var shelf = Shelf {}
+  for upload in uploads {
+    shelf.apply(upload, pieces => pieces.map(piece => piece.text).join("") + "c")
+  }
+
+  shelf.put("M0", " a b [...] b c")
+  shelf
+}
+
+pub type Condition = legible | restored | lost
+
+// A copy of the words "w0" to "w7", each in its own condition.
+pub fn worn(conditions: [Condition]) -> Text {
+  var words = List.filled_by<Text>(8, at => match conditions[at] {
+    :legible => "w{at}"
+    :restored => "[w{at}]"
+    :lost => "[...]"
+  })
+
+  words.dedup()
+  words.join(" ")
+}
