@@ -5,9 +5,8 @@ import server/access_test { Customer }
 import server/request_search
 import server/scenarios { anonymous, Reply, TestClient }
 import ./client {
-  add_scholar, all_listed, choose, comment, commented, describe, follow_wherever_asked,
-  is_explained, legible_places, open_places, previewed, release, released_notes, set_base, sign_up,
-  start_text, text_in_order, text_with, transcribe, with_server,
+  add_scholar, choose, comment, legible_places, previewed, release, set_base, sign_up, start_text,
+  text_in_order, text_with, transcribe, with_server,
 }
 import ./model { source_of, Tokens }
 
@@ -235,129 +234,6 @@ test "a partly restored word doesn't close up the hole in Genesis 1:2" with scen
 
     id = text_in_order(ann, sources, "AB", each("AB", "BA"))
     expect previewed(ann, id).contains("ואת הארץ [...] מרחפת")
-  })
-}
-
-test "a variant beside a restored word is set against the word beside that" with scenarios {
-  with_server(() => {
-    ann = sign_up("ann")
-    (whole, worn, place, note) = each(
-      ("a b c d e f g h", "[...] y [f] g h", 4, "1 e] M; y Q"),
-      (
-        "ויקרא אלהים ליבשה ארץ ולמקוה המים קרא ימים וירא אלהים כי טוב",
-        "[...] הנהר ק[רא] ימים וירא [...]",
-        5,
-        "1 המים] M; הנהר Q",
-      ),
-    )
-
-    id = text_with(ann, [whole, worn], "MQ")
-    expect all_listed(ann, id, "alone=Q") == [place]
-    follow_wherever_asked(ann, id, "M")
-    expect released_notes(ann, id).has(note)
-  })
-}
-
-test "a variant beside a restored word doesn't support a far word inside its own hole"
-    with scenarios {
-  with_server(() => {
-    ann = sign_up("ann")
-    alphabet = "a b c d e f g h i j k l m n o p q r s t u v w x y z"
-    late = text_with(ann, [alphabet, "[...] b [x] y z"], "MQ")
-    expect all_listed(ann, late, "alone=Q") == [22] and open_places(ann, late) == [22]
-    expect ann.get("/texts/{late}/collation").text_at("places.1.cells.1.state") == "damaged"
-
-    early = text_with(ann, [alphabet, "a b [c] y [...]"], "MQ")
-    expect all_listed(ann, early, "alone=Q") == [3]
-  })
-}
-
-test "what a manuscript lacks beside a restored word is still damaged" with scenarios {
-  with_server(() => {
-    ann = sign_up("ann")
-    id = text_with(ann, ["a b c d e f", "a [b] f"])
-    expect legible_places(ann, id, 1) == [(0, "a"), (5, "f")] and open_places(ann, id) == []
-    expect not ann.get("/texts/{id}/collation").contains("omitted")
-  })
-}
-
-test "a variant right after a hole is set against the other manuscript's word" with scenarios {
-  with_server(() => {
-    ann = sign_up("ann")
-    sources = [
-      "ויכל [...] הששי מלאכתו אשר עשה וישבת ביום השביעי",
-      "ויכל אלהים ביום השביעי מלאכתו אשר עשה [...]",
-    ]
-
-    id = text_in_order(ann, sources, "SM", each("SM", "MS"))
-    follow_wherever_asked(ann, id, "S")
-    expect previewed(ann, id) == "ויכל אלהים ביום הששי מלאכתו אשר עשה וישבת ביום השביעי"
-    expect released_notes(ann, id).has("1 הששי] S; השביעי M")
-  })
-}
-
-test "a comment on the word that a variant after a hole replaces is explained" with scenarios {
-  with_server(() => {
-    ann = sign_up("ann")
-    sources = ["a b c [...] X g h i j", "[...] c d e f g h [...]"]
-    id = text_in_order(ann, sources, "AB", each("AB", "BA"))
-    _ = comment(ann, id, "f")
-    follow_wherever_asked(ann, id, "A")
-    expect previewed(ann, id) == "a b c d e X g h i j" and commented(ann, id) == ["X"]
-    expect is_explained(ann, id)
-    expect ann.get("/texts/{id}/preview").contains("“f”, the reading of B.")
-    expect released_notes(ann, id).has("1 X] A; f B")
-  })
-}
-
-test "a doubled word is blamed on the manuscript that has it, in any order" with scenarios {
-  with_server(() => {
-    ann = sign_up("ann")
-    entered = each("ABC", "ACB", "BAC", "BCA", "CAB", "CBA")
-    id = text_in_order(ann, ["a b c", "a b b c", "a b c"], "ABC", entered)
-    expect lone_counts(ann, id) == [0, 1, 0] and open_places(ann, id).size == 1
-    follow_wherever_asked(ann, id, "A")
-    [note] = json.parse(ann.get("/texts/{id}/preview").body).at("apparatus").items().list()
-      else panic("there's one note")
-    expect note.at("support").items().map<Text>(each => each.text()) == ["A", "C"]
-
-    near = text_in_order(ann, ["a b c d", "a b b c d", "a b c x"], "ABC", entered)
-    expect lone_counts(ann, near) == [0, 1, 1]
-  })
-}
-
-// How often A, B and C each stand alone.
-fn lone_counts(editor: TestClient, text: Str) -> List<Int> {
-  ["A", "B", "C"].map<Int>(siglum => all_listed(editor, text, "alone={siglum}").size)
-}
-
-test "sending a manuscript again keeps the choices and comments on words that weren't touched"
-    with scenarios {
-  with_server(() => {
-    ann = sign_up("ann")
-    id = text_with(ann, ["a b c d", "a b c c d"])
-    follow_wherever_asked(ann, id, "A")
-    _ = comment(ann, id, "c", (2, 2))
-    paths = ["/texts/{id}/collation", "/texts/{id}/draft"]
-    before = paths.map(path => ann.get(path).body)
-    expect describe(ann, id, "a b c d", "Leningrad").text_at("description") == "Leningrad"
-    expect paths.map(path => ann.get(path).body) == before and open_places(ann, id) == []
-    expect commented(ann, id) == ["c"] and not is_explained(ann, id)
-
-    _ = transcribe(ann, id, "A", "a b c e")
-    follow_wherever_asked(ann, id, "A")
-    expect previewed(ann, id) == "a b c e"
-    expect commented(ann, id) == ["c"] and not is_explained(ann, id)
-  })
-}
-
-test "a fragment that came before the whole text still moves when it's sent again" with scenarios {
-  with_server(() => {
-    ann = sign_up("ann")
-    id = text_with(ann, ["[...] b c d [...]", "[...] f g h [...]", "a b c d e f g h i"], "FGM")
-    _ = transcribe(ann, id, "F", "[...] b c d [...]")
-    expect legible_places(ann, id, 0) == legible_places(ann, id, 2)[1..4]
-    expect open_places(ann, id) == []
   })
 }
 

@@ -116,3 +116,10 @@ pub fn worn(conditions: [Condition]) -> Text {
   words.dedup()
   words.join(" ")
 }
+
+// Each manuscript's row, with "-" for an omission and "?" for damage.
+pub fn rows(shelf: Shelf) -> List<Text> {
+  shelf.collation().witnesses.map(each => {
+    each.cells.map(cell => if cell.is_damaged { "?" } else { cell.text else "-" }).join(" ")
+  })
+}
