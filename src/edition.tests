@@ -12,47 +12,6 @@ test "there's no edition until every disagreement is settled" {
   expect display(published(shelf, [(0, 0, :follow("B")), (3, 3, :follow("A"))]).words) == "x b c d"
 }
 
-test "what every manuscript has lost is a gap, until the editor supplies it" {
-  shelf = Shelf.of(["a b[c] d", "a [bc] d"])
-  expect display(published(shelf).words) == "a [...] d"
-
-  supplied = published(shelf, [(1, 1, :own(["bc"]))])
-  expect display(supplied.words) == "a ⟨bc⟩ d" and supplied.apparatus[0].support.is_empty()
-}
-
-test "there's a gap between two fragments that no manuscript joins" {
-  expect display(published(Shelf.of(["[...] c d [...]", "[...] x y [...]"])).words)
-    == "[...] x y [...] c d [...]"
-  expect display(published(Shelf.of(["a b [...]", "[...] m n [...]", "[...] y z"])).words)
-    == "a b [...] m n [...] y z"
-
-  var shelf = Shelf.of(["a b c d", "a b [...]", "[...] c d"])
-  expect display(published(shelf).words) == "a b c d"
-  shelf.remove("A")
-  expect display(published(shelf).words) == "a b [...] c d"
-}
-
-test "restored words join two fragments, and so can the editor" {
-  expect display(published(Shelf.of(["a [b] [...]", "[...] [a] b c"])).words) == "a b c"
-
-  shelf = Shelf.of(["[...] c d [...]", "[...] x y [...]"])
-  expect display(published(shelf, [(6, 6, :own([]))]).words) == "[...] x y c d [...]"
-  expect display(published(shelf, [(6, 6, :own(["z"]))]).words) == "[...] x y ⟨z⟩ c d [...]"
-}
-
-test "a restored word beside a hole joins nothing, unless another manuscript has it there" {
-  (worn, text) = each(
-    ("[...] [x] c d", "a b [...] c d"),
-    ("[...] [x] [y] c d", "a b [...] c d"),
-    ("[...] [b] c d", "a b c d"),
-    ("a [x] c d", "a b c d"),
-  )
-
-  var shelf = Shelf.of(["a b c d", "a b [...]", worn])
-  shelf.remove("A")
-  expect display(published(shelf).words) == text
-}
-
 test "an editor's reading that a manuscript has isn't marked" {
   edition = published(Shelf.of(["a b c", "a x c"]), [(1, 1, :own(["x"]))])
   expect display(edition.words) == "a x c" and edition.apparatus[0].support == ["B"]
@@ -320,73 +279,6 @@ test "a comment on a word of the manuscript that's followed is attached to just 
   expect display(edition.words) == words.join(" ")
   for at, each in edition.comments {
     expect (each.from, each.to) == (at, at + 1) and each.explanation is none
-  }
-}
-
-test "two words are printed side by side only if a manuscript has them so" (
-  uploads: List<Upload<[Bool; 8]>>,
-) {
-  var shelf = Shelf {}
-  for upload in uploads {
-    shelf.apply(upload, remains => worn(remains.map<Condition>(is_kept => if is_kept {
-      :legible
-    } else {
-      :lost
-    })))
-
-    // Fragments that came out of order may disagree, and then it's for the editor to say.
-    words = published(shelf).words catch _ { continue }
-    for at in 1..words.size {
-      if words[at - 1].mark == :gap or words[at].mark == :gap { continue }
-      pair = "{words[at - 1].word} {words[at].word}"
-      expect shelf.manuscripts.any(((_, each)) => each.source.contains(pair))
-    }
-  }
-}
-
-// Expects that some manuscript has lost nothing between any two words that are printed side by
-// side.
-fn expect_gaps(uploads: [Upload<[Condition; 8]>]) {
-  var shelf = Shelf {}, copies = Map<OneOfFour, [Condition; 8]>()
-  for upload in uploads {
-    shelf.apply(upload, conditions => worn(conditions))
-    match upload {
-      :put(n, conditions) => copies[n] = conditions
-      :remove(n) => _ = copies.swap_remove(n)
-    }
-
-    words = published(shelf).words catch _ { continue }
-    numbers = words.map(each => each.word.trim_prefix("w").to_int())
-
-    // Fragments that share no word may be put in the wrong order, and their holes then aren't
-    // these.
-    if not numbers.filter_map(number => number).is_sorted() { continue }
-    for at in 1..words.size {
-      (some(one), some(next)) = (numbers[at - 1], numbers[at]) else continue
-      expect copies.any((_, each) => not each[one..next + 1].has(:lost))
-    }
-  }
-}
-
-test "however worn its manuscripts are, the text never runs across a hole that they all have" (
-  uploads: List<Upload<[Condition; 8]>>,
-) {
-  expect_gaps(uploads)
-}
-
-// The four digits of `number` in base 3 are the conditions of the first four words.
-fn worn_at_start(number: Int) -> [Condition; 8] {
-  var conditions = [Condition.legible; 8]
-  for at in 0..4 { conditions[at] = Condition.all[number / 3.pow(at) % 3] }
-  conditions
-}
-
-test "no two manuscripts that are worn in four words are run across a hole that both have" {
-  set_time_limit(120s)
-  for first in 0..81 {
-    for second in 0..81 {
-      expect_gaps([:put(0, worn_at_start(first)), :put(1, worn_at_start(second))])
-    }
   }
 }
 

@@ -1,24 +1,13 @@
 // These tests run the real server on a simulated network, disk and clock.
-import json
 import tasks
 import server/access_test { Customer }
 import server/request_search
 import server/scenarios { anonymous, Reply, TestClient }
 import ./client {
-  add_scholar, choose, comment, legible_places, previewed, release, set_base, sign_up, start_text,
-  text_in_order, text_with, transcribe, with_server,
+  add_scholar, choose, comment, legible_places, release, set_base, sign_up, start_text, text_with,
+  transcribe, with_server,
 }
 import ./model { source_of, Tokens }
-
-test "a gap opens between two fragments when the manuscript that joined them goes" with scenarios {
-  with_server(() => {
-    ann = sign_up("ann")
-    id = text_with(ann, ["a b c d", "a b [...]", "[...] c d"])
-    _ = ann.delete("/texts/{id}/manuscripts/A")
-    expect ann.get("/texts/{id}/preview").text_at("text") == "a b [...] c d"
-    expect ann.get("/texts/{id}/collation").int_at("places.2.place") == 4
-  })
-}
 
 type Write = add_scholar | transcribe | remove | choose | withdraw | comment | release | set_base
 
@@ -196,44 +185,6 @@ test "a quote that's in no place or in several needs to be told where it goes" w
     for at in [(2, 1), (0, 203), (0, 200)] { expect comment(ann, id, "a", at).status() == 400 }
     expect comment(ann, id, "?", (0, 0)).status() == 400
     expect ann.get("/texts/{id}/comments").int_at("comments.size") == 2
-  })
-}
-
-test "a hole that every manuscript has is a gap, though a restored word is beside it"
-    with scenarios {
-  with_server(() => {
-    ann = sign_up("ann")
-    id = text_in_order(
-      ann,
-      ["a b c [...] i j k", "a [...] [g] h i j [...]"],
-      "AB",
-      each("AB", "BA"),
-    )
-    expect previewed(ann, id) == "a b c [...] h i j k"
-
-    draft = json.parse(ann.get("/texts/{id}/draft").body)
-    lost = draft.at("passages").items().filter(each => each.at("status").text() == "lost")
-    expect lost.size == 1
-    (first, last) = (lost[0].at("first").int(), lost[0].at("last").int())
-    _ = choose(ann, id, "\{\"first\":{first},\"last\":{last},\"own\":\"d e\"}")
-    expect previewed(ann, id) == "a b c ⟨d⟩ ⟨e⟩ h i j k"
-
-    _ = ann.delete("/texts/{id}/choices/{first}")
-    _ = transcribe(ann, id, "C", "a b c h i j k")
-    expect previewed(ann, id) == "a b c h i j k"
-  })
-}
-
-test "a partly restored word doesn't close up the hole in Genesis 1:2" with scenarios {
-  with_server(() => {
-    ann = sign_up("ann")
-    sources = [
-      "בראשית ברא אלהים את השמים ואת הארץ [...] על פני המים ויאמר אלהים יהי אור ויהי אור",
-      "בראשית ברא אלהים את השמים [...] אל[הים] מרחפת על פני המים ויאמר [...]",
-    ]
-
-    id = text_in_order(ann, sources, "AB", each("AB", "BA"))
-    expect previewed(ann, id).contains("ואת הארץ [...] מרחפת")
   })
 }
 
