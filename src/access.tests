@@ -1,3 +1,4 @@
+import server/scenarios { anonymous, kill, start }
 import ./client { add_scholar, comment, sign_up, start_text, text_with, transcribe, with_server }
 
 import server/scenarios { anonymous, kill, start }
@@ -60,5 +61,24 @@ test "a comment is removed only by the scholar who entered it or the editor" wit
     expect bo.delete("/texts/{id}/comments/{hers}").status() == 403
     expect ann.delete("/texts/{id}/comments/{his}").status() == 204
     expect bo.get("/texts/{id}/comments").int_at("comments.size") == 1
+  })
+}
+
+test "what a scholar entered stays theirs after they're removed, but they can't change it"
+    with scenarios {
+  with_server(() => {
+    (ann, bo) = (sign_up("ann"), sign_up("bo"))
+    id = start_text(ann)
+    bo_id = add_scholar(ann, id, "bo")
+    expect transcribe(bo, id, "A", "a b c").status() == 201 and comment(bo, id, "b").status() == 201
+    expect ann.delete("/texts/{id}/scholars/{bo_id}").status() == 204
+    expect transcribe(bo, id, "A", "a x c").status() == 404
+
+    preview = ann.get("/texts/{id}/preview")
+    expect preview.text_at("text") == "a b c" and preview.text_at("comments.0.quote") == "b"
+    expect (preview.int_at("comments.0.from"), preview.int_at("comments.0.to")) == (1, 2)
+
+    corrected = transcribe(ann, id, "A", "a x c")
+    expect corrected.status() == 200 and corrected.text_at("transcriber") == bo_id
   })
 }

@@ -1,3 +1,6 @@
+import ./client { choose, comment, commented, release, sign_up, text_with, transcribe, with_server }
+import ./shelf { comment_on, published, shelf_after, OneOfFour, Piece, Shelf, Upload }
+
 import server/scenarios { anonymous }
 import ./apparatus { display }
 import ./choices { Pick }
@@ -259,5 +262,33 @@ test "a comment follows its words from one edition to the next" with scenarios {
     expect first.int_at("comments.0.from") == 1 and not first.contains("explanation")
     expect second.int_at("comments.0.from") == 3 and second.text_at("words.3.word") == "הששי"
     expect second.json_at("comments.0.explanation.manuscripts") == `["A"]`
+  })
+}
+
+test "a shortened quote has to be given its places, and is explained" with scenarios {
+  with_server(() => {
+    ann = sign_up("ann")
+    id = text_with(ann, ["a b c"])
+    refusal = comment(ann, id, "a ... c")
+    expect refusal.status() == 409 and refusal.text_at("error") == "quote_not_found"
+    expect comment(ann, id, "a ... c", (0, 2)).status() == 201
+    expect commented(ann, id) == ["a", "b", "c"]
+    expect ann.get("/texts/{id}/preview").text_at("comments.0.explanation.text")
+      == "Rashi quotes “a ... c”, which no manuscript legibly has here. This edition prints “a b c”."
+  })
+}
+
+test "a comment outlasts the only manuscript that had its quote" with scenarios {
+  with_server(() => {
+    ann = sign_up("ann")
+    id = text_with(ann, ["a b c", "a x c"])
+    expect comment(ann, id, "x").status() == 201
+    expect ann.delete("/texts/{id}/manuscripts/B").status() == 204
+
+    preview = ann.get("/texts/{id}/preview")
+    expect commented(ann, id) == ["b"]
+    expect preview.json_at("comments.0.explanation.manuscripts") == "[]"
+    expect preview.text_at("comments.0.explanation.text")
+      == "Rashi quotes “x”, which no manuscript legibly has here. This edition prints “b”."
   })
 }

@@ -1,3 +1,5 @@
+import tasks
+import server/scenarios { anonymous, kill, start, wait, TestClient }
 import ./client {
   add_scholar, choose, comment, content, describe, naming_preview, release, set_base, sign_up,
   start_text, text_with, transcribe, with_server,
@@ -232,6 +234,24 @@ test "a change that arrives with a release isn't published under an earlier prev
       expect released.body == read_then
     } else {
       expect reply.text_at("error") == "changed" and released.status() == 404
+    }
+  })
+}
+
+test "one preview can be released twice" with scenarios {
+  with_server(() => {
+    ann = sign_up("ann")
+    id = text_with(ann, ["a b c"])
+    named = naming_preview(ann, id)
+    for number in [1, 2] {
+      released = ann.post("/texts/{id}/editions", named)
+      expect released.status() == 201 and released.int_at("number") == number
+    }
+
+    for form in ["", "/page"] {
+      [first, second] = [1, 2].map(number => anonymous().get("/editions/{id}/{number}{form}"))
+        else panic("there are two")
+      expect first.status() == 200 and second.body == first.body
     }
   })
 }
