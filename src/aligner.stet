@@ -1,6 +1,7 @@
 // Lines one manuscript's words up with the columns that other manuscripts already fill. A poor
 // alignment makes clumsy notes, but no alignment can lose or reorder a word. The only damage that
 // it knows is a hole, since restorations come without their brackets.
+import ./span { Span }
 import ./spelling
 import ./transcription { Word }
 
@@ -82,16 +83,6 @@ fn within(matches: [Match], span: Span) -> [Match] {
 
   start = matches.partition_point(found => found.column < span.from)
   matches[start..matches.partition_point(found => found.column < span.to)]
-}
-
-data Span { from: Size, to: Size }
-
-fn Span.size(self) -> Int { @to - @from }
-
-fn Span.middle(self) -> Size { @from + @size() / 2 }
-
-fn Span.cut(self, at: Size) -> (Span, Span) {
-  (Span { from: @from, to: at }, Span { from: at, to: @to })
 }
 
 // A word, and the columns that have one like it.

@@ -1,6 +1,7 @@
 // Finds the passages where the manuscripts don't simply agree, and what is to be printed in each.
 import ./collation { Collation }
 import ./likeness { Base, forms_of }
+import ./span { Span }
 import ./witness { Account, Cell }
 
 // The editor's reading from one place through another. `seen` has each legible reading that the
@@ -274,7 +275,7 @@ fn end_of_choice(collated: Collation, choice: Choice, chosen: Map<Size, Choice>)
     and collated.columns.get(choice.last) == result - 1
     and every column, _ in chosen { column <= from or column >= result }
 
-  (from, to) = collated.span(choice.first, choice.last) else panic("places keep their order")
+  Span { from, to } = collated.span(choice.first, choice.last) else panic("places keep their order")
   for column in from + 1..to {
     if chosen.has(column) { panic("choices don't overlap") }
   }
@@ -376,7 +377,7 @@ pub fn choose(collated: Collation, first: Int, last: Int, pick: Pick) -> Choice 
 
   // Following a manuscript takes just its words, and it's legible in all those places.
   claim if succeeds and pick is :follow(siglum) {
-    collated.span(first, last) is some((from, to)) and any each in collated.witnesses {
+    collated.span(first, last) is some(Span { from, to }) and any each in collated.witnesses {
       each.siglum == siglum
         and each.is_legible_in(from, to)
         and result.words == each.words_in(from, to)
@@ -385,7 +386,7 @@ pub fn choose(collated: Collation, first: Int, last: Int, pick: Pick) -> Choice 
 
   // It records every legible reading and no other, so it stands until one of those changes.
   claim if succeeds {
-    collated.span(first, last) is some((from, to))
+    collated.span(first, last) is some(Span { from, to })
       and (every each in collated.witnesses {
         if each.is_legible_in(from, to) { result.seen.has(each.words_in(from, to)) }
       })
@@ -398,13 +399,13 @@ pub fn choose(collated: Collation, first: Int, last: Int, pick: Pick) -> Choice 
 
   // Nothing else is refused.
   claim (fails Refusal.no_such_places) == (collated.span(first, last) is none)
-  claim if fails and collated.span(first, last) is some((from, to)) {
+  claim if fails and collated.span(first, last) is some(Span { from, to }) {
     pick is :follow(siglum)
       and (collated.witnesses.first_where(each => each.siglum == siglum) is not some(followed)
         or not followed.is_legible_in(from, to))
   }
 
-  (from, to) = collated.span(first, last) else fail Refusal.no_such_places
+  Span { from, to } = collated.span(first, last) else fail Refusal.no_such_places
   accounts = collated.accounts(from, to)
   var seen = List<List<Text>>()
   for each in accounts {

@@ -1,6 +1,7 @@
 // A text's manuscripts, lined up in a table. Each column is a place in the text, whose id never
 // changes, so choices and comments stay where they were put as manuscripts come and go.
 import ./aligner { Spot }
+import ./span { Span }
 import ./spelling
 import ./transcription { Transcription, Word }
 import ./witness { Account, Witness }
@@ -54,20 +55,19 @@ pub fn Collation.new(layout: Layout, manuscripts: [(Text, Manuscript)]) -> Colla
   Collation { layout, columns, witnesses, gaps: gap_columns(layout, witnesses) }
 }
 
-// Where one fragment's legible words end and another's begin, and no manuscript runs across. No
-// manuscript has a word in the columns from `from` up to `to`, if there are any.
-data Break { from: Size, to: Size }
-
-fn breaks(witnesses: [Witness], size: Size) -> List<Break> {
+// A break is where one fragment's legible words end and another's begin, and no manuscript runs
+// across. Its span has the columns between them, if there are any, and no manuscript has a word
+// there.
+fn breaks(witnesses: [Witness], size: Size) -> List<Span> {
   holes = witnesses.map(each => holes_in(each, witnesses))
-  var found = List<Break>(), previous: Size? = none
+  var found = List<Span>(), previous: Size? = none
   for column in 0..size {
     if has_no_word(witnesses, column) { continue }
     if previous is some(before)
         and holes.all(is_hole => is_hole[before] or is_hole[column])
         and witnesses.any(each => not each.cells[before].is_damaged)
         and witnesses.any(each => not each.cells[column].is_damaged) {
-      found.push(Break { from: before + 1, to: column })
+      found.push(Span { from: before + 1, to: column })
     }
 
     previous = column
@@ -169,10 +169,9 @@ pub spec fn Collation.is_common(self, from: Int, to: Int) -> Bool {
   }
 }
 
-// The columns from one place through another, with the end left out as usual.
-pub fn Collation.span(self, first: Int, last: Int) -> (Size, Size)? {
-  (from, through) = (try @columns.get(first), try @columns.get(last))
-  if from <= through { (from, through + 1) } else { none }
+// The columns from one place through another.
+pub fn Collation.span(self, first: Int, last: Int) -> Span? {
+  Span.through(try @columns.get(first), try @columns.get(last))
 }
 
 pub spec fn Collation.has_accounts(self, accounts: [Account], from: Int, to: Int) -> Bool {

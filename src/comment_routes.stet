@@ -65,13 +65,13 @@ fn locate(state: State, scholar: Scholar, new: NewComment) -> Places {
       fail error.conflict("the quote is in several places, so give `at`", code: "quote_ambiguous")
   }
 
-  (from, to) = error.check_field(
+  span = error.check_field(
     "at",
     Collation(scholar.layout(state), []).span(places.first, places.last),
     "needs two of the text's places, in order",
   )
   error.check(
-    to - from <= max_comment_places,
+    span.size() <= max_comment_places,
     "a comment covers at most {max_comment_places} places",
   )
   places

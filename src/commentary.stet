@@ -5,6 +5,7 @@ import ./apparatus { Printed }
 import ./choices { Passage }
 import ./collation { Collation }
 import ./quotation
+import ./span { Span }
 import ./witness { Cell, Witness }
 
 // It discusses the places from `first` through `last`, whatever comes to be printed there.
@@ -32,35 +33,31 @@ pub data Attached is Json {
   explanation: Explanation?,
 }
 
-// The columns that a printed word stands for.
-pub data Extent { from: Size, to: Size }
-
 // How many printed words on either side of a comment's places are searched for its quote.
 const nearby_words = 20
 
-// `extents` has one for each of the edition's `words`.
+// `extents` has the columns that each of the edition's `words` stands for.
 pub fn attach(
   comment: Comment,
   collated: Collation,
   words: [Printed],
-  extents: [Extent],
+  extents: [Span],
 ) -> Attached {
   proved require extents.size == words.size and are_in_order(extents, 0, collated.size())
   claim result.is_from(comment, collated, words, extents)
 
-  (start, end) = collated.span(comment.first, comment.last) else panic("places keep their order")
-  from = extents.partition_point(extent => extent.to <= start)
-  to = extents.partition_point(extent => extent.from < end)
-  prove from == extents.count(each => each.to <= start)
-  prove to == extents.count(each => each.from < end)
+  places = collated.span(comment.first, comment.last) else panic("places keep their order")
+  from = extents.partition_point(extent => extent.to <= places.from)
+  to = extents.partition_point(extent => extent.from < places.to)
+  prove from == extents.count(each => each.to <= places.from)
+  prove to == extents.count(each => each.from < places.to)
   Comment { commentator, quote, text, .. } = comment
   in_place = Attached { commentator, quote, text, from, to, explanation: none }
   if is_printed(quote, words[from..to]) { return in_place }
 
-  places = Extent { from: start, to: end }
   explanation = explain(comment, collated, places, words[from..to])
-  nearby = Spot { from: max(from - nearby_words, 0), to: min(to + nearby_words, words.size) }
-  [only] = reordered_spots(quote, collated, places, words, extents, nearby)
+  nearby = Span { from: max(from - nearby_words, 0), to: min(to + nearby_words, words.size) }
+  [only] = reorderings(quote, collated, places, words, extents, nearby)
     else return Attached { ..in_place, explanation }
 
   Attached {
@@ -77,42 +74,38 @@ fn is_printed(quote: Str, words: [Printed]) -> Bool {
   quotation.is_in(quote, words.map<Text?>(each => if each.mark is :gap { none } else { each.word }))
 }
 
-// The printed words from `from` up to `to`.
-data Spot { from: Size, to: Size }
-
-// Each spot inside `nearby` that prints the quote in another order than `places` have it in.
-fn reordered_spots(
+// Each run of the `nearby` printed words that has the quote in another order than `places` have it
+// in.
+fn reorderings(
   quote: Str,
   collated: Collation,
-  places: Extent,
+  places: Span,
   words: [Printed],
-  extents: [Extent],
-  nearby: Spot,
-) -> List<Spot> {
+  extents: [Span],
+  nearby: Span,
+) -> List<Span> {
   require nearby.to <= words.size and extents.size == words.size
-  claim every spot in result {
-    nearby.from <= spot.from < spot.to <= nearby.to
-      and is_among(quote, words[spot.from..spot.to])
-      and is_in_another_order(
-        quote,
-        collated.witnesses,
-        (places.from, places.to),
-        (extents[spot.from].from, extents[spot.to - 1].to),
-      )
+  claim every run in result {
+    nearby.from <= run.from < run.to <= nearby.to
+      and is_among(quote, words[run.from..run.to])
+      and is_in_another_order(quote, collated.witnesses, places, Span {
+        from: extents[run.from].from,
+        to: extents[run.to - 1].to,
+      })
   }
 
   cells = words[nearby.from..nearby.to].map(each => {
     Cell { text: each.word, is_damaged: each.mark is :gap }
   })
 
-  var found = List<Spot>()
-  for (first, last) in quotation.spans(quote, cells) {
-    spot = Spot { from: nearby.from + first, to: nearby.from + last + 1 }
-    placed = extents[nearby.from..nearby.to][first..last + 1]
-    columns = Extent { from: placed[0].from, to: placed[placed.size - 1].to }
-    if is_printed(quote, words[spot.from..spot.to])
+  var found = List<Span>()
+  for quoted in quotation.spans(quote, cells) {
+    run = Span { from: nearby.from + quoted.from, to: nearby.from + quoted.to }
+    placed = extents[nearby.from..nearby.to][quoted.from..quoted.to]
+    columns = Span { from: placed[0].from, to: placed[placed.size - 1].to }
+    if is_printed(quote, words[run.from..run.to])
         and is_reordered(quote, collated, places, columns) {
-      found.push(spot)
+      found.push(run)
     }
   }
 
@@ -121,14 +114,9 @@ fn reordered_spots(
 
 // Whether the manuscripts that have the quote in `places` show that they don't have it in
 // `elsewhere` too. If one does, or all are damaged there, those may be other words that are alike.
-fn is_reordered(quote: Str, collated: Collation, places: Extent, elsewhere: Extent) -> Bool {
+fn is_reordered(quote: Str, collated: Collation, places: Span, elsewhere: Span) -> Bool {
   claim if result {
-    is_in_another_order(
-      quote,
-      collated.witnesses,
-      (places.from, places.to),
-      (elsewhere.from, elsewhere.to),
-    )
+    is_in_another_order(quote, collated.witnesses, places, elsewhere)
   }
 
   var is_shown = false
@@ -155,7 +143,7 @@ fn is_reordered(quote: Str, collated: Collation, places: Extent, elsewhere: Exte
   is_shown
 }
 
-fn holds_quote(manuscript: Witness, quote: Str, extent: Extent) -> Bool {
+fn holds_quote(manuscript: Witness, quote: Str, extent: Span) -> Bool {
   claim result == has_quote(manuscript, quote, extent.from, extent.to)
 
   cells = manuscript.cells[extent.from..extent.to].filter(
@@ -164,7 +152,7 @@ fn holds_quote(manuscript: Witness, quote: Str, extent: Extent) -> Bool {
   quotation.is_in(quote, cells.map<Text?>(cell => if cell.is_damaged { none } else { cell.text }))
 }
 
-fn is_damaged_in(manuscript: Witness, extent: Extent) -> Bool {
+fn is_damaged_in(manuscript: Witness, extent: Span) -> Bool {
   claim result == not manuscript.is_legible_in(extent.from, extent.to)
 
   manuscript.cells[extent.from..extent.to].any(cell => cell.is_damaged)
@@ -177,11 +165,12 @@ pub spec fn Attached.is_from(
   comment: Comment,
   collated: Collation,
   words: [Printed],
-  placed: [Extent],
+  placed: [Span],
 ) -> Bool {
   opaque
 
-  (start, end) = collated.span(comment.first, comment.last) else return false
+  places = collated.span(comment.first, comment.last) else return false
+  Span { from: start, to: end } = places
   from = placed.count(each => each.to <= start)
   to = placed.count(each => each.from < end)
   if not (from <= to <= words.size and @from <= @to <= words.size) { return false }
@@ -198,12 +187,10 @@ pub spec fn Attached.is_from(
         and (is_in_place
           or (from - 20 <= @from < @to <= min(to + 20, placed.size)
             and is_among(@quote, words[@from..@to])
-            and is_in_another_order(
-              @quote,
-              collated.witnesses,
-              (start, end),
-              (placed[@from].from, placed[@to - 1].to),
-            )))
+            and is_in_another_order(@quote, collated.witnesses, places, Span {
+              from: placed[@from].from,
+              to: placed[@to - 1].to,
+            })))
     }
 }
 
@@ -219,19 +206,15 @@ spec fn is_among(quote: Str, words: [Printed]) -> Bool {
 
 // Whether no manuscript has the quote in both runs of columns, and one that has it in the first is
 // undamaged in the second.
-spec fn is_in_another_order(
-  quote: Str,
-  witnesses: [Witness],
-  here: (Int, Int),
-  there: (Int, Int),
-) -> Bool {
+spec fn is_in_another_order(quote: Str, witnesses: [Witness], here: Span, there: Span) -> Bool {
   opaque
 
   (every each in witnesses {
-    not (has_quote(each, quote, here.0, here.1) and has_quote(each, quote, there.0, there.1))
+    not (has_quote(each, quote, here.from, here.to)
+      and has_quote(each, quote, there.from, there.to))
   })
     and any each in witnesses {
-      has_quote(each, quote, here.0, here.1) and each.is_legible_in(there.0, there.1)
+      has_quote(each, quote, here.from, here.to) and each.is_legible_in(there.from, there.to)
     }
 }
 
@@ -262,12 +245,7 @@ spec fn has_quote(manuscript: Witness, quote: Str, from: Int, to: Int) -> Bool {
   }))
 }
 
-fn explain(
-  comment: Comment,
-  collated: Collation,
-  extent: Extent,
-  printed: [Printed],
-) -> Explanation {
+fn explain(comment: Comment, collated: Collation, extent: Span, printed: [Printed]) -> Explanation {
   require extent.from <= extent.to <= collated.size()
   claim result.names_truly(comment.quote, collated.witnesses, extent.from, extent.to)
 
@@ -324,7 +302,7 @@ fn describe(printed: [Printed]) -> Text {
 }
 
 // Where each word of a passage's reading stands.
-pub fn extents(collated: Collation, passage: Passage, reading: [Text]) -> List<Extent> {
+pub fn extents(collated: Collation, passage: Passage, reading: [Text]) -> List<Span> {
   proved require passage.from < passage.to
     and collated.has_accounts(passage.accounts, passage.from, passage.to)
   claim are_placed(result, passage, reading, collated)
@@ -349,12 +327,12 @@ pub fn extents(collated: Collation, passage: Passage, reading: [Text]) -> List<E
 }
 
 // The columns from the first to the last that has word `at` of a row.
-fn reach(rows: [List<Int>], at: Size) -> Extent {
+fn reach(rows: [List<Int>], at: Size) -> Span {
   claim is_reach(result, rows, at)
 
-  var extent = extent_of(rows[0][at])
+  var extent = Span.at(rows[0][at])
   for row in rows {
-    extent = Extent { from: min(extent.from, row[at]), to: max(extent.to, row[at] + 1) }
+    extent = Span { from: min(extent.from, row[at]), to: max(extent.to, row[at] + 1) }
   }
 
   extent
@@ -362,7 +340,7 @@ fn reach(rows: [List<Int>], at: Size) -> Extent {
 
 // The extents of a reading that no manuscript supports. As many of its words as possible are in a
 // column where some manuscript has them, and the rest are spread over the columns in between.
-fn estimate(collated: Collation, passage: Passage, reading: [Text]) -> List<Extent> {
+fn estimate(collated: Collation, passage: Passage, reading: [Text]) -> List<Span> {
   require passage.from < passage.to <= collated.size()
   claim result.size == reading.size and are_in_order(result, passage.from, passage.to)
 
@@ -370,13 +348,13 @@ fn estimate(collated: Collation, passage: Passage, reading: [Text]) -> List<Exte
     collated.witnesses.filter_map(each => each.cells[passage.from + at].text)
   })
 
-  var placed = List<Extent>(), from = passage.from
+  var placed = List<Span>(), from = passage.from
   for kept in aligner.shared_words(columns, reading) {
     invariant passage.from <= from <= passage.to and are_in_order(placed, passage.from, from)
 
     column = passage.from + kept.column
     placed.append(spread(collated, passage, from, column, count: kept.word - placed.size))
-    placed.push(extent_of(column))
+    placed.push(Span.at(column))
     from = column + 1
   }
 
@@ -385,13 +363,7 @@ fn estimate(collated: Collation, passage: Passage, reading: [Text]) -> List<Exte
 
 // The extents of `count` new words in some of a passage's columns. If they replace as many of one
 // manuscript's, they have its columns, and otherwise each of them stands for all the columns.
-fn spread(
-  collated: Collation,
-  passage: Passage,
-  from: Size,
-  to: Size,
-  count: Size,
-) -> List<Extent> {
+fn spread(collated: Collation, passage: Passage, from: Size, to: Size, count: Size) -> List<Span> {
   require passage.from <= from <= to <= passage.to <= collated.size() and passage.from < passage.to
   claim result.size == count
   claim are_in_order(result, max(from - 1, passage.from), min(to + 1, passage.to))
@@ -399,7 +371,7 @@ fn spread(
   // Words that are added where there's no column go with those on either side, or no comment could
   // reach them.
   if from == to {
-    return List.filled(count, Extent {
+    return List.filled(count, Span {
       from: max(from - 1, passage.from),
       to: min(to + 1, passage.to),
     })
@@ -409,13 +381,11 @@ fn spread(
     // A hole's one "word" may cover many columns, so what's supplied for it has to cover them too.
     if each.cells[from..to].any(cell => cell.is_damaged) { continue }
     columns = filled_columns(each, from, to)
-    if columns.size == count { return columns.map(column => extent_of(column)) }
+    if columns.size == count { return columns.map(column => Span.at(column)) }
   }
 
-  List.filled(count, Extent { from, to })
+  List.filled(count, Span { from, to })
 }
-
-pub fn extent_of(column: Size) -> Extent { Extent { from: column, to: column + 1 } }
 
 fn filled_columns(manuscript: Witness, from: Size, to: Size) -> List<Int> {
   require from <= to <= manuscript.cells.size
@@ -432,7 +402,7 @@ fn filled_columns(manuscript: Witness, from: Size, to: Size) -> List<Int> {
 }
 
 // Whether each has a column, all are from `from` up to `to`, and neither end ever goes back.
-pub spec fn are_in_order(placed: [Extent], from: Int, to: Int) -> Bool {
+pub spec fn are_in_order(placed: [Span], from: Int, to: Int) -> Bool {
   (every each in placed { from <= each.from < each.to <= to }) and every j in 0..placed.size {
     every i in 0..j {
       placed[i].from <= placed[j].from and placed[i].to <= placed[j].to
@@ -443,7 +413,7 @@ pub spec fn are_in_order(placed: [Extent], from: Int, to: Int) -> Bool {
 // Whether a reading's words are in order within its passage. If manuscripts support it, each word
 // reaches just from the first to the last column in which one of them has that word.
 pub spec fn are_placed(
-  placed: [Extent],
+  placed: [Span],
   passage: Passage,
   reading: [Text],
   collated: Collation,
@@ -454,7 +424,7 @@ pub spec fn are_placed(
     and (rows.size == 0 or every at, each in placed { is_reach(each, rows, at) })
 }
 
-spec fn is_reach(extent: Extent, rows: [List<Int>], at: Int) -> Bool {
+spec fn is_reach(extent: Span, rows: [List<Int>], at: Int) -> Bool {
   (every row in rows { 0 <= at < row.size and extent.from <= row[at] < extent.to })
     and (any row in rows { row.get(at) == extent.from })
     and any row in rows { row.get(at) == extent.to - 1 }

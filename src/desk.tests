@@ -34,8 +34,8 @@ fn Desk.apply(edit self, step: Step) {
   match step {
     :put(n, tokens) => @model.shelf.put("M{n}", source_of(tokens))
     :remove(n) => if @model.sigla().size > 1 { @model.shelf.remove("M{n}") }
-    :follow(spot, more, n) => @choose(@model.columns(spot, more), :follow("M{n}"))
-    :supply(spot, more, words) => @choose(@model.columns(spot, more), own(words))
+    :follow(offset, more, n) => @choose(@model.columns(offset, more), :follow("M{n}"))
+    :supply(offset, more, words) => @choose(@model.columns(offset, more), own(words))
     :withdraw(n) => if n < @model.decisions.size { _ = @model.decisions.remove(n) }
   }
 }

@@ -5,8 +5,9 @@ import json { Json }
 import ./apparatus { Note, Printed }
 import ./choices { Choice, Passage }
 import ./collation { Collation, Manuscript }
-import ./commentary { Attached, Comment, Extent }
+import ./commentary { Attached, Comment }
 import ./likeness { Base }
+import ./span { Span }
 import ./transcription { Spacing, Word }
 import ./witness { Witness }
 
@@ -174,7 +175,7 @@ fn typeset(collated: Collation, base: Base?, passages: [Passage]) -> Galley {
 }
 
 // The text so far, with the extent of each of its words.
-data Galley { words: List<Printed> = [], extents: List<Extent> = [], notes: List<Note> = [] }
+data Galley { words: List<Printed> = [], extents: List<Span> = [], notes: List<Note> = [] }
 
 spec fn Galley.is_placed(self, end: Int) -> Bool {
   @extents.size == @words.size and commentary.are_in_order(@extents, 0, end)
@@ -191,7 +192,7 @@ fn Galley.add_unanimous(edit self, collated: Collation, from: Size, to: Size) {
   for column in from..to {
     word = collated.witnesses[0].cells[column].text else continue
     @words.push(Printed { word, mark: :attested })
-    @extents.push(commentary.extent_of(column))
+    @extents.push(Span.at(column))
   }
 }
 
@@ -221,7 +222,7 @@ fn Galley.add_passage(edit self, collated: Collation, base: Base?, passage: Pass
   if not note.variants.is_empty() { @notes.push(note) }
   @words.append(printed)
   @extents.append(match passage.outcome {
-    :lost => [Extent { from: passage.from, to: passage.to }]
+    :lost => [Span { from: passage.from, to: passage.to }]
     else => commentary.extents(collated, passage, reading)
   })
 }

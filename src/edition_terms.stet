@@ -32,12 +32,7 @@ spec fn is_text_of(
 }
 
 // The same for the columns that each printed word stands for.
-spec fn are_extents_of(
-  placed: [Extent],
-  passages: [Passage],
-  collated: Collation,
-  end: Int,
-) -> Bool {
+spec fn are_extents_of(placed: [Span], passages: [Passage], collated: Collation, end: Int) -> Bool {
   decreases passages.size
 
   passage = passages.last() else return are_common(placed, collated, 0, end)
@@ -50,16 +45,16 @@ spec fn are_extents_of(
 }
 
 // A word that's common to the manuscripts stands for just its own column.
-spec fn are_common(placed: [Extent], collated: Collation, from: Int, to: Int) -> Bool {
+spec fn are_common(placed: [Span], collated: Collation, from: Int, to: Int) -> Bool {
   first = collated.witnesses.first() else return placed.size == 0
   placed.map(each => Int(each.from)) == commentary.columns_of(first, from, to)
     and every each in placed { each.to == each.from + 1 }
 }
 
 // A gap stands for all of its passage.
-spec fn are_placed_in(placed: [Extent], passage: Passage, collated: Collation) -> Bool {
+spec fn are_placed_in(placed: [Span], passage: Passage, collated: Collation) -> Bool {
   if passage.outcome is :lost {
-    return placed == [Extent { from: passage.from, to: passage.to }]
+    return placed == [Span { from: passage.from, to: passage.to }]
   }
 
   commentary.are_placed(placed, passage, reading_of(passage), collated)

@@ -8,7 +8,7 @@ import ./client {
 }
 import ./likeness { Ignored }
 import ./model {
-  base_opening, opening, own, source_in, source_of, BaseStep, BaseSteps, Few, Model, Spot, Step,
+  base_opening, opening, own, source_in, source_of, BaseStep, BaseSteps, Few, Model, Offset, Step,
   Steps,
 }
 
@@ -41,10 +41,10 @@ fn step_in_both(editor: TestClient, text: Str, edit plain: Model, step: Step) {
       plain.shelf.remove("M{n}")
       expect editor.delete("/texts/{text}/manuscripts/M{n}").status() == 204
     }
-    :follow(spot, more, n) =>
-      choose_in_both(editor, text, edit plain, plain.columns(spot, more), :follow("M{n}"))
-    :supply(spot, more, words) =>
-      choose_in_both(editor, text, edit plain, plain.columns(spot, more), own(words))
+    :follow(offset, more, n) =>
+      choose_in_both(editor, text, edit plain, plain.columns(offset, more), :follow("M{n}"))
+    :supply(offset, more, words) =>
+      choose_in_both(editor, text, edit plain, plain.columns(offset, more), own(words))
     :withdraw(n) => if n < plain.decisions.size {
       expect editor.delete("/texts/{text}/choices/{plain.decisions.remove(n).first}").status()
         == 204
@@ -122,7 +122,7 @@ fn expect_pages(scholar: TestClient, text: Str, query: Str, from: Int, limit: In
 test "however they're paged, a manuscript's lone readings are the model's" (
   steps: BaseSteps,
   ignore: Ignored?,
-  spot: Spot,
+  offset: Offset,
   more: Few,
 ) with scenarios {
   set_time_limit(5m)
@@ -131,7 +131,7 @@ test "however they're paged, a manuscript's lone readings are the model's" (
     var plain = Model {}
     for step in base_opening + steps { base_step_in_both(ann, id, edit plain, step) }
 
-    (start, given) = (spot % plain.size(), "&ignore={ignore?.name else "nothing"}")
+    (start, given) = (offset % plain.size(), "&ignore={ignore?.name else "nothing"}")
     askings: List<(TestClient, Text, Ignored?)> = [
       (ann, "", plain.standing_base()?.ignore),
       (bo, "", none),

@@ -6,7 +6,7 @@ import ./likeness { Base, Ignored }
 import ./shelf { Shelf }
 
 pub type Few = Int where 0 <= it <= 2
-pub type Spot = Int where 0 <= it <= 7
+pub type Offset = Int where 0 <= it <= 7
 
 // Only damage has "hidden", and only the editor has "new".
 pub table Token | text: Str {
@@ -28,12 +28,12 @@ pub table OwnWord | text: Str {
 pub type Tokens = List<Token> where 1 <= it.size <= 7
 pub type OwnWords = List<OwnWord> where it.size <= 4
 
-// A choice starts at one spot in the text, and covers as many more places as the second says.
+// A choice starts at an offset into the text, and covers as many more places as the second says.
 pub type Step =
   | put(Few, Tokens)
   | remove(Few)
-  | follow(Spot, Spot, Few)
-  | supply(Spot, Spot, OwnWords)
+  | follow(Offset, Offset, Few)
+  | supply(Offset, Offset, OwnWords)
   | withdraw(Few)
 
 pub type Steps = List<Step> where it.size <= 12
@@ -141,8 +141,8 @@ pub fn Model.column(self, id: Int) -> Size {
 }
 
 // The first and last columns of a step's choice.
-pub fn Model.columns(self, spot: Int, more: Int) -> (Int, Int) {
-  first = spot % @size()
+pub fn Model.columns(self, offset: Int, more: Int) -> (Int, Int) {
+  first = offset % @size()
   (first, min(first + more, @size() - 1))
 }
 

@@ -2,6 +2,7 @@
 // nothing else relies on more than that each word gets a spot.
 import ./aligner { Column, Kind, Profile, Reading, Spot }
 import ./collation { Collation }
+import ./span { Span }
 import ./spelling
 import ./transcription { Word }
 import ./witness { Witness }
@@ -99,12 +100,12 @@ fn kept(collated: Collation, last: Witness, words: [Word]) -> List<Spot> {
     same_start = now[from..to].common_prefix(old_words).size
     same_end = now[from + same_start..to].common_suffix(old_words[same_start..]).size
     chosen.extend(earlier[old_from..old_from + same_start])
-    room = Room {
+    room = Span {
       from: chosen.last()?.next() else 0,
       to: earlier.get(old_to - same_end)?.column else collated.size(),
     }
 
-    for spot in found[from + same_start..to - same_end] { chosen.push(room.nearest(spot)) }
+    for spot in found[from + same_start..to - same_end] { chosen.push(nearest_in(room, spot)) }
     old_from = min(old_to + 1, was.size)
     chosen.extend(earlier[old_to - same_end..old_from])
   }
@@ -112,12 +113,10 @@ fn kept(collated: Collation, last: Witness, words: [Word]) -> List<Spot> {
   chosen
 }
 
-// The columns from `from` up to `to`, and any new ones among them or at either end.
-data Room { from: Size, to: Size }
-
-fn Room.nearest(self, spot: Spot) -> Spot {
-  if spot.column < @from { return Spot { column: @from, is_new: true } }
-  if spot.next() > @to { Spot { column: @to, is_new: true } } else { spot }
+// The nearest spot that's in the room's columns, or in a new one among them or at either end.
+fn nearest_in(room: Span, spot: Spot) -> Spot {
+  if spot.column < room.from { return Spot { column: room.from, is_new: true } }
+  if spot.next() > room.to { Spot { column: room.to, is_new: true } } else { spot }
 }
 
 // It's more than all the other manuscripts, so a word that fits as well where it is stays there.
@@ -146,24 +145,22 @@ fn afresh(others: Collation, last: Witness, words: [Word], staying: [Spot]) -> L
   // Between two of the others' words one place is as good as another, so a word keeps its own.
   worded = columns.filter(at => has_word(others, at))
   rooms = found.map(spot => room_at(worded, size, spot))
-  var held = Set<Room>()
+  var held = Set<Span>()
   for at, spot in staying {
-    if rooms[at] is some(room) and room.from <= spot.column < room.to and not spot.is_new {
-      held.add(room)
-    }
+    if rooms[at] is some(room) and room.has(spot.column) and not spot.is_new { held.add(room) }
   }
 
   List.filled_by(words.size, at => {
     room = rooms[at] else return found[at]
-    if held.has(room) { room.nearest(staying[at]) } else { found[at] }
+    if held.has(room) { nearest_in(room, staying[at]) } else { found[at] }
   })
 }
 
 // The room between two of the `worded` columns that a spot is in, unless it's in one of them.
-fn room_at(worded: [Int], size: Size, spot: Spot) -> Room? {
+fn room_at(worded: [Int], size: Size, spot: Spot) -> Span? {
   next = worded.partition_point(column => column < spot.column)
   if not spot.is_new and worded.get(next) == spot.column { return none }
-  Room { from: (worded.get(next - 1) else -1) + 1, to: worded.get(next) else size }
+  Span { from: (worded.get(next - 1) else -1) + 1, to: worded.get(next) else size }
 }
 
 // Takes each run of words that `moved` would move from there if it fits better, and else from

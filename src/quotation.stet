@@ -3,6 +3,7 @@
 import json { Json }
 import unicode
 import ./collation { Collation }
+import ./span { Span }
 import ./spelling
 import ./witness { Cell }
 
@@ -70,24 +71,24 @@ pub data Occurrence is Json { first: Size, last: Size, manuscripts: List<Text> }
 
 // Wherever a manuscript legibly has the quote's letters, however pointed, in the text's order.
 pub fn find(collated: Collation, quote: Quote) -> List<Occurrence> {
-  var found = Map<(Size, Size), List<Text>>()
+  var found = Map<Span, List<Text>>()
   for each in collated.witnesses {
     for span in spans(quote, each.cells) { found.get_or_insert(span, []).push_unique(each.siglum) }
   }
 
-  found.entry_list().sorted_by(entry => entry.key).map(entry => Occurrence {
-    first: collated.layout.places[entry.key.0].id,
-    last: collated.layout.places[entry.key.1].id,
+  found.entry_list().sorted_by(entry => (entry.key.from, entry.key.to)).map(entry => Occurrence {
+    first: collated.layout.places[entry.key.from].id,
+    last: collated.layout.places[entry.key.to - 1].id,
     manuscripts: entry.value,
   })
 }
 
 pub fn is_found(quote: Str, cells: [Cell]) -> Bool { not spans(quote, cells).is_empty() }
 
-// The first and last cells of each run that legibly has the quote's letters.
-pub fn spans(quote: Str, cells: [Cell]) -> List<(Size, Size)> {
+// Each run of cells that legibly has the quote's letters.
+pub fn spans(quote: Str, cells: [Cell]) -> List<Span> {
   (row, wanted) = (Row.of(cells), letters_of(quote))
-  var found = List<(Size, Size)>()
+  var found = List<Span>()
   for start in 0..row.words.size {
     if row.span_at(start, wanted) is some(span) { found.push(span) }
   }
@@ -114,10 +115,10 @@ fn Row.of(cells: [Cell]) -> Row {
   row
 }
 
-fn Row.span_at(self, start: Int, wanted: [Text]) -> (Size, Size)? {
+fn Row.span_at(self, start: Int, wanted: [Text]) -> Span? {
   if start < 0 or start > @words.size - wanted.size { return none }
   if not matches_at(@words, start, wanted, (quoted, word) => quoted == word) { return none }
-  (@columns[start], @columns[start + wanted.size - 1])
+  Span.through(@columns[start], @columns[start + wanted.size - 1])
 }
 
 // A whole manuscript, with the positions of each of its words, for looking up many quotes.
@@ -130,11 +131,11 @@ pub fn Concordance.new(cells: [Cell]) -> Concordance {
   Concordance { row, positions }
 }
 
-// The first and last cells of the quote, if the manuscript legibly has its letters exactly once.
-pub fn Concordance.sole_span(self, quote: Str) -> (Size, Size)? {
+// The cells that have the quote, if the manuscript legibly has its letters exactly once.
+pub fn Concordance.sole_span(self, quote: Str) -> Span? {
   wanted = letters_of(quote)
   rarest = try wanted.find_min_by(word => @positions.get(word)?.size else 0)
-  var found: (Size, Size)? = none
+  var found: Span? = none
   for at in try @positions.get(wanted[rarest]) {
     span = @row.span_at(at - rarest, wanted) else continue
     if found is not none { return none }

@@ -4,6 +4,7 @@ import ./collation { Collation, Layout, Manuscript, Placed }
 import ./commentary { Comment }
 import ./placement
 import ./quotation { Concordance }
+import ./span { Span }
 import ./spelling
 import ./witness { Witness }
 
@@ -98,38 +99,37 @@ pub type Shift { after: Collation, before: Version, now: Version, moves: Map<Siz
 
 // The comment in its new places, if it was on words that have moved and would lose them by staying.
 pub fn Shift.follow(self, comment: Comment) -> Comment? {
-  (from, to) = @after.span(comment.first, comment.last) else panic("places keep their order")
-  (first, last) = try @destination(comment.quote, from, to)
-  if @after.witnesses.any(each => quotation.is_found(comment.quote, each.cells[from..to])) {
+  here = @after.span(comment.first, comment.last) else panic("places keep their order")
+  there = try @destination(comment.quote, here)
+  if @after.witnesses.any(
+    each => quotation.is_found(comment.quote, each.cells[here.from..here.to])
+  ) {
     return none
   }
 
-  Comment { ..comment, first: @after.layout.places[first].id, last: @after.layout.places[last].id }
+  places = @after.layout.places
+  Comment { ..comment, first: places[there.from].id, last: places[there.to - 1].id }
 }
 
-// The first and last columns for a comment whose words have left these.
-fn Shift.destination(self, quote: Str, from: Size, to: Size) -> (Size, Size)? {
-  carried = @carry(quote, from, to)
-  if @before.row.cells[from..to] == @now.row.cells[from..to] { return carried }
+// The columns for a comment whose words have left these.
+fn Shift.destination(self, quote: Str, here: Span) -> Span? {
+  carried = @carry(quote, here)
+  if @before.row.cells[here.from..here.to] == @now.row.cells[here.from..here.to] { return carried }
 
   was = @before.quotes.sole_span(quote) else return carried
   now = @now.quotes.sole_span(quote) else return carried
-  if was.0 < from or was.1 >= to { return carried }
+  if not here.covers(was) { return carried }
 
   // A comment on more than its quote keeps the rest, if that has gone along with the quote.
-  is_wider = was != (from, to - 1)
-  if is_wider and carried is some((first, last)) and first <= now.0 and now.1 <= last {
-    return carried
-  }
-
-  now
+  if here != was and carried is some(all) and all.covers(now) { carried } else { now }
 }
 
-// The first and last columns that `moves` takes these words to, if it takes any of them away.
-fn Shift.carry(self, quote: Str, from: Size, to: Size) -> (Size, Size)? {
+// The columns that `moves` takes these words to, if it takes any of them away.
+fn Shift.carry(self, quote: Str, here: Span) -> Span? {
+  Span { from, to } = here
   places = @after.layout.places[from..to].filter_map(place => @moves.get(place.id))
   columns = places.map(id => @after.columns[id])
-  if columns.all(column => from <= column < to) { return none }
+  if columns.all(column => here.has(column)) { return none }
 
   // A comment that quotes no manuscript goes along only if it was on no other manuscript's words.
   is_shared = @after.witnesses.any(each => {
@@ -137,5 +137,5 @@ fn Shift.carry(self, quote: Str, from: Size, to: Size) -> (Size, Size)? {
   })
 
   if is_shared and not quotation.is_found(quote, @before.row.cells[from..to]) { return none }
-  (columns[0], columns[columns.size - 1])
+  Span.through(columns[0], columns[columns.size - 1])
 }
