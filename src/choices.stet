@@ -336,7 +336,7 @@ fn compare(collated: Collation, base: Base?, column: Size) -> Comparison {
     })
 
     if rank is not none {
-      forms = witnesses.map(each => form_of(each.cells[column], given))
+      forms = witnesses.map(each => likeness.compared(each.cells[column], given.ignore))
       return Comparison {
         groups: grouping(forms),
         leader: rank,
@@ -346,14 +346,6 @@ fn compare(collated: Collation, base: Base?, column: Size) -> Comparison {
   }
 
   Comparison { groups: grouping(witnesses.map(each => each.cells[column])) }
-}
-
-fn form_of(cell: Cell, base: Base) -> Cell {
-  if cell.text is some(word) and not cell.is_damaged {
-    Cell { ..cell, text: base.ignore.form(word) }
-  } else {
-    cell
-  }
 }
 
 fn grouping(cells: [Cell]) -> List<Int?> {

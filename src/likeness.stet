@@ -1,6 +1,7 @@
 // The editor's base, and which readings it makes alike.
 import json { Json }
 import ./spelling
+import ./witness { Cell }
 
 pub type Ignored = points | spelling
 
@@ -14,6 +15,16 @@ pub fn Ignored.form(self, word: Str) -> Text? {
   match self {
     :points => letters
     :spelling => spelling.without_inner_vowels(letters)
+  }
+}
+
+// What a cell is compared by. A word of which nothing is left counts as an omission, and damage
+// stays as it is.
+pub fn compared(cell: Cell, ignore: Ignored?) -> Cell {
+  if ignore is some(given) and cell.text is some(word) and not cell.is_damaged {
+    Cell { ..cell, text: given.form(word) }
+  } else {
+    cell
   }
 }
 
