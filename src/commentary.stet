@@ -1,9 +1,8 @@
 // Attaches a comment to an edition's words, and explains it if its places don't have its quote.
 import json { Json }
-import ./aligner
 import ./apparatus { Printed }
-import ./choices { Passage }
 import ./collation { Collation }
+import ./extents { are_in_order }
 import ./quotation
 import ./span { Span }
 import ./witness { Cell, Witness }
@@ -36,28 +35,23 @@ pub data Attached is Json {
 // How many printed words on either side of a comment's places are searched for its quote.
 const nearby_words = 20
 
-// `extents` has the columns that each of the edition's `words` stands for.
-pub fn attach(
-  comment: Comment,
-  collated: Collation,
-  words: [Printed],
-  extents: [Span],
-) -> Attached {
-  proved require extents.size == words.size and are_in_order(extents, 0, collated.size())
-  claim result.is_from(comment, collated, words, extents)
+// `placed` has the columns that each of the edition's `words` stands for.
+pub fn attach(comment: Comment, collated: Collation, words: [Printed], placed: [Span]) -> Attached {
+  proved require placed.size == words.size and are_in_order(placed, 0, collated.size())
+  claim result.is_from(comment, collated, words, placed)
 
   places = collated.span(comment.first, comment.last) else panic("places keep their order")
-  from = extents.partition_point(extent => extent.to <= places.from)
-  to = extents.partition_point(extent => extent.from < places.to)
-  prove from == extents.count(each => each.to <= places.from)
-  prove to == extents.count(each => each.from < places.to)
+  from = placed.partition_point(extent => extent.to <= places.from)
+  to = placed.partition_point(extent => extent.from < places.to)
+  prove from == placed.count(each => each.to <= places.from)
+  prove to == placed.count(each => each.from < places.to)
   Comment { commentator, quote, text, .. } = comment
   in_place = Attached { commentator, quote, text, from, to, explanation: none }
   if is_printed(quote, words[from..to]) { return in_place }
 
   explanation = explain(comment, collated, places, words[from..to])
   nearby = Span { from: max(from - nearby_words, 0), to: min(to + nearby_words, words.size) }
-  [only] = reorderings(quote, collated, places, words, extents, nearby)
+  [only] = reorderings(quote, collated, places, words, placed, nearby)
     else return Attached { ..in_place, explanation }
 
   Attached {
@@ -81,16 +75,16 @@ fn reorderings(
   collated: Collation,
   places: Span,
   words: [Printed],
-  extents: [Span],
+  placed: [Span],
   nearby: Span,
 ) -> List<Span> {
-  require nearby.to <= words.size and extents.size == words.size
+  require nearby.to <= words.size and placed.size == words.size
   claim every run in result {
     nearby.from <= run.from < run.to <= nearby.to
       and is_among(quote, words[run.from..run.to])
       and is_in_another_order(quote, collated.witnesses, places, Span {
-        from: extents[run.from].from,
-        to: extents[run.to - 1].to,
+        from: placed[run.from].from,
+        to: placed[run.to - 1].to,
       })
   }
 
@@ -101,8 +95,8 @@ fn reorderings(
   var found = List<Span>()
   for quoted in quotation.spans(quote, cells) {
     run = Span { from: nearby.from + quoted.from, to: nearby.from + quoted.to }
-    placed = extents[nearby.from..nearby.to][quoted.from..quoted.to]
-    columns = Span { from: placed[0].from, to: placed[placed.size - 1].to }
+    run_extents = placed[nearby.from..nearby.to][quoted.from..quoted.to]
+    columns = Span { from: run_extents[0].from, to: run_extents[run_extents.size - 1].to }
     if is_printed(quote, words[run.from..run.to])
         and is_reordered(quote, collated, places, columns) {
       found.push(run)
@@ -299,153 +293,4 @@ fn describe(printed: [Printed]) -> Text {
   claim printed.is_empty() or result == "prints “".bytes + apparatus.running_text(printed) + "”"
 
   if printed.is_empty() { "has nothing here" } else { "prints “{apparatus.display(printed)}”" }
-}
-
-// Where each word of a passage's reading stands.
-pub fn extents(collated: Collation, passage: Passage, reading: [Text]) -> List<Span> {
-  proved require passage.from < passage.to
-    and collated.has_accounts(passage.accounts, passage.from, passage.to)
-  claim are_placed(result, passage, reading, collated)
-
-  var rows = List<List<Int>>()
-  for at, each in passage.accounts {
-    invariant every row in rows {
-      row.size == reading.size and is_row(row, passage.from, passage.to)
-    }
-
-    invariant rows == rows_with(reading, collated.witnesses[..at], passage)
-
-    if each.supports(reading) {
-      rows.push(filled_columns(collated.witnesses[at], passage.from, passage.to))
-    }
-  }
-
-  if rows.is_empty() { return estimate(collated, passage, reading) }
-
-  // Two manuscripts may have the same reading in different columns, and a comment may be on either.
-  List.filled_by(reading.size, at => reach(rows, at))
-}
-
-// The columns from the first to the last that has word `at` of a row.
-fn reach(rows: [List<Int>], at: Size) -> Span {
-  claim is_reach(result, rows, at)
-
-  var extent = Span.at(rows[0][at])
-  for row in rows {
-    extent = Span { from: min(extent.from, row[at]), to: max(extent.to, row[at] + 1) }
-  }
-
-  extent
-}
-
-// The extents of a reading that no manuscript supports. As many of its words as possible are in a
-// column where some manuscript has them, and the rest are spread over the columns in between.
-fn estimate(collated: Collation, passage: Passage, reading: [Text]) -> List<Span> {
-  require passage.from < passage.to <= collated.size()
-  claim result.size == reading.size and are_in_order(result, passage.from, passage.to)
-
-  columns = List.filled_by(passage.to - passage.from, at => {
-    collated.witnesses.filter_map(each => each.cells[passage.from + at].text)
-  })
-
-  var placed = List<Span>(), from = passage.from
-  for kept in aligner.shared_words(columns, reading) {
-    invariant passage.from <= from <= passage.to and are_in_order(placed, passage.from, from)
-
-    column = passage.from + kept.column
-    placed.append(spread(collated, passage, from, column, count: kept.word - placed.size))
-    placed.push(Span.at(column))
-    from = column + 1
-  }
-
-  placed + spread(collated, passage, from, passage.to, count: reading.size - placed.size)
-}
-
-// The extents of `count` new words in some of a passage's columns. If they replace as many of one
-// manuscript's, they have its columns, and otherwise each of them stands for all the columns.
-fn spread(collated: Collation, passage: Passage, from: Size, to: Size, count: Size) -> List<Span> {
-  require passage.from <= from <= to <= passage.to <= collated.size() and passage.from < passage.to
-  claim result.size == count
-  claim are_in_order(result, max(from - 1, passage.from), min(to + 1, passage.to))
-
-  // Words that are added where there's no column go with those on either side, or no comment could
-  // reach them.
-  if from == to {
-    return List.filled(count, Span {
-      from: max(from - 1, passage.from),
-      to: min(to + 1, passage.to),
-    })
-  }
-
-  for each in collated.witnesses {
-    // A hole's one "word" may cover many columns, so what's supplied for it has to cover them too.
-    if each.cells[from..to].any(cell => cell.is_damaged) { continue }
-    columns = filled_columns(each, from, to)
-    if columns.size == count { return columns.map(column => Span.at(column)) }
-  }
-
-  List.filled(count, Span { from, to })
-}
-
-fn filled_columns(manuscript: Witness, from: Size, to: Size) -> List<Int> {
-  require from <= to <= manuscript.cells.size
-  claim result == columns_of(manuscript, from, to)
-  claim is_row(result, from, to)
-  claim result.size == manuscript.words_in(from, to).size
-
-  var columns = List<Int>()
-  for column in from..to {
-    if manuscript.cells[column].text is not none { columns.push(column) }
-  }
-
-  columns
-}
-
-// Whether each has a column, all are from `from` up to `to`, and neither end ever goes back.
-pub spec fn are_in_order(placed: [Span], from: Int, to: Int) -> Bool {
-  (every each in placed { from <= each.from < each.to <= to }) and every j in 0..placed.size {
-    every i in 0..j {
-      placed[i].from <= placed[j].from and placed[i].to <= placed[j].to
-    }
-  }
-}
-
-// Whether a reading's words are in order within its passage. If manuscripts support it, each word
-// reaches just from the first to the last column in which one of them has that word.
-pub spec fn are_placed(
-  placed: [Span],
-  passage: Passage,
-  reading: [Text],
-  collated: Collation,
-) -> Bool {
-  rows = rows_with(reading, collated.witnesses, passage)
-  placed.size == reading.size
-    and are_in_order(placed, passage.from, passage.to)
-    and (rows.size == 0 or every at, each in placed { is_reach(each, rows, at) })
-}
-
-spec fn is_reach(extent: Span, rows: [List<Int>], at: Int) -> Bool {
-  (every row in rows { 0 <= at < row.size and extent.from <= row[at] < extent.to })
-    and (any row in rows { row.get(at) == extent.from })
-    and any row in rows { row.get(at) == extent.to - 1 }
-}
-
-// The columns of the reading's words, in each manuscript that supports it.
-spec fn rows_with(reading: [Text], manuscripts: [Witness], passage: Passage) -> [List<Int>] {
-  manuscripts
-    .filter(
-      each => each.is_legible_in(passage.from, passage.to)
-        and each.words_in(passage.from, passage.to) == reading
-    )
-    .map(each => columns_of(each, passage.from, passage.to))
-}
-
-pub spec fn columns_of(manuscript: Witness, from: Int, to: Int) -> List<Int> {
-  range_list(from, to).filter(column => manuscript.cells.get(column)?.text is not none)
-}
-
-spec fn is_row(columns: [Int], from: Int, to: Int) -> Bool {
-  (every each in columns { from <= each < to }) and every j in 0..columns.size {
-    every i in 0..j { columns[i] < columns[j] }
-  }
 }

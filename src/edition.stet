@@ -6,6 +6,7 @@ import ./apparatus { Note, Printed }
 import ./choices { Choice, Passage }
 import ./collation { Collation, Manuscript }
 import ./commentary { Attached, Comment }
+import ./extents
 import ./likeness { Base }
 import ./span { Span }
 import ./transcription { Spacing, Word }
@@ -178,7 +179,7 @@ fn typeset(collated: Collation, base: Base?, passages: [Passage]) -> Galley {
 data Galley { words: List<Printed> = [], extents: List<Span> = [], notes: List<Note> = [] }
 
 spec fn Galley.is_placed(self, end: Int) -> Bool {
-  @extents.size == @words.size and commentary.are_in_order(@extents, 0, end)
+  @extents.size == @words.size and extents.are_in_order(@extents, 0, end)
 }
 
 fn Galley.add_unanimous(edit self, collated: Collation, from: Size, to: Size) {
@@ -223,7 +224,7 @@ fn Galley.add_passage(edit self, collated: Collation, base: Base?, passage: Pass
   @words.append(printed)
   @extents.append(match passage.outcome {
     :lost => [Span { from: passage.from, to: passage.to }]
-    else => commentary.extents(collated, passage, reading)
+    else => extents.of_reading(collated, passage, reading)
   })
 }
 

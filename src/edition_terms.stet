@@ -47,7 +47,7 @@ spec fn are_extents_of(placed: [Span], passages: [Passage], collated: Collation,
 // A word that's common to the manuscripts stands for just its own column.
 spec fn are_common(placed: [Span], collated: Collation, from: Int, to: Int) -> Bool {
   first = collated.witnesses.first() else return placed.size == 0
-  placed.map(each => Int(each.from)) == commentary.columns_of(first, from, to)
+  placed.map(each => Int(each.from)) == extents.columns_of(first, from, to)
     and every each in placed { each.to == each.from + 1 }
 }
 
@@ -57,7 +57,7 @@ spec fn are_placed_in(placed: [Span], passage: Passage, collated: Collation) -> 
     return placed == [Span { from: passage.from, to: passage.to }]
   }
 
-  commentary.are_placed(placed, passage, reading_of(passage), collated)
+  extents.are_placed(placed, passage, reading_of(passage), collated)
 }
 
 spec fn common_words(collated: Collation, from: Int, to: Int) -> [Printed] {
