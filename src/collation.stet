@@ -1,8 +1,8 @@
 // A text's manuscripts, lined up in a table. Each column is a place in the text, whose id never
 // changes, so choices and comments stay where they were put as manuscripts come and go.
 import ./aligner { Spot }
+import ./gaps
 import ./span { Span }
-import ./spelling
 import ./transcription { Transcription, Word }
 import ./witness { Account, Witness }
 
@@ -28,13 +28,13 @@ pub fn Manuscript.transcription(self) -> Transcription {
   transcription.parse(@source) catch _ { panic("a stored transcription is well formed") }
 }
 
-// `columns` has the column of each place, by its id. `gaps` has the column that stands for what's
-// lost at each break.
+// `columns` has the column of each place, by its id. `gap_columns` has the column that stands for
+// what's lost at each break.
 pub type Collation {
   pub readonly layout: Layout,
   pub readonly columns: List<Size>,
   pub readonly witnesses: List<Witness>,
-  gaps: Set<Size>,
+  gap_columns: Set<Size>,
 }
   claim @columns.size == @layout.places.size
   claim every column in @columns { column < @layout.places.size }
@@ -52,65 +52,7 @@ pub fn Collation.new(layout: Layout, manuscripts: [(Text, Manuscript)]) -> Colla
   for column, place in layout.places { columns[place.id] = column }
 
   witnesses = manuscripts.map(((siglum, manuscript)) => line_up(siglum, manuscript, columns))
-  Collation { layout, columns, witnesses, gaps: gap_columns(layout, witnesses) }
-}
-
-// A break is where one fragment's legible words end and another's begin, and no manuscript runs
-// across. Its span has the columns between them, if there are any, and no manuscript has a word
-// there.
-fn breaks(witnesses: [Witness], size: Size) -> List<Span> {
-  holes = witnesses.map(each => holes_in(each, witnesses))
-  var found = List<Span>(), previous: Size? = none
-  for column in 0..size {
-    if has_no_word(witnesses, column) { continue }
-    if previous is some(before)
-        and holes.all(is_hole => is_hole[before] or is_hole[column])
-        and witnesses.any(each => not each.cells[before].is_damaged)
-        and witnesses.any(each => not each.cells[column].is_damaged) {
-      found.push(Span { from: before + 1, to: column })
-    }
-
-    previous = column
-  }
-
-  found
-}
-
-// Whether each column is in one of this manuscript's holes. A restored word beside a hole may
-// belong anywhere in it, so it's part of the hole unless a manuscript legibly has that word in its
-// column.
-fn holes_in(row: Witness, witnesses: [Witness]) -> List<Bool> {
-  landmarks = List.filled_by<Word?>(row.cells.size, column => {
-    cell = row.cells[column]
-    word = try cell.text
-    is_guess = cell.is_damaged and not cell.is_hole() and not is_confirmed(word, witnesses, column)
-    if is_guess { none } else { Word { text: word, is_damaged: cell.is_hole() } }
-  })
-
-  widened = witness.cells(landmarks)
-  List.filled_by(row.cells.size, at => row.cells[at].is_hole() or widened[at].is_damaged)
-}
-
-fn is_confirmed(restored: Str, witnesses: [Witness], column: Size) -> Bool {
-  witnesses.any(each => {
-    cell = each.cells[column]
-    not cell.is_damaged and cell.text is some(word) and spelling.are_similar(word, restored)
-  })
-}
-
-// A break's oldest place stands for it, so that a choice there outlasts any that are added.
-fn gap_columns(layout: Layout, witnesses: [Witness]) -> Set<Size> {
-  var gaps = Set<Size>()
-  for each in breaks(witnesses, layout.places.size) {
-    oldest = layout.places[each.from..each.to].find_min_by(place => place.id) else continue
-    gaps.add(each.from + oldest)
-  }
-
-  gaps
-}
-
-fn has_no_word(witnesses: [Witness], column: Size) -> Bool {
-  witnesses.all(each => each.cells[column].text is none)
+  Collation { layout, columns, witnesses, gap_columns: gaps.columns(layout, witnesses) }
 }
 
 // Whether it has a row for each of these manuscripts, with all of its words and their damage.
@@ -153,9 +95,8 @@ fn line_up(siglum: Str, manuscript: Manuscript, columns: [Size]) -> Witness {
 
 pub fn Collation.size(self) -> Size { @layout.places.size }
 
-// Whether no manuscript has a word in this column any longer, and it doesn't stand for a gap.
 pub fn Collation.is_vacant(self, column: Size) -> Bool {
-  has_no_word(@witnesses, column) and not @gaps.has(column)
+  gaps.is_vacant(@witnesses, @gap_columns, column)
 }
 
 // Whether each column from `from` up to `to` is vacant, or has one legible word in every
@@ -250,7 +191,7 @@ pub fn Collation.place(self, siglum: Str, spots: [Spot]) -> Placed {
 pub fn Collation.with_gaps(self) -> Layout {
   claim is_merged(result.ids(), @layout.ids(), @size()) and result.revision == @layout.revision
 
-  unplaced = breaks(@witnesses, @size()).filter(each => each.from == each.to)
+  unplaced = gaps.breaks(@witnesses, @size()).filter(each => each.from == each.to)
   follows_gap = Set.of(unplaced.map(each => each.to))
   var places = List<Place>()
   for column, place in @layout.places {
@@ -287,12 +228,17 @@ pub fn Collation.unbracketed(self) -> Collation {
   claim result.layout == @layout
 
   witnesses = @witnesses.map(each => each.unbracketed())
-  Collation { layout: @layout, columns: @columns, gaps: gap_columns(@layout, witnesses), witnesses }
+  Collation {
+    layout: @layout,
+    columns: @columns,
+    gap_columns: gaps.columns(@layout, witnesses),
+    witnesses,
+  }
 }
 
 // The same table, without one of its rows.
 pub fn Collation.except(take self, siglum: Str) -> Collation {
-  Collation { layout, columns, witnesses: all, gaps: _ } = self
+  Collation { layout, columns, witnesses: all, gap_columns: _ } = self
   witnesses = all.into_filtered(each => each.siglum != siglum)
-  Collation { gaps: gap_columns(layout, witnesses), layout, columns, witnesses }
+  Collation { gap_columns: gaps.columns(layout, witnesses), layout, columns, witnesses }
 }
