@@ -2,8 +2,9 @@
 // the caller themselves.
 import error
 import server/private_rows { Private, Reader }
-import ./collation { Collation, Layout, Manuscript }
+import ./collation { Collation, Manuscript }
 import ./commentary { Comment }
+import ./layout { Layout }
 import ./revision { Sources }
 import ./state { State, Work }
 

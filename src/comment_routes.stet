@@ -5,7 +5,6 @@ import server/http { Created, Reply, Request, Response, SignedIn }
 import server/private_rows { Private }
 import server/verbs { Verbs }
 import ./access { Scholar }
-import ./collation { Collation }
 import ./commentary { Comment }
 import ./preparation { prepare }
 import ./quotation { Occurrence, Quote }
@@ -67,7 +66,7 @@ fn locate(state: State, scholar: Scholar, new: NewComment) -> Places {
 
   span = error.check_field(
     "at",
-    Collation(scholar.layout(state), []).span(places.first, places.last),
+    scholar.layout(state).span(places.first, places.last),
     "needs two of the text's places, in order",
   )
   error.check(

@@ -1,5 +1,5 @@
 // Finds where the text has to have a gap, though no manuscript has a "[...]" in that column.
-import ./collation { Layout }
+import ./layout { Layout }
 import ./span { Span }
 import ./spelling
 import ./transcription { Word }

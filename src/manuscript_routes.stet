@@ -8,6 +8,7 @@ import server/verbs { Verbs }
 import ./access { Scholar }
 import ./collation { Collation, Manuscript }
 import ./commentary { Comment }
+import ./layout { max_places }
 import ./likeness { Ignored }
 import ./preparation { prepare }
 import ./proofreading { Subject }
@@ -128,7 +129,7 @@ fn plan(state: State, scholar: Scholar, siglum: Str, sent: Manuscript) -> Plan {
   }
 
   placed = scholar.sources(state).put(siglum, sent) catch _ {
-    fail error.conflict("a text has at most {collation.max_places} places", code: "limit")
+    fail error.conflict("a text has at most {max_places} places", code: "limit")
   }
 
   var followed = Map<Text, Comment?>()

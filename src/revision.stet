@@ -1,7 +1,8 @@
 // What becomes of a text's places and comments when a manuscript is entered, corrected or removed.
 import ./aligner
-import ./collation { Collation, Layout, Manuscript, Placed }
+import ./collation { Collation, Manuscript }
 import ./commentary { Comment }
+import ./layout { Layout, Placed }
 import ./placement
 import ./quotation { Concordance }
 import ./span { Span }
@@ -18,12 +19,12 @@ pub data Revised { layout: Layout, places: List<Size>, shift: Shift? }
 pub fn Sources.put(self, siglum: Str, sent: Manuscript) -> Revised {
   before = Collation(@layout, @manuscripts)
   spots = placement.spots(before, siglum, sent.transcription().words)
-  Placed { layout: aligned, places } = before.place(siglum, spots)
+  Placed { layout: aligned, places } = @layout.place(before.cells_of(siglum), spots)
   manuscript = Manuscript { ..sent, places }
   var manuscripts = @other_than(siglum)
   manuscripts.push((siglum, manuscript))
   collated = Collation(aligned, manuscripts)
-  layout = collated.with_gaps()
+  layout = aligned.with_gaps(collated.witnesses)
 
   // If nothing has changed or moved, the revision stays too, so a draft that was read still holds.
   earlier = @manuscripts.filter(each => each.0 == siglum)
@@ -49,8 +50,8 @@ pub fn Sources.put(self, siglum: Str, sent: Manuscript) -> Revised {
 }
 
 pub fn Sources.remove(self, siglum: Str) -> Layout {
-  leaving = @manuscripts.filter(each => each.0 == siglum)
-  Collation(Collation(@layout, leaving).without(siglum), @other_than(siglum)).with_gaps()
+  leaving = Collation(@layout, @manuscripts.filter(each => each.0 == siglum)).cells_of(siglum)
+  @layout.without(leaving).with_gaps(Collation(@layout, @other_than(siglum)).witnesses)
 }
 
 fn Sources.other_than(self, siglum: Str) -> List<(Text, Manuscript)> {

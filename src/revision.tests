@@ -1,13 +1,14 @@
 import tasks
 import server/scenarios
 import ./client { comment, legible_places, sign_up, text_with, transcribe, with_server }
+import ./layout { Place }
 import ./model { source_of, Tokens }
 import ./shelf { comment_on, Shelf }
 
 // A has "x y" in places 4 and 5, and B has them in 0 and 1, where it's misplaced.
 fn misplaced() -> Sources {
   Sources {
-    layout: Layout { places: [6, 0, 1, 7, 2, 3, 4, 5, 8].map(id => collation.Place { id }) },
+    layout: Layout { places: [6, 0, 1, 7, 2, 3, 4, 5, 8].map(id => Place { id }) },
     manuscripts: [
       ("A", manuscript("b c x y z", [2, 3, 4, 5, 8])),
       ("B", manuscript("[...] x y [...]", [6, 0, 1, 7])),

@@ -1,8 +1,9 @@
 // What the tests that need no server share: a text's manuscripts in memory, and ways to make some.
 import ./choices { Pick }
-import ./collation { Collation, Layout, Manuscript, Place }
+import ./collation { Collation, Manuscript }
 import ./commentary { Comment }
 import ./edition { Edition }
+import ./layout { Layout, Place }
 import ./likeness { Base }
 import ./revision { Sources }
 

@@ -4,9 +4,10 @@ import server/saved_state { Tx }
 import server/store
 import ./access { Editor }
 import ./choices { Choice }
-import ./collation { Layout, Manuscript }
+import ./collation { Manuscript }
 import ./commentary { Comment }
 import ./edition { Edition }
+import ./layout { Layout }
 import ./likeness { Base }
 import ./page { Style }
 
