@@ -36,8 +36,16 @@ pub fn Collation.new(layout: Layout, manuscripts: [(Text, Manuscript)]) -> Colla
   }
 
   columns = layout.columns()
-  witnesses = manuscripts.map(((siglum, manuscript)) => line_up(siglum, manuscript, columns))
+  witnesses = manuscripts.map(((siglum, manuscript)) => manuscript.row(siglum, columns))
   Collation { layout, columns, witnesses, gap_columns: gaps.columns(layout, witnesses) }
+}
+
+// The table of some rows that have already been lined up in this layout.
+pub fn Collation.of_rows(take layout: Layout, take witnesses: List<Witness>) -> Collation {
+  require witnesses.all(each => each.cells.size == layout.places.size)
+
+  gap_columns = gaps.columns(layout, witnesses)
+  Collation { columns: layout.columns(), layout, witnesses, gap_columns }
 }
 
 // Whether it has a row for each of these manuscripts, with all of its words and their damage.
@@ -47,29 +55,34 @@ pub spec fn Collation.is_of(self, manuscripts: [(Text, Manuscript)]) -> Bool {
   }
 }
 
-fn line_up(siglum: Str, manuscript: Manuscript, columns: [Size]) -> Witness {
+// `columns` has the column of each place, by its id.
+pub fn Manuscript.row(self, siglum: Str, columns: [Size]) -> Witness {
+  line_up(siglum, @transcription().words, @places, columns)
+}
+
+// The row that has each word in its place.
+pub fn line_up(siglum: Str, words: [Word], places: [Size], columns: [Size]) -> Witness {
   claim result.siglum == siglum and result.cells.size == columns.size
-  claim result.has_words(manuscript.transcription().words)
-  claim every at, word in manuscript.transcription().words {
-    manuscript.places.get(at) is some(id)
+  claim result.has_words(words)
+  claim every at, word in words {
+    places.get(at) is some(id)
       and columns.get(id) is some(column)
       and result.cells.get(column)?.text == word.text
   }
 
-  words = manuscript.transcription().words
   var slots = List<Word?>.filled(columns.size, none), next = 0
   for at, word in words {
     invariant slots.size == columns.size and 0 <= next <= slots.size
     invariant slots[..next].filter_map(slot => slot) == words[..at]
     invariant every column in next..slots.size { slots[column] is none }
     invariant every i in 0..at {
-      manuscript.places.get(i) is some(id)
+      places.get(i) is some(id)
         and columns.get(id) is some(column)
         and column < next
         and slots[column] == words[i]
     }
 
-    column = columns[manuscript.places[at]]
+    column = columns[places[at]]
     if column < next { panic("a manuscript's places are in the layout's order") }
     slots[column] = word
     next = column + 1

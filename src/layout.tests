@@ -1,11 +1,11 @@
-import ./collation { Collation, Manuscript }
+import ./collation { Collation }
 import ./placement
-import ./shelf { Shelf }
+import ./shelf { manuscript, Shelf }
 import ./transcription
 
 test "a text has a limited number of places" {
   places = List.filled_by(max_places, id => Place { id })
-  full = Manuscript { description: "", transcriber: "ann", source: "a b", places: [0, 1] }
+  full = manuscript("a b", [0, 1])
   collated = Collation(Layout { places }, [("A", full)])
   spots = placement.spots(collated, "B", transcription.parse("a x b").words)
   expect collated.layout.place([], spots) fails TooManyPlaces {}

@@ -12,9 +12,8 @@ import ./layout { max_places }
 import ./likeness { Ignored }
 import ./preparation { prepare }
 import ./proofreading { Subject }
-import ./revision { Revised }
+import ./revision { Revised, Sent }
 import ./state { database, State }
-import ./transcription
 import ./witness { Cell }
 
 const max_manuscripts = 30
@@ -67,79 +66,74 @@ fn put(
   new: NewManuscript,
 ) -> Response {
   error.check(is_siglum(siglum), "a siglum is up to {max_siglum_chars} letters, digits, -, _ or .")
-  _ = transcription.parse(new.transcription) catch e {
+  sent = Sent(siglum, new.transcription) catch e {
     fail error.bad_request("word {e.word} {e.flaw.explanation}", code: "bad_transcription")
   }
 
-  sent = Manuscript {
-    description: "",
-    transcriber: caller.id,
-    source: new.transcription,
-    places: [],
-  }
-
   // Other writers wait for a change, so align first, and only again if another manuscript came.
-  prepared = prepare(request, state => {
-    plan(state, access.scholar(state, caller.id, text), siglum, sent)
-  })
+  prepared = prepare(request, state => plan(state, access.scholar(state, caller.id, text), sent))
 
   database.write(request, caller, (state, tx) => {
     scholar = access.scholar(state, tx.user_id, text)
     proposed = prepared.get()
     is_current = proposed.revision == scholar.layout(state).revision
-    Plan { placed, followed, .. } = if is_current {
-      proposed
-    } else {
-      plan(state, scholar, siglum, sent)
-    }
+    Plan { revised, followed, .. } = if is_current { proposed } else { plan(state, scholar, sent) }
 
     earlier = scholar.manuscript(state, siglum)
-    transcriber = earlier?.transcriber else tx.user_id
-    description = new.description else earlier?.description else ""
-    manuscript = Manuscript { ..sent, description, transcriber, places: placed.places }
-    state.layouts.put(text, Private(text, placed.layout))
-    state.manuscripts.put((text, siglum), Private(text, manuscript))
-    if placed.shift is some(shift) {
-      for ((_, id), row) in state.comments.all().under(text).to_list() {
-        // A comment that has just arrived isn't in the plan.
-        moved = if followed.get(id) is some(known) {
-          known
-        } else {
-          shift.follow(scholar.read(row))
-        }
+    manuscript = Manuscript {
+      description: new.description else earlier?.description else "",
+      transcriber: earlier?.transcriber else tx.user_id,
+      source: sent.source,
+      places: revised.places,
+    }
 
-        state.comments.put((text, id), Private(text, moved else continue))
-      }
+    state.layouts.put(text, Private(text, revised.layout))
+    state.manuscripts.put((text, siglum), Private(text, manuscript))
+
+    // Comments may have come or gone since the plan was made.
+    for id, moved in follow_comments(state, scholar, revised, known: followed) {
+      state.comments.put((text, id), Private(text, moved else continue))
     }
 
     http.json_of(if earlier is none { 201 } else { 200 }, view(siglum, manuscript))
   })
 }
 
-// `revision` is the one that it starts from. `followed` has each comment's id, with the comment in
-// its new places if it has to move.
-data Plan { revision: Int, placed: Revised, followed: Map<Text, Comment?> }
+// By its id, each comment in its new places, or none if it stays.
+type Followed = Map<Text, Comment?>
+
+// `revision` is the one that it starts from.
+data Plan { revision: Int, revised: Revised, followed: Followed }
 
 // Refuses a manuscript that this scholar can't enter, and otherwise aligns it.
-fn plan(state: State, scholar: Scholar, siglum: Str, sent: Manuscript) -> Plan {
-  if scholar.manuscript(state, siglum) is some(earlier) {
+fn plan(state: State, scholar: Scholar, sent: Sent) -> Plan {
+  if scholar.manuscript(state, sent.siglum) is some(earlier) {
     scholar.permit_change(earlier.transcriber)
   } else if state.manuscripts.count_under(scholar.text) >= max_manuscripts {
     fail error.conflict("a text has at most {max_manuscripts} manuscripts", code: "limit")
   }
 
-  placed = scholar.sources(state).put(siglum, sent) catch _ {
+  revised = scholar.sources(state).put(sent) catch _ {
     fail error.conflict("a text has at most {max_places} places", code: "limit")
   }
 
-  var followed = Map<Text, Comment?>()
-  if placed.shift is some(shift) {
-    for ((_, id), row) in state.comments.all().under(scholar.text).to_list() {
-      followed[id] = shift.follow(scholar.read(row))
+  followed = follow_comments(state, scholar, revised, known: Map())
+  Plan { revision: scholar.layout(state).revision, revised, followed }
+}
+
+// Where the text's comments go. Those in `known` aren't worked out again.
+fn follow_comments(state: State, scholar: Scholar, revised: Revised, known: Followed) -> Followed {
+  shift = revised.shift else return Map()
+  var followed: Followed = Map()
+  for ((_, id), row) in state.comments.all().under(scholar.text).to_list() {
+    followed[id] = if known.get(id) is some(moved) {
+      moved
+    } else {
+      shift.follow(scholar.read(row))
     }
   }
 
-  Plan { revision: scholar.layout(state).revision, placed, followed }
+  followed
 }
 
 fn remove(caller: SignedIn<Text>, request: Request, text: Str, siglum: Str) -> Response {

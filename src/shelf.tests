@@ -5,9 +5,13 @@ import ./commentary { Comment }
 import ./edition { Edition }
 import ./layout { Layout, Place }
 import ./likeness { Base }
-import ./revision { Sources }
+import ./revision { Sent, Sources }
 
 pub data Shelf { layout: Layout = Layout {}, manuscripts: List<(Text, Manuscript)> = [] }
+
+pub fn manuscript(source: Str, places: [Size]) -> Manuscript {
+  Manuscript { description: "", transcriber: "ann", source, places }
+}
 
 // The manuscripts are called A, B, C and so on.
 pub fn Shelf.of(sources: [Str]) -> Shelf {
@@ -20,8 +24,7 @@ pub fn Shelf.of(sources: [Str]) -> Shelf {
 pub fn Shelf.stored(size: Size, rows: [(Str, List<Size>)]) -> Shelf {
   var shelf = Shelf { layout: Layout { places: List.filled_by(size, id => Place { id }) } }
   for at, (source, places) in rows {
-    manuscript = Manuscript { description: "", transcriber: "ann", source, places }
-    shelf.manuscripts.push(("ABCDEFGH"[at..at + 1], manuscript))
+    shelf.manuscripts.push(("ABCDEFGH"[at..at + 1], manuscript(source, places)))
   }
 
   shelf
@@ -37,11 +40,10 @@ pub fn Shelf.places(self, siglum: Str) -> List<Size> {
 fn Shelf.sources(self) -> Sources { Sources { layout: @layout, manuscripts: @manuscripts } }
 
 pub fn Shelf.put(edit self, siglum: Str, source: Str) {
-  sent = Manuscript { description: "", transcriber: "ann", source, places: [] }
-  placed = @sources().put(siglum, sent)
-  @layout = placed.layout
+  revised = @sources().put(Sent(siglum, source))
+  @layout = revised.layout
   @manuscripts.retain(((each, _)) => each != siglum)
-  @manuscripts.push((siglum, Manuscript { ..sent, places: placed.places }))
+  @manuscripts.push((siglum, manuscript(source, revised.places)))
   @manuscripts.sort_by(((each, _)) => each[..])
 }
 

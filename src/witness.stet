@@ -25,6 +25,19 @@ pub const omission = Cell { text: none, is_damaged: false }
 
 pub data Witness { siglum: Text, cells: List<Cell> }
 
+// Its words, legible or not.
+pub fn Witness.words(self) -> List<Text> { @cells.filter_map(cell => cell.text) }
+
+// The column of each of those words.
+pub fn Witness.word_columns(self) -> List<Size> {
+  var columns = List<Size>()
+  for column, cell in @cells {
+    if cell.text is not none { columns.push(column) }
+  }
+
+  columns
+}
+
 pub fn Witness.unbracketed(self) -> Witness {
   claim result.cells.size == @cells.size
 

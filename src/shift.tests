@@ -1,7 +1,11 @@
+import ./client { comment, legible_places, sign_up, text_with, transcribe, with_server }
+import ./shelf { comment_on, manuscript, Shelf }
+
 import tasks
 import server/scenarios
 import ./client { comment, legible_places, sign_up, text_with, transcribe, with_server }
-import ./layout { Place }
+import ./layout { Layout, Place }
+import ./revision { Sent, Sources }
 import ./model { source_of, Tokens }
 import ./shelf { comment_on, Shelf }
 
@@ -16,14 +20,10 @@ fn misplaced() -> Sources {
   }
 }
 
-fn manuscript(source: Str, places: [Size] = []) -> Manuscript {
-  Manuscript { description: "", transcriber: "ann", source, places }
-}
-
 // Where a comment on some of those places goes, if B is sent again as `source`.
 fn followed(quote: Str, first: Size, last: Size, source: Str) -> (Size, Size)? {
   comment = comment_on(quote, first, last)
-  shift = try misplaced().put("B", manuscript(source)).shift
+  shift = try misplaced().put(Sent("B", source)).shift
   moved = try shift.follow(comment)
   (moved.first, moved.last)
 }
@@ -43,7 +43,7 @@ test "a comment stays if it's on another manuscript's words too, or if the wrong
 // The first and last of A's new words that a comment moves to, if A is corrected to `source`.
 fn after_correction(sources: [Str], quote: Str, at: (Size, Size), source: Str) -> (Int, Int)? {
   Shelf { layout, manuscripts } = Shelf.of(sources)
-  revised = Sources { layout, manuscripts }.put("A", manuscript(source))
+  revised = Sources { layout, manuscripts }.put(Sent("A", source))
   comment = comment_on(quote, at.0, at.1)
 
   moved = try (try revised.shift).follow(comment)
@@ -120,6 +120,20 @@ test "a comment that arrives as its fragment moves is on the fragment's word" wi
     after = ann.get("/texts/{id}/search?quote=q").int_at("occurrences.0.first")
     expect statuses == [200, 201] and after != before
     expect ann.get("/texts/{id}/comments").int_at("comments.0.at.first") == after
+  })
+}
+
+test "a comment that's removed as its line moves doesn't come back" with scenarios {
+  with_server(() => {
+    ann = sign_up("ann")
+    id = text_with(ann, ["a b c d e f"])
+    path = "/texts/{id}/comments/{comment(ann, id, "b c").text_at("id")}"
+    (corrected, removed) = simulate(only: [], () => {
+      tasks.all(() => transcribe(ann, id, "A", "a d e f b c"), () => ann.delete(path))
+    })
+
+    expect corrected.status() == 200 and removed.status() == 204
+    expect ann.get("/texts/{id}/comments").int_at("comments.size") == 0
   })
 }
 
