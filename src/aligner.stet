@@ -115,7 +115,7 @@ pub fn find_spots(profile: Profile, words: [Word]) -> List<Spot> {
   sought = words.map(word => {
     letters = spelling.letters(word.text)
     Sought {
-      is_hole: word.is_damaged,
+      is_hole: word.is_hole(),
       exact: profile.by_text.get(word.text) else [],
       same: profile.by_letters.get(letters) else [],
       similar: profile.by_skeleton.get(spelling.skeleton(letters)) else [],
@@ -125,7 +125,7 @@ pub fn find_spots(profile: Profile, words: [Word]) -> List<Spot> {
   size = profile.columns.size
   (all_words, all_columns) = (Span { from: 0, to: words.size }, Span { from: 0, to: size })
   found = spots_of(divide(sought, all_words, profile.columns, all_columns, depth: 0))
-  holes = words.map(word => word.is_damaged)
+  holes = words.map(word => word.is_hole())
   backwards = mirrored(drawn_back(found, holes, profile.columns), size)
   mirrored(drawn_back(backwards, holes.reversed(), profile.columns.reversed()), size)
 }

@@ -4,7 +4,7 @@ import ./transcription
 fn profile_of(words: [Word]) -> Profile {
   var profile = Profile.new()
   for word in words {
-    kind: Kind = if word.is_damaged { :hole } else { :common }
+    kind: Kind = if word.is_hole() { :hole } else { :common }
     profile.add_column(Column { kind }, [Reading { word: word.text, origin: :other_manuscript }])
   }
 
@@ -57,7 +57,11 @@ test "fragments of different parts aren't made to disagree" {
 type Letter = Int where 0 <= it <= 4
 
 fn made_up(letters: [Letter]) -> List<Word> {
-  letters.map(letter => Word { text: "{letter}", is_damaged: letter == 4 })
+  letters.map(letter => if letter == 4 {
+    Word { text: "[4...]", is_damaged: true }
+  } else {
+    Word { text: "{letter}" }
+  })
 }
 
 test "the steps use up every word and column" (first: List<Letter>, second: List<Letter>) {

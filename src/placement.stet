@@ -41,7 +41,7 @@ fn is_copy(words: [Word], row: Witness) -> Bool {
   var found = 0
   for cell in row.cells {
     word = cell.text else continue
-    if cell.is_damaged or words.get(found)?.text != word { return false }
+    if cell.is_hole() or words.get(found)?.text != word { return false }
     found += 1
   }
 
@@ -203,7 +203,7 @@ fn fit(others: Collation, words: [Word], placed: [Spot], from: Size, to: Size) -
   var found = Fit {}
   for at in from..=to {
     // What's skipped on the way to this word is lost if there's a hole on either side.
-    if words.get(at - 1)?.is_damaged == true or words.get(at)?.is_damaged == true {
+    if words.get(at - 1)?.is_hole() == true or words.get(at)?.is_hole() == true {
       found.is_by_hole = true
       continue
     }
@@ -219,10 +219,10 @@ fn fit(others: Collation, words: [Word], placed: [Spot], from: Size, to: Size) -
     if not spot.is_new and has_word(others, spot.column) {
       there = others.witnesses.filter_map(each => each.cells[spot.column].text)
       found.likeness += likeness(word.text, there)
-      found.company += there.count(other => other == word.text and not word.is_damaged)
+      found.company += there.count(other => other == word.text and not word.is_hole())
     } else if others.witnesses.all(each => is_lost_at(each, spot)) {
       found.is_by_hole = true
-    } else if not word.is_damaged {
+    } else if not word.is_hole() {
       found.unpaired += 1
     }
   }
@@ -238,14 +238,14 @@ fn likeness(word: Str, others: [Text]) -> Int {
 }
 
 fn is_lost_at(row: Witness, spot: Spot) -> Bool {
-  row.cells.get(spot.column)?.is_damaged == true
-    or (spot.is_new and row.cells.get(spot.column - 1)?.is_damaged == true)
+  row.cells.get(spot.column)?.is_hole() == true
+    or (spot.is_new and row.cells.get(spot.column - 1)?.is_hole() == true)
 }
 
 // Whether some manuscript has a word here that isn't a hole.
 fn has_word(collated: Collation, column: Size) -> Bool {
   collated.witnesses.any(each => {
-    each.cells[column].text is not none and not each.cells[column].is_damaged
+    each.cells[column].text is not none and not each.cells[column].is_hole()
   })
 }
 
@@ -281,7 +281,7 @@ fn column_at(collated: Collation, siglum: Str, at: Size, previous: Int) -> Colum
 fn kind(collated: Collation, column: Size) -> Kind {
   if collated.is_vacant(column) { return :vacant }
 
-  legible = collated.witnesses.count(each => not each.cells[column].is_damaged)
+  legible = collated.witnesses.count(each => not each.cells[column].is_hole())
   omitting = collated.witnesses.count(each => each.cells[column] == witness.omission)
   if legible == 0 { :hole } else if omitting * 2 > legible { :rare } else { :common }
 }

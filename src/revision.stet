@@ -20,8 +20,8 @@ pub fn Sent.new(siglum: Str, source: Str) -> Sent {
 // The new layout, the places of the manuscript's words, and how they've moved if it's a correction.
 pub data Revised { layout: Layout, places: List<Size>, shift: Shift? = none }
 
-// Lines the manuscript up with the others, and gives a place to any gap that this opens. Fails if the
-// text would have too many places.
+// Lines the manuscript up with the others, and gives a place to any gap that this opens. Fails if
+// the text would have too many places.
 pub fn Sources.put(self, sent: Sent) -> Revised {
   Placed { layout: aligned, places } = @place(sent)
   columns = aligned.columns()

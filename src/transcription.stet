@@ -2,6 +2,7 @@
 // damaged: "[...]" is a hole, and "ברא[שית]" is a word whose end has been restored.
 import json { Json }
 import unicode
+import ./spelling
 
 // Jeremiah, the longest book of the Hebrew Bible, has about 22,000 words.
 pub const max_words = 25_000
@@ -12,6 +13,13 @@ const maqaf = "\u{5be}"
 
 // A word exactly as it was typed, with any brackets. It's damaged if any of it is in brackets.
 pub data Word { text: Text, is_damaged: Bool = false }
+
+// A hole is damage of any length. The rest is restored, so its words can be counted.
+pub fn Word.is_hole(self) -> Bool { @is_damaged and marks_hole(@text) }
+
+pub fn marks_hole(damaged_word: Str) -> Bool {
+  has_dots(damaged_word) or not spelling.has_letters(damaged_word)
+}
 
 // White space that isn't the usual, such as a line break. `before` counts a manuscript's words from
 // 0, and is their number for what follows the last one.
@@ -139,7 +147,7 @@ fn read_word(text: Str, edit in_brackets: Bool) -> Word {
   Word { text, is_damaged }
 }
 
-pub fn has_dots(word: Str) -> Bool { word.contains("...") or word.contains("…") }
+fn has_dots(word: Str) -> Bool { word.contains("...") or word.contains("…") }
 
 fn usual_space(previous: Str?, is_end: Bool) -> Str {
   if previous is some(word) and not is_end and not ends_in_maqaf(word) { " " } else { "" }

@@ -1,6 +1,5 @@
 // What one manuscript says in each column of a collation, and so whether a passage that it lacks
 // was left out by its scribe or lost to damage.
-import ./spelling
 import ./transcription { Word }
 
 // A cell with no text is an omission, unless it's damaged.
@@ -11,13 +10,13 @@ pub spec fn Cell.word(self) -> Word? { Word { text: try @text, is_damaged: @is_d
 // Whether there's no telling how many words were here, as there is for one that has been restored.
 pub fn Cell.is_hole(self) -> Bool {
   word = @text else return @is_damaged
-  @is_damaged and (transcription.has_dots(word) or not spelling.has_letters(word))
+  @is_damaged and transcription.marks_hole(word)
 }
 
 // A word as the aligner sees it. A restoration is placed as if it were legible, so only a hole is
 // still damaged.
 pub fn unbracketed(word: Word) -> Word {
-  if not word.is_damaged or Cell { text: word.text, is_damaged: true }.is_hole() { return word }
+  if not word.is_damaged or word.is_hole() { return word }
   Word { text: word.text.replace("[", "").replace("]", "") }
 }
 
