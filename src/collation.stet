@@ -130,23 +130,3 @@ pub fn Collation.accounts(self, from: Size, to: Size) -> List<Account> {
 
   @witnesses.map(each => each.account(from, to))
 }
-
-// The same table, if no restoration had brackets.
-pub fn Collation.unbracketed(self) -> Collation {
-  claim result.layout == @layout
-
-  witnesses = @witnesses.map(each => each.unbracketed())
-  Collation {
-    layout: @layout,
-    columns: @columns,
-    gap_columns: gaps.columns(@layout, witnesses),
-    witnesses,
-  }
-}
-
-// The same table, without one of its rows.
-pub fn Collation.except(take self, siglum: Str) -> Collation {
-  Collation { layout, columns, witnesses: all, gap_columns: _ } = self
-  witnesses = all.into_filtered(each => each.siglum != siglum)
-  Collation { gap_columns: gaps.columns(layout, witnesses), layout, columns, witnesses }
-}

@@ -1,6 +1,7 @@
 // Decides where a manuscript's words go among the columns of a collation. It's all a guess, so
 // nothing else relies on more than that each word gets a spot.
-import ./aligner { Column, Kind, Profile, Reading, Spot }
+import ./aligner { Reading, Spot }
+import ./backdrop { Backdrop }
 import ./collation { Collation }
 import ./span { Span }
 import ./spelling
@@ -10,27 +11,27 @@ import ./witness { Witness }
 pub fn spots(collated: Collation, siglum: Str, sent: [Word]) -> List<Spot> {
   claim result.size == sent.size
 
-  words = sent.map(word => witness.unbracketed(word))
-  plain = collated.unbracketed()
-  own = copy plain.witnesses.first_where(each => each.siglum == siglum)
+  words = sent.map(word => backdrop.unbracketed(word))
+  plain = Backdrop(collated)
+  own = copy plain.rows.first_where(each => each.siglum == siglum)
 
   // A copy goes with its original, so that it can't stand alone. Only an undamaged one is company.
-  twins = List.filled_by(plain.witnesses.size, row => row).filter(row => {
-    plain.witnesses[row].siglum != siglum and is_copy(words, plain.witnesses[row])
+  twins = List.filled_by(plain.rows.size, row => row).filter(row => {
+    plain.rows[row].siglum != siglum and is_copy(words, plain.rows[row])
   })
 
   best = twins.find_min_by(row => {
     (
       collated.witnesses[row].cells.count(cell => cell.is_damaged),
-      plain.witnesses[row].cells != own?.cells,
+      plain.rows[row].cells != own?.cells,
     )
   })
 
-  if best is some(at) { return spots_in(plain.witnesses[twins[at]]) }
+  if best is some(at) { return spots_in(plain.rows[twins[at]]) }
   last = own else return aligned(plain, siglum, words)
 
   staying = kept(plain, last, words)
-  others = plain.except(siglum)
+  others = plain.without(siglum)
   better_of(others, words, staying, afresh(others, last, words, staying))
 }
 
@@ -60,33 +61,29 @@ fn spots_in(row: Witness) -> List<Spot> {
 }
 
 // The words' spots, going by all that is or has been in each column.
-fn aligned(collated: Collation, siglum: Str, words: [Word]) -> List<Spot> {
+fn aligned(all: Backdrop, siglum: Str, words: [Word]) -> List<Spot> {
   claim result.size == words.size
 
-  var known = Profile.new()
-  for at, place in collated.layout.places {
-    var readings = others_words(collated, siglum, at)
-    for word in place.former { readings.push(Reading { word, origin: :since_removed }) }
-    for each in collated.witnesses {
-      if each.siglum == siglum and each.cells[at].text is some(word) {
-        readings.push(Reading { word, origin: :last_version })
-      }
+  own = all.rows.first_where(row => row.siglum == siglum)
+  all.align(siglum, words, List.filled_by(all.size(), at => at), (at, edit readings) => {
+    for word in all.layout.places[at].former {
+      readings.push(Reading { word, origin: :since_removed })
     }
 
-    known.add_column(column_at(collated, siglum, at, previous: at - 1), readings)
-  }
-
-  aligner.find_spots(known, words)
+    if own is some(last) and last.cells[at].text is some(word) {
+      readings.push(Reading { word, origin: :last_version })
+    }
+  })
 }
 
 // The spots for a new version that leave its untouched words where they were. The aligner finds
 // most of them there, and between those, whatever begins or ends as it did is put back.
-fn kept(collated: Collation, last: Witness, words: [Word]) -> List<Spot> {
+fn kept(all: Backdrop, last: Witness, words: [Word]) -> List<Spot> {
   earlier = spots_in(last)
   (was, now) = (last.cells.filter_map(cell => cell.text), words.map(word => word.text))
   if now == was { return earlier }
 
-  found = aligned(collated, last.siglum, words)
+  found = aligned(all, last.siglum, words)
   var chosen = List<Spot>(), old_from = 0
   for to in 0..=now.size {
     var old_to = was.size
@@ -102,7 +99,7 @@ fn kept(collated: Collation, last: Witness, words: [Word]) -> List<Spot> {
     chosen.extend(earlier[old_from..old_from + same_start])
     room = Span {
       from: chosen.last()?.next() else 0,
-      to: earlier.get(old_to - same_end)?.column else collated.size(),
+      to: earlier.get(old_to - same_end)?.column else all.size(),
     }
 
     for spot in found[from + same_start..to - same_end] { chosen.push(nearest_in(room, spot)) }
@@ -123,27 +120,19 @@ fn nearest_in(room: Span, spot: Spot) -> Spot {
 const own_company = 100
 
 // The spots that the other manuscripts alone would give the words.
-fn afresh(others: Collation, last: Witness, words: [Word], staying: [Spot]) -> List<Spot> {
+fn afresh(others: Backdrop, last: Witness, words: [Word], staying: [Spot]) -> List<Spot> {
   claim result.size == words.size
 
   size = others.size()
   columns = List.filled_by(size, at => at).filter(at => not others.is_vacant(at))
-  var known = Profile.new()
-  for n, at in columns {
-    var readings = others_words(others, last.siglum, at)
+  found = others.align(last.siglum, words, columns, (at, edit readings) => {
     for edit reading in readings {
       if last.cells[at].text == reading.word { reading.company += own_company }
     }
-
-    previous = columns.get(n - 1) else -1
-    known.add_column(column_at(others, last.siglum, at, previous), readings)
-  }
-
-  found = aligner.find_spots(known, words)
-    .map(spot => Spot { ..spot, column: columns.get(spot.column) else size })
+  })
 
   // Between two of the others' words one place is as good as another, so a word keeps its own.
-  worded = columns.filter(at => has_word(others, at))
+  worded = columns.filter(at => others.has_word(at))
   rooms = found.map(spot => room_at(worded, size, spot))
   var held = Set<Span>()
   for at, spot in staying {
@@ -165,7 +154,7 @@ fn room_at(worded: [Int], size: Size, spot: Spot) -> Span? {
 
 // Takes each run of words that `moved` would move from there if it fits better, and else from
 // `staying`. The aligner's own score can't decide that, since it depends on what came first.
-fn better_of(others: Collation, words: [Word], staying: [Spot], moved: [Spot]) -> List<Spot> {
+fn better_of(others: Backdrop, words: [Word], staying: [Spot], moved: [Spot]) -> List<Spot> {
   claim result.size == words.size
 
   var chosen = List<Spot>()
@@ -199,7 +188,7 @@ fn Fit.beats(self, present: Fit) -> Bool {
     or (present.is_by_hole and present.unpaired - @unpaired > reach * present.likeness)
 }
 
-fn fit(others: Collation, words: [Word], placed: [Spot], from: Size, to: Size) -> Fit {
+fn fit(others: Backdrop, words: [Word], placed: [Spot], from: Size, to: Size) -> Fit {
   var found = Fit {}
   for at in from..=to {
     // What's skipped on the way to this word is lost if there's a hole on either side.
@@ -209,18 +198,18 @@ fn fit(others: Collation, words: [Word], placed: [Spot], from: Size, to: Size) -
     }
 
     for column in (placed.get(at - 1)?.next() else 0)..(placed.get(at)?.column else others.size()) {
-      is_omitted = others.witnesses.any(each => each.cells[column] == witness.omission)
-      if has_word(others, column) and not is_omitted { found.unpaired += 1 }
+      is_omitted = others.rows.any(each => each.cells[column] == witness.omission)
+      if others.has_word(column) and not is_omitted { found.unpaired += 1 }
     }
   }
 
   for at in from..to {
     (word, spot) = (words[at], placed[at])
-    if not spot.is_new and has_word(others, spot.column) {
-      there = others.witnesses.filter_map(each => each.cells[spot.column].text)
+    if not spot.is_new and others.has_word(spot.column) {
+      there = others.rows.filter_map(each => each.cells[spot.column].text)
       found.likeness += likeness(word.text, there)
       found.company += there.count(other => other == word.text and not word.is_hole())
-    } else if others.witnesses.all(each => is_lost_at(each, spot)) {
+    } else if others.rows.all(each => is_lost_at(each, spot)) {
       found.is_by_hole = true
     } else if not word.is_hole() {
       found.unpaired += 1
@@ -240,48 +229,4 @@ fn likeness(word: Str, others: [Text]) -> Int {
 fn is_lost_at(row: Witness, spot: Spot) -> Bool {
   row.cells.get(spot.column)?.is_hole() == true
     or (spot.is_new and row.cells.get(spot.column - 1)?.is_hole() == true)
-}
-
-// Whether some manuscript has a word here that isn't a hole.
-fn has_word(collated: Collation, column: Size) -> Bool {
-  collated.witnesses.any(each => {
-    each.cells[column].text is not none and not each.cells[column].is_hole()
-  })
-}
-
-fn others_words(collated: Collation, siglum: Str, column: Size) -> List<Reading> {
-  from collated
-
-  var readings = List<Reading>()
-  for each in collated.witnesses {
-    if each.siglum == siglum { continue }
-    word = each.cells[column].text else continue
-    if readings.find_where(seen => seen.word == word) is some(seen) {
-      readings[seen].company += 1
-    } else {
-      readings.push(Reading { word, origin: :other_manuscript, company: 1 })
-    }
-  }
-
-  readings
-}
-
-// `previous` is the column that the aligner has before this one.
-fn column_at(collated: Collation, siglum: Str, at: Size, previous: Int) -> Column {
-  var column = Column { kind: kind(collated, at) }
-  for each in collated.witnesses {
-    if each.siglum == siglum or each.cells[at] != witness.omission { continue }
-    column.omitting += 1
-    if each.cells.get(previous) != witness.omission { column.starts_omission = true }
-  }
-
-  column
-}
-
-fn kind(collated: Collation, column: Size) -> Kind {
-  if collated.is_vacant(column) { return :vacant }
-
-  legible = collated.witnesses.count(each => not each.cells[column].is_hole())
-  omitting = collated.witnesses.count(each => each.cells[column] == witness.omission)
-  if legible == 0 { :hole } else if omitting * 2 > legible { :rare } else { :common }
 }

@@ -215,7 +215,8 @@ fn fits_better(before: Shelf, after: Shelf, siglum: Str) -> Bool {
 // With brackets left aside: how many of its words another manuscript has in the same place, how
 // many words of the others that comes to, and how many places are a word against only omissions.
 fn agreement(shelf: Shelf, siglum: Str) -> (Int, Int, Int) {
-  rows = shelf.collation().unbracketed().witnesses
+  collated = shelf.collation()
+  rows = Backdrop(collated).rows
   own = rows.first_where(each => each.siglum == siglum) else panic("no such siglum")
   var shared = 0, company = 0, unpaired = 0
   for column, cell in own.cells {

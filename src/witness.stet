@@ -13,13 +13,6 @@ pub fn Cell.is_hole(self) -> Bool {
   @is_damaged and transcription.marks_hole(word)
 }
 
-// A word as the aligner sees it. A restoration is placed as if it were legible, so only a hole is
-// still damaged.
-pub fn unbracketed(word: Word) -> Word {
-  if not word.is_damaged or word.is_hole() { return word }
-  Word { text: word.text.replace("[", "").replace("]", "") }
-}
-
 pub const omission = Cell { text: none, is_damaged: false }
 
 pub data Witness { siglum: Text, cells: List<Cell> }
@@ -35,16 +28,6 @@ pub fn Witness.word_columns(self) -> List<Size> {
   }
 
   columns
-}
-
-pub fn Witness.unbracketed(self) -> Witness {
-  claim result.cells.size == @cells.size
-
-  slots = @cells.map<Word?>(cell => {
-    unbracketed(Word { text: try cell.text, is_damaged: cell.is_damaged })
-  })
-
-  Witness { siglum: @siglum, cells: cells(slots) }
 }
 
 // What a manuscript has in a run of columns. If any of it is damaged, it supports no reading, and
