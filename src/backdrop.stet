@@ -49,6 +49,10 @@ pub fn Backdrop.without(take self, siglum: Str) -> Backdrop {
 
 pub fn Backdrop.size(self) -> Size { @layout.places.size }
 
+pub fn Backdrop.row(self, siglum: Str) -> read Witness? {
+  @rows.first_where(row => row.siglum == siglum)
+}
+
 pub fn Backdrop.is_vacant(self, column: Size) -> Bool {
   gaps.is_vacant(@rows, @gap_columns, column)
 }

@@ -22,6 +22,8 @@ pub fn Witness.words(self) -> List<Text> { @cells.filter_map(cell => cell.text) 
 
 // The column of each of those words.
 pub fn Witness.word_columns(self) -> List<Size> {
+  claim result.size == @cells.count(cell => cell.text is not none)
+
   var columns = List<Size>()
   for column, cell in @cells {
     if cell.text is not none { columns.push(column) }
