@@ -1,6 +1,8 @@
 // Lines one manuscript's words up with the columns that other manuscripts already fill. A poor
 // alignment makes clumsy notes, but no alignment can lose or reorder a word. The only damage that
 // it knows is a hole, since restorations come without their brackets.
+part scoring
+
 import ./span { Span }
 import ./spelling
 import ./transcription { Word }
@@ -25,10 +27,10 @@ pub data Column { kind: Kind, omitting: Int = 0, starts_omission: Bool = false }
 
 fn Column.is_empty(self) -> Bool { @kind is :vacant | :hole }
 
-const first_add_penalty = 12
-const add_penalty = 6
-
-// Where a column's word came from, and the score for matching its letters.
+// Where a column's word came from, and the score for matching its letters. A manuscript's last
+// version scores a little more than another manuscript, so that where a word is doubled, a
+// correction finds the one that it had. A removed word scores less, since it may have been a
+// mistake.
 pub table Origin   | score: Int {
   last_version     | 24
   other_manuscript | 20
@@ -294,131 +296,4 @@ fn in_order(candidates: [Anchor]) -> List<Anchor> {
   }
 
   chain.reversed()
-}
-
-// A step, with two ways to have nothing in a column. A run of passes costs nothing to start, but it
-// only goes through empty columns, and along an omission that another manuscript has.
-table Move | step: Step {
-  pair     | :pair
-  skip     | :skip
-  pass     | :skip
-  add      | :add
-}
-
-// How the best alignment up to one word and one column ends, and whether the best ones that end in
-// a skip, a pass or an add had the same move before that.
-data Trace {
-  last: Move,
-  skip_continues: Bool = false,
-  pass_continues: Bool = false,
-  add_continues: Bool = false,
-}
-
-// Scores are counted in points of this size. Anything less only breaks ties.
-const point = 1 << 20
-
-const impossible = -1_000_000_000 * point
-
-// Finds the best-scoring steps by Gotoh's algorithm, in which a run of skips or adds costs more to
-// start than to continue. That keeps a missing line in one piece. Beside a hole, a run is free.
-fn best_steps(words: [Sought], rows: Span, columns: [Column], span: Span) -> List<Step> {
-  claim use_up(result, rows.size(), span.size())
-
-  width = span.size() + 1
-  var traces = List.filled((rows.size() + 1) * width, Trace { last: :skip })
-  var best = List.filled(width, impossible), adding = List.filled(width, impossible)
-  beside_hole = List.filled_by(width, j => {
-    is_in_hole(Spot { column: span.from + j, is_new: true }, columns)
-  })
-
-  for i in 0..=rows.size() {
-    at = rows.from + i
-    is_hole = words.get(at - 1)?.is_hole == true
-    skip_weight = if is_hole or words.get(at)?.is_hole == true { 0 } else { point }
-    pair_scores = if i > 0 { scores(words[at - 1], columns, span) } else { List<Int>() }
-    var diagonal = impossible, skipping = impossible, passing = impossible
-    for j in 0..width {
-      var trace = Trace { last: :pair }, score = if i == 0 and j == 0 { 0 } else { impossible }
-      if i > 0 and j > 0 { score = diagonal + pair_scores[j - 1] }
-      if j > 0 {
-        column = columns[span.from + j - 1]
-        joined = if column.is_empty() or column.starts_omission { best[j - 1] } else { impossible }
-        trace.pass_continues = passing > joined
-        passing = if column.is_empty() or column.omitting > 0 {
-          max(passing, joined) - column.kind.skip * point
-        } else {
-          impossible
-        }
-
-        if passing >= score { (score, trace.last) = (passing, :pass) }
-
-        fresh = best[j - 1] - column.kind.first_skip * skip_weight
-        trace.skip_continues = skipping >= fresh
-        skipping = max(skipping, fresh) - column.kind.skip * skip_weight
-        if skipping >= score { (score, trace.last) = (skipping, :skip) }
-      }
-
-      if i > 0 and is_hole and not beside_hole[j] {
-        // A hole may turn out to be empty, so it needn't take a column from the word beside it.
-        adding[j] = impossible
-        if best[j] - 1 > score { (score, trace.last) = (best[j] - 1, :add) }
-      } else if i > 0 {
-        add_weight = if beside_hole[j] { 0 } else { point }
-        fresh = best[j] - first_add_penalty * add_weight
-        trace.add_continues = adding[j] >= fresh
-        adding[j] = max(adding[j], fresh) - add_penalty * add_weight
-        if adding[j] > score { (score, trace.last) = (adding[j], :add) }
-      }
-
-      diagonal = replace(edit best[j], score)
-      traces[i * width + j] = trace
-    }
-  }
-
-  trace_back(traces, rows.size(), span.size())
-}
-
-// The score for putting `word` in each column of the span.
-fn scores(word: Sought, columns: [Column], span: Span) -> List<Int> {
-  var row = columns[span.from..span.to].map(column => {
-    if word.is_hole and column.kind is not :hole { 0 } else { -column.kind.unlike * point }
-  })
-
-  for found in within(word.similar, span) { row[found.column - span.from] = found.score * point }
-  for found in within(word.same, span) { row[found.column - span.from] = found.score * point }
-  if word.is_hole { return row }
-
-  // In a tie, a word goes with the manuscripts that have it, and away from those that have none.
-  // And it's set against another manuscript's word sooner than a hole is.
-  for found in within(word.exact, span) { row[found.column - span.from] += found.score }
-  for at, column in columns[span.from..span.to] {
-    row[at] += (if column.kind is :common { 2 } else { 0 }) - column.omitting
-  }
-
-  row
-}
-
-fn trace_back(traces: [Trace], words: Size, columns: Size) -> List<Step> {
-  claim use_up(result, words, columns)
-
-  var steps = List<Step>(), word = words, column = columns, run: Move? = none
-  while word > 0 or column > 0 {
-    invariant use_up(steps, words - word, columns - column)
-
-    trace = traces[word * (columns + 1) + column]
-    last: Move = if word == 0 { :skip } else if column == 0 { :add } else { run else trace.last }
-    steps.push(last.step)
-    if last.step is not :skip { word -= 1 }
-    if last.step is not :add { column -= 1 }
-    continues = match last {
-      :pair => false
-      :skip => trace.skip_continues
-      :pass => trace.pass_continues
-      :add => trace.add_continues
-    }
-
-    run = if continues { last } else { none }
-  }
-
-  steps.reversed()
 }
