@@ -105,6 +105,23 @@ pub fn Spot.next(self) -> Size {
   if @is_new { @column } else { @column + 1 }
 }
 
+// Whether it's all before this column, or before a new one that's put there.
+pub spec fn Spot.ends_by(self, column: Int) -> Bool {
+  if @is_new { @column <= column } else { @column < column }
+}
+
+// Whether none is before an earlier one, and no two share a column that's already there.
+pub spec fn are_rising(spots: [Spot]) -> Bool {
+  every j in 0..spots.size {
+    every i in 0..j { spots[i].ends_by(spots[j].column) }
+  }
+}
+
+// Whether they rise, and are among the columns from `from` up to `to` or at either end.
+pub spec fn are_in_order(spots: [Spot], from: Int, to: Int) -> Bool {
+  are_rising(spots) and every spot in spots { from <= spot.column and spot.ends_by(to) }
+}
+
 pub fn align(profile: Profile, words: [Word]) -> List<Step> {
   claim use_up(result, words.size, profile.size())
 
@@ -112,7 +129,7 @@ pub fn align(profile: Profile, words: [Word]) -> List<Step> {
 }
 
 pub fn find_spots(profile: Profile, words: [Word]) -> List<Spot> {
-  claim result.size == words.size
+  claim result.size == words.size and are_in_order(result, 0, profile.size())
 
   sought = words.map(word => {
     letters = spelling.letters(word.text)
@@ -134,9 +151,12 @@ pub fn find_spots(profile: Profile, words: [Word]) -> List<Spot> {
 
 fn spots_of(steps: [Step]) -> List<Spot> {
   claim result.size == steps.count(step => step != :skip)
+  claim are_in_order(result, 0, steps.count(step => step != :add))
 
   var spots = List<Spot>(), column = 0
-  for step in steps {
+  for at, step in steps {
+    invariant use_up(steps[..at], spots.size, column) and are_in_order(spots, 0, column)
+
     if step is not :skip { spots.push(Spot { column, is_new: step is :add }) }
     if step is not :add { column += 1 }
   }
@@ -145,11 +165,13 @@ fn spots_of(steps: [Step]) -> List<Spot> {
 }
 
 pub fn steps_to(spots: [Spot], columns: Size) -> List<Step> {
+  proved require are_in_order(spots, 0, columns)
   claim use_up(result, spots.size, columns)
 
   var steps = List<Step>(), word = 0, column = 0
   while word < spots.size or column < columns {
     invariant word <= spots.size and column <= columns and use_up(steps, word, column)
+    invariant word == spots.size or column <= spots[word].column
 
     step: Step = if spots.get(word) is some(spot) and spot.column == column {
       if spot.is_new { :add } else { :pair }
@@ -157,7 +179,6 @@ pub fn steps_to(spots: [Spot], columns: Size) -> List<Step> {
       :skip
     }
 
-    if step is not :add and column == columns { panic("spots are in order") }
     steps.push(step)
     if step is not :skip { word += 1 }
     if step is not :add { column += 1 }
@@ -168,7 +189,8 @@ pub fn steps_to(spots: [Spot], columns: Size) -> List<Step> {
 
 // The same spots, if the words and the columns were read from their ends.
 fn mirrored(spots: [Spot], columns: Size) -> List<Spot> {
-  claim result.size == spots.size
+  proved require are_in_order(spots, 0, columns)
+  claim result.size == spots.size and are_in_order(result, 0, columns)
 
   spots.reversed().map(spot => Spot { ..spot, column: columns - spot.next() })
 }
@@ -177,10 +199,13 @@ fn mirrored(spots: [Spot], columns: Size) -> List<Spot> {
 // the words that it replaces. This draws it out of the hole, and sets it against those words,
 // unless another manuscript omits them too.
 fn drawn_back(found: [Spot], holes: [Bool], columns: [Column]) -> List<Spot> {
-  claim result.size == found.size
+  proved require are_in_order(found, 0, columns.size)
+  claim result.size == found.size and are_in_order(result, 0, columns.size)
 
   var spots = List<Spot>(), is_moored = true
   for at, spot in found {
+    invariant spots.size == at and are_in_order(spots, 0, found.get(at)?.column else columns.size)
+
     from = spots.last()?.next() else 0
     if is_moored
         and not holes[at]

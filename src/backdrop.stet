@@ -1,11 +1,11 @@
 // What a manuscript's words are placed against: a collation's rows, as they'd be if no restoration
 // had brackets. So the only damage that placing knows is a hole.
-import ./aligner { Column, Kind, Profile, Reading, Spot }
+import ./aligner { are_in_order, Column, Kind, Profile, Reading, Spot }
 import ./collation { Collation }
 import ./gaps
 import ./layout { Layout }
 import ./transcription { Word }
-import ./witness { Witness }
+import ./witness { are_columns, Witness }
 
 pub fn unbracketed(word: Word) -> Word {
   if not word.is_damaged or word.is_hole() { return word }
@@ -71,7 +71,8 @@ pub fn Backdrop.align(
   columns: [Int],
   amend: fn(Size, edit List<Reading>),
 ) -> List<Spot> {
-  claim result.size == words.size
+  proved require are_columns(columns, @size())
+  claim result.size == words.size and are_in_order(result, 0, @size())
 
   var profile = Profile.new()
   for n, at in columns {

@@ -1,6 +1,6 @@
 // Judges whether a manuscript's words fit the other manuscripts better in some new spots than where
 // they are. The aligner's own score can't decide that, since it depends on what came first.
-import ./aligner { Spot }
+import ./aligner { are_in_order, Spot }
 import ./backdrop { Backdrop }
 import ./spelling
 import ./transcription { Word }
@@ -9,10 +9,17 @@ import ./witness { Witness }
 // Takes each run of words that `moved` would move from there if it fits better, and else from
 // `staying`.
 pub fn better_of(others: Backdrop, words: [Word], staying: [Spot], moved: [Spot]) -> List<Spot> {
-  claim result.size == words.size
+  proved require staying.size == words.size and are_in_order(staying, 0, others.size())
+  proved require moved.size == words.size and are_in_order(moved, 0, others.size())
+  claim result.size == words.size and are_in_order(result, 0, others.size())
 
   var chosen = List<Spot>()
   while chosen.size < words.size {
+    // What has been chosen so far could be followed by the rest of either.
+    invariant chosen.size <= words.size
+    invariant are_in_order(chosen, 0, staying.get(chosen.size)?.column else others.size())
+    invariant are_in_order(chosen, 0, moved.get(chosen.size)?.column else others.size())
+
     from = chosen.size
     if staying[from] == moved[from] {
       chosen.push(staying[from])

@@ -62,6 +62,8 @@ pub data TooManyPlaces {}
 // Puts a manuscript's words in these spots. `replaced` has the cells of its last version, if it has
 // one. No other manuscript's words move.
 pub fn Layout.place(self, replaced: [Cell], spots: [Spot]) -> Placed {
+  proved require aligner.are_in_order(spots, 0, @places.size)
+
   // The old places are all kept, in their order, and the new ones get the next ids.
   claim if succeeds {
     is_merged(result.layout.ids(), @ids(), @places.size) and result.layout.revision == @revision + 1

@@ -9,17 +9,17 @@
 //    where they were, and so keeps the editor's choices and the comments. The second is what the
 //    other manuscripts alone suggest, and can mend an earlier misplacing. Wherever the two differ,
 //    the words stay unless they fit better in the second.
-import ./aligner { Reading, Spot }
+import ./aligner { are_in_order, Reading, Spot }
 import ./backdrop { Backdrop }
 import ./collation { Collation }
 import ./fit
 import ./span { Span }
 import ./spelling
 import ./transcription { Word }
-import ./witness { Witness }
+import ./witness { are_columns, Witness }
 
 pub fn spots(collated: Collation, siglum: Str, sent: [Word]) -> List<Spot> {
-  claim result.size == sent.size
+  claim result.size == sent.size and are_in_order(result, 0, collated.size())
 
   words = sent.map(word => backdrop.unbracketed(word))
   all = Backdrop(collated)
@@ -67,7 +67,7 @@ fn is_copy(words: [Word], row: Witness) -> Bool {
 }
 
 fn spots_in(row: Witness) -> List<Spot> {
-  claim result.size == word_count(row)
+  claim result.size == word_count(row) and are_in_order(result, 0, row.cells.size)
 
   row.word_columns().map(column => Spot { column })
 }
@@ -75,7 +75,7 @@ fn spots_in(row: Witness) -> List<Spot> {
 // Aligns the words with all that is or has been in each column: the other manuscripts' words, those
 // that were removed, and this manuscript's last version.
 fn align_with_history(all: Backdrop, siglum: Str, words: [Word]) -> List<Spot> {
-  claim result.size == words.size
+  claim result.size == words.size and are_in_order(result, 0, all.size())
 
   last = all.row(siglum)
   all.align(siglum, words, List.filled_by(all.size(), at => at), (at, edit readings) => {
@@ -93,12 +93,17 @@ fn align_with_history(all: Backdrop, siglum: Str, words: [Word]) -> List<Spot> {
 data Stretch { words: [Text], spots: [Spot] }
 
 fn Stretch.part(self, from: Size, to: Size) -> Stretch {
+  proved require from <= to <= @words.size and @spots.size == @words.size
+
   Stretch { words: @words[from..to], spots: @spots[from..to] }
 }
 
 // The spots for a new version that leave its untouched words where they were. The aligner finds
 // most of them there, and what it has done between those is then mended.
 fn keep_untouched(all: Backdrop, last: Witness, words: [Word]) -> List<Spot> {
+  proved require last.cells.size == all.size()
+  claim result.size == words.size and are_in_order(result, 0, all.size())
+
   (old_words, old_spots) = (last.words(), spots_in(last))
   new_words = words.map(word => word.text)
   if new_words == old_words { return old_spots }
@@ -108,6 +113,13 @@ fn keep_untouched(all: Backdrop, last: Witness, words: [Word]) -> List<Spot> {
   now = Stretch { words: new_words, spots: found }
   var chosen = List<Spot>(), old_from = 0
   for at, spot in found {
+    spec done = chosen.last()?.next() else 0
+
+    invariant chosen.size <= at and old_from <= old_spots.size and are_in_order(chosen, 0, done)
+    invariant done <= (old_spots.get(old_from)?.column else all.size())
+    invariant old_from == 0 or old_spots[old_from - 1].ends_by(done)
+    invariant done <= (found.get(chosen.size)?.column else all.size())
+
     old_at = was.find_unmoved(new_words[at], spot) else continue
     room = Span { from: chosen.last()?.next() else 0, to: spot.column }
     chosen.append(put_back_ends(was.part(old_from, old_at), now.part(chosen.size, at), room))
@@ -122,6 +134,8 @@ fn keep_untouched(all: Backdrop, last: Witness, words: [Word]) -> List<Spot> {
 
 // Which of these words is the same one in the same spot, if any. One without letters doesn't count.
 fn Stretch.find_unmoved(self, word: Str, spot: Spot) -> Size? {
+  claim if result is some(at) { @spots.get(at) == spot }
+
   at = @spots.partition_point(each => each.column < spot.column)
   if @spots.get(at) == spot and @words[at] == word and spelling.has_letters(word) {
     at
@@ -133,6 +147,11 @@ fn Stretch.find_unmoved(self, word: Str, spot: Spot) -> Size? {
 // The spots for the words between two that haven't moved. Whatever begins or ends as it did goes
 // back where it was, and the rest go as near as they can to where the aligner put them.
 fn put_back_ends(was: Stretch, now: Stretch, room: Span) -> List<Spot> {
+  proved require was.words.size == was.spots.size and now.words.size == now.spots.size
+  proved require room.from <= room.to and are_in_order(was.spots, room.from, room.to)
+  proved require aligner.are_rising(now.spots)
+  claim result.size == now.words.size and are_in_order(result, room.from, room.to)
+
   same_start = now.words.common_prefix(was.words).size
   same_end = now.words[same_start..].common_suffix(was.words[same_start..]).size
   (start, end) = (was.spots[..same_start], was.spots[was.spots.size - same_end..])
@@ -158,7 +177,8 @@ fn align_with_others(
   words: [Word],
   staying: [Spot],
 ) -> List<Spot> {
-  claim result.size == words.size
+  proved require staying.size == words.size and are_in_order(staying, 0, others.size())
+  claim result.size == words.size and are_in_order(result, 0, others.size())
 
   columns = List.filled_by(others.size(), at => at).filter(at => not others.is_vacant(at))
   found = others.align(last.siglum, words, columns, (at, edit readings) => {
@@ -179,7 +199,9 @@ fn align_with_others(
 // there is as good as another. So if a word was found in the room where it's staying, it keeps its
 // place, and the others in that room keep as near to theirs as they can.
 fn keep_in_rooms(found: [Spot], staying: [Spot], worded: [Int], size: Size) -> List<Spot> {
-  claim result.size == found.size
+  proved require are_in_order(found, 0, size) and are_in_order(staying, 0, size)
+  proved require staying.size == found.size and are_columns(worded, size)
+  claim result.size == found.size and are_in_order(result, 0, size)
 
   rooms = found.map(spot => room_at(worded, size, spot))
   var held = Set<Span>()

@@ -18,14 +18,29 @@ pub const omission = Cell { text: none, is_damaged: false }
 pub data Witness { siglum: Text, cells: List<Cell> }
 
 // Its words, legible or not.
-pub fn Witness.words(self) -> List<Text> { @cells.filter_map(cell => cell.text) }
-
-// The column of each of those words.
-pub fn Witness.word_columns(self) -> List<Size> {
+pub fn Witness.words(self) -> List<Text> {
   claim result.size == @cells.count(cell => cell.text is not none)
 
-  var columns = List<Size>()
+  @cells.filter_map(cell => cell.text)
+}
+
+// Whether these are some of the first `size` columns, in order.
+pub spec fn are_columns(columns: [Int], size: Int) -> Bool {
+  (every each in columns { 0 <= each < size }) and every j in 0..columns.size {
+    every i in 0..j { columns[i] < columns[j] }
+  }
+}
+
+// The column of each of those words.
+pub fn Witness.word_columns(self) -> List<Int> {
+  claim result.size == @cells.count(cell => cell.text is not none)
+  claim are_columns(result, @cells.size)
+
+  var columns = List<Int>()
   for column, cell in @cells {
+    invariant are_columns(columns, column)
+    invariant columns.size == @cells[..column].count(each => each.text is not none)
+
     if cell.text is not none { columns.push(column) }
   }
 
