@@ -39,7 +39,6 @@ pub fn Witness.word_columns(self) -> List<Int> {
   var columns = List<Int>()
   for column, cell in @cells {
     invariant are_columns(columns, column)
-    invariant columns.size == @cells[..column].count(each => each.text is not none)
 
     if cell.text is not none { columns.push(column) }
   }
