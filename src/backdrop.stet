@@ -71,7 +71,7 @@ pub fn Backdrop.align(
   columns: [Int],
   amend: fn(Size, edit List<Reading>),
 ) -> List<Spot> {
-  proved require are_columns(columns, @size())
+  proved require are_columns(columns, 0, @size())
   claim result.size == words.size and are_in_order(result, 0, @size())
 
   var profile = Profile.new()

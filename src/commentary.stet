@@ -2,7 +2,7 @@
 import json { Json }
 import ./apparatus { Printed }
 import ./collation { Collation }
-import ./extents { are_in_order }
+import ./extents { go_forward }
 import ./quotation
 import ./span { Span }
 import ./witness { Cell, Witness }
@@ -37,7 +37,7 @@ const nearby_words = 20
 
 // `placed` has the columns that each of the edition's `words` stands for.
 pub fn attach(comment: Comment, collated: Collation, words: [Printed], placed: [Span]) -> Attached {
-  proved require placed.size == words.size and are_in_order(placed, 0, collated.size())
+  proved require placed.size == words.size and go_forward(placed, 0, collated.size())
   claim result.is_from(comment, collated, words, placed)
 
   places = collated.span(comment.first, comment.last) else panic("places keep their order")

@@ -179,7 +179,7 @@ fn typeset(collated: Collation, base: Base?, passages: [Passage]) -> Galley {
 data Galley { words: List<Printed> = [], extents: List<Span> = [], notes: List<Note> = [] }
 
 spec fn Galley.is_placed(self, end: Int) -> Bool {
-  @extents.size == @words.size and extents.are_in_order(@extents, 0, end)
+  @extents.size == @words.size and extents.go_forward(@extents, 0, end)
 }
 
 fn Galley.add_unanimous(edit self, collated: Collation, from: Size, to: Size) {

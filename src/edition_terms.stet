@@ -47,7 +47,7 @@ spec fn are_extents_of(placed: [Span], passages: [Passage], collated: Collation,
 // A word that's common to the manuscripts stands for just its own column.
 spec fn are_common(placed: [Span], collated: Collation, from: Int, to: Int) -> Bool {
   first = collated.witnesses.first() else return placed.size == 0
-  placed.map(each => Int(each.from)) == extents.columns_of(first, from, to)
+  placed.map(each => Int(each.from)) == witness.columns_of(first, from, to)
     and every each in placed { each.to == each.from + 1 }
 }
 

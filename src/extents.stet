@@ -4,7 +4,7 @@ import ./aligner
 import ./choices { Passage }
 import ./collation { Collation }
 import ./span { Span }
-import ./witness { Witness }
+import ./witness { are_columns, columns_of, Witness }
 
 // Where each word of a passage's reading stands.
 pub fn of_reading(collated: Collation, passage: Passage, reading: [Text]) -> List<Span> {
@@ -15,13 +15,13 @@ pub fn of_reading(collated: Collation, passage: Passage, reading: [Text]) -> Lis
   var rows = List<List<Int>>()
   for at, each in passage.accounts {
     invariant every row in rows {
-      row.size == reading.size and is_row(row, passage.from, passage.to)
+      row.size == reading.size and are_columns(row, passage.from, passage.to)
     }
 
     invariant rows == rows_with(reading, collated.witnesses[..at], passage)
 
     if each.supports(reading) {
-      rows.push(filled_columns(collated.witnesses[at], passage.from, passage.to))
+      rows.push(collated.witnesses[at].word_columns(passage.from, passage.to))
     }
   }
 
@@ -47,7 +47,7 @@ fn reach(rows: [List<Int>], at: Size) -> Span {
 // column where some manuscript has them, and the rest are spread over the columns in between.
 fn estimate(collated: Collation, passage: Passage, reading: [Text]) -> List<Span> {
   require passage.from < passage.to <= collated.size()
-  claim result.size == reading.size and are_in_order(result, passage.from, passage.to)
+  claim result.size == reading.size and go_forward(result, passage.from, passage.to)
 
   columns = List.filled_by(passage.to - passage.from, at => {
     collated.witnesses.filter_map(each => each.cells[passage.from + at].text)
@@ -55,7 +55,7 @@ fn estimate(collated: Collation, passage: Passage, reading: [Text]) -> List<Span
 
   var placed = List<Span>(), from = passage.from
   for kept in aligner.shared_words(columns, reading) {
-    invariant passage.from <= from <= passage.to and are_in_order(placed, passage.from, from)
+    invariant passage.from <= from <= passage.to and go_forward(placed, passage.from, from)
 
     column = passage.from + kept.column
     placed.append(spread(collated, passage, from, column, count: kept.word - placed.size))
@@ -71,7 +71,7 @@ fn estimate(collated: Collation, passage: Passage, reading: [Text]) -> List<Span
 fn spread(collated: Collation, passage: Passage, from: Size, to: Size, count: Size) -> List<Span> {
   require passage.from <= from <= to <= passage.to <= collated.size() and passage.from < passage.to
   claim result.size == count
-  claim are_in_order(result, max(from - 1, passage.from), min(to + 1, passage.to))
+  claim go_forward(result, max(from - 1, passage.from), min(to + 1, passage.to))
 
   // Words that are added where there's no column go with those on either side, or no comment could
   // reach them.
@@ -85,29 +85,15 @@ fn spread(collated: Collation, passage: Passage, from: Size, to: Size, count: Si
   for each in collated.witnesses {
     // A hole's one "word" may cover many columns, so what's supplied for it has to cover them too.
     if each.cells[from..to].any(cell => cell.is_damaged) { continue }
-    columns = filled_columns(each, from, to)
+    columns = each.word_columns(from, to)
     if columns.size == count { return columns.map(column => Span.at(column)) }
   }
 
   List.filled(count, Span { from, to })
 }
 
-fn filled_columns(manuscript: Witness, from: Size, to: Size) -> List<Int> {
-  require from <= to <= manuscript.cells.size
-  claim result == columns_of(manuscript, from, to)
-  claim is_row(result, from, to)
-  claim result.size == manuscript.words_in(from, to).size
-
-  var columns = List<Int>()
-  for column in from..to {
-    if manuscript.cells[column].text is not none { columns.push(column) }
-  }
-
-  columns
-}
-
 // Whether each has a column, all are from `from` up to `to`, and neither end ever goes back.
-pub spec fn are_in_order(placed: [Span], from: Int, to: Int) -> Bool {
+pub spec fn go_forward(placed: [Span], from: Int, to: Int) -> Bool {
   (every each in placed { from <= each.from < each.to <= to }) and every j in 0..placed.size {
     every i in 0..j {
       placed[i].from <= placed[j].from and placed[i].to <= placed[j].to
@@ -125,7 +111,7 @@ pub spec fn are_placed(
 ) -> Bool {
   rows = rows_with(reading, collated.witnesses, passage)
   placed.size == reading.size
-    and are_in_order(placed, passage.from, passage.to)
+    and go_forward(placed, passage.from, passage.to)
     and (rows.size == 0 or every at, each in placed { is_reach(each, rows, at) })
 }
 
@@ -143,14 +129,4 @@ spec fn rows_with(reading: [Text], manuscripts: [Witness], passage: Passage) -> 
         and each.words_in(passage.from, passage.to) == reading
     )
     .map(each => columns_of(each, passage.from, passage.to))
-}
-
-pub spec fn columns_of(manuscript: Witness, from: Int, to: Int) -> List<Int> {
-  range_list(from, to).filter(column => manuscript.cells.get(column)?.text is not none)
-}
-
-spec fn is_row(columns: [Int], from: Int, to: Int) -> Bool {
-  (every each in columns { from <= each < to }) and every j in 0..columns.size {
-    every i in 0..j { columns[i] < columns[j] }
-  }
 }

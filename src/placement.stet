@@ -50,7 +50,7 @@ fn original_of(collated: Collation, all: Backdrop, siglum: Str, words: [Word]) -
   })
 }
 
-spec fn word_count(row: Witness) -> Int { row.cells.count(cell => cell.text is not none) }
+spec fn word_count(row: Witness) -> Int { row.words_in(0, row.cells.size).size }
 
 // A fragment isn't held to its copy's places, or neither of them could move to a better one.
 fn is_copy(words: [Word], row: Witness) -> Bool {
@@ -69,7 +69,7 @@ fn is_copy(words: [Word], row: Witness) -> Bool {
 fn spots_in(row: Witness) -> List<Spot> {
   claim result.size == word_count(row) and are_in_order(result, 0, row.cells.size)
 
-  row.word_columns().map(column => Spot { column })
+  row.word_columns(0, row.cells.size).map(column => Spot { column })
 }
 
 // Aligns the words with all that is or has been in each column: the other manuscripts' words, those
@@ -200,7 +200,7 @@ fn align_with_others(
 // place, and the others in that room keep as near to theirs as they can.
 fn keep_in_rooms(found: [Spot], staying: [Spot], worded: [Int], size: Size) -> List<Spot> {
   proved require are_in_order(found, 0, size) and are_in_order(staying, 0, size)
-  proved require staying.size == found.size and are_columns(worded, size)
+  proved require staying.size == found.size and are_columns(worded, 0, size)
   claim result.size == found.size and are_in_order(result, 0, size)
 
   rooms = found.map(spot => room_at(worded, size, spot))

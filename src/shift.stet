@@ -47,7 +47,8 @@ fn same_words(earlier: Witness, later: Witness) -> Map<Size, Size> {
   shared = aligner.shared_words(old_words.map<List<Text>>(word => [word]), new_words)
   if shared.size * 2 < max(count_words(old_words), count_words(new_words)) { return Map() }
 
-  (old_columns, new_columns) = (earlier.word_columns(), later.word_columns())
+  size = later.cells.size
+  (old_columns, new_columns) = (earlier.word_columns(0, size), later.word_columns(0, size))
   Map.of(shared, each => (old_columns[each.column], new_columns[each.word]))
 }
 

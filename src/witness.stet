@@ -18,33 +18,7 @@ pub const omission = Cell { text: none, is_damaged: false }
 pub data Witness { siglum: Text, cells: List<Cell> }
 
 // Its words, legible or not.
-pub fn Witness.words(self) -> List<Text> {
-  claim result.size == @cells.count(cell => cell.text is not none)
-
-  @cells.filter_map(cell => cell.text)
-}
-
-// Whether these are some of the first `size` columns, in order.
-pub spec fn are_columns(columns: [Int], size: Int) -> Bool {
-  (every each in columns { 0 <= each < size }) and every j in 0..columns.size {
-    every i in 0..j { columns[i] < columns[j] }
-  }
-}
-
-// The column of each of those words.
-pub fn Witness.word_columns(self) -> List<Int> {
-  claim result.size == @cells.count(cell => cell.text is not none)
-  claim are_columns(result, @cells.size)
-
-  var columns = List<Int>()
-  for column, cell in @cells {
-    invariant are_columns(columns, column)
-
-    if cell.text is not none { columns.push(column) }
-  }
-
-  columns
-}
+pub fn Witness.words(self) -> List<Text> { @cells.filter_map(cell => cell.text) }
 
 // What a manuscript has in a run of columns. If any of it is damaged, it supports no reading, and
 // `spared` has those of its words that can still be read.
@@ -146,6 +120,32 @@ pub spec fn Account.is_of(self, witness: Witness, from: Int, to: Int) -> Bool {
     and every word: Text {
       @has_legibly(word) == witness.cells[from..to].has(Cell { text: word, is_damaged: false })
     }
+}
+
+// The columns from `from` up to `to` in which it has a word.
+pub fn Witness.word_columns(self, from: Size, to: Size) -> List<Int> {
+  require from <= to <= @cells.size
+  claim result == columns_of(self, from, to)
+  claim are_columns(result, from, to)
+  claim result.size == @words_in(from, to).size
+
+  var columns = List<Int>()
+  for column in from..to {
+    if @cells[column].text is not none { columns.push(column) }
+  }
+
+  columns
+}
+
+pub spec fn columns_of(manuscript: Witness, from: Int, to: Int) -> List<Int> {
+  range_list(from, to).filter(column => manuscript.cells.get(column)?.text is not none)
+}
+
+// Whether these are some of the columns from `from` up to `to`, in order.
+pub spec fn are_columns(columns: [Int], from: Int, to: Int) -> Bool {
+  (every each in columns { from <= each < to }) and every j in 0..columns.size {
+    every i in 0..j { columns[i] < columns[j] }
+  }
 }
 
 pub fn Witness.legible_words(self, from: Size, to: Size) -> List<Text> {
