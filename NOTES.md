@@ -36,19 +36,18 @@ These are the ones that neither SPEC.md nor README.md gives.
 - A word with any part in brackets is damaged as a whole, and so is whatever its manuscript lacks
   right beside it. A real omission next to damage is therefore reported as damage, however long it
   is, and the editor isn't asked about it.
-- A restoration is never printed by itself. The text has `[...]` where every manuscript is damaged, and
-  between one fragment's words and another's unless some manuscript runs across without a hole. A
-  restored word beside a hole is part of the hole, unless another manuscript legibly has that word in
-  its place, in any spelling. The editor can supply words for a gap, or "" to join its two sides.
+- A restoration is never printed by itself. Between one fragment's words and another's, the text has
+  `[...]` unless some manuscript runs across without a hole, and the editor can choose "" there to join
+  the two. A restored word that joins them (README.md) may be in any spelling.
 
 **Choices**
 - A choice may cover any run of places, even where the manuscripts agree, and replaces every earlier
   choice that it overlaps. It can't follow a manuscript that's damaged anywhere in the run.
 - A choice is outdated if a reading that the editor hadn't seen turns up there, or if exactly the
-  reading that it followed is no longer legible in any manuscript. It has to be made again or
-  withdrawn. The legible words of a partly damaged manuscript count as such a reading, unless the
-  editor had seen them all, in that order, in one manuscript. The editor's own reading is also
-  outdated by legible words that turn up right beside it, which might otherwise be printed twice.
+  reading that it followed is no longer legible in any manuscript. The legible words of a partly
+  damaged manuscript count as a new reading, unless the editor had seen them all, in that order, in
+  one manuscript. The editor's own reading is also outdated by legible words that turn up right beside
+  it, which might otherwise be printed twice.
 - A word is the editor's own exactly if no manuscript has it legibly in that passage, even if one
   has it elsewhere. A manuscript's other damage in the passage doesn't count against the word,
   though the manuscript is still listed as damaged there.
@@ -59,9 +58,10 @@ These are the ones that neither SPEC.md nor README.md gives.
 - While there's a base, a variant is `spells`, and an alike reading leaves a choice standing, even
   where no base manuscript is legible. What's alike goes by the base as it stands now.
 - A lone paseq, like any word without letters, is printed just if the first legible base manuscript
-  has it, and one that plainly omits it is legible there. Its place doesn't end a passage, unless that
-  manuscript isn't the passage's own first legible one, so a missing line with a paseq in it needs one
-  choice. The place is still in a passage of the draft if some manuscript is damaged there.
+  has it, and one that plainly omits it is legible there. A place with only such words doesn't end a
+  passage, so a missing line with a paseq in it needs one choice. But it does if no base manuscript is
+  legible there, or the first that is isn't the passage's. It's still in a passage of the draft if some
+  manuscript is damaged there.
 - A base manuscript that's removed and entered again is back in the base, in its old rank. Clearing
   the base succeeds even if there's none.
 

@@ -1,13 +1,25 @@
 # A Text and Its Variants
 
-An HTTP service that publishes a text from several manuscripts. Scholars enter transcriptions, the
-service aligns them, and the text's editor privately chooses a reading wherever they disagree. A
-released edition is public. It has the text, an apparatus that records what every manuscript says,
-and the commentaries, with an explanation wherever one quotes a reading that wasn't chosen.
+This is an HTTP service for a library that publishes a text from several manuscripts. Scholars enter
+their transcriptions, and the service lines them up word by word. Wherever they disagree, the text's
+editor privately chooses what to print, and then releases an edition that anyone can read.
 
-## Running it
-`stet build` writes the program to tmp/main. It listens on `HOST` and `PORT` (127.0.0.1:8080), and
-keeps its data in the folder `DATA` (data). While it runs, this publishes part of Genesis 2:2:
+An edition has the text, an *apparatus* of notes on what every other manuscript says, and the
+commentaries. If a commentator quotes a reading that the editor didn't choose, the edition explains
+that. It tells damage from omission, marks each word that's in no manuscript as the editor's own, and
+has all that's needed to rebuild every transcription exactly.
+
+## Publishing a text
+Build the server and start it. It listens on `HOST` and `PORT` (127.0.0.1 and 8080), and keeps its
+data in the folder `DATA` (data).
+
+```sh
+stet build
+tmp/main
+```
+
+In another shell, this publishes part of Genesis 2:2 from three manuscripts. It needs python3, and
+curl 7.82 or later. To run it again, join under another name.
 
 ```sh
 url=http://127.0.0.1:8080
@@ -15,6 +27,7 @@ field() { python3 -c "import json, sys; print(json.load(sys.stdin)['$1'])"; }
 token=$(curl -s $url/join --json '{"name": "ann", "password": "a long password"}' | field token)
 api() { curl -s -w '\n' -H "Authorization: Bearer $token" "$@"; }
 
+# Start a text, and enter its manuscripts and a comment.
 id=$(api $url/texts --json '{"title": "Genesis 2:2"}' | field id)
 text=$url/texts/$id
 api -X PUT $text/manuscripts/M --json '{"transcription": "ויכל אלהים ביום השביעי מלאכתו אשר עשה"}'
@@ -22,48 +35,69 @@ api -X PUT $text/manuscripts/S --json '{"transcription": "ויכל אלהים ב
 api -X PUT $text/manuscripts/Q --json '{"transcription": "ויכל אלהים ביום [...] אשר עשה"}'
 api $text/comments --json '{"commentator": "Rashi", "quote": "ביום השביעי", "text": "What did the world lack? Rest."}'
 
+# The draft has one open passage, at place 3. Follow S there.
 api "$text/draft?open=true"
 api $text/choices --json '{"choices": [{"first": 3, "last": 3, "follow": "S"}]}'
+
+# Read the preview, release exactly that, and read the edition's page.
 preview=$(api $text/preview) && echo "$preview"
 api $text/editions --json "{\"version\": \"$(echo "$preview" | field version)\"}"
 curl -s $url/editions/$id/1/page
-curl -s $url/editions/$id/1/manuscripts/Q
 ```
 
-## Transcriptions
-Words are separated by white space, or end with a maqaf. Put square brackets around whatever is
-damaged: `[...]` is a hole of any length, and `ברא[שית]` is a partly restored word. Begin and end a
-fragment with `[...]`, or what it lacks there counts as omitted. Enter the fullest manuscript first.
-If a fragment came earlier and is in the wrong place, send it again, and its comments go with it.
+The last command prints this:
 
-Each column of the alignment is a *place*. Its number never changes, so places that were added later
-are numbered out of order. Choices and comments name their `first` and `last` places.
+```text
+Genesis 2:2
 
-## Where words go
-Placing is a guess. Sending a manuscript moves no other manuscript's words, so the order in which they
-come can matter. These are its rules, and their limits.
-- **A restored word, and the words beside it, go where they'd go without its brackets.** So a wrong
-  restoration misleads as a wrong word would, and a word beside one still goes to the same word in
-  another manuscript, if that's within about 14 words. What's lacking beside it is still damaged.
-- **A hole that every manuscript has is printed as `[...]`,** with a place where the editor can supply
-  words. A restored word beside a hole joins two fragments only if another manuscript legibly has it
-  there.
-- **Unlike words on either side of a hole are set against the other manuscripts' words there,**
-  whichever came first. So a real omission right beside another manuscript's hole shows as a variant.
-  Between two holes, words that match nothing could go anywhere.
-- **A manuscript that fits equally well in two ways goes with those that have the same words there.**
-  One without holes that has just another's words takes its places, and then neither moves until one is
-  corrected. A correct manuscript can still stand alone where one doubles a word and another changes or
-  adds a word right beside it.
-- **When a manuscript is sent again, the words that weren't touched keep their places unless they fit
-  better elsewhere.** A run of words fits better if more of them are matched in other manuscripts, or as
-  many are but by more manuscripts, or if it's beside a hole and leaves fewer additions and omissions.
-  That can outdate a choice. A correction that reorders words or lines has touched them.
-- **A stored text keeps its places until a manuscript is sent.** One that an earlier program placed may
-  break these rules, and may even run on across a hole. Sending any manuscript again gives it its gaps,
-  and sending a misplaced one moves its words.
-- A manuscript of over 1,000 words is placed in blocks, which are cut at its rare words. A cut can be
-  wrong if there are few, and a long fragment that fills a hole can be scattered (REVIEWS.md).
+1 ויכל אלהים ביום הששי מלאכתו אשר עשה
+
+Manuscripts
+M
+Q
+S
+
+Apparatus
+1 הששי] S; השביעי M; damaged in Q ([...])
+1 מלאכתו] M S; damaged in Q
+
+Commentary
+1 Rashi, “ביום השביעי”: What did the world lack? Rest.
+  Rashi quotes “ביום השביעי”, the reading of M. This edition prints “ביום הששי”. Damaged here: Q.
+```
+
+## The words that the service uses
+- A *siglum* is a manuscript's short name, such as M. Its plural is *sigla*.
+- The *collation* is a table with a row for each manuscript, in which words that correspond are in the
+  same column.
+- A *place* is one of those columns. Its number never changes, so places that were added later are
+  numbered out of order. Choices and comments name their `first` and `last` places.
+- A *passage* is a run of places that's settled as a whole, and has at most one note. One starts where
+  the manuscripts differ or one is damaged, and goes on for as long as they fall into the same groups.
+  So a line that one manuscript omits is one passage. The places of a choice are always one passage.
+- A *reading* is the words that a manuscript has in a passage, or that the editor gives it.
+- The *draft* is the editor's private list of the passages.
+
+## Entering manuscripts
+Words are separated by white space, or end with a maqaf (the Hebrew hyphen). Put square brackets around
+whatever is damaged: `[...]` is a *hole* of any length, and `ברא[שית]` is a partly restored word. Begin
+and end a fragment with `[...]`, or what it lacks there counts as omitted.
+
+Enter the fullest manuscript first. If a fragment came earlier and is in the wrong place, send it
+again, and its comments go with it. **Correct a manuscript by sending it again,** too. If you remove it
+and enter it afresh, its words may land in other places, and their comments don't follow them.
+
+## Choosing readings
+A choice either follows one manuscript or gives the editor's own words. An edition can be released once
+no passage of the draft is `open` or `outdated`.
+
+| A passage is | If |
+|-|-|
+| `open` | The legible manuscripts disagree, and the editor hasn't chosen |
+| `chosen` | The editor has chosen |
+| `outdated` | The manuscripts have changed there since the choice, so it has to be made again or withdrawn |
+| `agreed` | The legible manuscripts agree, though another may be damaged there |
+| `lost` | Every manuscript is damaged there, so the text has `[...]` unless the editor supplies words |
 
 ## Routes
 `POST /join` and `POST /login` take a `name` and a `password`, and return a bearer `token`, which
@@ -82,7 +116,7 @@ error has a code in `error`, and a `message`. A write that's sent again with the
 | `GET /texts/:text/collation?alone=&ignore=&limit=` | team | Shows what each manuscript has at each place, or only where the one that `alone` names stands alone |
 | `GET /texts/:text/search?quote=&skip=` | team | Finds the places that have a quote, 200 at a time |
 | `POST /texts/:text/comments` | team | Enters `{commentator, quote, text, at?: {first, last}}`. It needs `at` unless the quote is found just once. `GET` lists them, and `DELETE …/:id` removes one |
-| `GET /texts/:text/draft?open=&limit=` | editor | Lists the passages that are `open`, `outdated`, `chosen`, `lost` in every manuscript, or `agreed` by those that are legible |
+| `GET /texts/:text/draft?open=&limit=` | editor | Lists the passages, or with `open=true` just those that need a choice |
 | `POST /texts/:text/choices` | editor | Saves `{choices, revision?}`. A choice is `{first, last}` with `follow` (a siglum) or `own` (words, or ""). It's refused if the draft's `revision` has passed. `DELETE …/:first` withdraws one |
 | `PUT /texts/:text/base` | editor | Sets the base, from `{manuscripts, ignore}`. `DELETE` clears it |
 | `GET /texts/:text/preview` | editor | Shows the edition that a release would make, and its `version`, an opaque text |
@@ -162,100 +196,114 @@ may be left behind by a reordered line if its quote is repeated, damaged or rewo
 its places to begin with. No comment moves if the two versions share less than half of their words, in
 any order, since that's probably the wrong file.
 
-## Warnings
-- **Correct a manuscript by sending it again.** If you remove it and enter it afresh, its words may
-  land in other places, and their comments don't follow them.
-- **Places are never freed.** After three different books have been entered and removed, a text can
-  refuse a fourth as over its limit, and has to be started again.
-- **Keep sigla short.** Every note lists every siglum, and a release of over 64 MB is refused with 413.
-  A whole book in 30 manuscripts that differ in every word is over that if its sigla have 60 bytes.
-- **One member's use isn't limited.** Anyone who joins can add any member to a team, and can store
+## Where words go
+Which place a word gets is the service's guess. Sending a manuscript moves no other manuscript's
+words, so the order in which they come can matter. The guess follows these rules.
+- **A restored word, and the words beside it, go where they'd go without its brackets.** So a wrong
+  restoration misleads as a wrong word would, and a word beside one still goes to the same word in
+  another manuscript, if that's within about 14 words. What's lacking beside it is still damaged.
+- **A hole that every manuscript has is printed as `[...]`,** with a place where the editor can supply
+  words. A restored word beside a hole joins two fragments only if another manuscript legibly has it
+  there.
+- **Unlike words on either side of a hole are set against the other manuscripts' words there,**
+  whichever came first. So a real omission right beside another manuscript's hole shows as a variant.
+  Between two holes, words that match nothing could go anywhere.
+- **A manuscript that fits equally well in two ways goes with those that have the same words there.**
+  One without holes that has just another's words takes its places, and then neither moves until one is
+  corrected. A correct manuscript can still stand alone where one doubles a word and another changes or
+  adds a word right beside it.
+- **When a manuscript is sent again, the words that weren't touched keep their places unless they fit
+  better elsewhere.** A run of words fits better if more of them are matched in other manuscripts, or as
+  many are but by more manuscripts, or if it's beside a hole and leaves fewer additions and omissions.
+  That can outdate a choice. A correction that reorders words or lines has touched them.
+- **A stored text keeps its places until a manuscript is sent.** One that an earlier program placed may
+  break these rules, and may even run on across a hole. Sending any manuscript again gives it its gaps,
+  and sending a misplaced one moves its words.
+- A manuscript of over 1,000 words is placed in blocks, which are cut at its rare words. A cut can be
+  wrong if there are few.
+
+## Limits and known faults
+NOTES.md lists the limits on sizes, such as 30 manuscripts of 25,000 words for a text.
+
+**In placing words**
+- Nobody can correct a placing by hand.
+- A fragment of over 1,000 words, or a second volume, can be scattered over other text if it mostly
+  fills a hole. Fragments of different parts can be laid over each other if they share a word.
+- A variant just after a paseq can take the paseq's place, and not that of the word that it replaces.
+- A hole that's typed as `. . .` is taken for three legible words.
+
+**In an edition's gaps**
+- A hole inside a passage that another manuscript omits is closed up, so the text has no `[...]` there.
+- A hole that the editor has filled can get a second gap when a restoration of it is entered.
+
+**In comments**
+- A pointed quote of an unpointed text is explained as another reading. So is a quote that lacks only
+  the invisible character U+034F.
+- A comment can move to the same short word in another clause.
+
+**In sizes**
+- Places are never freed. Those that a wrong file leaves behind when it's removed still count towards
+  the 200 that a comment may cover. After two different books have been entered and removed, a text can
+  refuse a third, and has to be started again.
+- Keep sigla short. Every note lists every siglum, and a release of over 64 MB is refused with 413. A
+  whole book in 30 manuscripts that differ in every word is over that if its sigla have 60 bytes.
+- With 30 whole books and 5,000 comments, a release takes 1 to 4 seconds and the server up to 700 MB.
+  With a base and another spelling of every word in every manuscript, it takes up to 7 seconds and
+  800 MB. If every comment covers 200 places and needs an explanation, it takes over 10 seconds.
+- One member's use isn't limited. Anyone who joins can add any member to a team, and can store
   gigabytes. With 2,000 comments that each come to span a whole book, a preview takes 15 seconds and
   1 GB, and then fails.
 
-## What's checked
-The numbers are those of the rules in NOTES.md. The proofs are about calls that return. They assume
-that the store works as its authors say, and they stop short of the JSON that's sent.
+## What's proved, and what's only tested
+A proof covers every input for which the code returns, while a test tries some. The proofs assume that
+the store works as its authors say, and they stop short of the JSON that's sent. They also take the
+places and the passages as they find them. **That words land in the right places, and where a passage
+ends, are only tested.** A misplaced word can give a false note or lone reading, or hide a real one.
 
-Two gaps run through the rules below.
-- **That words land in the right places isn't proved.** Each rule takes the places as they are. A
-  misplaced word can give a false note, false support or a false lone reading, or hide a real one.
-  The rules in "Where words go" (10 to 12) are only tested, on drawn histories and on all small cases
-  of a few kinds, in src/collation.tests and src/model.tests.
-- **Where a passage ends is only tested,** unless a choice sets it. The rules about an edition are
-  proved of whole passages, and a manuscript that's damaged anywhere in one has no say in its reading.
+**These are proved.**
+- Every edition gives back each of its transcriptions, byte for byte.
+- Placing a manuscript gives each word a place of its own, in order, and keeps the earlier places in
+  their order. No step of that rests on a check at run time.
+- A manuscript is damaged just at its bracketed words, and at the empty places beside them.
+- A manuscript supports a passage only if it's undamaged there and has exactly the printed words. Every
+  other is listed with its words, and damage is never called an omission or a spelling. Outside the
+  notes, every manuscript legibly has the printed words.
+- Apart from a gap, a word is marked as the editor's exactly if no manuscript has it legibly in that
+  passage. It then has ⟨ ⟩ round it in `text` and in the page's numbered lines.
+- An edition prints each choice's words in its places. Elsewhere it prints only a gap, what the legible
+  manuscripts agree on, or the first legible base manuscript if all the legible ones are alike to it.
+  A damaged manuscript can't be followed. A choice stops a release if an undamaged manuscript has a
+  reading there that the editor hadn't seen in any alike form, or if none still has what it followed.
+- A list of lone readings has just the next places where the manuscript stands alone. Damage never
+  stands alone, and never keeps another reading company.
+- Each comment is on just the words that are printed for its places, unless it has moved to its quote
+  as "When a comment's words move" allows. It has an explanation exactly if its quote isn't printed for
+  its places, and that lists the right manuscripts as having the quote or being damaged.
+- A choice or a base changes no GET's reply, other than an editor's own drafts and previews, and their
+  lone readings if they leave out `ignore`. That covers the routes in src/privacy.stet, but not timing.
+- No route changes or removes a released edition. Only a text's team changes its manuscripts and
+  comments, and only its editor changes its team, choices and base, or releases it. Manuscripts and
+  comments are read only after a check for the team, and choices and the base after one for the editor.
 
-**Proved**
-- *Transcriptions (1, 2).* An accepted transcription's words and spacing spell it exactly. A word is
-  damaged just if it opens a bracket or starts inside one, and no word has ⟨ or ⟩. Where words are
-  split, and which transcriptions are accepted, are only tested.
-- *Alignment (1, 5).* Aligning a manuscript gives each word a place of its own, in order, and keeps
-  the earlier places in their order. That the routes store this is only tested.
-- *Rebuilding (1).* Every edition that's built gives back each of its manuscripts, byte for byte.
-- *Damage (2).* A damaged word makes the empty places on either side of it damaged, and no other
-  empty place is. A note lists a manuscript as support only if it's undamaged in the passage and has
-  exactly the printed words. Every other manuscript is listed with its words, and damage is never
-  called an omission or a spelling. Outside the notes, every manuscript legibly has the printed words.
-  That the text has `[...]` between fragments that nothing joins is only tested. It has none for a
-  hole inside a passage that another manuscript omits (REVIEWS.md).
-- *The editor's words (3).* Each word of an edition is marked as the editor's, or is a `[...]` marked
-  as a gap, or is a legible word of some transcription. In a passage, a word is the editor's exactly
-  if no manuscript has it legibly there. `text` and the page's numbered lines have ⟨ ⟩ round each
-  of the editor's words. That the page's notes and explanations have them too is only tested.
-- *Choices (4).* Following a manuscript takes exactly its words in those places, and is refused if
-  it's damaged there. An edition prints each choice's words in its places. Elsewhere it prints only a
-  gap, what the legible manuscripts agree on, or what the base settles, so any other disagreement
-  stops a release. So does a choice, if an undamaged manuscript has a reading there that the editor
-  hadn't seen, even in an alike form, or if none still has the reading that it followed. These are
-  only tested: noticing new words in a partly damaged manuscript or beside the editor's own, and that
-  the routes save the choice that was sent and replace those that it overlaps.
-- *The base (8).* In a passage with no choice, an edition prints the words of the first base
-  manuscript that's undamaged there, and every undamaged manuscript's words are alike to them. If the
-  base's are all damaged, every undamaged manuscript has exactly the printed words. A passage is open
-  only if two readings differ in a way that the base doesn't settle. A variant is `spells` just if
-  it's legible, and alike to the printed words without being the same. These are only tested: which
-  words are alike, which passages the draft lists, and passing over a removed manuscript.
-- *Lone readings (9).* A page lists just the first `limit` places from its start where the manuscript
-  stands alone, in order, and `next` is the one after them, if any. A manuscript never stands alone
-  where it's damaged, and a damaged one never keeps another from standing alone. These are only
-  tested: which words are alike, that `next` leads back to its place, the cells that are shown, and
-  that the route takes the right manuscript and the right `ignore`.
-- *Privacy (4).* Making or withdrawing a choice or a base changes no GET's reply or refusal, other
-  than an editor's draft and preview of their own text. A base also changes its editor's list of lone
-  readings, but only if `ignore` is left out. That covers the routes listed in src/privacy.stet, and
-  not their timing. That writes reveal nothing, and that one text's choices don't show in another's
-  draft, are only tested.
-- *Where comments go (5).* An edition has each comment that it's built from, on just the words that
-  are printed for its places, unless it has moved to its quote. It moves at most 20 words, and only
-  to a spot that "When a comment's words move" allows. A word that's taken from a manuscript is
-  printed for the place where that manuscript has it. The words of a reading that no manuscript has
-  are only proved to stay in order within their choice. These are only tested: which places those
-  get, that a comment moves whenever it should and covers just its quote, and moving it in a correction.
-- *Explanations (5).* A comment has an explanation exactly if its quote isn't among the words printed
-  for its places. The explanation's two lists name just the manuscripts that have the quote there, and
-  the others that are damaged there. Its sentence, which is all that the page shows of it, is only
-  tested. So are splitting a quote into words, comparing two spellings, and searching.
-- *Changes (4, 6).* No route changes or removes a released edition. Only a text's team changes its
-  manuscripts and comments, and only its editor its team list, choices, base and editions. A change
-  to the choices or the base changes nothing else. That one scholar can't change what another entered
-  is only tested.
-- *Reading.* A text's manuscripts and comments are read only after a check that a member is on its
-  team, and its choices and base only after a check for its editor. That each route checks the member
-  who is really calling is only tested.
+**These are only tested.**
+- The tests check where words are split, which words are alike, which transcriptions are accepted, the
+  rules in "Where words go", and that the text has `[...]` between fragments that nothing joins.
+- For choices, they check which passages the draft lists, that a new choice replaces those that it
+  overlaps, and that new words in a partly damaged manuscript, or beside the editor's own, outdate it.
+- For comments, they check searching, comparing a quote's words, which places the editor's own words
+  stand for, that a comment moves whenever it should, and its explanation's sentence.
+- For the routes, they check that each stores what was sent, answers from all that's stored for the
+  right text, and checks the member who is really calling. They also check that one scholar can't change
+  what another entered, that writes reveal no choice, and that a release is the preview that it names.
+- They check the JSON, paging, the rest of the page, that an old page stays the same, and retries,
+  crashes and races. They compare drawn histories of a text with a plain model, and run a book of 25,000
+  words through the built server.
 
-**Checked at run time.** That the guess at a manuscript's places keeps its words in order is checked
-each time one is sent, and the proof about alignment relies on that. Each draft, preview and release
-checks that the stored places are in order and that no two stored choices overlap, and the proofs
-about an edition rely on that. As a second line of defense, each manuscript is rebuilt and compared
-before a preview or a release, and the rules on changes are checked at each change.
+**Two things are checked as the server runs,** and the proofs about an edition rely on them: that the
+stored places are in order, and that no two stored choices overlap. As a second line of defense, each
+manuscript is rebuilt before a preview or a release, and each change is checked against who may make it.
 
-**Only tested,** besides what's named above: that the routes build an edition from all of a text's
-rows, the JSON, the rest of the page, that an earlier release keeps its page (6), and retries,
-crashes and races. So is a release that names a preview (7), which compares a SHA-256 hash of the
-edition that it's about to store with the `version`. Drawn histories of manuscripts, choices, bases
-and comments are compared with a plain model, in src/model.tests and src/desk.tests, and so are their
-lone readings, in src/main.tests.
-test/largest.py runs a book of 25,000 words through the built program. slow/limits.sh does so with
-30 manuscripts and 5,000 comments, where a release takes 1 to 4 seconds and the server up to 700 MB.
-With a base and another spelling of every word in every manuscript, it takes up to 7 seconds and 800 MB.
-If every comment covers 200 places and needs an explanation, it takes over 10 seconds.
+## Working on it
+`stet prove --thorough` and `stet test --thorough --scripts` run the proofs and the tests.
+`slow/limits.sh tmp/main` runs the largest texts, which takes a few minutes. NOTES.md has the rules that
+must always hold and the finer ones, and AGENTS.md says where things are in the code.
